@@ -23,7 +23,7 @@ pub view Narrow(children: view()) in Layout { <main class="flow narrow">children
 // Goes around the screens that need an account.
 pub view Shell(children: view()) in Layout {
   live name = await Server.account.my_name()
-  live is_staff = await Server.account.is_staff()
+  live is_senior = await Server.account.is_senior()
 
   task live { await Server.follow_changes() }
 
@@ -32,7 +32,7 @@ pub view Shell(children: view()) in Layout {
       <a class="brand" href="/"><Icon name={icons.spline}/>"Motion Curve Handbook"</a>
       <nav>
         <NavLink section="curves"><Icon name={icons.book_open}/>"Catalog"</NavLink>
-        if @is_staff {
+        if @is_senior {
           <NavLink section="people"><Icon name={icons.users}/>"People"</NavLink>
         }
       </nav>
