@@ -10,4 +10,37 @@ pub type Notes = Text where it.char_count() <= 4_000, "Keep the notes to 4,000 c
 // What a designer types in.
 pub data Details { name: CurveName, factors: Factors, notes: Notes = "" }
 
-pub data Curve { details: Details, author_id: Text }
+pub data Check { checker_id: Text, at: Moment }
+
+// A senior may correct a colleague's factor, so each factor remembers who set it.
+pub data Curve {
+  details: Details,
+  author_id: Text,
+  speed_setter_id: Text,
+  acceleration_setter_id: Text,
+  check: Check? = none,
+  is_retired: Bool = false,
+  revision: Int = 1,  // This goes up with each change.
+}
+
+// Whether the entry is this person's own work, in whole or in part.
+pub fn Curve.is_work_of(self, user_id: Str) -> Bool {
+  user_id == @author_id or user_id == @speed_setter_id or user_id == @acceleration_setter_id
+}
+
+pub type Remark = Text
+  where not it.is_blank() and it.char_count() <= 1_000, "Write from 1 to 1,000 characters."
+
+pub type Happening =
+  | recorded(Factors)
+  | changed_factors(before: Factors, after: Factors)
+  | renamed(before: Text, after: Text)
+  | changed_notes
+  | checked(Factors)
+  | withdrew_check(Remark)
+  | remarked(Remark)
+  | retired
+  | restored
+
+// One line of a curve's history.
+pub data HistoryEntry { user_id: Text, at: Moment, happening: Happening }

@@ -3,7 +3,8 @@
 import server/members
 import server/saved_state
 import server/store
-import ./curve { Curve }
+import ./curve { Curve, HistoryEntry }
+import ./curve_rules
 import ./roles { Role }
 
 // A form shows the message that follows each `where`.
@@ -14,6 +15,9 @@ pub type State {
   // By user id. Show these to others, and not email addresses.
   pub names: store.Table<Text, UserName> = store.Table(),
   pub curves: store.Table<Text, Curve> = store.Table(),  // by id
+
+  // By the curve's id, and then by an id that sorts in the order of time.
+  pub history: store.Table<(Text, Text), HistoryEntry> = store.Table(),
 }
 
 pub State is store.Tables
@@ -36,16 +40,61 @@ pub State is saved_state.Stored {
   keeps_jobs = true
   staff_role = Role.senior.rank()  // The lowest rank for an export that takes `Staff`.
 
-  // This runs after every change, whichever mutation, job or sign-up made it. If a rule is broken,
-  // nothing is saved. To add a rule, copy one of these, and test it in state.tests.
+  // This runs after every change, and if a rule is broken, nothing is saved. Each `proved require`
+  // also has `stet prove` show that no mutation can break that rule.
   fn rules(before: State, after: State, edit tx: saved_state.Tx) {
-    // A new table won't compile until it's listed here. Give it a rule, or write `name: _`.
-    State { names, curves: _ } = after
+    State { names, curves, history } = after
+    is_senior = tx.role >= Role.senior.rank()
 
     only_own_name = names.all_changes(before.names, (member_id, _, _) => member_id == tx.user_id)
-    tx.guard_rule(
-      "only a senior can set someone else's name",
-      only_own_name or tx.role >= Role.senior.rank(),
+    tx.guard_rule("only a senior can set someone else's name", only_own_name or is_senior)
+
+    is_credited = curves.all_changes(before.curves, (_, was, now) => {
+      curve_rules.credits_truly(was, now, tx.user_id)
+    })
+
+    kept_credit = tx.keeps_rule("an entry and its factors bear their makers' names", is_credited)
+    proved require kept_credit
+
+    only_own_curves = curves.all_old_rows(before.curves, was => was.author_id == tx.user_id)
+    kept_editors =
+      tx.keeps_rule("only its author or a senior changes a curve", only_own_curves or is_senior)
+    proved require kept_editors
+
+    is_independent = curves.all_changes(before.curves, (_, was, now) => {
+      curve_rules.is_checked_by_another(was, now)
+    })
+
+    kept_independence = tx.keeps_rule("nobody checks her own entry", is_independent)
+    proved require kept_independence
+
+    is_signed = curves.all_new_values(
+      before.curves,
+      it => it.check,
+      check => {
+        check is none or (is_senior and check?.checker_id == tx.user_id)
+      },
     )
+    kept_signatures = tx.keeps_rule("only a senior gives a check, in her own name", is_signed)
+    proved require kept_signatures
+
+    no_stale_check = curves.all_changes(before.curves, (_, was, now) => {
+      was?.details.factors == now?.details.factors or now?.check is none
+    })
+
+    kept_fresh_checks = tx.keeps_rule("changing either factor removes the check", no_stale_check)
+    proved require kept_fresh_checks
+
+    is_kept = curves.all_changes(before.curves, (_, _, now) => now is not none)
+      and history.all_old_rows(before.history, _ => false)
+    kept_past = tx.keeps_rule("no curve is deleted, and no history is rewritten", is_kept)
+    proved require kept_past
+
+    is_recorded = curves.all_changes(before.curves, (id, _, _) => {
+      history.count_under(id) > before.history.count_under(id)
+    })
+
+    kept_record = tx.keeps_rule("each change to a curve goes in its history", is_recorded)
+    proved require kept_record
   }
 }

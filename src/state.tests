@@ -1,17 +1,130 @@
 // These tests break each rule in `State.rules` on purpose. The mutations never do, so nothing else
-// would notice if a rule were weakened or removed. The same works for a rule that you add.
+// would notice if a rule were weakened or removed.
+import ../share/factors { Factors }
+import ./curve { Check, Details }
 
-// Returns whether the rules let `user_id` make this edit.
-fn is_allowed(user_id: Str, role: Int = 0, make_edit: fn(edit State)) -> Bool {
-  before = State {}
-  var after = copy before, tx = saved_state.fake_tx(user_id, Moment.epoch(), role)
+// Ann and Bo are designers. Ann recorded curve "1", Sam corrected its speed factor and Sid its
+// acceleration factor, and Sue checked it.
+fn sample_state() -> State {
+  var sample = State {}
+  sample.curves.insert("1", Curve {
+    ..curve_by("ann"),
+    speed_setter_id: "sam",
+    acceleration_setter_id: "sid",
+    check: check_by("sue"),
+  })
+
+  add_history(edit sample, "1", "first")
+  sample
+}
+
+fn curve_by(id: Str) -> Curve {
+  details = Details { name: "Cubic", factors: Factors { speed: 1.5, acceleration: 6 } }
+  Curve { details, author_id: id, speed_setter_id: id, acceleration_setter_id: id }
+}
+
+fn check_by(checker_id: Str) -> Check { Check { checker_id, at: Moment.epoch() } }
+
+fn add_history(edit db: State, curve_id: Str, id: Str) {
+  db.history.put((curve_id, id), HistoryEntry {
+    user_id: "",
+    at: Moment.epoch(),
+    happening: :retired,
+  })
+}
+
+// Returns the name of the rule that an edit of the sample breaks, or "" if it's allowed.
+fn broken_rule(user_id: Str, role: Role, make_edit: fn(edit State)) -> Text {
+  before = sample_state()
+  var after = copy before, tx = saved_state.fake_tx(user_id, Moment.epoch(), role.rank())
   make_edit(edit after)
   saved_state.run_rules(before, after, edit tx)
-  tx.broken_rule is none  // It's an Error, whose text() is the rule's message, or else its name.
+  if tx.broken_rule is some(rule) { "{rule.text()}" } else { "" }
+}
+
+// The same for an edit of curve "1" that's duly put in its history.
+fn broken_by_edit(user_id: Str, role: Role, make_edit: fn(edit Curve)) -> Text {
+  broken_rule(user_id, role, db => {
+    _ = db.curves.update("1", it => make_edit(edit it))
+    add_history(edit db, "1", "second")
+  })
+}
+
+fn broken_by_adding(user_id: Str, added: Curve) -> Text {
+  broken_rule(user_id, :designer, db => {
+    db.curves.insert("2", added)
+    add_history(edit db, "2", "first")
+  })
 }
 
 test "only a senior can set someone else's name" {
-  expect is_allowed("ann", current => current.names.put("ann", "Ann"))
-  expect not is_allowed("bo", current => current.names.put("ann", "Ann"))
-  expect is_allowed("bo", Role.senior.rank(), current => current.names.put("ann", "Ann"))
+  expect broken_rule("ann", :designer, db => db.names.put("ann", "Ann")) == ""
+  expect broken_rule("bo", :designer, db => db.names.put("ann", "Ann")) != ""
+  expect broken_rule("sue", :senior, db => db.names.put("ann", "Ann")) == ""
+}
+
+test "an entry and its factors bear their makers' names" {
+  rule = "an entry and its factors bear their makers' names"
+  expect broken_by_adding("bo", curve_by("bo")) == ""
+  expect broken_by_adding("bo", Curve { ..curve_by("bo"), author_id: "ann" }) == rule
+  expect broken_by_adding("bo", Curve { ..curve_by("bo"), speed_setter_id: "ann" }) == rule
+  expect broken_by_adding("bo", Curve { ..curve_by("bo"), acceleration_setter_id: "ann" }) == rule
+  expect broken_by_edit("sam", :senior, it => { it.author_id = "sam" }) == rule
+  expect broken_by_edit("sam", :senior, it => { it.speed_setter_id = "ann" }) == rule
+  expect broken_by_edit("sam", :senior, it => {
+    it.details.factors.acceleration = 7
+    it.check = none
+  }) == rule
+}
+
+test "only its author or a senior changes a curve" {
+  expect broken_by_edit("ann", :designer, it => { it.details.notes = "Smooth" }) == ""
+  expect broken_by_edit("sue", :senior, it => { it.details.notes = "Smooth" }) == ""
+  expect broken_by_edit("bo", :designer, it => { it.details.notes = "Smooth" })
+    == "only its author or a senior changes a curve"
+}
+
+test "nobody checks her own entry" {
+  maker = each("ann", "sam", "sid")
+  expect broken_by_edit(maker, :admin, it => { it.check = check_by(maker) })
+    == "nobody checks her own entry"
+}
+
+test "only a senior gives a check, in her own name" {
+  rule = "only a senior gives a check, in her own name"
+  expect broken_by_edit("bo", :senior, it => { it.check = check_by("bo") }) == ""
+  expect broken_by_edit("sam", :senior, it => { it.check = check_by("bo") }) == rule
+  expect broken_by_edit("bo", :designer, it => { it.check = check_by("bo") }) != ""
+}
+
+test "changing either factor removes the check" {
+  (changes_speed, keeps_check) = (each(true, false), each(true, false))
+  broken = broken_by_edit("ann", :designer, it => {
+    if changes_speed {
+      it.details.factors.speed = 1.6
+      it.speed_setter_id = "ann"
+    } else {
+      it.details.factors.acceleration = 7
+      it.acceleration_setter_id = "ann"
+    }
+
+    if not keeps_check { it.check = none }
+  })
+
+  expect broken == if keeps_check { "changing either factor removes the check" } else { "" }
+}
+
+test "no curve is deleted, and no history is rewritten" {
+  rule = "no curve is deleted, and no history is rewritten"
+  expect broken_rule("ann", :admin, db => db.history.remove(("1", "first"))) == rule
+  expect broken_rule("ann", :admin, db => {
+    db.curves.remove("1")
+    add_history(edit db, "1", "second")
+  }) == rule
+}
+
+test "each change to a curve goes in its history" {
+  expect broken_rule("ann", :designer, db => {
+    _ = db.curves.update("1", it => { it.is_retired = true })
+  }) == "each change to a curve goes in its history"
 }
