@@ -18,3 +18,11 @@
 .sign-in-again > .row { order: -1 }
 .sign-in-again::backdrop { background: var(--background) }
 fieldset[name=code] { display: contents }
+
+/* Forms and text that people write */
+.field { display: grid; gap: 0.25rem; align-content: start }
+.pair { display: grid; grid-template-columns: 1fr 1fr; gap: 1rem }
+.curve-form { width: 100%; max-width: 42rem }
+.curve-form textarea { min-height: 8rem }
+.written { white-space: pre-wrap; overflow-wrap: anywhere; max-width: 70ch }
+h1 { overflow-wrap: anywhere }

@@ -20,7 +20,11 @@ pub data Curve {
   acceleration_setter_id: Text,
   check: Check? = none,
   is_retired: Bool = false,
-  revision: Int = 1,  // This goes up with each change.
+  revision: Int = 0,  // This goes up each time that the curve is saved.
+}
+
+pub fn Curve.new(details: Details, author_id: Str) -> Curve {
+  Curve { details, author_id, speed_setter_id: author_id, acceleration_setter_id: author_id }
 }
 
 // Whether the entry is this person's own work, in whole or in part.

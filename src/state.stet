@@ -1,9 +1,10 @@
 // What the server saves, and the rules that it follows. Rows are held in memory, and each change is
 // synced to a log on disk before the reply is sent.
+import unicode
 import server/members
 import server/saved_state
 import server/store
-import ./curve { Curve, HistoryEntry }
+import ./curve { Curve, Happening, HistoryEntry }
 import ./curve_rules
 import ./roles { Role }
 
@@ -14,13 +15,35 @@ pub type UserName = Text
 pub type State {
   // By user id. Show these to others, and not email addresses.
   pub names: store.Table<Text, UserName> = store.Table(),
-  pub curves: store.Table<Text, Curve> = store.Table(),  // by id
+  pub curves: store.Table<Text, Curve, store.InMemory, CurveIndexes> = store.Table(),  // by id
 
   // By the curve's id, and then by an id that sorts in the order of time.
   pub history: store.Table<(Text, Text), HistoryEntry> = store.Table(),
 }
 
 pub State is store.Tables
+
+pub data CurveIndexes { name: store.Index<Text> }
+
+pub CurveIndexes is store.Indexes<Text, Curve> {
+  fn add_keys(edit self, _id: Text, curve: Curve) {
+    @name.add_unique(unicode.name_key(curve.details.name))
+  }
+}
+
+pub fn State.curve_named(self, name: Str) -> (Text, Curve)? {
+  @curves.find(it => it.name, unicode.name_key(name))
+}
+
+// Saves a curve as its next revision, and says why in its history.
+pub fn State.save_curve(edit self, edit tx: saved_state.Tx, id: Str, curve: Curve, why: Happening) {
+  @curves.put(id, Curve { ..curve, revision: curve.revision + 1 })
+  @add_to_history(edit tx, id, why)
+}
+
+pub fn State.add_to_history(edit self, edit tx: saved_state.Tx, id: Str, happening: Happening) {
+  @history.insert((id, tx.new_id()), HistoryEntry { user_id: tx.user_id, at: tx.now, happening })
+}
 
 pub const database = saved_state.Database<State>.new()
 

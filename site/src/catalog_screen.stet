@@ -1,4 +1,5 @@
 // Every curve, in a table to search, sort and filter.
+import icons { Icon }
 import extra/data_table { DataTable, column }
 import ../../src/catalog
 import ./layout { Shell }
@@ -16,6 +17,19 @@ view CatalogScreen() at "/curves" in Shell {
   live table = data_table.table(@curves, curve => curve.id, @columns, default_sort: "name")
 
   <title>"Catalog"</title>
-  <h1>"Catalog"</h1>
-  <DataTable table={@table} label="Curves" empty="No curves have been recorded yet."/>
+  <header>
+    <hgroup>
+      <h1>"Catalog"</h1>
+      <p>"Each factor is a curve's peak for a move of one unit in one unit of time."</p>
+    </hgroup>
+    <a class="button primary" href="/curves/new"><Icon name={icons.plus}/>"Record a curve"</a>
+  </header>
+  <DataTable table={@table} label="Curves" empty="No curves have been recorded yet.">
+    view cell(curve, field) {
+      match field {
+        "name" => <a class="row-link" href="/curves/{curve.id}">{curve.name}</a>
+        else => "{@table.cell_text(curve, field)}"
+      }
+    }
+  </DataTable>
 }

@@ -1,0 +1,58 @@
+// The screens on which a curve is typed in.
+import editing { Draft }
+import router
+import ../../src/curve { Details }
+import ../../src/curves
+import ./layout { Field, Shell }
+
+view NewCurveScreen() at "/curves/new" in Shell {
+  var draft = Draft<Details>.blank()
+
+  <title>"Record a curve"</title>
+  <header>
+    <hgroup>
+      <h1>"Record a curve"</h1>
+      <p>"It joins the catalog at once, and can set others aside once a senior has checked it."</p>
+    </hgroup>
+  </header>
+  <form
+    class="card curve-form"
+    edits={edit @draft}
+    key={1}
+    on.submit={
+      id = await Server.curves.record(form)
+      form.reset()
+      router.push("/curves/{id}")
+    }
+  >
+    <CurveFields details={edit @draft}/>
+    <footer>
+      <button type="button" on.click={router.push("/curves")}>"Cancel"</button>
+      <button class="primary">"Record"</button>
+    </footer>
+  </form>
+}
+
+view CurveFields(edit details: Draft<Details>) {
+  <Field label="Name" value={edit @details.name} required autocomplete="off"/>
+  <div class="pair">
+    <Field
+      label="Speed factor"
+      hint="Peak speed is this × distance ÷ time."
+      inputmode="decimal"
+      value={edit @details.factors.speed}
+      required
+    />
+    <Field
+      label="Acceleration factor"
+      hint="Peak acceleration is this × distance ÷ time²."
+      inputmode="decimal"
+      value={edit @details.factors.acceleration}
+      required
+    />
+  </div>
+  <div class="field">
+    <label>"Notes" <textarea value={edit @details.notes}></textarea></label>
+    <small class="muted">"Say where the factors come from, and what the curve suits."</small>
+  </div>
+}

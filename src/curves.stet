@@ -1,0 +1,28 @@
+// Recording curves, and changing them.
+import calls
+import unicode
+import server/backend { Tx, User }
+import ./curve { Curve, CurveName, Details }
+import ./state { State }
+
+// Returns the new curve's id.
+export mutation record(user: User, edit db: State, edit tx: Tx, details: Details) -> Text {
+  id = tx.new_id()
+  check_name_is_free(db, details.name, id)
+  db.save_curve(edit tx, id, Curve(trimmed(details), user.id), :recorded(details.factors))
+  id
+}
+
+fn check_name_is_free(db: State, name: Str, own_id: Str) {
+  (id, other) = db.curve_named(name) else return
+  if id != own_id {
+    kind = if other.is_retired { "a retired curve" } else { "a curve" }
+    fail calls.invalid("The catalog already has {kind} with that name.", field: "name")
+  }
+}
+
+fn trimmed(details: Details) -> Details {
+  name =
+    CurveName.of(unicode.trim(details.name)) else fail calls.invalid("Enter a name.", field: "name")
+  Details { ..details, name }
+}
