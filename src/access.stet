@@ -2,7 +2,9 @@
 // test the user themselves.
 import calls
 import server/backend { User }
+import ../share/listing { Status }
 import ./curve { Curve, HistoryEntry }
+import ./roles { Role }
 import ./state { State }
 
 // Everyone who is signed in may read every curve. They come with their ids, oldest first.
@@ -15,4 +17,59 @@ pub fn curve(db: State, _user: User, id: Str) -> Curve {
 // Everyone who is signed in may read a curve's history too. The newest entry is first.
 pub fn history(db: State, _user: User, curve_id: Str) -> List<HistoryEntry> {
   db.history.all().under(curve_id).reversed().values()
+}
+
+pub type CurveAction = check | withdraw_check
+
+// Returns the curve if the user may do `action` to it. Otherwise the page shows why they may not.
+pub fn curve_to(db: State, user: User, id: Str, action: CurveAction) -> Curve {
+  saved = curve(db, user, id)
+  if refusal(user, saved, action) is some(reason) { fail calls.forbidden(reason) }
+  saved
+}
+
+// The page offers just these, so it never shows a button that the server would refuse.
+pub fn allowed(user: User, saved: Curve) -> List<CurveAction> {
+  CurveAction.all.filter(action => refusal(user, saved, action) is none)
+}
+
+// Returns why the user may not do `action` to this curve, or none if they may.
+pub fn refusal(user: User, saved: Curve, action: CurveAction) -> Str? {
+  // `State.rules` would hold if every check were refused, so this says exactly when one is allowed.
+  claim if action is :check {
+    (result is none)
+      == (user.role >= Role.senior.rank()
+        and user.id != saved.author_id
+        and user.id != saved.speed_setter_id
+        and user.id != saved.acceleration_setter_id
+        and saved.check is none
+        and not saved.is_retired)
+  }
+
+  is_senior = user.role >= Role.senior.rank()
+  refusals(action, is_senior, part_played(user, saved), saved.status())
+}
+
+// A corrector has set one of the factors of a colleague's entry, as they now stand.
+type Part = author | corrector | reader
+
+fn part_played(user: User, saved: Curve) -> Part {
+  if user.id == saved.author_id { return :author }
+  has_set_factor = user.id == saved.speed_setter_id or user.id == saved.acceleration_setter_id
+  if has_set_factor { :corrector } else { :reader }
+}
+
+const own_entry = "This is your own entry, so another senior has to check it."
+const own_factor = "You set one of these factors, so another senior has to check them."
+
+// The first row that matches wins.
+table refusals(action: CurveAction, is_senior: Bool, part: Part, status: Status) -> Str? {
+  :check          | false | _          | _          => "Only a senior can check a curve."
+  :check          | true  | :author    | _          => own_entry
+  :check          | true  | :corrector | _          => own_factor
+  :check          | true  | :reader    | :checked   => "This curve has already been checked."
+  :withdraw_check | false | _          | _          => "Only a senior can withdraw a check."
+  :withdraw_check | true  | _          | :unchecked => "This curve has no check to withdraw."
+  _               | _     | _          | :retired   => "This curve has been retired."
+  _               | _     | _          | _          => none
 }

@@ -1,13 +1,14 @@
 import server/access_test { Customer }
-import server/scenarios { anonymous }
+import server/scenarios { TestClient, anonymous }
 import server/two_worlds
 import ./account { joined, signed_in }
+import ./checks { as_seen, check_curve }
+import ./curves { add_curve }
 import ./main { play }
 import ./people { invited }
 
 // This fails if a user can see or change what's another's, or use what's only for staff. It finds
-// each export by itself, so keep it when you replace the example. If the app is meant to share
-// something, list that here.
+// each export by itself. What the app is meant to share is listed.
 test "each route keeps users apart" with scenarios {
   set_time_limit(5m)
   access_test.run(play, set_up_users, [
@@ -44,13 +45,21 @@ const only_for_admins = """
 fn set_up_users(name: Str) -> Customer {
   (user, signed_out, admin) = (joined(name), joined("old-{name}"), signed_in("admin"))
   expect signed_out.post("/_calls/sign_out", "").status() == 204
-  ((clerk, _), (leaver, leaver_id)) =
-    (invited("clerk-{name}", :senior), invited("left-{name}", :senior))
+  ((senior, _), (leaver, leaver_id)) =
+    (invited("senior-{name}", :senior), invited("left-{name}", :senior))
+  use_catalog(name, user, senior)
   Customer {
     people: [user],
-    staff: [copy admin, copy clerk],  // They may see every user's data.
-    staff_only: ["/_calls/people/*"],
-    refused: [(signed_out, "/_calls/account/my_name"), (clerk, only_for_admins)],
+    staff: [copy admin, copy senior],  // They may see every user's data.
+    staff_only: ["/_calls/people/*", "/_calls/checks/*"],
+    refused: [(signed_out, "/_calls/account/my_name"), (senior, only_for_admins)],
     leavers: [(leaver, admin.new_call(Server.people.set_disabled(leaver_id, true)))],
   }
+}
+
+// These calls only work with what the caller has seen, so the test can't make them up.
+fn use_catalog(name: Str, designer: TestClient, senior: TestClient) {
+  id = add_curve(designer, "Curve of {name}", 1.5, 6)
+  check_curve(senior, id)
+  senior.send(Server.checks.withdraw(as_seen(senior, id), "It needs another look."))
 }

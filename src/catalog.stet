@@ -1,22 +1,19 @@
 // Reading the catalog, which everyone who is signed in shares.
-import fields
 import server/backend { User }
-import ../share/factors { Factors }
-import ./access
+import ../share/listing { Listing, Status }
+import ./access { CurveAction }
 import ./account
-import ./curve { Details, Happening }
+import ./curve { Curve, Details, Happening }
 import ./state { State }
-
-pub data Listing { key id: Text, name: Text, factors: Factors, author: Text }
-
-pub Listing is fields.Fields
 
 export query list(user: User, db: State) -> List<Listing> {
   access.curves(db, user).map(((id, curve)) => Listing {
     id,
     name: curve.details.name,
     factors: curve.details.factors,
+    status: curve.status(),
     author: account.name_of(db, curve.author_id),
+    notes: curve.details.notes,
   })
 }
 
@@ -24,15 +21,35 @@ export query list(user: User, db: State) -> List<Listing> {
 // curve has been saved since, even if it was changed and then changed back.
 pub data Entry { id: Text, revision: Int, details: Details }
 
+pub fn Entry.new(id: Str, saved: Curve) -> Entry {
+  Entry { id, revision: saved.revision, details: saved.details }
+}
+
+pub data SignedCheck { checker: Text, at: Moment }
 pub data HistoryLine { person: Text, at: Moment, happening: Happening }
 
-pub data CurvePage { entry: Entry, author: Text, history: List<HistoryLine> }
+pub data CurvePage {
+  entry: Entry,
+  author: Text,
+  status: Status,
+  check: SignedCheck?,
+  allowed: List<CurveAction>,
+  check_refusal: Text?,  // This says why the reader can't check it.
+  history: List<HistoryLine>,
+}
 
 export query page(user: User, db: State, id: Text) -> CurvePage {
   saved = access.curve(db, user, id)
   CurvePage {
-    entry: Entry { id, revision: saved.revision, details: saved.details },
+    entry: Entry(id, saved),
     author: account.name_of(db, saved.author_id),
+    status: saved.status(),
+    check: saved.check.map(it => SignedCheck {
+      checker: account.name_of(db, it.checker_id),
+      at: it.at,
+    }),
+    allowed: access.allowed(user, saved),
+    check_refusal: access.refusal(user, saved, :check).map(reason => Text(reason)),
     history: access.history(db, user, id).map(it => HistoryLine {
       person: account.name_of(db, it.user_id),
       at: it.at,

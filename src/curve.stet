@@ -1,5 +1,6 @@
 // A curve as it's saved.
 import ../share/factors { Factors }
+import ../share/listing { Status }
 
 // A form shows the message that follows each `where`.
 pub type CurveName = Text
@@ -27,9 +28,10 @@ pub fn Curve.new(details: Details, author_id: Str) -> Curve {
   Curve { details, author_id, speed_setter_id: author_id, acceleration_setter_id: author_id }
 }
 
-// Whether the entry is this person's own work, in whole or in part.
-pub fn Curve.is_work_of(self, user_id: Str) -> Bool {
-  user_id == @author_id or user_id == @speed_setter_id or user_id == @acceleration_setter_id
+pub fn Curve.status(self) -> Status {
+  claim (result is :checked) == (@check is not none and not @is_retired)
+
+  if @is_retired { :retired } else if @check is none { :unchecked } else { :checked }
 }
 
 pub type Remark = Text

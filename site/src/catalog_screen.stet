@@ -1,7 +1,9 @@
 // Every curve, in a table to search, sort and filter.
 import icons { Icon }
-import extra/data_table { DataTable, column }
+import extra/data_table { DataTable, FilterOption, column }
+import ../../share/listing { Status }
 import ../../src/catalog
+import ./checking { StatusBadge }
 import ./layout { Shell }
 
 view Home() at "/" in Shell { <a href="/curves">"Open the catalog"</a> }
@@ -9,10 +11,14 @@ view Home() at "/" in Shell { <a href="/curves">"Open the catalog"</a> }
 view CatalogScreen() at "/curves" in Shell {
   live curves = await Server.catalog.list()
   live columns = [
-    column("name", "Curve"),
+    column("name", "Curve", also_shows: ["notes"]),
     column("factors.speed", "Speed factor"),
     column("factors.acceleration", "Acceleration factor"),
-    column("author", "Recorded by"),
+    column("author", "Recorded by", filter: true),
+    column("status", "Status", options: Status.all.map(it => FilterOption {
+      value: it.name,
+      label: it.label,
+    })),
   ]
   live table = data_table.table(@curves, curve => curve.id, @columns, default_sort: "name")
 
@@ -28,6 +34,7 @@ view CatalogScreen() at "/curves" in Shell {
     view cell(curve, field) {
       match field {
         "name" => <a class="row-link" href="/curves/{curve.id}">{curve.name}</a>
+        "status" => <StatusBadge status={curve.status}/>
         else => "{@table.cell_text(curve, field)}"
       }
     }

@@ -1,5 +1,6 @@
 // One curve's page in the handbook.
 import ../../src/catalog
+import ./checking { CheckPanel }
 import ./history { History }
 import ./layout { Shell }
 
@@ -14,6 +15,7 @@ view CurveScreen(id: Text) at "/curves/{id}" in Shell {
       <p>"Recorded by {@page.author}"</p>
     </hgroup>
   </header>
+  <CheckPanel page={@page}/>
   <dl class="stats">
     <div><dt>"Speed factor"</dt><dd>"{@details.factors.speed}"</dd></div>
     <div><dt>"Acceleration factor"</dt><dd>"{@details.factors.acceleration}"</dd></div>

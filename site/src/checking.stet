@@ -1,0 +1,81 @@
+// A curve's check, and the buttons that give and withdraw it.
+import calls
+import icons { Icon }
+import locale
+import widgets/dialog
+import widgets/toasts
+import ../../share/listing { Status }
+import ../../src/catalog { CurvePage, Entry }
+import ../../src/checks
+
+pub view StatusBadge(status: Status) {
+  <span class="status" class.success={status is :checked} class.warning={status is :unchecked}>
+    {status.label}
+  </span>
+}
+
+pub view CheckPanel(page: CurvePage) {
+  <div class="check-panel {page.status.name}">
+    if page.status is :retired {
+      <Icon name={icons.archive}/>
+      <p><strong>"Retired"</strong><small>"It's in no comparison, and beats nothing."</small></p>
+    } else if page.check is some(check) {
+      <Icon name={icons.badge_check}/>
+      <p>
+        <strong>"Checked by {check.checker} on {locale.date_time(check.at)}"</strong>
+        <small>"Changing either factor removes the check."</small>
+      </p>
+    } else {
+      <Icon name={icons.hourglass}/>
+      <p>
+        <strong>"Awaiting check"</strong>
+        <small>{page.check_refusal else "Check both factors against their source."}</small>
+      </p>
+    }
+    if page.allowed.has(:check) { <CheckButton entry={page.entry}/> }
+    if page.allowed.has(:withdraw_check) { <WithdrawButton entry={page.entry}/> }
+  </div>
+}
+
+// If the entry has changed since it was first shown, a press is stopped once, and the page says so.
+pub view CheckButton(entry: Entry) {
+  live decision = calls.deciding_on(entry)
+
+  <button
+    class="primary"
+    aria-label="Mark {entry.details.name} as checked"
+    on.click={
+      await Server.checks.give(@decision.seen)
+      toasts.show("You've checked {entry.details.name}.", kind: :success)
+    }
+  >
+    <Icon name={icons.check}/>"Mark as checked"
+  </button>
+}
+
+view WithdrawButton(entry: Entry) {
+  live decision = calls.deciding_on(entry)
+  var is_asking = false
+
+  <button on.click={@is_asking = true}>"Withdraw check"</button>
+  if @is_asking {
+    <dialog.Dialog aria-label="Withdraw this check?" on.close={@is_asking = false}>
+      <form
+        on.submit={
+          await Server.checks.withdraw(@decision.seen, form)
+          @is_asking = false
+        }
+      >
+        <h2>"Withdraw this check?"</h2>
+        <p class="muted">
+          "{entry.details.name} will set no curve aside until it's checked again."
+        </p>
+        <label>"Reason" <textarea name="reason" required autofocus></textarea></label>
+        <footer>
+          <button type="button" on.click={@is_asking = false}>"Cancel"</button>
+          <button class="danger">"Withdraw"</button>
+        </footer>
+      </form>
+    </dialog.Dialog>
+  }
+}

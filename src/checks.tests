@@ -1,0 +1,85 @@
+import tasks
+import test_tabs { css }
+import server/scenarios { TestClient, becomes_true }
+import ./account { joined }
+import ./curves { add_curve, page_of }
+import ./main { play }
+import ./people { invited }
+
+with scenarios
+
+pub fn senior(name: Str) -> TestClient { invited(name, :senior).0 }
+
+pub fn as_seen(reader: TestClient, id: Str) -> Seen<Entry> { Seen.of(page_of(reader, id).entry) }
+
+pub fn check_curve(checker: TestClient, id: Str) {
+  checker.send(Server.checks.give(as_seen(checker, id)))
+}
+
+test "a senior checks a curve and then withdraws that, as its author watches" with test_tabs {
+  play(() => {
+    ann = joined("ann")
+    address = "/curves/{add_curve(ann, "Cubic", 1.5, 6)}"
+    (author, checker) = (ann.open_tab(address), senior("sue").open_tab(address))
+    expect author.is_visible("Only a senior can check a curve.")
+    expect not author.is_visible("Mark Cubic as checked")
+
+    checker.click("Mark Cubic as checked")
+    expect becomes_true(2s, () => author.has_text(css(".check-panel"), "Checked by sue on Mar 1"))
+    expect not author.is_visible("Withdraw check")
+
+    checker.click("Withdraw check")
+    checker.type("Reason", "I read the wrong row.")
+    checker.click("Withdraw")
+    expect becomes_true(2s, () => author.is_visible("Awaiting check"))
+    expect author.is_visible("I read the wrong row.")
+    expect author.texts(css(".history p")) == [
+      "sue withdrew the check",
+      "sue checked it as 1.5000 and 6.0000",
+      "ann recorded it as 1.5000 and 6.0000",
+    ]
+  })
+}
+
+test "nobody checks her own entry, whatever her role" {
+  play(() => {
+    (sue, _) = invited("sue", each(:senior, :admin))
+    id = add_curve(sue, "Cubic", 1.5, 6)
+    expect check_curve(sue, id) fails e and e.message.starts_with("This is your own entry")
+    expect page_of(sue, id).status is :unchecked and not page_of(sue, id).allowed.has(:check)
+  })
+}
+
+test "a designer can't give or withdraw a check by calling the server" {
+  play(() => {
+    bo = joined("bo")
+    id = add_curve(joined("ann"), "Cubic", 1.5, 6)
+    expect check_curve(bo, id) fails e and e.kind is :forbidden
+    check_curve(senior("sue"), id)
+    expect bo.send(Server.checks.withdraw(as_seen(bo, id), "No.")) fails e and e.kind is :forbidden
+  })
+}
+
+test "a check that arrives late doesn't undo a withdrawal" {
+  play(() => {
+    (sue, sam) = (senior("sue"), senior("sam"))
+    id = add_curve(joined("ann"), "Cubic", 1.5, 6)
+    late = Server.checks.give(as_seen(sam, id))
+    check_curve(sue, id)
+    sue.send(Server.checks.withdraw(as_seen(sue, id), "The source has a misprint."))
+    expect sam.send(late) fails e and e.code == "changed_elsewhere"
+  })
+}
+
+test "of three seniors who check a curve at once, one does and the others are told" {
+  play(() => {
+    id = add_curve(joined("ann"), "Cubic", 1.5, 6)
+    seniors = ["sue", "sam", "sid"].map(name => senior(name))
+    seen = as_seen(seniors[0], id)
+    simulate(only: [], () => {
+      replies = tasks.map_index(3, i => seniors[i].post_call(Server.checks.give(seen)))
+      expect replies.count(reply => reply.status() == 200) == 1
+      expect replies.count(reply => reply.contains("has already been checked")) == 2
+    })
+  })
+}
