@@ -19,7 +19,7 @@ pub fn history(db: State, _user: User, curve_id: Str) -> List<HistoryEntry> {
   db.history.all().under(curve_id).reversed().values()
 }
 
-pub type CurveAction = check | withdraw_check
+pub type CurveAction = check | withdraw_check | update
 
 // Returns the curve if the user may do `action` to it. Otherwise the page shows why they may not.
 pub fn curve_to(db: State, user: User, id: Str, action: CurveAction) -> Curve {
@@ -59,17 +59,19 @@ fn part_played(user: User, saved: Curve) -> Part {
   if has_set_factor { :corrector } else { :reader }
 }
 
+const not_yours = "Only its author or a senior can change a curve."
 const own_entry = "This is your own entry, so another senior has to check it."
 const own_factor = "You set one of these factors, so another senior has to check them."
 
 // The first row that matches wins.
 table refusals(action: CurveAction, is_senior: Bool, part: Part, status: Status) -> Str? {
-  :check          | false | _          | _          => "Only a senior can check a curve."
-  :check          | true  | :author    | _          => own_entry
-  :check          | true  | :corrector | _          => own_factor
-  :check          | true  | :reader    | :checked   => "This curve has already been checked."
-  :withdraw_check | false | _          | _          => "Only a senior can withdraw a check."
-  :withdraw_check | true  | _          | :unchecked => "This curve has no check to withdraw."
-  _               | _     | _          | :retired   => "This curve has been retired."
-  _               | _     | _          | _          => none
+  :check          | false | _                     | _          => "Only a senior can check a curve."
+  :check          | true  | :author               | _          => own_entry
+  :check          | true  | :corrector            | _          => own_factor
+  :check          | true  | :reader               | :checked   => "This curve has already been checked."
+  :withdraw_check | false | _                     | _          => "Only a senior can withdraw a check."
+  :withdraw_check | true  | _                     | :unchecked => "This curve has no check to withdraw."
+  :update         | false | :corrector or :reader | _          => not_yours
+  _               | _     | _                     | :retired   => "This curve has been retired."
+  _               | _     | _                     | _          => none
 }

@@ -3,7 +3,7 @@ import server/scenarios { TestClient, anonymous }
 import server/two_worlds
 import ./account { joined, signed_in }
 import ./checks { as_seen, check_curve }
-import ./curves { add_curve }
+import ./curves { add_curve, details_of, rewrite }
 import ./main { play }
 import ./people { invited }
 
@@ -60,6 +60,7 @@ fn set_up_users(name: Str) -> Customer {
 // These calls only work with what the caller has seen, so the test can't make them up.
 fn use_catalog(name: Str, designer: TestClient, senior: TestClient) {
   id = add_curve(designer, "Curve of {name}", 1.5, 6)
+  rewrite(designer, id, details_of("Curve of {name}", 2, 4))
   check_curve(senior, id)
   senior.send(Server.checks.withdraw(as_seen(senior, id), "It needs another look."))
 }

@@ -34,6 +34,23 @@ pub fn Curve.status(self) -> Status {
   if @is_retired { :retired } else if @check is none { :unchecked } else { :checked }
 }
 
+// Returns the curve as `editor_id` has rewritten it.
+pub fn Curve.edited(self, details: Details, editor_id: Str) -> Curve {
+  claim result.details == details
+  claim if details.factors == @details.factors {
+    result.check == @check
+  } else {
+    result.check is none
+  }
+
+  (before, after) = (@details.factors, details.factors)
+  var curve = Curve { ..self, details }
+  if after.speed != before.speed { curve.speed_setter_id = editor_id }
+  if after.acceleration != before.acceleration { curve.acceleration_setter_id = editor_id }
+  if after != before { curve.check = none }
+  curve
+}
+
 pub type Remark = Text
   where not it.is_blank() and it.char_count() <= 1_000, "Write from 1 to 1,000 characters."
 
@@ -47,6 +64,17 @@ pub type Happening =
   | remarked(Remark)
   | retired
   | restored
+
+// What an edit amounts to, for the curve's history.
+pub fn changes(before: Details, after: Details) -> List<Happening> {
+  claim result.is_empty() == (before == after)
+
+  var found = List<Happening>()
+  if after.name != before.name { found.push(:renamed(before.name, after.name)) }
+  if after.notes != before.notes { found.push(:changed_notes) }
+  if after.factors != before.factors { found.push(:changed_factors(before.factors, after.factors)) }
+  found
+}
 
 // One line of a curve's history.
 pub data HistoryEntry { user_id: Text, at: Moment, happening: Happening }

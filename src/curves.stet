@@ -1,7 +1,8 @@
 // Recording curves, and changing them.
-import calls
+import calls { Edit }
 import unicode
 import server/backend { Tx, User }
+import ./access
 import ./curve { Curve, CurveName, Details }
 import ./state { State }
 
@@ -11,6 +12,25 @@ export mutation record(user: User, edit db: State, edit tx: Tx, details: Details
   check_name_is_free(db, details.name, id)
   db.save_curve(edit tx, id, Curve(trimmed(details), user.id), :recorded(details.factors))
   id
+}
+
+export mutation update(
+  user: User,
+  edit db: State,
+  edit tx: Tx,
+  id: Text,
+  change: Edit<Details>,
+) -> Details {
+  saved = access.curve_to(db, user, id, :update)
+  details = trimmed(change.over(saved.details))
+  check_name_is_free(db, details.name, id)
+
+  // Saving the form as it was mustn't make a revision, which would stop a check that's under way.
+  var changes = curve.changes(saved.details, details)
+  last_change = changes.pop() else return details
+  for earlier in changes { db.add_to_history(edit tx, id, earlier) }
+  db.save_curve(edit tx, id, saved.edited(details, user.id), last_change)
+  details
 }
 
 fn check_name_is_free(db: State, name: Str, own_id: Str) {

@@ -3,6 +3,7 @@ import server/scenarios { TestClient, kill, start, wait }
 import ../share/factors { AccelerationFactor, Factors, SpeedFactor }
 import ./account { joined }
 import ./catalog { CurvePage }
+import ./checks { as_seen, check_curve, senior }
 import ./main { play }
 
 with scenarios
@@ -22,6 +23,10 @@ pub fn add_curve(
 }
 
 pub fn page_of(reader: TestClient, id: Str) -> CurvePage { reader.send(Server.catalog.page(id)) }
+
+pub fn rewrite(editor: TestClient, id: Str, details: Details) {
+  _ = editor.send(Server.curves.update(id, Edit.of(page_of(editor, id).entry.details, details)))
+}
 
 fn fill_in(tab: BrowserTab, name: Str, speed: Str, acceleration: Str) {
   tab.type("Name", name)
@@ -79,5 +84,104 @@ test "a curve is recorded once whatever the network does, and outlasts a restart
     kill()
     start([])
     expect ann.send(Server.catalog.list()).map(it => it.name) == ["Cubic"]
+  })
+}
+
+// ## Editing
+
+test "changing either factor warns first, and removes the check until it's renewed" with test_tabs {
+  play(() => {
+    (ann, sue) = (joined("ann"), senior("sue"))
+    id = add_curve(ann, "Cubic", 1.5, 6)
+    check_curve(sue, id)
+    (label, typed, factors) = each(
+      ("Speed factor", "1.5001", "1.5001 and 6.0000"),
+      ("Acceleration factor", "5.9", "1.5000 and 5.9000"),
+    )
+
+    tab = ann.open_tab("/curves/{id}")
+    tab.click("Edit")
+    expect not tab.screen().contains("removes the check")
+    tab.type(label, typed)
+    expect tab.screen().contains("removes the check")
+    tab.click("Save")
+    expect tab.is_visible("Awaiting check")
+    expect tab.is_visible("ann changed the factors from 1.5000 and 6.0000 to {factors}")
+
+    // Putting the old number back doesn't bring the check back.
+    rewrite(ann, id, details_of("Cubic", 1.5, 6))
+    expect page_of(ann, id).status is :unchecked
+    check_curve(sue, id)
+    expect page_of(ann, id).status is :checked
+  })
+}
+
+test "a new name or new notes keep the check, and saving no change makes no revision"
+    with test_tabs {
+  play(() => {
+    ann = joined("ann")
+    id = add_curve(ann, "Cubic", 1.5, 6)
+    check_curve(senior("sue"), id)
+    before = page_of(ann, id)
+    rewrite(ann, id, details_of("Cubic ", 1.5, 6))
+    expect page_of(ann, id) == before
+
+    rewrite(ann, id, Details { ..details_of("CUBIC", 1.5, 6), notes: "Simple." })
+    expect page_of(ann, id).status is :checked
+    expect ann.open_tab("/curves/{id}").texts(css(".history p"))[..2]
+      == ["ann changed the notes", "ann renamed it from “Cubic” to “CUBIC”"]
+  })
+}
+
+test "a senior can't check a factor that she set, even after someone changes the other" {
+  play(() => {
+    (ann, sue) = (joined("ann"), senior("sue"))
+    id = add_curve(ann, "Cubic", 1.5, 6)
+    rewrite(sue, id, each(details_of("Cubic", 1.6, 6), details_of("Cubic", 1.5, 7)))
+    rewrite(ann, id, details_of("Cubic", 1.6, 7))
+    expect check_curve(sue, id) fails e and e.message.starts_with("You set one of these factors")
+    check_curve(senior("sam"), id)
+  })
+}
+
+test "a designer can't edit a colleague's curve, or give her own a name that's taken"
+    with test_tabs {
+  play(() => {
+    bo = joined("bo")
+    (anns, bos) = (add_curve(joined("ann"), "Cubic", 1.5, 6), add_curve(bo, "Parabolic", 2, 4))
+    expect not bo.open_tab("/curves/{anns}").is_visible("Edit")
+    expect rewrite(bo, anns, details_of("Cubic", 2, 4)) fails e and e.kind is :forbidden
+    expect rewrite(bo, bos, details_of("Cubic", 2, 4)) fails e and e.message.contains("that name")
+  })
+}
+
+test "a senior never checks factors that changed after she opened the page" with test_tabs {
+  play(() => {
+    (ann, sue) = (joined("ann"), senior("sue"))
+    id = add_curve(ann, "Cubic", 1.5, 6)
+    (tab, stale) = (sue.open_tab("/curves/{id}"), as_seen(sue, id))
+    rewrite(ann, id, details_of("Cubic", 1.5, 0.6))
+    expect sue.send(Server.checks.give(stale)) fails e and e.code == "changed_elsewhere"
+
+    wait(2s)
+    tab.click("Mark Cubic as checked")
+    expect tab.screen().contains("has changed since") and page_of(ann, id).status is :unchecked
+    tab.click("Mark Cubic as checked")
+    expect page_of(ann, id).status is :checked
+  })
+}
+
+test "an edit doesn't overwrite a colleague's until the person says so" with test_tabs {
+  play(() => {
+    (ann, sue) = (joined("ann"), senior("sue"))
+    id = add_curve(ann, "Cubic", 1.5, 6)
+    tab = ann.open_tab("/curves/{id}/edit")
+    tab.type("Speed factor", "1.7")
+    rewrite(sue, id, details_of("Cubic", 1.6, 6))
+    tab.click("Save")
+    expect page_of(ann, id).entry.details.factors.speed == 1.6
+    tab.click("Keep mine")
+    tab.click("Save")
+    expect page_of(ann, id).entry.details.factors.speed == 1.7
   })
 }

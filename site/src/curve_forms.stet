@@ -1,6 +1,7 @@
 // The screens on which a curve is typed in.
 import editing { Draft }
 import router
+import ../../src/catalog
 import ../../src/curve { Details }
 import ../../src/curves
 import ./layout { Field, Shell }
@@ -29,6 +30,36 @@ view NewCurveScreen() at "/curves/new" in Shell {
     <footer>
       <button type="button" on.click={router.push("/curves")}>"Cancel"</button>
       <button class="primary">"Record"</button>
+    </footer>
+  </form>
+}
+
+view EditCurveScreen(id: Text) at "/curves/{id}/edit" in Shell {
+  live page = await Server.catalog.page(id)
+  live saved = @page.entry.details
+  var draft = Draft.of(@saved)
+  live removes_check = @page.status is :checked and @draft.factors.value() != @saved.factors
+
+  <title>"Edit {@saved.name}"</title>
+  <h1>"Edit {@saved.name}"</h1>
+  <form
+    class="card curve-form"
+    edits={edit @draft}
+    key={id}
+    on.submit={
+      await Server.curves.update(id, form)
+      router.push("/curves/{id}")
+    }
+  >
+    <CurveFields details={edit @draft}/>
+    if @removes_check {
+      <p class="alert warning" role="status">
+        "Saving a new factor removes the check, until a senior other than you renews it."
+      </p>
+    }
+    <footer>
+      <button type="button" on.click={router.push("/curves/{id}")}>"Cancel"</button>
+      <button class="primary">"Save"</button>
     </footer>
   </form>
 }

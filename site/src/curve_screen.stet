@@ -1,4 +1,5 @@
 // One curve's page in the handbook.
+import icons { Icon }
 import ../../src/catalog
 import ./checking { CheckPanel }
 import ./history { History }
@@ -14,6 +15,9 @@ view CurveScreen(id: Text) at "/curves/{id}" in Shell {
       <h1>{@details.name}</h1>
       <p>"Recorded by {@page.author}"</p>
     </hgroup>
+    if @page.allowed.has(:update) {
+      <a class="button" href="/curves/{id}/edit"><Icon name={icons.pencil}/>"Edit"</a>
+    }
   </header>
   <CheckPanel page={@page}/>
   <dl class="stats">
