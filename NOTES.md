@@ -44,5 +44,6 @@ Comparing:
 - A peak that's exactly at a limit is within it. Either limit may be left blank.
 - Peaks are shown rounded up to four decimals, so none looks gentler than it is. Which curve beats
   which goes by the exact values.
-- A retired curve keeps its page and its history, but is in no comparison and beats nothing.
+- A retired curve keeps its page and its history, but is in no comparison and beats nothing. It
+  loses its check, so once restored it needs a new one.
 - A check stands if its senior is later demoted or disabled.

@@ -19,7 +19,7 @@ pub fn history(db: State, _user: User, curve_id: Str) -> List<HistoryEntry> {
   db.history.all().under(curve_id).reversed().values()
 }
 
-pub type CurveAction = check | withdraw_check | update
+pub type CurveAction = check | withdraw_check | update | retire | restore
 
 // Returns the curve if the user may do `action` to it. Otherwise the page shows why they may not.
 pub fn curve_to(db: State, user: User, id: Str, action: CurveAction) -> Curve {
@@ -71,7 +71,9 @@ table refusals(action: CurveAction, is_senior: Bool, part: Part, status: Status)
   :check          | true  | :reader               | :checked   => "This curve has already been checked."
   :withdraw_check | false | _                     | _          => "Only a senior can withdraw a check."
   :withdraw_check | true  | _                     | :unchecked => "This curve has no check to withdraw."
-  :update         | false | :corrector or :reader | _          => not_yours
+  _               | false | :corrector or :reader | _          => not_yours
+  :restore        | _     | _                     | :retired   => none
+  :restore        | _     | _                     | _          => "This curve isn't retired."
   _               | _     | _                     | :retired   => "This curve has been retired."
   _               | _     | _                     | _          => none
 }

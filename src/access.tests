@@ -15,6 +15,7 @@ test "each route keeps users apart" with scenarios {
     :shared("/_calls/account/join"),
     :shared("/_calls/reset/*"),
     :shared("/_calls/catalog/*"),
+    :shared("/_calls/curves/remark"),
   ])
 }
 
@@ -63,4 +64,6 @@ fn use_catalog(name: Str, designer: TestClient, senior: TestClient) {
   rewrite(designer, id, details_of("Curve of {name}", 2, 4))
   check_curve(senior, id)
   senior.send(Server.checks.withdraw(as_seen(senior, id), "It needs another look."))
+  designer.send(Server.curves.retire(as_seen(designer, id)))
+  designer.send(Server.curves.restore(as_seen(designer, id)))
 }

@@ -1,9 +1,10 @@
 // Recording curves, and changing them.
-import calls { Edit }
+import calls { Edit, Seen }
 import unicode
 import server/backend { Tx, User }
 import ./access
-import ./curve { Curve, CurveName, Details }
+import ./catalog { Entry }
+import ./curve { Curve, CurveName, Details, Remark }
 import ./state { State }
 
 // Returns the new curve's id.
@@ -31,6 +32,26 @@ export mutation update(
   for earlier in changes { db.add_to_history(edit tx, id, earlier) }
   db.save_curve(edit tx, id, saved.edited(details, user.id), last_change)
   details
+}
+
+// The check goes too, or else an author could put back, as checked, what a senior had taken out.
+export mutation retire(user: User, edit db: State, edit tx: Tx, seen: Seen<Entry>) {
+  id = seen.value.id
+  saved = access.curve_to(db, user, id, :retire)
+  seen.check_unchanged(Entry(id, saved))
+  db.save_curve(edit tx, id, Curve { ..saved, is_retired: true, check: none }, :retired)
+}
+
+export mutation restore(user: User, edit db: State, edit tx: Tx, seen: Seen<Entry>) {
+  id = seen.value.id
+  saved = access.curve_to(db, user, id, :restore)
+  seen.check_unchanged(Entry(id, saved))
+  db.save_curve(edit tx, id, Curve { ..saved, is_retired: false }, :restored)
+}
+
+export mutation remark(user: User, edit db: State, edit tx: Tx, id: Text, words: Remark) {
+  _ = access.curve(db, user, id)
+  db.add_to_history(edit tx, id, :remarked(words))
 }
 
 fn check_name_is_free(db: State, name: Str, own_id: Str) {

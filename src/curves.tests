@@ -185,3 +185,41 @@ test "an edit doesn't overwrite a colleague's until the person says so" with tes
     expect page_of(ann, id).entry.details.factors.speed == 1.7
   })
 }
+
+// ## Retiring and remarking
+
+test "a retired curve can't be checked or edited, and once restored needs a new check"
+    with test_tabs {
+  play(() => {
+    (ann, bo, sue) = (joined("ann"), joined("bo"), senior("sue"))
+    id = add_curve(ann, "Cubic", 1.5, 6)
+    check_curve(sue, id)
+    expect bo.send(Server.curves.retire(as_seen(bo, id))) fails e and e.kind is :forbidden
+
+    tab = ann.open_tab("/curves/{id}")
+    tab.click("Retire")
+    tab.click("Retire it")
+    expect tab.is_visible("Retired")
+    expect check_curve(sue, id) fails e and e.message == "This curve has been retired."
+    expect rewrite(ann, id, details_of("Cubic", 2, 4)) fails e and e.kind is :forbidden
+    expect add_curve(bo, "Cubic", 2, 4) fails e and e.message.contains("a retired curve")
+    expect bo.send(Server.curves.restore(as_seen(bo, id))) fails e and e.kind is :forbidden
+
+    tab.click("Restore")
+    expect tab.is_visible("Awaiting check")
+  })
+}
+
+test "anyone can remark on a curve, which doesn't stop a check that's under way" with test_tabs {
+  play(() => {
+    (ann, sue) = (joined("ann"), senior("sue"))
+    id = add_curve(ann, "Cubic", 1.5, 6)
+    seen = as_seen(sue, id)
+    tab = joined("bo").open_tab("/curves/{id}")
+    tab.type("Remark", "Which book is this from?")
+    tab.click("Post")
+    expect tab.is_visible("bo remarked") and tab.is_visible("Which book is this from?")
+    sue.send(Server.checks.give(seen))
+    expect ann.send(Server.curves.remark("nothing", "Hello")) fails e and e.kind is :not_found
+  })
+}

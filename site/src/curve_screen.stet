@@ -1,6 +1,9 @@
 // One curve's page in the handbook.
+import calls
 import icons { Icon }
-import ../../src/catalog
+import widgets/dialog
+import ../../src/catalog { CurvePage }
+import ../../src/curves
 import ./checking { CheckPanel }
 import ./history { History }
 import ./layout { Shell }
@@ -15,9 +18,7 @@ view CurveScreen(id: Text) at "/curves/{id}" in Shell {
       <h1>{@details.name}</h1>
       <p>"Recorded by {@page.author}"</p>
     </hgroup>
-    if @page.allowed.has(:update) {
-      <a class="button" href="/curves/{id}/edit"><Icon name={icons.pencil}/>"Edit"</a>
-    }
+    <Actions page={@page}/>
   </header>
   <CheckPanel page={@page}/>
   <dl class="stats">
@@ -35,7 +36,56 @@ view CurveScreen(id: Text) at "/curves/{id}" in Shell {
     </section>
     <section>
       <h2>"History"</h2>
+      <RemarkForm curve_id={id}/>
       <History lines={@page.history}/>
     </section>
   </div>
+}
+
+view Actions(page: CurvePage) {
+  live decision = calls.deciding_on(page.entry)
+
+  <div class="row">
+    if page.allowed.has(:retire) {
+      <button
+        class="ghost"
+        on.click={
+          question = "Retire {page.entry.details.name}?"
+          detail = "It leaves every comparison and loses any check. It can be restored later."
+          if await dialog.confirm(question, detail, accept: "Retire it", is_destructive: true) {
+            await Server.curves.retire(@decision.seen)
+          }
+        }
+      >
+        <Icon name={icons.archive}/>"Retire"
+      </button>
+    }
+    if page.allowed.has(:restore) {
+      <button on.click={await Server.curves.restore(@decision.seen)}>"Restore"</button>
+    }
+    if page.allowed.has(:update) {
+      <a class="button" href="/curves/{page.entry.id}/edit"><Icon name={icons.pencil}/>"Edit"</a>
+    }
+  </div>
+}
+
+view RemarkForm(curve_id: Text) {
+  <form
+    class="row"
+    on.submit={
+      await Server.curves.remark(curve_id, form)
+      form.reset()
+    }
+  >
+    <div>
+      <input
+        name="words"
+        aria-label="Remark"
+        placeholder="Ask, or add a remark"
+        required
+        autocomplete="off"
+      />
+    </div>
+    <button>"Post"</button>
+  </form>
 }
