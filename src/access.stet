@@ -59,18 +59,20 @@ fn part_played(user: User, saved: Curve) -> Part {
   if has_set_factor { :corrector } else { :reader }
 }
 
-const not_yours = "Only its author or a senior can change a curve."
+const only_seniors = "Only a senior can give or withdraw a check."
 const own_entry = "This is your own entry, so another senior has to check it."
 const own_factor = "You set one of these factors, so another senior has to check them."
+const already_checked = "This curve has already been checked."
+const not_yours = "Only its author or a senior can change a curve."
 
 // The first row that matches wins.
 table refusals(action: CurveAction, is_senior: Bool, part: Part, status: Status) -> Str? {
-  :check          | false | _                     | _          => "Only a senior can check a curve."
+  :check          | false | _                     | _          => only_seniors
   :check          | true  | :author               | _          => own_entry
   :check          | true  | :corrector            | _          => own_factor
-  :check          | true  | :reader               | :checked   => "This curve has already been checked."
-  :withdraw_check | false | _                     | _          => "Only a senior can withdraw a check."
-  :withdraw_check | true  | _                     | :unchecked => "This curve has no check to withdraw."
+  :check          | true  | :reader               | :checked   => already_checked
+  :withdraw_check | false | _                     | _          => only_seniors
+  :withdraw_check | true  | _                     | :unchecked => "This curve has no check."
   _               | false | :corrector or :reader | _          => not_yours
   :restore        | _     | _                     | :retired   => none
   :restore        | _     | _                     | _          => "This curve isn't retired."

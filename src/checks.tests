@@ -21,7 +21,7 @@ test "a senior checks a curve and then withdraws that, as its author watches" wi
     ann = joined("ann")
     address = "/curves/{add_curve(ann, "Cubic", 1.5, 6)}"
     (author, checker) = (ann.open_tab(address), senior("sue").open_tab(address))
-    expect author.is_visible("Only a senior can check a curve.")
+    expect author.is_visible("Only a senior can give or withdraw a check.")
     expect not author.is_visible("Mark Cubic as checked")
 
     checker.click("Mark Cubic as checked")

@@ -56,25 +56,12 @@ pub type Remark = Text
 
 pub type Happening =
   | recorded(Factors)
-  | changed_factors(before: Factors, after: Factors)
-  | renamed(before: Text, after: Text)
-  | changed_notes
+  | edited(before: Details, after: Details)
   | checked(Factors)
   | withdrew_check(Remark)
   | remarked(Remark)
   | retired
   | restored
-
-// What an edit amounts to, for the curve's history.
-pub fn changes(before: Details, after: Details) -> List<Happening> {
-  claim result.is_empty() == (before == after)
-
-  var found = List<Happening>()
-  if after.name != before.name { found.push(:renamed(before.name, after.name)) }
-  if after.notes != before.notes { found.push(:changed_notes) }
-  if after.factors != before.factors { found.push(:changed_factors(before.factors, after.factors)) }
-  found
-}
 
 // One line of a curve's history.
 pub data HistoryEntry { user_id: Text, at: Moment, happening: Happening }

@@ -9,10 +9,8 @@ import ./state { State }
 
 // Returns the new curve's id.
 export mutation record(user: User, edit db: State, edit tx: Tx, details: Details) -> Text {
-  id = tx.new_id()
-  check_name_is_free(db, details.name, id)
-  db.save_curve(edit tx, id, Curve(trimmed(details), user.id), :recorded(details.factors))
-  id
+  check_name_is_free(db, details.name)
+  db.add_curve(edit tx, Curve(trimmed(details), user.id))
 }
 
 export mutation update(
@@ -24,13 +22,13 @@ export mutation update(
 ) -> Details {
   saved = access.curve_to(db, user, id, :update)
   details = trimmed(change.over(saved.details))
-  check_name_is_free(db, details.name, id)
+  check_name_is_free(db, details.name, own_id: id)
 
   // Saving the form as it was mustn't make a revision, which would stop a check that's under way.
-  var changes = curve.changes(saved.details, details)
-  last_change = changes.pop() else return details
-  for earlier in changes { db.add_to_history(edit tx, id, earlier) }
-  db.save_curve(edit tx, id, saved.edited(details, user.id), last_change)
+  if details != saved.details {
+    db.save_curve(edit tx, id, saved.edited(details, user.id), :edited(saved.details, details))
+  }
+
   details
 }
 
@@ -54,7 +52,7 @@ export mutation remark(user: User, edit db: State, edit tx: Tx, id: Text, words:
   db.add_to_history(edit tx, id, :remarked(words))
 }
 
-fn check_name_is_free(db: State, name: Str, own_id: Str) {
+fn check_name_is_free(db: State, name: Str, own_id: Str = "") {
   (id, other) = db.curve_named(name) else return
   if id != own_id {
     kind = if other.is_retired { "a retired curve" } else { "a curve" }

@@ -128,8 +128,10 @@ test "a new name or new notes keep the check, and saving no change makes no revi
 
     rewrite(ann, id, Details { ..details_of("CUBIC", 1.5, 6), notes: "Simple." })
     expect page_of(ann, id).status is :checked
-    expect ann.open_tab("/curves/{id}").texts(css(".history p"))[..2]
-      == ["ann changed the notes", "ann renamed it from “Cubic” to “CUBIC”"]
+    tab = ann.open_tab("/curves/{id}")
+    expect tab.is_visible("ann renamed it from “Cubic” to “CUBIC”, and changed the notes")
+    tab.click("See the change")
+    expect tab.has_text(css(".history details"), "Simple.")
   })
 }
 

@@ -35,6 +35,14 @@ pub fn State.curve_named(self, name: Str) -> (Text, Curve)? {
   @curves.find(it => it.name, unicode.name_key(name))
 }
 
+// Returns the new curve's id.
+pub fn State.add_curve(edit self, edit tx: saved_state.Tx, curve: Curve) -> Text {
+  id = tx.new_id()
+  @curves.insert(id, curve)
+  @add_to_history(edit tx, id, :recorded(curve.details.factors))
+  id
+}
+
 // Saves a curve as its next revision, and says why in its history.
 pub fn State.save_curve(edit self, edit tx: saved_state.Tx, id: Str, curve: Curve, why: Happening) {
   @curves.put(id, Curve { ..curve, revision: curve.revision + 1 })

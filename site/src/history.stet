@@ -1,8 +1,10 @@
 // Who did what to a curve, newest first.
+import extra/diff_view
+import extra/prose_diff
 import widgets/relative_time { RelativeTime }
 import ../../share/factors { Factors }
 import ../../src/catalog { HistoryLine }
-import ../../src/curve { Happening }
+import ../../src/curve { Details, Happening }
 
 pub view History(lines: [HistoryLine]) {
   <ol class="history">
@@ -12,24 +14,46 @@ pub view History(lines: [HistoryLine]) {
         if line.happening is :remarked(words) | :withdrew_check(words) {
           <blockquote class="written">{words}</blockquote>
         }
+        if line.happening is :edited(before, after) and before.notes != after.notes {
+          <NotesChange before={before.notes} after={after.notes}/>
+        }
         <small class="muted"><RelativeTime at={line.at} is_past={true}/></small>
       </li>
     }
   </ol>
 }
 
+view NotesChange(before: Str, after: Str) {
+  <details>
+    <summary>"See the change"</summary>
+    <diff_view.Prose before={prose_diff.from_text(before)} after={prose_diff.from_text(after)}/>
+  </details>
+}
+
 fn describe(happening: Happening) -> Text {
   match happening {
     :recorded(factors) => "recorded it as {both(factors)}"
-    :changed_factors(before, after) => "changed the factors from {both(before)} to {both(after)}"
-    :renamed(before, after) => "renamed it from “{before}” to “{after}”"
-    :changed_notes => "changed the notes"
+    :edited(before, after) => describe_edit(before, after)
     :checked(factors) => "checked it as {both(factors)}"
     :withdrew_check(_) => "withdrew the check"
     :remarked(_) => "remarked"
     :retired => "retired it"
     :restored => "restored it"
   }
+}
+
+fn describe_edit(before: Details, after: Details) -> Text {
+  var changes = List<Text>()
+  if after.factors != before.factors {
+    changes.push("changed the factors from {both(before.factors)} to {both(after.factors)}")
+  }
+
+  if after.name != before.name {
+    changes.push("renamed it from “{before.name}” to “{after.name}”")
+  }
+
+  if after.notes != before.notes { changes.push("changed the notes") }
+  changes.join(", and ")
 }
 
 fn both(factors: Factors) -> Text { "{factors.speed} and {factors.acceleration}" }
