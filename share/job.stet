@@ -1,0 +1,114 @@
+// A job, and what a curve's factors come to when they're scaled to it. The arithmetic is exact, so
+// a curve that's just at a limit is never taken to be over it, or the other way round.
+import ./factors { Factors }
+
+pub type Millimeters = Decimal(3)
+pub type Seconds = Decimal(4)
+pub type Degrees = Decimal(2)
+pub type Rpm = Decimal(2)
+pub type Peak = Decimal(4)  // A speed is in m/s, and an acceleration in m/s².
+
+pub type Distance = Millimeters where 0 < it <= 10_000, "Enter a distance above 0, up to 10,000 mm."
+pub type MoveTime = Seconds where 0 < it <= 3_600, "Enter a time above 0, up to 3,600 s."
+pub type CamAngle = Degrees where 1 <= it <= 360, "Enter an angle from 1° to 360°."
+pub type CamSpeed = Rpm where 0 < it <= 20_000, "Enter a cam speed above 0, up to 20,000 rpm."
+pub type Limit = Peak where it > 0, "Enter a limit above 0, or leave it blank."
+
+// The move lasts while the cam turns through `angle`.
+pub data CamTurn { angle: CamAngle, speed: CamSpeed }
+
+pub type Timing = time(MoveTime) | cam(CamTurn)
+
+pub data Job {
+  distance: Distance,
+  timing: Timing,
+  speed_limit: Limit? = none,
+  acceleration_limit: Limit? = none,
+}
+
+pub data Peaks { speed: Peak, acceleration: Peak }
+
+// A cam's time is seldom a whole decimal, so a time is kept as a fraction.
+pub data Fraction { top: Int, bottom: Int }
+  where 1 <= top <= 36_000_000 and 1 <= bottom <= 12_000_000
+
+pub fn Timing.seconds(self) -> Fraction {
+  match self {
+    :time(time) => Fraction { top: time.units, bottom: 10_000 }
+
+    // At 1 rpm, a cam turns 6° a second.
+    :cam(turn) => Fraction { top: turn.angle.units, bottom: 6 * turn.speed.units }
+  }
+}
+
+const microns_in_meter = 1_000_000
+
+// Each peak is the exact value, rounded up in its last place. A limit has as many places, so the
+// rounded peak is within a limit just when the exact one is.
+pub fn Job.peaks(self, factors: Factors) -> Peaks {
+  spec t = @timing.seconds()
+  claim is_rounded_up(
+    result.speed.units,
+    factors.speed.units * @distance.units * t.bottom,
+    microns_in_meter * t.top,
+  )
+  claim is_rounded_up(
+    result.acceleration.units,
+    factors.acceleration.units * @distance.units * t.bottom * t.bottom,
+    microns_in_meter * t.top * t.top,
+  )
+
+  time = @timing.seconds()
+  (microns, top, bottom) = (i128(@distance.units), i128(time.top), i128(time.bottom))
+  Peaks {
+    speed: peak_of(factors.speed.units * microns * bottom, microns_in_meter * top),
+    acceleration: peak_of(
+      factors.acceleration.units * microns * bottom * bottom,
+      microns_in_meter * top * top,
+    ),
+  }
+}
+
+fn peak_of(units: i128, divisor: i128) -> Peak { Peak.units(Int((units + divisor - 1) / divisor)) }
+
+// Whether `rounded` is the least whole number that's no less than top / bottom.
+pub spec fn is_rounded_up(rounded: Int, top: Int, bottom: Int) -> Bool {
+  (rounded - 1) * bottom < top <= rounded * bottom
+}
+
+// Which of a job's limits a curve is over.
+pub type Excess = speed | acceleration | both
+
+pub fn Job.excess(self, factors: Factors) -> Excess? {
+  claim (result is none) == @is_met_by(factors)
+
+  peaks = @peaks(factors)
+  is_too_fast = @speed_limit is some(limit) and peaks.speed > limit
+  is_too_harsh = @acceleration_limit is some(limit) and peaks.acceleration > limit
+  match (is_too_fast, is_too_harsh) {
+    (true, true) => :both
+    (true, false) => :speed
+    (false, true) => :acceleration
+    (false, false) => none
+  }
+}
+
+// Whether both exact peaks are within the limits. The brief's formulas are multiplied out here, so
+// nothing is divided or rounded.
+pub spec fn Job.is_met_by(self, factors: Factors) -> Bool {
+  t = @timing.seconds()
+  speed_fits = if @speed_limit is some(limit) {
+    factors.speed.units * @distance.units * t.bottom <= limit.units * microns_in_meter * t.top
+  } else {
+    true
+  }
+
+  acceleration_fits = if @acceleration_limit is some(limit) {
+    factors.acceleration.units * @distance.units * t.bottom * t.bottom
+      <= limit.units * microns_in_meter * t.top * t.top
+  } else {
+    true
+  }
+
+  speed_fits and acceleration_fits
+}

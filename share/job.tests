@@ -1,0 +1,49 @@
+const modified_sine = Factors { speed: 1.7596, acceleration: 5.528 }
+const parabolic = Factors { speed: 2, acceleration: 4 }
+
+test "speed goes by distance over time, and acceleration by distance over time squared" {
+  // 0.05 m in 0.2 s is 0.25 m/s, and 0.05 / 0.2² is 1.25 m/s².
+  job = Job { distance: 50, timing: :time(0.2) }
+  expect job.peaks(modified_sine) == Peaks { speed: 0.4399, acceleration: 6.91 }
+}
+
+test "a cam's angle and speed give the time exactly, even where it's no whole decimal" {
+  // 120° at 300 rpm takes a fifteenth of a second.
+  job = Job { distance: 20, timing: :cam(CamTurn { angle: 120, speed: 300 }) }
+  expect job.peaks(parabolic) == Peaks { speed: 0.6, acceleration: 18 }
+}
+
+test "a peak at a limit is within it, and one that's a hair over isn't" {
+  job = Job { distance: 27, timing: :time(0.3), speed_limit: 0.18, acceleration_limit: 1.2 }
+  expect job.excess(parabolic) is none
+  expect job.excess(Factors { speed: 2.0001, acceleration: 4 }) == :speed
+  expect job.excess(Factors { speed: 2, acceleration: 4.0001 }) == :acceleration
+  expect job.excess(Factors { speed: 2.0001, acceleration: 4.0001 }) == :both
+}
+
+test "the most extreme jobs neither overflow nor round down to nothing" {
+  harshest = Job { distance: 10_000, timing: :cam(CamTurn { angle: 1, speed: 20_000 }) }
+  expect harshest.peaks(Factors { speed: 1_000, acceleration: 1_000 })
+    == Peaks { speed: 1_200_000_000, acceleration: 144_000_000_000_000 }
+
+  gentlest = Job { distance: 0.001, timing: :time(3_600) }
+  expect gentlest.peaks(Factors { speed: 1, acceleration: 0 })
+    == Peaks { speed: 0.0001, acceleration: 0 }
+}
+
+test "the peaks agree with the formulas in floating point" (job: Job, factors: Factors) {
+  seconds = match job.timing {
+    :time(time) => F64(time)
+    :cam(turn) => F64(turn.angle) / 360.0 * 60.0 / F64(turn.speed)
+  }
+
+  (meters, peaks) = (F64(job.distance) / 1000.0, job.peaks(factors))
+  expect is_near(peaks.speed, F64(factors.speed) * meters / seconds)
+  expect is_near(peaks.acceleration, F64(factors.acceleration) * meters / seconds / seconds)
+}
+
+// A peak may be up to one in its last place above the float, which has a small error of its own.
+fn is_near(peak: Peak, float: F64) -> Bool {
+  error = float * 1e-12
+  float - error <= F64(peak) <= float + 0.0001 + error
+}
