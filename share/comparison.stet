@@ -1,0 +1,92 @@
+// Which curves are worth considering for a job, and which are set aside.
+import ./factors { Factors }
+import ./job { Excess, Job, Peaks }
+import ./listing { Listing }
+
+// Every job multiplies all the curves' speed factors by one positive number, and their acceleration
+// factors by another. So comparing factors is the same as comparing exact peaks, whatever the job.
+pub fn beats(ours: Factors, theirs: Factors) -> Bool {
+  ours.speed <= theirs.speed and ours.acceleration <= theirs.acceleration and ours != theirs
+}
+
+// The brief's rule: the rival is checked, is no worse on both peaks, and is better on one.
+pub spec fn sets_aside(rival: Listing, factors: Factors) -> Bool {
+  rival.status is :checked
+    and not (rival.factors.speed > factors.speed)
+    and not (rival.factors.acceleration > factors.acceleration)
+    and (rival.factors.speed < factors.speed or rival.factors.acceleration < factors.acceleration)
+}
+
+// Returns a checked curve that beats these factors, if there is one. Nothing beats that one in
+// turn, so nobody is sent on to another beaten curve.
+pub fn beaten_by(factors: Factors, catalog: [Listing]) -> read Listing? {
+  claim (result is none) == (every other in catalog { not sets_aside(other, factors) })
+  claim if result is some(rival) {
+    catalog.has(rival)
+      and sets_aside(rival, factors)
+      and (every other in catalog { not sets_aside(other, rival.factors) })
+  }
+
+  var best: Int? = none, to_beat = factors
+  for at, other in catalog {
+    invariant if best is some(found) {
+      0 <= found < at and sets_aside(catalog[found], factors) and to_beat == catalog[found].factors
+    } else {
+      to_beat == factors
+    }
+
+    invariant every earlier in catalog[..at] { not sets_aside(earlier, to_beat) }
+
+    if other.status is :checked and beats(other.factors, to_beat) {
+      (best, to_beat) = (at, other.factors)
+    }
+  }
+
+  catalog[try best]
+}
+
+pub type Verdict =
+  | worth_considering
+  | awaiting_check  // It would be worth considering if it were checked.
+  | beaten(Listing)
+  | over_limit(Excess)
+
+pub fn verdict(curve: Listing, catalog: [Listing], job: Job) -> Verdict {
+  spec fits = job.is_met_by(curve.factors)
+  spec is_beaten = any other in catalog { sets_aside(other, curve.factors) }
+  claim (result is :over_limit(_)) == not fits
+  claim (result is :beaten(_)) == (fits and is_beaten)
+  claim (result is :worth_considering) == (fits and not is_beaten and curve.status is :checked)
+
+  if job.excess(curve.factors) is some(excess) { return :over_limit(excess) }
+  if beaten_by(curve.factors, catalog) is some(rival) { return :beaten(rival) }
+  if curve.status is :checked { :worth_considering } else { :awaiting_check }
+}
+
+// The harm would be for a designer to lose a curve and be offered nothing as good in its place.
+pub proof fn nothing_good_is_lost(curve: Listing, catalog: [Listing], job: Job) {
+  claim if verdict(curve, catalog, job) is :beaten(rival) {
+    catalog.has(rival)
+      and verdict(rival, catalog, job) is :worth_considering
+      and job.peaks(rival.factors).speed <= job.peaks(curve.factors).speed
+      and job.peaks(rival.factors).acceleration <= job.peaks(curve.factors).acceleration
+  }
+}
+
+// How one curve does in a job.
+pub data Outcome { curve: Listing, peaks: Peaks, verdict: Verdict }
+
+// Returns an outcome for each curve that isn't retired, in the catalog's order.
+pub fn compare(catalog: [Listing], job: Job) -> List<Outcome> {
+  claim result.map(it => it.curve) == catalog.filter(it => it.status is not :retired)
+  claim every outcome in result {
+    outcome.peaks == job.peaks(outcome.curve.factors)
+      and outcome.verdict == verdict(outcome.curve, catalog, job)
+  }
+
+  catalog.filter(it => it.status is not :retired).map(curve => Outcome {
+    curve,
+    peaks: job.peaks(curve.factors),
+    verdict: verdict(curve, catalog, job),
+  })
+}

@@ -1,0 +1,55 @@
+import ./factors { AccelerationFactor, SpeedFactor }
+import ./listing { Status }
+
+// One meter in one second, so each peak is its factor.
+const unit_job = Job { distance: 1_000, timing: :time(1) }
+
+fn listed(
+  name: Str,
+  speed: SpeedFactor,
+  acceleration: AccelerationFactor,
+  status: Status = :checked,
+) -> Listing {
+  Listing { id: name, name, factors: Factors { speed, acceleration }, status }
+}
+
+fn verdicts(catalog: [Listing], job: Job = unit_job) -> List<Verdict> {
+  compare(catalog, job).map(it => it.verdict)
+}
+
+expect verdicts([]).is_empty()
+
+test "a curve is beaten by one that ties on one peak and is better on the other" {
+  rival = each(listed("Rival", 2, 4.9999), listed("Rival", 1.9999, 5))
+  expect verdicts([listed("Ours", 2, 5), rival]) == [:beaten(rival), :worth_considering]
+}
+
+test "twins both stay, and so do curves that trade one peak for the other" {
+  catalog = [listed("Twin", 2, 4), listed("Other twin", 2, 4), listed("Slow", 1.2, 8)]
+  expect verdicts(catalog) == [:worth_considering, :worth_considering, :worth_considering]
+}
+
+test "an unchecked or retired curve beats nothing, but an unchecked one can be beaten" {
+  ours = listed("Ours", 2, 5)
+  catalog = [
+    ours,
+    listed("New", 1.5, 4.5, :unchecked),
+    listed("Old", 1, 1, :retired),
+    listed("Poor", 3, 9, :unchecked),
+  ]
+  expect verdicts(catalog) == [:worth_considering, :awaiting_check, :beaten(ours)]
+}
+
+test "in a chain, each curve is said to be beaten by the best, in whatever order they come" {
+  (best, middle, worst) =
+    (listed("Best", 1.5, 4.5), listed("Middle", 1.8, 5), listed("Worst", 2, 6))
+  expect verdicts([worst, middle, best]) == [:beaten(best), :beaten(best), :worth_considering]
+  expect verdicts([best, worst, middle]) == [:worth_considering, :beaten(best), :beaten(best)]
+}
+
+test "a curve that's over a limit is said to be, even if it's beaten too" {
+  job = Job { ..unit_job, speed_limit: 2, acceleration_limit: 6 }
+  catalog = [listed("Fits", 2, 4), listed("Harsh", 1.2, 8), listed("Fast", 2.1, 5)]
+  expect verdicts(catalog, job)
+    == [:worth_considering, :over_limit(:acceleration), :over_limit(:speed)]
+}
