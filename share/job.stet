@@ -28,6 +28,8 @@ pub data Job {
 
 pub data Peaks { speed: Peak, acceleration: Peak }
 
+pub fn figure(peak: Peak) -> Text { peak.text().with_commas() }
+
 // A cam's time is seldom a whole decimal, so a time is kept as a fraction.
 pub data Fraction { top: Int, bottom: Int }
   where 1 <= top <= 36_000_000 and 1 <= bottom <= 12_000_000

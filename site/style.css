@@ -33,3 +33,15 @@ h1 { overflow-wrap: anywhere }
 .check-panel > p { flex: 1 1 14rem; display: grid }
 .check-panel.checked { background: var(--success-soft); --tone: var(--success) }
 .check-panel.unchecked { background: var(--warning-soft); --tone: var(--warning) }
+
+/* A job and its results */
+.job-fields { display: grid; grid-template-columns: repeat(auto-fit, minmax(8.5rem, 1fr)); gap: 1rem; align-items: start }
+.job-fields input { min-width: 0; width: 100% }
+.results { position: relative }
+.results > .stack { gap: 2rem }
+.results > [inert] { opacity: 0.2 }
+.results > .alert { position: absolute; inset: 4rem 0 auto; z-index: 1; width: fit-content; margin-inline: auto }
+.overview { display: grid; grid-template-columns: minmax(0, 1fr); gap: 2rem }
+@media (min-width: 60rem) { .overview { grid-template-columns: minmax(0, 1fr) 22rem } }
+a.quiet { color: inherit; font-weight: 500; text-decoration: none }
+a.quiet:hover { text-decoration: underline }

@@ -6,8 +6,6 @@ import ../../src/catalog
 import ./checking { StatusBadge }
 import ./layout { Shell }
 
-view Home() at "/" in Shell { <a href="/curves">"Open the catalog"</a> }
-
 view CatalogScreen() at "/curves" in Shell {
   live curves = await Server.catalog.list()
   live columns = [

@@ -33,9 +33,10 @@ pub view Shell(children: view()) in Layout {
     <header>
       <a class="brand" href="/"><Icon name={icons.spline}/>"Motion Curve Handbook"</a>
       <nav>
-        <NavLink section="curves"><Icon name={icons.book_open}/>"Catalog"</NavLink>
+        <NavLink href="/"><Icon name={icons.chart_scatter}/>"Compare"</NavLink>
+        <NavLink href="/curves"><Icon name={icons.book_open}/>"Catalog"</NavLink>
         if @is_senior {
-          <NavLink section="people"><Icon name={icons.users}/>"People"</NavLink>
+          <NavLink href="/people"><Icon name={icons.users}/>"People"</NavLink>
         }
       </nav>
       <div class="row">
@@ -54,10 +55,10 @@ pub view Shell(children: view()) in Layout {
   <toasts.ToastList/>
 }
 
-view NavLink(section: Str, children: view()) {
-  live is_current = (router.segments().first() else "") == section
+view NavLink(href: Href, children: view()) {
+  live is_current = "/{router.segments().first() else ""}" == "{href}"
 
-  <a href="/{section}" aria-current={if @is_current { "page" }}>
+  <a href={href} aria-current={if @is_current { "page" }}>
     children()
   </a>
 }

@@ -1,0 +1,52 @@
+// Every curve's peaks in one job, with the reason for its verdict.
+import fields
+import extra/data_table { column }
+import ../../share/comparison { Outcome }
+import ../../share/job { Peaks, figure }
+import ../../share/listing { Listing }
+import ./verdicts { Kind, VerdictBadge }
+
+data Row { curve: Listing, peaks: Peaks, kind: Kind, reason: Text }
+
+Row is fields.Fields
+
+fn Row.new(outcome: Outcome) -> Row {
+  Outcome { curve, peaks, verdict } = outcome
+  Row { curve, peaks, kind: verdicts.kind_of(verdict), reason: verdicts.explain(verdict) }
+}
+
+pub view OutcomeTable(outcomes: [Outcome]) {
+  live rows = outcomes.map(it => Row(it))
+  live columns = [
+    column("curve.name", "Curve", cell_class: "wrap"),
+    column("peaks.speed", "Peak speed, m/s"),
+    column("peaks.acceleration", "Peak acceleration, m/s²"),
+    column("kind", "Verdict"),
+    column("reason", "Why", sortable: false, cell_class: "wrap"),
+  ]
+  live table = data_table.table(@rows, row => row.curve.id, @columns, default_sort: "kind")
+
+  <div class="stack">
+    <div class="row">
+      <h2>"Every curve in this job"</h2>
+      <div class="row end"><data_table.Search table={@table}/></div>
+    </div>
+    <data_table.Table table={@table} label="Every curve in this job">
+      view cell(row, field) {
+        match field {
+          "curve.name" => <CurveLink curve={row.curve}/>
+          "peaks.speed" => "{figure(row.peaks.speed)}"
+          "peaks.acceleration" => "{figure(row.peaks.acceleration)}"
+          "kind" => <VerdictBadge kind={row.kind}/>
+          else => <span class="muted">{row.reason}</span>
+        }
+      }
+    </data_table.Table>
+    <data_table.Footer table={@table}/>
+  </div>
+}
+
+view CurveLink(curve: Listing) {
+  <a class="quiet" href="/curves/{curve.id}">{curve.name}</a>
+  if curve.status is :unchecked { <small class="warning">" (unchecked)"</small> }
+}

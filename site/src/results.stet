@@ -1,0 +1,31 @@
+// How the catalog's curves do in one job.
+import ../../share/comparison
+import ../../share/job { Job }
+import ../../share/listing { Listing }
+import ./outcome_table { OutcomeTable }
+import ./shortlist { Shortlist }
+
+// While a number is half typed, the last results stay in place, but are faded and can't be used.
+pub view Results(curves: [Listing], job: Job, is_stale: Bool) {
+  live outcomes = comparison.compare(curves, job)
+    .sorted_by(it => (it.curve.factors.speed, it.curve.factors.acceleration))
+
+  if @outcomes.is_empty() {
+    <div class="empty">
+      <h2>"There are no curves to compare yet"</h2>
+      <a class="button" href="/curves/new">"Record a curve"</a>
+    </div>
+  } else {
+    <div class="results">
+      if is_stale {
+        <p class="alert warning" role="status">"Finish describing the job to compare curves."</p>
+      }
+      <div class="stack" inert={is_stale}>
+        <div class="overview">
+          <Shortlist outcomes={@outcomes} job={job}/>
+        </div>
+        <OutcomeTable outcomes={@outcomes}/>
+      </div>
+    </div>
+  }
+}

@@ -1,0 +1,98 @@
+// The screen that compares curves. Each figure here was worked out by hand.
+import test_tabs { BrowserTab, css }
+import server/scenarios { TestClient, becomes_true }
+import ./account { joined }
+import ./checks { check_curve, senior }
+import ./curves { add_curve, details_of, rewrite }
+import ./main { play }
+import ./catalog
+
+with scenarios
+
+// Ann records five curves, and Sue checks all but Thirds, which would beat Harmonic. Returns them.
+pub fn stock_catalog() -> (TestClient, TestClient) {
+  (ann, sue) = (joined("ann"), senior("sue"))
+  check_curve(sue, add_curve(ann, "Cycloidal", 2, 6.2832))
+  check_curve(sue, add_curve(ann, "Parabolic", 2, 4))
+  check_curve(sue, add_curve(ann, "Harmonic", 1.5708, 4.9348))
+  check_curve(sue, add_curve(ann, "Steady", 1.2753, 8.0127))
+  _ = add_curve(ann, "Thirds", 1.5, 4.5)
+  (ann, sue)
+}
+
+pub fn id_of(reader: TestClient, name: Str) -> Text {
+  curves = reader.send(Server.catalog.list())
+  copy (curves.first_where(it => it.name == name) else panic("not listed")).id
+}
+
+pub fn column(tab: BrowserTab, number: Int) -> List<Text> {
+  tab.texts(css("tbody td:nth-child({number})"))
+}
+
+fn shortlist(tab: BrowserTab) -> List<Text> { tab.texts(css(".shortlist li a")) }
+
+test "each curve is scaled to the job, and given its verdict" with test_tabs {
+  play(() => {
+    // Distance over time is 0.4 m/s, and over time squared it's 4 m/s².
+    tab = stock_catalog().0.open_tab("/")
+    tab.type("Distance mm", "40")
+    tab.type("Time s", "0.1")
+    tab.type("Speed limit m/s", "0.8")
+    tab.type("Acceleration limit m/s²", "30")
+    expect column(tab, 1) == ["Harmonic", "Parabolic", "Thirds (unchecked)", "Cycloidal", "Steady"]
+    expect column(tab, 2) == ["0.6284", "0.8000", "0.6000", "0.8000", "0.5102"]
+    expect column(tab, 3) == ["19.7392", "16.0000", "18.0000", "25.1328", "32.0508"]
+    expect column(tab, 4)
+      == ["Worth considering", "Worth considering", "Awaiting check", "Beaten", "Over a limit"]
+    expect column(tab, 5)[3..] == ["Beaten by Parabolic", "Over the acceleration limit"]
+
+    expect shortlist(tab) == ["Harmonic", "Parabolic"] and tab.is_visible("2 of 5")
+    expect tab.texts(css(".gauge .number"))
+      == ["0.6284 m/s", "19.7392 m/s²", "0.8000 m/s", "16.0000 m/s²"]
+    expect tab.texts(css(".gauge small")) == [78, 65, 100, 53].map(it => "{it}% of the limit")
+    expect tab.texts(css(".shortlist .badge")) == ["Lowest speed", "Lowest acceleration"]
+    expect tab.is_visible("1 curve that may suit is awaiting a check.")
+  })
+}
+
+test "a job can be timed by its cam, and outlasts a look at a curve" with test_tabs {
+  play(() => {
+    tab = stock_catalog().0.open_tab("/")
+    tab.type("Timing", "By cam angle")
+    expect tab.is_visible("Finish describing the job to compare curves.")
+
+    // That's 50 mm in a fifteenth of a second.
+    tab.type("Cam angle °", "120")
+    tab.type("Cam speed rpm", "300")
+    tab.click(css(".shortlist a", text: "Parabolic"))
+    tab.click("Compare")
+    expect tab.texts(css(".gauge .number"))[4..] == ["1.5000 m/s", "45.0000 m/s²"]
+  })
+}
+
+test "a job that's impossible, or that no curve can do, is explained" with test_tabs {
+  play(() => {
+    tab = stock_catalog().0.open_tab("/")
+    tab.type("Speed limit m/s", "0.3")
+    tab.type("Acceleration limit m/s²", "10")
+    expect shortlist(tab).is_empty() and tab.screen().contains("No curve is within these limits.")
+    expect column(tab, 5)[..2] == ["Over both limits", "Over the speed limit"]
+
+    tab.type("Time s", "0")
+    tab.focus("Distance mm")
+    expect tab.is_visible("Enter a time above 0, up to 3,600 s.")
+  })
+}
+
+test "an open comparison follows checks as they're given and lost" with test_tabs {
+  play(() => {
+    tab = joined("bo").open_tab("/")
+    expect tab.is_visible("There are no curves to compare yet")
+    (ann, sue) = stock_catalog()
+    expect becomes_true(2s, () => shortlist(tab) == ["Steady", "Harmonic", "Parabolic"])
+    check_curve(sue, id_of(sue, "Thirds"))
+    expect becomes_true(2s, () => shortlist(tab) == ["Steady", "Thirds", "Parabolic"])
+    rewrite(ann, id_of(ann, "Thirds"), details_of("Thirds", 1, 0))
+    expect becomes_true(2s, () => shortlist(tab) == ["Steady", "Harmonic", "Parabolic"])
+  })
+}
