@@ -35,6 +35,7 @@ h1 { overflow-wrap: anywhere }
 .check-panel.unchecked { background: var(--warning-soft); --tone: var(--warning) }
 
 /* A job and its results */
+.job-form { max-width: none; margin-bottom: 0.5rem }
 .job-fields { display: grid; grid-template-columns: repeat(auto-fit, minmax(8.5rem, 1fr)); gap: 1rem; align-items: start }
 .job-fields input { min-width: 0; width: 100% }
 .results { position: relative }

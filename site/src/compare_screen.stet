@@ -30,7 +30,13 @@ view CompareScreen() at "/" in Shell {
       <p>"Describe the move, and every curve in the catalog is scaled to it as you type."</p>
     </hgroup>
   </header>
-  <form class="card" edits={edit @draft} key={1} data-validate-on-blur="" on.submit={keep(form)}>
+  <form
+    class="card job-form"
+    edits={edit @draft}
+    key={1}
+    data-validate-on-blur=""
+    on.submit={keep(form)}
+  >
     <JobFields job={edit @draft}/>
   </form>
   <Results curves={@curves} job={@typed_job else @last_job} is_stale={@typed_job is none}/>

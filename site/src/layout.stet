@@ -4,6 +4,7 @@ import icons { Icon }
 import router
 import widgets/dialog
 import widgets/toasts
+import widgets/tooltips
 import ../../src/account
 import ./sign_in { SignInAgain }
 
@@ -44,7 +45,12 @@ pub view Shell(children: view()) in Layout {
           <Avatar name={@name}/>
           <span class="wide-only">{@name}</span>
         </a>
-        <button class="ghost icon" aria-label="Sign out" on.click={Server.sign_out("/")}>
+        <button
+          class="ghost icon"
+          aria-label="Sign out"
+          data-tip="Sign out"
+          on.click={Server.sign_out("/")}
+        >
           <Icon name={icons.log_out}/>
         </button>
       </div>
@@ -53,6 +59,7 @@ pub view Shell(children: view()) in Layout {
   </div>
   <dialog.ConfirmDialog/>
   <toasts.ToastList/>
+  <tooltips.Tooltips/>
 }
 
 view NavLink(href: Href, children: view()) {

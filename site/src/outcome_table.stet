@@ -48,5 +48,5 @@ pub view OutcomeTable(outcomes: [Outcome]) {
 
 view CurveLink(curve: Listing) {
   <a class="quiet" href="/curves/{curve.id}">{curve.name}</a>
-  if curve.status is :unchecked { <small class="warning">" (unchecked)"</small> }
+  if curve.status is :unchecked { <span class="warning">" (unchecked)"</span> }
 }

@@ -3,6 +3,7 @@ import ../../share/comparison
 import ../../share/job { Job }
 import ../../share/listing { Listing }
 import ./outcome_table { OutcomeTable }
+import ./plot { Plot }
 import ./shortlist { Shortlist }
 
 // While a number is half typed, the last results stay in place, but are faded and can't be used.
@@ -22,6 +23,7 @@ pub view Results(curves: [Listing], job: Job, is_stale: Bool) {
       }
       <div class="stack" inert={is_stale}>
         <div class="overview">
+          <Plot outcomes={@outcomes} job={job}/>
           <Shortlist outcomes={@outcomes} job={job}/>
         </div>
         <OutcomeTable outcomes={@outcomes}/>

@@ -1,0 +1,143 @@
+// The curves that are within a job's limits, plotted by their two peaks.
+import page
+import ../../share/comparison { Outcome }
+import ../../share/job { Job, figure }
+import ./labels { Area }
+import ./plot_layout { Mark, Scales }
+import ./verdicts { Kind, kind_of }
+
+pub view Plot(outcomes: [Outcome], job: Job) {
+  var width = 720.0
+  var shows_all = false
+  live height = (@width * 0.56).clamp(320.0, 460.0)
+  live over_count = outcomes.count(it => it.verdict is :over_limit(_))
+  live shown = outcomes.filter(it => @shows_all or it.verdict is not :over_limit(_))
+  live scales = Scales(@shown, job, @width, @height)
+  live marks = plot_layout.marks(@shown, job, @scales)
+
+  // The plot is drawn at its real width, so that its text is the same size on any screen.
+  task measure {
+    loop {
+      await next_draw()
+      if page.rect("#plot") is some(box) and box.width >= 200.0 { @width = box.width }
+      await Window.wait_for(["resize"])
+    }
+  }
+
+  <figure id="plot">
+    <div class="row">
+      <h2>"Speed against acceleration"</h2>
+      if @over_count > 0 {
+        <label class="end">
+          <input type="checkbox" role="switch" checked={edit @shows_all}/>
+          "Show {@over_count} over a limit"
+        </label>
+      }
+    </div>
+    <svg
+      class="chart"
+      viewBox="0 0 {@width} {@height}"
+      role="group"
+      aria-label="Plot of the curves"
+    >
+      <Axes scales={@scales}/>
+      <BeatenZone marks={@marks} frame={@scales.within_limits(job)}/>
+      <Limits job={job} scales={@scales}/>
+      for mark in @marks key mark.outcome.curve.id { <CurveMark mark={mark}/> }
+    </svg>
+    <figcaption>
+      for kind in Kind.all if @shown.any(it => kind_of(it.verdict) == kind) {
+        <span>
+          <svg class="key {kind.name}" viewBox="0 0 16 16" aria-hidden="true">
+            <circle cx="8" cy="8" r="5"/>
+          </svg>
+          {kind.label}
+        </span>
+      }
+      <span class="end">"Lower left is better. Anything in the blue shade is beaten."</span>
+    </figcaption>
+  </figure>
+}
+
+view Axes(scales: Scales) {
+  live frame = scales.frame
+
+  for tick in scales.speed.ticks() key tick.label {
+    x = scales.x(tick.value)
+    <line class="grid-line" x1={x} x2={x} y1={@frame.top} y2={@frame.bottom}/>
+    <text class="speed-tick" x={x} y={@frame.bottom + 14.0}>{tick.label}</text>
+  }
+  for tick in scales.acceleration.ticks() key tick.label {
+    y = scales.y(tick.value)
+    <line class="grid-line" x1={@frame.left} x2={@frame.right} y1={y} y2={y}/>
+    <text class="acceleration-tick" x={@frame.left - 8.0} y={y}>{tick.label}</text>
+  }
+  <text class="axis-title" x={(@frame.left + @frame.right) / 2.0} y={@frame.bottom + 36.0}>
+    "Peak speed, m/s"
+  </text>
+  <text class="axis-title" transform="rotate(-90)" x={-(@frame.top + @frame.bottom) / 2.0} y="9">
+    "Peak acceleration, m/s²"
+  </text>
+}
+
+view BeatenZone(marks: [Mark], frame: Area) {
+  live corners = plot_layout.staircase(marks, frame).map(((x, y)) => "{x},{y}").join(" ")
+
+  if not @corners.is_empty() {
+    <polygon class="beaten-zone" points="{@corners} {frame.right},{frame.top}"/>
+    <polyline class="staircase" points={@corners}/>
+  }
+}
+
+view Limits(job: Job, scales: Scales) {
+  Area { left, top, right, bottom } = scales.frame
+
+  if job.speed_limit is some(limit) and scales.x(F64(limit)) <= right {
+    x = scales.x(F64(limit))
+    <rect class="over-zone" x={x} y={top} width={right - x} height={bottom - top}/>
+    <line class="limit speed-limit" x1={x} x2={x} y1={top} y2={bottom}/>
+    <text class="limit-title" transform="rotate(-90)" x={6.0 - bottom} y={x + 10.0}>
+      "Speed limit"
+    </text>
+  }
+  if job.acceleration_limit is some(limit) and scales.y(F64(limit)) >= top {
+    y = scales.y(F64(limit))
+    <rect
+      class="over-zone"
+      x={left}
+      y={top}
+      width={scales.within_limits(job).right - left}
+      height={y - top}
+    />
+    <line class="limit acceleration-limit" x1={left} x2={right} y1={y} y2={y}/>
+    <text class="limit-title" x={left + 6.0} y={y - 10.0}>"Acceleration limit"</text>
+  }
+}
+
+view CurveMark(mark: Mark) {
+  Outcome { curve, peaks, verdict } = mark.outcome
+  figures = "{figure(peaks.speed)} m/s and {figure(peaks.acceleration)} m/s²"
+  summary = "{curve.name}: {figures}. {verdicts.explain(verdict)}."
+
+  <g class="mark {kind_of(verdict).name}">
+    <a href="/curves/{curve.id}" aria-label={summary} data-tip={summary}>
+      <circle
+        cx={mark.dot.x}
+        cy={mark.dot.y}
+        r={if verdict is :worth_considering { 7 } else { 5 }}
+      />
+      if mark.label is some(area) {
+        // The name's width was only estimated, so it's anchored at the end that's nearest its dot.
+        (is_right, is_left) = (area.left > mark.dot.x, area.right < mark.dot.x)
+        <text
+          class.on-right={is_right}
+          class.on-left={is_left}
+          x={mark.dot.x.clamp(area.left, area.right)}
+          y={(area.top + area.bottom) / 2.0}
+        >
+          {curve.name}
+        </text>
+      }
+    </a>
+  </g>
+}

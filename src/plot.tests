@@ -1,0 +1,74 @@
+// These read the plot as a person would, by holding each dot and line against the axes' numbers.
+import test_tabs { BrowserTab, css }
+import server/scenarios
+import ./compare { stock_catalog }
+import ./main { play }
+
+with scenarios
+
+fn coordinate(tab: BrowserTab, target: Str, name: Str) -> F64 {
+  tab.attribute(target, name)?.to_float() else panic("it has no such coordinate")
+}
+
+// Returns the value that an axis gives to a pixel, going by its first two ticks.
+fn read_axis(tab: BrowserTab, ticks: Str, direction: Str, pixel: F64) -> Text {
+  labels = tab.texts(css(ticks))
+  pixels = labels.map(label => coordinate(tab, css(ticks, text: label), direction))
+  values = labels.map(label => label.to_float() else panic("a tick is a number"))
+  (values[0] + (pixel - pixels[0]) / (pixels[1] - pixels[0]) * (values[1] - values[0])).to_fixed(3)
+}
+
+fn read_spot(tab: BrowserTab, x: F64, y: F64) -> Text {
+  "{read_axis(tab, ".speed-tick", "x", x)} {read_axis(tab, ".acceleration-tick", "y", y)}"
+}
+
+fn read_dot(tab: BrowserTab, name: Str) -> Text {
+  dot = css(".mark [aria-label^={name}] circle")
+  read_spot(tab, coordinate(tab, dot, "cx"), coordinate(tab, dot, "cy"))
+}
+
+fn read_staircase(tab: BrowserTab) -> List<Text> {
+  points = tab.attribute(css(".staircase"), "points") else panic("there's no staircase")
+  numbers = points.replace(",", " ").split(' ').list().filter_map(it => it.to_float())
+  List.filled_by(numbers.size / 2, i => read_spot(tab, numbers[2 * i], numbers[2 * i + 1]))
+}
+
+test "the plot has the curves within the limits at their peaks, and highlights the best"
+    with test_tabs {
+  play(() => {
+    // The first job is 50 mm in 0.2 s, which multiplies the factors by 0.25 and 1.25.
+    tab = stock_catalog().0.open_tab("/")
+    tab.type("Speed limit m/s", "0.55")
+    tab.type("Acceleration limit m/s²", "9")
+    expect tab.count(css(".mark")) == 4
+    expect tab.texts(css(".mark.worth_considering")).sorted() == ["Harmonic", "Parabolic"]
+    expect tab.texts(css(".mark.awaiting_check")) == ["Thirds"]
+    expect tab.texts(css(".mark.beaten")) == ["Cycloidal"]
+    expect read_dot(tab, "Parabolic") == "0.500 5.000"
+    expect read_dot(tab, "Thirds") == "0.375 5.625"
+    expect read_dot(tab, "Cycloidal") == "0.500 7.854"
+
+    steps = read_staircase(tab)
+    expect steps.size == 5 and steps[1].starts_with("0.393 6.16")
+    expect steps[2].starts_with("0.500 6.16") and steps[3] == "0.500 5.000"
+
+    x = coordinate(tab, css(".speed-limit"), "x1")
+    y = coordinate(tab, css(".acceleration-limit"), "y1")
+    expect read_spot(tab, x, y) == "0.550 9.000"
+
+    tab.click("Show 1 over a limit")
+    expect tab.texts(css(".mark.over_limit")) == ["Steady"]
+    expect read_dot(tab, "Steady") == "0.319 10.016"
+  })
+}
+
+test "the plot is drawn for the most extreme jobs" with test_tabs {
+  play(() => {
+    tab = stock_catalog().0.open_tab("/")
+    for (distance, time) in [("10000", "0.0001"), ("0.001", "3600")] {
+      tab.type("Distance mm", distance)
+      tab.type("Time s", time)
+      expect tab.count(css(".mark")) == 5 and not tab.screen().contains("Finish describing")
+    }
+  })
+}
