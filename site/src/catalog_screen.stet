@@ -4,6 +4,7 @@ import extra/data_table { DataTable, FilterOption, column }
 import ../../share/listing { Status }
 import ../../src/catalog
 import ./checking { StatusBadge }
+import ./curve_forms { StandardCurvesButton }
 import ./layout { Shell }
 
 view CatalogScreen() at "/curves" in Shell {
@@ -26,6 +27,7 @@ view CatalogScreen() at "/curves" in Shell {
       <h1>"Catalog"</h1>
       <p>"Each factor is a curve's peak for a move of one unit in one unit of time."</p>
     </hgroup>
+    <StandardCurvesButton class="ghost"/>
     <a class="button primary" href="/curves/new"><Icon name={icons.plus}/>"Record a curve"</a>
   </header>
   <DataTable table={@table} label="Curves" empty="No curves have been recorded yet.">

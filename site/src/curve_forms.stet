@@ -1,9 +1,12 @@
-// The screens on which a curve is typed in.
+// The ways to put a curve in the catalog, and the screen that edits one.
 import editing { Draft }
 import router
+import widgets/dialog
+import widgets/toasts
 import ../../src/catalog
 import ../../src/curve { Details }
 import ../../src/curves
+import ../../src/standard_curves
 import ./layout { Field, Shell }
 
 view NewCurveScreen() at "/curves/new" in Shell {
@@ -86,4 +89,21 @@ view CurveFields(edit details: Draft<Details>) {
     <label>"Notes" <textarea value={edit @details.notes}></textarea></label>
     <small class="muted">"Say where the factors come from, and what the curve suits."</small>
   </div>
+}
+
+pub view StandardCurvesButton(...button) {
+  <button
+    on.click={
+      question = "Add the standard curves?"
+      detail = "Cycloidal, modified sine and the other textbook curves that the catalog lacks will "
+        + "be recorded in your name. A senior other than you then has to check them."
+      if await dialog.confirm(question, detail, accept: "Add them") {
+        await Server.standard_curves.record()
+        toasts.show("The catalog now has all the standard curves.", kind: :success)
+      }
+    }
+    ...
+  >
+    "Add the standard curves"
+  </button>
 }

@@ -2,6 +2,7 @@
 import ../../share/comparison
 import ../../share/job { Job }
 import ../../share/listing { Listing }
+import ./curve_forms { StandardCurvesButton }
 import ./outcome_table { OutcomeTable }
 import ./plot { Plot }
 import ./shortlist { Shortlist }
@@ -14,7 +15,11 @@ pub view Results(curves: [Listing], job: Job, is_stale: Bool) {
   if @outcomes.is_empty() {
     <div class="empty">
       <h2>"There are no curves to compare yet"</h2>
-      <a class="button" href="/curves/new">"Record a curve"</a>
+      <p>"Begin with the curves from the textbooks, or with one of your own."</p>
+      <div class="row">
+        <StandardCurvesButton class="primary"/>
+        <a class="button" href="/curves/new">"Record a curve"</a>
+      </div>
     </div>
   } else {
     <div class="results">
