@@ -40,6 +40,8 @@ Comparing:
 ## Other rules
 - A factor has up to four decimals and is at most 1,000. A speed factor is at least 1, since no
   peak is below the average. An acceleration factor may be 0.
+- Factors that no move from rest to rest could have get a warning, but are accepted.
+- Whoever adds the standard curves is their author, so someone else has to check them.
 - No two curves share a name, whatever its capitals, even if one is retired.
 - A peak that's exactly at a limit is within it. Either limit may be left blank.
 - Peaks are shown rounded up to four decimals, so none looks gentler than it is. Which curve beats

@@ -45,6 +45,15 @@ pub fn beaten_by(factors: Factors, catalog: [Listing]) -> read Listing? {
   catalog[try best]
 }
 
+// The curves that are unbeaten now, and would be set aside if these factors were checked.
+pub fn newly_beaten(factors: Factors, catalog: [Listing]) -> List<Listing> {
+  catalog.filter(it => {
+    it.status is not :retired
+      and beats(factors, it.factors)
+      and beaten_by(it.factors, catalog) is none
+  })
+}
+
 pub type Verdict =
   | worth_considering
   | awaiting_check  // It would be worth considering if it were checked.

@@ -10,3 +10,22 @@ pub type AccelerationFactor = Factor
   where 0 <= it <= 1_000, "Enter an acceleration factor from 0 to 1,000."
 
 pub data Factors { speed: SpeedFactor, acceleration: AccelerationFactor }
+
+// Whether any move from rest to rest could have these peaks. If none could, there's probably a
+// typing mistake, and one that would beat good curves. Factors that were rounded to two decimals
+// pass.
+pub fn Factors.is_plausible(self) -> Bool {
+  (one, rounding) = (Factor(1).units, 50)
+  (least_speed, most_speed) = (@speed.units - rounding, @speed.units + rounding)
+  most_acceleration = @acceleration.units + rounding
+
+  // Speeding up and braking at a, with a cruise at v between, covers v − v²/a. Nothing covers more.
+  covers_distance = most_acceleration * (most_speed - one) >= least_speed * least_speed
+  reaches_speed = most_acceleration >= 2 * least_speed
+  covers_distance and reaches_speed
+}
+
+expect Factors { speed: 2, acceleration: 4 }.is_plausible()
+expect Factors { speed: 1.33, acceleration: 5.33 }.is_plausible()
+expect not Factors { speed: 1.5, acceleration: 4.3 }.is_plausible()
+expect not Factors { speed: 3, acceleration: 5.9 }.is_plausible()

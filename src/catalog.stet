@@ -57,3 +57,20 @@ export query page(user: User, db: State, id: Text) -> CurvePage {
     }),
   }
 }
+
+// `refusal` says why the reader can't check it.
+pub data Waiting { entry: Entry, author: Text, refusal: Text? }
+
+// The curves that await a check, oldest first.
+export query waiting(user: User, db: State) -> List<Waiting> {
+  unchecked = access.curves(db, user).filter(((_, curve)) => curve.status() is :unchecked)
+  unchecked.map(((id, curve)) => Waiting {
+    entry: Entry(id, curve),
+    author: account.name_of(db, curve.author_id),
+    refusal: access.refusal(user, curve, :check).map(reason => Text(reason)),
+  })
+}
+
+export query count_to_check(user: User, db: State) -> Int {
+  access.curves(db, user).count(((_, curve)) => access.refusal(user, curve, :check) is none)
+}

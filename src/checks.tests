@@ -2,6 +2,7 @@ import tasks
 import test_tabs { css }
 import server/scenarios { TestClient, becomes_true }
 import ./account { joined }
+import ./compare { id_of, stock_catalog }
 import ./curves { add_curve, page_of }
 import ./main { play }
 import ./people { invited }
@@ -81,5 +82,32 @@ test "of three seniors who check a curve at once, one does and the others are to
       expect replies.count(reply => reply.status() == 200) == 1
       expect replies.count(reply => reply.contains("has already been checked")) == 2
     })
+  })
+}
+
+test "the queue says what each check would set aside, and which aren't hers to give"
+    with test_tabs {
+  play(() => {
+    (ann, sue) = stock_catalog()
+    _ = add_curve(sue, "Mistyped", 2.5, 4.5)
+    expect not ann.open_tab("/curves").screen().contains("To check")
+
+    tab = sue.open_tab("/curves")
+    tab.click("To check (1)")
+    expect tab.texts(css(".queue dd")) == ["1.5000", "4.5000", "2.5000", "4.5000"]
+    expect tab.texts(css(".standing p")) == [
+      "No checked curve beats it.",
+      "Once checked, it will set aside Harmonic.",
+      "It's beaten by Parabolic, at 2.0000 and 4.0000.",
+    ]
+    expect tab.count(css(".queue .alert")) == 1
+      and tab.has_text(css(".queue li:last-child"), "No move from rest")
+    expect not tab.is_visible("Mark Mistyped as checked")
+
+    tab.click("Mark Thirds as checked")
+    expect tab.texts(css(".queue h2")) == ["Mistyped"] and not tab.is_visible("To check (1)")
+    tab.visit("/curves/{id_of(ann, "Thirds")}")
+    expect tab.texts(css(".standing p"))
+      == ["No checked curve beats it.", "It beats Cycloidal, Harmonic and Mistyped."]
   })
 }

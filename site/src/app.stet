@@ -5,6 +5,7 @@ import site
 import ./layout { Layout }
 import ./account_screen
 import ./catalog_screen
+import ./checks_screen
 import ./compare_screen
 import ./curve_forms
 import ./curve_screen

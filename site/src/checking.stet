@@ -32,22 +32,22 @@ pub view CheckPanel(page: CurvePage) {
         <small>{page.check_refusal else "Check both factors against their source."}</small>
       </p>
     }
-    if page.allowed.has(:check) { <CheckButton entry={page.entry}/> }
+    if page.allowed.has(:check) { <CheckButton entry={page.entry} class="primary"/> }
     if page.allowed.has(:withdraw_check) { <WithdrawButton entry={page.entry}/> }
   </div>
 }
 
 // If the entry has changed since it was first shown, a press is stopped once, and the page says so.
-pub view CheckButton(entry: Entry) {
+pub view CheckButton(entry: Entry, ...button) {
   live decision = calls.deciding_on(entry)
 
   <button
-    class="primary"
     aria-label="Mark {entry.details.name} as checked"
     on.click={
       await Server.checks.give(@decision.seen)
       toasts.show("You've checked {entry.details.name}.", kind: :success)
     }
+    ...
   >
     <Icon name={icons.check}/>"Mark as checked"
   </button>

@@ -8,6 +8,7 @@ import ../../src/curve { Details }
 import ../../src/curves
 import ../../src/standard_curves
 import ./layout { Field, Shell }
+import ./standing { PlausibilityWarning }
 
 view NewCurveScreen() at "/curves/new" in Shell {
   var draft = Draft<Details>.blank()
@@ -85,6 +86,7 @@ view CurveFields(edit details: Draft<Details>) {
       required
     />
   </div>
+  if @details.factors.value() is some(factors) { <PlausibilityWarning factors={factors}/> }
   <div class="field">
     <label>"Notes" <textarea value={edit @details.notes}></textarea></label>
     <small class="muted">"Say where the factors come from, and what the curve suits."</small>

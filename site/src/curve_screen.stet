@@ -7,9 +7,11 @@ import ../../src/curves
 import ./checking { CheckPanel }
 import ./history { History }
 import ./layout { Shell }
+import ./standing { PlausibilityWarning, Standing }
 
 view CurveScreen(id: Text) at "/curves/{id}" in Shell {
   live page = await Server.catalog.page(id)
+  live listings = await Server.catalog.list()
   live details = @page.entry.details
 
   <title>{@details.name}</title>
@@ -25,6 +27,7 @@ view CurveScreen(id: Text) at "/curves/{id}" in Shell {
     <div><dt>"Speed factor"</dt><dd>"{@details.factors.speed}"</dd></div>
     <div><dt>"Acceleration factor"</dt><dd>"{@details.factors.acceleration}"</dd></div>
   </dl>
+  <PlausibilityWarning factors={@details.factors}/>
   <div class="columns">
     <section class="wide">
       <h2>"Notes"</h2>
@@ -32,6 +35,10 @@ view CurveScreen(id: Text) at "/curves/{id}" in Shell {
         <p class="muted">"There are no notes on this curve."</p>
       } else {
         <p class="written">{@details.notes}</p>
+      }
+      if @page.status is not :retired {
+        <h2>"Against the catalog"</h2>
+        <Standing factors={@details.factors} status={@page.status} curves={@listings}/>
       }
     </section>
     <section>

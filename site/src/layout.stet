@@ -6,6 +6,7 @@ import widgets/dialog
 import widgets/toasts
 import widgets/tooltips
 import ../../src/account
+import ../../src/catalog
 import ./sign_in { SignInAgain }
 
 // Goes around every screen.
@@ -27,6 +28,7 @@ pub view Narrow(children: view()) in Layout { <main class="flow narrow">children
 pub view Shell(children: view()) in Layout {
   live name = await Server.account.my_name()
   live is_senior = await Server.account.is_senior()
+  live to_check = await Server.catalog.count_to_check()
 
   task live { await Server.follow_changes() }
 
@@ -37,6 +39,10 @@ pub view Shell(children: view()) in Layout {
         <NavLink href="/"><Icon name={icons.chart_scatter}/>"Compare"</NavLink>
         <NavLink href="/curves"><Icon name={icons.book_open}/>"Catalog"</NavLink>
         if @is_senior {
+          <NavLink href="/checks">
+            <Icon name={icons.badge_check}/>
+            if @to_check > 0 { "To check ({@to_check})" } else { "To check" }
+          </NavLink>
           <NavLink href="/people"><Icon name={icons.users}/>"People"</NavLink>
         }
       </nav>
