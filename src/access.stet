@@ -2,10 +2,14 @@
 // test the user themselves.
 import calls
 import server/backend { User }
+import server/private_rows
 import ../share/listing { Status }
 import ./curve { Curve, HistoryEntry }
 import ./roles { Role }
+import ./saved_job { SavedJob }
 import ./state { State }
+
+// ## Curves
 
 // Everyone who is signed in may read every curve. They come with their ids, oldest first.
 pub fn curves(db: State, _user: User) -> List<(Text, Curve)> { db.curves.all().to_list() }
@@ -78,4 +82,23 @@ table refusals(action: CurveAction, is_senior: Bool, part: Part, status: Status)
   :restore        | _     | _                     | _          => "This curve isn't retired."
   _               | _     | _                     | :retired   => "This curve has been retired."
   _               | _     | _                     | _          => none
+}
+
+// ## Saved jobs
+
+// The ids of the user's own jobs, newest first.
+pub fn job_ids(db: State, user: User) -> List<Text> {
+  db.jobs.all().under(user.id).reversed().keys().map(((_, id)) => id)
+}
+
+// This is the only function that can look inside a saved job, as a claim in main.stet says.
+pub fn job(db: State, user: User, id: Str) -> SavedJob {
+  claim before private_rows.read_as(reader_id) { reader_id == user.id }
+
+  if db.jobs.get((user.id, id)) is some(stored)
+      and stored.read(private_rows.read_as(user.id)) is some(saved) {
+    return saved
+  }
+
+  fail calls.not_found("You have no such job. It may have been deleted.")
 }

@@ -4,6 +4,7 @@ import server/two_worlds
 import ./account { joined, signed_in }
 import ./checks { as_seen, check_curve }
 import ./curves { add_curve, details_of, rewrite }
+import ./jobs { pusher }
 import ./main { play }
 import ./people { invited }
 
@@ -20,8 +21,7 @@ test "each route keeps users apart" with scenarios {
 }
 
 // The test above lets a `:shared` route send anything. This one plays a scene twice, changing only
-// a secret, and fails if any route then sends an outsider something different. Copy it for each
-// thing that your app hides, such as a private title or a bid.
+// a secret, and fails if any route then sends an outsider something different.
 test "only seniors can tell what a designer's email address is" with scenarios {
   set_time_limit(5m)
   two_worlds.run(play, worlds => {
@@ -31,6 +31,19 @@ test "only seniors can tell what a designer's email address is" with scenarios {
       outsiders: [bo, anonymous()],
       () => admin.post_call(Server.people.invite("Ann", "ann@example.com", :designer)),
       () => admin.post_call(Server.people.invite("Ann", "amy@example.com", :designer)),
+    )
+  })
+}
+
+test "nobody else can tell that a designer has saved a job" with scenarios {
+  set_time_limit(5m)
+  two_worlds.run(play, worlds => {
+    ann = joined("ann")
+    _ = add_curve(ann, "Cubic", 1.5, 6)
+    _ = worlds.secretly(
+      owner: ann,
+      outsiders: [joined("bo"), signed_in("admin"), anonymous()],
+      () => ann.post_call(Server.jobs.add(pusher, "Pusher")),
     )
   })
 }

@@ -6,6 +6,7 @@ import ./account_mail
 import ./catalog
 import ./checks
 import ./curves
+import ./jobs
 import ./people
 import ./reset
 import ./standard_curves
@@ -24,6 +25,7 @@ pub fn add(edit router: backend.Router) {
   catalog.add_routes(edit router)
   checks.add_routes(edit router)
   curves.add_routes(edit router)
+  jobs.add_routes(edit router)
   people.add_routes(edit router)
   reset.add_routes(edit router)
   standard_curves.add_routes(edit router)

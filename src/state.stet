@@ -2,11 +2,13 @@
 // synced to a log on disk before the reply is sent.
 import unicode
 import server/members
+import server/private_rows { Private }
 import server/saved_state
 import server/store
 import ./curve { Curve, Happening, HistoryEntry }
 import ./curve_rules
 import ./roles { Role }
+import ./saved_job { SavedJob }
 
 // A form shows the message that follows each `where`.
 pub type UserName = Text
@@ -19,6 +21,9 @@ pub type State {
 
   // By the curve's id, and then by an id that sorts in the order of time.
   pub history: store.Table<(Text, Text), HistoryEntry> = store.Table(),
+
+  // By the owner's id, and then by the job's.
+  pub jobs: store.Table<(Text, Text), Private<SavedJob>> = store.Table(),
 }
 
 pub State is store.Tables
@@ -74,7 +79,7 @@ pub State is saved_state.Stored {
   // This runs after every change, and if a rule is broken, nothing is saved. Each `proved require`
   // also has `stet prove` show that no mutation can break that rule.
   fn rules(before: State, after: State, edit tx: saved_state.Tx) {
-    State { names, curves, history } = after
+    State { names, curves, history, jobs } = after
     is_senior = tx.role >= Role.senior.rank()
 
     only_own_name = names.all_changes(before.names, (member_id, _, _) => member_id == tx.user_id)
@@ -127,5 +132,10 @@ pub State is saved_state.Stored {
 
     kept_record = tx.keeps_rule("each change to a curve goes in its history", is_recorded)
     proved require kept_record
+
+    only_own_jobs = jobs.all_old_rows(before.jobs, row => row.owner == tx.user_id)
+      and jobs.all_new_values(before.jobs, row => row.owner, id => id == tx.user_id)
+    kept_jobs = tx.keeps_rule("only its owner changes a job", only_own_jobs)
+    proved require kept_jobs
   }
 }

@@ -2,9 +2,11 @@
 // would notice if a rule were weakened or removed.
 import ../share/factors { Factors }
 import ./curve { Check, Details }
+import ./jobs { pusher }
+import ./saved_job { NamedJob }
 
 // Ann and Bo are designers. Ann recorded curve "1", Sam corrected its speed factor and Sid its
-// acceleration factor, and Sue checked it.
+// acceleration factor, and Sue checked it. Ann has a saved job.
 fn sample_state() -> State {
   var sample = State {}
   sample.curves.insert("1", Curve {
@@ -15,12 +17,17 @@ fn sample_state() -> State {
   })
 
   add_history(edit sample, "1", "first")
+  sample.jobs.insert(("ann", "1"), job_of("ann"))
   sample
 }
 
 fn curve_by(id: Str) -> Curve {
   details = Details { name: "Cubic", factors: Factors { speed: 1.5, acceleration: 6 } }
   Curve { details, author_id: id, speed_setter_id: id, acceleration_setter_id: id }
+}
+
+fn job_of(owner: Str) -> Private<SavedJob> {
+  Private(owner, SavedJob { details: NamedJob { name: "Pusher", job: pusher } })
 }
 
 fn check_by(checker_id: Str) -> Check { Check { checker_id, at: Moment.epoch() } }
@@ -127,4 +134,12 @@ test "each change to a curve goes in its history" {
   expect broken_rule("ann", :designer, db => {
     _ = db.curves.update("1", it => { it.is_retired = true })
   }) == "each change to a curve goes in its history"
+}
+
+test "only its owner changes a job" {
+  rule = "only its owner changes a job"
+  expect broken_rule("ann", :designer, db => db.jobs.remove(("ann", "1"))) == ""
+  expect broken_rule("bo", :admin, db => db.jobs.remove(("ann", "1"))) == rule
+  expect broken_rule("bo", :admin, db => db.jobs.put(("ann", "1"), job_of("bo"))) == rule
+  expect broken_rule("bo", :admin, db => db.jobs.put(("ann", "2"), job_of("ann"))) == rule
 }

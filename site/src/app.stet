@@ -9,6 +9,8 @@ import ./checks_screen
 import ./compare_screen
 import ./curve_forms
 import ./curve_screen
+import ./job_screen
+import ./jobs_screen
 import ./people_screen
 import ./reset_screens
 import ./sign_in { SignInForm }

@@ -1,9 +1,12 @@
 // The first screen, where a designer tries a job against the whole catalog.
 import editing { Draft }
+import router
+import widgets/dialog
 import ../../share/job { Job }
 import ../../src/catalog
+import ../../src/jobs
 import ./job_fields { JobFields }
-import ./layout { Shell }
+import ./layout { Field, Shell }
 import ./results { Results }
 
 // The job is kept here, so that it's still there after a look at a curve's page.
@@ -13,6 +16,7 @@ view CompareScreen() at "/" in Shell {
   live curves = await Server.catalog.list()
   var first_job = @last_job
   var draft = Draft.of(@first_job)
+  var job_to_save: Job? = none
   live typed_job = @draft.value()
 
   task remember {
@@ -21,7 +25,7 @@ view CompareScreen() at "/" in Shell {
     if @typed_job is some(job) { @last_job = job }
   }
 
-  fn keep(job: Job) { @last_job = job }
+  fn ask_for_name(job: Job) { @job_to_save = job }
 
   <title>"Compare curves"</title>
   <header>
@@ -29,15 +33,43 @@ view CompareScreen() at "/" in Shell {
       <h1>"Compare curves"</h1>
       <p>"Describe the move, and every curve in the catalog is scaled to it as you type."</p>
     </hgroup>
+    <button class="primary" form="job">"Save as a job"</button>
   </header>
   <form
+    id="job"
     class="card job-form"
     edits={edit @draft}
     key={1}
     data-validate-on-blur=""
-    on.submit={keep(form)}
+    on.submit={ask_for_name(form)}
   >
     <JobFields job={edit @draft}/>
   </form>
   <Results curves={@curves} job={@typed_job else @last_job} is_stale={@typed_job is none}/>
+  if @job_to_save is some(job) { <SaveDialog job={job} on.close={@job_to_save = none}/> }
+}
+
+view SaveDialog(job: Job, on.close) {
+  <dialog.Dialog aria-label="Save this job" on.close={on.close()}>
+    <form
+      on.submit={
+        id = await Server.jobs.add(job, form)
+        router.push("/jobs/{id}")
+      }
+    >
+      <h2>"Save this job"</h2>
+      <Field
+        label="Name"
+        hint="Only you will see it."
+        name="name"
+        required
+        autofocus
+        autocomplete="off"
+      />
+      <footer>
+        <button type="button" on.click={on.close()}>"Cancel"</button>
+        <button class="primary">"Save"</button>
+      </footer>
+    </form>
+  </dialog.Dialog>
 }

@@ -1,4 +1,4 @@
-// The fields that describe a job.
+// The fields that describe a job, and the words that sum one up.
 import editing { Draft }
 import ../../share/job { Job }
 
@@ -38,3 +38,19 @@ view Measure(label: Str, unit: Str, ...input) {
     </label>
   </div>
 }
+
+pub fn describe_move(job: Job) -> Text {
+  match job.timing {
+    :time(time) => "{plain(job.distance)} mm in {plain(time)} s"
+    :cam(turn) => "{plain(job.distance)} mm in {plain(turn.angle)}° at {plain(turn.speed)} rpm"
+  }
+}
+
+pub fn describe_limits(job: Job) -> Text {
+  var limits = List<Text>()
+  if job.speed_limit is some(limit) { limits.push("{plain(limit)} m/s") }
+  if job.acceleration_limit is some(limit) { limits.push("{plain(limit)} m/s²") }
+  if limits.is_empty() { "None" } else { limits.join(", ") }
+}
+
+fn plain<D: Decimal>(number: D) -> Text { number.text().without_trailing_zeros().with_commas() }

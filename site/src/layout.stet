@@ -37,6 +37,7 @@ pub view Shell(children: view()) in Layout {
       <a class="brand" href="/"><Icon name={icons.spline}/>"Motion Curve Handbook"</a>
       <nav>
         <NavLink href="/"><Icon name={icons.chart_scatter}/>"Compare"</NavLink>
+        <NavLink href="/jobs"><Icon name={icons.folder}/>"My jobs"</NavLink>
         <NavLink href="/curves"><Icon name={icons.book_open}/>"Catalog"</NavLink>
         if @is_senior {
           <NavLink href="/checks">

@@ -1,0 +1,79 @@
+// One saved job, compared with the catalog as that is today.
+import calls
+import editing { Draft }
+import icons { Icon }
+import router
+import widgets/dialog
+import ../../src/catalog
+import ../../src/jobs { MyJob }
+import ./job_fields { JobFields, describe_move }
+import ./layout { Field, Shell }
+import ./results { Results }
+
+view JobScreen(id: Text) at "/jobs/{id}" in Shell {
+  live saved = await Server.jobs.one(id)
+  live curves = await Server.catalog.list()
+  var draft = Draft.of(@saved.details)
+  var is_renaming = false
+  live typed_job = @draft.job.value()
+  live is_changed = @draft.value() != @saved.details
+
+  <title>{@saved.details.name}</title>
+  <header>
+    <hgroup>
+      <h1>{@saved.details.name}</h1>
+      <p>"{describe_move(@saved.details.job)}. Only you can see this job."</p>
+    </hgroup>
+    <button class="ghost" on.click={@is_renaming = true}>
+      <Icon name={icons.pencil}/>"Rename"
+    </button>
+    <DeleteButton job={@saved}/>
+  </header>
+  <form
+    class="card job-form"
+    edits={edit @draft}
+    key={id}
+    data-validate-on-blur=""
+    on.submit={
+      await Server.jobs.update(id, form)
+      @is_renaming = false
+    }
+  >
+    if @is_renaming or @draft.name.value() != @saved.details.name {
+      <Field label="Name" value={edit @draft.name} required autofocus autocomplete="off"/>
+    }
+    <JobFields job={edit @draft.job}/>
+    if @is_changed or @is_renaming {
+      <footer>
+        <button
+          type="button"
+          on.click={
+            form.reset()
+            @is_renaming = false
+          }
+        >
+          "Discard"
+        </button>
+        <button class="primary">"Save changes"</button>
+      </footer>
+    }
+  </form>
+  <Results curves={@curves} job={@typed_job else @saved.details.job} is_stale={@typed_job is none}/>
+}
+
+view DeleteButton(job: MyJob) {
+  live decision = calls.deciding_on(job)
+
+  <button
+    class="ghost"
+    on.click={
+      question = "Delete {job.details.name}?"
+      if await dialog.confirm(question, accept: "Delete it", is_destructive: true) {
+        await Server.jobs.delete(@decision.seen)
+        router.replace("/jobs")
+      }
+    }
+  >
+    <Icon name={icons.trash}/>"Delete"
+  </button>
+}
