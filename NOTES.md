@@ -43,9 +43,13 @@ Comparing:
 - Factors that no move from rest to rest could have get a warning, but are accepted.
 - Whoever adds the standard curves is their author, so someone else has to check them.
 - No two curves share a name, whatever its capitals, even if one is retired.
+- A job moves up to 10,000 mm. Its time is up to an hour, or else that of a cam turning through 1°
+  to 360° at up to 20,000 rpm.
 - A peak that's exactly at a limit is within it. Either limit may be left blank.
 - Peaks are shown rounded up to four decimals, so none looks gentler than it is. Which curve beats
   which goes by the exact values.
 - A retired curve keeps its page and its history, but is in no comparison and beats nothing. It
   loses its check, so once restored it needs a new one.
 - A check stands if its senior is later demoted or disabled.
+- A job keeps its chosen curve whatever happens later, and warns if that curve is retired, goes over
+  a limit, has new factors, loses its check or is beaten.

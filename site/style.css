@@ -27,12 +27,12 @@ fieldset[name=code] { display: contents }
 .written { white-space: pre-wrap; overflow-wrap: anywhere; max-width: 70ch }
 h1 { overflow-wrap: anywhere }
 
-/* A curve's check */
-.check-panel { display: flex; flex-wrap: wrap; align-items: center; gap: 0.75rem 1rem; padding: 0.875rem 1.25rem; border-radius: var(--radius); background: var(--secondary) }
-.check-panel > svg { width: 1.5rem; height: 1.5rem; color: var(--tone) }
-.check-panel > p { flex: 1 1 14rem; display: grid }
-.check-panel.checked { background: var(--success-soft); --tone: var(--success) }
-.check-panel.unchecked { background: var(--warning-soft); --tone: var(--warning) }
+/* How a check or a choice stands */
+.banner { display: flex; flex-wrap: wrap; align-items: center; gap: 0.75rem 1rem; padding: 0.875rem 1.25rem; border-radius: var(--radius); background: var(--secondary) }
+.banner > svg { width: 1.5rem; height: 1.5rem; color: var(--tone) }
+.banner > p { flex: 1 1 14rem; display: grid }
+.banner.good { background: var(--success-soft); --tone: var(--success) }
+.banner.doubtful { background: var(--warning-soft); --tone: var(--warning) }
 
 /* A job and its results */
 .job-form { max-width: none; margin-bottom: 0.5rem }

@@ -91,7 +91,7 @@ pub fn job_ids(db: State, user: User) -> List<Text> {
   db.jobs.all().under(user.id).reversed().keys().map(((_, id)) => id)
 }
 
-// This is the only function that can look inside a saved job, as a claim in main.stet says.
+// No query or mutation has another way to look inside a saved job, as a claim in main.stet says.
 pub fn job(db: State, user: User, id: Str) -> SavedJob {
   claim before private_rows.read_as(reader_id) { reader_id == user.id }
 

@@ -3,10 +3,12 @@ import server/scenarios { TestClient, anonymous }
 import server/two_worlds
 import ./account { joined, signed_in }
 import ./checks { as_seen, check_curve }
+import ./choosing { offer_of }
 import ./curves { add_curve, details_of, rewrite }
 import ./jobs { pusher }
 import ./main { play }
 import ./people { invited }
+import ./reset
 
 // This fails if a user can see or change what's another's, or use what's only for staff. It finds
 // each export by itself. What the app is meant to share is listed.
@@ -17,6 +19,7 @@ test "each route keeps users apart" with scenarios {
     :shared("/_calls/reset/*"),
     :shared("/_calls/catalog/*"),
     :shared("/_calls/curves/remark"),
+    :shared_input("POST /_calls/jobs/choose", "curve_id"),  // Anyone's curve may be chosen.
   ])
 }
 
@@ -40,11 +43,17 @@ test "nobody else can tell that a designer has saved a job" with scenarios {
   two_worlds.run(play, worlds => {
     ann = joined("ann")
     _ = add_curve(ann, "Cubic", 1.5, 6)
+    outsiders = [joined("bo"), signed_in("admin"), anonymous()]
     _ = worlds.secretly(
       owner: ann,
-      outsiders: [joined("bo"), signed_in("admin"), anonymous()],
+      outsiders: outsiders,
       () => ann.post_call(Server.jobs.add(pusher, "Pusher")),
     )
+
+    // Every other call is tried for us, but this one needs its arguments.
+    for outsider in outsiders {
+      _ = outsider.post_call(Server.reset.set_password("Pusher", "a-password"))
+    }
   })
 }
 
@@ -76,6 +85,8 @@ fn use_catalog(name: Str, designer: TestClient, senior: TestClient) {
   id = add_curve(designer, "Curve of {name}", 1.5, 6)
   rewrite(designer, id, details_of("Curve of {name}", 2, 4))
   check_curve(senior, id)
+  job = designer.send(Server.jobs.add(pusher, "Job of {name}"))
+  designer.send(Server.jobs.choose(job, offer_of(designer, "Curve of {name}")))
   senior.send(Server.checks.withdraw(as_seen(senior, id), "It needs another look."))
   designer.send(Server.curves.retire(as_seen(designer, id)))
   designer.send(Server.curves.restore(as_seen(designer, id)))

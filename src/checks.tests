@@ -26,7 +26,7 @@ test "a senior checks a curve and then withdraws that, as its author watches" wi
     expect not author.is_visible("Mark Cubic as checked")
 
     checker.click("Mark Cubic as checked")
-    expect becomes_true(2s, () => author.has_text(css(".check-panel"), "Checked by sue on Mar 1"))
+    expect becomes_true(2s, () => author.has_text(css(".banner"), "Checked by sue on Mar 1"))
     expect not author.is_visible("Withdraw check")
 
     checker.click("Withdraw check")

@@ -50,7 +50,7 @@ test "each curve is scaled to the job, and given its verdict" with test_tabs {
     expect tab.texts(css(".gauge .number"))
       == ["0.6284 m/s", "19.7392 m/s²", "0.8000 m/s", "16.0000 m/s²"]
     expect tab.texts(css(".gauge small")) == [78, 65, 100, 53].map(it => "{it}% of the limit")
-    expect tab.texts(css(".shortlist .badge")) == ["Lowest speed", "Lowest acceleration"]
+    expect tab.texts(css(".merit")) == ["Lowest speed", "Lowest acceleration"]
     expect tab.is_visible("1 curve that may suit is awaiting a check.")
   })
 }

@@ -17,8 +17,8 @@ import ./people
 import ./routes
 import ./state { database }
 
-// Only access.job can look inside a saved job, and it only does so for the job's owner.
-claim never uses private_rows.read_as except [access.job]
+// A saved job is only opened by access.job, for its owner, and by the rules, which send no reply.
+claim never uses private_rows.read_as except [access.job, state.State.rules]
 
 fn main() {
   system.private_file_modes()  // so that this machine's other users can't read what it saves

@@ -1,4 +1,5 @@
 // A job as it's saved.
+import ../share/choice { Choice }
 import ../share/job { Job }
 
 pub type JobName = Text
@@ -7,4 +8,4 @@ pub type JobName = Text
 // What a designer types in.
 pub data NamedJob { name: JobName, job: Job }
 
-pub data SavedJob { details: NamedJob }
+pub data SavedJob { details: NamedJob, choice: Choice? = none }

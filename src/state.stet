@@ -137,5 +137,22 @@ pub State is saved_state.Stored {
       and jobs.all_new_values(before.jobs, row => row.owner, id => id == tx.user_id)
     kept_jobs = tx.keeps_rule("only its owner changes a job", only_own_jobs)
     proved require kept_jobs
+
+    is_sound = jobs.all_changes(before.jobs, (_, was, now) => {
+      reader = private_rows.read_as(tx.user_id)
+      saved = now?.read(reader) else return true
+      was?.read(reader)?.choice == saved.choice or after.has_sound_choice(saved)
+    })
+
+    kept_choices = tx.keeps_rule("only a checked curve within the limits is chosen", is_sound)
+    proved require kept_choices
   }
+}
+
+fn State.has_sound_choice(self, saved: SavedJob) -> Bool {
+  choice = saved.choice else return true
+  @curves.get(choice.curve_id) is some(curve)
+    and curve.status() is :checked
+    and curve.details.factors == choice.factors
+    and saved.details.job.excess(choice.factors) is none
 }

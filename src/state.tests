@@ -1,5 +1,7 @@
 // These tests break each rule in `State.rules` on purpose. The mutations never do, so nothing else
 // would notice if a rule were weakened or removed.
+import ../share/choice { Choice }
+import ../share/job { Job }
 import ../share/factors { Factors }
 import ./curve { Check, Details }
 import ./jobs { pusher }
@@ -142,4 +144,25 @@ test "only its owner changes a job" {
   expect broken_rule("bo", :admin, db => db.jobs.remove(("ann", "1"))) == rule
   expect broken_rule("bo", :admin, db => db.jobs.put(("ann", "1"), job_of("bo"))) == rule
   expect broken_rule("bo", :admin, db => db.jobs.put(("ann", "2"), job_of("ann"))) == rule
+}
+
+test "only a checked curve within the limits is chosen" {
+  (is_checked, fits, is_current) = (each(true, false), each(true, false), each(true, false))
+  job = Job { ..pusher, acceleration_limit: if fits { 24 } else { 23.9999 } }
+  factors = Factors { speed: if is_current { 1.5 } else { 1.4 }, acceleration: 6 }
+  saved = SavedJob {
+    details: NamedJob { name: "Pusher", job },
+    choice: Choice { curve_id: "1", factors },
+  }
+
+  broken = broken_rule("ann", :designer, db => {
+    if not is_checked {
+      _ = db.curves.update("1", it => { it.check = none })
+    }
+
+    add_history(edit db, "1", "second")
+    db.jobs.put(("ann", "1"), Private("ann", saved))
+  })
+
+  expect (broken == "") == (is_checked and fits and is_current)
 }

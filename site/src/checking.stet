@@ -15,7 +15,11 @@ pub view StatusBadge(status: Status) {
 }
 
 pub view CheckPanel(page: CurvePage) {
-  <div class="check-panel {page.status.name}">
+  <div
+    class="banner"
+    class.good={page.status is :checked}
+    class.doubtful={page.status is :unchecked}
+  >
     if page.status is :retired {
       <Icon name={icons.archive}/>
       <p><strong>"Retired"</strong><small>"It's in no comparison, and beats nothing."</small></p>

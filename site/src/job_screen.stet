@@ -6,6 +6,7 @@ import router
 import widgets/dialog
 import ../../src/catalog
 import ../../src/jobs { MyJob }
+import ./choosing { ChoicePanel }
 import ./job_fields { JobFields, describe_move }
 import ./layout { Field, Shell }
 import ./results { Results }
@@ -29,6 +30,7 @@ view JobScreen(id: Text) at "/jobs/{id}" in Shell {
     </button>
     <DeleteButton job={@saved}/>
   </header>
+  <ChoicePanel saved={@saved} curves={@curves}/>
   <form
     class="card job-form"
     edits={edit @draft}
@@ -58,7 +60,12 @@ view JobScreen(id: Text) at "/jobs/{id}" in Shell {
       </footer>
     }
   </form>
-  <Results curves={@curves} job={@typed_job else @saved.details.job} is_stale={@typed_job is none}/>
+  <Results
+    curves={@curves}
+    job={@typed_job else @saved.details.job}
+    is_stale={@typed_job is none}
+    saved={@saved}
+  />
 }
 
 view DeleteButton(job: MyJob) {

@@ -2,30 +2,46 @@
 import fields
 import icons { Icon }
 import extra/data_table { DataTable, column }
+import ../../share/choice { Concern }
+import ../../share/listing { Listing }
+import ../../src/catalog
 import ../../src/jobs { MyJob }
 import ./job_fields { describe_limits, describe_move }
 import ./layout { Shell }
 
-data Row { id: Text, name: Text, move: Text, limits: Text }
+data Row {
+  id: Text,
+  name: Text,
+  move: Text,
+  limits: Text,
+  chosen: Text? = none,
+  concern: Concern? = none,
+}
 
 Row is fields.Fields
 
-fn Row.new(saved: MyJob) -> Row {
-  Row {
-    id: saved.id,
-    name: saved.details.name,
-    move: describe_move(saved.details.job),
-    limits: describe_limits(saved.details.job),
+fn Row.new(saved: MyJob, curves: [Listing]) -> Row {
+  (name, job) = (saved.details.name, saved.details.job)
+  var row = Row { id: saved.id, name, move: describe_move(job), limits: describe_limits(job) }
+  if saved.choice is some(choice)
+      and curves.first_where(it => it.id == choice.curve_id) is some(curve) {
+    row.chosen = curve.name
+    row.concern = choice.concern(curve, curves, job)
   }
+
+  row
 }
 
 view JobsScreen() at "/jobs" in Shell {
   live my_jobs = await Server.jobs.list()
-  live rows = @my_jobs.map(it => Row(it))
+  live curves = await Server.catalog.list()
+  live rows = @my_jobs.map(it => Row(it, @curves))
   live columns = [
     column("name", "Job", cell_class: "wrap"),
     column("move", "Move", sortable: false),
     column("limits", "Limits", sortable: false),
+    column("chosen", "Chosen curve", cell_class: "wrap"),
+    column("concern", "Today"),
   ]
   live table = data_table.table(@rows, row => row.id, @columns)
 
@@ -48,9 +64,20 @@ view JobsScreen() at "/jobs" in Shell {
       view cell(row, field) {
         match field {
           "name" => <a class="row-link" href="/jobs/{row.id}">{row.name}</a>
+          "concern" => <ChoiceStatus row={row}/>
           else => "{@table.cell_text(row, field)}"
         }
       }
     </DataTable>
+  }
+}
+
+view ChoiceStatus(row: Row) {
+  if row.concern is some(concern) {
+    <span class="status warning">{concern.label}</span>
+  } else if row.chosen is none {
+    <span class="status">"Undecided"</span>
+  } else {
+    <span class="status success">"Still sound"</span>
   }
 }

@@ -1,9 +1,11 @@
 // Every curve's peaks in one job, with the reason for its verdict.
 import fields
-import extra/data_table { column }
+import extra/data_table { Column, column }
 import ../../share/comparison { Outcome }
-import ../../share/job { Peaks, figure }
+import ../../share/job { Job, Peaks, figure }
 import ../../share/listing { Listing }
+import ../../src/jobs { MyJob }
+import ./choosing { ChooseButton }
 import ./verdicts { Kind, VerdictBadge }
 
 data Row { curve: Listing, peaks: Peaks, kind: Kind, reason: Text }
@@ -15,15 +17,22 @@ fn Row.new(outcome: Outcome) -> Row {
   Row { curve, peaks, kind: verdicts.kind_of(verdict), reason: verdicts.explain(verdict) }
 }
 
-pub view OutcomeTable(outcomes: [Outcome]) {
-  live rows = outcomes.map(it => Row(it))
-  live columns = [
+fn columns_for(can_choose: Bool) -> List<Column> {
+  var columns: List<Column> = [
     column("curve.name", "Curve", cell_class: "wrap"),
     column("peaks.speed", "Peak speed, m/s"),
     column("peaks.acceleration", "Peak acceleration, m/s²"),
     column("kind", "Verdict"),
     column("reason", "Why", sortable: false, cell_class: "wrap"),
   ]
+
+  if can_choose { columns.push(data_table.actions_column("Choice", width: 96)) }
+  columns
+}
+
+pub view OutcomeTable(outcomes: [Outcome], job: Job, saved: MyJob?) {
+  live rows = outcomes.map(it => Row(it))
+  live columns = columns_for(can_choose: saved is not none)
   live table = data_table.table(@rows, row => row.curve.id, @columns, default_sort: "kind")
 
   <div class="stack">
@@ -38,6 +47,9 @@ pub view OutcomeTable(outcomes: [Outcome]) {
           "peaks.speed" => "{figure(row.peaks.speed)}"
           "peaks.acceleration" => "{figure(row.peaks.acceleration)}"
           "kind" => <VerdictBadge kind={row.kind}/>
+          "actions" => if saved is some(mine) {
+            <ChooseButton saved={mine} shown_job={job} curve={row.curve}/>
+          }
           else => <span class="muted">{row.reason}</span>
         }
       }

@@ -2,13 +2,15 @@
 import ../../share/comparison
 import ../../share/job { Job }
 import ../../share/listing { Listing }
+import ../../src/jobs { MyJob }
 import ./curve_forms { StandardCurvesButton }
 import ./outcome_table { OutcomeTable }
 import ./plot { Plot }
 import ./shortlist { Shortlist }
 
 // While a number is half typed, the last results stay in place, but are faded and can't be used.
-pub view Results(curves: [Listing], job: Job, is_stale: Bool) {
+// If the job is `saved`, a curve can be chosen for it.
+pub view Results(curves: [Listing], job: Job, is_stale: Bool, saved: MyJob? = none) {
   live outcomes = comparison.compare(curves, job)
     .sorted_by(it => (it.curve.factors.speed, it.curve.factors.acceleration))
 
@@ -29,9 +31,9 @@ pub view Results(curves: [Listing], job: Job, is_stale: Bool) {
       <div class="stack" inert={is_stale}>
         <div class="overview">
           <Plot outcomes={@outcomes} job={job}/>
-          <Shortlist outcomes={@outcomes} job={job}/>
+          <Shortlist outcomes={@outcomes} job={job} saved={saved}/>
         </div>
-        <OutcomeTable outcomes={@outcomes}/>
+        <OutcomeTable outcomes={@outcomes} job={job} saved={saved}/>
       </div>
     </div>
   }

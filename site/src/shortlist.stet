@@ -1,9 +1,11 @@
 // The curves that are worth considering, and how much of each limit they use.
 import ../../share/comparison { Outcome }
 import ../../share/job { Job, Limit, Peak, figure }
+import ../../src/jobs { MyJob }
+import ./choosing { ChooseButton }
 
 // `outcomes` is in order of speed. Among unbeaten curves, that puts the lowest acceleration last.
-pub view Shortlist(outcomes: [Outcome], job: Job) {
+pub view Shortlist(outcomes: [Outcome], job: Job, saved: MyJob?) {
   live best = outcomes.filter(it => it.verdict is :worth_considering)
   live awaiting = outcomes.count(it => it.verdict is :awaiting_check)
 
@@ -22,8 +24,13 @@ pub view Shortlist(outcomes: [Outcome], job: Job) {
       for outcome in @best key outcome.curve.id {
         <li>
           <div class="title">
-            <a href="/curves/{outcome.curve.id}">{outcome.curve.name}</a>
-            <span class="badge primary">{merit(outcome, @best)}</span>
+            <div>
+              <a class="quiet" href="/curves/{outcome.curve.id}">{outcome.curve.name}</a>
+              <small class="merit">{merit(outcome, @best)}</small>
+            </div>
+            if saved is some(mine) {
+              <ChooseButton saved={mine} shown_job={job} curve={outcome.curve}/>
+            }
           </div>
           <Gauge peak={outcome.peaks.speed} unit="m/s" limit={job.speed_limit}/>
           <Gauge peak={outcome.peaks.acceleration} unit="m/s²" limit={job.acceleration_limit}/>

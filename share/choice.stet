@@ -1,0 +1,31 @@
+// The curve that a designer has chosen for a job, and whether that choice still stands.
+import ./comparison
+import ./factors { Factors }
+import ./job { Job }
+import ./listing { Listing }
+
+// It keeps the factors that she relied on, so that she can be told if they change.
+pub data Choice { curve_id: Text, factors: Factors }
+
+// The gravest is first.
+pub table Concern | label: Str {
+  retired         | "Retired"
+  over_limit      | "Over a limit"
+  changed         | "Factors changed"
+  unchecked       | "No longer checked"
+  beaten          | "Beaten"
+}
+
+// Returns the gravest reason to think again, if there's any. `curve` is the chosen one as it is
+// now.
+pub fn Choice.concern(self, curve: Listing, catalog: [Listing], job: Job) -> Concern? {
+  claim (result is none)
+    == (curve.factors == @factors and comparison.verdict(curve, catalog, job) is :worth_considering)
+
+  if curve.status is :retired { return :retired }
+  if job.excess(curve.factors) is not none { return :over_limit }
+  if curve.factors != @factors { return :changed }
+  if curve.status is :unchecked { return :unchecked }
+  if comparison.beaten_by(curve.factors, catalog) is not none { return :beaten }
+  none
+}

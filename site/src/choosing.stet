@@ -1,0 +1,71 @@
+// Choosing a curve for a saved job, and being told when that choice needs another look.
+import calls
+import icons { Icon }
+import ../../share/choice { Choice, Concern }
+import ../../share/comparison
+import ../../share/job { Job, figure }
+import ../../share/listing { Listing }
+import ../../src/jobs { MyJob, Offer }
+import ./verdicts
+
+// `shown_job` is the one whose peaks are on the screen, which may have changes that aren't saved.
+pub view ChooseButton(saved: MyJob, shown_job: Job, curve: Listing) {
+  live choice = Choice { curve_id: curve.id, factors: curve.factors }
+  live decision = calls.deciding_on(Offer { job: saved.details.job, choice: @choice })
+  live is_unsaved = shown_job != saved.details.job
+
+  if saved.choice == @choice {
+    <span class="badge success">"Chosen"</span>
+  } else if curve.status is :checked and shown_job.excess(curve.factors) is none {
+    <button
+      class="small"
+      aria-label="Choose {curve.name}"
+      disabled={@is_unsaved}
+      title={if @is_unsaved { "Save your changes first." }}
+      on.click={await Server.jobs.choose(saved.id, @decision.seen)}
+    >
+      "Choose"
+    </button>
+  }
+}
+
+pub view ChoicePanel(saved: MyJob, curves: [Listing]) {
+  live decision = calls.deciding_on(saved)
+
+  choice = saved.choice else return
+  curve = curves.first_where(it => it.id == choice.curve_id) else return
+  job = saved.details.job
+  (concern, peaks) = (choice.concern(curve, curves, job), job.peaks(curve.factors))
+
+  <div
+    class="banner"
+    class.good={concern is none}
+    class.doubtful={concern is not none}
+    role="status"
+  >
+    if concern is none {
+      <Icon name={icons.circle_check}/>
+    } else {
+      <Icon name={icons.triangle_alert}/>
+    }
+    <p>
+      <strong>
+        "You chose " <a href="/curves/{curve.id}">{curve.name}</a>
+        ", which peaks at {figure(peaks.speed)} m/s and {figure(peaks.acceleration)} m/s²."
+      </strong>
+      <small>{advice(concern, choice, comparison.verdict(curve, curves, job))}</small>
+    </p>
+    <button on.click={await Server.jobs.clear_choice(@decision.seen)}>"Clear choice"</button>
+  </div>
+}
+
+fn advice(concern: Concern?, choice: Choice, verdict: comparison.Verdict) -> Text {
+  reason = concern else return "It's checked, within the limits and unbeaten."
+  (speed, acceleration) = (choice.factors.speed, choice.factors.acceleration)
+  match reason {
+    :retired => "It has since been retired."
+    :changed => "Its factors have changed. They were {speed} and {acceleration} when you chose it."
+    :unchecked => "It has since lost its check."
+    :over_limit | :beaten => "{verdicts.explain(verdict)}."
+  }
+}

@@ -1,0 +1,86 @@
+// Choosing a curve for a saved job.
+import calls { Seen }
+import test_tabs { BrowserTab, css }
+import server/scenarios { TestClient, becomes_true }
+import ../share/choice { Choice }
+import ../share/job { Job }
+import ./account { joined }
+import ./checks { as_seen, check_curve }
+import ./compare { column, id_of, stock_catalog }
+import ./curves { details_of, page_of, rewrite }
+import ./jobs { Offer, pusher }
+import ./main { play }
+
+with scenarios
+
+pub fn offer_of(reader: TestClient, name: Str, job: Job = pusher) -> Seen<Offer> {
+  entry = page_of(reader, id_of(reader, name)).entry
+  Seen.of(Offer { job, choice: Choice { curve_id: entry.id, factors: entry.details.factors } })
+}
+
+fn comes_to_say(tab: BrowserTab, words: Str) -> Bool {
+  becomes_true(2s, () => tab.has_text(css(".banner"), words))
+}
+
+test "a designer is told of each thing that befalls the curve she chose" with test_tabs {
+  play(() => {
+    ((ann, sue), bo) = (stock_catalog(), joined("bo"))
+    (job, harmonic) = (bo.send(Server.jobs.add(pusher, "Pusher")), id_of(bo, "Harmonic"))
+    tab = bo.open_tab("/jobs/{job}")
+    tab.click(css(".shortlist [aria-label='Choose Harmonic']"))
+    expect comes_to_say(tab, "You chose Harmonic, which peaks at 0.6284 m/s and 19.7392 m/s².")
+    expect comes_to_say(tab, "It's checked, within the limits and unbeaten.")
+
+    check_curve(sue, id_of(sue, "Thirds"))
+    expect comes_to_say(tab, "Beaten by Thirds.")
+    sue.send(Server.checks.withdraw(as_seen(sue, harmonic), "I'm not sure of it."))
+    expect comes_to_say(tab, "It has since lost its check.")
+    rewrite(ann, harmonic, details_of("Harmonic", 1.4, 7.5))
+    check_curve(sue, harmonic)
+    expect comes_to_say(tab, "They were 1.5708 and 4.9348 when you chose it.")
+    expect comes_to_say(tab, "0.5600 m/s and 30.0000 m/s²")
+    rewrite(ann, harmonic, details_of("Harmonic", 1.4, 7.5001))
+    expect comes_to_say(tab, "Over the acceleration limit.")
+    ann.send(Server.curves.retire(as_seen(ann, harmonic)))
+    expect comes_to_say(tab, "It has since been retired.")
+
+    tab.click("My jobs")
+    expect column(tab, 4) == ["Harmonic"] and column(tab, 5) == ["Retired"]
+    tab.click("Pusher")
+    tab.click("Clear choice")
+    expect bo.send(Server.jobs.one(job)).choice is none
+  })
+}
+
+test "only a checked curve within the limits can be chosen, though it may be beaten"
+    with test_tabs {
+  play(() => {
+    (ann, sue) = stock_catalog()
+    job = ann.send(Server.jobs.add(pusher, "Pusher"))
+    tab = ann.open_tab("/jobs/{job}")
+    offered = css("tr:has([aria-label^=Choose]:enabled) a")
+    expect tab.texts(offered) == ["Harmonic", "Parabolic", "Cycloidal"]
+    tab.type("Distance mm", "39")
+    expect tab.texts(offered).is_empty()
+
+    expect ann.send(Server.jobs.choose(job, offer_of(ann, "Thirds"))) fails e
+      and e.message == "Only a checked curve can be chosen."
+    expect ann.send(Server.jobs.choose(job, offer_of(ann, "Steady"))) fails e
+      and e.message == "That curve is over this job's limits."
+    choosing = Server.jobs.choose(job, offer_of(ann, "Cycloidal"))
+    expect sue.send(choosing) fails e and e.kind is :not_found
+    ann.send(choosing)
+  })
+}
+
+test "a curve isn't chosen on the strength of peaks that are out of date" {
+  play(() => {
+    (ann, sue) = stock_catalog()
+    (job, stale) = (ann.send(Server.jobs.add(pusher, "Pusher")), offer_of(ann, "Harmonic"))
+    rewrite(ann, id_of(ann, "Harmonic"), details_of("Harmonic", 1.6, 5))
+    check_curve(sue, id_of(sue, "Harmonic"))
+    for offer in [stale, offer_of(ann, "Harmonic", Job { ..pusher, distance: 20 })] {
+      expect ann.send(Server.jobs.choose(job, offer)) fails e and e.code == "changed_elsewhere"
+    }
+  })
+}
