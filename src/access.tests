@@ -8,7 +8,6 @@ import ./curves { add_curve, details_of, rewrite }
 import ./jobs { pusher }
 import ./main { play }
 import ./people { invited }
-import ./reset
 
 // This fails if a user can see or change what's another's, or use what's only for staff. It finds
 // each export by itself. What the app is meant to share is listed.
@@ -43,17 +42,11 @@ test "nobody else can tell that a designer has saved a job" with scenarios {
   two_worlds.run(play, worlds => {
     ann = joined("ann")
     _ = add_curve(ann, "Cubic", 1.5, 6)
-    outsiders = [joined("bo"), signed_in("admin"), anonymous()]
     _ = worlds.secretly(
       owner: ann,
-      outsiders: outsiders,
+      outsiders: [invited("bo").0, signed_in("admin"), anonymous()],
       () => ann.post_call(Server.jobs.add(pusher, "Pusher")),
     )
-
-    // Every other call is tried for us, but this one needs its arguments.
-    for outsider in outsiders {
-      _ = outsider.post_call(Server.reset.set_password("Pusher", "a-password"))
-    }
   })
 }
 

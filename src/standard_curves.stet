@@ -76,6 +76,13 @@ fn Standard.details(self) -> Details {
 // entries, as if she had typed them, so someone else has to check them.
 export mutation record(user: User, edit db: State, edit tx: Tx) {
   for standard in Standard.all {
+    // Each curve that has been added so far has a new line in its history, as `State.rules` asks.
+    invariant every id: Text {
+      db.history.count_in(:under(id)) > (old db.history).count_in(:under(id))
+        or (db.history.count_in(:under(id)) == (old db.history).count_in(:under(id))
+          and identical(db.curves.row(id), (old db.curves).row(id)))
+    }
+
     if db.curve_named(standard.title) is none {
       _ = db.add_curve(edit tx, Curve(standard.details(), user.id))
     }

@@ -15,7 +15,7 @@ var last_job = Job { distance: 50, timing: :time(0.2) }
 view CompareScreen() at "/" in Shell {
   live curves = await Server.catalog.list()
   var first_job = @last_job
-  var draft = Draft.of(@first_job)
+  var draft = Draft<Job>.blank().preset((edit job) => job.set(@first_job))
   var job_to_save: Job? = none
   live typed_job = @draft.value()
 
