@@ -1,8 +1,6 @@
 import ./factors { AccelerationFactor, SpeedFactor }
+import ./job { unit_job }
 import ./listing { Status }
-
-// One meter in one second, so each peak is its factor.
-const unit_job = Job { distance: 1_000, timing: :time(1) }
 
 fn listed(
   name: Str,

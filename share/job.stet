@@ -26,6 +26,9 @@ pub data Job {
   acceleration_limit: Limit? = none,
 }
 
+// One meter in one second, so each peak is its factor.
+pub const unit_job = Job { distance: 1_000, timing: :time(1) }
+
 pub data Peaks { speed: Peak, acceleration: Peak }
 
 pub fn figure(peak: Peak) -> Text { peak.text().with_commas() }

@@ -25,24 +25,29 @@ fieldset[name=code] { display: contents }
 .curve-form { width: 100%; max-width: 42rem }
 .curve-form textarea { min-height: 8rem }
 .written { white-space: pre-wrap; overflow-wrap: anywhere; max-width: 70ch }
+p.alert { max-width: none; margin: 0 }
+.standing p { max-width: none; margin: 0 0 0.25rem }
+.card .stats > div { border: 0; padding-top: 0 }
+.empty > .row { margin-top: 0.75rem; justify-content: center }
 h1 { overflow-wrap: anywhere }
 
 /* How a check or a choice stands */
 .banner { display: flex; flex-wrap: wrap; align-items: center; gap: 0.75rem 1rem; padding: 0.875rem 1.25rem; border-radius: var(--radius); background: var(--secondary) }
 .banner > svg { width: 1.5rem; height: 1.5rem; color: var(--tone) }
-.banner > p { flex: 1 1 14rem; display: grid }
+.banner > p { flex: 1 1 14rem; display: grid; max-width: none; margin: 0; overflow-wrap: anywhere }
+.banner > button:not(.primary) { background: var(--card); border: 1px solid var(--border) }
 .banner.good { background: var(--success-soft); --tone: var(--success) }
 .banner.doubtful { background: var(--warning-soft); --tone: var(--warning) }
 
 /* A job and its results */
-.job-form { max-width: none; margin-bottom: 0.5rem }
+.job-form { max-width: none }
 .job-fields { display: grid; grid-template-columns: repeat(auto-fit, minmax(8.5rem, 1fr)); gap: 1rem; align-items: start }
 .job-fields input { min-width: 0; width: 100% }
 .results { position: relative }
 .results > .stack { gap: 2rem }
 .results > [inert] { opacity: 0.2 }
 .results > .alert { position: absolute; inset: 4rem 0 auto; z-index: 1; width: fit-content; margin-inline: auto }
-.overview { display: grid; grid-template-columns: minmax(0, 1fr); gap: 2rem }
+.overview { display: grid; grid-template-columns: minmax(0, 1fr); gap: 2rem; align-items: start; padding-top: 0.5rem }
 @media (min-width: 60rem) { .overview { grid-template-columns: minmax(0, 1fr) 22rem } }
 a.quiet { color: inherit; font-weight: 500; text-decoration: none }
 a.quiet:hover { text-decoration: underline }

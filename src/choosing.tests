@@ -10,6 +10,7 @@ import ./compare { column, id_of, stock_catalog }
 import ./curves { details_of, page_of, rewrite }
 import ./jobs { Offer, pusher }
 import ./main { play }
+import ./plot { read_ring }
 
 with scenarios
 
@@ -30,6 +31,7 @@ test "a designer is told of each thing that befalls the curve she chose" with te
     tab.click(css(".shortlist [aria-label='Choose Harmonic']"))
     expect comes_to_say(tab, "You chose Harmonic, which peaks at 0.6284 m/s and 19.7392 m/s².")
     expect comes_to_say(tab, "It's checked, within the limits and unbeaten.")
+    expect read_ring(tab) == "0.628 19.739"
 
     check_curve(sue, id_of(sue, "Thirds"))
     expect comes_to_say(tab, "Beaten by Thirds.")

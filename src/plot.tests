@@ -1,7 +1,7 @@
 // These read the plot as a person would, by holding each dot and line against the axes' numbers.
 import test_tabs { BrowserTab, css }
 import server/scenarios
-import ./compare { stock_catalog }
+import ./compare { id_of, stock_catalog }
 import ./main { play }
 
 with scenarios
@@ -25,6 +25,10 @@ fn read_spot(tab: BrowserTab, x: F64, y: F64) -> Text {
 fn read_dot(tab: BrowserTab, name: Str) -> Text {
   dot = css(".mark [aria-label^={name}] circle")
   read_spot(tab, coordinate(tab, dot, "cx"), coordinate(tab, dot, "cy"))
+}
+
+pub fn read_ring(tab: BrowserTab) -> Text {
+  read_spot(tab, coordinate(tab, css(".ring"), "cx"), coordinate(tab, css(".ring"), "cy"))
 }
 
 fn read_staircase(tab: BrowserTab) -> List<Text> {
@@ -70,5 +74,13 @@ test "the plot is drawn for the most extreme jobs" with test_tabs {
       tab.type("Time s", time)
       expect tab.count(css(".mark")) == 5 and not tab.screen().contains("Finish describing")
     }
+  })
+}
+
+test "a curve's page rings it, at its two factors" with test_tabs {
+  play(() => {
+    ann = stock_catalog().0
+    tab = ann.open_tab("/curves/{id_of(ann, "Thirds")}")
+    expect read_ring(tab) == "1.500 4.500"
   })
 }

@@ -2,11 +2,15 @@
 import calls
 import icons { Icon }
 import widgets/dialog
+import ../../share/comparison
+import ../../share/job { unit_job }
 import ../../src/catalog { CurvePage }
+import ../../src/curve { Details }
 import ../../src/curves
 import ./checking { CheckPanel }
 import ./history { History }
 import ./layout { Shell }
+import ./plot { Plot }
 import ./standing { PlausibilityWarning, Standing }
 
 view CurveScreen(id: Text) at "/curves/{id}" in Shell {
@@ -23,29 +27,39 @@ view CurveScreen(id: Text) at "/curves/{id}" in Shell {
     <Actions page={@page}/>
   </header>
   <CheckPanel page={@page}/>
-  <dl class="stats">
-    <div><dt>"Speed factor"</dt><dd>"{@details.factors.speed}"</dd></div>
-    <div><dt>"Acceleration factor"</dt><dd>"{@details.factors.acceleration}"</dd></div>
-  </dl>
-  <PlausibilityWarning factors={@details.factors}/>
-  <div class="columns">
-    <section class="wide">
-      <h2>"Notes"</h2>
-      if @details.notes.is_blank() {
-        <p class="muted">"There are no notes on this curve."</p>
-      } else {
-        <p class="written">{@details.notes}</p>
-      }
+  <div class="overview">
+    <div class="stack">
+      <Facts details={@details}/>
       if @page.status is not :retired {
-        <h2>"Against the catalog"</h2>
         <Standing factors={@details.factors} status={@page.status} curves={@listings}/>
+        <Plot
+          heading="Its place in the catalog, moving 1 m in 1 s"
+          outcomes={comparison.compare(@listings, unit_job)}
+          job={unit_job}
+          ringed={id}
+        />
       }
-    </section>
-    <section>
+    </div>
+    <aside class="stack">
       <h2>"History"</h2>
       <RemarkForm curve_id={id}/>
       <History lines={@page.history}/>
-    </section>
+    </aside>
+  </div>
+}
+
+view Facts(details: Details) {
+  <div class="card stack">
+    <dl class="stats">
+      <div><dt>"Speed factor"</dt><dd>"{details.factors.speed}"</dd></div>
+      <div><dt>"Acceleration factor"</dt><dd>"{details.factors.acceleration}"</dd></div>
+    </dl>
+    <PlausibilityWarning factors={details.factors}/>
+    if details.notes.is_blank() {
+      <p class="muted">"There are no notes on this curve."</p>
+    } else {
+      <p class="written">{details.notes}</p>
+    }
   </div>
 }
 

@@ -11,10 +11,11 @@ fn Area.contains(self, other: Area) -> Bool {
   @left <= other.left and other.right <= @right and @top <= other.top and other.bottom <= @bottom
 }
 
-pub data Dot { x: F64, y: F64, name: Text }
+// The staircase leaves a dot that's on it upward and to the right, so its name avoids those sides.
+pub data Dot { x: F64, y: F64, name: Text, is_on_staircase: Bool = false }
 
 const dot_room = 9.0
-const line_height = 15.0
+const line_height = 13.0
 const letter_width = 6.6  // This is an estimate, since the text isn't drawn yet.
 
 // Returns where each dot's name goes, or none if there's no room. Earlier dots choose first.
@@ -37,12 +38,11 @@ pub fn place(dots: [Dot], frame: Area) -> List<Area?> {
 fn choices(dot: Dot) -> List<Area> {
   width = F64(dot.name.char_count()) * letter_width
   (across, up) = (width / 2.0 + dot_room + 2.0, line_height / 2.0 + dot_room + 1.0)
-  offsets = [
-    (across, 0.0), (-across, 0.0), (0.0, -up), (0.0, up),
-    (across, -up), (-across, -up), (across, up), (-across, up),
-  ]
-
-  offsets.map(((right, down)) => centered(dot.x + right, dot.y + down, width, line_height))
+  aside = across - dot_room
+  var offsets: List<(F64, F64)> = [(across, 0.0), (-across, 0.0), (0.0, -up), (0.0, up)]
+  if dot.is_on_staircase { offsets = [(-across, 0.0), (0.0, up)] }
+  offsets.extend([(-aside, up), (aside, up), (aside, -up), (-aside, -up)])
+  offsets.map(((x, y)) => centered(dot.x + x, dot.y + y, width, line_height))
 }
 
 fn centered(x: F64, y: F64, width: F64, height: F64) -> Area {

@@ -16,7 +16,8 @@ text { font-size: 12px; fill: var(--muted-foreground); text-anchor: middle; domi
 .limit { stroke: var(--destructive); stroke-width: 1.5; stroke-dasharray: 6 4 }
 .limit-title { fill: var(--destructive) }
 
-.mark { text-decoration: none }
+.mark a { text-decoration: none }
+.mark text { paint-order: stroke; stroke: var(--background); stroke-width: 3px; stroke-opacity: 0.75; stroke-linejoin: round }
 .mark:hover text { text-decoration: underline }
 circle { stroke: var(--background); stroke-width: 2 }
 .worth_considering circle { fill: var(--chart-1) }
@@ -25,3 +26,4 @@ circle { stroke: var(--background); stroke-width: 2 }
 .awaiting_check text { fill: var(--warning) }
 .beaten circle { fill: var(--input) }
 .over_limit circle { fill: var(--background); stroke: var(--destructive); stroke-dasharray: 2 2 }
+circle.ring { fill: var(--background); stroke: var(--foreground) }

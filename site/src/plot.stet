@@ -6,10 +6,11 @@ import ./labels { Area }
 import ./plot_layout { Mark, Scales }
 import ./verdicts { Kind, kind_of }
 
-pub view Plot(outcomes: [Outcome], job: Job) {
+// The curve whose id is `ringed` has a ring drawn round it.
+pub view Plot(heading: Str, outcomes: [Outcome], job: Job, ringed: Text?) {
   var width = 720.0
   var shows_all = false
-  live height = (@width * 0.56).clamp(320.0, 460.0)
+  live height = (@width * 0.6).clamp(360.0, 480.0)
   live over_count = outcomes.count(it => it.verdict is :over_limit(_))
   live shown = outcomes.filter(it => @shows_all or it.verdict is not :over_limit(_))
   live scales = Scales(@shown, job, @width, @height)
@@ -26,7 +27,7 @@ pub view Plot(outcomes: [Outcome], job: Job) {
 
   <figure id="plot">
     <div class="row">
-      <h2>"Speed against acceleration"</h2>
+      <h2>{heading}</h2>
       if @over_count > 0 {
         <label class="end">
           <input type="checkbox" role="switch" checked={edit @shows_all}/>
@@ -43,6 +44,9 @@ pub view Plot(outcomes: [Outcome], job: Job) {
       <Axes scales={@scales}/>
       <BeatenZone marks={@marks} frame={@scales.within_limits(job)}/>
       <Limits job={job} scales={@scales}/>
+      if @marks.first_where(it => it.outcome.curve.id == ringed) is some(mark) {
+        <circle class="ring" cx={mark.dot.x} cy={mark.dot.y} r="9"/>
+      }
       for mark in @marks key mark.outcome.curve.id { <CurveMark mark={mark}/> }
     </svg>
     <figcaption>
@@ -54,7 +58,7 @@ pub view Plot(outcomes: [Outcome], job: Job) {
           {kind.label}
         </span>
       }
-      <span class="end">"Lower left is better. Anything in the blue shade is beaten."</span>
+      <span class="end">"Lower left is better. The blue shade is beaten."</span>
     </figcaption>
   </figure>
 }

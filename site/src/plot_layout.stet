@@ -63,7 +63,12 @@ pub fn marks(outcomes: [Outcome], job: Job, scales: Scales) -> List<Mark> {
   ordered = outcomes.sorted_by(it => Int(kind_of(it.verdict)))
   dots = ordered.map(it => {
     (speed, acceleration) = unrounded_peaks(job, it.curve.factors)
-    Dot { x: scales.x(speed), y: scales.y(acceleration), name: it.curve.name }
+    Dot {
+      x: scales.x(speed),
+      y: scales.y(acceleration),
+      name: it.curve.name,
+      is_on_staircase: it.verdict is :worth_considering,
+    }
   })
 
   places = labels.place(dots, scales.frame)

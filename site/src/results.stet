@@ -30,7 +30,12 @@ pub view Results(curves: [Listing], job: Job, is_stale: Bool, saved: MyJob? = no
       }
       <div class="stack" inert={is_stale}>
         <div class="overview">
-          <Plot outcomes={@outcomes} job={job}/>
+          <Plot
+            heading="Speed against acceleration"
+            outcomes={@outcomes}
+            job={job}
+            ringed={saved?.choice?.curve_id}
+          />
           <Shortlist outcomes={@outcomes} job={job} saved={saved}/>
         </div>
         <OutcomeTable outcomes={@outcomes} job={job} saved={saved}/>
