@@ -25,6 +25,7 @@ fieldset[name=code] { display: contents }
 .curve-form { width: 100%; max-width: 42rem }
 .curve-form textarea { min-height: 8rem }
 .written { white-space: pre-wrap; overflow-wrap: anywhere; max-width: 70ch }
+.excerpt { display: -webkit-box; -webkit-box-orient: vertical; -webkit-line-clamp: 1; max-width: 30rem; overflow: hidden; overflow-wrap: anywhere; font-weight: normal }
 p.alert { max-width: none; margin: 0 }
 .standing p { max-width: none; margin: 0 0 0.25rem }
 .card .stats > div { border: 0; padding-top: 0 }

@@ -1,7 +1,10 @@
-import test_tabs { open_tab }
-import server/scenarios { anonymous }
-import ./account { join_by_form }
+import test_tabs { css, open_tab }
+import server/scenarios { anonymous, wait }
+import ./account { join_by_form, joined }
+import ./checks { check_curve, senior }
+import ./compare { column, id_of }
 import ./main { play }
+import ./standard_curves
 
 test "a visitor has to join to see the catalog, which starts empty" with scenarios, test_tabs {
   play(() => {
@@ -9,5 +12,22 @@ test "a visitor has to join to see the catalog, which starts empty" with scenari
     tab = open_tab("/curves")
     join_by_form(tab, "ann")
     expect tab.is_visible("No curves have been recorded yet.")
+  })
+}
+
+test "the catalog is searched by its notes too, and filtered by status" with scenarios, test_tabs {
+  play(() => {
+    ann = joined("ann")
+    ann.send(Server.standard_curves.record())
+    check_curve(senior("sue"), id_of(ann, "Cycloidal"))
+    tab = ann.open_tab("/curves")
+    expect not tab.is_visible("Add the standard curves")
+    tab.type("Search", "conveyor")
+    wait(1s)
+    tab.click("MCV 50")
+    tab.back()
+    expect tab.texts(css("tbody a")) == ["MCV 50"] and column(tab, 5) == ["Awaiting check"]
+    tab.visit("/curves?filter=status:checked")
+    expect tab.texts(css("tbody a")) == ["Cycloidal"] and column(tab, 5) == ["Checked"]
   })
 }

@@ -44,7 +44,8 @@ test "a designer records a curve, and a colleague reads it" with test_tabs {
     expect tab.title() == "Modified sine"
 
     colleague = joined("bo").open_tab("/curves")
-    expect colleague.texts(css("tbody td"))[..4] == ["Modified sine", "1.7596", "5.5280", "ann"]
+    expect colleague.texts(css("tbody a, .excerpt")) == ["Modified sine", "Suits indexing drives."]
+    expect colleague.texts(css("tbody td"))[1..] == ["1.7596", "5.5280", "ann", "Awaiting check"]
     colleague.click("Modified sine")
     expect colleague.texts(css(".stats dd"))[..2] == ["1.7596", "5.5280"]
     expect colleague.is_visible("Suits indexing drives.")

@@ -72,6 +72,10 @@ fn Standard.details(self) -> Details {
   Details { name: @title, factors, notes: @notes() }
 }
 
+export query is_any_missing(_user: User, db: State) -> Bool {
+  Standard.all.any(standard => db.curve_named(standard.title) is none)
+}
+
 // Records those that the catalog doesn't have, going by their names. They're the user's own
 // entries, as if she had typed them, so someone else has to check them.
 export mutation record(user: User, edit db: State, edit tx: Tx) {

@@ -1,16 +1,25 @@
 // Every curve, in a table to search, sort and filter.
 import icons { Icon }
-import extra/data_table { DataTable, FilterOption, column }
-import ../../share/listing { Status }
+import extra/data_table { DataTable, FilterOption, Query, column }
+import ../../share/listing { Listing, Status }
 import ../../src/catalog
+import ../../src/standard_curves
 import ./checking { StatusBadge }
 import ./curve_forms { StandardCurvesButton }
 import ./layout { Shell }
 
-view CatalogScreen() at "/curves" in Shell {
+// The search, the filters and the order are in the address, so Back from a curve keeps them.
+view CatalogScreen(
+  edit search: Text = "",
+  edit filter: Text = "",
+  edit sort: Text = "",
+  edit page: Int = 1,
+  edit page_size: Int = 25,
+) at "/curves" in Shell {
   live curves = await Server.catalog.list()
+  live lacks_standards = await Server.standard_curves.is_any_missing()
   live columns = [
-    column("name", "Curve", also_shows: ["notes"]),
+    column("name", "Curve", cell_class: "wrap", also_shows: ["notes"]),
     column("factors.speed", "Speed factor"),
     column("factors.acceleration", "Acceleration factor"),
     column("author", "Recorded by", filter: true),
@@ -19,7 +28,22 @@ view CatalogScreen() at "/curves" in Shell {
       label: it.label,
     })),
   ]
-  live table = data_table.table(@curves, curve => curve.id, @columns, default_sort: "name")
+  live query = Query {
+    search: @search,
+    filter: @filter,
+    sort: @sort,
+    page: @page,
+    page_size: @page_size,
+  }
+
+  live table = data_table.table(
+    @curves,
+    curve => curve.id,
+    @columns,
+    @query,
+    default_sort: "name",
+    on.query: (@search, @filter, @sort, @page, @page_size) = value.parts(),
+  )
 
   <title>"Catalog"</title>
   <header>
@@ -27,16 +51,23 @@ view CatalogScreen() at "/curves" in Shell {
       <h1>"Catalog"</h1>
       <p>"Each factor is a curve's peak for a move of one unit in one unit of time."</p>
     </hgroup>
-    <StandardCurvesButton class="ghost"/>
+    if @lacks_standards { <StandardCurvesButton/> }
     <a class="button primary" href="/curves/new"><Icon name={icons.plus}/>"Record a curve"</a>
   </header>
   <DataTable table={@table} label="Curves" empty="No curves have been recorded yet.">
     view cell(curve, field) {
       match field {
-        "name" => <a class="row-link" href="/curves/{curve.id}">{curve.name}</a>
+        "name" => <NameCell curve={curve}/>
         "status" => <StatusBadge status={curve.status}/>
         else => "{@table.cell_text(curve, field)}"
       }
     }
   </DataTable>
+}
+
+view NameCell(curve: Listing) {
+  <a class="row-link" href="/curves/{curve.id}"><strong>{curve.name}</strong></a>
+  if curve.notes.trim().lines().first() is some(line) {
+    <small class="muted excerpt">{line}</small>
+  }
 }
