@@ -96,3 +96,14 @@ test "an open comparison follows checks as they're given and lost" with test_tab
     expect becomes_true(2s, () => shortlist(tab) == ["Steady", "Harmonic", "Parabolic"])
   })
 }
+
+test "the comparison downloads as a spreadsheet" with test_tabs {
+  play(() => {
+    tab = stock_catalog().0.open_tab("/")
+    tab.click("Download")
+    lines = tab.downloads()[0].text().replace("\"", "").lines().map(line => Text(line))
+    expect lines.size == 6
+    expect lines[5].starts_with("Cycloidal,2.0000,6.2832,0.5000,7.8540,Checked,Beaten,")
+    expect lines[5].ends_with(",Beaten by Parabolic,50 mm in 0.2 s,None")
+  })
+}

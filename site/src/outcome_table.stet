@@ -1,11 +1,14 @@
 // Every curve's peaks in one job, with the reason for its verdict.
+import browser
 import fields
+import icons { Icon }
 import extra/data_table { Column, column }
 import ../../share/comparison { Outcome }
 import ../../share/job { Job, Peaks, figure }
 import ../../share/listing { Listing }
 import ../../src/jobs { MyJob }
 import ./choosing { ChooseButton }
+import ./sheet
 import ./verdicts { Kind, VerdictBadge }
 
 data Row { curve: Listing, peaks: Peaks, kind: Kind, reason: Text }
@@ -38,7 +41,12 @@ pub view OutcomeTable(outcomes: [Outcome], job: Job, saved: MyJob?) {
   <div class="stack">
     <div class="row">
       <h2>"Every curve in this job"</h2>
-      <div class="row end"><data_table.Search table={@table}/></div>
+      <div class="row end">
+        <data_table.Search table={@table}/>
+        <button on.click={Files.download(File([sheet.text_of(outcomes, job)], "curves.csv"))}>
+          <Icon name={icons.download}/>"Download"
+        </button>
+      </div>
     </div>
     <data_table.Table table={@table} label="Every curve in this job">
       view cell(row, field) {
