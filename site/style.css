@@ -9,7 +9,12 @@
 }
 
 .brand { font-family: var(--font-heading) }
-.account-link { color: inherit; text-decoration: none; --gap: 0.5rem }
+.account-link { flex-wrap: nowrap; color: inherit; text-decoration: none; --gap: 0.5rem }
+.account-name { max-width: 9rem; overflow: hidden; text-overflow: ellipsis; white-space: nowrap }
+
+/* A senior's five links need the whole bar on a tablet. */
+@media (width < 70rem) { .account-name { display: none } }
+@media (40rem < width < 60rem) { .brand-name { display: none } }
 
 .sign-in { width: 100%; max-width: 24rem; margin-inline: auto }
 .signed-out { visibility: hidden }

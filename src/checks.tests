@@ -1,9 +1,10 @@
+import calls { Edit }
 import tasks
 import test_tabs { css }
 import server/scenarios { TestClient, becomes_true }
-import ./account { joined }
+import ./account { joined, signed_in }
 import ./compare { id_of, stock_catalog }
-import ./curves { add_curve, page_of }
+import ./curves { add_curve, details_of, page_of }
 import ./main { play }
 import ./people { invited }
 
@@ -109,5 +110,48 @@ test "the queue says what each check would set aside, and which aren't hers to g
     tab.visit("/curves/{id_of(ann, "Thirds")}")
     expect tab.texts(css(".standing p"))
       == ["No checked curve beats it.", "It beats Cycloidal, Harmonic and Mistyped."]
+  })
+}
+
+test "when a check races a change of factors, the new factors never end up checked" {
+  play(() => {
+    (ann, sue) = (joined("ann"), senior("sue"))
+    id = add_curve(ann, "Cubic", 1.5, 6)
+    seen = as_seen(sue, id)
+    change = Edit.of(seen.value.details, details_of("Cubic", 1.5, 0.6))
+    simulate(only: [], () => {
+      replies = tasks.map_index(2, i => {
+        if i == 0 {
+          sue.post_call(Server.checks.give(seen))
+        } else {
+          ann.post_call(Server.curves.update(id, change))
+        }
+      })
+
+      expect replies[1].status() == 200 and page_of(ann, id).status is :unchecked
+    })
+  })
+}
+
+test "a check is saved once, with its history, even if the server crashes or its disk fails" {
+  play(() => {
+    sue = senior("sue")
+    id = add_curve(joined("ann"), "Cubic", 1.5, 6)
+    (same_call, giving) =
+      (sue.with_header("idempotency-key", "k1"), Server.checks.give(as_seen(sue, id)))
+    _ = simulate(() => same_call.post_call(giving))
+    same_call.send(giving)
+    expect page_of(sue, id).status is :checked and page_of(sue, id).history.size == 2
+  })
+}
+
+test "a senior who is demoted checks no more, but her checks stand" {
+  play(() => {
+    (ann, (sue, sue_id)) = (joined("ann"), invited("sue", :senior))
+    (first, second) = (add_curve(ann, "Cubic", 1.5, 6), add_curve(ann, "Parabolic", 2, 4))
+    check_curve(sue, first)
+    signed_in("admin").send(Server.people.set_role(sue_id, :designer))
+    expect check_curve(sue, second) fails e and e.kind is :forbidden
+    expect page_of(ann, first).status is :checked
   })
 }

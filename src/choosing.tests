@@ -1,7 +1,7 @@
 // Choosing a curve for a saved job.
 import calls { Seen }
 import test_tabs { BrowserTab, css }
-import server/scenarios { TestClient, becomes_true }
+import server/scenarios { TestClient, becomes_true, wait }
 import ../share/choice { Choice }
 import ../share/job { Job }
 import ./account { joined }
@@ -72,6 +72,11 @@ test "only a checked curve within the limits can be chosen, though it may be bea
     choosing = Server.jobs.choose(job, offer_of(ann, "Cycloidal"))
     expect sue.send(choosing) fails e and e.kind is :not_found
     ann.send(choosing)
+
+    tab.click("Save changes")
+    wait(1s)
+    tab.click(css("td [aria-label='Choose Parabolic']"))
+    expect comes_to_say(tab, "You chose Parabolic, which peaks at 0.7800 m/s and 15.6000 m/s².")
   })
 }
 

@@ -107,3 +107,17 @@ test "the comparison downloads as a spreadsheet" with test_tabs {
     expect lines[5].ends_with(",Beaten by Parabolic,50 mm in 0.2 s,None")
   })
 }
+
+test "the page is exact for the largest numbers that it accepts" with test_tabs {
+  play(() => {
+    ann = joined("ann")
+    check_curve(senior("sue"), add_curve(ann, "Hammer", 999.9999, 999.9999))
+    tab = ann.open_tab("/")
+    tab.type("Distance mm", "9999.999")
+    tab.type("Timing", "By cam angle")
+    tab.type("Cam angle °", "1")
+    tab.type("Cam speed rpm", "20000")
+    tab.type("Acceleration limit m/s²", "900000000000000")
+    expect column(tab, 3) == ["143,999,971,200,001.4400"] and tab.is_visible("15% of the limit")
+  })
+}

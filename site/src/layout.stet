@@ -34,7 +34,9 @@ pub view Shell(children: view()) in Layout {
 
   <div class="shell">
     <header>
-      <a class="brand" href="/"><Icon name={icons.spline}/>"Motion Curve Handbook"</a>
+      <a class="brand" href="/" aria-label="Motion Curve Handbook">
+        <Icon name={icons.spline}/><span class="brand-name">"Motion Curve Handbook"</span>
+      </a>
       <nav>
         <NavLink href="/"><Icon name={icons.chart_scatter}/>"Compare"</NavLink>
         <NavLink href="/jobs"><Icon name={icons.folder}/>"My jobs"</NavLink>
@@ -50,7 +52,7 @@ pub view Shell(children: view()) in Layout {
       <div class="row">
         <a class="row account-link" href="/account" aria-label="Your account">
           <Avatar name={@name}/>
-          <span class="wide-only">{@name}</span>
+          <span class="account-name">{@name}</span>
         </a>
         <button
           class="ghost icon"
