@@ -91,3 +91,18 @@ test "a curve isn't chosen on the strength of peaks that are out of date" {
     }
   })
 }
+
+test "her list of jobs has the newest first, and says how each choice stands" with test_tabs {
+  play(() => {
+    ann = stock_catalog().0
+    for name in ["Parabolic", "Cycloidal"] {
+      job = ann.send(Server.jobs.add(pusher, "With {name}"))
+      ann.send(Server.jobs.choose(job, offer_of(ann, name)))
+    }
+
+    _ = ann.send(Server.jobs.add(pusher, "New"))
+    tab = ann.open_tab("/jobs")
+    expect column(tab, 1) == ["New", "With Cycloidal", "With Parabolic"]
+    expect column(tab, 5) == ["Undecided", "Beaten", "Still sound"]
+  })
+}

@@ -2,7 +2,7 @@
 import test_tabs { BrowserTab, css }
 import server/scenarios { TestClient, becomes_true }
 import ./account { joined }
-import ./checks { check_curve, senior }
+import ./checks { as_seen, check_curve, senior }
 import ./curves { add_curve, details_of, rewrite }
 import ./main { play }
 import ./catalog
@@ -52,6 +52,11 @@ test "each curve is scaled to the job, and given its verdict" with test_tabs {
     expect tab.texts(css(".gauge small")) == [78, 65, 100, 53].map(it => "{it}% of the limit")
     expect tab.texts(css(".merit")) == ["Lowest speed", "Lowest acceleration"]
     expect tab.is_visible("1 curve that may suit is awaiting a check.")
+    expect tab.attribute(css("li:last-child .gauge:last-child .bar > div"), "style")
+      == "width: 53%;"
+
+    tab.type("Speed limit m/s", "0.7999")
+    expect shortlist(tab) == ["Harmonic"] and tab.texts(css(".merit")) == ["Lowest on both"]
   })
 }
 
@@ -119,5 +124,22 @@ test "the page is exact for the largest numbers that it accepts" with test_tabs 
     tab.type("Cam speed rpm", "20000")
     tab.type("Acceleration limit m/s²", "900000000000000")
     expect column(tab, 3) == ["143,999,971,200,001.4400"] and tab.is_visible("15% of the limit")
+  })
+}
+
+test "a retired curve leaves the comparison, the queue and other curves' pages" with test_tabs {
+  play(() => {
+    (ann, sue) = stock_catalog()
+    for name in ["Cycloidal", "Thirds"] {
+      ann.send(Server.curves.retire(as_seen(ann, id_of(ann, name))))
+    }
+
+    tab = sue.open_tab("/")
+    expect column(tab, 1) == ["Steady", "Harmonic", "Parabolic"]
+    expect tab.texts(css(".merit")) == ["Lowest speed", "In between", "Lowest acceleration"]
+    tab.click(css(".mark [aria-label^=Parabolic] circle"))
+    expect tab.texts(css(".standing p")) == ["No checked curve beats it."]
+    tab.click("To check")
+    expect tab.is_visible("No curve is awaiting a check")
   })
 }

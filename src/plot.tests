@@ -51,6 +51,8 @@ test "the plot has the curves within the limits at their peaks, and highlights t
     expect read_dot(tab, "Parabolic") == "0.500 5.000"
     expect read_dot(tab, "Thirds") == "0.375 5.625"
     expect read_dot(tab, "Cycloidal") == "0.500 7.854"
+    expect tab.attribute(css(".mark.beaten a"), "data-tip")
+      == "Cycloidal: 0.5000 m/s and 7.8540 m/s². Beaten by Parabolic."
 
     steps = read_staircase(tab)
     expect steps.size == 5 and steps[1].starts_with("0.393 6.16")
