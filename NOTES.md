@@ -17,7 +17,8 @@
 Who may see and do what:
 - A visitor sees nothing but the forms for signing in.
 - A designer reads the whole catalog, records curves, remarks on any, and changes only her own.
-- A senior also checks curves, withdraws checks, and corrects or retires anyone's curve.
+- A senior also checks curves, withdraws checks, corrects or retires anyone's curve, and invites or
+  disables designers.
 - An admin is a senior who also gives out roles.
 - A saved job is seen and changed only by its owner. Not even an admin sees it.
 
