@@ -1,13 +1,15 @@
 // What a designer is told about whether her work was saved.
 import test_tabs { BrowserTab, css }
 import server/scenarios { TestClient, wait }
-import ../share/job { Job }
+import ../share/job { CamTurn, Degrees, Job, Millimeters, Peak, Rpm, Seconds }
 import ./account { joined }
 import ./checks { check_curve, senior }
-import ./curves { add_curve }
+import ./compare { id_of }
+import ./curves { add_curve, page_of }
 import ./main { play }
 import ./saved_job { NamedJob }
 import ./jobs
+import ./catalog
 
 with scenarios
 
@@ -125,5 +127,180 @@ test "canceling a save keeps the numbers and the comparison, with no warning" wi
     expect ["Distance mm", "Time s"].map(it => tab.value(it)) == ["40", "0.1"]
     expect peaks(tab) == ["0.6284 m/s", "19.7392 m/s²"] and saved_jobs(ann) == []
     expect warnings(tab) == []
+  })
+}
+
+// What can come between filling in a form and the save that works.
+type Mishap =
+  | nothing
+  | away_by_link
+  | away_and_back
+  | reload
+  | lost_request
+  | lost_reply
+  | outage
+  | outage_and_reload
+
+// Each piece of work that a designer can type in and save.
+table Work      | button: Str {
+  new_job       | "Save"
+  changed_job   | "Save changes"
+  new_curve     | "Record"
+  changed_curve | "Save"
+  remark        | "Post"
+}
+
+table links_to(work: Work) -> List<Text> {
+  :new_job       => ["Compare"]
+  :changed_job   => ["My jobs", "Lifter"]
+  :new_curve     => ["Catalog", "Record a curve"]
+  :changed_curve => ["Catalog", "Harmonic", "Edit"]
+  :remark        => ["Catalog", "Harmonic"]
+}
+
+fn go_to(tab: BrowserTab, work: Work) {
+  for link in links_to(work) { tab.click(link) }
+}
+
+table entries(work: Work) -> List<(Text, Text)> {
+  :new_job       => [("Distance mm", "40"), ("Time s", "0.1"), ("Name", "Pusher")]
+  :changed_job   => [("Distance mm", "40"), ("Time s", "0.10")]
+  :new_curve     => [("Name", "Thirds"), ("Speed factor", "1.5"), ("Acceleration factor", "4.5")]
+  :changed_curve => [("Speed factor", "1.5"), ("Notes", "From the 1956 tables.\nCheck it!")]
+  :remark        => [("Remark", "Is this right?")]
+}
+
+fn times_saved(work: Work, ann: TestClient) -> Int {
+  match work {
+    :new_job | :changed_job => saved_jobs(ann).count(it => it.job == pusher.job)
+    :new_curve | :changed_curve =>
+      ann.send(Server.catalog.list()).count(it => it.factors.speed == 1.5)
+    :remark => page_of(ann, id_of(ann, "Harmonic")).history.size - 1
+  }
+}
+
+// Types whatever the form doesn't have already.
+fn fill_in(tab: BrowserTab, work: Work) {
+  for (label, text) in entries(work) {
+    if not tab.is_visible(label) { tab.click("Save as a job") }
+    if tab.value(label) != text { tab.type(label, text) }
+  }
+}
+
+test "in every form, a failed save says so and loses nothing, and a good one leaves no warning"
+    with test_tabs {
+  set_time_limit(5m)
+  (work, mishap) = (each(Work.all), each(Mishap.all))
+  play(() => {
+    ann = joined("ann")
+    _ = add_curve(ann, "Harmonic", 1.5708, 4.9348)
+    _ = ann.send(Server.jobs.add(Job { distance: 7, timing: :time(2) }, "Lifter"))
+    tab = ann.open_tab("/account")
+    go_to(tab, work)
+    fill_in(tab, work)
+    match mishap {
+      :nothing => {}
+      :away_by_link | :away_and_back => {
+        if work is :new_job { tab.click("Cancel") }  // Its dialog is in the way of the links.
+        tab.click("Your account")
+        _ = add_curve(ann, "Parabolic", 2, 4)  // The screen may have changed when she returns.
+        if mishap is :away_by_link { go_to(tab, work) } else { tab.back() }
+      }
+      :reload => tab.reload()
+      :lost_request => tab.set_network(:lost_request(1))
+      :lost_reply => tab.set_network(:lost_reply(1))
+      :outage | :outage_and_reload => {
+        tab.set_network(:offline)
+        tab.click(work.button)
+        wait(40s)
+        expect warnings(tab).has("The server can't be reached. Please try again.")
+        for (label, text) in entries(work) { expect tab.value(label) == text }
+        tab.set_network(:ok)
+        if mishap is :outage_and_reload { tab.reload() }
+      }
+    }
+
+    expect times_saved(work, ann) == 0
+    fill_in(tab, work)
+    tab.click(work.button)
+    wait(10s)
+    expect times_saved(work, ann) == 1
+    expect warnings(tab) == []
+
+    tab.click("Your account")
+    go_to(tab, work)
+    expect warnings(tab) == []
+  })
+}
+
+// One number as people might spell it. Every field of a job accepts these.
+table Spelling | typed: Str {
+  whole        | "40"
+  fraction     | "1.5"
+  padded       | "2.50"
+  spaced       | " 120 "
+  leading_zero | "060"
+}
+
+type Step =
+  | distance(Spelling)
+  | time(Spelling)
+  | cam(angle: Spelling, speed: Spelling)
+  | limits(speed: Spelling, acceleration: Spelling)
+  | away_by_link
+  | away_and_back
+  | cancel
+  | save
+
+// Types a number, and returns its value.
+fn enter<D: Decimal>(tab: BrowserTab, label: Str, number: Spelling) -> D {
+  tab.type(label, number.typed)
+  D.read(number.typed.trim()) else panic("each spelling is of a number")
+}
+
+test "whatever a designer does on Compare, just what she saves is saved, and she's never warned" (
+  steps: List<Step>,
+) with test_tabs {
+  play(() => {
+    ann = joined("ann")
+    tab = ann.open_tab("/")
+    var job = Job { distance: 50, timing: :time(0.2) }, saved = List<NamedJob>()
+    for step in steps + [Step.save] {
+      match step {
+        :distance(distance) => job.distance = enter<Millimeters>(tab, "Distance mm", distance)
+        :time(time) => {
+          tab.type("Timing", "By time")
+          job.timing = :time(enter<Seconds>(tab, "Time s", time))
+        }
+        :cam(angle, speed) => {
+          tab.type("Timing", "By cam angle")
+          job.timing = :cam(CamTurn {
+            angle: enter<Degrees>(tab, "Cam angle °", angle),
+            speed: enter<Rpm>(tab, "Cam speed rpm", speed),
+          })
+        }
+        :limits(speed, acceleration) => {
+          job.speed_limit = enter<Peak>(tab, "Speed limit m/s", speed)
+          job.acceleration_limit = enter<Peak>(tab, "Acceleration limit m/s²", acceleration)
+        }
+        :away_by_link | :away_and_back => {
+          tab.click("My jobs")
+          if step is :away_by_link { tab.click("Compare") } else { tab.back() }
+        }
+        :cancel | :save => {
+          tab.click("Save as a job")
+          tab.type("Name", "Pusher")
+          tab.click(if step is :save { "Save" } else { "Cancel" })
+          if step is :save {
+            saved.push(NamedJob { name: "Pusher", job })
+            tab.click("Compare")
+          }
+        }
+      }
+
+      expect warnings(tab) == []
+    }
+
+    expect saved_jobs(ann) == saved.reversed()
   })
 }
