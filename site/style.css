@@ -49,6 +49,8 @@ h1 { overflow-wrap: anywhere }
 .job-form { max-width: none }
 .job-fields { display: grid; grid-template-columns: repeat(auto-fit, minmax(8.5rem, 1fr)); gap: 1rem; align-items: start }
 .job-fields input { min-width: 0; width: 100% }
+.job-form dialog footer { padding-top: 1rem; border-top: 1px solid var(--border) }
+@media (width < 40rem) { .job-form dialog footer button { flex: 1 } }
 .results { position: relative }
 .results > .stack { gap: 2rem }
 .results > [inert] { opacity: 0.2 }

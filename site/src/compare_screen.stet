@@ -1,10 +1,12 @@
 // The first screen, where a designer tries a job against the whole catalog.
 import editing { Draft }
+import notices { Notices }
 import router
 import widgets/dialog
 import ../../share/job { Job }
 import ../../src/catalog
 import ../../src/jobs
+import ../../src/saved_job { JobName }
 import ./job_fields { JobFields }
 import ./layout { Field, Shell }
 import ./results { Results }
@@ -16,7 +18,7 @@ view CompareScreen() at "/" in Shell {
   live curves = await Server.catalog.list()
   var first_job = @last_job
   var draft = Draft<Job>.blank().preset((edit job) => job.set(@first_job))
-  var job_to_save: Job? = none
+  var is_naming = false
   live typed_job = @draft.value()
 
   task remember {
@@ -25,7 +27,13 @@ view CompareScreen() at "/" in Shell {
     if @typed_job is some(job) { @last_job = job }
   }
 
-  fn ask_for_name(job: Job) { @job_to_save = job }
+  // This takes the job so that a number that's wrong stops the form before the dialog opens.
+  fn ask_for_name(_job: Job) { @is_naming = true }
+
+  fn save(job: Job, name: JobName) {
+    id = await Server.jobs.add(job, name)
+    router.push("/jobs/{id}")
+  }
 
   <title>"Compare curves"</title>
   <header>
@@ -41,35 +49,34 @@ view CompareScreen() at "/" in Shell {
     edits={edit @draft}
     key={1}
     data-validate-on-blur=""
-    on.submit={ask_for_name(form)}
+    on.submit={if @is_naming { await save(form) } else { ask_for_name(form) }}
   >
     <JobFields job={edit @draft}/>
+
+    // The page only counts a form's typing as saved if that form saves it. So the dialog is part of
+    // this form, and doesn't have one of its own.
+    if @is_naming { <NameDialog on.close={@is_naming = false}/> }
   </form>
   <Results curves={@curves} job={@typed_job else @last_job} is_stale={@typed_job is none}/>
-  if @job_to_save is some(job) { <SaveDialog job={job} on.close={@job_to_save = none}/> }
 }
 
-view SaveDialog(job: Job, on.close) {
+view NameDialog(on.close) {
   <dialog.Dialog aria-label="Save this job" on.close={on.close()}>
-    <form
-      on.submit={
-        id = await Server.jobs.add(job, form)
-        router.push("/jobs/{id}")
-      }
-    >
-      <h2>"Save this job"</h2>
-      <Field
-        label="Name"
-        hint="Only you will see it."
-        name="name"
-        required
-        autofocus
-        autocomplete="off"
-      />
-      <footer>
-        <button type="button" on.click={on.close()}>"Cancel"</button>
-        <button class="primary">"Save"</button>
-      </footer>
-    </form>
+    <h2>"Save this job"</h2>
+    <Field
+      label="Name"
+      hint="Only you will see it."
+      name="name"
+      required
+      autofocus
+      autocomplete="off"
+    />
+    <footer>
+      <button type="button" on.click={on.close()}>"Cancel"</button>
+      <button class="primary">"Save"</button>
+    </footer>
+
+    // An error would otherwise go at the form's end, behind the dialog.
+    <Notices class="form-error" fields_shown_elsewhere/>
   </dialog.Dialog>
 }
