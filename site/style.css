@@ -48,6 +48,7 @@ h1 { overflow-wrap: anywhere }
 /* A job and its results */
 .job-form { max-width: none }
 .job-fields { display: grid; grid-template-columns: repeat(auto-fit, minmax(8.5rem, 1fr)); gap: 1rem; align-items: start }
+.job-fields .timing:not([hidden]) { display: contents }
 .job-fields input { min-width: 0; width: 100% }
 .job-form dialog footer { padding-top: 1rem; border-top: 1px solid var(--border) }
 @media (width < 40rem) { .job-form dialog footer button { flex: 1 } }

@@ -86,6 +86,8 @@ test "a job that's impossible, or that no curve can do, is explained" with test_
     tab.type("Time s", "0")
     tab.focus("Distance mm")
     expect tab.is_visible("Enter a time above 0, up to 3,600 s.")
+    tab.type("Timing", "By cam angle")
+    expect not tab.screen().contains("Enter a time") and not tab.is_visible("Time s")
   })
 }
 

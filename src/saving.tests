@@ -130,6 +130,22 @@ test "canceling a save keeps the numbers and the comparison, with no warning" wi
   })
 }
 
+test "numbers outlast a change of timing, a reload and a look away, with no warning"
+    with test_tabs {
+  play(() => {
+    tab = joined("ann").open_tab("/")
+    tab.type("Time s", "0.10")
+    tab.type("Timing", "By cam angle")
+    tab.type("Cam angle °", "060")
+    tab.reload()
+    tab.click("My jobs")
+    tab.back()
+    expect tab.value("Cam angle °") == "060"
+    tab.type("Timing", "By time")
+    expect tab.value("Time s") == "0.10" and warnings(tab) == []
+  })
+}
+
 // What can come between filling in a form and the save that works.
 type Mishap =
   | nothing

@@ -14,16 +14,20 @@ import ./results { Results }
 // The job is kept here, so that it's still there after a look at a curve's page.
 var last_job = Job { distance: 50, timing: :time(0.2) }
 
+// So is its spelling. The page would take her "2.50" for lost if that came back as anything else.
+var last_draft = Draft.of(@last_job)
+
 view CompareScreen() at "/" in Shell {
   live curves = await Server.catalog.list()
-  var first_job = @last_job
-  var draft = Draft<Job>.blank().preset((edit job) => job.set(@first_job))
+  var first_draft = @last_draft
+  var draft = Draft<Job>.blank().preset((edit job) => { job = copy @first_draft })
   var is_naming = false
   live typed_job = @draft.value()
 
   task remember {
-    restart on @typed_job
+    restart on @draft
 
+    @last_draft = @draft
     if @typed_job is some(job) { @last_job = job }
   }
 

@@ -93,6 +93,7 @@ view Actions(page: CurvePage) {
 view RemarkForm(curve_id: Text) {
   <form
     class="row"
+    key={curve_id}
     on.submit={
       await Server.curves.remark(curve_id, form)
       form.reset()

@@ -1,5 +1,6 @@
 // The fields that describe a job, and the words that sum one up.
 import editing { Draft }
+import notices
 import ../../share/job { Job }
 
 pub view JobFields(edit job: Draft<Job>) {
@@ -7,17 +8,20 @@ pub view JobFields(edit job: Draft<Job>) {
     <Measure label="Distance" unit="mm" value={edit @job.distance}/>
     <label>
       "Timing"
-      <select value={edit @job.timing}>
+      <select value={edit @job.timing} on.change={clear_timing_errors()}>
         <option value="time">"By time"</option>
         <option value="cam">"By cam angle"</option>
       </select>
     </label>
-    if @job.timing.cam.is_on() {
+
+    // The other timing's fields are only hidden, since the page reports a removed one's text as lost.
+    <div class="timing" hidden={not @job.timing.cam.is_on()}>
       <Measure label="Cam angle" unit="°" value={edit @job.timing.cam.angle}/>
       <Measure label="Cam speed" unit="rpm" value={edit @job.timing.cam.speed}/>
-    } else {
+    </div>
+    <div class="timing" hidden={@job.timing.cam.is_on()}>
       <Measure label="Time" unit="s" value={edit @job.timing.time}/>
-    }
+    </div>
     <Measure label="Speed limit" unit="m/s" placeholder="None" value={edit @job.speed_limit}/>
     <Measure
       label="Acceleration limit"
@@ -26,6 +30,13 @@ pub view JobFields(edit job: Draft<Job>) {
       value={edit @job.acceleration_limit}
     />
   </div>
+}
+
+// An error in a field that's now hidden no longer matters.
+fn clear_timing_errors() {
+  for notice in notices.all.filter(it => it.kind is :invalid | :blank) {
+    if notice.field is some(name) and name.contains("timing.") { notice.choose(:dismiss) }
+  }
 }
 
 view Measure(label: Str, unit: Str, ...input) {
