@@ -146,6 +146,24 @@ test "numbers outlast a change of timing, a reload and a look away, with no warn
   })
 }
 
+test "typing that was really lost stays quoted until all of it has been saved" with test_tabs {
+  play(() => {
+    ann = joined("ann")
+    tab = ann.open_tab("/jobs/{ann.send(Server.jobs.add(pusher.job, "Pusher"))}")
+    tab.type("Distance mm", "45")
+    tab.type("Time s", "3")
+    tab.click("My jobs")
+    tab.click("Pusher")
+    tab.type("Distance mm", "45")
+    tab.type("Time s", "30")
+    tab.click("Save changes")
+    expect tab.screen().contains("You had typed: “45 3”")
+    tab.type("Time s", "3")
+    tab.click("Save changes")
+    expect warnings(tab) == []
+  })
+}
+
 // What can come between filling in a form and the save that works.
 type Mishap =
   | nothing
@@ -205,7 +223,7 @@ fn fill_in(tab: BrowserTab, work: Work) {
 
 test "in every form, a failed save says so and loses nothing, and a good one leaves no warning"
     with test_tabs {
-  set_time_limit(5m)
+  set_time_limit(2m)
   (work, mishap) = (each(Work.all), each(Mishap.all))
   play(() => {
     ann = joined("ann")
@@ -268,6 +286,8 @@ type Step =
   | cancel
   | save
 
+type Steps = List<Step> where it.size <= 8
+
 // Types a number, and returns its value.
 fn enter<D: Decimal>(tab: BrowserTab, label: Str, number: Spelling) -> D {
   tab.type(label, number.typed)
@@ -275,8 +295,9 @@ fn enter<D: Decimal>(tab: BrowserTab, label: Str, number: Spelling) -> D {
 }
 
 test "whatever a designer does on Compare, just what she saves is saved, and she's never warned" (
-  steps: List<Step>,
+  steps: Steps,
 ) with test_tabs {
+  set_time_limit(2m)
   play(() => {
     ann = joined("ann")
     tab = ann.open_tab("/")

@@ -7,8 +7,9 @@ import ../../share/job { Job }
 import ../../src/catalog
 import ../../src/jobs
 import ../../src/saved_job { JobName }
-import ./job_fields { JobFields }
+import ./job_fields { JobFields, texts_of }
 import ./layout { Field, Shell }
+import ./lost_typing
 import ./results { Results }
 
 // The job is kept here, so that it's still there after a look at a curve's page.
@@ -35,7 +36,9 @@ view CompareScreen() at "/" in Shell {
   fn ask_for_name(_job: Job) { @is_naming = true }
 
   fn save(job: Job, name: JobName) {
+    typed = texts_of(@draft) + [Text(name)]
     id = await Server.jobs.add(job, name)
+    lost_typing.mark_saved(typed)
     router.push("/jobs/{id}")
   }
 

@@ -8,6 +8,7 @@ import ../../src/curve { Details }
 import ../../src/curves
 import ../../src/standard_curves
 import ./layout { Field, Shell }
+import ./lost_typing
 import ./standing { PlausibilityWarning }
 
 view NewCurveScreen() at "/curves/new" in Shell {
@@ -25,7 +26,9 @@ view NewCurveScreen() at "/curves/new" in Shell {
     edits={edit @draft}
     key={1}
     on.submit={
+      typed = texts_of(@draft)
       id = await Server.curves.record(form)
+      lost_typing.mark_saved(typed)
       form.reset()
       router.push("/curves/{id}")
     }
@@ -51,7 +54,9 @@ view EditCurveScreen(id: Text) at "/curves/{id}/edit" in Shell {
     edits={edit @draft}
     key={id}
     on.submit={
+      typed = texts_of(@draft)
       await Server.curves.update(id, form)
+      lost_typing.mark_saved(typed)
       router.push("/curves/{id}")
     }
   >
@@ -91,6 +96,10 @@ view CurveFields(edit details: Draft<Details>) {
     <label>"Notes" <textarea value={edit @details.notes}></textarea></label>
     <small class="muted">"Say where the factors come from, and what the curve suits."</small>
   </div>
+}
+
+fn texts_of(details: Draft<Details>) -> List<Text> {
+  [details.name.text(), details.factors.speed.text(), details.factors.acceleration.text(), details.notes.text()]
 }
 
 pub view StandardCurvesButton(...button) {

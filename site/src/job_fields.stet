@@ -50,6 +50,14 @@ view Measure(label: Str, unit: Str, ...input) {
   </div>
 }
 
+// What's in each of a job's fields, as it was typed.
+pub fn texts_of(job: Draft<Job>) -> List<Text> {
+  [
+    job.distance.text(), job.timing.time.text(), job.timing.cam.angle.text(),
+    job.timing.cam.speed.text(), job.speed_limit.text(), job.acceleration_limit.text(),
+  ]
+}
+
 pub fn describe_move(job: Job) -> Text {
   match job.timing {
     :time(time) => "{plain(job.distance)} mm in {plain(time)} s"

@@ -7,8 +7,9 @@ import widgets/dialog
 import ../../src/catalog
 import ../../src/jobs { MyJob }
 import ./choosing { ChoicePanel }
-import ./job_fields { JobFields, describe_move }
+import ./job_fields { JobFields, describe_move, texts_of }
 import ./layout { Field, Shell }
+import ./lost_typing
 import ./results { Results }
 
 view JobScreen(id: Text) at "/jobs/{id}" in Shell {
@@ -37,7 +38,9 @@ view JobScreen(id: Text) at "/jobs/{id}" in Shell {
     key={id}
     data-validate-on-blur=""
     on.submit={
+      typed = texts_of(@draft.job) + [Text(@draft.name.text())]
       await Server.jobs.update(id, form)
+      lost_typing.mark_saved(typed)
       @is_renaming = false
     }
   >
