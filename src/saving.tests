@@ -47,6 +47,7 @@ test "a saved job opens with no warning, and none turns up on other screens" wit
     describe_pusher(tab)
     tab.click("Save")
     expect tab.title() == "Pusher" and peaks(tab) == ["0.6284 m/s", "19.7392 m/s²"]
+    expect ["Distance mm", "Time s"].map(it => tab.value(it)) == ["40", "0.1"]
     expect warnings(tab) == []
 
     tab.click("My jobs")
@@ -79,6 +80,9 @@ test "a job that's timed by its cam is saved on a phone with no warning" with te
     expect warnings(tab) == []
 
     tab.reload()
+    expect ["Distance mm", "Cam angle °", "Cam speed rpm"].map(it => tab.value(it))
+      == ["40", "120", "300"]
+    expect ["Speed limit m/s", "Acceleration limit m/s²"].map(it => tab.value(it)) == ["1.25", "60"]
     expect warnings(tab) == [] and not tab.is_visible("Save changes")
   })
 }
