@@ -4,6 +4,7 @@ import test_tabs { BrowserTab }
 import server/scenarios { wait }
 import ../share/job { Degrees, Job, Millimeters, Peak, Rpm, Seconds }
 import ./account { joined }
+import ./compare { stock_catalog }
 import ./jobs { pusher }
 import ./main { play }
 import ./saved_job { NamedJob }
@@ -61,10 +62,14 @@ test "however a job gets into its fields, its numbers are exact and have no padd
 
 test "Compare begins with no padding, and leaves a half-typed number alone" with test_tabs {
   play(() => {
-    tab = joined("ann").open_tab("/")
+    // The plot has this run in Chromium, where a key's events come in their real order.
+    tab = stock_catalog().0.open_tab("/")
     expect_fields(tab, Job { distance: 50, timing: :time(0.2) })
-    for typed in ["1", "1.", "1.0", "1.00", "1.005"] {
-      tab.type("Distance mm", typed)
+    var typed = "1"
+    tab.type("Distance mm", typed)
+    for character in [".", "0", "0", "5"] {
+      tab.press_in("Distance mm", character)
+      typed += character
       expect tab.value("Distance mm") == typed
     }
   })

@@ -7,7 +7,7 @@ import ../../share/job { Job }
 import ../../src/catalog
 import ../../src/jobs
 import ../../src/saved_job { JobName }
-import ./job_fields { JobFields, texts_of }
+import ./job_fields { JobFields, hide_padding, texts_of }
 import ./layout { Field, Shell }
 import ./lost_typing
 import ./results { Results }
@@ -16,7 +16,7 @@ import ./results { Results }
 var last_job = Job { distance: 50, timing: :time(0.2) }
 
 // So is its spelling. The page would take her "2.50" for lost if that came back as anything else.
-var last_draft = Draft.of(@last_job)
+var last_draft = Draft.of(@last_job).preset(hide_padding)
 
 view CompareScreen() at "/" in Shell {
   live curves = await Server.catalog.list()

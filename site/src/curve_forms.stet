@@ -99,7 +99,10 @@ view CurveFields(edit details: Draft<Details>) {
 }
 
 fn texts_of(details: Draft<Details>) -> List<Text> {
-  [details.name.text(), details.factors.speed.text(), details.factors.acceleration.text(), details.notes.text()]
+  [
+    details.name.text(), details.factors.speed.text(), details.factors.acceleration.text(),
+    details.notes.text(),
+  ]
 }
 
 pub view StandardCurvesButton(...button) {

@@ -1,10 +1,20 @@
 // The fields that describe a job, and the words that sum one up.
-import editing { Draft }
+import editing { Draft, enter }
 import notices
 import ../../share/job { Job }
 
 pub view JobFields(edit job: Draft<Job>) {
-  <div class="job-fields">
+  // This is one text, since the page won't put back typing whose handler has changed a list.
+  var as_typed = texts_of(@job).join("|")
+
+  // The form also fills the fields itself, as after a save. What she types is left as it is.
+  task tidy {
+    restart on @job
+
+    if texts_of(@job).join("|") != @as_typed { hide_padding(edit @job) }
+  }
+
+  <div class="job-fields" on.input={@as_typed = texts_of(@job).join("|")}>
     <Measure label="Distance" unit="mm" value={edit @job.distance}/>
     <label>
       "Timing"
@@ -14,7 +24,7 @@ pub view JobFields(edit job: Draft<Job>) {
       </select>
     </label>
 
-    // The other timing's fields are only hidden, since the page reports a removed one's text as lost.
+    // The other timing's fields are only hidden. The page would call a removed one's text lost.
     <div class="timing" hidden={not @job.timing.cam.is_on()}>
       <Measure label="Cam angle" unit="°" value={edit @job.timing.cam.angle}/>
       <Measure label="Cam speed" unit="rpm" value={edit @job.timing.cam.speed}/>
@@ -58,6 +68,28 @@ pub fn texts_of(job: Draft<Job>) -> List<Text> {
   ]
 }
 
+// A draft shows every decimal place. This changes only what it shows, since the form would take
+// any other change for an edit.
+pub fn hide_padding(edit draft: Draft<Job>) {
+  job = draft.value() else return
+  enter(edit draft.distance, "{job.distance}", shown: unpadded(job.distance))
+  match job.timing {
+    :time(time) => enter(edit draft.timing.time, "{time}", shown: unpadded(time))
+    :cam(turn) => {
+      enter(edit draft.timing.cam.angle, "{turn.angle}", shown: unpadded(turn.angle))
+      enter(edit draft.timing.cam.speed, "{turn.speed}", shown: unpadded(turn.speed))
+    }
+  }
+
+  if job.speed_limit is some(limit) {
+    enter(edit draft.speed_limit, "{limit}", shown: unpadded(limit))
+  }
+
+  if job.acceleration_limit is some(limit) {
+    enter(edit draft.acceleration_limit, "{limit}", shown: unpadded(limit))
+  }
+}
+
 pub fn describe_move(job: Job) -> Text {
   match job.timing {
     :time(time) => "{plain(job.distance)} mm in {plain(time)} s"
@@ -72,4 +104,6 @@ pub fn describe_limits(job: Job) -> Text {
   if limits.is_empty() { "None" } else { limits.join(", ") }
 }
 
-fn plain<D: Decimal>(number: D) -> Text { number.text().without_trailing_zeros().with_commas() }
+fn plain<D: Decimal>(number: D) -> Text { unpadded(number).with_commas() }
+
+fn unpadded<D: Decimal>(number: D) -> Text { number.text().without_trailing_zeros() }

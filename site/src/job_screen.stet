@@ -7,7 +7,7 @@ import widgets/dialog
 import ../../src/catalog
 import ../../src/jobs { MyJob }
 import ./choosing { ChoicePanel }
-import ./job_fields { JobFields, describe_move, texts_of }
+import ./job_fields { JobFields, describe_move, hide_padding, texts_of }
 import ./layout { Field, Shell }
 import ./lost_typing
 import ./results { Results }
@@ -15,7 +15,7 @@ import ./results { Results }
 view JobScreen(id: Text) at "/jobs/{id}" in Shell {
   live saved = await Server.jobs.one(id)
   live curves = await Server.catalog.list()
-  var draft = Draft.of(@saved.details)
+  var draft = Draft.of(@saved.details).preset((edit details) => hide_padding(edit details.job))
   var is_renaming = false
   live typed_job = @draft.job.value()
   live is_changed = @draft.value() != @saved.details
