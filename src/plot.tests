@@ -1,7 +1,10 @@
 // These read the plot as a person would, by holding each dot and line against the axes' numbers.
 import test_tabs { BrowserTab, css }
-import server/scenarios
+import server/scenarios { becomes_true }
+import ./account { joined }
+import ./checks { check_curve, senior }
 import ./compare { id_of, stock_catalog }
+import ./curves { add_curve }
 import ./main { play }
 
 with scenarios
@@ -84,5 +87,21 @@ test "a curve's page rings it, at its two factors" with test_tabs {
     ann = stock_catalog().0
     tab = ann.open_tab("/curves/{id_of(ann, "Thirds")}")
     expect read_ring(tab) == "1.500 4.500"
+  })
+}
+
+fn speaks_of_shade(tab: BrowserTab) -> Bool { tab.screen().contains("shade") }
+
+test "the plot speaks of its blue shade only once a check has given it one" with test_tabs {
+  play(() => {
+    ann = joined("ann")
+    id = add_curve(ann, "Harmonic", 1.5708, 4.9348)
+    tab = ann.open_tab(each("/", "/curves/{id}"))
+    expect tab.count(css(".mark")) == 1 and tab.count(css(".beaten-zone")) == 0
+    expect not speaks_of_shade(tab)
+
+    check_curve(senior("sue"), id)
+    expect becomes_true(2s, () => tab.count(css(".beaten-zone")) == 1)
+    expect tab.is_visible("Lower left is better. The blue shade is beaten.")
   })
 }
