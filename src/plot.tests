@@ -34,10 +34,14 @@ pub fn read_ring(tab: BrowserTab) -> Text {
   read_spot(tab, coordinate(tab, css(".ring"), "cx"), coordinate(tab, css(".ring"), "cy"))
 }
 
-fn read_staircase(tab: BrowserTab) -> List<Text> {
-  points = tab.attribute(css(".staircase"), "points") else panic("there's no staircase")
+fn read_points(tab: BrowserTab, shape: Str) -> List<(F64, F64)> {
+  points = tab.attribute(css(shape), "points") else panic("there's no such shape")
   numbers = points.replace(",", " ").split(' ').list().filter_map(it => it.to_float())
-  List.filled_by(numbers.size / 2, i => read_spot(tab, numbers[2 * i], numbers[2 * i + 1]))
+  List.filled_by(numbers.size / 2, i => (numbers[2 * i], numbers[2 * i + 1]))
+}
+
+fn read_staircase(tab: BrowserTab) -> List<Text> {
+  read_points(tab, ".staircase").map(((x, y)) => read_spot(tab, x, y))
 }
 
 test "the plot has the curves within the limits at their peaks, and highlights the best"
@@ -103,5 +107,39 @@ test "the plot speaks of its blue shade only once a check has given it one" with
     check_curve(senior("sue"), id)
     expect becomes_true(2s, () => tab.count(css(".beaten-zone")) == 1)
     expect tab.is_visible("Lower left is better. The blue shade is beaten.")
+  })
+}
+
+// In square pixels, by the shoelace formula.
+fn shaded_area(tab: BrowserTab) -> F64 {
+  if tab.count(css(".beaten-zone")) == 0 { return 0.0 }
+  corners = read_points(tab, ".beaten-zone")
+  var doubled = 0.0
+  for i, (x, y) in corners {
+    (next_x, next_y) = corners[(i + 1) % corners.size]
+    doubled += x * next_y - next_x * y
+  }
+
+  doubled.abs() / 2.0
+}
+
+test "whatever the checks and the limits, the plot speaks of a shade just when one can be seen"
+    with test_tabs {
+  set_time_limit(2m)
+  play(() => {
+    // In the first job, these peak at 0.5 m/s and 5 m/s², and at 0.375 m/s and 5.625 m/s².
+    (ann, sue) = (joined("ann"), senior("sue"))
+    for id in [add_curve(ann, "Parabolic", 2, 4), add_curve(ann, "Thirds", 1.5, 4.5)] {
+      if each(false, true) { check_curve(sue, id) }
+    }
+
+    tab = ann.open_tab("/")
+    for speed_limit in ["", "0.3", "0.375", "0.5"] {
+      tab.type("Speed limit m/s", speed_limit)
+      for acceleration_limit in ["", "4", "5", "5.625"] {
+        tab.type("Acceleration limit m/s²", acceleration_limit)
+        expect speaks_of_shade(tab) == (shaded_area(tab) >= 1.0)
+      }
+    }
   })
 }
