@@ -15,6 +15,7 @@ pub view Plot(heading: Str, outcomes: [Outcome], job: Job, ringed: Text?) {
   live shown = outcomes.filter(it => @shows_all or it.verdict is not :over_limit(_))
   live scales = Scales(@shown, job, @width, @height)
   live marks = plot_layout.marks(@shown, job, @scales)
+  live has_shade = plot_layout.has_shade(@marks, @scales.within_limits(job))
 
   // The plot is drawn at its real width, so that its text is the same size on any screen.
   task measure {
@@ -42,7 +43,7 @@ pub view Plot(heading: Str, outcomes: [Outcome], job: Job, ringed: Text?) {
       aria-label="Plot of the curves"
     >
       <Axes scales={@scales}/>
-      <BeatenZone marks={@marks} frame={@scales.within_limits(job)}/>
+      <BeatenZone marks={@marks} frame={@scales.within_limits(job)} has_shade={@has_shade}/>
       <Limits job={job} scales={@scales}/>
       if @marks.first_where(it => it.outcome.curve.id == ringed) is some(mark) {
         <circle class="ring" cx={mark.dot.x} cy={mark.dot.y} r="9"/>
@@ -58,7 +59,10 @@ pub view Plot(heading: Str, outcomes: [Outcome], job: Job, ringed: Text?) {
           {kind.label}
         </span>
       }
-      <span class="end">"Lower left is better. The blue shade is beaten."</span>
+      <span class="end">
+        "Lower left is better."
+        if @has_shade { " The blue shade is beaten." }
+      </span>
     </figcaption>
   </figure>
 }
@@ -84,13 +88,13 @@ view Axes(scales: Scales) {
   </text>
 }
 
-view BeatenZone(marks: [Mark], frame: Area) {
+view BeatenZone(marks: [Mark], frame: Area, has_shade: Bool) {
   live corners = plot_layout.staircase(marks, frame).map(((x, y)) => "{x},{y}").join(" ")
 
-  if not @corners.is_empty() {
+  if has_shade {
     <polygon class="beaten-zone" points="{@corners} {frame.right},{frame.top}"/>
-    <polyline class="staircase" points={@corners}/>
   }
+  if not @corners.is_empty() { <polyline class="staircase" points={@corners}/> }
 }
 
 view Limits(job: Job, scales: Scales) {

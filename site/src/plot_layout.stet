@@ -92,3 +92,10 @@ pub fn staircase(drawn: [Mark], frame: Area) -> List<(F64, F64)> {
   if not best.is_empty() { corners.push((frame.right, level)) }
   corners
 }
+
+// Whether there's a pixel to shade beyond the staircase. A curve that's at a limit leaves no room.
+pub fn has_shade(drawn: [Mark], frame: Area) -> Bool {
+  drawn
+    .filter(it => it.dot.is_on_staircase)
+    .any(it => frame.right - it.dot.x >= 1.0 and it.dot.y - frame.top >= 1.0)
+}
