@@ -168,6 +168,27 @@ test "typing that was really lost stays quoted until all of it has been saved" w
   })
 }
 
+test "after a reload in the middle of a save, she's warned only if the job wasn't saved"
+    with test_tabs {
+  is_saved = each(true, false)
+  play(() => {
+    ann = joined("ann")
+    _ = ann.send(Server.jobs.add(Job { distance: 40, timing: :time(2) }, "Pusher"))
+    tab = ann.open_tab("/")
+    describe_pusher(tab)
+    tab.set_network(if is_saved { :lost_reply(1) } else { :lost_request(1) })
+    tab.click("Save")
+    tab.reload()
+    wait(30s)
+    expect saved_jobs(ann).has(pusher) == is_saved
+    if is_saved {
+      expect warnings(tab) == []
+    } else {
+      expect tab.screen().contains("You had typed: “40 0.1 Pusher”")
+    }
+  })
+}
+
 // What can come between filling in a form and the save that works.
 type Mishap =
   | nothing
