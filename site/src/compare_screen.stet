@@ -93,12 +93,12 @@ view NameDialog(on.close) {
       autofocus
       autocomplete="off"
     />
+
+    // An error would otherwise go at the form's end, behind the dialog.
+    <Notices class="form-error" fields_shown_elsewhere/>
     <footer>
       <button type="button" on.click={on.close()}>"Cancel"</button>
       <button class="primary">"Save"</button>
     </footer>
-
-    // An error would otherwise go at the form's end, behind the dialog.
-    <Notices class="form-error" fields_shown_elsewhere/>
   </dialog.Dialog>
 }
