@@ -1,17 +1,7 @@
 # Notes
 
 ## Open questions
-1. **Should smoothness count?** The brief compares two peaks and nothing else, so the cycloidal and
-   modified sine curves are beaten by the simple harmonic, though designers pick them for their
-   finite jerk. For now a beaten curve is set aside but stays in sight, and can still be chosen.
-2. **Who is "someone else"?** We take it to be any senior but the entry's author and whoever set
-   either factor as it now stands. So the senior who gave the old check may renew it.
-3. **Is an unchecked curve worth considering?** If nothing beats it, it's plotted and listed as
-   awaiting a check. It isn't highlighted, and can't be chosen.
-4. **Should a new name remove the check?** The brief names only the factors, so it doesn't. The
-   curve's history shows the old name.
-5. **May anyone join?** For now anyone who can reach the server and receive mail joins as a
-   designer, and can then read the whole catalog. share/joining.stet turns that off.
+None.
 
 ## Rules that must always hold
 Who may see and do what:
@@ -23,9 +13,10 @@ Who may see and do what:
 - A saved job is seen and changed only by its owner. Not even an admin sees it.
 
 Checks:
-- Nobody checks her own entry, or one in which either factor is a number that she set.
+- Nobody checks her own entry, or one in which either factor is a number that she set. Any other
+  senior is "someone else", including the one who gave the old check.
 - Only a senior gives a check, in her own name, and only to the entry as she saw it.
-- Changing either factor removes the check.
+- Changing either factor removes the check. A new name or new notes keep it.
 - Nobody records a curve in another's name, and a curve's author never changes.
 - No curve is ever deleted. Each change to one goes in its history, which is never rewritten.
 
@@ -34,11 +25,18 @@ Comparing:
   factor times distance over time squared.
 - A curve is set aside as beaten only if another checked curve is no worse on both peaks and better
   on one. So an unchecked curve beats nothing, and two curves with the same factors both stay.
+- "Beaten" goes by the two peaks alone. A beaten curve stays in sight and can be chosen.
+- An unchecked curve is plotted, but never highlighted or chosen.
 - No curve that's over a limit, by however little, is highlighted or can be chosen.
 - Setting curves aside never costs a designer her best option: whatever is set aside, a highlighted
   curve is at least as good.
 
+Saving:
+- A designer is never told that her work may be unsaved once the page knows that it was saved.
+- A save that fails says so, and loses nothing that she typed.
+
 ## Other rules
+- Anyone who can reach the server and receive mail may join, as a designer.
 - A factor has up to four decimals and is at most 1,000. A speed factor is at least 1, since no
   peak is below the average. An acceleration factor may be 0.
 - Factors that no move from rest to rest could have get a warning, but are accepted.
@@ -49,6 +47,13 @@ Comparing:
 - A peak that's exactly at a limit is within it. Either limit may be left blank.
 - Peaks are shown rounded up to four decimals, so none looks gentler than it is. Which curve beats
   which goes by the exact values.
+- A job's numbers are shown without padding zeros, though what's typed stays as typed until it's
+  saved. Peaks and factors keep their four decimals. Stet's own question, when two tabs have changed
+  the same number, quotes it with every decimal.
+- The plot speaks of its blue shade only when it has one. A curve that's at a limit casts none.
+- Compare keeps what's typed, in both timings, through a look at another screen or a save.
+- Typing that can't be put back in its form is quoted in a notice. That stays until it's dismissed,
+  or until a job or a curve is saved with all of those words in its fields.
 - A retired curve keeps its page and its history, but is in no comparison and beats nothing. It
   loses its check, so once restored it needs a new one.
 - A check stands if its senior is later demoted or disabled.

@@ -8,7 +8,7 @@ Open the address that it prints. It needs Node 22.15 or later, and prints any ma
 
 To try it, create a second account and press **Add the standard curves**. Then sign in as the admin, and check them under **To check**. Under **People**, admins give out roles, and can demote or disable each other. Seniors can invite and disable designers.
 
-[NOTES.md](NOTES.md) has the rules and the open questions.
+[NOTES.md](NOTES.md) has the rules.
 
 ## What's proved
 `stet prove` shows these for every mutation, and the server also tests them at each save (src/state.stet). The proofs take Stet's store on trust.
@@ -26,6 +26,7 @@ It shows these for every catalog and every job (share/):
 ## What's only tested
 - All that the page shows, and the queries that feed it. Tests read back the tables, the shortlist and the download, and hold the plot's dots against its axes.
 - That nobody else can see a saved job, or tell that it exists. Only part of that is proved: queries have one way to open a job, and it opens them as the caller.
+- That a save which works leaves no warning, and that one which fails says so and keeps what was typed. src/saving.tests tries that for jobs, curves and remarks.
 - Screens that are out of date, people acting at once, lost replies, crashes and restarts.
 - The standard curves' factors, by integrating each curve's acceleration.
 - Accounts, invitations and roles.
@@ -41,6 +42,8 @@ The page uses Stet's look, data_table, diff_view, dialog, toasts, tooltips and i
 
 ## Putting it online
 Stet's pages are experimental, and `stet doc KNOWN.pages` lists their known bugs.
+
+**Anyone who can reach the server and receive mail may join, and can then read the whole catalog,** with its notes, remarks and history. To require invitations, set `anyone_may_join` to `false` in share/joining.stet before you build the release. Seniors and admins then invite each person under **People**. Those who have already joined keep their accounts, unless they're disabled there.
 
 For a hosting service, run `stet release --verify --target x86_64-linux-gnu` and then `stet deploy docker`, which adds a Dockerfile and out/backup. Ship everything in out/, and give it these settings. `stet doc DEPLOY BACKUPS` has the rest.
 - HOST=0.0.0.0 serves other machines, and PORT is 8080 by default. HOSTS lists the names that people call it by, separated by commas, such as notes.example.com or a router's nas.lan or nas.fritz.box. The server refuses any other, apart from an address or a local name such as localhost.
