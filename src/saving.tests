@@ -168,27 +168,6 @@ test "typing that was really lost stays quoted until all of it has been saved" w
   })
 }
 
-test "after a reload in the middle of a save, she's warned only if the job wasn't saved"
-    with test_tabs {
-  is_saved = each(true, false)
-  play(() => {
-    ann = joined("ann")
-    _ = ann.send(Server.jobs.add(Job { distance: 40, timing: :time(2) }, "Pusher"))
-    tab = ann.open_tab("/")
-    describe_pusher(tab)
-    tab.set_network(if is_saved { :lost_reply(1) } else { :lost_request(1) })
-    tab.click("Save")
-    tab.reload()
-    wait(30s)
-    expect saved_jobs(ann).has(pusher) == is_saved
-    if is_saved {
-      expect warnings(tab) == []
-    } else {
-      expect tab.screen().contains("You had typed: “40 0.1 Pusher”")
-    }
-  })
-}
-
 // What can come between filling in a form and the save that works.
 type Mishap =
   | nothing
@@ -246,17 +225,23 @@ fn fill_in(tab: BrowserTab, work: Work) {
   }
 }
 
+// Returns a designer, and her tab with the form filled in.
+fn begin(work: Work) -> (TestClient, BrowserTab) {
+  ann = joined("ann")
+  _ = add_curve(ann, "Harmonic", 1.5708, 4.9348)
+  _ = ann.send(Server.jobs.add(Job { distance: 7, timing: :time(2) }, "Lifter"))
+  tab = ann.open_tab("/account")
+  go_to(tab, work)
+  fill_in(tab, work)
+  (ann, tab)
+}
+
 test "in every form, a failed save says so and loses nothing, and a good one leaves no warning"
     with test_tabs {
   set_time_limit(2m)
   (work, mishap) = (each(Work.all), each(Mishap.all))
   play(() => {
-    ann = joined("ann")
-    _ = add_curve(ann, "Harmonic", 1.5708, 4.9348)
-    _ = ann.send(Server.jobs.add(Job { distance: 7, timing: :time(2) }, "Lifter"))
-    tab = ann.open_tab("/account")
-    go_to(tab, work)
-    fill_in(tab, work)
+    (ann, tab) = begin(work)
     match mishap {
       :nothing => {}
       :away_by_link | :away_and_back => {
@@ -289,6 +274,26 @@ test "in every form, a failed save says so and loses nothing, and a good one lea
     tab.click("Your account")
     go_to(tab, work)
     expect warnings(tab) == []
+  })
+}
+
+test "after a reload in the middle of any save, she's warned only if it wasn't saved"
+    with test_tabs {
+  set_time_limit(2m)
+  (work, is_saved) = (each(Work.all), each(true, false))
+  play(() => {
+    (ann, tab) = begin(work)
+    tab.set_network(if is_saved { :lost_reply(1) } else { :lost_request(1) })
+    tab.click(work.button)
+    tab.reload()
+    tab.click("Your account")
+    wait(30s)
+    if is_saved {
+      expect times_saved(work, ann) == 1 and warnings(tab) == []
+    } else {
+      typed = entries(work).map(it => it.1.replace("\n", " ")).join(" ")
+      expect times_saved(work, ann) == 0 and warnings(tab).join(" ").contains("“{typed}”")
+    }
   })
 }
 
