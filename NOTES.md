@@ -53,7 +53,8 @@ Saving:
 - The plot speaks of its blue shade only when it has one. A curve that's at a limit casts none.
 - Compare keeps what's typed, in both timings, through a look at another screen or a save.
 - Typing that can't be put back in its form is quoted in a notice. That stays until it's dismissed,
-  or until a job or a curve is saved with all of those words in its fields.
+  or until a job or a curve is saved with all of those words in its fields. If a reload interrupted
+  its save, it goes once the server has said that the save worked.
 - A retired curve keeps its page and its history, but is in no comparison and beats nothing. It
   loses its check, so once restored it needs a new one.
 - A check stands if its senior is later demoted or disabled.

@@ -297,6 +297,20 @@ test "after a reload in the middle of any save, she's warned only if it wasn't s
   })
 }
 
+test "a lost save stays quoted even if its number is in another of the job's fields"
+    with test_tabs {
+  play(() => {
+    ann = joined("ann")
+    tab = ann.open_tab("/jobs/{ann.send(Server.jobs.add(pusher.job, "Pusher"))}")
+    tab.type("Time s", "40")
+    tab.set_network(:lost_request(1))
+    tab.click("Save changes")
+    tab.reload()
+    wait(30s)
+    expect tab.screen().contains("wasn't saved") and tab.screen().contains("You had typed: “40”")
+  })
+}
+
 // One number as people might spell it. Every field of a job accepts these.
 table Spelling | typed: Str {
   whole        | "40"

@@ -65,21 +65,15 @@ view CompareScreen() at "/" in Shell {
     if @is_naming { <NameDialog on.close={@is_naming = false}/> }
   </form>
   <Results curves={@curves} job={@typed_job else @last_job} is_stale={@typed_job is none}/>
-  if not lost_typing.quoted.is_empty() { <InterruptedSave/> }
+  if lost_typing.is_in_doubt { <NewestJobOnServer/> }
 }
 
-// A reload can cut off the reply to a save that worked. The job's numbers and name are then quoted.
-view InterruptedSave() {
+view NewestJobOnServer() {
   live my_jobs = Server.jobs.list()
 
-  task take_back {
-    restart on @my_jobs
+  newest = @my_jobs?.first()?.details else return
 
-    newest = @my_jobs?.first()?.details else return
-    if lost_typing.quoted.any(it => it.quote.ends_with(newest.name.trim())) {
-      lost_typing.mark_saved(texts_of(Draft.of(newest.job)) + [newest.name])
-    }
-  }
+  <lost_typing.OnServer fields={texts_of(Draft.of(newest.job)) + [newest.name]}/>
 }
 
 view NameDialog(on.close) {

@@ -39,6 +39,17 @@ view NewCurveScreen() at "/curves/new" in Shell {
       <button class="primary">"Record"</button>
     </footer>
   </form>
+  if lost_typing.is_in_doubt { <CatalogOnServer/> }
+}
+
+view CatalogOnServer() {
+  live listings = Server.catalog.list()
+
+  all = @listings else return
+
+  <lost_typing.OnServer
+    fields={all.map(it => "{it.name} {it.factors.speed} {it.factors.acceleration} {it.notes}")}
+  />
 }
 
 view EditCurveScreen(id: Text) at "/curves/{id}/edit" in Shell {
@@ -71,6 +82,7 @@ view EditCurveScreen(id: Text) at "/curves/{id}/edit" in Shell {
       <button class="primary">"Save"</button>
     </footer>
   </form>
+  <lost_typing.OnServer fields={texts_of(Draft.of(@saved))}/>
 }
 
 view CurveFields(edit details: Draft<Details>) {

@@ -10,6 +10,7 @@ import ../../src/curves
 import ./checking { CheckPanel }
 import ./history { History }
 import ./layout { Shell }
+import ./lost_typing
 import ./plot { Plot }
 import ./standing { PlausibilityWarning, Standing }
 
@@ -17,6 +18,11 @@ view CurveScreen(id: Text) at "/curves/{id}" in Shell {
   live page = await Server.catalog.page(id)
   live listings = await Server.catalog.list()
   live details = @page.entry.details
+  live remarks = @page.history.filter_map(it => if it.happening is :remarked(words) {
+    some(Text(words))
+  } else {
+    none
+  })
 
   <title>{@details.name}</title>
   <header>
@@ -43,6 +49,7 @@ view CurveScreen(id: Text) at "/curves/{id}" in Shell {
     <aside class="stack">
       <h2>"History"</h2>
       <RemarkForm curve_id={id}/>
+      <lost_typing.OnServer fields={@remarks}/>
       <History lines={@page.history}/>
     </aside>
   </div>

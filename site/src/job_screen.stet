@@ -63,6 +63,7 @@ view JobScreen(id: Text) at "/jobs/{id}" in Shell {
       </footer>
     }
   </form>
+  <lost_typing.OnServer fields={texts_of(Draft.of(@saved.details.job)) + [@saved.details.name]}/>
   <Results
     curves={@curves}
     job={@typed_job else @saved.details.job}
