@@ -1,5 +1,6 @@
 // Which curves are worth considering for a job, and which are set aside.
 import ./factors { Factors }
+import ./formulas
 import ./job { Excess, Job, Peaks }
 import ./listing { Listing }
 
@@ -61,7 +62,7 @@ pub type Verdict =
   | over_limit(Excess)
 
 pub fn verdict(curve: Listing, catalog: [Listing], job: Job) -> Verdict {
-  spec fits = job.is_met_by(curve.factors)
+  spec fits = formulas.fits(job, curve.factors)
   spec is_beaten = any other in catalog { sets_aside(other, curve.factors) }
   claim (result is :over_limit(_)) == not fits
   claim (result is :beaten(_)) == (fits and is_beaten)

@@ -1,6 +1,7 @@
 // A job, and what a curve's factors come to when they're scaled to it. The arithmetic is exact, so
 // a curve that's just at a limit is never taken to be over it, or the other way round.
 import ./factors { Factors }
+import ./formulas
 
 pub type Millimeters = Decimal(3)
 pub type Seconds = Decimal(4)
@@ -38,6 +39,9 @@ pub data Fraction { top: Int, bottom: Int }
   where 1 <= top <= 36_000_000 and 1 <= bottom <= 12_000_000
 
 pub fn Timing.seconds(self) -> Fraction {
+  spec exact = formulas.seconds(self)
+  claim result.top * exact.bottom == exact.top * result.bottom
+
   match self {
     :time(time) => Fraction { top: time.units, bottom: 10_000 }
 
@@ -51,17 +55,9 @@ const microns_in_meter = 1_000_000
 // Each peak is the exact value, rounded up in its last place. A limit has as many places, so the
 // rounded peak is within a limit just when the exact one is.
 pub fn Job.peaks(self, factors: Factors) -> Peaks {
-  spec t = @timing.seconds()
-  claim is_rounded_up(
-    result.speed.units,
-    factors.speed.units * @distance.units * t.bottom,
-    microns_in_meter * t.top,
-  )
-  claim is_rounded_up(
-    result.acceleration.units,
-    factors.acceleration.units * @distance.units * t.bottom * t.bottom,
-    microns_in_meter * t.top * t.top,
-  )
+  claim formulas.is_rounded_up(result.speed, formulas.peak_speed(self, factors))
+  claim formulas.is_rounded_up(result.acceleration, formulas.peak_acceleration(self, factors))
+  claim never panics
 
   time = @timing.seconds()
   (microns, top, bottom) = (i128(@distance.units), i128(time.top), i128(time.bottom))
@@ -76,16 +72,12 @@ pub fn Job.peaks(self, factors: Factors) -> Peaks {
 
 fn peak_of(units: i128, divisor: i128) -> Peak { Peak.units(Int((units + divisor - 1) / divisor)) }
 
-// Whether `rounded` is the least whole number that's no less than top / bottom.
-pub spec fn is_rounded_up(rounded: Int, top: Int, bottom: Int) -> Bool {
-  (rounded - 1) * bottom < top <= rounded * bottom
-}
-
 // Which of a job's limits a curve is over.
 pub type Excess = speed | acceleration | both
 
 pub fn Job.excess(self, factors: Factors) -> Excess? {
-  claim (result is none) == @is_met_by(factors)
+  claim (result is some(:speed | :both)) == formulas.is_too_fast(self, factors)
+  claim (result is some(:acceleration | :both)) == formulas.is_too_harsh(self, factors)
 
   peaks = @peaks(factors)
   is_too_fast = @speed_limit is some(limit) and peaks.speed > limit
@@ -96,24 +88,4 @@ pub fn Job.excess(self, factors: Factors) -> Excess? {
     (false, true) => :acceleration
     (false, false) => none
   }
-}
-
-// Whether both exact peaks are within the limits. The brief's formulas are multiplied out here, so
-// nothing is divided or rounded.
-pub spec fn Job.is_met_by(self, factors: Factors) -> Bool {
-  t = @timing.seconds()
-  speed_fits = if @speed_limit is some(limit) {
-    factors.speed.units * @distance.units * t.bottom <= limit.units * microns_in_meter * t.top
-  } else {
-    true
-  }
-
-  acceleration_fits = if @acceleration_limit is some(limit) {
-    factors.acceleration.units * @distance.units * t.bottom * t.bottom
-      <= limit.units * microns_in_meter * t.top * t.top
-  } else {
-    true
-  }
-
-  speed_fits and acceleration_fits
 }

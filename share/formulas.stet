@@ -1,0 +1,63 @@
+// The brief's formulas in exact fractions, which the claims hold job.stet to. They call none of its
+// code and use none of its constants, so a slip in a unit or in a cam's time can't hide in both.
+import ./factors { Factor, Factors }
+import ./job { Degrees, Job, Millimeters, Peak, Rpm, Seconds, Timing }
+
+pub spec data Ratio { top: Int, bottom: Int }
+
+spec fn ratio(top: Int, bottom: Int) -> Ratio { Ratio { top, bottom } }
+
+spec fn Ratio.times(self, other: Ratio) -> Ratio { ratio(@top * other.top, @bottom * other.bottom) }
+
+spec fn Ratio.over(self, other: Ratio) -> Ratio { ratio(@top * other.bottom, @bottom * other.top) }
+
+// Both bottoms have to be above 0.
+spec fn Ratio.is_at_most(self, other: Ratio) -> Bool { @top * other.bottom <= other.top * @bottom }
+
+spec fn meters(job: Job) -> Ratio {
+  ratio(job.distance.units, Millimeters(1).units).over(ratio(1_000, 1))
+}
+
+pub spec fn seconds(timing: Timing) -> Ratio {
+  match timing {
+    :time(time) => ratio(time.units, Seconds(1).units)
+    :cam(turn) => {
+      turns = ratio(turn.angle.units, Degrees(1).units).over(ratio(360, 1))
+      minutes = turns.over(ratio(turn.speed.units, Rpm(1).units))
+      minutes.times(ratio(60, 1))
+    }
+  }
+}
+
+// In m/s: the factor times distance over time.
+pub spec fn peak_speed(job: Job, factors: Factors) -> Ratio {
+  ratio(factors.speed.units, Factor(1).units).times(meters(job)).over(seconds(job.timing))
+}
+
+// In m/s²: the factor times distance over time squared.
+pub spec fn peak_acceleration(job: Job, factors: Factors) -> Ratio {
+  time = seconds(job.timing)
+  ratio(factors.acceleration.units, Factor(1).units).times(meters(job)).over(time.times(time))
+}
+
+// Whether `shown` is the least figure that's no lower than `exact`.
+pub spec fn is_rounded_up(shown: Peak, exact: Ratio) -> Bool {
+  exact.is_at_most(ratio(shown.units, Peak(1).units))
+    and not exact.is_at_most(ratio(shown.units - 1, Peak(1).units))
+}
+
+spec fn is_over(exact: Ratio, limit: Peak) -> Bool {
+  not exact.is_at_most(ratio(limit.units, Peak(1).units))
+}
+
+pub spec fn is_too_fast(job: Job, factors: Factors) -> Bool {
+  job.speed_limit is some(limit) and is_over(peak_speed(job, factors), limit)
+}
+
+pub spec fn is_too_harsh(job: Job, factors: Factors) -> Bool {
+  job.acceleration_limit is some(limit) and is_over(peak_acceleration(job, factors), limit)
+}
+
+pub spec fn fits(job: Job, factors: Factors) -> Bool {
+  not is_too_fast(job, factors) and not is_too_harsh(job, factors)
+}
