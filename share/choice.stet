@@ -1,6 +1,7 @@
 // The curve that a designer has chosen for a job, and whether that choice still stands.
 import ./comparison
 import ./factors { Factors }
+import ./formulas
 import ./job { Job }
 import ./listing { Listing }
 
@@ -21,6 +22,10 @@ pub table Concern | label: Str {
 pub fn Choice.concern(self, curve: Listing, catalog: [Listing], job: Job) -> Concern? {
   claim (result is none)
     == (curve.factors == @factors and comparison.verdict(curve, catalog, job) is :worth_considering)
+  claim if result is some(gravest) { @has(gravest, curve, catalog, job) }
+  claim every concern: Concern {
+    if @has(concern, curve, catalog, job) { result is some(gravest) and Int(gravest) <= Int(concern) }
+  }
 
   if curve.status is :retired { return :retired }
   if job.excess(curve.factors) is not none { return :over_limit }
@@ -28,4 +33,15 @@ pub fn Choice.concern(self, curve: Listing, catalog: [Listing], job: Job) -> Con
   if curve.status is :unchecked { return :unchecked }
   if comparison.beaten_by(curve.factors, catalog) is not none { return :beaten }
   none
+}
+
+// What each warning tells the designer.
+spec fn Choice.has(self, concern: Concern, curve: Listing, catalog: [Listing], job: Job) -> Bool {
+  match concern {
+    :retired => curve.status is :retired
+    :over_limit => not formulas.fits(job, curve.factors)
+    :changed => curve.factors != @factors
+    :unchecked => curve.status is not :checked
+    :beaten => any other in catalog { comparison.sets_aside(other, curve.factors) }
+  }
 }

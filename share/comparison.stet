@@ -7,15 +7,28 @@ import ./listing { Listing }
 // Every job multiplies all the curves' speed factors by one positive number, and their acceleration
 // factors by another. So comparing factors is the same as comparing exact peaks, whatever the job.
 pub fn beats(ours: Factors, theirs: Factors) -> Bool {
+  claim result == is_better(ours, theirs)
+
   ours.speed <= theirs.speed and ours.acceleration <= theirs.acceleration and ours != theirs
 }
 
 // The brief's rule: the rival is checked, is no worse on both peaks, and is better on one.
 pub spec fn sets_aside(rival: Listing, factors: Factors) -> Bool {
-  rival.status is :checked
-    and not (rival.factors.speed > factors.speed)
-    and not (rival.factors.acceleration > factors.acceleration)
-    and (rival.factors.speed < factors.speed or rival.factors.acceleration < factors.acceleration)
+  rival.status is :checked and is_better(rival.factors, factors)
+}
+
+spec fn is_better(ours: Factors, theirs: Factors) -> Bool {
+  not (ours.speed > theirs.speed)
+    and not (ours.acceleration > theirs.acceleration)
+    and (ours.speed < theirs.speed or ours.acceleration < theirs.acceleration)
+}
+
+// The brief speaks of peaks, where the other claims here compare factors.
+pub proof fn factors_decide_as_peaks_do(ours: Factors, theirs: Factors, job: Job) {
+  claim is_better(ours, theirs) == formulas.has_better_peaks(job, ours, theirs)
+
+  formulas.peaks_follow_factors(job, ours, theirs)
+  formulas.peaks_follow_factors(job, theirs, ours)
 }
 
 // Returns a checked curve that beats these factors, if there is one. Nothing beats that one in
@@ -48,6 +61,12 @@ pub fn beaten_by(factors: Factors, catalog: [Listing]) -> read Listing? {
 
 // The curves that are unbeaten now, and would be set aside if these factors were checked.
 pub fn newly_beaten(factors: Factors, catalog: [Listing]) -> List<Listing> {
+  claim result == catalog.filter(it => {
+    it.status is not :retired
+      and (every other in catalog { not sets_aside(other, it.factors) })
+      and is_better(factors, it.factors)
+  })
+
   catalog.filter(it => {
     it.status is not :retired
       and beats(factors, it.factors)
@@ -65,6 +84,7 @@ pub fn verdict(curve: Listing, catalog: [Listing], job: Job) -> Verdict {
   spec fits = formulas.fits(job, curve.factors)
   spec is_beaten = any other in catalog { sets_aside(other, curve.factors) }
   claim (result is :over_limit(_)) == not fits
+  claim if result is :over_limit(excess) { job.excess(curve.factors) == excess }
   claim (result is :beaten(_)) == (fits and is_beaten)
   claim (result is :worth_considering) == (fits and not is_beaten and curve.status is :checked)
 
@@ -83,6 +103,15 @@ pub proof fn nothing_good_is_lost(curve: Listing, catalog: [Listing], job: Job) 
   }
 }
 
+// Nor may the app highlight nothing, when a checked curve would do the job.
+pub proof fn something_is_highlighted(curve: Listing, catalog: [Listing], job: Job) {
+  claim if catalog.has(curve) and curve.status is :checked and formulas.fits(job, curve.factors) {
+    any best in catalog { verdict(best, catalog, job) is :worth_considering }
+  }
+
+  nothing_good_is_lost(curve, catalog, job)
+}
+
 // How one curve does in a job.
 pub data Outcome { curve: Listing, peaks: Peaks, verdict: Verdict }
 
@@ -93,6 +122,8 @@ pub fn compare(catalog: [Listing], job: Job) -> List<Outcome> {
     outcome.peaks == job.peaks(outcome.curve.factors)
       and outcome.verdict == verdict(outcome.curve, catalog, job)
   }
+
+  claim never panics
 
   catalog.filter(it => it.status is not :retired).map(curve => Outcome {
     curve,

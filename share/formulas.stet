@@ -61,3 +61,19 @@ pub spec fn is_too_harsh(job: Job, factors: Factors) -> Bool {
 pub spec fn fits(job: Job, factors: Factors) -> Bool {
   not is_too_fast(job, factors) and not is_too_harsh(job, factors)
 }
+
+// Whether our exact peaks are no worse than theirs on both counts, and better on one.
+pub spec fn has_better_peaks(job: Job, ours: Factors, theirs: Factors) -> Bool {
+  is_no_worse(job, ours, theirs) and not is_no_worse(job, theirs, ours)
+}
+
+spec fn is_no_worse(job: Job, ours: Factors, theirs: Factors) -> Bool {
+  peak_speed(job, ours).is_at_most(peak_speed(job, theirs))
+    and peak_acceleration(job, ours).is_at_most(peak_acceleration(job, theirs))
+}
+
+pub proof fn peaks_follow_factors(job: Job, ours: Factors, theirs: Factors) {
+  claim peak_speed(job, ours).is_at_most(peak_speed(job, theirs)) == (ours.speed <= theirs.speed)
+  claim peak_acceleration(job, ours).is_at_most(peak_acceleration(job, theirs))
+    == (ours.acceleration <= theirs.acceleration)
+}
