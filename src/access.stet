@@ -25,8 +25,29 @@ pub fn history(db: State, _user: User, curve_id: Str) -> List<HistoryEntry> {
 
 pub type CurveAction = check | withdraw_check | update | retire | restore
 
+// The rules in NOTES.md. `State.rules` would hold if everything were refused, so this says exactly
+// when each action is allowed.
+pub spec fn may(user: User, saved: Curve, action: CurveAction) -> Bool {
+  is_senior = user.role >= Role.senior.rank()
+  may_change = is_senior or user.id == saved.author_id
+  match action {
+    :check => is_senior
+      and user.id != saved.author_id
+      and user.id != saved.speed_setter_id
+      and user.id != saved.acceleration_setter_id
+      and saved.check is none
+      and not saved.is_retired
+    :withdraw_check => is_senior and saved.check is not none and not saved.is_retired
+    :update | :retire => may_change and not saved.is_retired
+    :restore => may_change and saved.is_retired
+  }
+}
+
 // Returns the curve if the user may do `action` to it. Otherwise the page shows why they may not.
 pub fn curve_to(db: State, user: User, id: Str, action: CurveAction) -> Curve {
+  claim succeeds == (db.curves.row(id) is some(stored) and may(user, stored, action))
+  claim if succeeds { db.curves.row(id) == result }
+
   saved = curve(db, user, id)
   if refusal(user, saved, action) is some(reason) { fail calls.forbidden(reason) }
   saved
@@ -34,21 +55,14 @@ pub fn curve_to(db: State, user: User, id: Str, action: CurveAction) -> Curve {
 
 // The page offers just these, so it never shows a button that the server would refuse.
 pub fn allowed(user: User, saved: Curve) -> List<CurveAction> {
+  claim every action: CurveAction { result.has(action) == may(user, saved, action) }
+
   CurveAction.all.filter(action => refusal(user, saved, action) is none)
 }
 
 // Returns why the user may not do `action` to this curve, or none if they may.
 pub fn refusal(user: User, saved: Curve, action: CurveAction) -> Str? {
-  // `State.rules` would hold if every check were refused, so this says exactly when one is allowed.
-  claim if action is :check {
-    (result is none)
-      == (user.role >= Role.senior.rank()
-        and user.id != saved.author_id
-        and user.id != saved.speed_setter_id
-        and user.id != saved.acceleration_setter_id
-        and saved.check is none
-        and not saved.is_retired)
-  }
+  claim (result is none) == may(user, saved, action)
 
   is_senior = user.role >= Role.senior.rank()
   refusals(action, is_senior, part_played(user, saved), saved.status())

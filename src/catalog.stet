@@ -6,7 +6,14 @@ import ./account
 import ./curve { Curve, Details, Happening }
 import ./state { State }
 
+// Every verdict rests on this, so it has to pass on each curve once, just as it's saved.
 export query list(user: User, db: State) -> List<Listing> {
+  spec saved = db.curves.entries()
+  claim succeeds and result.size == saved.size
+  claim if succeeds {
+    every i, (id, curve) in saved { lists_truly(result[i], id, curve) }
+  }
+
   access.curves(db, user).map(((id, curve)) => Listing {
     id,
     name: curve.details.name,
@@ -17,11 +24,28 @@ export query list(user: User, db: State) -> List<Listing> {
   })
 }
 
+spec fn lists_truly(listing: Listing, id: Text, saved: Curve) -> Bool {
+  listing.id == id
+    and listing.name == saved.details.name
+    and listing.factors == saved.details.factors
+    and is_status_of(listing.status, saved)
+}
+
+spec fn is_status_of(status: Status, saved: Curve) -> Bool {
+  match status {
+    :checked => saved.check is not none and not saved.is_retired
+    :unchecked => saved.check is none and not saved.is_retired
+    :retired => saved.is_retired
+  }
+}
+
 // A curve as someone saw it. The page passes this back with a decision, which is refused if the
 // curve has been saved since, even if it was changed and then changed back.
 pub data Entry { id: Text, revision: Int, details: Details }
 
 pub fn Entry.new(id: Str, saved: Curve) -> Entry {
+  claim result.id == id and result.revision == saved.revision and result.details == saved.details
+
   Entry { id, revision: saved.revision, details: saved.details }
 }
 
@@ -39,6 +63,15 @@ pub data CurvePage {
 }
 
 export query page(user: User, db: State, id: Text) -> CurvePage {
+  claim succeeds == (db.curves.row(id) is not none)
+  claim if succeeds and db.curves.row(id) is some(stored) {
+    result.entry == Entry(id, stored)
+      and is_status_of(result.status, stored)
+      and (every action: CurveAction {
+        result.allowed.has(action) == access.may(user, stored, action)
+      })
+  }
+
   saved = access.curve(db, user, id)
   CurvePage {
     entry: Entry(id, saved),
@@ -63,6 +96,15 @@ pub data Waiting { entry: Entry, author: Text, refusal: Text? }
 
 // The curves that await a check, oldest first.
 export query waiting(user: User, db: State) -> List<Waiting> {
+  spec due = db.curves.entries().filter(((_, it)) => it.check is none and not it.is_retired)
+  claim succeeds and result.size == due.size
+  claim if succeeds {
+    every i, (id, curve) in due {
+      result[i].entry == Entry(id, curve)
+        and (result[i].refusal is none) == access.may(user, curve, :check)
+    }
+  }
+
   unchecked = access.curves(db, user).filter(((_, curve)) => curve.status() is :unchecked)
   unchecked.map(((id, curve)) => Waiting {
     entry: Entry(id, curve),

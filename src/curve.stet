@@ -30,6 +30,7 @@ pub fn Curve.new(details: Details, author_id: Str) -> Curve {
 
 pub fn Curve.status(self) -> Status {
   claim (result is :checked) == (@check is not none and not @is_retired)
+  claim (result is :retired) == @is_retired
 
   if @is_retired { :retired } else if @check is none { :unchecked } else { :checked }
 }
