@@ -28,3 +28,22 @@ pub fn is_checked_by_another(was: Curve?, now: Curve?) -> Bool {
       and check.checker_id != after.speed_setter_id
       and check.checker_id != after.acceleration_setter_id)
 }
+
+// A check outlasts a new name or new notes, whoever writes them. A senior withdraws one in a change
+// of its own.
+pub fn keeps_check(was: Curve?, now: Curve?, is_senior: Bool) -> Bool {
+  before = was else return true
+  after = now else return true
+  before.check is none
+    or after.check == before.check
+    or after.details.factors != before.details.factors
+    or after.is_retired
+    or before.is_retired
+    or (is_senior and after.details == before.details)
+}
+
+pub fn is_later_revision(was: Curve?, now: Curve?) -> Bool {
+  before = was else return true
+  after = now else return true
+  after.revision > before.revision
+}

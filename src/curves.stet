@@ -44,7 +44,7 @@ export mutation restore(user: User, edit db: State, edit tx: Tx, seen: Seen<Entr
   id = seen.value.id
   saved = access.curve_to(db, user, id, :restore)
   seen.check_unchanged(Entry(id, saved))
-  db.save_curve(edit tx, id, Curve { ..saved, is_retired: false }, :restored)
+  db.save_curve(edit tx, id, Curve { ..saved, is_retired: false, check: none }, :restored)
 }
 
 export mutation remark(user: User, edit db: State, edit tx: Tx, id: Text, words: Remark) {

@@ -121,6 +121,29 @@ pub State is saved_state.Stored {
     kept_fresh_checks = tx.keeps_rule("changing either factor removes the check", no_stale_check)
     proved require kept_fresh_checks
 
+    ends_fairly = curves.all_changes(before.curves, (_, was, now) => {
+      curve_rules.keeps_check(was, now, is_senior)
+    })
+
+    kept_checks =
+      tx.keeps_rule("only new factors, retiring or a senior's withdrawal end a check", ends_fairly)
+    proved require kept_checks
+
+    starts_over = curves.all_changes(before.curves, (_, was, now) => {
+      was?.is_retired != true or now?.check is none
+    })
+
+    kept_restoring = tx.keeps_rule("a restored curve needs a new check", starts_over)
+    proved require kept_restoring
+
+    // A senior's page quotes the revision, so this is what stops a check of an older entry.
+    is_revised = curves.all_changes(before.curves, (_, was, now) => {
+      curve_rules.is_later_revision(was, now)
+    })
+
+    kept_revisions = tx.keeps_rule("each change to a curve makes a later revision", is_revised)
+    proved require kept_revisions
+
     is_kept = curves.all_changes(before.curves, (_, _, now) => now is not none)
       and history.all_old_rows(before.history, _ => false)
     kept_past = tx.keeps_rule("no curve is deleted, and no history is rewritten", is_kept)
@@ -146,6 +169,16 @@ pub State is saved_state.Stored {
 
     kept_choices = tx.keeps_rule("only a checked curve within the limits is chosen", is_sound)
     proved require kept_choices
+  }
+
+  // This is about every row, so a start also tests it on what another release has saved.
+  fn invariants(before: State, after: State, edit checks: saved_state.Checks) {
+    is_cleared = after.curves.all_changes(before.curves, (_, _, now) => {
+      now?.is_retired != true or now?.check is none
+    })
+
+    kept_retiring = checks.keeps_rule("a retired curve has no check", is_cleared)
+    proved require kept_retiring
   }
 }
 

@@ -44,19 +44,35 @@ fn add_history(edit db: State, curve_id: Str, id: Str) {
 
 // Returns the name of the rule that an edit of the sample breaks, or "" if it's allowed.
 fn broken_rule(user_id: Str, role: Role, make_edit: fn(edit State)) -> Text {
-  before = sample_state()
+  broken_from(sample_state(), user_id, role, make_edit)
+}
+
+fn broken_from(before: State, user_id: Str, role: Role, make_edit: fn(edit State)) -> Text {
   var after = copy before, tx = saved_state.fake_tx(user_id, Moment.epoch(), role.rank())
   make_edit(edit after)
   saved_state.run_rules(before, after, edit tx)
   if tx.broken_rule is some(rule) { "{rule.text()}" } else { "" }
 }
 
-// The same for an edit of curve "1" that's duly put in its history.
-fn broken_by_edit(user_id: Str, role: Role, make_edit: fn(edit Curve)) -> Text {
-  broken_rule(user_id, role, db => {
-    _ = db.curves.update("1", it => make_edit(edit it))
-    add_history(edit db, "1", "second")
+// Edits curve "1", and duly gives it a new revision and a line in its history.
+fn revise(edit db: State, make_edit: fn(edit Curve)) {
+  _ = db.curves.update("1", it => {
+    it.revision += 1
+    make_edit(edit it)
   })
+
+  add_history(edit db, "1", "second")
+}
+
+fn broken_by_edit(user_id: Str, role: Role, make_edit: fn(edit Curve)) -> Text {
+  broken_rule(user_id, role, db => revise(edit db, make_edit))
+}
+
+// The sample, as if curve "1" had been saved otherwise.
+fn sample_with(make_edit: fn(edit Curve)) -> State {
+  var sample = sample_state()
+  _ = sample.curves.update("1", it => make_edit(edit it))
+  sample
 }
 
 fn broken_by_adding(user_id: Str, added: Curve) -> Text {
@@ -123,6 +139,44 @@ test "changing either factor removes the check" {
   expect broken == if keeps_check { "changing either factor removes the check" } else { "" }
 }
 
+test "only new factors, retiring or a senior's withdrawal end a check" {
+  rule = "only new factors, retiring or a senior's withdrawal end a check"
+  expect broken_by_edit("sam", :senior, it => { it.check = none }) == ""
+  expect broken_by_edit("ann", :designer, it => { it.check = none }) == rule
+  expect broken_by_edit("sam", :senior, it => {
+    it.details.notes = "Smooth"
+    it.check = none
+  }) == rule
+}
+
+test "a retired curve has no check" {
+  keeps_check = each(true, false)
+  broken = broken_by_edit("ann", :designer, it => {
+    it.is_retired = true
+    if not keeps_check { it.check = none }
+  })
+
+  expect broken == if keeps_check { "a retired curve has no check" } else { "" }
+}
+
+test "a restored curve needs a new check" {
+  retired = sample_with(it => { (it.is_retired, it.check) = (true, none) })
+  is_checked = each(true, false)
+  broken = broken_from(retired, "sue", :senior, db => revise(edit db, it => {
+    it.is_retired = false
+    if is_checked { it.check = check_by("sue") }
+  }))
+
+  expect broken == if is_checked { "a restored curve needs a new check" } else { "" }
+}
+
+test "each change to a curve makes a later revision" {
+  expect broken_by_edit("ann", :designer, it => {
+    it.details.notes = "Smooth"
+    it.revision = each(0, -1)
+  }) == "each change to a curve makes a later revision"
+}
+
 test "no curve is deleted, and no history is rewritten" {
   rule = "no curve is deleted, and no history is rewritten"
   expect broken_rule("ann", :admin, db => db.history.remove(("1", "first"))) == rule
@@ -134,7 +188,7 @@ test "no curve is deleted, and no history is rewritten" {
 
 test "each change to a curve goes in its history" {
   expect broken_rule("ann", :designer, db => {
-    _ = db.curves.update("1", it => { it.is_retired = true })
+    _ = db.curves.update("1", it => { it.revision += 1 })
   }) == "each change to a curve goes in its history"
 }
 
@@ -155,14 +209,11 @@ test "only a checked curve within the limits is chosen" {
     choice: Choice { curve_id: "1", factors },
   }
 
-  broken = broken_rule("ann", :designer, db => {
-    if not is_checked {
-      _ = db.curves.update("1", it => { it.check = none })
-    }
-
-    add_history(edit db, "1", "second")
+  before = sample_with(it => if not is_checked { it.check = none })
+  broken = broken_from(before, "ann", :designer, db => {
     db.jobs.put(("ann", "1"), Private("ann", saved))
   })
 
-  expect (broken == "") == (is_checked and fits and is_current)
+  is_sound = is_checked and fits and is_current
+  expect broken == if is_sound { "" } else { "only a checked curve within the limits is chosen" }
 }
