@@ -49,6 +49,19 @@ pub fn Entry.new(id: Str, saved: Curve) -> Entry {
   Entry { id, revision: saved.revision, details: saved.details }
 }
 
+// Whether the curve is still as the user saw it, and she may do `action` to it.
+pub spec fn Entry.is_open_to(self, db: State, user: User, action: CurveAction) -> Bool {
+  db.curves.row(@id) is some(saved)
+    and saved.revision == @revision
+    and saved.details == @details
+    and access.may(user, saved, action)
+}
+
+// Whether the curve has these details and this status.
+pub spec fn Entry.stands_as(self, db: State, status: Status) -> Bool {
+  db.curves.row(@id) is some(saved) and saved.details == @details and is_status_of(status, saved)
+}
+
 pub data SignedCheck { checker: Text, at: Moment }
 pub data HistoryLine { person: Text, at: Moment, happening: Happening }
 

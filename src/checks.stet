@@ -7,6 +7,10 @@ import ./curve { Check, Remark }
 import ./state { State }
 
 export mutation give(user: User, edit db: State, edit tx: Tx, seen: Seen<Entry>) {
+  claim succeeds == seen.value.is_open_to(old db, user, :check)
+  claim if succeeds { seen.value.stands_as(db, :checked) }
+  claim db.curves.differs_only_at(old db.curves, seen.value.id)
+
   id = seen.value.id
   var saved = access.curve_to(db, user, id, :check)
   seen.check_unchanged(Entry(id, saved))
@@ -21,6 +25,10 @@ export mutation withdraw(
   seen: Seen<Entry>,
   reason: Remark,
 ) {
+  claim succeeds == seen.value.is_open_to(old db, user, :withdraw_check)
+  claim if succeeds { seen.value.stands_as(db, :unchecked) }
+  claim db.curves.differs_only_at(old db.curves, seen.value.id)
+
   id = seen.value.id
   var saved = access.curve_to(db, user, id, :withdraw_check)
   seen.check_unchanged(Entry(id, saved))

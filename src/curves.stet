@@ -9,6 +9,12 @@ import ./state { State }
 
 // Returns the new curve's id.
 export mutation record(user: User, edit db: State, edit tx: Tx, details: Details) -> Text {
+  claim if succeeds {
+    db.curves.row(result) is some(added)
+      and added.details.factors == details.factors
+      and added.status() is :unchecked
+  }
+
   check_name_is_free(db, details.name)
   db.add_curve(edit tx, Curve(trimmed(details), user.id))
 }
@@ -20,6 +26,9 @@ export mutation update(
   id: Text,
   change: Edit<Details>,
 ) -> Details {
+  claim if succeeds { old db.curves.row(id) is some(was) and access.may(user, was, :update) }
+  claim if succeeds { db.curves.row(id)?.details == result }
+
   saved = access.curve_to(db, user, id, :update)
   details = trimmed(change.over(saved.details))
   check_name_is_free(db, details.name, own_id: id)
@@ -34,6 +43,10 @@ export mutation update(
 
 // The check goes too, or else an author could put back, as checked, what a senior had taken out.
 export mutation retire(user: User, edit db: State, edit tx: Tx, seen: Seen<Entry>) {
+  claim succeeds == seen.value.is_open_to(old db, user, :retire)
+  claim if succeeds { seen.value.stands_as(db, :retired) }
+  claim db.curves.differs_only_at(old db.curves, seen.value.id)
+
   id = seen.value.id
   saved = access.curve_to(db, user, id, :retire)
   seen.check_unchanged(Entry(id, saved))
@@ -41,6 +54,10 @@ export mutation retire(user: User, edit db: State, edit tx: Tx, seen: Seen<Entry
 }
 
 export mutation restore(user: User, edit db: State, edit tx: Tx, seen: Seen<Entry>) {
+  claim succeeds == seen.value.is_open_to(old db, user, :restore)
+  claim if succeeds { seen.value.stands_as(db, :unchecked) }
+  claim db.curves.differs_only_at(old db.curves, seen.value.id)
+
   id = seen.value.id
   saved = access.curve_to(db, user, id, :restore)
   seen.check_unchanged(Entry(id, saved))
