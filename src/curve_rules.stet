@@ -1,6 +1,6 @@
 // The longer tests in `State.rules`. Each is given a curve as it was and as it is now, and one that
 // doesn't exist is none. No mutation calls these, so a slip in one place can't hide in both.
-import ./curve { Curve }
+import ./curve { Curve, Happening }
 
 // A new curve is all the user's work. After that its author stays, and each factor is credited to
 // whoever changes it.
@@ -46,4 +46,27 @@ pub fn is_later_revision(was: Curve?, now: Curve?) -> Bool {
   before = was else return true
   after = now else return true
   after.revision > before.revision
+}
+
+// Whether this is what happened to the curve, with nothing left unsaid.
+pub fn tells_truly(happening: Happening, was: Curve?, now: Curve?) -> Bool {
+  after = now else return false
+  before = was else return happening == :recorded(after.details.factors)
+  keeps_details = after.details == before.details
+  keeps_place = after.is_retired == before.is_retired
+  gains_check = after.check is not none and after.check != before.check
+  loses_check = after.check is none and before.check is not none
+  match happening {
+    :recorded(_) => false
+    :edited(from, to) => from == before.details
+      and to == after.details
+      and not keeps_details
+      and keeps_place
+      and not gains_check
+    :checked(factors) => gains_check and factors == after.details.factors and keeps_details
+    :withdrew_check(_) => loses_check and keeps_details and keeps_place
+    :remarked(_) => after == before
+    :retired => after.is_retired and not keeps_place and keeps_details
+    :restored => before.is_retired and not keeps_place and keeps_details
+  }
 }

@@ -156,6 +156,16 @@ pub State is saved_state.Stored {
     kept_record = tx.keeps_rule("each change to a curve goes in its history", is_recorded)
     proved require kept_record
 
+    is_truthful = history.all_changes(before.history, ((id, _), _, now) => {
+      line = now else return true
+      line.user_id == tx.user_id
+        and line.at == tx.now
+        and curve_rules.tells_truly(line.happening, before.curves.get(id), curves.get(id))
+    })
+
+    kept_truth = tx.keeps_rule("a line of history says who did what, and when", is_truthful)
+    proved require kept_truth
+
     only_own_jobs = jobs.all_old_rows(before.jobs, row => row.owner == tx.user_id)
       and jobs.all_new_values(before.jobs, row => row.owner, id => id == tx.user_id)
     kept_jobs = tx.keeps_rule("only its owner changes a job", only_own_jobs)

@@ -18,14 +18,15 @@ fn sample_state() -> State {
     check: check_by("sue"),
   })
 
-  add_history(edit sample, "1", "first")
+  sample.history.insert(("1", "first"), line_by("ann", :recorded(cubic.factors)))
   sample.jobs.insert(("ann", "1"), job_of("ann"))
   sample
 }
 
+const cubic = Details { name: "Cubic", factors: Factors { speed: 1.5, acceleration: 6 } }
+
 fn curve_by(id: Str) -> Curve {
-  details = Details { name: "Cubic", factors: Factors { speed: 1.5, acceleration: 6 } }
-  Curve { details, author_id: id, speed_setter_id: id, acceleration_setter_id: id }
+  Curve { details: cubic, author_id: id, speed_setter_id: id, acceleration_setter_id: id }
 }
 
 fn job_of(owner: Str) -> Private<SavedJob> {
@@ -34,12 +35,8 @@ fn job_of(owner: Str) -> Private<SavedJob> {
 
 fn check_by(checker_id: Str) -> Check { Check { checker_id, at: Moment.epoch() } }
 
-fn add_history(edit db: State, curve_id: Str, id: Str) {
-  db.history.put((curve_id, id), HistoryEntry {
-    user_id: "",
-    at: Moment.epoch(),
-    happening: :retired,
-  })
+fn line_by(user_id: Str, happening: Happening) -> HistoryEntry {
+  HistoryEntry { user_id, at: Moment.epoch(), happening }
 }
 
 // Returns the name of the rule that an edit of the sample breaks, or "" if it's allowed.
@@ -54,18 +51,26 @@ fn broken_from(before: State, user_id: Str, role: Role, make_edit: fn(edit State
   if tx.broken_rule is some(rule) { "{rule.text()}" } else { "" }
 }
 
-// Edits curve "1", and duly gives it a new revision and a line in its history.
-fn revise(edit db: State, make_edit: fn(edit Curve)) {
-  _ = db.curves.update("1", it => {
-    it.revision += 1
-    make_edit(edit it)
-  })
+// Edits curve "1", and duly gives it a new revision and a true line in its history.
+fn revise(edit db: State, user_id: Str, make_edit: fn(edit Curve)) {
+  was = db.curves.get("1") else panic("the sample has it")
+  var now = Curve { ..was, revision: was.revision + 1 }
+  make_edit(edit now)
+  db.history.insert(("1", "second"), line_by(user_id, happening_between(was, now)))
+  db.curves.put("1", now)
+}
 
-  add_history(edit db, "1", "second")
+fn happening_between(was: Curve, now: Curve) -> Happening {
+  if now.is_retired != was.is_retired {
+    return if now.is_retired { :retired } else { :restored }
+  }
+
+  if now.details != was.details { return :edited(was.details, now.details) }
+  if now.check is none { :withdrew_check("No.") } else { :checked(now.details.factors) }
 }
 
 fn broken_by_edit(user_id: Str, role: Role, make_edit: fn(edit Curve)) -> Text {
-  broken_rule(user_id, role, db => revise(edit db, make_edit))
+  broken_rule(user_id, role, db => revise(edit db, user_id, make_edit))
 }
 
 // The sample, as if curve "1" had been saved otherwise.
@@ -78,7 +83,7 @@ fn sample_with(make_edit: fn(edit Curve)) -> State {
 fn broken_by_adding(user_id: Str, added: Curve) -> Text {
   broken_rule(user_id, :designer, db => {
     db.curves.insert("2", added)
-    add_history(edit db, "2", "first")
+    db.history.insert(("2", "first"), line_by(user_id, :recorded(cubic.factors)))
   })
 }
 
@@ -162,7 +167,7 @@ test "a retired curve has no check" {
 test "a restored curve needs a new check" {
   retired = sample_with(it => { (it.is_retired, it.check) = (true, none) })
   is_checked = each(true, false)
-  broken = broken_from(retired, "sue", :senior, db => revise(edit db, it => {
+  broken = broken_from(retired, "sue", :senior, db => revise(edit db, "sue", it => {
     it.is_retired = false
     if is_checked { it.check = check_by("sue") }
   }))
@@ -182,7 +187,7 @@ test "no curve is deleted, and no history is rewritten" {
   expect broken_rule("ann", :admin, db => db.history.remove(("1", "first"))) == rule
   expect broken_rule("ann", :admin, db => {
     db.curves.remove("1")
-    add_history(edit db, "1", "second")
+    db.history.insert(("1", "second"), line_by("ann", :retired))
   }) == rule
 }
 
@@ -190,6 +195,51 @@ test "each change to a curve goes in its history" {
   expect broken_rule("ann", :designer, db => {
     _ = db.curves.update("1", it => { it.revision += 1 })
   }) == "each change to a curve goes in its history"
+}
+
+const true_lines = "a line of history says who did what, and when"
+
+test "a line of history bears its writer's name and the time, and is about a curve" {
+  remark = line_by("bo", :remarked("Why?"))
+  expect broken_rule("bo", :designer, db => db.history.put(("1", "second"), remark)) == ""
+  (id, line) = each(
+    ("1", HistoryEntry { ..remark, user_id: "ann" }),
+    ("1", HistoryEntry { ..remark, at: Moment.epoch() + 1s }),
+    ("2", remark),
+  )
+
+  expect broken_rule("bo", :designer, db => db.history.put((id, "second"), line)) == true_lines
+}
+
+test "each change to a curve is told by its own kind of line, and by no other" {
+  smooth = Details { ..cubic, notes: "Smooth" }
+  (plain, checked) = (curve_by("ann"), Curve { ..curve_by("ann"), check: check_by("sue") })
+  retired = Curve { ..plain, is_retired: true }
+  changes: List<(Curve, Curve, Happening)> = [
+    (plain, Curve { ..plain, details: smooth }, :edited(cubic, smooth)),
+    (plain, checked, :checked(cubic.factors)),
+    (checked, plain, :withdrew_check("No.")),
+    (checked, retired, :retired),
+    (retired, plain, :restored),
+  ]
+  never_true: List<Happening> = [
+    :recorded(cubic.factors),
+    :edited(smooth, smooth),
+    :edited(cubic, cubic),
+    :remarked("Why?"),
+    :checked(Factors { speed: 2, acceleration: 4 }),
+  ]
+
+  for (was, now, truth) in changes {
+    for told in changes.map(it => it.2) + never_true {
+      broken = broken_from(sample_with(it => { it = was }), "sue", :senior, db => {
+        db.curves.put("1", Curve { ..now, revision: 1 })
+        db.history.put(("1", "second"), line_by("sue", told))
+      })
+
+      expect broken == if told == truth { "" } else { true_lines }
+    }
+  }
 }
 
 test "only its owner changes a job" {
