@@ -1,6 +1,7 @@
 // Starts the server, which embeds the built page. Its settings are HOST, PORT, HOSTS, DATA,
 // STET_BEHIND_PROXY, ADMIN_EMAIL, ADMIN_PASSWORD and those in mail_settings.stet.
 
+import calls
 import cores
 import settings
 import system
@@ -13,12 +14,22 @@ import server/http
 import server/private_rows
 import server/saved_state
 import ./access
+import ./catalog
 import ./people
 import ./routes
 import ./state { database }
 
 // A saved job is only opened by access.job, for its owner, and by the rules, which send no reply.
 claim never uses private_rows.read_as except [access.job, state.State.rules]
+
+// Whichever mutation gives a check has first compared the entry with the one that the senior saw.
+claim before state.State.add_to_history(id: id, happening: happening) {
+  if happening is :checked(factors) {
+    any calls.Seen<catalog.Entry>.check_unchanged(current: entry) returned _ {
+      entry.id == id and entry.details.factors == factors
+    }
+  }
+}
 
 fn main() {
   system.private_file_modes()  // so that this machine's other users can't read what it saves
