@@ -105,9 +105,16 @@ pub fn job_ids(db: State, user: User) -> List<Text> {
   db.jobs.all().under(user.id).reversed().keys().map(((_, id)) => id)
 }
 
+// The user's job as a claim sees it, if she has one with this id.
+pub spec fn own_job(db: State, user: User, id: Str) -> SavedJob? {
+  stored = db.jobs.row((user.id, id)) else return none
+  stored.read(private_rows.read_as(user.id))
+}
+
 // No query or mutation has another way to look inside a saved job, as a claim in main.stet says.
 pub fn job(db: State, user: User, id: Str) -> SavedJob {
   claim before private_rows.read_as(reader_id) { reader_id == user.id }
+  claim if succeeds { own_job(db, user, id) == result } else { own_job(db, user, id) is none }
 
   if db.jobs.get((user.id, id)) is some(stored)
       and stored.read(private_rows.read_as(user.id)) is some(saved) {

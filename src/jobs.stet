@@ -3,6 +3,7 @@ import calls { Edit, Seen }
 import server/backend { Tx, User }
 import server/private_rows { Private }
 import ../share/choice { Choice }
+import ../share/formulas
 import ../share/job { Job }
 import ./access
 import ./saved_job { JobName, NamedJob, SavedJob }
@@ -15,6 +16,18 @@ fn MyJob.new(id: Str, saved: SavedJob) -> MyJob {
 }
 
 export query list(user: User, db: State) -> List<MyJob> {
+  claim if succeeds {
+    every mine in result {
+      access.own_job(db, user, mine.id) == SavedJob { details: mine.details, choice: mine.choice }
+    }
+  }
+
+  claim if succeeds {
+    every id: Text {
+      if access.own_job(db, user, id) is not none { result.any(it => it.id == id) }
+    }
+  }
+
   access.job_ids(db, user).map(id => MyJob(id, access.job(db, user, id)))
 }
 
@@ -22,12 +35,21 @@ export query one(user: User, db: State, id: Text) -> MyJob { MyJob(id, access.jo
 
 // Returns the new job's id.
 export mutation add(user: User, edit db: State, edit tx: Tx, job: Job, name: JobName) -> Text {
+  claim succeeds
+    and access.own_job(db, user, result) == SavedJob { details: NamedJob { name, job } }
+
   id = tx.new_id()
   db.jobs.insert((user.id, id), Private(user.id, SavedJob { details: NamedJob { name, job } }))
   id
 }
 
 export mutation update(user: User, edit db: State, id: Text, change: Edit<NamedJob>) -> NamedJob {
+  // The job keeps its chosen curve, even if that's over the new limits.
+  claim if succeeds {
+    access.own_job(old db, user, id) is some(was)
+      and access.own_job(db, user, id) == SavedJob { details: result, choice: was.choice }
+  }
+
   var saved = access.job(db, user, id)
   saved.details = change.over(saved.details)
   db.jobs.put((user.id, id), Private(user.id, saved))
@@ -44,6 +66,21 @@ export mutation delete(user: User, edit db: State, seen: Seen<MyJob>) {
 pub data Offer { job: Job, choice: Choice }
 
 export mutation choose(user: User, edit db: State, id: Text, seen: Seen<Offer>) {
+  // `State.rules` would hold if every choice were refused. Being beaten is no reason to refuse one.
+  spec offer = seen.value
+  claim succeeds
+    == (access.own_job(old db, user, id)?.details.job == offer.job
+      and old db.curves.row(offer.choice.curve_id) is some(listed)
+      and listed.status() is :checked
+      and listed.details.factors == offer.choice.factors
+      and formulas.fits(offer.job, offer.choice.factors))
+  claim if succeeds {
+    access.own_job(old db, user, id) is some(was)
+      and access.own_job(db, user, id) == SavedJob { ..was, choice: offer.choice }
+  }
+
+  claim db.jobs.differs_only_at(old db.jobs, (user.id, id))
+
   curve_id = seen.value.choice.curve_id
   (saved, curve) = (access.job(db, user, id), access.curve(db, user, curve_id))
   (job, choice) = (saved.details.job, Choice { curve_id, factors: curve.details.factors })
