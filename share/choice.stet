@@ -24,7 +24,9 @@ pub fn Choice.concern(self, curve: Listing, catalog: [Listing], job: Job) -> Con
     == (curve.factors == @factors and comparison.verdict(curve, catalog, job) is :worth_considering)
   claim if result is some(gravest) { @has(gravest, curve, catalog, job) }
   claim every concern: Concern {
-    if @has(concern, curve, catalog, job) { result is some(gravest) and Int(gravest) <= Int(concern) }
+    if @has(concern, curve, catalog, job) {
+      result is some(gravest) and Int(gravest) <= Int(concern)
+    }
   }
 
   if curve.status is :retired { return :retired }

@@ -102,7 +102,7 @@ table refusals(action: CurveAction, is_senior: Bool, part: Part, status: Status)
 
 // The ids of the user's own jobs, newest first.
 pub fn job_ids(db: State, user: User) -> List<Text> {
-  db.jobs.all().under(user.id).reversed().keys().map(((_, id)) => id)
+  db.jobs.keys_in(:under(user.id)).reversed().map(((_, id)) => id)
 }
 
 // The user's job as a claim sees it, if she has one with this id.

@@ -26,7 +26,10 @@ export mutation update(
   id: Text,
   change: Edit<Details>,
 ) -> Details {
-  claim if succeeds { old db.curves.row(id) is some(was) and access.may(user, was, :update) }
+  claim if succeeds {
+    old db.curves.row(id) is some(was) and access.may(user, was, :update)
+  }
+
   claim if succeeds { db.curves.row(id)?.details == result }
 
   saved = access.curve_to(db, user, id, :update)
