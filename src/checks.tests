@@ -1,7 +1,7 @@
 import calls { Edit }
 import tasks
 import test_tabs { css }
-import server/scenarios { TestClient, becomes_true }
+import server/scenarios { TestClient, becomes_true, wait }
 import ./account { joined, signed_in }
 import ./compare { id_of, stock_catalog }
 import ./curves { add_curve, details_of, page_of }
@@ -73,13 +73,24 @@ test "a check that arrives late doesn't undo a withdrawal" {
   })
 }
 
-test "of three seniors who check a curve at once, one does and the others are told" {
+// How many milliseconds late a racer starts. Each drawn start also gets a new order of the server's
+// tasks, so a race that takes one runs in hundreds of orders, where it would run in about ten.
+pub type Lag = Int where 0 <= it <= 3
+
+test "of three seniors who check a curve at once, one does and the others are told" (
+  lags: [Lag; 3],
+) {
+  set_time_limit(2m)
   play(() => {
     id = add_curve(joined("ann"), "Cubic", 1.5, 6)
     seniors = ["sue", "sam", "sid"].map(name => senior(name))
     seen = as_seen(seniors[0], id)
     simulate(only: [], () => {
-      replies = tasks.map_index(3, i => seniors[i].post_call(Server.checks.give(seen)))
+      replies = tasks.map_index(3, i => {
+        wait(1ms * lags[i])
+        seniors[i].post_call(Server.checks.give(seen))
+      })
+
       expect replies.count(reply => reply.status() == 200) == 1
       expect replies.count(reply => reply.contains("has already been checked")) == 2
     })
@@ -113,7 +124,10 @@ test "the queue says what each check would set aside, and which aren't hers to g
   })
 }
 
-test "when a check races a change of factors, the new factors never end up checked" {
+test "when a check races a change of factors, the new factors never end up checked" (
+  lags: [Lag; 2],
+) {
+  set_time_limit(2m)
   play(() => {
     (ann, sue) = (joined("ann"), senior("sue"))
     id = add_curve(ann, "Cubic", 1.5, 6)
@@ -121,6 +135,7 @@ test "when a check races a change of factors, the new factors never end up check
     change = Edit.of(seen.value.details, details_of("Cubic", 1.5, 0.6))
     simulate(only: [], () => {
       replies = tasks.map_index(2, i => {
+        wait(1ms * lags[i])
         if i == 0 {
           sue.post_call(Server.checks.give(seen))
         } else {

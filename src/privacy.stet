@@ -81,8 +81,10 @@ pub fn writing_tells_nothing(
 
   if hidden.owner_id == user.id { return proof_only(true) }
   var unchanged = copy db, changed = hidden.applied_to(db)
+
   // allow(lost-edit): Only the reply matters.
   before = outcome(() => reply_to(edit unchanged, user, write))
+
   // allow(lost-edit): Only the reply matters.
   after = outcome(() => reply_to(edit changed, user, write))
   proof_only(identical(before, after))
