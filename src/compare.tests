@@ -39,12 +39,15 @@ test "each curve is scaled to the job, and given its verdict" with test_tabs {
     tab.type("Time s", "0.1")
     tab.type("Speed limit m/s", "0.8")
     tab.type("Acceleration limit m/s²", "30")
+    expect tab.texts(css("thead th"))[..3]
+      == ["Curve", "Peak speed, m/s", "Peak acceleration, m/s²"]
     expect column(tab, 1) == ["Harmonic", "Parabolic", "Thirds (unchecked)", "Cycloidal", "Steady"]
     expect column(tab, 2) == ["0.6284", "0.8000", "0.6000", "0.8000", "0.5102"]
     expect column(tab, 3) == ["19.7392", "16.0000", "18.0000", "25.1328", "32.0508"]
     expect column(tab, 4)
       == ["Worth considering", "Worth considering", "Awaiting check", "Beaten", "Over a limit"]
     expect column(tab, 5)[3..] == ["Beaten by Parabolic", "Over the acceleration limit"]
+    expect tab.texts(css("tr:has(.badge.primary) a")) == ["Harmonic", "Parabolic"]
 
     expect shortlist(tab) == ["Harmonic", "Parabolic"] and tab.is_visible("2 of 5")
     expect tab.texts(css(".gauge .number"))
@@ -65,10 +68,12 @@ test "a job can be timed by its cam, and outlasts a look at a curve" with test_t
     tab = stock_catalog().0.open_tab("/")
     tab.type("Timing", "By cam angle")
     expect tab.is_visible("Finish describing the job to compare curves.")
+    expect tab.count(css("[inert] .shortlist")) == 1
 
     // That's 50 mm in a fifteenth of a second.
     tab.type("Cam angle °", "120")
     tab.type("Cam speed rpm", "300")
+    expect tab.count(css(".results [inert]")) == 0
     tab.click(css(".shortlist a", text: "Parabolic"))
     tab.click("Compare")
     expect tab.texts(css(".gauge .number"))[4..] == ["1.5000 m/s", "45.0000 m/s²"]
@@ -82,6 +87,11 @@ test "a job that's impossible, or that no curve can do, is explained" with test_
     tab.type("Acceleration limit m/s²", "10")
     expect shortlist(tab).is_empty() and tab.screen().contains("No curve is within these limits.")
     expect column(tab, 5)[..2] == ["Over both limits", "Over the speed limit"]
+
+    // Only Thirds fits these.
+    tab.type("Speed limit m/s", "0.375")
+    tab.type("Acceleration limit m/s²", "5.625")
+    expect shortlist(tab).is_empty() and tab.is_visible("No checked curve is within these limits.")
 
     tab.type("Time s", "0")
     tab.focus("Distance mm")
@@ -112,6 +122,28 @@ test "the comparison downloads as a spreadsheet" with test_tabs {
     expect lines.size == 6
     expect lines[5].starts_with("Cycloidal,2.0000,6.2832,0.5000,7.8540,Checked,Beaten,")
     expect lines[5].ends_with(",Beaten by Parabolic,50 mm in 0.2 s,None")
+  })
+}
+
+test "the download has every curve's figures, status and verdict under their headings"
+    with test_tabs {
+  play(() => {
+    tab = stock_catalog().0.open_tab("/")
+    tab.type("Speed limit m/s", "0.5")
+    tab.type("Acceleration limit m/s²", "9")
+    tab.click("Download")
+    text = tab.downloads()[0].text().replace("\"", "").replace("\u{feff}", "")
+    (job, unbeaten) = ("50 mm in 0.2 s,0.5 m/s, 9 m/s²", "No checked curve beats it")
+    expect text.lines().map(line => Text(line)) == [
+      "Curve,Speed factor,Acceleration factor,Peak speed (m/s),Peak acceleration (m/s²),"
+        + "Status,Verdict,Why,Move,Limits",
+      "Harmonic,1.5708,4.9348,0.3927,6.1685,Checked,Worth considering,{unbeaten},{job}",
+      "Parabolic,2.0000,4.0000,0.5000,5.0000,Checked,Worth considering,{unbeaten},{job}",
+      "Thirds,1.5000,4.5000,0.3750,5.6250,Awaiting check,Awaiting check,"
+        + "Unbeaten, but not checked yet,{job}",
+      "Cycloidal,2.0000,6.2832,0.5000,7.8540,Checked,Beaten,Beaten by Parabolic,{job}",
+      "Steady,1.2753,8.0127,0.3189,10.0159,Checked,Over a limit,Over the acceleration limit,{job}",
+    ]
   })
 }
 

@@ -55,6 +55,9 @@ test "the plot has the curves within the limits at their peaks, and highlights t
     expect tab.texts(css(".mark.worth_considering")).sorted() == ["Harmonic", "Parabolic"]
     expect tab.texts(css(".mark.awaiting_check")) == ["Thirds"]
     expect tab.texts(css(".mark.beaten")) == ["Cycloidal"]
+    expect tab.texts(css(".mark:has(circle[r='7'])")).sorted() == ["Harmonic", "Parabolic"]
+    expect tab.texts(css("figcaption span:has(.key)"))
+      == ["Worth considering", "Awaiting check", "Beaten"]
     expect read_dot(tab, "Parabolic") == "0.500 5.000"
     expect read_dot(tab, "Thirds") == "0.375 5.625"
     expect read_dot(tab, "Cycloidal") == "0.500 7.854"
@@ -72,6 +75,18 @@ test "the plot has the curves within the limits at their peaks, and highlights t
     tab.click("Show 1 over a limit")
     expect tab.texts(css(".mark.over_limit")) == ["Steady"]
     expect read_dot(tab, "Steady") == "0.319 10.016"
+  })
+}
+
+test "the plot of a job that's timed by its cam has each dot at its peaks" with test_tabs {
+  play(() => {
+    // That's 50 mm in a fifteenth of a second, which multiplies the factors by 0.75 and 11.25.
+    tab = stock_catalog().0.open_tab("/")
+    tab.type("Timing", "By cam angle")
+    tab.type("Cam angle °", "120")
+    tab.type("Cam speed rpm", "300")
+    expect read_dot(tab, "Parabolic") == "1.500 45.000"
+    expect read_dot(tab, "Thirds") == "1.125 50.625"
   })
 }
 
