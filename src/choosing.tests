@@ -31,10 +31,11 @@ test "a designer is told of each thing that befalls the curve she chose" with te
     tab.click(css(".shortlist [aria-label='Choose Harmonic']"))
     expect comes_to_say(tab, "You chose Harmonic, which peaks at 0.6284 m/s and 19.7392 m/s².")
     expect comes_to_say(tab, "It's checked, within the limits and unbeaten.")
-    expect read_ring(tab) == "0.628 19.739"
+    expect read_ring(tab) == "0.628 19.739" and tab.count(css(".banner.good")) == 1
 
     check_curve(sue, id_of(sue, "Thirds"))
     expect comes_to_say(tab, "Beaten by Thirds.")
+    expect tab.count(css(".banner.good")) == 0 and tab.count(css(".banner.doubtful")) == 1
     sue.send(Server.checks.withdraw(as_seen(sue, harmonic), "I'm not sure of it."))
     expect comes_to_say(tab, "It has since lost its check.")
     rewrite(ann, harmonic, details_of("Harmonic", 1.4, 7.5))
@@ -104,5 +105,39 @@ test "her list of jobs has the newest first, and says how each choice stands" wi
     tab = ann.open_tab("/jobs")
     expect column(tab, 1) == ["New", "With Cycloidal", "With Parabolic"]
     expect column(tab, 5) == ["Undecided", "Beaten", "Still sound"]
+  })
+}
+
+test "her list warns of new factors, a lost check and a limit, until she chooses again"
+    with test_tabs {
+  play(() => {
+    (ann, sue) = stock_catalog()
+    for name in ["Parabolic", "Harmonic", "Cycloidal"] {
+      job = ann.send(Server.jobs.add(pusher, "With {name}"))
+      ann.send(Server.jobs.choose(job, offer_of(ann, name)))
+    }
+
+    rewrite(ann, id_of(ann, "Cycloidal"), details_of("Cycloidal", 2, 7.5001))
+    sue.send(Server.checks.withdraw(as_seen(sue, id_of(sue, "Harmonic")), "I'm not sure of it."))
+    rewrite(ann, id_of(ann, "Parabolic"), details_of("Parabolic", 2, 4.1))
+    check_curve(sue, id_of(sue, "Parabolic"))
+    tab = ann.open_tab("/jobs")
+    expect column(tab, 5) == ["Over a limit", "No longer checked", "Factors changed"]
+
+    tab.click("With Parabolic")
+    tab.click(css("td [aria-label='Choose Parabolic']"))
+    expect comes_to_say(tab, "It's checked, within the limits and unbeaten.")
+  })
+}
+
+test "a page that's behind can't clear a newer choice" {
+  play(() => {
+    ann = stock_catalog().0
+    job = ann.send(Server.jobs.add(pusher, "Pusher"))
+    ann.send(Server.jobs.choose(job, offer_of(ann, "Harmonic")))
+    stale = Seen.of(ann.send(Server.jobs.one(job)))
+    ann.send(Server.jobs.choose(job, offer_of(ann, "Parabolic")))
+    expect ann.send(Server.jobs.clear_choice(stale)) fails e and e.code == "changed_elsewhere"
+    expect ann.send(Server.jobs.one(job)).choice?.curve_id == id_of(ann, "Parabolic")
   })
 }

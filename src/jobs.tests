@@ -25,6 +25,7 @@ test "a designer saves a job, changes it after a restart, and deletes it" with t
     expect tab.texts(css("tbody td"))[..3] == ["Carton pusher", "50 mm in 0.2 s", "0.45 m/s"]
     tab.click("Carton pusher")
     tab.type("Time s", "2")
+    expect tab.is_visible("3 of 5")
     tab.click("Discard")
     expect tab.is_visible("2 of 5")
 
