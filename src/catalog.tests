@@ -1,10 +1,11 @@
 import test_tabs { css, open_tab }
 import server/scenarios { anonymous, wait }
 import ./account { join_by_form, joined }
-import ./checks { check_curve, senior }
-import ./compare { column, id_of }
+import ./checks { as_seen, check_curve, senior }
+import ./compare { column, id_of, stock_catalog }
 import ./main { play }
 import ./standard_curves
+import ./curves
 
 test "a visitor has to join to see the catalog, which starts empty" with scenarios, test_tabs {
   play(() => {
@@ -29,5 +30,16 @@ test "the catalog is searched by its notes too, and filtered by status" with sce
     expect tab.texts(css("tbody a")) == ["MCV 50"] and column(tab, 5) == ["Awaiting check"]
     tab.visit("/curves?filter=status:checked")
     expect tab.texts(css("tbody a")) == ["Cycloidal"] and column(tab, 5) == ["Checked"]
+  })
+}
+
+test "the catalog keeps a retired curve, and shows only a checked one in green"
+    with scenarios, test_tabs {
+  play(() => {
+    ann = stock_catalog().0
+    ann.send(Server.curves.retire(as_seen(ann, id_of(ann, "Harmonic"))))
+    tab = ann.open_tab("/curves")
+    expect column(tab, 5) == ["Checked", "Retired", "Checked", "Checked", "Awaiting check"]
+    expect tab.texts(css("tr:has(.success) a")) == ["Cycloidal", "Parabolic", "Steady"]
   })
 }

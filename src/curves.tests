@@ -1,5 +1,5 @@
 import test_tabs { BrowserTab, css }
-import server/scenarios { TestClient, kill, start, wait }
+import server/scenarios { TestClient, becomes_true, kill, start, wait }
 import ../share/factors { AccelerationFactor, Factors, SpeedFactor }
 import ./account { joined }
 import ./catalog { CurvePage }
@@ -73,6 +73,18 @@ test "a mistake in a new curve is explained, and nothing is saved" with test_tab
   })
 }
 
+test "factors that no move could have get a warning, but are accepted" with test_tabs {
+  play(() => {
+    tab = joined("ann").open_tab("/curves/new")
+    fill_in(tab, "Cubic", "1.5", "6")
+    expect not tab.screen().contains("Is a factor mistyped?")
+    tab.type("Acceleration factor", "0")
+    expect tab.screen().contains("Is a factor mistyped?")
+    tab.click("Record")
+    expect tab.title() == "Cubic" and tab.screen().contains("Is a factor mistyped?")
+  })
+}
+
 test "a curve is recorded once whatever the network does, and outlasts a restart" with test_tabs {
   play(() => {
     ann = joined("ann")
@@ -102,7 +114,9 @@ test "changing either factor warns first, and removes the check until it's renew
 
     tab = ann.open_tab("/curves/{id}")
     tab.click("Edit")
+    tab.type("Notes", "Simple.")
     expect not tab.screen().contains("removes the check")
+    tab.type("Notes", "")
     tab.type(label, typed)
     expect tab.screen().contains("removes the check")
     tab.click("Save")
@@ -133,6 +147,7 @@ test "a new name or new notes keep the check, and saving no change makes no revi
     expect tab.is_visible("ann renamed it from “Cubic” to “CUBIC”, and changed the notes")
     tab.click("See the change")
     expect tab.has_text(css(".history details"), "Simple.")
+    expect tab.texts(css(".history details ins")) == ["Simple."]
   })
 }
 
@@ -144,6 +159,19 @@ test "a senior can't check a factor that she set, even after someone changes the
     rewrite(ann, id, details_of("Cubic", 1.6, 7))
     expect check_curve(sue, id) fails e and e.message.starts_with("You set one of these factors")
     check_curve(senior("sam"), id)
+  })
+}
+
+test "a corrected curve stays its author's, and its corrector isn't offered the check"
+    with test_tabs {
+  play(() => {
+    (ann, sue) = (joined("ann"), senior("sue"))
+    id = add_curve(ann, "Cubic", 1.5, 6)
+    rewrite(sue, id, details_of("Cubic", 1.6, 7))
+    expect sue.send(Server.catalog.list()).map(it => it.author) == ["ann"]
+    tab = sue.open_tab(each("/checks", "/curves/{id}"))
+    expect tab.is_visible("Recorded by ann") and tab.screen().contains("You set one of these")
+    expect not tab.is_visible("Mark Cubic as checked")
   })
 }
 
@@ -199,10 +227,12 @@ test "a retired curve can't be checked or edited, and once restored needs a new 
     check_curve(sue, id)
     expect bo.send(Server.curves.retire(as_seen(bo, id))) fails e and e.kind is :forbidden
 
-    tab = ann.open_tab("/curves/{id}")
+    (tab, reader) = (ann.open_tab("/curves/{id}"), bo.open_tab("/curves/{id}"))
+    expect reader.is_visible("Recorded by ann") and not reader.is_visible("Retire")
     tab.click("Retire")
     tab.click("Retire it")
-    expect tab.is_visible("Retired")
+    expect tab.is_visible("Retired") and tab.count(css(".standing, #plot")) == 0
+    expect becomes_true(2s, () => reader.is_visible("Retired")) and not reader.is_visible("Restore")
     expect check_curve(sue, id) fails e and e.message == "This curve has been retired."
     expect rewrite(ann, id, details_of("Cubic", 2, 4)) fails e and e.kind is :forbidden
     expect add_curve(bo, "Cubic", 2, 4) fails e and e.message.contains("a retired curve")
@@ -210,6 +240,7 @@ test "a retired curve can't be checked or edited, and once restored needs a new 
 
     tab.click("Restore")
     expect tab.is_visible("Awaiting check")
+    expect tab.texts(css(".history p"))[..2] == ["ann restored it", "ann retired it"]
   })
 }
 
