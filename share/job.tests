@@ -47,3 +47,15 @@ fn is_near(peak: Peak, float: F64) -> Bool {
   error = float * 1e-12
   float - error <= F64(peak) <= float + 0.0001 + error
 }
+
+test "a job's numbers are accepted right up to the ends of their ranges, and no further" {
+  expect Distance.of(0.001) is not none and Distance.of(10_000) is not none
+  expect Distance.of(0) is none and Distance.of(10_000.001) is none
+  expect MoveTime.of(0.0001) is not none and MoveTime.of(3_600) is not none
+  expect MoveTime.of(0) is none and MoveTime.of(3_600.0001) is none
+  expect CamAngle.of(1) is not none and CamAngle.of(360) is not none
+  expect CamAngle.of(0.99) is none and CamAngle.of(360.01) is none
+  expect CamSpeed.of(0.01) is not none and CamSpeed.of(20_000) is not none
+  expect CamSpeed.of(0) is none and CamSpeed.of(20_000.01) is none
+  expect Limit.of(0.0001) is not none and Limit.of(0) is none
+}

@@ -56,6 +56,10 @@ const only_for_admins = """
   /_calls/people/set_disabled
   """
 
+const not_for_visitors = """
+  /_calls/* except /_calls/account/join /_calls/account/sign_in /_calls/reset/* /_calls/sign_out
+  """
+
 // This is called for each of two users, on one server. If the test can't make an export work, it
 // prints a line to add here, and a release waits for that.
 fn set_up_users(name: Str) -> Customer {
@@ -68,7 +72,11 @@ fn set_up_users(name: Str) -> Customer {
     people: [user],
     staff: [copy admin, copy senior],  // They may see every user's data.
     staff_only: ["/_calls/people/*", "/_calls/checks/*"],
-    refused: [(signed_out, "/_calls/account/my_name"), (senior, only_for_admins)],
+    refused: [
+      (signed_out, "/_calls/account/my_name"),
+      (anonymous(), not_for_visitors),
+      (senior, only_for_admins),
+    ],
     leavers: [(leaver, admin.new_call(Server.people.set_disabled(leaver_id, true)))],
   }
 }

@@ -170,3 +170,14 @@ test "a senior who is demoted checks no more, but her checks stand" {
     expect page_of(ann, first).status is :checked
   })
 }
+
+test "a senior who is disabled checks no more, but her checks stand in her name" {
+  play(() => {
+    (ann, (sue, sue_id)) = (joined("ann"), invited("sue", :senior))
+    (first, second) = (add_curve(ann, "Cubic", 1.5, 6), add_curve(ann, "Parabolic", 2, 4))
+    check_curve(sue, first)
+    signed_in("admin").send(Server.people.set_disabled(sue_id, true))
+    expect sue.send(Server.checks.give(as_seen(ann, second))) fails e and e.kind is :signed_out
+    expect page_of(ann, first).status is :checked and page_of(ann, first).check?.checker == "sue"
+  })
+}

@@ -60,6 +60,8 @@ test "a mistake in a new curve is explained, and nothing is saved" with test_tab
     tab = ann.open_tab("/curves/new")
     for (name, speed, acceleration, message) in [
       ("Slow", "0.9999", "4", "Enter a speed factor from 1 to 1,000."),
+      ("Fast", "1000.0001", "4", "Enter a speed factor from 1 to 1,000."),
+      ("Harsh", "2", "1000.0001", "Enter an acceleration factor from 0 to 1,000."),
       ("Backward", "2", "-4", "Enter an acceleration factor from 0 to 1,000."),
       (" ", "2", "4", "Enter a name of up to 60 characters."),
       ("CUBIC ", "2", "4", "The catalog already has a curve with that name."),

@@ -1,10 +1,11 @@
-import test_tabs { open_tab }
+import test_tabs { css, open_tab }
 import server/scenarios { TestClient, anonymous, checkpoint }
 import ./account { mailed_code, signed_in }
 import ./main { play }
 import ./people
 import ./reset
 import ./roles { Role }
+import ./catalog
 
 // Returns someone whom the admin has invited, and their account's id.
 pub fn invited(name: Str, role: Role = :designer) -> (TestClient, Text) {
@@ -36,6 +37,26 @@ test "an admin invites someone as a senior, demotes them, and disables them"
     expect ann.send(Server.people.list()) fails e and e.kind is :forbidden
     office.click("Disable ann@example.com")
     expect ann.send(Server.people.list()) fails e and e.kind is :signed_out
+    office.click("Enable ann@example.com")
+    expect signed_in("ann").send(Server.account.my_name()) == "ann"
+  })
+}
+
+test "a senior invites and disables a designer, but can't promote her" with scenarios, test_tabs {
+  play(() => {
+    ((sue, _), (ann, ann_id)) = (invited("sue", :senior), invited("ann"))
+    expect sue.send(Server.people.set_role(ann_id, :senior)) fails e and e.kind is :forbidden
+
+    (tab, since) = (sue.open_tab("/people"), checkpoint())
+    expect tab.texts(css(".list button")) == ["Disable"]
+    tab.click("Disable ann@example.com")
+    expect ann.send(Server.catalog.list()) fails e and e.kind is :signed_out
+
+    tab.type("Their name", "bo")
+    tab.type("Their email", "bo@example.com")
+    tab.click("Invite")
+    anonymous().send(Server.reset.set_password(mailed_code("bo", since), "a-password"))
+    expect not signed_in("bo").send(Server.account.is_senior())
   })
 }
 
