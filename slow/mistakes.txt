@@ -1,0 +1,358 @@
+# Mistakes for plant.py. Each has a title, a file, text that's in that file just once, what to put in
+# its place, and the stet command that has to fail.
+
+# The six that got past the first page tests.
+
+Her oldest job is listed first
+  in src/access.stet
+  - .reversed().map(((_, id))
+  + .map(((_, id))
+  by test src/choosing.tests
+
+Her list of jobs calls an undecided job sound
+  in site/src/jobs_screen.stet
+  - row.chosen is none {
+  + row.chosen is not none {
+  by test src/choosing.tests
+
+A gauge's bar shows what's left of the limit
+  in site/src/shortlist.stet
+  - style.width="{percent}%"
+  + style.width="{100 - percent}%"
+  by test src/compare.tests
+
+A curve in between is called lowest on both
+  in site/src/shortlist.stet
+  - (false, false) => "In between"
+  + (false, false) => "Lowest on both"
+  by test src/compare.tests
+
+A curve is said to beat a retired one
+  in site/src/standing.stet
+  - it.status is not :retired and 
+  +
+  by test src/compare.tests
+
+A dot's tip has the speed twice
+  in site/src/plot.stet
+  - {figure(peaks.acceleration)}
+  + {figure(peaks.speed)}
+  by test src/plot.tests
+
+# More in the page, and in the queries' unproved fields.
+
+The shortlist highlights unchecked curves
+  in site/src/shortlist.stet
+  - it.verdict is :worth_considering)
+  + it.verdict is :worth_considering | :awaiting_check)
+  by test src/compare.tests
+
+The shortlist says that no curve fits when an unchecked one does
+  in site/src/shortlist.stet
+  - "No checked curve is within these limits."
+  + "No curve is within these limits."
+  by test src/compare.tests
+
+The table's badge highlights unchecked curves
+  in site/src/verdicts.stet
+  - class.primary={kind is :worth_considering}
+  + class.primary={kind is :worth_considering | :awaiting_check}
+  by test src/compare.tests
+
+The plot draws unchecked curves as large as highlighted ones
+  in site/src/plot.stet
+  - r={if verdict is :worth_considering {
+  + r={if verdict is :worth_considering | :awaiting_check {
+  by test src/plot.tests
+
+The plot's key leaves out the kinds that are shown
+  in site/src/plot.stet
+  - kind_of(it.verdict) == kind)
+  + kind_of(it.verdict) != kind)
+  by test src/plot.tests
+
+The plot takes a cam's time for whole ten-thousandths
+  in site/src/plot_layout.stet
+  - F64(time.bottom)
+  + 10_000.0
+  by test src/plot.tests
+
+The plot's staircase runs through unchecked curves
+  in site/src/plot_layout.stet
+  - it.outcome.verdict is :worth_considering
+  + it.outcome.verdict is :worth_considering | :awaiting_check
+  by test src/plot.tests
+
+The download swaps the headings of the two factors
+  in site/src/sheet.stet
+  - "Speed factor", "Acceleration factor"
+  + "Acceleration factor", "Speed factor"
+  by test src/compare.tests
+
+The download calls every curve checked
+  in site/src/sheet.stet
+  - curve.status.label
+  + "Checked"
+  by test src/compare.tests
+
+The download leaves out the job's limits
+  in site/src/sheet.stet
+  - describe_limits(job),
+  + describe_limits(Job { ..job, speed_limit: none }),
+  by test src/compare.tests
+
+The table's heading has the wrong unit
+  in site/src/outcome_table.stet
+  - "Peak speed, m/s"
+  + "Peak speed, mm/s"
+  by test src/compare.tests
+
+Results for a half-typed job can be used
+  in site/src/results.stet
+  - inert={is_stale}
+  + inert={false}
+  by test src/compare.tests
+
+A saved job's results ignore what's typed
+  in site/src/job_screen.stet
+  - job={@typed_job else @saved.details.job}
+  + job={@saved.details.job}
+  by test src/jobs.tests
+
+Choose is offered for an unchecked curve
+  in site/src/choosing.stet
+  - curve.status is :checked and 
+  +
+  by test src/choosing.tests
+
+Choose is offered for a curve over a limit
+  in site/src/choosing.stet
+  -  and shown_job.excess(curve.factors) is none
+  +
+  by test src/choosing.tests
+
+A curve with new factors can't be chosen again
+  in site/src/choosing.stet
+  - saved.choice == @choice
+  + saved.choice?.curve_id == curve.id
+  by test src/choosing.tests
+
+A doubtful choice is shown in green
+  in site/src/choosing.stet
+  - class.good={concern is none}
+  + class.good={true}
+  by test src/choosing.tests
+
+A chosen curve's peaks come from its old factors
+  in site/src/choosing.stet
+  - job.peaks(curve.factors)
+  + job.peaks(choice.factors)
+  by test src/choosing.tests
+
+Her list of jobs mislabels new factors
+  in share/choice.stet
+  - "Factors changed"
+  + "Beaten"
+  by test src/choosing.tests
+
+The queue's button is offered to a curve's corrector
+  in site/src/checks_screen.stet
+  - item.refusal is some(reason) {
+  + item.refusal is some(reason) and reason.contains("own entry") {
+  by test src/curves.tests
+
+The queue puts hers to check last
+  in site/src/checks_screen.stet
+  - it.refusal is not none
+  + it.refusal is none
+  by test src/checks.tests
+
+A curve's page names the wrong author
+  in src/catalog.stet
+  - account.name_of(db, saved.author_id)
+  + account.name_of(db, saved.speed_setter_id)
+  by test src/curves.tests
+
+A curve's page plots a retired curve
+  in site/src/curve_screen.stet
+  - if @page.status is not :retired {
+  + if @page.status is :checked | :unchecked | :retired {
+  by test src/curves.tests
+
+Retire is offered to any reader
+  in site/src/curve_screen.stet
+  - page.allowed.has(:retire)
+  + page.status is not :retired
+  by test src/curves.tests
+
+Restore is offered to any reader
+  in site/src/curve_screen.stet
+  - page.allowed.has(:restore)
+  + page.status is :retired
+  by test src/curves.tests
+
+The history says restored for retired
+  in site/src/history.stet
+  - "retired it"
+  + "restored it"
+  by test src/curves.tests
+
+The history shows a change of notes backward
+  in site/src/history.stet
+  - before={before.notes} after={after.notes}
+  + before={after.notes} after={before.notes}
+  by test src/curves.tests
+
+The form doesn't warn of implausible factors
+  in site/src/curve_forms.stet
+  - is some(factors) { <Plaus
+  + is some(factors) and factors.speed > 999 { <Plaus
+  by test src/curves.tests
+
+The form says that a new name removes the check
+  in site/src/curve_forms.stet
+  - @draft.factors.value() != @saved.factors
+  + @draft.value() != @saved
+  by test src/curves.tests
+
+The catalog's badge is green for a retired curve
+  in site/src/checking.stet
+  - class.success={status is :checked}
+  + class.success={status is not :unchecked}
+  by test src/catalog.tests
+
+A senior is offered every role to give
+  in site/src/people_screen.stet
+  - is_admin and it != person.role
+  + (is_admin or it != person.role) and it != person.role
+  by test src/people.tests
+
+Enable disables
+  in site/src/people_screen.stet
+  - not person.is_disabled)
+  + true)
+  by test src/people.tests
+
+A notice of lost typing goes once any of its words is saved
+  in site/src/lost_typing.stet
+  - .all(word =>
+  + .any(word =>
+  by test src/saving.tests --only quoted
+
+# In the server, where only tests look.
+
+A visitor can ask which standard curves are missing
+  in src/standard_curves.stet
+  - is_any_missing(_user: User, db: State) -> Bool {
+  + is_any_missing(_user: User?, db: State) -> Bool by anyone {
+  by test src/access.tests
+
+Clearing a choice ignores a newer one
+  in src/jobs.stet
+  - seen.check_unchanged(MyJob(id, saved))
+  +
+  by test src/choosing.tests
+
+An edit overwrites a colleague's
+  in src/curves.stet
+  - change.over(saved.details))
+  + change.over(saved.details) catch _ { saved.details })
+  by test src/model.tests --thorough
+
+A factor may be over 1,000
+  in share/factors.stet
+  - 0 <= it <= 1_000,
+  + 0 <= it <= 1_001,
+  by test src/curves.tests
+
+A check that wins a race makes the edit do nothing
+  in src/curves.stet
+  - if details != saved.details {
+  + if details != saved.details and saved.check is none {
+  by test src/checks.tests --only races --thorough
+
+A curve that has often been changed can't be checked
+  in src/access.stet
+  - if has_set_factor { :corrector }
+  + if has_set_factor or saved.revision > 2 { :corrector }
+  by test src/model.tests --thorough
+
+# In the proved code, to show that the claims aren't empty.
+
+Proved: a meter has too few microns
+  in share/job.stet
+  - = 1_000_000
+  + = 100_000
+  by prove share/job.stet
+
+Proved: a cam turns 5° a second at 1 rpm
+  in share/job.stet
+  - bottom: 6 * turn
+  + bottom: 5 * turn
+  by prove share/job.stet
+
+Proved: a time can be so short that a peak overflows
+  in share/job.stet
+  - Degrees where 1 <= it
+  + Degrees where 0.01 <= it
+  by prove share/job.stet
+
+Proved: the wrong limit is named
+  in share/job.stet
+  - (true, true) => :both
+  + (true, true) => :speed
+  by prove share/job.stet
+
+Proved: the wrong concern is raised
+  in share/choice.stet
+  - return :changed
+  + return :beaten
+  by prove share/choice.stet
+
+Proved: a check would set aside what's already beaten
+  in share/comparison.stet
+  - and beaten_by(it.factors, catalog) is none
+  +
+  by prove share/comparison.stet
+
+Proved: the catalog leaves out retired curves
+  in src/access.stet
+  - db.curves.all().to_list() }
+  + db.curves.all().to_list().filter(it => not it.1.is_retired) }
+  by prove src/catalog.stet
+
+Proved: a retired curve can be edited
+  in src/access.stet
+  - _               | _     | _                     | :retired   =>
+  + _               | false | _                     | :retired   =>
+  by prove src/access.stet
+
+Proved: a check ignores a newer revision
+  in src/catalog.stet
+  - Entry { id, revision: saved.revision,
+  + Entry { id, revision: 0,
+  by prove src/catalog.stet
+
+Proved: retiring keeps the check
+  in src/curves.stet
+  - is_retired: true, check: none
+  + is_retired: true
+  by prove
+
+Proved: saving a curve keeps its revision
+  in src/state.stet
+  - curve.revision + 1
+  + curve.revision
+  by prove
+
+Proved: the history has the wrong factors for a new curve
+  in src/state.stet
+  - :recorded(curve.details.factors))
+  + :restored)
+  by prove
+
+Proved: a refusal gives away a colleague's job
+  in src/access.stet
+  - "You have no such job. It may have been deleted."
+  + if db.jobs.has(("ann", id)) { "That job is Ann's." } else { "No such job." }
+  by prove
