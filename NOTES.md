@@ -39,6 +39,7 @@ Saving:
 - Anyone who can reach the server and receive mail may join, as a designer.
 - A factor has up to four decimals and is at most 1,000. A speed factor is at least 1, since no
   peak is below the average. An acceleration factor may be 0.
+- A factor counts as set by whoever last changed it, even back to a number that a colleague once gave.
 - Factors that no move from rest to rest could have get a warning, but are accepted.
 - Whoever adds the standard curves is their author, so someone else has to check them.
 - No two curves share a name, whatever its capitals, even if one is retired.

@@ -11,27 +11,42 @@ To try it, create a second account and press **Add the standard curves**. Then s
 [NOTES.md](NOTES.md) has the rules.
 
 ## What's proved
-`stet prove` shows these for every mutation, and the server also tests them at each save (src/state.stet). The proofs take Stet's store on trust.
-- Nobody checks an entry that she recorded, or whose current factors include one that she set. Only a senior or an admin gives a check, and only in her own name. This goes by accounts, so an admin who gives herself a second one can get round it.
-- Changing either factor removes the check.
-- Only its author or a senior changes a curve. No curve is deleted, each change adds a line to its history, and no line is rewritten. What the line says is only tested.
+`stet prove` shows these for every mutation, including any that's added later, and the server also tests them at each save (src/state.stet).
+- Nobody checks an entry that she recorded, or in which she was the last to change either factor. Only a senior or an admin gives a check, and only in her own name. This goes by accounts, so an admin who gives herself a second one can get round it.
+- Changing either factor removes the check. Otherwise a check ends only when the curve is retired or a senior withdraws it, so a new name or new notes keep it.
+- A retired curve has no check, and has none when it's restored. A new release also tests the saved curves for the first of those, and won't start if one fails.
+- Only its author or a senior changes a curve, and its author stays the same. No curve is deleted, each change adds a line to its history, and no line is rewritten. The line says truly who did what, and when. That it quotes a remark or a reason as it was typed is only tested.
 - Only its owner changes a saved job. At the moment that a curve is chosen, it's checked and within the job's limits.
 
+It shows these of today's queries and mutations (src/):
+- Checking, withdrawing a check, retiring and restoring each work exactly when NOTES.md allows that person to, and the curve hasn't been saved since the entry that she sent. Each then gives that curve its new status, and changes no other. Any later mutation that gives a check through `State.save_curve` has to compare the entry first too.
+- Exactly a curve's author and the seniors are allowed to edit it, unless it's retired. That an allowed edit or a new curve is then accepted, and that an edit saves what was typed, are only tested.
+- The catalog passes on every curve once, with its saved name, factors and status. So does a curve's page, with just the actions that the reader may take. The queue has just the curves that await a check.
+- A checked curve within a job's limits can be chosen, beaten or not, if the job and the factors are as she saw them. Editing a job keeps its choice.
+- Saving, changing or deleting a job makes no difference to what anyone else gets from a query of the catalog or of jobs, or from trying to change, delete or choose for a job. That includes refusals (src/privacy.stet). It doesn't cover the other exports, or timing.
+
 It shows these for every catalog and every job (share/):
-- Each peak is the brief's formula, rounded up in its fourth decimal, and a curve is over a limit exactly when its unrounded peak is. Converting units, turning a cam's angle and speed into a time, and that the sums don't overflow, are only tested.
-- A curve within the limits is beaten exactly when a checked curve is no worse on both factors and better on one. It's worth considering exactly when it's checked, within the limits and unbeaten. Every curve that isn't retired gets a verdict.
-- The curve that's named as beating another is itself worth considering, and neither of its peaks is higher.
-- A chosen curve raises no concern exactly when its factors are unchanged and it's worth considering.
+- Each peak is the brief's formula, rounded up in its fourth decimal. A curve is over a limit exactly when its unrounded peak is, and the right limit is named. That covers the units and a cam's time, which share/formulas.stet works out for itself. Comparing never overflows or panics.
+- A curve within the limits is beaten exactly when a checked curve is no worse on both exact peaks and better on one. It's worth considering exactly when it's checked, within the limits and unbeaten. Every curve that isn't retired gets a verdict.
+- The curve that's named as beating another is itself worth considering, and neither of its peaks is higher. If any checked curve is within the limits, some curve is worth considering.
+- The curves that a check is said to set aside are just those that aren't retired, are unbeaten now, and would be beaten by it.
+- A chosen curve raises no concern exactly when its factors are unchanged and it's worth considering. Otherwise it raises the first that's true of: retired, over a limit, new factors, unchecked and beaten.
+
+The proofs take on trust Stet's store, and its word for who is calling and in what role. They stop at what a function returns, and say nothing of how that's sent or drawn.
+
+## What's checked at run time
+- Only a senior sets someone else's name, and no two curves share a name. A save that broke either would be refused.
+- Each number and text is tested against its range as it arrives.
 
 ## What's only tested
-- All that the page shows, and the queries that feed it. Tests read back the tables, the shortlist and the download, and hold the plot's dots against its axes.
-- That nobody else can see a saved job, or tell that it exists. Only part of that is proved: queries have one way to open a job, and it opens them as the caller.
+- All that the page shows, including the names of people and the order of lists. Tests read back the tables, the shortlist and the download, and hold the plot's dots against its axes.
+- That a visitor gets nothing but the calls for signing in, and that no export at all gives away a saved job. src/access.tests finds each export by itself.
 - That a save which works leaves no warning, and that one which fails says so and keeps what was typed. src/saving.tests tries that for jobs, curves and remarks.
-- Screens that are out of date, people acting at once, lost replies, crashes and restarts.
-- The standard curves' factors, by integrating each curve's acceleration.
+- The running server, against a plain model of a curve (src/model.tests). That has out-of-date pages, changes of role, restarts and three people acting at once. Each race runs about 200 times. Other tests lose replies and crash the server.
+- The standard curves' factors, by integrating each curve's acceleration, and the warning about impossible factors.
 - Accounts, invitations and roles.
 
-`stet test` runs the tests, and those that draw the plot need Chromium. `--scripts` also starts the built server.
+`stet test` runs the tests, and those that draw the plot need Chromium. `--scripts` also starts the built server. slow/plant.py checks the checks: it plants each mistake in slow/mistakes.txt in a copy of the project, and fails if one gets through.
 
 ## Finding your way
 - share/ has the arithmetic and the comparison, which both sides use. Start at job.stet and comparison.stet.

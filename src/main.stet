@@ -23,7 +23,7 @@ import ./state { database }
 // A saved job is only opened by access.job, for its owner, and by the rules, which send no reply.
 claim never uses private_rows.read_as except [access.job, state.State.rules]
 
-// Whichever mutation gives a check has first compared the entry with the one that the senior saw.
+// Any mutation that records a check has first compared the entry with the one that the senior saw.
 claim before state.State.add_to_history(id: id, happening: happening) {
   if happening is :checked(factors) {
     any calls.Seen<catalog.Entry>.check_unchanged(current: entry) returned _ {
