@@ -101,6 +101,10 @@ pub proof fn nothing_good_is_lost(curve: Listing, catalog: [Listing], job: Job) 
       and job.peaks(rival.factors).speed <= job.peaks(curve.factors).speed
       and job.peaks(rival.factors).acceleration <= job.peaks(curve.factors).acceleration
   }
+
+  if verdict(curve, catalog, job) is :beaten(rival) {
+    formulas.rounded_peaks_follow_factors(job, rival.factors, curve.factors)
+  }
 }
 
 // Nor may the app highlight nothing, when a checked curve would do the job.

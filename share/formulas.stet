@@ -77,3 +77,25 @@ pub proof fn peaks_follow_factors(job: Job, ours: Factors, theirs: Factors) {
   claim peak_acceleration(job, ours).is_at_most(peak_acceleration(job, theirs))
     == (ours.acceleration <= theirs.acceleration)
 }
+
+// If our factors are no higher than theirs, neither are our rounded peaks.
+pub proof fn rounded_peaks_follow_factors(job: Job, ours: Factors, theirs: Factors) {
+  require ours.speed <= theirs.speed and ours.acceleration <= theirs.acceleration
+  claim job.peaks(ours).speed <= job.peaks(theirs).speed
+  claim job.peaks(ours).acceleration <= job.peaks(theirs).acceleration
+
+  (low, high) = (job.peaks(ours), job.peaks(theirs))
+  rounding_keeps_order(low.speed, peak_speed(job, ours), high.speed, peak_speed(job, theirs))
+  rounding_keeps_order(
+    low.acceleration,
+    peak_acceleration(job, ours),
+    high.acceleration,
+    peak_acceleration(job, theirs),
+  )
+}
+
+proof fn rounding_keeps_order(low: Peak, exact_low: Ratio, high: Peak, exact_high: Ratio) {
+  require is_rounded_up(low, exact_low) and is_rounded_up(high, exact_high)
+  require exact_low.bottom == exact_high.bottom and exact_low.top <= exact_high.top
+  claim low <= high
+}
