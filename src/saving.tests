@@ -150,6 +150,23 @@ test "numbers outlast a change of timing, a reload and a look away, with no warn
   })
 }
 
+test "a reload after a look at another screen keeps the job's limits" with test_tabs {
+  play(() => {
+    tab = designer().open_tab("/")
+    tab.type("Distance mm", "40")
+    tab.type("Speed limit m/s", "0.5")
+    tab.click("My jobs")
+    tab.click("Compare")
+    tab.type("Time s", "0.1")
+    tab.reload()
+    expect ["Distance mm", "Time s", "Speed limit m/s"].map(it => tab.value(it))
+      == ["40", "0.1", "0.5"]
+
+    // Harmonic peaks at 0.6284 m/s.
+    expect peaks(tab) == [] and warnings(tab) == []
+  })
+}
+
 test "typing that was really lost stays quoted until all of it has been saved" with test_tabs {
   play(() => {
     ann = joined("ann")
