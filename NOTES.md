@@ -52,7 +52,8 @@ Saving:
   saved. Peaks and factors keep their four decimals. Stet's own question, when two tabs have changed
   the same number, quotes it with every decimal.
 - The plot speaks of its blue shade only when it has one. A curve that's at a limit casts none.
-- Compare keeps what's typed, in both timings, through a look at another screen or a save.
+- Compare keeps what's typed, in both timings, through a look at another screen, a save or a reload.
+  Each tab has its own job, and a new tab begins with the latest. Signing out erases them.
 - Typing that can't be put back in its form is quoted in a notice. That stays until it's dismissed,
   or until a job or a curve is saved with all of those words in its fields. If a reload interrupted
   its save, it goes once the server has said that the save worked.

@@ -1,7 +1,9 @@
 // What Compare's form holds after a designer has been elsewhere, or has reloaded.
-import test_tabs { BrowserTab, css }
+import test_tabs { BrowserTab, css, open_blank_tab, open_tab }
 import server/scenarios
-import ./account { joined }
+import ../share/job { Job }
+import ./account { joined, sign_in_by_form }
+import ./jobs
 import ./main { play }
 
 with scenarios
@@ -13,6 +15,11 @@ table JobField       | label: Str                | first_text: Str | timing: Str
   cam_speed          | "Cam speed rpm"           | ""              | "By cam angle"
   speed_limit        | "Speed limit m/s"         | ""              | none
   acceleration_limit | "Acceleration limit m/s²" | ""              | none
+}
+
+fn JobField.accepts(self, text: Str) -> Bool {
+  if text.is_empty() { return self is :speed_limit | :acceleration_limit }
+  text.to_float() is some(number) and number > 0.0
 }
 
 // She may leave a field with anything in it.
@@ -57,5 +64,59 @@ test "wherever a designer goes, each field of Compare stays as she left it" (ste
       tab.type("Timing", field.timing else timing)
       expect tab.value(field.label) == text
     }
+
+    // Each timing's numbers still count as numbers, and its mistakes as mistakes.
+    for chosen in ["By time", "By cam angle"] {
+      tab.type("Timing", chosen)
+      tab.click("Save as a job")
+      is_valid =
+        texts.all((field, text) => (field.timing else chosen) != chosen or field.accepts(text))
+      expect tab.is_visible("Save this job") == is_valid
+      if is_valid { tab.click("Cancel") }
+    }
+  })
+}
+
+test "a timing that she has gone back to is still chosen after a reload" with test_tabs {
+  play(() => {
+    tab = joined("ann").open_tab("/")
+    tab.type("Timing", "By cam angle")
+    make(tab, :there_and_back)
+    tab.type("Timing", "By time")
+    tab.reload()
+    expect tab.value("Time s") == "0.2"
+  })
+}
+
+test "a number that's kept with a decimal comma is saved as that number" with test_tabs {
+  play(() => {
+    (ann, tab) = (joined("ann"), open_blank_tab())
+    tab.set_language("de-DE")
+    tab.visit("/")
+    sign_in_by_form(tab, "ann", "a-password")
+    tab.type("Distance mm", "2,5")
+    make(tab, :reload_elsewhere)
+    expect tab.value("Distance mm") == "2,5"
+    tab.click("Save as a job")
+    tab.type("Name", "Pusher")
+    tab.click("Save")
+    expect ann.send(Server.jobs.list())[0].details.job == Job { distance: 2.5, timing: :time(0.2) }
+  })
+}
+
+test "each tab keeps its own job, which outlasts the tab but not a sign-out" with test_tabs {
+  play(() => {
+    (_, _, first) = (joined("ann"), joined("bo"), open_tab("/"))
+    sign_in_by_form(first, "ann", "a-password")
+    first.type("Distance mm", "777")
+    first.close()
+    (tab, other) = (open_tab("/"), open_tab("/"))
+    other.type("Distance mm", "888")
+    tab.reload()
+    expect tab.value("Distance mm") == "777"
+
+    tab.click("Sign out")
+    sign_in_by_form(tab, "bo", "a-password")
+    expect tab.value("Distance mm") == "50" and not tab.screen().contains("777")
   })
 }

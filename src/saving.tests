@@ -307,6 +307,11 @@ test "after a reload in the middle of any save, she's warned only if it wasn't s
     wait(30s)
     if is_saved {
       expect times_saved(work, ann) == 1 and warnings(tab) == []
+    } else if work is :new_job {
+      // Compare keeps its numbers, so only the name has to be quoted.
+      expect times_saved(work, ann) == 0 and warnings(tab).join(" ").contains("“Pusher”")
+      tab.click("Compare")
+      expect ["Distance mm", "Time s"].map(it => tab.value(it)) == ["40", "0.1"]
     } else {
       typed = entries(work).map(it => it.1.replace("\n", " ")).join(" ")
       expect times_saved(work, ann) == 0 and warnings(tab).join(" ").contains("“{typed}”")
@@ -344,6 +349,7 @@ type Step =
   | limits(speed: Spelling, acceleration: Spelling)
   | away_by_link
   | away_and_back
+  | reload
   | cancel
   | save
 
@@ -385,6 +391,7 @@ test "whatever a designer does on Compare, just what she saves is saved, and she
           tab.click("My jobs")
           if step is :away_by_link { tab.click("Compare") } else { tab.back() }
         }
+        :reload => tab.reload()
         :cancel | :save => {
           tab.click("Save as a job")
           tab.type("Name", "Pusher")

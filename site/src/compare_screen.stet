@@ -8,6 +8,7 @@ import ../../src/catalog
 import ../../src/jobs
 import ../../src/saved_job { JobName }
 import ./job_fields { JobFields, hide_padding, texts_of }
+import ./kept_job
 import ./layout { Field, Shell }
 import ./lost_typing
 import ./results { Results }
@@ -16,7 +17,7 @@ import ./results { Results }
 var last_job = Job { distance: 50, timing: :time(0.2) }
 
 // So is its spelling. The page would take her "2.50" for lost if that came back as anything else.
-var last_draft = Draft.of(@last_job).preset(hide_padding)
+var last_draft = kept_job.restored() else Draft.of(@last_job).preset(hide_padding)
 
 view CompareScreen() at "/" in Shell {
   live curves = await Server.catalog.list()
@@ -29,6 +30,7 @@ view CompareScreen() at "/" in Shell {
     restart on @draft
 
     @last_draft = @draft
+    kept_job.keep(@draft)
     if @typed_job is some(job) { @last_job = job }
   }
 
@@ -58,7 +60,9 @@ view CompareScreen() at "/" in Shell {
     data-validate-on-blur=""
     on.submit={if @is_naming { await save(form) } else { ask_for_name(form) }}
   >
-    <JobFields job={edit @draft}/>
+    // kept_job stores all of these. The page would store only those that were typed in since this
+    // screen opened, and a reload would mix them with the rest.
+    <div data-never-store=""><JobFields job={edit @draft}/></div>
 
     // The page only counts a form's typing as saved if that form saves it. So the dialog is part of
     // this form, and doesn't have one of its own.
