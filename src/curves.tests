@@ -87,6 +87,15 @@ test "factors that no move could have get a warning, but are accepted" with test
   })
 }
 
+test "a speed factor that's mistyped as too high gets the warning too" with test_tabs {
+  play(() => {
+    // The cycloid's is 2. Reaching 3 and braking again at 6.2832 would overshoot the move.
+    tab = joined("ann").open_tab("/curves/new")
+    fill_in(tab, "Cycloidal", "3", "6.2832")
+    expect tab.screen().contains("Is a factor mistyped?")
+  })
+}
+
 test "a curve is recorded once whatever the network does, and outlasts a restart" with test_tabs {
   play(() => {
     ann = joined("ann")
