@@ -21,11 +21,16 @@ pub fn Factors.is_plausible(self) -> Bool {
 
   // Speeding up and braking at a, with a cruise at v between, covers v − v²/a. Nothing covers more.
   covers_distance = most_acceleration * (most_speed - one) >= least_speed * least_speed
-  reaches_speed = most_acceleration >= 2 * least_speed
-  covers_distance and reaches_speed
+
+  // Reaching v, braking, and going back for the rest of the time covers v − a/4. Nothing covers
+  // less.
+  stops_in_distance = most_acceleration >= 4 * (least_speed - one)
+  covers_distance and stops_in_distance
 }
 
 expect Factors { speed: 2, acceleration: 4 }.is_plausible()
 expect Factors { speed: 1.33, acceleration: 5.33 }.is_plausible()
 expect not Factors { speed: 1.5, acceleration: 4.3 }.is_plausible()
 expect not Factors { speed: 3, acceleration: 5.9 }.is_plausible()
+expect not Factors { speed: 3, acceleration: 7.9 }.is_plausible()
+expect Factors { speed: 3, acceleration: 8 }.is_plausible()
