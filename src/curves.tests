@@ -75,6 +75,17 @@ test "a mistake in a new curve is explained, and nothing is saved" with test_tab
   })
 }
 
+test "a second space doesn't make a taken name a new one" with test_tabs {
+  play(() => {
+    ann = joined("ann")
+    _ = add_curve(ann, "Modified sine", 1.7596, 5.528)
+    tab = ann.open_tab("/curves/new")
+    fill_in(tab, "Modified  sine", "1.5", "6")
+    tab.click("Record")
+    expect tab.is_visible("The catalog already has a curve with that name.")
+  })
+}
+
 test "factors that no move could have get a warning, but are accepted" with test_tabs {
   play(() => {
     tab = joined("ann").open_tab("/curves/new")
