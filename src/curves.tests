@@ -5,6 +5,7 @@ import ./account { joined }
 import ./catalog { CurvePage }
 import ./checks { as_seen, check_curve, senior }
 import ./main { play }
+import ./standard_curves
 
 with scenarios
 
@@ -83,6 +84,41 @@ test "a second space doesn't make a taken name a new one" with test_tabs {
     fill_in(tab, "Modified  sine", "1.5", "6")
     tab.click("Record")
     expect tab.is_visible("The catalog already has a curve with that name.")
+  })
+}
+
+// A reader sees each of these as one space.
+table Gap  | text: Str {
+  space    | " "
+  double   | "  "
+  no_break | "\u{a0}"
+  thin     | "\u{2009}"
+  tab      | "\t"
+  new_line | " \n"
+}
+
+data Respelling { gap: Gap, is_padded: Bool, is_shouted: Bool }
+
+fn Respelling.of(self, name: Str) -> Text {
+  edge = if @is_padded { @gap.text } else { "" }
+  spaced = "{edge}{name.replace(" ", @gap.text)}{edge}"
+  if @is_shouted { spaced.upper_ascii() } else { spaced }
+}
+
+test "however a name is spaced, no way of adding or renaming gives two curves that read alike" (
+  first: Respelling,
+  second: Respelling,
+) {
+  play(() => {
+    ann = joined("ann")
+    _ = add_curve(ann, first.of("Modified sine"), 1.7596, 5.528)
+    twin = details_of(second.of("Modified sine"), 1.5, 6)
+    expect ann.send(Server.curves.record(twin)) fails e and e.kind is :invalid
+    expect rewrite(ann, add_curve(ann, "Cubic", 1.5, 6), twin) fails e and e.kind is :invalid
+
+    ann.send(Server.standard_curves.record())
+    names = ann.send(Server.catalog.list()).map(it => it.name.lower_ascii())
+    expect names.filter(it => it.contains("modified") and it.contains("sine")) == ["modified sine"]
   })
 }
 
