@@ -42,7 +42,8 @@ Saving:
 - A factor counts as set by whoever last changed it, even back to a number that a colleague once gave.
 - Factors that no move from rest to rest could have get a warning, but are accepted.
 - Whoever adds the standard curves is their author, so someone else has to check them.
-- No two curves share a name, whatever its capitals, even if one is retired.
+- No two curves share a name, whatever its capitals, even if one is retired. A name is saved with one
+  space between its words.
 - A job moves up to 10,000 mm. Its time is up to an hour, or else that of a cam turning through 1°
   to 360° at up to 20,000 rpm.
 - A peak that's exactly at a limit is within it. Either limit may be left blank.

@@ -15,8 +15,9 @@ export mutation record(user: User, edit db: State, edit tx: Tx, details: Details
       and added.status() is :unchecked
   }
 
-  check_name_is_free(db, details.name)
-  db.add_curve(edit tx, Curve(trimmed(details), user.id))
+  tidy = tidied(details)
+  check_name_is_free(db, tidy.name)
+  db.add_curve(edit tx, Curve(tidy, user.id))
 }
 
 export mutation update(
@@ -33,7 +34,7 @@ export mutation update(
   claim if succeeds { db.curves.row(id)?.details == result }
 
   saved = access.curve_to(db, user, id, :update)
-  details = trimmed(change.over(saved.details))
+  details = tidied(change.over(saved.details))
   check_name_is_free(db, details.name, own_id: id)
 
   // Saving the form as it was mustn't make a revision, which would stop a check that's under way.
@@ -80,8 +81,9 @@ fn check_name_is_free(db: State, name: Str, own_id: Str = "") {
   }
 }
 
-fn trimmed(details: Details) -> Details {
-  name =
-    CurveName.of(unicode.trim(details.name)) else fail calls.invalid("Enter a name.", field: "name")
+// A page draws any run of spaces as one, so names that differed only in those would look the same.
+fn tidied(details: Details) -> Details {
+  name = CurveName.of(unicode.words(details.name).join(" "))
+    else fail calls.invalid("Enter a name.", field: "name")
   Details { ..details, name }
 }
