@@ -10,6 +10,7 @@ import ./main { play }
 import ./saved_job { NamedJob }
 import ./jobs
 import ./catalog
+import ./standard_curves
 
 with scenarios
 
@@ -23,6 +24,13 @@ fn designer() -> TestClient {
 // Every error and notice that's showing, whatever it says.
 fn warnings(tab: BrowserTab) -> List<Text> {
   tab.texts(css("#notices, .form-error, .field-error")).filter(it => not it.is_blank())
+}
+
+fn dismiss(tab: BrowserTab, beginning: Str) {
+  at = tab.texts(css("#notices > *")).find_where(it => it.starts_with(beginning))
+    else panic("that notice is showing")
+  tab.click(css("#notices > :nth-child({at + 1}) button"))
+  wait(1s)
 }
 
 fn saved_jobs(owner: TestClient) -> List<NamedJob> {
@@ -330,6 +338,23 @@ test "a lost save stays quoted even if its number is in another of the job's fie
     tab.reload()
     wait(30s)
     expect tab.screen().contains("wasn't saved") and tab.screen().contains("You had typed: “40”")
+  })
+}
+
+test "dismissing the news that a save failed leaves the quote of what she typed" with test_tabs {
+  play(() => {
+    ann = joined("ann")
+    ann.send(Server.standard_curves.record())
+    tab = ann.open_tab("/curves/new")
+    tab.type("Name", "Modified harmonic")
+    tab.type("Speed factor", "2")
+    tab.type("Acceleration factor", "5.528")
+    tab.set_network(:lost_request(1))
+    tab.click("Record")
+    tab.reload()
+    wait(30s)
+    dismiss(tab, "Your last change")
+    expect warnings(tab).join(" ").contains("You had typed: “Modified harmonic 2 5.528”")
   })
 }
 
