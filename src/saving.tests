@@ -5,7 +5,8 @@ import ../share/job { CamTurn, Degrees, Job, Millimeters, Peak, Rpm, Seconds }
 import ./account { joined }
 import ./checks { check_curve, senior }
 import ./compare { id_of }
-import ./curves { add_curve, page_of }
+import ./curve { Details }
+import ./curves { add_curve, details_of, page_of, rewrite }
 import ./main { play }
 import ./saved_job { NamedJob }
 import ./jobs
@@ -250,11 +251,30 @@ fn fill_in(tab: BrowserTab, work: Work) {
   }
 }
 
+// Saves something else that has every word of this work, where its screen can see that.
+fn save_decoy(ann: TestClient, work: Work) {
+  (id, words) = (id_of(ann, "Harmonic"), entries(work).reversed().map(it => it.1).join(" "))
+  match work {
+    :new_job => _ = ann.send(Server.jobs.add(Job { distance: 0.1, timing: :time(40) }, "Pusher"))
+    :changed_job => {}  // Lifter has the same two numbers, the other way round.
+    :new_curve | :changed_curve =>
+      rewrite(ann, id, Details { ..details_of("Harmonic", 2, 5), notes: words })
+    :remark => ann.send(Server.curves.remark(id, "{words} I doubt it."))
+  }
+}
+
 // Returns a designer, and her tab with the form filled in.
-fn begin(work: Work) -> (TestClient, BrowserTab) {
+fn begin(work: Work, has_decoy: Bool = false) -> (TestClient, BrowserTab) {
   ann = joined("ann")
   _ = add_curve(ann, "Harmonic", 1.5708, 4.9348)
-  _ = ann.send(Server.jobs.add(Job { distance: 7, timing: :time(2) }, "Lifter"))
+  lifter = if has_decoy {
+    Job { distance: 0.1, timing: :time(40) }
+  } else {
+    Job { distance: 7, timing: :time(2) }
+  }
+
+  _ = ann.send(Server.jobs.add(lifter, "Lifter"))
+  if has_decoy { save_decoy(ann, work) }
   tab = ann.open_tab("/account")
   go_to(tab, work)
   fill_in(tab, work)
@@ -355,6 +375,25 @@ test "dismissing the news that a save failed leaves the quote of what she typed"
     wait(30s)
     dismiss(tab, "Your last change")
     expect warnings(tab).join(" ").contains("You had typed: “Modified harmonic 2 5.528”")
+  })
+}
+
+test "in every form, the quote of a save that failed stays until it's dismissed itself"
+    with test_tabs {
+  set_time_limit(2m)
+
+  // The page learns that the save failed ten seconds after the reload.
+  (work, delay) = (each(Work.all), each(2s, 30s))
+  play(() => {
+    (_, tab) = begin(work, has_decoy: true)
+    tab.set_network(:lost_request(1))
+    tab.click(work.button)
+    tab.reload()
+    wait(delay)
+    dismiss(tab, "Your last change")
+    wait(30s)
+    last_typed = entries(work).last()?.1 else panic("each form has an entry")
+    expect warnings(tab).join(" ").contains("{last_typed.replace("\n", " ")}”")
   })
 }
 
