@@ -6,8 +6,8 @@ import widgets/dialog
 import ../../share/job { Job }
 import ../../src/catalog
 import ../../src/jobs
-import ../../src/saved_job { JobName }
-import ./job_fields { JobFields, hide_padding, texts_of }
+import ../../src/saved_job { JobName, NamedJob }
+import ./job_fields { JobFields, hide_padding, record_of, texts_of }
 import ./kept_job
 import ./layout { Field, Shell }
 import ./lost_typing
@@ -39,6 +39,7 @@ view CompareScreen() at "/" in Shell {
 
   fn save(job: Job, name: JobName) {
     typed = texts_of(@draft) + [Text(name)]
+    lost_typing.mark_sent(record_of(NamedJob { name, job }), typed)
     id = await Server.jobs.add(job, name)
     lost_typing.mark_saved(typed)
     router.push("/jobs/{id}")
@@ -77,7 +78,7 @@ view NewestJobOnServer() {
 
   newest = @my_jobs?.first()?.details else return
 
-  <lost_typing.OnServer fields={texts_of(Draft.of(newest.job)) + [newest.name]}/>
+  <lost_typing.OnServer records={[record_of(newest)]}/>
 }
 
 view NameDialog(on.close) {

@@ -27,6 +27,7 @@ view NewCurveScreen() at "/curves/new" in Shell {
     key={1}
     on.submit={
       typed = texts_of(@draft)
+      if @draft.value() is some(details) { lost_typing.mark_sent(record_of(details), typed) }
       id = await Server.curves.record(form)
       lost_typing.mark_saved(typed)
       form.reset()
@@ -48,7 +49,11 @@ view CatalogOnServer() {
   all = @listings else return
 
   <lost_typing.OnServer
-    fields={all.map(it => "{it.name} {it.factors.speed} {it.factors.acceleration} {it.notes}")}
+    records={all.map(it => record_of(Details {
+      name: it.name,
+      factors: it.factors,
+      notes: it.notes,
+    }))}
   />
 }
 
@@ -66,6 +71,7 @@ view EditCurveScreen(id: Text) at "/curves/{id}/edit" in Shell {
     key={id}
     on.submit={
       typed = texts_of(@draft)
+      if @draft.value() is some(details) { lost_typing.mark_sent(record_of(details), typed) }
       await Server.curves.update(id, form)
       lost_typing.mark_saved(typed)
       router.push("/curves/{id}")
@@ -82,7 +88,7 @@ view EditCurveScreen(id: Text) at "/curves/{id}/edit" in Shell {
       <button class="primary">"Save"</button>
     </footer>
   </form>
-  <lost_typing.OnServer fields={texts_of(Draft.of(@saved))}/>
+  <lost_typing.OnServer records={[record_of(@saved)]}/>
 }
 
 view CurveFields(edit details: Draft<Details>) {
@@ -116,6 +122,9 @@ fn texts_of(details: Draft<Details>) -> List<Text> {
     details.notes.text(),
   ]
 }
+
+// A curve's fields in one spelling, however they were typed.
+fn record_of(details: Details) -> List<Text> { texts_of(Draft.of(details)) }
 
 pub view StandardCurvesButton(...button) {
   <button

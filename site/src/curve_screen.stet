@@ -5,7 +5,7 @@ import widgets/dialog
 import ../../share/comparison
 import ../../share/job { unit_job }
 import ../../src/catalog { CurvePage }
-import ../../src/curve { Details }
+import ../../src/curve { Details, Remark }
 import ../../src/curves
 import ./checking { CheckPanel }
 import ./history { History }
@@ -49,7 +49,7 @@ view CurveScreen(id: Text) at "/curves/{id}" in Shell {
     <aside class="stack">
       <h2>"History"</h2>
       <RemarkForm curve_id={id}/>
-      <lost_typing.OnServer fields={@remarks}/>
+      <lost_typing.OnServer records={@remarks.map(words => [id, words])}/>
       <History lines={@page.history}/>
     </aside>
   </div>
@@ -98,11 +98,16 @@ view Actions(page: CurvePage) {
 }
 
 view RemarkForm(curve_id: Text) {
+  fn post(words: Remark) {
+    lost_typing.mark_sent([curve_id, words], [words])
+    await Server.curves.remark(curve_id, words)
+  }
+
   <form
     class="row"
     key={curve_id}
     on.submit={
-      await Server.curves.remark(curve_id, form)
+      await post(form)
       form.reset()
     }
   >

@@ -2,6 +2,7 @@
 import editing { Draft, enter }
 import notices
 import ../../share/job { Job }
+import ../../src/saved_job { NamedJob }
 
 pub view JobFields(edit job: Draft<Job>) {
   // This is one text, since the page won't put back typing whose handler has changed a list.
@@ -66,6 +67,11 @@ pub fn texts_of(job: Draft<Job>) -> List<Text> {
     job.distance.text(), job.timing.time.text(), job.timing.cam.angle.text(),
     job.timing.cam.speed.text(), job.speed_limit.text(), job.acceleration_limit.text(),
   ]
+}
+
+// A job's fields in one spelling, however they were typed.
+pub fn record_of(details: NamedJob) -> List<Text> {
+  texts_of(Draft.of(details.job)) + [details.name]
 }
 
 // A draft shows every decimal place. This changes only what it shows, since the form would take

@@ -7,7 +7,7 @@ import widgets/dialog
 import ../../src/catalog
 import ../../src/jobs { MyJob }
 import ./choosing { ChoicePanel }
-import ./job_fields { JobFields, describe_move, hide_padding, texts_of }
+import ./job_fields { JobFields, describe_move, hide_padding, record_of, texts_of }
 import ./layout { Field, Shell }
 import ./lost_typing
 import ./results { Results }
@@ -39,6 +39,7 @@ view JobScreen(id: Text) at "/jobs/{id}" in Shell {
     data-validate-on-blur=""
     on.submit={
       typed = texts_of(@draft.job) + [Text(@draft.name.text())]
+      if @draft.value() is some(details) { lost_typing.mark_sent(record_of(details), typed) }
       await Server.jobs.update(id, form)
       lost_typing.mark_saved(typed)
       @is_renaming = false
@@ -63,7 +64,7 @@ view JobScreen(id: Text) at "/jobs/{id}" in Shell {
       </footer>
     }
   </form>
-  <lost_typing.OnServer fields={texts_of(Draft.of(@saved.details.job)) + [@saved.details.name]}/>
+  <lost_typing.OnServer records={[record_of(@saved.details)]}/>
   <Results
     curves={@curves}
     job={@typed_job else @saved.details.job}
