@@ -397,6 +397,22 @@ test "in every form, the quote of a save that failed stays until it's dismissed 
   })
 }
 
+fn has_quote(tab: BrowserTab) -> Bool { warnings(tab).join(" ").contains("You had typed") }
+
+test "a lost remark that's then posted is no longer said to be unsaved" with test_tabs {
+  play(() => {
+    (_, tab) = begin(:remark)
+    tab.set_network(:lost_request(1))
+    tab.click("Post")
+    tab.reload()
+    wait(30s)
+    expect has_quote(tab)
+    fill_in(tab, :remark)
+    tab.click("Post")
+    expect not has_quote(tab)
+  })
+}
+
 // One number as people might spell it. Every field of a job accepts these.
 table Spelling | typed: Str {
   whole        | "40"
