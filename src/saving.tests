@@ -204,6 +204,7 @@ type Mishap =
   | lost_reply
   | outage
   | outage_and_reload
+  | reload_in_save
 
 // Each piece of work that a designer can type in and save.
 table Work      | button: Str {
@@ -298,6 +299,13 @@ test "in every form, a failed save says so and loses nothing, and a good one lea
       :reload => tab.reload()
       :lost_request => tab.set_network(:lost_request(1))
       :lost_reply => tab.set_network(:lost_reply(1))
+      :reload_in_save => {
+        tab.set_network(:lost_request(1))
+        tab.click(work.button)
+        tab.reload()
+        wait(30s)
+        dismiss(tab, "Your last change wasn't saved")
+      }
       :outage | :outage_and_reload => {
         tab.set_network(:offline)
         tab.click(work.button)
@@ -411,6 +419,40 @@ test "a lost remark that's then posted is no longer said to be unsaved" with tes
     tab.click("Post")
     expect not has_quote(tab)
   })
+}
+
+test "a senior's reason or invitation is no longer quoted once it's saved" with test_tabs {
+  (is_invitation, is_cut_off) = each((true, false), (false, false), (false, true))
+  play(() => {
+    (id, sam) = (id_of(designer(), "Harmonic"), senior("sam"))
+    tab = sam.open_tab(if is_invitation { "/people" } else { "/curves/{id}" })
+    button = if is_invitation { "Invite" } else { "Withdraw" }
+    fill_in_as_senior(tab, is_invitation)
+    if is_cut_off {
+      tab.set_network(:lost_reply(1))
+      tab.click(button)
+    }
+
+    tab.reload()
+    expect has_quote(tab)
+    if not is_cut_off {
+      fill_in_as_senior(tab, is_invitation)
+      tab.click(button)
+    }
+
+    wait(30s)
+    expect warnings(tab) == []
+  })
+}
+
+fn fill_in_as_senior(tab: BrowserTab, is_invitation: Bool) {
+  if is_invitation {
+    tab.type("Their name", "Bo")
+    tab.type("Their email", "bo@example.com")
+  } else {
+    tab.click("Withdraw check")
+    tab.type("Reason", "It's from the wrong row.")
+  }
 }
 
 // One number as people might spell it. Every field of a job accepts these.
