@@ -56,8 +56,9 @@ Saving:
 - Compare keeps what's typed, in both timings, through a look at another screen, a save or a reload.
   Each tab has its own job, and a new tab begins with the latest. Signing out erases them.
 - Typing that can't be put back in its form is quoted in a notice. That stays until it's dismissed,
-  or until a job or a curve is saved with all of those words in its fields. If a reload interrupted
-  its save, it goes once the server has said that the save worked.
+  or until she saves a form that has all of those words. If a reload interrupted its save, it goes
+  once the server is seen to have just what she sent. The page can't learn that of an invitation,
+  so it asks her to check.
 - A retired curve keeps its page and its history, but is in no comparison and beats nothing. It
   loses its check, so once restored it needs a new one.
 - A check stands if its senior is later demoted or disabled.

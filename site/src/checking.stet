@@ -7,6 +7,8 @@ import widgets/toasts
 import ../../share/listing { Status }
 import ../../src/catalog { CurvePage, Entry }
 import ../../src/checks
+import ../../src/curve { Remark }
+import ./lost_typing
 
 pub view StatusBadge(status: Status) {
   <span class="status" class.success={status is :checked} class.warning={status is :unchecked}>
@@ -61,12 +63,18 @@ view WithdrawButton(entry: Entry) {
   live decision = calls.deciding_on(entry)
   var is_asking = false
 
+  fn withdraw(reason: Remark) {
+    lost_typing.mark_sent([entry.id, reason], [reason])
+    await Server.checks.withdraw(@decision.seen, reason)
+    lost_typing.mark_saved([reason])
+  }
+
   <button on.click={@is_asking = true}>"Withdraw check"</button>
   if @is_asking {
     <dialog.Dialog aria-label="Withdraw this check?" on.close={@is_asking = false}>
       <form
         on.submit={
-          await Server.checks.withdraw(@decision.seen, form)
+          await withdraw(form)
           @is_asking = false
         }
       >

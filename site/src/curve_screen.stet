@@ -18,10 +18,9 @@ view CurveScreen(id: Text) at "/curves/{id}" in Shell {
   live page = await Server.catalog.page(id)
   live listings = await Server.catalog.list()
   live details = @page.entry.details
-  live remarks = @page.history.filter_map(it => if it.happening is :remarked(words) {
-    some(Text(words))
-  } else {
-    none
+  live remarks = @page.history.filter_map(it => match it.happening {
+    :remarked(words) | :withdrew_check(words) => some(Text(words))
+    else => none
   })
 
   <title>{@details.name}</title>
@@ -101,6 +100,7 @@ view RemarkForm(curve_id: Text) {
   fn post(words: Remark) {
     lost_typing.mark_sent([curve_id, words], [words])
     await Server.curves.remark(curve_id, words)
+    lost_typing.mark_saved([words])
   }
 
   <form

@@ -3,10 +3,16 @@ import ../../src/account
 import ../../src/people { Person }
 import ../../src/roles { Role }
 import ./layout { Field, Shell }
+import ./lost_typing
 
 view PeopleScreen() at "/people" in Shell {
   live everyone = await Server.people.list()
   live is_admin = await Server.account.is_admin()
+
+  fn invite(name: account.UserName, email: Text, role: Role) {
+    await Server.people.invite(name, email, role)
+    lost_typing.mark_saved([name, email, role.name])
+  }
 
   <title>"People"</title>
   <header>
@@ -22,7 +28,7 @@ view PeopleScreen() at "/people" in Shell {
   <form
     class="card"
     on.submit={
-      await Server.people.invite(form)
+      await invite(form)
       form.reset()
     }
   >
