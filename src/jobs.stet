@@ -37,6 +37,7 @@ export query one(user: User, db: State, id: Text) -> MyJob { MyJob(id, access.jo
 export mutation add(user: User, edit db: State, edit tx: Tx, job: Job, name: JobName) -> Text {
   claim succeeds
     and access.own_job(db, user, result) == SavedJob { details: NamedJob { name, job } }
+  claim succeeds and db.jobs.differs_only_at(old db.jobs, (user.id, result))
 
   id = tx.new_id()
   db.jobs.insert((user.id, id), Private(user.id, SavedJob { details: NamedJob { name, job } }))
@@ -50,6 +51,8 @@ export mutation update(user: User, edit db: State, id: Text, change: Edit<NamedJ
       and access.own_job(db, user, id) == SavedJob { details: result, choice: was.choice }
   }
 
+  claim db.jobs.differs_only_at(old db.jobs, (user.id, id))
+
   var saved = access.job(db, user, id)
   saved.details = change.over(saved.details)
   db.jobs.put((user.id, id), Private(user.id, saved))
@@ -57,6 +60,9 @@ export mutation update(user: User, edit db: State, id: Text, change: Edit<NamedJ
 }
 
 export mutation delete(user: User, edit db: State, seen: Seen<MyJob>) {
+  claim if succeeds { access.own_job(db, user, seen.value.id) is none }
+  claim db.jobs.differs_only_at(old db.jobs, (user.id, seen.value.id))
+
   id = seen.value.id
   seen.check_unchanged(MyJob(id, access.job(db, user, id)))
   db.jobs.remove((user.id, id))
@@ -94,6 +100,12 @@ export mutation choose(user: User, edit db: State, id: Text, seen: Seen<Offer>) 
 }
 
 export mutation clear_choice(user: User, edit db: State, seen: Seen<MyJob>) {
+  claim if succeeds {
+    access.own_job(db, user, seen.value.id) == SavedJob { details: seen.value.details }
+  }
+
+  claim db.jobs.differs_only_at(old db.jobs, (user.id, seen.value.id))
+
   id = seen.value.id
   saved = access.job(db, user, id)
   seen.check_unchanged(MyJob(id, saved))
