@@ -239,7 +239,37 @@ A notice of lost typing goes once any of its words is saved
   + .any(word =>
   by test src/saving.tests --only quoted
 
+A reload drops Compare's acceleration limit
+  in site/src/kept_job.stet
+  - field_of(job.acceleration_limit.text(), job.acceleration_limit.value())
+  + field_of("", job.acceleration_limit.value())
+  by test src/keeping.tests --thorough
+
+Compare's job is left on the device for the next person
+  in site/src/kept_job.stet
+  - [:session, :local]
+  + [:session, :device]
+  by test src/keeping.tests
+
+A quote goes if the server has any record at all
+  in site/src/lost_typing.stet
+  - reads_alike(it, sent.record))
+  + reads_alike(it, it))
+  by test src/saving.tests --only dismiss
+
+A move that would overshoot gets no warning
+  in share/factors.stet
+  - 4 * (least_speed - one)
+  + 2 * least_speed
+  by test share/factors.tests
+
 # In the server, where only tests look.
+
+A no-break space makes a taken name a new one
+  in src/curves.stet
+  - unicode.words(details.name)
+  + unicode.trim(details.name).words().list()
+  by test src/curves.tests --only spaced --thorough
 
 A visitor can ask which standard curves are missing
   in src/standard_curves.stet
@@ -355,4 +385,10 @@ Proved: a refusal gives away a colleague's job
   in src/access.stet
   - "You have no such job. It may have been deleted."
   + if db.jobs.has(("ann", id)) { "That job is Ann's." } else { "No such job." }
+  by prove
+
+Proved: deleting a job deletes nothing
+  in src/jobs.stet
+  - db.jobs.remove((user.id, id))
+  + db.jobs.remove((id, user.id))
   by prove
