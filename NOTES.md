@@ -1,7 +1,18 @@
 # Notes
 
 ## Open questions
-None.
+1. **Should a stranger be able to join?** Today anyone may, under any name, even a colleague's. She
+   can then add curves and remarks without limit, and none can be deleted. Every comparison loads
+   the whole catalog, which 3,000 curves with full notes bring to 50 MB. The alternative is to
+   require invitations, as README.md describes.
+2. **Is it enough that "her own entry" goes by accounts?** Today a senior can record a curve from a
+   second account and check it from her first. The alternative is for only admins to let people in.
+3. **Should a new name remove the check?** Today the author of a checked "Cubic" can rename it
+   "Cycloidal". It stays checked, and a job that chose it says "You chose Cycloidal" with no warning.
+   Only its history tells. The brief names only the factors.
+4. **May a senior check a number that she once gave?** Today she may, if a colleague has changed it
+   and changed it back. The alternative is to bar everyone who has ever set that curve's factors,
+   which could leave a small team with nobody to check it.
 
 ## Rules that must always hold
 Who may see and do what:
@@ -13,7 +24,7 @@ Who may see and do what:
 - A saved job is seen and changed only by its owner. Not even an admin sees it.
 
 Checks:
-- Nobody checks her own entry, or one in which either factor is a number that she set. Any other
+- Nobody checks her own entry, or one in which she was the last to change either factor. Any other
   senior is "someone else", including the one who gave the old check.
 - Only a senior gives a check, in her own name, and only to the entry as she saw it.
 - Changing either factor removes the check. A new name or new notes keep it.
@@ -40,7 +51,8 @@ Saving:
 - A factor has up to four decimals and is at most 1,000. A speed factor is at least 1, since no
   peak is below the average. An acceleration factor may be 0.
 - A factor counts as set by whoever last changed it, even back to a number that a colleague once gave.
-- Factors that no move from rest to rest could have get a warning, but are accepted.
+- Factors that no move from rest to rest could have, even by overshooting, get a warning, but are
+  accepted.
 - Whoever adds the standard curves is their author, so someone else has to check them.
 - No two curves share a name, whatever its capitals, even if one is retired. A name is saved with one
   space between its words.

@@ -12,7 +12,7 @@ To try it, create a second account and press **Add the standard curves**. Then s
 
 ## What's proved
 `stet prove` shows these for every mutation, including any that's added later, and the server also tests them at each save (src/state.stet).
-- Nobody checks an entry that she recorded, or in which she was the last to change either factor. Only a senior or an admin gives a check, and only in her own name. This goes by accounts, so an admin who gives herself a second one can get round it.
+- Nobody checks an entry that she recorded, or in which she was the last to change either factor. Only a senior or an admin gives a check, and only in her own name. This goes by accounts, so any senior who joins or invites herself at a second address can get round it.
 - Changing either factor removes the check. Otherwise a check ends only when the curve is retired or a senior withdraws it, so a new name or new notes keep it.
 - A retired curve has no check, and has none when it's restored. A new release also tests the saved curves for the first of those, and won't start if one fails.
 - Only its author or a senior changes a curve, and its author stays the same. No curve is deleted, each change adds a line to its history, and no line is rewritten. The line says truly who did what, and when. That it quotes a remark or a reason as it was typed is only tested.
@@ -22,7 +22,7 @@ It shows these of today's queries and mutations (src/):
 - Checking, withdrawing a check, retiring and restoring each work exactly when NOTES.md allows that person to, and the curve hasn't been saved since the entry that she sent. Each then gives that curve its new status, and changes no other. Any later mutation that gives a check through `State.save_curve` has to compare the entry first too.
 - Exactly a curve's author and the seniors are allowed to edit it, unless it's retired. That an allowed edit or a new curve is then accepted, and that an edit saves what was typed, are only tested.
 - The catalog passes on every curve once, with its saved name, factors and status. So does a curve's page, with just the actions that the reader may take. The queue has just the curves that await a check.
-- A checked curve within a job's limits can be chosen, beaten or not, if the job and the factors are as she saw them. Editing a job keeps its choice.
+- A checked curve within a job's limits can be chosen, beaten or not, if the job and the factors are as she saw them. Editing a job keeps its choice. Saving, editing or deleting a job, or changing its choice, touches no other job.
 - Saving, changing or deleting a job makes no difference to what anyone else gets from a query of the catalog or of jobs, or from trying to change, delete or choose for a job. That includes refusals (src/privacy.stet). It doesn't cover the other exports, or timing.
 
 It shows these for every catalog and every job (share/):
@@ -42,8 +42,9 @@ The proofs take on trust Stet's store, and its word for who is calling and in wh
 - All that the page shows, including the names of people and the order of lists. Tests read back the tables, the shortlist and the download, and hold the plot's dots against its axes.
 - That a visitor gets nothing but the calls for signing in, and that no export at all gives away a saved job. src/access.tests finds each export by itself.
 - That a save which works leaves no warning, and that one which fails says so and keeps what was typed. src/saving.tests tries that for jobs, curves and remarks.
+- That Compare keeps each field through links, Back and reloads (src/keeping.tests), and that a name's spaces are tidied before it's compared with the others.
 - The running server, against a plain model of a curve (src/model.tests). That has out-of-date pages, changes of role, restarts and three people acting at once. Each race runs about 200 times. Other tests lose replies and crash the server.
-- The standard curves' factors, by integrating each curve's acceleration, and the warning about impossible factors.
+- The standard curves' factors, by integrating each curve's acceleration, and the warning about impossible factors, against moves that are worked out a step at a time.
 - Accounts, invitations and roles.
 
 `stet test` runs the tests, and those that draw the plot need Chromium. `--scripts` also starts the built server. slow/plant.py checks the checks: it plants each mistake in slow/mistakes.txt in a copy of the project, and fails if one gets through.
