@@ -1,18 +1,9 @@
 # Notes
 
 ## Open questions
-1. **Should a stranger be able to join?** Today anyone may, under any name, even a colleague's. She
-   can then add curves and remarks without limit, and none can be deleted. Every comparison loads
-   the whole catalog, which 3,000 curves with full notes bring to 50 MB. The alternative is to
-   require invitations, as README.md describes.
-2. **Is it enough that "her own entry" goes by accounts?** Today a senior can record a curve from a
-   second account and check it from her first. The alternative is for only admins to let people in.
-3. **Should a new name remove the check?** Today the author of a checked "Cubic" can rename it
-   "Cycloidal". It stays checked, and a job that chose it says "You chose Cycloidal" with no warning.
-   Only its history tells. The brief names only the factors.
-4. **May a senior check a number that she once gave?** Today she may, if a colleague has changed it
-   and changed it back. The alternative is to bar everyone who has ever set that curve's factors,
-   which could leave a small team with nobody to check it.
+1. **Does anyone need a jerk limit above 922 trillion m/s³?** Its field takes just the numbers that
+   the other limits' fields do, and those end there. No speed or acceleration gets so high, but a
+   peak jerk can, as with 10 m in 1° at 20,000 rpm. It's then shown exactly, and is over any limit.
 
 ## Rules that must always hold
 Who may see and do what:
@@ -24,49 +15,75 @@ Who may see and do what:
 - A saved job is seen and changed only by its owner. Not even an admin sees it.
 
 Checks:
-- Nobody checks her own entry, or one in which she was the last to change either factor. Any other
-  senior is "someone else", including the one who gave the old check.
+- Nobody checks her own entry, or one in which she was the last to change either factor or the
+  jerk. Any other senior is "someone else", including the one who gave the old check.
 - Only a senior gives a check, in her own name, and only to the entry as she saw it.
-- Changing either factor removes the check. A new name or new notes keep it.
+- Changing either factor or the jerk, even from "Not stated", removes the check. A new name or new
+  notes keep it.
+- No curve counts as checked with a jerk that its senior didn't see, or was the last to change.
 - Nobody records a curve in another's name, and a curve's author never changes.
 - No curve is ever deleted. Each change to one goes in its history, which is never rewritten.
 
 Comparing:
 - Peak speed is the speed factor times distance over time. Peak acceleration is the acceleration
-  factor times distance over time squared.
+  factor times distance over time squared. Peak jerk is the jerk factor times distance over time
+  cubed.
 - A curve is set aside as beaten only if another checked curve is no worse on both peaks and better
   on one. So an unchecked curve beats nothing, and two curves with the same factors both stay.
-- "Beaten" goes by the two peaks alone. A beaten curve stays in sight and can be chosen.
+- Jerk counts in a job whose jerk is "Finite" or a limit. Under "Any" it affects no verdict, and
+  "beaten" goes by the two peaks alone.
+- Where jerk counts, the other curve also needs a jerk factor that's no higher. Lower jerk alone
+  beats nothing.
+- Where jerk counts, a curve isn't smooth enough if it has no jerk factor or is over the jerk limit.
+  No such curve is highlighted, can be chosen, or sets another aside in that job.
+- A beaten curve stays in sight and can be chosen.
 - An unchecked curve is plotted, but never highlighted or chosen.
 - No curve that's over a limit, by however little, is highlighted or can be chosen.
-- Setting curves aside never costs a designer her best option: whatever is set aside, a highlighted
-  curve is at least as good.
+- Setting curves aside never costs a designer her best option: whatever is set aside as beaten, a
+  highlighted curve is at least as good on every count that the job asks about.
 
 Saving:
 - A designer is never told that her work may be unsaved once the page knows that it was saved.
 - A save that fails says so, and loses nothing that she typed.
 
 ## Other rules
-- Anyone who can reach the server and receive mail may join, as a designer.
+- Anyone who can reach the server and receive mail may join, as a designer and under any name,
+  unless invitations are required.
+- "Her own entry" goes by accounts, so a senior can check what she recorded from a second one.
+- A checked curve keeps its check under any new name, and a job that chose it gives no warning.
 - A factor has up to four decimals and is at most 1,000. A speed factor is at least 1, since no
   peak is below the average. An acceleration factor may be 0.
-- A factor counts as set by whoever last changed it, even back to a number that a colleague once gave.
+- A curve's jerk is "Not stated" at first, "Infinite" if its acceleration jumps, counting a dwell at
+  each end, or else a jerk factor from 0 to 1,000. It's shown wherever the two factors are.
+- A factor or a jerk counts as set by whoever last changed it. So a senior may check a number that a
+  colleague changed back to hers.
 - Factors that no move from rest to rest could have, even by overshooting, get a warning, but are
-  accepted.
-- Whoever adds the standard curves is their author, so someone else has to check them.
+  accepted. So is a jerk factor below 32, which no move between dwells has.
+- Whoever adds the standard curves is their author, so someone else has to check them. They come
+  with their jerks, but a curve that's already there is left as it is.
+- A curve that was saved before there were jerks is "Not stated", as is each line of its history
+  from then. A job that was saved or kept then is "Any".
 - No two curves share a name, whatever its capitals, even if one is retired. A name is saved with one
   space between its words.
 - A job moves up to 10,000 mm. Its time is up to an hour, or else that of a cam turning through 1°
   to 360° at up to 20,000 rpm.
-- A peak that's exactly at a limit is within it. Either limit may be left blank.
+- A peak that's exactly at a limit is within it. The speed and acceleration limits may be left
+  blank. A job's jerk is "Any" at first, "Finite", or a limit above 0 with up to four decimals.
+- A curve that's over the speed or acceleration limit is "Over a limit", even if it isn't smooth
+  enough either. One that's over just the jerk limit is "Not smooth enough".
 - Peaks are shown rounded up to four decimals, so none looks gentler than it is. Which curve beats
   which goes by the exact values.
 - A job's numbers are shown without padding zeros, though what's typed stays as typed until it's
   saved. Peaks and factors keep their four decimals. Stet's own question, when two tabs have changed
   the same number, quotes it with every decimal.
 - The plot speaks of its blue shade only when it has one. A curve that's at a limit casts none.
-- Compare keeps what's typed, in both timings, through a look at another screen, a save or a reload.
-  Each tab has its own job, and a new tab begins with the latest. Signing out erases them.
+  Where jerk counts there's no shade or staircase, and a curve that isn't smooth enough is a cross.
+- Where jerk counts, the shortlist names each count on which a curve is the lowest there. A curve is
+  "In between" only if it's neither the lowest nor the highest on any, so some have no label.
+- A curve's page and the queue say how it stands where jerk doesn't count, and if it has a jerk
+  factor, where jerk counts.
+- Compare keeps what's typed, even in a hidden field, through a look at another screen, a save or a
+  reload. Each tab has its own job, and a new tab begins with the latest. Signing out erases them.
 - Typing that can't be put back in its form is quoted in a notice. That stays until it's dismissed,
   or until she saves a form that has all of those words. If a reload interrupted its save, it goes
   once the server is seen to have just what she sent. The page can't learn that of an invitation,
@@ -75,4 +92,5 @@ Saving:
   loses its check, so once restored it needs a new one.
 - A check stands if its senior is later demoted or disabled.
 - A job keeps its chosen curve whatever happens later, and warns if that curve is retired, goes over
-  a limit, has new factors, loses its check or is beaten.
+  a limit, isn't smooth enough, has new factors, loses its check or is beaten. Only the first of
+  those is given. A new jerk is a new factor only where jerk counts.
