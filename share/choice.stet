@@ -17,11 +17,16 @@ pub table Concern | label: Str {
   beaten          | "Beaten"
 }
 
+// Whether the curve still has the factors that she relied on.
+pub fn Choice.is_current(self, factors: Factors) -> Bool {
+  (factors.speed, factors.acceleration) == (@factors.speed, @factors.acceleration)
+}
+
 // Returns the gravest reason to think again, if there's any. `curve` is the chosen one as it is
 // now.
 pub fn Choice.concern(self, curve: Listing, catalog: [Listing], job: Job) -> Concern? {
   claim (result is none)
-    == (curve.factors == @factors and comparison.verdict(curve, catalog, job) is :worth_considering)
+    == (not @has(:changed, curve, catalog, job) and comparison.verdict(curve, catalog, job) is :worth_considering)
   claim if result is some(gravest) { @has(gravest, curve, catalog, job) }
   claim every concern: Concern {
     if @has(concern, curve, catalog, job) {
@@ -31,7 +36,7 @@ pub fn Choice.concern(self, curve: Listing, catalog: [Listing], job: Job) -> Con
 
   if curve.status is :retired { return :retired }
   if job.excess(curve.factors) is not none { return :over_limit }
-  if curve.factors != @factors { return :changed }
+  if not @is_current(curve.factors) { return :changed }
   if curve.status is :unchecked { return :unchecked }
   if comparison.beaten_by(curve.factors, catalog) is not none { return :beaten }
   none
@@ -42,7 +47,8 @@ spec fn Choice.has(self, concern: Concern, curve: Listing, catalog: [Listing], j
   match concern {
     :retired => curve.status is :retired
     :over_limit => not formulas.fits(job, curve.factors)
-    :changed => curve.factors != @factors
+    :changed => curve.factors.speed != @factors.speed
+      or curve.factors.acceleration != @factors.acceleration
     :unchecked => curve.status is not :checked
     :beaten => any other in catalog { comparison.sets_aside(other, curve.factors) }
   }

@@ -9,7 +9,9 @@ import ./listing { Listing }
 pub fn beats(ours: Factors, theirs: Factors) -> Bool {
   claim result == is_better(ours, theirs)
 
-  ours.speed <= theirs.speed and ours.acceleration <= theirs.acceleration and ours != theirs
+  ours.speed <= theirs.speed
+    and ours.acceleration <= theirs.acceleration
+    and (ours.speed, ours.acceleration) != (theirs.speed, theirs.acceleration)
 }
 
 // The brief's rule: the rival is checked, is no worse on both peaks, and is better on one.

@@ -1,4 +1,4 @@
-import ./factors { AccelerationFactor, SpeedFactor }
+import ./factors { AccelerationFactor, Jerk, SpeedFactor }
 import ./job { unit_job }
 import ./listing { Status }
 
@@ -7,8 +7,9 @@ fn listed(
   speed: SpeedFactor,
   acceleration: AccelerationFactor,
   status: Status = :checked,
+  jerk: Jerk = :not_stated,
 ) -> Listing {
-  Listing { id: name, name, factors: Factors { speed, acceleration }, status }
+  Listing { id: name, name, factors: Factors { speed, acceleration, jerk }, status }
 }
 
 fn verdicts(catalog: [Listing], job: Job = unit_job) -> List<Verdict> {
@@ -25,6 +26,11 @@ test "a curve is beaten by one that ties on one peak and is better on the other"
 test "twins both stay, and so do curves that trade one peak for the other" {
   catalog = [listed("Twin", 2, 4), listed("Other twin", 2, 4), listed("Slow", 1.2, 8)]
   expect verdicts(catalog) == [:worth_considering, :worth_considering, :worth_considering]
+}
+
+test "a different jerk doesn't make a curve beat its twin" {
+  catalog = [listed("Twin", 2, 4, jerk: :factor(40)), listed("Other twin", 2, 4, jerk: :infinite)]
+  expect verdicts(catalog) == [:worth_considering, :worth_considering]
 }
 
 test "an unchecked or retired curve beats nothing, but an unchecked one can be beaten" {

@@ -1,5 +1,5 @@
-// The two numbers that describe a motion curve: its peaks for a move of one unit in one unit of
-// time. They're exact decimals, so that a tie is really a tie.
+// The numbers that describe a motion curve: its peaks for a move of one unit in one unit of time.
+// They're exact decimals, so that a tie is really a tie.
 
 pub type Factor = Decimal(4)
 
@@ -9,7 +9,18 @@ pub type SpeedFactor = Factor where 1 <= it <= 1_000, "Enter a speed factor from
 pub type AccelerationFactor = Factor
   where 0 <= it <= 1_000, "Enter an acceleration factor from 0 to 1,000."
 
-pub data Factors { speed: SpeedFactor, acceleration: AccelerationFactor }
+pub type JerkFactor = Factor where 0 <= it <= 1_000, "Enter a jerk factor from 0 to 1,000."
+
+// A curve's jerk is infinite if its acceleration jumps, counting a dwell at each end.
+pub type Jerk = not_stated | infinite | factor(JerkFactor)
+
+pub table Jerk.label(self) -> Text {
+  :not_stated     => "Not stated"
+  :infinite       => "Infinite"
+  :factor(factor) => "{factor}"
+}
+
+pub data Factors { speed: SpeedFactor, acceleration: AccelerationFactor, jerk: Jerk = :not_stated }
 
 // Whether any move from rest to rest could have these peaks. If none could, there's probably a
 // typing mistake, and one that would beat good curves. Factors that were rounded to two decimals

@@ -35,6 +35,7 @@ pub spec fn may(user: User, saved: Curve, action: CurveAction) -> Bool {
       and user.id != saved.author_id
       and user.id != saved.speed_setter_id
       and user.id != saved.acceleration_setter_id
+      and saved.jerk_setter_id != user.id
       and saved.check is none
       and not saved.is_retired
     :withdraw_check => is_senior and saved.check is not none and not saved.is_retired
@@ -68,18 +69,18 @@ pub fn refusal(user: User, saved: Curve, action: CurveAction) -> Str? {
   refusals(action, is_senior, part_played(user, saved), saved.status())
 }
 
-// A corrector has set one of the factors of a colleague's entry, as they now stand.
+// A corrector has set a factor or the jerk of a colleague's entry, as they now stand.
 type Part = author | corrector | reader
 
 fn part_played(user: User, saved: Curve) -> Part {
   if user.id == saved.author_id { return :author }
-  has_set_factor = user.id == saved.speed_setter_id or user.id == saved.acceleration_setter_id
+  has_set_factor = user.id == saved.speed_setter_id or user.id == saved.acceleration_setter_id or saved.jerk_setter_id == user.id
   if has_set_factor { :corrector } else { :reader }
 }
 
 const only_seniors = "Only a senior can give or withdraw a check."
 const own_entry = "This is your own entry, so another senior has to check it."
-const own_factor = "You set one of these factors, so another senior has to check them."
+const own_factor = "You set one of these factors or the jerk, so another senior has to check them."
 const already_checked = "This curve has already been checked."
 const not_yours = "Only its author or a senior can change a curve."
 

@@ -7,7 +7,7 @@ import ../share/job { Job }
 import ./account { joined }
 import ./checks { as_seen, check_curve }
 import ./compare { column, id_of, stock_catalog }
-import ./curves { details_of, page_of, rewrite }
+import ./curves { details_of, page_of, rewrite, set_jerk }
 import ./jobs { Offer, pusher }
 import ./main { play }
 import ./plot { read_ring }
@@ -127,6 +127,20 @@ test "her list warns of new factors, a lost check and a limit, until she chooses
     tab.click("With Parabolic")
     tab.click(css("td [aria-label='Choose Parabolic']"))
     expect comes_to_say(tab, "It's checked, within the limits and unbeaten.")
+  })
+}
+
+test "a new jerk costs a chosen curve only its check, if the job takes any jerk" with test_tabs {
+  play(() => {
+    (ann, sue) = stock_catalog()
+    (job, harmonic) = (ann.send(Server.jobs.add(pusher, "Pusher")), id_of(ann, "Harmonic"))
+    ann.send(Server.jobs.choose(job, offer_of(ann, "Harmonic")))
+    set_jerk(ann, harmonic, :infinite)
+    tab = ann.open_tab("/jobs/{job}")
+    expect comes_to_say(tab, "It has since lost its check.")
+    check_curve(sue, harmonic)
+    expect comes_to_say(tab, "It's checked, within the limits and unbeaten.")
+    expect tab.texts(css("tr:has(.badge.success) a")) == ["Harmonic"]
   })
 }
 

@@ -19,13 +19,14 @@ pub data Curve {
   author_id: Text,
   speed_setter_id: Text,
   acceleration_setter_id: Text,
+  jerk_setter_id: Text? = none,  // Nobody has set it, in a curve from before there were jerks.
   check: Check? = none,
   is_retired: Bool = false,
   revision: Int = 0,  // This goes up each time that the curve is saved.
 }
 
 pub fn Curve.new(details: Details, author_id: Str) -> Curve {
-  Curve { details, author_id, speed_setter_id: author_id, acceleration_setter_id: author_id }
+  Curve { details, author_id, speed_setter_id: author_id, acceleration_setter_id: author_id, jerk_setter_id: author_id }
 }
 
 pub fn Curve.status(self) -> Status {
@@ -48,6 +49,7 @@ pub fn Curve.edited(self, details: Details, editor_id: Str) -> Curve {
   var curve = Curve { ..self, details }
   if after.speed != before.speed { curve.speed_setter_id = editor_id }
   if after.acceleration != before.acceleration { curve.acceleration_setter_id = editor_id }
+  if after.jerk != before.jerk { curve.jerk_setter_id = editor_id }
   if after != before { curve.check = none }
   curve
 }

@@ -2,31 +2,39 @@
 // doesn't exist is none. No mutation calls these, so a slip in one place can't hide in both.
 import ./curve { Curve, Happening }
 
-// A new curve is all the user's work. After that its author stays, and each factor is credited to
-// whoever changes it.
+// A new curve is all the user's work. After that its author stays, and each factor and the jerk are
+// credited to whoever changes them.
 pub fn credits_truly(was: Curve?, now: Curve?, user_id: Str) -> Bool {
   after = now else return true
   before = was
     else return after.author_id == user_id
       and after.speed_setter_id == user_id
       and after.acceleration_setter_id == user_id
+      and after.jerk_setter_id == user_id
 
   keeps_speed = after.details.factors.speed == before.details.factors.speed
   keeps_acceleration = after.details.factors.acceleration == before.details.factors.acceleration
+  keeps_jerk = after.details.factors.jerk == before.details.factors.jerk
   after.author_id == before.author_id
     and after.speed_setter_id == (if keeps_speed { before.speed_setter_id } else { user_id })
     and after.acceleration_setter_id
       == (if keeps_acceleration { before.acceleration_setter_id } else { user_id })
+    and (if keeps_jerk {
+      after.jerk_setter_id == before.jerk_setter_id
+    } else {
+      after.jerk_setter_id == user_id
+    })
 }
 
-// A new check isn't that of the author, or of whoever set either factor.
+// A new check isn't that of the author, or of whoever set either factor or the jerk.
 pub fn is_checked_by_another(was: Curve?, now: Curve?) -> Bool {
   after = now else return true
   check = after.check else return true
   was?.check == after.check
     or (check.checker_id != after.author_id
       and check.checker_id != after.speed_setter_id
-      and check.checker_id != after.acceleration_setter_id)
+      and check.checker_id != after.acceleration_setter_id
+      and after.jerk_setter_id != check.checker_id)
 }
 
 // A check outlasts a new name or new notes, whoever writes them. A senior withdraws one in a change

@@ -1,6 +1,6 @@
 import test_tabs { BrowserTab, css }
 import server/scenarios { TestClient, becomes_true, kill, start, wait }
-import ../share/factors { AccelerationFactor, Factors, SpeedFactor }
+import ../share/factors { AccelerationFactor, Factors, Jerk, SpeedFactor }
 import ./account { joined }
 import ./catalog { CurvePage }
 import ./checks { as_seen, check_curve, senior }
@@ -9,8 +9,13 @@ import ./standard_curves
 
 with scenarios
 
-pub fn details_of(name: Str, speed: SpeedFactor, acceleration: AccelerationFactor) -> Details {
-  Details { name, factors: Factors { speed, acceleration } }
+pub fn details_of(
+  name: Str,
+  speed: SpeedFactor,
+  acceleration: AccelerationFactor,
+  jerk: Jerk = :not_stated,
+) -> Details {
+  Details { name, factors: Factors { speed, acceleration, jerk } }
 }
 
 // Returns the new curve's id.
@@ -19,14 +24,21 @@ pub fn add_curve(
   name: Str,
   speed: SpeedFactor,
   acceleration: AccelerationFactor,
+  jerk: Jerk = :not_stated,
 ) -> Text {
-  author.send(Server.curves.record(details_of(name, speed, acceleration)))
+  author.send(Server.curves.record(details_of(name, speed, acceleration, jerk)))
 }
 
 pub fn page_of(reader: TestClient, id: Str) -> CurvePage { reader.send(Server.catalog.page(id)) }
 
 pub fn rewrite(editor: TestClient, id: Str, details: Details) {
   _ = editor.send(Server.curves.update(id, Edit.of(page_of(editor, id).entry.details, details)))
+}
+
+pub fn set_jerk(editor: TestClient, id: Str, jerk: Jerk) {
+  var details = copy page_of(editor, id).entry.details
+  details.factors.jerk = jerk
+  rewrite(editor, id, details)
 }
 
 fn fill_in(tab: BrowserTab, name: Str, speed: Str, acceleration: Str) {
@@ -217,6 +229,25 @@ test "a senior can't check a factor that she set, even after someone changes the
     rewrite(ann, id, details_of("Cubic", 1.6, 7))
     expect check_curve(sue, id) fails e and e.message.starts_with("You set one of these factors")
     check_curve(senior("sam"), id)
+  })
+}
+
+test "any change of jerk removes the check, and a new one needs another senior who has seen it" {
+  jerks: List<Jerk> = [:not_stated, :infinite, :factor(60), :factor(60.0001)]
+  (before, after) = (each(jerks), each(jerks))
+  play(() => {
+    (ann, sue, tia) = (joined("ann"), senior("sue"), senior("tia"))
+    id = add_curve(ann, "Quintic", 1.875, 5.7735, before)
+    check_curve(sue, id)
+    stale = as_seen(sue, id)
+    set_jerk(tia, id, after)
+    expect (page_of(ann, id).status is :checked) == (after == before)
+    if after == before { return }
+
+    expect sue.send(Server.checks.give(stale)) fails e and e.code == "changed_elsewhere"
+    rewrite(ann, id, details_of("Quintic", 1.9, 5.8, after))
+    expect check_curve(tia, id) fails e and e.message.starts_with("You set one of these")
+    check_curve(sue, id)
   })
 }
 

@@ -21,9 +21,18 @@ table Person | shown: Str {
   bo         | "bo"
 }
 
-type Deed = check | new_speed | withdraw | new_notes | retire | restore | new_acceleration | remark
+type Deed =
+  | check
+  | new_speed
+  | withdraw
+  | new_notes
+  | retire
+  | restore
+  | new_acceleration
+  | new_jerk
+  | remark
 
-// An edit switches between two values, so that a curve often comes back to what it was.
+// An edit goes round a few values, so that a curve often comes back to what it was.
 fn edited(details: Details, deed: Deed) -> Details {
   var changed = details
   match deed {
@@ -32,6 +41,11 @@ fn edited(details: Details, deed: Deed) -> Details {
       7
     } else {
       6
+    }
+    :new_jerk => changed.factors.jerk = match details.factors.jerk {
+      :not_stated => :factor(60)
+      :factor(_) => :infinite
+      :infinite => :not_stated
     }
     else => changed.notes = if details.notes == "" { "Smooth." } else { "" }
   }
@@ -44,6 +58,7 @@ data Model {
   details: Details = details_of("Cubic", 2, 6),
   speed_setter: Person = :ann,
   acceleration_setter: Person = :ann,
+  jerk_setter: Person = :ann,
   checker: Person? = none,
   is_retired: Bool = false,
   changes: Int = 0,
@@ -54,7 +69,7 @@ type Answer = done | forbidden | out_of_date
 
 fn Model.allows(self, person: Person, deed: Deed) -> Bool {
   is_senior = @seniors.has(person)
-  is_maker = [Person.ann, @speed_setter, @acceleration_setter].has(person)
+  is_maker = [Person.ann, @speed_setter, @acceleration_setter, @jerk_setter].has(person)
   match deed {
     :remark => true
     :check => is_senior and not is_maker and @checker is none and not @is_retired
@@ -68,11 +83,12 @@ fn Model.apply(edit self, person: Person, deed: Deed, seen: Model) -> Answer {
   if not @allows(person, deed) { return :forbidden }
   match deed {
     :remark => {}
-    :new_speed | :new_acceleration | :new_notes => {
+    :new_speed | :new_acceleration | :new_jerk | :new_notes => {
       if seen.details != @details { return :out_of_date }
       @details = edited(@details, deed)
       if deed is :new_speed { @speed_setter = person }
       if deed is :new_acceleration { @acceleration_setter = person }
+      if deed is :new_jerk { @jerk_setter = person }
       if deed is not :new_notes { @checker = none }
     }
     :check | :withdraw | :retire | :restore => {
@@ -106,7 +122,7 @@ fn Office.apply(self, person: Person, deed: Deed, entry: Entry) -> Answer {
     :retire => client.post_call(Server.curves.retire(seen))
     :restore => client.post_call(Server.curves.restore(seen))
     :remark => client.post_call(Server.curves.remark(entry.id, "Why?"))
-    :new_speed | :new_acceleration | :new_notes => {
+    :new_speed | :new_acceleration | :new_jerk | :new_notes => {
       change = Edit.of(entry.details, edited(entry.details, deed))
       client.post_call(Server.curves.update(entry.id, change))
     }

@@ -118,7 +118,8 @@ pub State is saved_state.Stored {
       was?.details.factors == now?.details.factors or now?.check is none
     })
 
-    kept_fresh_checks = tx.keeps_rule("changing either factor removes the check", no_stale_check)
+    kept_fresh_checks =
+      tx.keeps_rule("changing a factor or the jerk removes the check", no_stale_check)
     proved require kept_fresh_checks
 
     ends_fairly = curves.all_changes(before.curves, (_, was, now) => {

@@ -7,14 +7,15 @@ import ./curve { Check, Details }
 import ./jobs { pusher }
 import ./saved_job { NamedJob }
 
-// Ann and Bo are designers. Ann recorded curve "1", Sam corrected its speed factor and Sid its
-// acceleration factor, and Sue checked it. Ann has a saved job.
+// Ann and Bo are designers. Ann recorded curve "1", Sam corrected its speed factor, Sid its
+// acceleration factor and Tia its jerk, and Sue checked it. Ann has a saved job.
 fn sample_state() -> State {
   var sample = State {}
   sample.curves.insert("1", Curve {
     ..curve_by("ann"),
     speed_setter_id: "sam",
     acceleration_setter_id: "sid",
+    jerk_setter_id: "tia",
     check: check_by("sue"),
   })
 
@@ -26,7 +27,13 @@ fn sample_state() -> State {
 const cubic = Details { name: "Cubic", factors: Factors { speed: 1.5, acceleration: 6 } }
 
 fn curve_by(id: Str) -> Curve {
-  Curve { details: cubic, author_id: id, speed_setter_id: id, acceleration_setter_id: id }
+  Curve {
+    details: cubic,
+    author_id: id,
+    speed_setter_id: id,
+    acceleration_setter_id: id,
+    jerk_setter_id: id,
+  }
 }
 
 fn job_of(owner: Str) -> Private<SavedJob> {
@@ -99,6 +106,13 @@ test "an entry and its factors bear their makers' names" {
   expect broken_by_adding("bo", Curve { ..curve_by("bo"), author_id: "ann" }) == rule
   expect broken_by_adding("bo", Curve { ..curve_by("bo"), speed_setter_id: "ann" }) == rule
   expect broken_by_adding("bo", Curve { ..curve_by("bo"), acceleration_setter_id: "ann" }) == rule
+  expect broken_by_adding("bo", Curve { ..curve_by("bo"), jerk_setter_id: "ann" }) == rule
+  expect broken_by_edit("tia", :senior, it => { it.jerk_setter_id = none }) == rule
+  expect broken_by_edit("sam", :senior, it => {
+    it.details.factors.jerk = :infinite
+    it.check = none
+  }) == rule
+
   expect broken_by_edit("sam", :senior, it => { it.author_id = "sam" }) == rule
   expect broken_by_edit("sam", :senior, it => { it.speed_setter_id = "ann" }) == rule
   expect broken_by_edit("sam", :senior, it => {
@@ -115,7 +129,7 @@ test "only its author or a senior changes a curve" {
 }
 
 test "nobody checks her own entry" {
-  maker = each("ann", "sam", "sid")
+  maker = each("ann", "sam", "sid", "tia")
   expect broken_by_edit(maker, :admin, it => { it.check = check_by(maker) })
     == "nobody checks her own entry"
 }
@@ -127,21 +141,21 @@ test "only a senior gives a check, in her own name" {
   expect broken_by_edit("bo", :designer, it => { it.check = check_by("bo") }) != ""
 }
 
-test "changing either factor removes the check" {
-  (changes_speed, keeps_check) = (each(true, false), each(true, false))
+type Changed = speed | acceleration | jerk
+
+test "changing a factor or the jerk removes the check" {
+  (changed, keeps_check) = (each(Changed.all), each(true, false))
   broken = broken_by_edit("ann", :designer, it => {
-    if changes_speed {
-      it.details.factors.speed = 1.6
-      it.speed_setter_id = "ann"
-    } else {
-      it.details.factors.acceleration = 7
-      it.acceleration_setter_id = "ann"
+    match changed {
+      :speed => (it.details.factors.speed, it.speed_setter_id) = (1.6, "ann")
+      :acceleration => (it.details.factors.acceleration, it.acceleration_setter_id) = (7, "ann")
+      :jerk => (it.details.factors.jerk, it.jerk_setter_id) = (:infinite, "ann")
     }
 
     if not keeps_check { it.check = none }
   })
 
-  expect broken == if keeps_check { "changing either factor removes the check" } else { "" }
+  expect broken == if keeps_check { "changing a factor or the jerk removes the check" } else { "" }
 }
 
 test "only new factors, retiring or a senior's withdrawal end a check" {

@@ -14,7 +14,7 @@ pub view ChooseButton(saved: MyJob, shown_job: Job, curve: Listing) {
   live decision = calls.deciding_on(Offer { job: saved.details.job, choice: @choice })
   live is_unsaved = shown_job != saved.details.job
 
-  if saved.choice == @choice {
+  if saved.choice is some(made) and made.curve_id == curve.id and made.is_current(curve.factors) {
     <span class="badge success">"Chosen"</span>
   } else if curve.status is :checked and shown_job.excess(curve.factors) is none {
     <button
