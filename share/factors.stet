@@ -20,6 +20,13 @@ pub table Jerk.label(self) -> Text {
   :factor(factor) => "{factor}"
 }
 
+pub fn Jerk.as_factor(self) -> JerkFactor? {
+  if self is :factor(factor) { factor } else { none }
+}
+
+// The gentlest move between dwells has a jerk of 32 throughout, whose sign changes twice.
+pub fn Jerk.is_plausible(self) -> Bool { not (self is :factor(factor) and factor < 32) }
+
 pub data Factors { speed: SpeedFactor, acceleration: AccelerationFactor, jerk: Jerk = :not_stated }
 
 // Whether any move from rest to rest could have these peaks. If none could, there's probably a

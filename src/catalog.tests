@@ -5,7 +5,7 @@ import ./checks { as_seen, check_curve, senior }
 import ./compare { column, id_of, stock_catalog }
 import ./main { play }
 import ./standard_curves
-import ./curves
+import ./curves { add_curve }
 
 test "a visitor has to join to see the catalog, which starts empty" with scenarios, test_tabs {
   play(() => {
@@ -27,9 +27,9 @@ test "the catalog is searched by its notes too, and filtered by status" with sce
     wait(1s)
     tab.click("MCV 50")
     tab.back()
-    expect tab.texts(css("tbody a")) == ["MCV 50"] and column(tab, 5) == ["Awaiting check"]
+    expect tab.texts(css("tbody a")) == ["MCV 50"] and column(tab, 6) == ["Awaiting check"]
     tab.visit("/curves?filter=status:checked")
-    expect tab.texts(css("tbody a")) == ["Cycloidal"] and column(tab, 5) == ["Checked"]
+    expect tab.texts(css("tbody a")) == ["Cycloidal"] and column(tab, 6) == ["Checked"]
   })
 }
 
@@ -39,7 +39,23 @@ test "the catalog keeps a retired curve, and shows only a checked one in green"
     ann = stock_catalog().0
     ann.send(Server.curves.retire(as_seen(ann, id_of(ann, "Harmonic"))))
     tab = ann.open_tab("/curves")
-    expect column(tab, 5) == ["Checked", "Retired", "Checked", "Checked", "Awaiting check"]
+    expect column(tab, 6) == ["Checked", "Retired", "Checked", "Checked", "Awaiting check"]
     expect tab.texts(css("tr:has(.success) a")) == ["Cycloidal", "Parabolic", "Steady"]
+  })
+}
+
+test "the catalog is sorted by the size of each jerk factor, and searched by jerk"
+    with scenarios, test_tabs {
+  play(() => {
+    ann = joined("ann")
+    _ = add_curve(ann, "Cubic", 1.5, 6, :infinite)
+    _ = add_curve(ann, "MCV 25", 1.4788, 6.1943, :factor(103.7866))
+    _ = add_curve(ann, "Quintic", 1.875, 5.7735, :factor(60))
+    tab = ann.open_tab("/curves")
+    tab.click(css("th button", text: "Jerk factor"))
+    expect column(tab, 4) == ["60.0000", "103.7866", "Infinite"]
+    tab.type("Search", "Infinite")
+    wait(1s)
+    expect tab.texts(css("tbody a")) == ["Cubic"]
   })
 }

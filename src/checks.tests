@@ -37,8 +37,8 @@ test "a senior checks a curve and then withdraws that, as its author watches" wi
     expect author.is_visible("I read the wrong row.")
     expect author.texts(css(".history p")) == [
       "sue withdrew the check",
-      "sue checked it as 1.5000 and 6.0000",
-      "ann recorded it as 1.5000 and 6.0000",
+      "sue checked it as 1.5000 and 6.0000 (jerk: Not stated)",
+      "ann recorded it as 1.5000 and 6.0000 (jerk: Not stated)",
     ]
   })
 }
@@ -106,7 +106,8 @@ test "the queue says what each check would set aside, and which aren't hers to g
 
     tab = sue.open_tab("/curves")
     tab.click("To check (1)")
-    expect tab.texts(css(".queue dd")) == ["1.5000", "4.5000", "2.5000", "4.5000"]
+    expect tab.texts(css(".queue dd"))
+      == ["1.5000", "4.5000", "Not stated", "2.5000", "4.5000", "Not stated"]
     expect tab.texts(css(".standing p")) == [
       "No checked curve beats it.",
       "Once checked, it will set aside Harmonic.",

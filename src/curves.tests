@@ -58,11 +58,13 @@ test "a designer records a curve, and a colleague reads it" with test_tabs {
 
     colleague = joined("bo").open_tab("/curves")
     expect colleague.texts(css("tbody a, .excerpt")) == ["Modified sine", "Suits indexing drives."]
-    expect colleague.texts(css("tbody td"))[1..] == ["1.7596", "5.5280", "ann", "Awaiting check"]
+    expect colleague.texts(css("tbody td"))[1..]
+      == ["1.7596", "5.5280", "Not stated", "ann", "Awaiting check"]
     colleague.click("Modified sine")
-    expect colleague.texts(css(".stats dd"))[..2] == ["1.7596", "5.5280"]
+    expect colleague.texts(css(".stats dd")) == ["1.7596", "5.5280", "Not stated"]
     expect colleague.is_visible("Suits indexing drives.")
-    expect colleague.texts(css(".history p")) == ["ann recorded it as 1.7596 and 5.5280"]
+    expect colleague.texts(css(".history p"))
+      == ["ann recorded it as 1.7596 and 5.5280 (jerk: Not stated)"]
   })
 }
 
@@ -170,7 +172,81 @@ test "a curve is recorded once whatever the network does, and outlasts a restart
   })
 }
 
+test "a curve's jerk is shown with its factors, wherever they are" with test_tabs {
+  (option, shown) = each(("Infinite", "Infinite"), ("A jerk factor", "60.0000"))
+  play(() => {
+    tab = senior("sue").open_tab("/curves/new")
+    expect not tab.is_visible("Jerk factor")
+    fill_in(tab, "Quintic", "1.875", "5.7735")
+    tab.type("Jerk", "A jerk factor")
+    tab.type("Jerk factor", "60")
+    tab.type("Jerk", option)
+    tab.click("Record")
+    expect tab.texts(css(".stats dd")) == ["1.8750", "5.7735", shown]
+    expect tab.texts(css(".history p")) == ["sue recorded it as 1.8750 and 5.7735 (jerk: {shown})"]
+    tab.click("To check")
+    expect tab.texts(css(".queue dd")) == ["1.8750", "5.7735", shown]
+    tab.click("Catalog")
+    expect tab.texts(css("tbody td"))[1..4] == ["1.8750", "5.7735", shown]
+  })
+}
+
+test "a jerk factor that's out of range is refused, until another jerk is picked" with test_tabs {
+  play(() => {
+    ann = joined("ann")
+    tab = ann.open_tab("/curves/new")
+    fill_in(tab, "Cycloidal", "2", "6.2832")
+    tab.type("Jerk", "A jerk factor")
+    for (typed, message) in [
+      ("1000.0001", "Enter a jerk factor from 0 to 1,000."),
+      ("39.47842", "at most 4 decimal places"),
+      ("-1", "Enter a jerk factor from 0 to 1,000."),
+      ("", "This is required."),
+    ] {
+      tab.type("Jerk factor", typed)
+      tab.click("Record")
+      expect tab.has_text(css(".field-error"), message)
+    }
+
+    expect ann.send(Server.catalog.list()).is_empty()
+    tab.type("Jerk", "Infinite")
+    expect tab.count(css(".field-error, .form-error")) == 0
+    tab.click("Record")
+    expect ann.send(Server.catalog.list()).map(it => it.factors.jerk) == [:infinite]
+  })
+}
+
+test "a jerk factor below 32 gets a warning, but is accepted" with test_tabs {
+  (typed, is_warned) = each(("0", true), ("31.9999", true), ("32", false), ("1000", false))
+  play(() => {
+    tab = senior("sue").open_tab("/curves/new")
+    tab.type("Jerk", "A jerk factor")
+    tab.type("Jerk factor", typed)
+    expect tab.screen().contains("below 32") == is_warned
+    fill_in(tab, "Gentle", "2", "8")
+    tab.click("Record")
+    expect tab.title() == "Gentle" and tab.screen().contains("below 32") == is_warned
+    tab.click("To check")
+    expect tab.screen().contains("below 32") == is_warned
+  })
+}
+
 // ## Editing
+
+test "stating a jerk warns first, removes the check and goes in the history" with test_tabs {
+  play(() => {
+    ann = joined("ann")
+    id = add_curve(ann, "Cubic", 1.5, 6)
+    check_curve(senior("sue"), id)
+    tab = ann.open_tab("/curves/{id}/edit")
+    expect not tab.screen().contains("removes the check")
+    tab.type("Jerk", "Infinite")
+    expect tab.screen().contains("removes the check")
+    tab.click("Save")
+    expect tab.is_visible("Awaiting check")
+    expect tab.is_visible("ann changed the jerk from Not stated to Infinite")
+  })
+}
 
 test "changing either factor warns first, and removes the check until it's renewed" with test_tabs {
   play(() => {

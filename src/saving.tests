@@ -369,6 +369,45 @@ test "a lost save stays quoted even if its number is in another of the job's fie
   })
 }
 
+test "a lost jerk factor is quoted until it's saved" with test_tabs {
+  play(() => {
+    (ann, tab) = begin(:changed_curve)
+    for is_lost in [true, false] {
+      fill_in(tab, :changed_curve)
+      tab.type("Jerk", "A jerk factor")
+      tab.type("Jerk factor", "69.47")
+      if is_lost { tab.set_network(:lost_request(1)) }
+      tab.click("Save")
+      if is_lost {
+        tab.reload()
+        wait(30s)
+        dismiss(tab, "Your last change")
+        expect warnings(tab).join(" ").contains("69.47")
+      }
+    }
+
+    expect warnings(tab) == []
+    expect ann.send(Server.catalog.list()).map(it => it.factors.jerk) == [:factor(69.47)]
+  })
+}
+
+test "a lost save of a curve stays quoted even if just its jerk differs from the server's"
+    with test_tabs {
+  play(() => {
+    ann = joined("ann")
+    _ = add_curve(ann, "Thirds", 1.5, 4.5)
+    tab = ann.open_tab("/curves/new")
+    fill_in(tab, :new_curve)
+    tab.type("Jerk", "Infinite")
+    tab.set_network(:lost_request(1))
+    tab.click("Record")
+    tab.reload()
+    wait(30s)
+    dismiss(tab, "Your last change")
+    expect has_quote(tab)
+  })
+}
+
 test "dismissing the news that a save failed leaves the quote of what she typed" with test_tabs {
   play(() => {
     ann = joined("ann")

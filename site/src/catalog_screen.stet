@@ -1,12 +1,34 @@
 // Every curve, in a table to search, sort and filter.
+import fields
 import icons { Icon }
 import extra/data_table { DataTable, FilterOption, Query, column }
+import ../../share/factors { Factors, JerkFactor }
 import ../../share/listing { Listing, Status }
 import ../../src/catalog
 import ../../src/standard_curves
 import ./checking { StatusBadge }
 import ./curve_forms { StandardCurvesButton }
 import ./layout { Shell }
+
+// A table can't sort by what a case holds, so the jerk is here as a number and as words.
+data Row {
+  id: Text,
+  name: Text,
+  factors: Factors,
+  jerk_factor: JerkFactor?,
+  jerk: Text,
+  status: Status,
+  author: Text,
+  notes: Text,
+}
+
+Row is fields.Fields
+
+fn Row.new(curve: Listing) -> Row {
+  Listing { id, name, factors, status, author, notes } = curve
+  (jerk_factor, jerk) = (factors.jerk.as_factor(), factors.jerk.label())
+  Row { id, name, factors, jerk_factor, jerk, status, author, notes }
+}
 
 // The search, the filters and the order are in the address, so Back from a curve keeps them.
 view CatalogScreen(
@@ -18,10 +40,12 @@ view CatalogScreen(
 ) at "/curves" in Shell {
   live curves = await Server.catalog.list()
   live lacks_standards = await Server.standard_curves.is_any_missing()
+  live rows = @curves.map(it => Row(it))
   live columns = [
     column("name", "Curve", cell_class: "wrap", also_shows: ["notes"]),
     column("factors.speed", "Speed factor"),
     column("factors.acceleration", "Acceleration factor"),
+    column("jerk_factor", "Jerk factor", also_shows: ["jerk"]),
     column("author", "Recorded by", filter: true),
     column("status", "Status", options: Status.all.map(it => FilterOption {
       value: it.name,
@@ -37,7 +61,7 @@ view CatalogScreen(
   }
 
   live table = data_table.table(
-    @curves,
+    @rows,
     curve => curve.id,
     @columns,
     @query,
@@ -58,6 +82,7 @@ view CatalogScreen(
     view cell(curve, field) {
       match field {
         "name" => <NameCell curve={curve}/>
+        "jerk_factor" => "{curve.jerk}"
         "status" => <StatusBadge status={curve.status}/>
         else => "{@table.cell_text(curve, field)}"
       }
@@ -65,7 +90,7 @@ view CatalogScreen(
   </DataTable>
 }
 
-view NameCell(curve: Listing) {
+view NameCell(curve: Row) {
   <a class="row-link" href="/curves/{curve.id}"><strong>{curve.name}</strong></a>
   if curve.notes.trim().lines().first() is some(line) {
     <small class="muted excerpt">{line}</small>

@@ -29,13 +29,13 @@ pub view CheckPanel(page: CurvePage) {
       <Icon name={icons.badge_check}/>
       <p>
         <strong>"Checked by {check.checker} on {locale.date_time(check.at)}"</strong>
-        <small>"Changing either factor removes the check."</small>
+        <small>"Changing either factor or the jerk removes the check."</small>
       </p>
     } else {
       <Icon name={icons.hourglass}/>
       <p>
         <strong>"Awaiting check"</strong>
-        <small>{page.check_refusal else "Check both factors against their source."}</small>
+        <small>{page.check_refusal else "Check both factors and the jerk against their source."}</small>
       </p>
     }
     if page.allowed.has(:check) { <CheckButton entry={page.entry} class="primary"/> }

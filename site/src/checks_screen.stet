@@ -4,7 +4,7 @@ import ../../share/listing { Listing }
 import ../../src/catalog { Waiting }
 import ./checking { CheckButton }
 import ./layout { Shell }
-import ./standing { PlausibilityWarning, Standing }
+import ./standing { JerkWarning, PlausibilityWarning, Standing }
 
 view ChecksScreen() at "/checks" in Shell {
   live waiting = await Server.catalog.waiting()
@@ -15,7 +15,7 @@ view ChecksScreen() at "/checks" in Shell {
   <header>
     <hgroup>
       <h1>"Curves to check"</h1>
-      <p>"Your check says that both factors are right, and lets the curve set others aside."</p>
+      <p>"Your check says that both factors and the jerk are right, and lets the curve set others aside."</p>
     </hgroup>
   </header>
   if @waiting.is_empty() {
@@ -38,11 +38,13 @@ view WaitingCurve(item: Waiting, curves: [Listing]) {
       if not @details.notes.is_blank() { <p class="written">{@details.notes}</p> }
       <Standing factors={@details.factors} status={:unchecked} curves={curves}/>
       <PlausibilityWarning factors={@details.factors}/>
+      <JerkWarning jerk={@details.factors.jerk}/>
     </div>
     <div class="decision">
       <dl>
         <div><dt>"Speed factor"</dt><dd>"{@details.factors.speed}"</dd></div>
         <div><dt>"Acceleration factor"</dt><dd>"{@details.factors.acceleration}"</dd></div>
+        <div><dt>"Jerk factor"</dt><dd>{@details.factors.jerk.label()}</dd></div>
       </dl>
       if item.refusal is some(reason) {
         <p class="muted">{reason}</p>

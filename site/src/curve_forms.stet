@@ -7,9 +7,9 @@ import ../../src/catalog
 import ../../src/curve { Details }
 import ../../src/curves
 import ../../src/standard_curves
-import ./layout { Field, Shell }
+import ./layout { Field, Shell, clear_errors }
 import ./lost_typing
-import ./standing { PlausibilityWarning }
+import ./standing { JerkWarning, PlausibilityWarning }
 
 view NewCurveScreen() at "/curves/new" in Shell {
   var draft = Draft<Details>.blank()
@@ -80,7 +80,7 @@ view EditCurveScreen(id: Text) at "/curves/{id}/edit" in Shell {
     <CurveFields details={edit @draft}/>
     if @removes_check {
       <p class="alert warning" role="status">
-        "Saving a new factor removes the check, until a senior other than you renews it."
+        "Saving a new factor or jerk removes the check, until a senior other than you renews it."
       </p>
     }
     <footer>
@@ -110,6 +110,32 @@ view CurveFields(edit details: Draft<Details>) {
     />
   </div>
   if @details.factors.value() is some(factors) { <PlausibilityWarning factors={factors}/> }
+  <div class="pair">
+    <div class="field">
+      <label>
+        "Jerk"
+        <select value={edit @details.factors.jerk} on.change={clear_errors("jerk.")}>
+          <option value="not_stated">"Not stated"</option>
+          <option value="infinite">"Infinite"</option>
+          <option value="factor">"A jerk factor"</option>
+        </select>
+      </label>
+      <small class="muted">
+        "It's infinite if the acceleration jumps, counting a dwell at each end."
+      </small>
+    </div>
+
+    // This is only hidden. The page would call a removed field's text lost.
+    <div hidden={not @details.factors.jerk.factor.is_on()}>
+      <Field
+        label="Jerk factor"
+        hint="Peak jerk is this × distance ÷ time³."
+        inputmode="decimal"
+        value={edit @details.factors.jerk.factor}
+      />
+    </div>
+  </div>
+  if @details.factors.jerk.value() is some(jerk) { <JerkWarning jerk={jerk}/> }
   <div class="field">
     <label>"Notes" <textarea value={edit @details.notes}></textarea></label>
     <small class="muted">"Say where the factors come from, and what the curve suits."</small>
@@ -119,12 +145,12 @@ view CurveFields(edit details: Draft<Details>) {
 fn texts_of(details: Draft<Details>) -> List<Text> {
   [
     details.name.text(), details.factors.speed.text(), details.factors.acceleration.text(),
-    details.notes.text(),
+    details.factors.jerk.factor.text(), details.notes.text(),
   ]
 }
 
 // A curve's fields in one spelling, however they were typed.
-fn record_of(details: Details) -> List<Text> { texts_of(Draft.of(details)) }
+fn record_of(details: Details) -> List<Text> { texts_of(Draft.of(details)) + [details.factors.jerk.label()] }
 
 pub view StandardCurvesButton(...button) {
   <button

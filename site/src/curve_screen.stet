@@ -12,7 +12,7 @@ import ./history { History }
 import ./layout { Shell }
 import ./lost_typing
 import ./plot { Plot }
-import ./standing { PlausibilityWarning, Standing }
+import ./standing { JerkWarning, PlausibilityWarning, Standing }
 
 view CurveScreen(id: Text) at "/curves/{id}" in Shell {
   live page = await Server.catalog.page(id)
@@ -59,8 +59,10 @@ view Facts(details: Details) {
     <dl class="stats">
       <div><dt>"Speed factor"</dt><dd>"{details.factors.speed}"</dd></div>
       <div><dt>"Acceleration factor"</dt><dd>"{details.factors.acceleration}"</dd></div>
+      <div><dt>"Jerk factor"</dt><dd>{details.factors.jerk.label()}</dd></div>
     </dl>
     <PlausibilityWarning factors={details.factors}/>
+    <JerkWarning jerk={details.factors.jerk}/>
     if details.notes.is_blank() {
       <p class="muted">"There are no notes on this curve."</p>
     } else {

@@ -32,9 +32,9 @@ view NotesChange(before: Str, after: Str) {
 
 fn describe(happening: Happening) -> Text {
   match happening {
-    :recorded(factors) => "recorded it as {both(factors)}"
+    :recorded(factors) => "recorded it as {with_jerk(factors)}"
     :edited(before, after) => describe_edit(before, after)
-    :checked(factors) => "checked it as {both(factors)}"
+    :checked(factors) => "checked it as {with_jerk(factors)}"
     :withdrew_check(_) => "withdrew the check"
     :remarked(_) => "remarked"
     :retired => "retired it"
@@ -44,8 +44,10 @@ fn describe(happening: Happening) -> Text {
 
 fn describe_edit(before: Details, after: Details) -> Text {
   var changes = List<Text>()
-  if after.factors != before.factors {
-    changes.push("changed the factors from {both(before.factors)} to {both(after.factors)}")
+  (was, now) = (before.factors, after.factors)
+  if both(now) != both(was) { changes.push("changed the factors from {both(was)} to {both(now)}") }
+  if now.jerk != was.jerk {
+    changes.push("changed the jerk from {was.jerk.label()} to {now.jerk.label()}")
   }
 
   if after.name != before.name {
@@ -57,3 +59,5 @@ fn describe_edit(before: Details, after: Details) -> Text {
 }
 
 fn both(factors: Factors) -> Text { "{factors.speed} and {factors.acceleration}" }
+
+fn with_jerk(factors: Factors) -> Text { "{both(factors)} (jerk: {factors.jerk.label()})" }

@@ -1,8 +1,8 @@
 // The fields that describe a job, and the words that sum one up.
 import editing { Draft, enter }
-import notices
 import ../../share/job { Job }
 import ../../src/saved_job { NamedJob }
+import ./layout { clear_errors }
 
 pub view JobFields(edit job: Draft<Job>) {
   // This is one text, since the page won't put back typing whose handler has changed a list.
@@ -19,7 +19,7 @@ pub view JobFields(edit job: Draft<Job>) {
     <Measure label="Distance" unit="mm" value={edit @job.distance}/>
     <label>
       "Timing"
-      <select value={edit @job.timing} on.change={clear_timing_errors()}>
+      <select value={edit @job.timing} on.change={clear_errors("timing.")}>
         <option value="time">"By time"</option>
         <option value="cam">"By cam angle"</option>
       </select>
@@ -41,13 +41,6 @@ pub view JobFields(edit job: Draft<Job>) {
       value={edit @job.acceleration_limit}
     />
   </div>
-}
-
-// An error in a field that's now hidden no longer matters.
-fn clear_timing_errors() {
-  for notice in notices.all.filter(it => it.kind is :invalid | :blank) {
-    if notice.field is some(name) and name.contains("timing.") { notice.choose(:dismiss) }
-  }
 }
 
 view Measure(label: Str, unit: Str, ...input) {

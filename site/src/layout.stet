@@ -1,6 +1,7 @@
 // What the screens share.
 import avatar { Avatar }
 import icons { Icon }
+import notices
 import router
 import widgets/dialog
 import widgets/toasts
@@ -86,4 +87,11 @@ pub view Field(label: Str, hint: Str = "", ...input) {
     <label>{label} <input .../></label>
     if not hint.is_empty() { <small class="muted">{hint}</small> }
   </div>
+}
+
+// An error in a field that's now hidden no longer matters. `part` is in each such field's name.
+pub fn clear_errors(part: Str) {
+  for notice in notices.all.filter(it => it.kind is :invalid | :blank) {
+    if notice.field is some(name) and name.contains(part) { notice.choose(:dismiss) }
+  }
 }

@@ -1,6 +1,6 @@
 // How one curve stands against the rest of the catalog, which is the same in every job.
 import ../../share/comparison
-import ../../share/factors { Factors }
+import ../../share/factors { Factors, Jerk }
 import ../../share/listing { Listing, Status }
 
 pub view Standing(factors: Factors, status: Status, curves: [Listing]) {
@@ -42,6 +42,14 @@ pub view PlausibilityWarning(factors: Factors) {
   if not factors.is_plausible() {
     <p class="alert warning">
       "No move from rest to rest has so low an acceleration at this speed. Is a factor mistyped?"
+    </p>
+  }
+}
+
+pub view JerkWarning(jerk: Jerk) {
+  if not jerk.is_plausible() {
+    <p class="alert warning">
+      "No move between dwells has a jerk factor below 32. Is it mistyped?"
     </p>
   }
 }
