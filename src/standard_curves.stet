@@ -1,6 +1,6 @@
 // The curves that are in every textbook, so that a new catalog needn't be typed in.
 import server/backend { Tx, User }
-import ../share/factors { AccelerationFactor, Factors, SpeedFactor }
+import ../share/factors { AccelerationFactor, Factors, Jerk, SpeedFactor }
 import ./curve { Curve, Details }
 import ./state { State }
 
@@ -16,6 +16,20 @@ table Standard       | title: Str           | speed: SpeedFactor | acceleration:
   cubic              | "2-3 polynomial"     | 1.5000             | 6.0000
   quintic            | "3-4-5 polynomial"   | 1.8750             | 5.7735
   septic             | "4-5-6-7 polynomial" | 2.1875             | 7.5132
+}
+
+table Standard.jerk(self) -> Jerk {
+  :parabolic          => :infinite
+  :harmonic           => :infinite
+  :double_harmonic    => :infinite
+  :cycloidal          => :factor(39.4784)
+  :modified_trapezoid => :factor(61.4260)
+  :modified_sine      => :factor(69.4664)
+  :mcv_25             => :factor(103.7866)
+  :mcv_50             => :factor(201.3807)
+  :cubic              => :infinite
+  :quintic            => :factor(60.0000)
+  :septic             => :factor(52.5000)
 }
 
 fn Standard.notes(self) -> Str {
@@ -68,7 +82,7 @@ fn Standard.notes(self) -> Str {
 }
 
 fn Standard.details(self) -> Details {
-  factors = Factors { speed: @speed, acceleration: @acceleration }
+  factors = Factors { speed: @speed, acceleration: @acceleration, jerk: @jerk() }
   Details { name: @title, factors, notes: @notes() }
 }
 

@@ -21,6 +21,8 @@ test "adding the standard curves leaves alone any that are there" with scenarios
     for _ in 0..2 { ann.send(Server.standard_curves.record()) }
     expect ann.send(Server.catalog.list()).size == 11
     expect page_of(ann, id).entry.details.factors.acceleration == 6.28
+    expect page_of(ann, id).entry.details.factors.jerk is :not_stated
+    expect ann.send(Server.catalog.list()).count(it => it.factors.jerk is :not_stated) == 1
   })
 }
 
@@ -39,6 +41,25 @@ test "each curve's factors are what integrating its acceleration gives" {
 
     expect (top_speed / distance).to_fixed(4) == "{standard.speed}"
     expect (top_acceleration / distance).to_fixed(4) == "{standard.acceleration}"
+  }
+}
+
+test "each curve's jerk is the steepest slope of its acceleration, with a dwell at each end" {
+  for standard in Standard.all {
+    steps = 20_000
+    step = 1.0 / F64(steps)
+    moments = List.filled_by(steps, i => (F64(i) + 0.5) * step)
+    distance = moments.sum(t => shape(standard, t) * (1.0 - t) * step)
+    samples = [0.0] + moments.map(t => shape(standard, t) / distance) + [0.0]
+    has_jump = List.filled_by(steps + 1, i => samples[i + 1] - samples[i]).any(it => it.abs() > 1.0)
+
+    // The slope is taken over a far shorter time, from the start of each step.
+    slopes = List.filled_by(steps, i => {
+      (shape(standard, F64(i) * step + 1e-9) - shape(standard, F64(i) * step)).abs() / 1e-9
+    })
+
+    steepest = (slopes.max() else panic("there are steps")) / distance
+    expect standard.jerk().label() == if has_jump { "Infinite" } else { steepest.to_fixed(4) }
   }
 }
 
