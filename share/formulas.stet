@@ -40,10 +40,16 @@ pub spec fn peak_acceleration(job: Job, factors: Factors) -> Ratio {
   ratio(factors.acceleration.units, Factor(1).units).times(meters(job)).over(time.times(time))
 }
 
-// Whether `shown` is the least figure that's no lower than `exact`.
-pub spec fn is_rounded_up(shown: Peak, exact: Ratio) -> Bool {
-  exact.is_at_most(ratio(shown.units, Peak(1).units))
-    and not exact.is_at_most(ratio(shown.units - 1, Peak(1).units))
+// In m/s³: the factor times distance over time cubed.
+pub spec fn peak_jerk(job: Job, factor: Factor) -> Ratio {
+  time = seconds(job.timing)
+  ratio(factor.units, Factor(1).units).times(meters(job)).over(time.times(time).times(time))
+}
+
+// Whether a peak of this many units is the least figure that's no lower than `exact`.
+pub spec fn is_rounded_up(units: Int, exact: Ratio) -> Bool {
+  exact.is_at_most(ratio(units, Peak(1).units))
+    and not exact.is_at_most(ratio(units - 1, Peak(1).units))
 }
 
 spec fn is_over(exact: Ratio, limit: Peak) -> Bool {
@@ -95,7 +101,7 @@ pub proof fn rounded_peaks_follow_factors(job: Job, ours: Factors, theirs: Facto
 }
 
 proof fn rounding_keeps_order(low: Peak, exact_low: Ratio, high: Peak, exact_high: Ratio) {
-  require is_rounded_up(low, exact_low) and is_rounded_up(high, exact_high)
+  require is_rounded_up(low.units, exact_low) and is_rounded_up(high.units, exact_high)
   require exact_low.bottom == exact_high.bottom and exact_low.top <= exact_high.top
   claim low <= high
 }

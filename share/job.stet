@@ -1,6 +1,6 @@
 // A job, and what a curve's factors come to when they're scaled to it. The arithmetic is exact, so
 // a curve that's just at a limit is never taken to be over it, or the other way round.
-import ./factors { Factors }
+import ./factors { Factors, Jerk, JerkFactor }
 import ./formulas
 
 pub type Millimeters = Decimal(3)
@@ -55,8 +55,8 @@ const microns_in_meter = 1_000_000
 // Each peak is the exact value, rounded up in its last place. A limit has as many places, so the
 // rounded peak is within a limit just when the exact one is.
 pub fn Job.peaks(self, factors: Factors) -> Peaks {
-  claim formulas.is_rounded_up(result.speed, formulas.peak_speed(self, factors))
-  claim formulas.is_rounded_up(result.acceleration, formulas.peak_acceleration(self, factors))
+  claim formulas.is_rounded_up(result.speed.units, formulas.peak_speed(self, factors))
+  claim formulas.is_rounded_up(result.acceleration.units, formulas.peak_acceleration(self, factors))
   claim never panics
 
   time = @timing.seconds()
@@ -70,7 +70,34 @@ pub fn Job.peaks(self, factors: Factors) -> Peaks {
   }
 }
 
-fn peak_of(units: i128, divisor: i128) -> Peak { Peak.units(Int((units + divisor - 1) / divisor)) }
+fn peak_of(units: i128, divisor: i128) -> Peak { Peak.units(Int(divide_up(units, divisor))) }
+
+fn divide_up(units: i128, divisor: i128) -> i128 { (units + divisor - 1) / divisor }
+
+// A peak jerk in m/s³ can be too large for a Peak, so this holds the same units in a wider number.
+pub data WidePeak { units: i128 }
+
+pub fn WidePeak.text(self) -> Text { "{@units / 10_000}.{Int(@units % 10_000).zero_pad(4)}" }
+
+// This is rounded up as the other peaks are.
+pub fn Job.peak_jerk(self, factor: JerkFactor) -> WidePeak {
+  claim formulas.is_rounded_up(result.units, formulas.peak_jerk(self, factor))
+  claim never panics
+
+  time = @timing.seconds()
+  (microns, top, bottom) = (i128(@distance.units), i128(time.top), i128(time.bottom))
+  WidePeak {
+    units: divide_up(
+      factor.units * microns * bottom * bottom * bottom,
+      microns_in_meter * top * top * top,
+    ),
+  }
+}
+
+// A curve's peak jerk, or the words for a jerk that has no factor.
+pub fn Job.jerk_text(self, jerk: Jerk) -> Text {
+  if jerk is :factor(factor) { @peak_jerk(factor).text() } else { jerk.label() }
+}
 
 // Which of a job's limits a curve is over.
 pub type Excess = speed | acceleration | both

@@ -31,21 +31,39 @@ test "the most extreme jobs neither overflow nor round down to nothing" {
     == Peaks { speed: 0.0001, acceleration: 0 }
 }
 
-test "the peaks agree with the formulas in floating point" (job: Job, factors: Factors) {
+test "jerk goes by distance over time cubed, and is rounded up" {
+  // 0.04 m in a fifteenth of a second multiplies the factor by 135.
+  job = Job { distance: 40, timing: :cam(CamTurn { angle: 120, speed: 300 }) }
+  expect job.peak_jerk(69.4664).text() == "9377.9640" and job.peak_jerk(0).text() == "0.0000"
+  expect Job { distance: 1_000, timing: :time(3) }.peak_jerk(55).text() == "2.0371"
+}
+
+test "the most extreme jerks neither overflow nor round down to nothing" {
+  harshest = Job { distance: 10_000, timing: :cam(CamTurn { angle: 1, speed: 20_000 }) }
+  expect harshest.peak_jerk(1_000).text() == "17280000000000000000.0000"
+  expect Job { distance: 0.001, timing: :time(3_600) }.peak_jerk(1_000).text() == "0.0001"
+}
+
+test "the peaks agree with the formulas in floating point" (
+  job: Job,
+  factors: Factors,
+  jerk: JerkFactor,
+) {
   seconds = match job.timing {
     :time(time) => F64(time)
     :cam(turn) => F64(turn.angle) / 360.0 * 60.0 / F64(turn.speed)
   }
 
   (meters, peaks) = (F64(job.distance) / 1000.0, job.peaks(factors))
-  expect is_near(peaks.speed, F64(factors.speed) * meters / seconds)
-  expect is_near(peaks.acceleration, F64(factors.acceleration) * meters / seconds / seconds)
+  expect is_near(peaks.speed.text(), F64(factors.speed) * meters / seconds)
+  expect is_near(peaks.acceleration.text(), F64(factors.acceleration) * meters / seconds / seconds)
+  expect is_near(job.peak_jerk(jerk).text(), F64(jerk) * meters / seconds / seconds / seconds)
 }
 
 // A peak may be up to one in its last place above the float, which has a small error of its own.
-fn is_near(peak: Peak, float: F64) -> Bool {
+fn is_near(peak: Str, float: F64) -> Bool {
   error = float * 1e-12
-  float - error <= F64(peak) <= float + 0.0001 + error
+  peak.to_float() is some(shown) and float - error <= shown <= float + 0.0001 + error
 }
 
 test "a job's numbers are accepted right up to the ends of their ranges, and no further" {

@@ -30,6 +30,7 @@ test "a designer is told of each thing that befalls the curve she chose" with te
     tab = bo.open_tab("/jobs/{job}")
     tab.click(css(".shortlist [aria-label='Choose Harmonic']"))
     expect comes_to_say(tab, "You chose Harmonic, which peaks at 0.6284 m/s and 19.7392 m/s².")
+    expect comes_to_say(tab, "Peak jerk: Not stated.")
     expect comes_to_say(tab, "It's checked, within the limits and unbeaten.")
     expect read_ring(tab) == "0.628 19.739" and tab.count(css(".banner.good")) == 1
 
@@ -78,6 +79,9 @@ test "only a checked curve within the limits can be chosen, though it may be bea
     wait(1s)
     tab.click(css("td [aria-label='Choose Parabolic']"))
     expect comes_to_say(tab, "You chose Parabolic, which peaks at 0.7800 m/s and 15.6000 m/s².")
+    expect comes_to_say(tab, "Peak jerk: Infinite.")
+    tab.click(css("td [aria-label='Choose Cycloidal']"))
+    expect comes_to_say(tab, "Peak jerk: 1,539.6576 m/s³.")
   })
 }
 

@@ -12,10 +12,10 @@ with scenarios
 // Ann records five curves, and Sue checks all but Thirds, which would beat Harmonic. Returns them.
 pub fn stock_catalog() -> (TestClient, TestClient) {
   (ann, sue) = (joined("ann"), senior("sue"))
-  check_curve(sue, add_curve(ann, "Cycloidal", 2, 6.2832))
-  check_curve(sue, add_curve(ann, "Parabolic", 2, 4))
+  check_curve(sue, add_curve(ann, "Cycloidal", 2, 6.2832, :factor(39.4784)))
+  check_curve(sue, add_curve(ann, "Parabolic", 2, 4, :infinite))
   check_curve(sue, add_curve(ann, "Harmonic", 1.5708, 4.9348))
-  check_curve(sue, add_curve(ann, "Steady", 1.2753, 8.0127))
+  check_curve(sue, add_curve(ann, "Steady", 1.2753, 8.0127, :factor(201.3807)))
   _ = add_curve(ann, "Thirds", 1.5, 4.5)
   (ann, sue)
 }
@@ -39,14 +39,15 @@ test "each curve is scaled to the job, and given its verdict" with test_tabs {
     tab.type("Time s", "0.1")
     tab.type("Speed limit m/s", "0.8")
     tab.type("Acceleration limit m/s²", "30")
-    expect tab.texts(css("thead th"))[..3]
-      == ["Curve", "Peak speed, m/s", "Peak acceleration, m/s²"]
+    expect tab.texts(css("thead th"))[..4]
+      == ["Curve", "Peak speed, m/s", "Peak acceleration, m/s²", "Peak jerk, m/s³"]
     expect column(tab, 1) == ["Harmonic", "Parabolic", "Thirds (unchecked)", "Cycloidal", "Steady"]
     expect column(tab, 2) == ["0.6284", "0.8000", "0.6000", "0.8000", "0.5102"]
     expect column(tab, 3) == ["19.7392", "16.0000", "18.0000", "25.1328", "32.0508"]
-    expect column(tab, 4)
+    expect column(tab, 4) == ["Not stated", "Infinite", "Not stated", "1,579.1360", "8,055.2280"]
+    expect column(tab, 5)
       == ["Worth considering", "Worth considering", "Awaiting check", "Beaten", "Over a limit"]
-    expect column(tab, 5)[3..] == ["Beaten by Parabolic", "Over the acceleration limit"]
+    expect column(tab, 6)[3..] == ["Beaten by Parabolic", "Over the acceleration limit"]
     expect tab.texts(css("tr:has(.badge.primary) a")) == ["Harmonic", "Parabolic"]
 
     expect shortlist(tab) == ["Harmonic", "Parabolic"] and tab.is_visible("2 of 5")
@@ -60,6 +61,18 @@ test "each curve is scaled to the job, and given its verdict" with test_tabs {
 
     tab.type("Speed limit m/s", "0.7999")
     expect shortlist(tab) == ["Harmonic"] and tab.texts(css(".merit")) == ["Lowest on both"]
+  })
+}
+
+test "the table is sorted by the size of each peak jerk, and searched by it" with test_tabs {
+  play(() => {
+    tab = stock_catalog().0.open_tab("/")
+    tab.click(css("th button", text: "Peak jerk, m/s³"))
+    expect column(tab, 4)[..2] == ["246.7400", "1,258.6294"]
+    for (typed, name) in [("246.74", "Cycloidal"), ("Infinite", "Parabolic")] {
+      tab.type("Search", typed)
+      expect becomes_true(2s, () => column(tab, 1) == [name])
+    }
   })
 }
 
@@ -86,7 +99,7 @@ test "a job that's impossible, or that no curve can do, is explained" with test_
     tab.type("Speed limit m/s", "0.3")
     tab.type("Acceleration limit m/s²", "10")
     expect shortlist(tab).is_empty() and tab.screen().contains("No curve is within these limits.")
-    expect column(tab, 5)[..2] == ["Over both limits", "Over the speed limit"]
+    expect column(tab, 6)[..2] == ["Over both limits", "Over the speed limit"]
 
     // Only Thirds fits these.
     tab.type("Speed limit m/s", "0.375")
@@ -120,7 +133,9 @@ test "the comparison downloads as a spreadsheet" with test_tabs {
     tab.click("Download")
     lines = tab.downloads()[0].text().replace("\"", "").lines().map(line => Text(line))
     expect lines.size == 6
-    expect lines[5].starts_with("Cycloidal,2.0000,6.2832,0.5000,7.8540,Checked,Beaten,")
+    expect lines[5].starts_with(
+      "Cycloidal,2.0000,6.2832,39.4784,0.5000,7.8540,246.7400,Checked,Beaten,"
+    )
     expect lines[5].ends_with(",Beaten by Parabolic,50 mm in 0.2 s,None")
   })
 }
@@ -135,14 +150,18 @@ test "the download has every curve's figures, status and verdict under their hea
     text = tab.downloads()[0].text().replace("\"", "").replace("\u{feff}", "")
     (job, unbeaten) = ("50 mm in 0.2 s,0.5 m/s, 9 m/s²", "No checked curve beats it")
     expect text.lines().map(line => Text(line)) == [
-      "Curve,Speed factor,Acceleration factor,Peak speed (m/s),Peak acceleration (m/s²),"
-        + "Status,Verdict,Why,Move,Limits",
-      "Harmonic,1.5708,4.9348,0.3927,6.1685,Checked,Worth considering,{unbeaten},{job}",
-      "Parabolic,2.0000,4.0000,0.5000,5.0000,Checked,Worth considering,{unbeaten},{job}",
-      "Thirds,1.5000,4.5000,0.3750,5.6250,Awaiting check,Awaiting check,"
+      "Curve,Speed factor,Acceleration factor,Jerk factor,Peak speed (m/s),"
+        + "Peak acceleration (m/s²),Peak jerk (m/s³),Status,Verdict,Why,Move,Limits",
+      "Harmonic,1.5708,4.9348,Not stated,0.3927,6.1685,Not stated,Checked,Worth considering,"
+        + "{unbeaten},{job}",
+      "Parabolic,2.0000,4.0000,Infinite,0.5000,5.0000,Infinite,Checked,Worth considering,"
+        + "{unbeaten},{job}",
+      "Thirds,1.5000,4.5000,Not stated,0.3750,5.6250,Not stated,Awaiting check,Awaiting check,"
         + "Unbeaten, but not checked yet,{job}",
-      "Cycloidal,2.0000,6.2832,0.5000,7.8540,Checked,Beaten,Beaten by Parabolic,{job}",
-      "Steady,1.2753,8.0127,0.3189,10.0159,Checked,Over a limit,Over the acceleration limit,{job}",
+      "Cycloidal,2.0000,6.2832,39.4784,0.5000,7.8540,246.7400,Checked,Beaten,"
+        + "Beaten by Parabolic,{job}",
+      "Steady,1.2753,8.0127,201.3807,0.3189,10.0159,1258.6294,Checked,Over a limit,"
+        + "Over the acceleration limit,{job}",
     ]
   })
 }
@@ -150,7 +169,7 @@ test "the download has every curve's figures, status and verdict under their hea
 test "the page is exact for the largest numbers that it accepts" with test_tabs {
   play(() => {
     ann = joined("ann")
-    check_curve(senior("sue"), add_curve(ann, "Hammer", 999.9999, 999.9999))
+    check_curve(senior("sue"), add_curve(ann, "Hammer", 999.9999, 999.9999, :factor(1_000)))
     tab = ann.open_tab("/")
     tab.type("Distance mm", "9999.999")
     tab.type("Timing", "By cam angle")
@@ -158,6 +177,8 @@ test "the page is exact for the largest numbers that it accepts" with test_tabs 
     tab.type("Cam speed rpm", "20000")
     tab.type("Acceleration limit m/s²", "900000000000000")
     expect column(tab, 3) == ["143,999,971,200,001.4400"] and tab.is_visible("15% of the limit")
+    tab.type("Distance mm", "10000")
+    expect column(tab, 4) == ["17,280,000,000,000,000,000.0000"]
   })
 }
 

@@ -34,7 +34,7 @@ pub view ChoicePanel(saved: MyJob, curves: [Listing]) {
 
   choice = saved.choice else return
   curve = curves.first_where(it => it.id == choice.curve_id) else return
-  job = saved.details.job
+  (job, jerk) = (saved.details.job, curve.factors.jerk)
   (concern, peaks) = (choice.concern(curve, curves, job), job.peaks(curve.factors))
 
   <div
@@ -51,7 +51,9 @@ pub view ChoicePanel(saved: MyJob, curves: [Listing]) {
     <p>
       <strong>
         "You chose " <a href="/curves/{curve.id}">{curve.name}</a>
-        ", which peaks at {figure(peaks.speed)} m/s and {figure(peaks.acceleration)} m/s²."
+        ", which peaks at {figure(peaks.speed)} m/s and {figure(peaks.acceleration)} m/s². "
+        "Peak jerk: {job.jerk_text(jerk).with_commas()}"
+        if jerk is :factor(_) { " m/s³." } else { "." }
       </strong>
       <small>{advice(concern, choice, comparison.verdict(curve, curves, job))}</small>
     </p>

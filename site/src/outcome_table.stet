@@ -4,6 +4,7 @@ import fields
 import icons { Icon }
 import extra/data_table { Column, column }
 import ../../share/comparison { Outcome }
+import ../../share/factors { JerkFactor }
 import ../../share/job { Job, Peaks, figure }
 import ../../share/listing { Listing }
 import ../../src/jobs { MyJob }
@@ -11,13 +12,14 @@ import ./choosing { ChooseButton }
 import ./sheet
 import ./verdicts { Kind, VerdictBadge }
 
-data Row { curve: Listing, peaks: Peaks, kind: Kind, reason: Text }
+// A peak jerk can be too large for a table to sort by, and its factor gives the same order.
+data Row { curve: Listing, peaks: Peaks, jerk_factor: JerkFactor?, peak_jerk: Text, kind: Kind, reason: Text }
 
 Row is fields.Fields
 
-fn Row.new(outcome: Outcome) -> Row {
+fn Row.new(outcome: Outcome, job: Job) -> Row {
   Outcome { curve, peaks, verdict } = outcome
-  Row { curve, peaks, kind: verdicts.kind_of(verdict), reason: verdicts.explain(verdict) }
+  Row { curve, peaks, jerk_factor: curve.factors.jerk.as_factor(), peak_jerk: job.jerk_text(curve.factors.jerk), kind: verdicts.kind_of(verdict), reason: verdicts.explain(verdict) }
 }
 
 fn columns_for(can_choose: Bool) -> List<Column> {
@@ -25,6 +27,7 @@ fn columns_for(can_choose: Bool) -> List<Column> {
     column("curve.name", "Curve", cell_class: "wrap"),
     column("peaks.speed", "Peak speed, m/s"),
     column("peaks.acceleration", "Peak acceleration, m/s²"),
+    column("jerk_factor", "Peak jerk, m/s³", searchable: false, also_shows: ["peak_jerk"]),
     column("kind", "Verdict"),
     column("reason", "Why", sortable: false, cell_class: "wrap"),
   ]
@@ -34,7 +37,7 @@ fn columns_for(can_choose: Bool) -> List<Column> {
 }
 
 pub view OutcomeTable(outcomes: [Outcome], job: Job, saved: MyJob?) {
-  live rows = outcomes.map(it => Row(it))
+  live rows = outcomes.map(it => Row(it, job))
   live columns = columns_for(can_choose: saved is not none)
   live table = data_table.table(@rows, row => row.curve.id, @columns, default_sort: "kind")
 
@@ -54,6 +57,7 @@ pub view OutcomeTable(outcomes: [Outcome], job: Job, saved: MyJob?) {
           "curve.name" => <CurveLink curve={row.curve}/>
           "peaks.speed" => "{figure(row.peaks.speed)}"
           "peaks.acceleration" => "{figure(row.peaks.acceleration)}"
+          "jerk_factor" => "{row.peak_jerk.with_commas()}"
           "kind" => <VerdictBadge kind={row.kind}/>
           "actions" => if saved is some(mine) {
             <ChooseButton saved={mine} shown_job={job} curve={row.curve}/>

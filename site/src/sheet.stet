@@ -6,8 +6,8 @@ import ./job_fields { describe_limits, describe_move }
 import ./verdicts { explain, kind_of }
 
 const headings: List<Text> = [
-  "Curve", "Speed factor", "Acceleration factor", "Peak speed (m/s)", "Peak acceleration (m/s²)",
-  "Status", "Verdict", "Why", "Move", "Limits",
+  "Curve", "Speed factor", "Acceleration factor", "Jerk factor", "Peak speed (m/s)",
+  "Peak acceleration (m/s²)", "Peak jerk (m/s³)", "Status", "Verdict", "Why", "Move", "Limits",
 ]
 
 // Excel needs this at the start of a file to read it as UTF-8.
@@ -22,8 +22,10 @@ pub fn text_of(outcomes: [Outcome], job: Job) -> Text {
       curve.name,
       "{curve.factors.speed}",
       "{curve.factors.acceleration}",
+      curve.factors.jerk.label(),
       "{peaks.speed}",
       "{peaks.acceleration}",
+      job.jerk_text(curve.factors.jerk),
       curve.status.label,
       "{kind_of(verdict).label}",
       explain(verdict),
