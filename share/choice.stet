@@ -12,14 +12,16 @@ pub data Choice { curve_id: Text, factors: Factors }
 pub table Concern | label: Str {
   retired         | "Retired"
   over_limit      | "Over a limit"
+  not_smooth      | "Not smooth enough"
   changed         | "Factors changed"
   unchecked       | "No longer checked"
   beaten          | "Beaten"
 }
 
-// Whether the curve still has the factors that she relied on.
-pub fn Choice.is_current(self, factors: Factors) -> Bool {
+// Whether the curve still has the factors that she relied on. Its jerk is one only where it counts.
+pub fn Choice.is_current(self, factors: Factors, job: Job) -> Bool {
   (factors.speed, factors.acceleration) == (@factors.speed, @factors.acceleration)
+    and (factors.jerk == @factors.jerk or not job.counts_jerk())
 }
 
 // Returns the gravest reason to think again, if there's any. `curve` is the chosen one as it is
@@ -36,9 +38,10 @@ pub fn Choice.concern(self, curve: Listing, catalog: [Listing], job: Job) -> Con
 
   if curve.status is :retired { return :retired }
   if job.excess(curve.factors) is not none { return :over_limit }
-  if not @is_current(curve.factors) { return :changed }
+  if job.roughness(curve.factors.jerk) is not none { return :not_smooth }
+  if not @is_current(curve.factors, job) { return :changed }
   if curve.status is :unchecked { return :unchecked }
-  if comparison.beaten_by(curve.factors, catalog) is not none { return :beaten }
+  if comparison.beaten_by(curve.factors, catalog, job.counts_jerk()) is not none { return :beaten }
   none
 }
 
@@ -47,9 +50,11 @@ spec fn Choice.has(self, concern: Concern, curve: Listing, catalog: [Listing], j
   match concern {
     :retired => curve.status is :retired
     :over_limit => not formulas.fits(job, curve.factors)
+    :not_smooth => not formulas.is_smooth_enough(job, curve.factors.jerk)
     :changed => curve.factors.speed != @factors.speed
       or curve.factors.acceleration != @factors.acceleration
+      or (formulas.counts_jerk(job) and curve.factors.jerk != @factors.jerk)
     :unchecked => curve.status is not :checked
-    :beaten => any other in catalog { comparison.sets_aside(other, curve.factors) }
+    :beaten => any other in catalog { comparison.sets_aside(other, curve.factors, formulas.counts_jerk(job)) }
   }
 }

@@ -57,3 +57,37 @@ test "a curve that's over a limit is said to be, even if it's beaten too" {
   expect verdicts(catalog, job)
     == [:worth_considering, :over_limit(:acceleration), :over_limit(:speed)]
 }
+
+// ## Where jerk counts
+
+const smooth_job = Job { ..unit_job, jerk: :finite }
+
+test "a curve that isn't smooth enough is told why, and beats nothing" {
+  catalog = [
+    listed("Jumpy", 1.5, 4.5, jerk: :infinite),
+    listed("Unknown", 1.5, 4.5, :unchecked),
+    listed("Sharp", 1.5, 4.5, jerk: :factor(60.0001)),
+    listed("Ours", 2, 6, jerk: :factor(60)),
+    listed("Fast", 2.1, 6, jerk: :infinite),
+  ]
+  expect verdicts(catalog, Job { ..unit_job, speed_limit: 2, jerk: :limit(60) }) == [
+    :not_smooth(:infinite),
+    :not_smooth(:not_stated),
+    :not_smooth(:over_limit),
+    :worth_considering,
+    :over_limit(:speed),
+  ]
+}
+
+test "better peaks beat a curve only with a jerk that's no higher, and lower jerk alone doesn't" {
+  ours = listed("Ours", 2, 6, jerk: :factor(60))
+  (rival, is_beaten) = each(
+    (listed("Rival", 2, 5.9999, jerk: :factor(60)), true),
+    (listed("Rival", 1.5, 5, jerk: :factor(60.0001)), false),
+    (listed("Rival", 2, 6, jerk: :factor(40)), false),
+    (listed("Rival", 2.0001, 5, jerk: :factor(40)), false),
+  )
+
+  verdict_of_ours: Verdict = if is_beaten { :beaten(rival) } else { :worth_considering }
+  expect verdicts([ours, rival], smooth_job) == [verdict_of_ours, :worth_considering]
+}

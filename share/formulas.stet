@@ -1,6 +1,6 @@
 // The brief's formulas in exact fractions, which the claims hold job.stet to. They call none of its
 // code and use none of its constants, so a slip in a unit or in a cam's time can't hide in both.
-import ./factors { Factor, Factors }
+import ./factors { Factor, Factors, Jerk, JerkFactor }
 import ./job { Degrees, Job, Millimeters, Peak, Rpm, Seconds, Timing }
 
 pub spec data Ratio { top: Int, bottom: Int }
@@ -68,6 +68,25 @@ pub spec fn fits(job: Job, factors: Factors) -> Bool {
   not is_too_fast(job, factors) and not is_too_harsh(job, factors)
 }
 
+pub spec fn counts_jerk(job: Job) -> Bool { job.jerk is :finite | :limit(_) }
+
+pub spec fn is_smooth_enough(job: Job, jerk: Jerk) -> Bool {
+  match job.jerk {
+    :any => true
+    :finite => jerk is :factor(_)
+    :limit(limit) => jerk is :factor(factor) and not is_over(peak_jerk(job, factor), limit)
+  }
+}
+
+pub spec fn suits(job: Job, factors: Factors) -> Bool {
+  fits(job, factors) and is_smooth_enough(job, factors.jerk)
+}
+
+// Whether both curves have an exact peak jerk, and ours is no higher.
+pub spec fn is_as_smooth(job: Job, ours: Jerk, theirs: Jerk) -> Bool {
+  ours is :factor(low) and theirs is :factor(high) and peak_jerk(job, low).is_at_most(peak_jerk(job, high))
+}
+
 // Whether our exact peaks are no worse than theirs on both counts, and better on one.
 pub spec fn has_better_peaks(job: Job, ours: Factors, theirs: Factors) -> Bool {
   is_no_worse(job, ours, theirs) and not is_no_worse(job, theirs, ours)
@@ -84,6 +103,16 @@ pub proof fn peaks_follow_factors(job: Job, ours: Factors, theirs: Factors) {
     == (ours.acceleration <= theirs.acceleration)
 }
 
+pub proof fn jerks_follow_factors(job: Job, ours: JerkFactor, theirs: JerkFactor) {
+  claim peak_jerk(job, ours).is_at_most(peak_jerk(job, theirs)) == (ours <= theirs)
+  claim if ours <= theirs { job.peak_jerk(ours).units <= job.peak_jerk(theirs).units }
+
+  if ours <= theirs {
+    (low, high) = (job.peak_jerk(ours), job.peak_jerk(theirs))
+    rounding_keeps_order(low.units, peak_jerk(job, ours), high.units, peak_jerk(job, theirs))
+  }
+}
+
 // If our factors are no higher than theirs, neither are our rounded peaks.
 pub proof fn rounded_peaks_follow_factors(job: Job, ours: Factors, theirs: Factors) {
   require ours.speed <= theirs.speed and ours.acceleration <= theirs.acceleration
@@ -91,17 +120,17 @@ pub proof fn rounded_peaks_follow_factors(job: Job, ours: Factors, theirs: Facto
   claim job.peaks(ours).acceleration <= job.peaks(theirs).acceleration
 
   (low, high) = (job.peaks(ours), job.peaks(theirs))
-  rounding_keeps_order(low.speed, peak_speed(job, ours), high.speed, peak_speed(job, theirs))
+  rounding_keeps_order(low.speed.units, peak_speed(job, ours), high.speed.units, peak_speed(job, theirs))
   rounding_keeps_order(
-    low.acceleration,
+    low.acceleration.units,
     peak_acceleration(job, ours),
-    high.acceleration,
+    high.acceleration.units,
     peak_acceleration(job, theirs),
   )
 }
 
-proof fn rounding_keeps_order(low: Peak, exact_low: Ratio, high: Peak, exact_high: Ratio) {
-  require is_rounded_up(low.units, exact_low) and is_rounded_up(high.units, exact_high)
+proof fn rounding_keeps_order(low: Int, exact_low: Ratio, high: Int, exact_high: Ratio) {
+  require is_rounded_up(low, exact_low) and is_rounded_up(high, exact_high)
   require exact_low.bottom == exact_high.bottom and exact_low.top <= exact_high.top
   claim low <= high
 }

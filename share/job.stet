@@ -7,25 +7,32 @@ pub type Millimeters = Decimal(3)
 pub type Seconds = Decimal(4)
 pub type Degrees = Decimal(2)
 pub type Rpm = Decimal(2)
-pub type Peak = Decimal(4)  // A speed is in m/s, and an acceleration in m/s².
+pub type Peak = Decimal(4)  // A speed is in m/s, an acceleration in m/s², and a jerk in m/s³.
 
 pub type Distance = Millimeters where 0 < it <= 10_000, "Enter a distance above 0, up to 10,000 mm."
 pub type MoveTime = Seconds where 0 < it <= 3_600, "Enter a time above 0, up to 3,600 s."
 pub type CamAngle = Degrees where 1 <= it <= 360, "Enter an angle from 1° to 360°."
 pub type CamSpeed = Rpm where 0 < it <= 20_000, "Enter a cam speed above 0, up to 20,000 rpm."
 pub type Limit = Peak where it > 0, "Enter a limit above 0, or leave it blank."
+pub type JerkLimit = Peak where it > 0, "Enter a jerk limit above 0."
 
 // The move lasts while the cam turns through `angle`.
 pub data CamTurn { angle: CamAngle, speed: CamSpeed }
 
 pub type Timing = time(MoveTime) | cam(CamTurn)
 
+// The jerk that a job allows.
+pub type AllowedJerk = any | finite | limit(JerkLimit)
+
 pub data Job {
   distance: Distance,
   timing: Timing,
   speed_limit: Limit? = none,
   acceleration_limit: Limit? = none,
+  jerk: AllowedJerk = :any,
 }
+
+pub fn Job.counts_jerk(self) -> Bool { @jerk is not :any }
 
 // One meter in one second, so each peak is its factor.
 pub const unit_job = Job { distance: 1_000, timing: :time(1) }
@@ -99,7 +106,7 @@ pub fn Job.jerk_text(self, jerk: Jerk) -> Text {
   if jerk is :factor(factor) { @peak_jerk(factor).text() } else { jerk.label() }
 }
 
-// Which of a job's limits a curve is over.
+// Which of a job's limits on speed and acceleration a curve is over.
 pub type Excess = speed | acceleration | both
 
 pub fn Job.excess(self, factors: Factors) -> Excess? {
@@ -114,5 +121,23 @@ pub fn Job.excess(self, factors: Factors) -> Excess? {
     (true, false) => :speed
     (false, true) => :acceleration
     (false, false) => none
+  }
+}
+
+// Why a curve isn't smooth enough for a job.
+pub type Roughness = infinite | not_stated | over_limit
+
+pub fn Job.roughness(self, jerk: Jerk) -> Roughness? {
+  claim (result is none) == formulas.is_smooth_enough(self, jerk)
+  claim if result is some(reason) {
+    (reason is :infinite) == (jerk is :infinite) and (reason is :not_stated) == (jerk is :not_stated)
+  }
+
+  if not @counts_jerk() { return none }
+  match jerk {
+    :infinite => :infinite
+    :not_stated => :not_stated
+    :factor(factor) if @jerk is :limit(limit) and @peak_jerk(factor).units > limit.units => :over_limit
+    :factor(_) => none
   }
 }

@@ -19,7 +19,7 @@ pub fn offer_of(reader: TestClient, name: Str, job: Job = pusher) -> Seen<Offer>
   Seen.of(Offer { job, choice: Choice { curve_id: entry.id, factors: entry.details.factors } })
 }
 
-fn comes_to_say(tab: BrowserTab, words: Str) -> Bool {
+pub fn comes_to_say(tab: BrowserTab, words: Str) -> Bool {
   becomes_true(2s, () => tab.has_text(css(".banner"), words))
 }
 

@@ -79,7 +79,7 @@ export mutation choose(user: User, edit db: State, id: Text, seen: Seen<Offer>) 
       and old db.curves.row(offer.choice.curve_id) is some(listed)
       and listed.status() is :checked
       and listed.details.factors == offer.choice.factors
-      and formulas.fits(offer.job, offer.choice.factors))
+      and formulas.suits(offer.job, offer.choice.factors))
   claim if succeeds {
     access.own_job(old db, user, id) is some(was)
       and access.own_job(db, user, id) == SavedJob { ..was, choice: offer.choice }
@@ -94,6 +94,10 @@ export mutation choose(user: User, edit db: State, id: Text, seen: Seen<Offer>) 
   if curve.status() is not :checked { fail calls.invalid("Only a checked curve can be chosen.") }
   if job.excess(choice.factors) is not none {
     fail calls.invalid("That curve is over this job's limits.")
+  }
+
+  if job.roughness(choice.factors.jerk) is not none {
+    fail calls.invalid("That curve isn't smooth enough for this job.")
   }
 
   db.jobs.put((user.id, id), Private(user.id, SavedJob { ..saved, choice }))

@@ -178,7 +178,7 @@ pub State is saved_state.Stored {
       was?.read(reader)?.choice == saved.choice or after.has_sound_choice(saved)
     })
 
-    kept_choices = tx.keeps_rule("only a checked curve within the limits is chosen", is_sound)
+    kept_choices = tx.keeps_rule("only a checked curve that suits the job is chosen", is_sound)
     proved require kept_choices
   }
 
@@ -199,4 +199,5 @@ fn State.has_sound_choice(self, saved: SavedJob) -> Bool {
     and curve.status() is :checked
     and curve.details.factors == choice.factors
     and saved.details.job.excess(choice.factors) is none
+    and saved.details.job.roughness(choice.factors.jerk) is none
 }

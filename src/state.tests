@@ -264,9 +264,15 @@ test "only its owner changes a job" {
   expect broken_rule("bo", :admin, db => db.jobs.put(("ann", "2"), job_of("ann"))) == rule
 }
 
-test "only a checked curve within the limits is chosen" {
+test "only a checked curve that suits the job is chosen" {
   (is_checked, fits, is_current) = (each(true, false), each(true, false), each(true, false))
-  job = Job { ..pusher, acceleration_limit: if fits { 24 } else { 23.9999 } }
+  is_smooth = each(true, false)
+  job = Job {
+    ..pusher,
+    acceleration_limit: if fits { 24 } else { 23.9999 },
+    jerk: if is_smooth { :any } else { :finite },
+  }
+
   factors = Factors { speed: if is_current { 1.5 } else { 1.4 }, acceleration: 6 }
   saved = SavedJob {
     details: NamedJob { name: "Pusher", job },
@@ -278,6 +284,6 @@ test "only a checked curve within the limits is chosen" {
     db.jobs.put(("ann", "1"), Private("ann", saved))
   })
 
-  is_sound = is_checked and fits and is_current
-  expect broken == if is_sound { "" } else { "only a checked curve within the limits is chosen" }
+  is_sound = is_checked and fits and is_smooth and is_current
+  expect broken == if is_sound { "" } else { "only a checked curve that suits the job is chosen" }
 }

@@ -13,10 +13,11 @@ pub view ChooseButton(saved: MyJob, shown_job: Job, curve: Listing) {
   live choice = Choice { curve_id: curve.id, factors: curve.factors }
   live decision = calls.deciding_on(Offer { job: saved.details.job, choice: @choice })
   live is_unsaved = shown_job != saved.details.job
+  live suits = shown_job.excess(curve.factors) is none and shown_job.roughness(curve.factors.jerk) is none
 
-  if saved.choice is some(made) and made.curve_id == curve.id and made.is_current(curve.factors) {
+  if saved.choice is some(made) and made.curve_id == curve.id and made.is_current(curve.factors, saved.details.job) {
     <span class="badge success">"Chosen"</span>
-  } else if curve.status is :checked and shown_job.excess(curve.factors) is none {
+  } else if curve.status is :checked and @suits {
     <button
       class="small"
       aria-label="Choose {curve.name}"
@@ -55,19 +56,21 @@ pub view ChoicePanel(saved: MyJob, curves: [Listing]) {
         "Peak jerk: {job.jerk_text(jerk).with_commas()}"
         if jerk is :factor(_) { " m/s³." } else { "." }
       </strong>
-      <small>{advice(concern, choice, comparison.verdict(curve, curves, job))}</small>
+      <small>{advice(concern, choice, job, comparison.verdict(curve, curves, job))}</small>
     </p>
     <button on.click={await Server.jobs.clear_choice(@decision.seen)}>"Clear choice"</button>
   </div>
 }
 
-fn advice(concern: Concern?, choice: Choice, verdict: comparison.Verdict) -> Text {
+fn advice(concern: Concern?, choice: Choice, job: Job, verdict: comparison.Verdict) -> Text {
   reason = concern else return "It's checked, within the limits and unbeaten."
   (speed, acceleration) = (choice.factors.speed, choice.factors.acceleration)
+  jerk = if job.counts_jerk() { " (jerk: {choice.factors.jerk.label()})" } else { "" }
   match reason {
     :retired => "It has since been retired."
-    :changed => "Its factors have changed. They were {speed} and {acceleration} when you chose it."
+    :changed => "Its factors have changed. They were {speed} and {acceleration}{jerk} when you chose it."
     :unchecked => "It has since lost its check."
+    :not_smooth => "{reason.label}. {verdicts.explain(verdict)}."
     :over_limit | :beaten => "{verdicts.explain(verdict)}."
   }
 }

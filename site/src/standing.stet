@@ -5,13 +5,13 @@ import ../../share/listing { Listing, Status }
 
 pub view Standing(factors: Factors, status: Status, curves: [Listing]) {
   live losers = if status is :checked {
-    curves.filter(it => it.status is not :retired and comparison.beats(factors, it.factors))
+    curves.filter(it => it.status is not :retired and comparison.beats(factors, it.factors, counts_jerk: false))
   } else {
-    comparison.newly_beaten(factors, curves)
+    comparison.newly_beaten(factors, curves, counts_jerk: false)
   }
 
   <div class="standing">
-    if comparison.beaten_by(factors, curves) is some(rival) {
+    if comparison.beaten_by(factors, curves, counts_jerk: false) is some(rival) {
       <p>
         "It's beaten by " <a href="/curves/{rival.id}">{rival.name}</a>
         ", at {rival.factors.speed} and {rival.factors.acceleration}."

@@ -6,6 +6,7 @@ pub table Kind      | label: Literal {
   worth_considering | "Worth considering"
   awaiting_check    | "Awaiting check"
   beaten            | "Beaten"
+  not_smooth        | "Not smooth enough"
   over_limit        | "Over a limit"
 }
 
@@ -13,6 +14,7 @@ pub table kind_of(verdict: Verdict) -> Kind {
   :worth_considering => :worth_considering
   :awaiting_check    => :awaiting_check
   :beaten(_)         => :beaten
+  :not_smooth(_)     => :not_smooth
   :over_limit(_)     => :over_limit
 }
 
@@ -21,6 +23,9 @@ pub fn explain(verdict: Verdict) -> Text {
     :worth_considering => "No checked curve beats it"
     :awaiting_check => "Unbeaten, but not checked yet"
     :beaten(rival) => "Beaten by {rival.name}"
+    :not_smooth(:infinite) => "Its jerk is infinite"
+    :not_smooth(:not_stated) => "Its jerk isn't stated"
+    :not_smooth(:over_limit) => "Over the jerk limit"
     :over_limit(:speed) => "Over the speed limit"
     :over_limit(:acceleration) => "Over the acceleration limit"
     :over_limit(:both) => "Over both limits"
@@ -32,7 +37,7 @@ pub view VerdictBadge(kind: Kind) {
     class="badge"
     class.primary={kind is :worth_considering}
     class.warning={kind is :awaiting_check}
-    class.danger={kind is :over_limit}
+    class.danger={kind is :not_smooth | :over_limit}
   >
     {kind.label}
   </span>

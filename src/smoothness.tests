@@ -1,0 +1,118 @@
+// Jobs that ask for a smooth curve, against the standard curves.
+import calls { Edit }
+import test_tabs { BrowserTab, css }
+import server/scenarios { TestClient, becomes_true }
+import ../share/job { AllowedJerk, CamTurn, Job, Limit }
+import ./account { joined }
+import ./checks { as_seen, check_curve, senior }
+import ./choosing { comes_to_say, offer_of }
+import ./compare { column, id_of }
+import ./curves { set_jerk }
+import ./main { play }
+import ./saved_job { NamedJob }
+import ./catalog
+import ./jobs
+import ./standard_curves
+
+with scenarios
+
+// Ann adds the standard curves, and Sue checks them. Returns those two.
+pub fn standard_catalog() -> (TestClient, TestClient) {
+  (ann, sue) = (joined("ann"), senior("sue"))
+  ann.send(Server.standard_curves.record())
+  for curve in ann.send(Server.catalog.list()) { check_curve(sue, curve.id) }
+  (ann, sue)
+}
+
+// This multiplies the speed factors by 0.6, the acceleration factors by 9 and the jerks by 135.
+pub fn cam_pusher(jerk: AllowedJerk) -> Job {
+  timing = CamTurn { angle: 120, speed: 300 }
+  Job { distance: 40, timing: :cam(timing), speed_limit: 1.25, acceleration_limit: 60, jerk }
+}
+
+pub fn open_job(owner: TestClient, job: Job) -> BrowserTab {
+  owner.open_tab("/jobs/{owner.send(Server.jobs.add(job, "Pusher"))}")
+}
+
+fn highlighted(tab: BrowserTab) -> List<Text> { tab.texts(css("tr:has(.badge.primary) a")) }
+
+// A curve's peak jerk, its verdict and the reason.
+fn row_of(tab: BrowserTab, name: Str) -> List<Text> {
+  at = column(tab, 1).find(name) else panic("it's in the table")
+  [4, 5, 6].map(number => copy column(tab, number)[at])
+}
+
+test "under Any, jerk is shown but affects no verdict" with test_tabs {
+  play(() => {
+    tab = open_job(standard_catalog().0, cam_pusher(:any))
+    expect highlighted(tab) == ["MCV 25", "2-3 polynomial", "Simple harmonic", "Parabolic"]
+    expect row_of(tab, "Modified sine") == ["9,377.9640", "Beaten", "Beaten by Simple harmonic"]
+  })
+}
+
+test "under Finite, the curves that jump are neither highlighted nor chosen" with test_tabs {
+  play(() => {
+    (ann, pusher) = (standard_catalog().0, cam_pusher(:finite))
+    tab = open_job(ann, pusher)
+    smooth: List<Text> = [
+      "MCV 25", "Modified sine", "3-4-5 polynomial", "Modified trapezoid", "Cycloidal",
+    ]
+    expect highlighted(tab) == smooth and tab.texts(css("tr:has([aria-label^=Choose]) a")) == smooth
+    expect column(tab, 4)[..5]
+      == ["14,011.1910", "9,377.9640", "8,100.0000", "8,292.5100", "5,329.5840"]
+    expect row_of(tab, "Double harmonic")[1] == "Over a limit"
+
+    id = copy ann.send(Server.jobs.list())[0].id
+    for name in ["Parabolic", "Simple harmonic", "2-3 polynomial"] {
+      expect row_of(tab, name) == ["Infinite", "Not smooth enough", "Its jerk is infinite"]
+      expect ann.send(Server.jobs.choose(id, offer_of(ann, name, pusher))) fails e
+        and e.message == "That curve isn't smooth enough for this job."
+    }
+  })
+}
+
+test "a chosen curve's new jerk is a new factor, until it isn't smooth enough" with test_tabs {
+  play(() => {
+    ((ann, sue), tia) = (standard_catalog(), senior("tia"))
+    (tab, sine) = (open_job(ann, cam_pusher(:finite)), id_of(ann, "Modified sine"))
+    tab.click(css(".shortlist [aria-label='Choose Modified sine']"))
+    list = ann.open_tab("/jobs")
+    expect column(list, 5) == ["Still sound"]
+
+    stale = as_seen(sue, sine)
+    set_jerk(tia, sine, :factor(70))
+    expect becomes_true(2s, () => column(list, 5) == ["Factors changed"])
+    page = ann.open_tab("/curves/{sine}")
+    expect page.is_visible("tia changed the jerk from 69.4664 to 70.0000")
+    expect page.is_visible("Awaiting check")
+    expect check_curve(tia, sine) fails e and e.kind is :forbidden
+    expect sue.send(Server.checks.give(stale)) fails e and e.code == "changed_elsewhere"
+
+    check_curve(sue, sine)
+    list.reload()
+    expect column(list, 5) == ["Factors changed"]
+    expect comes_to_say(tab, "They were 1.7596 and 5.5280 (jerk: 69.4664) when you chose it.")
+    expect becomes_true(2s, () => tab.count(css("[aria-label='Choose Modified sine']")) == 2)
+
+    set_jerk(ann, sine, :infinite)
+    expect becomes_true(2s, () => column(list, 5) == ["Not smooth enough"])
+    expect comes_to_say(tab, "Not smooth enough. Its jerk is infinite.")
+  })
+}
+
+test "a chosen curve that's over a limit is said to be, even if it isn't smooth enough either"
+    with test_tabs {
+  play(() => {
+    ann = standard_catalog().0
+    limits: List<Limit> = [1.25, 1]
+    for speed_limit in limits {
+      pusher = NamedJob { name: "Pusher", job: cam_pusher(:any) }
+      id = ann.send(Server.jobs.add(pusher.job, pusher.name))
+      ann.send(Server.jobs.choose(id, offer_of(ann, "Parabolic", pusher.job)))
+      stricter = NamedJob { ..pusher, job: Job { ..cam_pusher(:finite), speed_limit } }
+      _ = ann.send(Server.jobs.update(id, Edit.of(pusher, stricter)))
+    }
+
+    expect column(ann.open_tab("/jobs"), 5) == ["Over a limit", "Not smooth enough"]
+  })
+}
