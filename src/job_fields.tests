@@ -30,6 +30,13 @@ fn expect_fields(tab: BrowserTab, job: Job) {
 
   expect_field<Peak>(tab, "Speed limit m/s", job.speed_limit)
   expect_field<Peak>(tab, "Acceleration limit m/s²", job.acceleration_limit)
+  expect tab.value("Jerk") == match job.jerk {
+    :any => "any"
+    :finite => "finite"
+    :limit(_) => "limit"
+  }
+
+  if job.jerk is :limit(limit) { expect_field<Peak>(tab, "Jerk limit m/s³", limit) }
   expect not tab.is_visible("Save changes")
 }
 

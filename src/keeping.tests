@@ -77,6 +77,52 @@ test "wherever a designer goes, each field of Compare stays as she left it" (ste
   })
 }
 
+test "wherever a designer goes, Compare keeps her jerk, and a limit that's hidden" (
+  entry: Entry,
+  detours: [Detour; 2],
+  choices: [JerkChoice; 2],
+) with test_tabs {
+  set_time_limit(2m)
+  play(() => {
+    tab = joined("ann").open_tab("/")
+    tab.type("Jerk", "A limit")
+    tab.type("Jerk limit m/s³", entry.typed)
+    for i, choice in choices {
+      tab.type("Jerk", choice.label)
+      make(tab, detours[i])
+      expect tab.value("Jerk") == choice.name
+      expect tab.texts(css("#notices")).all(it => it.is_blank())
+    }
+
+    tab.type("Jerk", "A limit")
+    expect tab.value("Jerk limit m/s³") == entry.typed
+    tab.click("Save as a job")
+    expect tab.is_visible("Save this job") == (entry is :whole | :padded)
+  })
+}
+
+table JerkChoice | label: Str {
+  any            | "Any"
+  finite         | "Finite"
+  limit          | "A limit"
+}
+
+// This is as the last release without jerks kept it.
+const kept_before_jerks = `{"distance":{"shown":"40","plain":"40.000"},"is_by_cam":false,`
+  + `"time":{"shown":"0.2","plain":"0.2000"},"cam_angle":{"shown":"","plain":""},`
+  + `"cam_speed":{"shown":"","plain":""},"speed_limit":{"shown":"1.25","plain":"1.2500"},`
+  + `"acceleration_limit":{"shown":"","plain":""}}`
+
+test "a job that was kept before there were jerks comes back, and takes any" with test_tabs {
+  play(() => {
+    tab = joined("ann").open_tab("/jobs")
+    tab.store(:local, "compare", kept_before_jerks)
+    tab.visit("/")
+    expect ["Distance mm", "Speed limit m/s", "Jerk"].map(it => tab.value(it))
+      == ["40", "1.25", "any"]
+  })
+}
+
 test "a timing that she has gone back to is still chosen after a reload" with test_tabs {
   play(() => {
     tab = joined("ann").open_tab("/")

@@ -508,6 +508,8 @@ type Step =
   | time(Spelling)
   | cam(angle: Spelling, speed: Spelling)
   | limits(speed: Spelling, acceleration: Spelling)
+  | jerk_limit(Spelling)
+  | finite_jerk
   | away_by_link
   | away_and_back
   | reload
@@ -547,6 +549,14 @@ test "whatever a designer does on Compare, just what she saves is saved, and she
         :limits(speed, acceleration) => {
           job.speed_limit = enter<Peak>(tab, "Speed limit m/s", speed)
           job.acceleration_limit = enter<Peak>(tab, "Acceleration limit m/s²", acceleration)
+        }
+        :jerk_limit(limit) => {
+          tab.type("Jerk", "A limit")
+          job.jerk = :limit(enter<Peak>(tab, "Jerk limit m/s³", limit))
+        }
+        :finite_jerk => {
+          tab.type("Jerk", "Finite")
+          job.jerk = :finite
         }
         :away_by_link | :away_and_back => {
           tab.click("My jobs")

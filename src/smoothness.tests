@@ -71,6 +71,72 @@ test "under Finite, the curves that jump are neither highlighted nor chosen" wit
   })
 }
 
+fn describe_pusher(tab: BrowserTab) {
+  for (label, text) in [
+    ("Distance mm", "40"),
+    ("Timing", "By cam angle"),
+    ("Cam angle °", "120"),
+    ("Cam speed rpm", "300"),
+    ("Speed limit m/s", "1.25"),
+    ("Acceleration limit m/s²", "60"),
+  ] {
+    tab.type(label, text)
+  }
+}
+
+test "Finite outlasts a reload, and is in the download and the saved job" with test_tabs {
+  play(() => {
+    tab = standard_catalog().0.open_tab("/")
+    describe_pusher(tab)
+    tab.type("Jerk", "Finite")
+    tab.reload()
+    expect tab.value("Jerk") == "finite" and highlighted(tab).size == 5
+
+    tab.click("Download")
+    lines = tab.downloads()[0].text().replace("\"", "").lines().map(line => Text(line))
+    limits = "1.25 m/s, 60 m/s², Finite jerk"
+    expect lines[1..].all(it => it.ends_with(",40 mm in 120° at 300 rpm,{limits}"))
+    expect lines.filter(it => it.contains("Worth considering")).map(it => Text(it.cut(',').0))
+      == highlighted(tab)
+    expect lines[1].starts_with("MCV 25,1.4788,6.1943,103.7866,0.8873,55.7487,14011.1910,")
+    expect lines[6..9].all(
+      it => it.contains(",Infinite,Checked,Not smooth enough,Its jerk is infinite,")
+    )
+
+    tab.click("Save as a job")
+    tab.type("Name", "Pusher")
+    tab.click("Save")
+    tab.click("My jobs")
+    expect column(tab, 3) == [limits]
+  })
+}
+
+test "a peak jerk that's at its limit is within it, and one that's a hair over isn't"
+    with test_tabs {
+  play(() => {
+    tab = open_job(standard_catalog().0, cam_pusher(:any))
+    tab.type("Jerk", "A limit")
+    tab.type("Jerk limit m/s³", "8100")
+    expect highlighted(tab) == ["3-4-5 polynomial", "Cycloidal"]
+    tab.type("Jerk limit m/s³", "8099.9999")
+    expect highlighted(tab) == ["Cycloidal"]
+    expect row_of(tab, "3-4-5 polynomial")[1..] == ["Not smooth enough", "Over the jerk limit"]
+
+    tab.type("Jerk limit m/s³", "0")
+    tab.click("Save changes")
+    expect tab.is_visible("Enter a jerk limit above 0.")
+    tab.type("Jerk", "Finite")
+    expect not tab.screen().contains("Enter a jerk limit") and highlighted(tab).size == 5
+
+    tab.type("Jerk", "A limit")
+    tab.type("Jerk limit m/s³", "5000")
+    expect highlighted(tab).is_empty()
+    tab.click("Save changes")
+    tab.click("My jobs")
+    expect column(tab, 3) == ["1.25 m/s, 60 m/s², 5,000 m/s³"]
+  })
+}
+
 test "a chosen curve's new jerk is a new factor, until it isn't smooth enough" with test_tabs {
   play(() => {
     ((ann, sue), tia) = (standard_catalog(), senior("tia"))

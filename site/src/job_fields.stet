@@ -40,6 +40,17 @@ pub view JobFields(edit job: Draft<Job>) {
       placeholder="None"
       value={edit @job.acceleration_limit}
     />
+    <label>
+      "Jerk"
+      <select value={edit @job.jerk} on.change={clear_errors("jerk.")}>
+        <option value="any">"Any"</option>
+        <option value="finite">"Finite"</option>
+        <option value="limit">"A limit"</option>
+      </select>
+    </label>
+    <div hidden={not @job.jerk.limit.is_on()}>
+      <Measure label="Jerk limit" unit="m/s³" value={edit @job.jerk.limit}/>
+    </div>
   </div>
 }
 
@@ -59,12 +70,14 @@ pub fn texts_of(job: Draft<Job>) -> List<Text> {
   [
     job.distance.text(), job.timing.time.text(), job.timing.cam.angle.text(),
     job.timing.cam.speed.text(), job.speed_limit.text(), job.acceleration_limit.text(),
+    job.jerk.limit.text(),
   ]
 }
 
 // A job's fields in one spelling, however they were typed.
 pub fn record_of(details: NamedJob) -> List<Text> {
-  texts_of(Draft.of(details.job)) + [details.name]
+  job = Draft.of(details.job)
+  texts_of(job) + [Text(job.jerk.text()), details.name]
 }
 
 // A draft shows every decimal place. This changes only what it shows, since the form would take
@@ -87,6 +100,8 @@ pub fn hide_padding(edit draft: Draft<Job>) {
   if job.acceleration_limit is some(limit) {
     enter(edit draft.acceleration_limit, "{limit}", shown: unpadded(limit))
   }
+
+  if job.jerk is :limit(limit) { enter(edit draft.jerk.limit, "{limit}", shown: unpadded(limit)) }
 }
 
 pub fn describe_move(job: Job) -> Text {
@@ -100,6 +115,12 @@ pub fn describe_limits(job: Job) -> Text {
   var limits = List<Text>()
   if job.speed_limit is some(limit) { limits.push("{plain(limit)} m/s") }
   if job.acceleration_limit is some(limit) { limits.push("{plain(limit)} m/s²") }
+  match job.jerk {
+    :any => {}
+    :finite => limits.push("Finite jerk")
+    :limit(limit) => limits.push("{plain(limit)} m/s³")
+  }
+
   if limits.is_empty() { "None" } else { limits.join(", ") }
 }
 

@@ -3,7 +3,7 @@
 import editing { Draft, enter }
 import json { Json }
 import page { StorageArea }
-import ../../share/job { CamTurn, Job }
+import ../../share/job { AllowedJerk, CamTurn, Job }
 
 // `shown` is as she spelled it, and `plain` is as a program would.
 data KeptField { shown: Text, plain: Text }
@@ -16,6 +16,10 @@ data KeptJob {
   cam_speed: KeptField,
   speed_limit: KeptField,
   acceleration_limit: KeptField,
+
+  // A job that was kept before there were jerks has neither of these.
+  jerk: AllowedJerk = :any,  // Only its case matters.
+  jerk_limit: KeptField = KeptField { shown: "", plain: "" },
 }
 
 KeptJob is Json
@@ -33,11 +37,17 @@ pub fn keep(job: Draft<Job>) {
     cam_speed: field_of(cam.speed.text(), cam.speed.value()),
     speed_limit: field_of(job.speed_limit.text(), job.speed_limit.value()),
     acceleration_limit: field_of(job.acceleration_limit.text(), job.acceleration_limit.value()),
+    jerk: job.jerk.value() else :limit(1),
+    jerk_limit: field_of(job.jerk.limit.text(), job.jerk.limit.value()),
   }
 
-  // A draft gives no value for the time while that's hidden, but it can't be changed then either.
-  if kept.is_by_cam and stored() is some(earlier) and earlier.time.shown == kept.time.shown {
-    kept.time = earlier.time
+  // A draft gives no value for the time or the jerk limit while that's hidden, but it can't be
+  // changed then either.
+  if stored() is some(earlier) {
+    if kept.is_by_cam and earlier.time.shown == kept.time.shown { kept.time = earlier.time }
+    if kept.jerk is not :limit(_) and earlier.jerk_limit.shown == kept.jerk_limit.shown {
+      kept.jerk_limit = earlier.jerk_limit
+    }
   }
 
   // If there's no room, an older job mustn't stay in this one's place.
@@ -52,7 +62,8 @@ pub fn restored() -> Draft<Job>? {
   kept = try stored()
   var job = Draft<Job>.blank()
 
-  // This chooses the timing. Its numbers are replaced below.
+  // These choose the timing and the kind of jerk. Their numbers are replaced below.
+  job.jerk.set(kept.jerk)
   job.timing.set(if kept.is_by_cam { :cam(CamTurn { angle: 1, speed: 1 }) } else { :time(1) })
   enter(edit job.distance, kept.distance.plain, shown: kept.distance.shown)
   enter(edit job.timing.time, kept.time.plain, shown: kept.time.shown)
@@ -64,6 +75,7 @@ pub fn restored() -> Draft<Job>? {
     kept.acceleration_limit.plain,
     shown: kept.acceleration_limit.shown,
   )
+  enter(edit job.jerk.limit, kept.jerk_limit.plain, shown: kept.jerk_limit.shown)
   job
 }
 
