@@ -7,7 +7,7 @@ import ./account { joined }
 import ./checks { as_seen, check_curve, senior }
 import ./choosing { comes_to_say, offer_of }
 import ./compare { column, id_of }
-import ./curves { set_jerk }
+import ./curves { add_curve, set_jerk }
 import ./main { play }
 import ./saved_job { NamedJob }
 import ./catalog
@@ -180,5 +180,76 @@ test "a chosen curve that's over a limit is said to be, even if it isn't smooth 
     }
 
     expect column(ann.open_tab("/jobs"), 5) == ["Over a limit", "Not smooth enough"]
+  })
+}
+
+// ## The shortlist
+
+fn merits(tab: BrowserTab) -> List<Text> { tab.texts(css(".merit")) }
+
+test "the shortlist has each peak jerk and its share of any limit, and names the lowest"
+    with test_tabs {
+  play(() => {
+    tab = open_job(standard_catalog().0, cam_pusher(:finite))
+    expect tab.texts(css(".shortlist li a")) == highlighted(tab)
+    expect merits(tab)
+      == ["Lowest speed", "In between", "In between", "Lowest acceleration", "Lowest jerk"]
+    expect tab.texts(css(".gauge:last-child"))
+      == ["14,011.1910", "9,377.9640", "8,100.0000", "8,292.5100", "5,329.5840"].map(
+        it => "{it} m/s³"
+      )
+
+    tab.type("Jerk", "A limit")
+    tab.type("Jerk limit m/s³", "8100")
+    expect tab.texts(css(".gauge:last-child small")) == ["100% of the limit", "65% of the limit"]
+    expect merits(tab) == ["Lowest speed · Lowest acceleration", "Lowest jerk"]
+    tab.type("Jerk limit m/s³", "8099.9999")
+    expect merits(tab) == ["Lowest speed · Lowest acceleration · Lowest jerk"]
+    tab.type("Jerk", "Any")
+    expect not tab.has_text(css(".shortlist"), "m/s³")
+  })
+}
+
+test "a twin with a higher jerk stays highlighted, and isn't said to be in between" with test_tabs {
+  play(() => {
+    (ann, sue) = standard_catalog()
+    tab = open_job(ann, Job { ..cam_pusher(:finite), speed_limit: none, acceleration_limit: none })
+    expect row_of(tab, "4-5-6-7 polynomial")[2] == "Beaten by Cycloidal"
+    six: List<Text> = [
+      "MCV 50", "MCV 25", "Modified sine", "3-4-5 polynomial", "Modified trapezoid", "Cycloidal",
+    ]
+    expect highlighted(tab) == six
+
+    check_curve(sue, add_curve(ann, "Twin", 2, 6.2832, :factor(45)))
+    expect becomes_true(2s, () => highlighted(tab) == six + ["Twin"])
+    expect tab.texts(css(".shortlist .title > div"))[6] == "Twin"
+  })
+}
+
+fn advice(tab: BrowserTab) -> Text { tab.texts(css(".shortlist .empty")).join("") }
+
+test "an empty shortlist's advice is something that would help" with test_tabs {
+  play(() => {
+    (ann, sue) = (joined("ann"), senior("sue"))
+    check_curve(sue, add_curve(ann, "Parabolic", 2, 4, :infinite))
+    tab = open_job(ann, cam_pusher(:finite))
+    for speed_limit in ["0.1", "1.25"] {
+      tab.type("Speed limit m/s", speed_limit)
+      expect advice(tab).starts_with("No curve has a jerk factor. Give one to a curve")
+    }
+
+    cycloidal = add_curve(ann, "Cycloidal", 2, 6.2832, :factor(39.4784))
+    expect becomes_true(2s, () => {
+      advice(tab) == "No checked curve is within these limits and smooth enough."
+    })
+
+    check_curve(sue, cycloidal)
+    tab.type("Jerk", "A limit")
+    tab.type("Jerk limit m/s³", "5000")
+    expect advice(tab).ends_with("Allow more time, shorten the move or raise the jerk limit.")
+
+    // Parabolic is still within this, and no jerk limit would let it in.
+    tab.type("Acceleration limit m/s²", "40")
+    expect advice(tab).starts_with("No curve with a jerk factor is within these limits.")
   })
 }

@@ -7,6 +7,8 @@ li { display: grid; grid-template-columns: 1fr 1fr; gap: 0.375rem 1rem; margin: 
 .title a { font-weight: 600 }
 .merit { color: var(--primary-text) }
 .gauge { display: grid; gap: 0.2rem; align-content: start }
+/* A peak jerk has a row of its own. */
+.gauge + .gauge + .gauge { grid-column: 1 / -1 }
 .gauge .number { text-align: start; white-space: normal; overflow-wrap: anywhere }
 .bar { height: 4px; border-radius: 2px; background: var(--accent) }
 .bar > div { height: 100%; border-radius: inherit; background: var(--chart-1) }
