@@ -1,11 +1,13 @@
 // These read the plot as a person would, by holding each dot and line against the axes' numbers.
 import test_tabs { BrowserTab, css }
 import server/scenarios { becomes_true }
+import ../share/job { Job }
 import ./account { joined }
 import ./checks { check_curve, senior }
 import ./compare { id_of, stock_catalog }
 import ./curves { add_curve }
 import ./main { play }
+import ./smoothness { cam_pusher, open_job, standard_catalog }
 
 with scenarios
 
@@ -122,6 +124,32 @@ test "the plot speaks of its blue shade only once a check has given it one" with
     check_curve(senior("sue"), id)
     expect becomes_true(2s, () => tab.count(css(".beaten-zone")) == 1)
     expect tab.is_visible("Lower left is better. The blue shade is beaten.")
+  })
+}
+
+test "where jerk counts there's no shade, and a curve that isn't smooth enough is a cross"
+    with test_tabs {
+  play(() => {
+    job = Job {
+      ..cam_pusher(each(:finite, :limit(30_000))),
+      speed_limit: none,
+      acceleration_limit: 75,
+    }
+
+    tab = open_job(standard_catalog().0, job)
+    expect tab.count(css(".beaten-zone, .staircase")) == 0 and not speaks_of_shade(tab)
+    expect tab.count(css(".mark.worth_considering")) == 6
+    expect tab.texts(css(".mark.beaten")) == ["4-5-6-7 polynomial"]
+    expect tab.texts(css(".mark:has(.cross)")).sorted()
+      == ["2-3 polynomial", "Parabolic", "Simple harmonic"]
+    expect tab.texts(css("figcaption span:has(> .key .cross)")) == ["Not smooth enough"]
+    expect read_dot(tab, "Parabolic") == "1.200 36.000"
+    expect tab.attribute(css(".mark [aria-label^=Cycloidal]"), "data-tip")
+      == "Cycloidal: 1.2000 m/s and 56.5488 m/s², with a jerk of 5,329.5840 m/s³. "
+        + "No checked curve beats it."
+
+    tab.type("Jerk", "Any")
+    expect speaks_of_shade(tab) and tab.count(css(".cross")) == 0
   })
 }
 

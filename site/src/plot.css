@@ -25,5 +25,7 @@ circle { stroke: var(--background); stroke-width: 2 }
 .awaiting_check circle { fill: var(--background); stroke: var(--warning-mark); stroke-width: 2.5 }
 .awaiting_check text { fill: var(--warning) }
 .beaten circle { fill: var(--input) }
+.not_smooth circle { fill: transparent; stroke: none }
+.cross { stroke: var(--destructive); stroke-width: 2; stroke-linecap: round }
 .over_limit circle { fill: var(--background); stroke: var(--destructive); stroke-dasharray: 2 2 }
 circle.ring { fill: var(--background); stroke: var(--foreground) }

@@ -48,19 +48,20 @@ pub view Plot(heading: Str, outcomes: [Outcome], job: Job, ringed: Text?) {
       if @marks.first_where(it => it.outcome.curve.id == ringed) is some(mark) {
         <circle class="ring" cx={mark.dot.x} cy={mark.dot.y} r="9"/>
       }
-      for mark in @marks key mark.outcome.curve.id { <CurveMark mark={mark}/> }
+      for mark in @marks key mark.outcome.curve.id { <CurveMark mark={mark} job={job}/> }
     </svg>
     <figcaption>
       for kind in Kind.all if @shown.any(it => kind_of(it.verdict) == kind) {
         <span>
           <svg class="key {kind.name}" viewBox="0 0 16 16" aria-hidden="true">
             <circle cx="8" cy="8" r="5"/>
+            if kind is :not_smooth { <Cross x={8.0} y={8.0}/> }
           </svg>
           {kind.label}
         </span>
       }
       <span class="end">
-        "Lower left is better."
+        if job.counts_jerk() { "Lower left is better, but jerk counts too." } else { "Lower left is better." }
         if @has_shade { " The blue shade is beaten." }
       </span>
     </figcaption>
@@ -122,10 +123,15 @@ view Limits(job: Job, scales: Scales) {
   }
 }
 
-view CurveMark(mark: Mark) {
+view Cross(x: F64, y: F64) { <path class="cross" d="M {x - 4.0} {y - 4.0} l 8 8 m 0 -8 l -8 8"/> }
+
+view CurveMark(mark: Mark, job: Job) {
   Outcome { curve, peaks, verdict } = mark.outcome
   figures = "{figure(peaks.speed)} m/s and {figure(peaks.acceleration)} m/s²"
-  summary = "{curve.name}: {figures}. {verdicts.explain(verdict)}."
+  jerk = if job.counts_jerk() and curve.factors.jerk is :factor(factor) {
+    ", with a jerk of {job.peak_jerk(factor).text().with_commas()} m/s³"
+  } else { "" }
+  summary = "{curve.name}: {figures}{jerk}. {verdicts.explain(verdict)}."
 
   <g class="mark {kind_of(verdict).name}">
     <a href="/curves/{curve.id}" aria-label={summary} data-tip={summary}>
@@ -134,6 +140,7 @@ view CurveMark(mark: Mark) {
         cy={mark.dot.y}
         r={if verdict is :worth_considering { 7 } else { 5 }}
       />
+      if verdict is :not_smooth(_) { <Cross x={mark.dot.x} y={mark.dot.y}/> }
       if mark.label is some(area) {
         // The name's width was only estimated, so it's anchored at the end that's nearest its dot.
         (is_right, is_left) = (area.left > mark.dot.x, area.right < mark.dot.x)
