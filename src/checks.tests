@@ -109,9 +109,9 @@ test "the queue says what each check would set aside, and which aren't hers to g
     expect tab.texts(css(".queue dd"))
       == ["1.5000", "4.5000", "Not stated", "2.5000", "4.5000", "Not stated"]
     expect tab.texts(css(".standing p")) == [
-      "No checked curve beats it.",
-      "Once checked, it will set aside Harmonic.",
-      "It's beaten by Parabolic, at 2.0000 and 4.0000.",
+      "Where jerk doesn't count, no checked curve beats it.",
+      "Where jerk doesn't count, once checked, it will set aside Harmonic.",
+      "Where jerk doesn't count, it's beaten by Parabolic, at 2.0000 and 4.0000.",
     ]
     expect tab.count(css(".queue .alert")) == 1
       and tab.has_text(css(".queue li:last-child"), "No move from rest")
@@ -120,8 +120,10 @@ test "the queue says what each check would set aside, and which aren't hers to g
     tab.click("Mark Thirds as checked")
     expect tab.texts(css(".queue h2")) == ["Mistyped"] and not tab.is_visible("To check (1)")
     tab.visit("/curves/{id_of(ann, "Thirds")}")
-    expect tab.texts(css(".standing p"))
-      == ["No checked curve beats it.", "It beats Cycloidal, Harmonic and Mistyped."]
+    expect tab.texts(css(".standing p")) == [
+      "Where jerk doesn't count, no checked curve beats it.",
+      "Where jerk doesn't count, it beats Cycloidal, Harmonic and Mistyped.",
+    ]
   })
 }
 

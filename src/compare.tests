@@ -193,7 +193,7 @@ test "a retired curve leaves the comparison, the queue and other curves' pages" 
     expect column(tab, 1) == ["Steady", "Harmonic", "Parabolic"]
     expect tab.texts(css(".merit")) == ["Lowest speed", "In between", "Lowest acceleration"]
     tab.click(css(".mark [aria-label^=Parabolic] circle"))
-    expect tab.texts(css(".standing p")) == ["No checked curve beats it."]
+    expect tab.texts(css(".standing p")) == ["Where jerk doesn't count, no checked curve beats it."]
     tab.click("To check")
     expect tab.is_visible("No curve is awaiting a check")
   })

@@ -253,3 +253,34 @@ test "an empty shortlist's advice is something that would help" with test_tabs {
     expect advice(tab).starts_with("No curve with a jerk factor is within these limits.")
   })
 }
+
+// ## A curve's page and the queue
+
+fn standing(tab: BrowserTab) -> List<Text> { tab.texts(css(".standing p")) }
+
+test "a curve with a jerk factor is told how it stands in both kinds of job" with test_tabs {
+  play(() => {
+    (ann, sue) = standard_catalog()
+    check_curve(sue, add_curve(ann, "Twin", 2, 6.2832, :factor(45)))
+    tab = sue.open_tab("/curves/{id_of(ann, "Cycloidal")}")
+    expect standing(tab) == [
+      "Where jerk doesn't count, it's beaten by Parabolic, at 2.0000 and 4.0000.",
+      "Where jerk doesn't count, it beats Double harmonic and 4-5-6-7 polynomial.",
+      "Where jerk counts, no checked curve beats it.",
+      "Where jerk counts, it beats 4-5-6-7 polynomial.",
+    ]
+
+    tab.visit("/curves/{id_of(ann, "4-5-6-7 polynomial")}")
+    expect standing(tab)[1..]
+      == ["Where jerk counts, it's beaten by Cycloidal, at 2.0000 and 6.2832 (jerk: 39.4784)."]
+
+    // Cycloidal's jerk is lower than this, and 4-5-6-7 polynomial is beaten already.
+    _ = add_curve(ann, "Hopeful", 1.8, 5.6, :factor(45))
+    tab.visit("/checks")
+    expect standing(tab) == [
+      "Where jerk doesn't count, it's beaten by Simple harmonic, at 1.5708 and 4.9348.",
+      "Where jerk counts, no checked curve beats it.",
+      "Where jerk counts, once checked, it will set aside 3-4-5 polynomial and Twin.",
+    ]
+  })
+}

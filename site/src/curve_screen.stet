@@ -38,7 +38,7 @@ view CurveScreen(id: Text) at "/curves/{id}" in Shell {
       if @page.status is not :retired {
         <Standing factors={@details.factors} status={@page.status} curves={@listings}/>
         <Plot
-          heading="Its place in the catalog, moving 1 m in 1 s"
+          heading="Its place where jerk doesn't count, moving 1 m in 1 s"
           outcomes={comparison.compare(@listings, unit_job)}
           job={unit_job}
           ringed={id}
