@@ -28,7 +28,8 @@ pub fn Choice.is_current(self, factors: Factors, job: Job) -> Bool {
 // now.
 pub fn Choice.concern(self, curve: Listing, catalog: [Listing], job: Job) -> Concern? {
   claim (result is none)
-    == (not @has(:changed, curve, catalog, job) and comparison.verdict(curve, catalog, job) is :worth_considering)
+    == (not @has(:changed, curve, catalog, job)
+      and comparison.verdict(curve, catalog, job) is :worth_considering)
   claim if result is some(gravest) { @has(gravest, curve, catalog, job) }
   claim every concern: Concern {
     if @has(concern, curve, catalog, job) {
@@ -55,6 +56,8 @@ spec fn Choice.has(self, concern: Concern, curve: Listing, catalog: [Listing], j
       or curve.factors.acceleration != @factors.acceleration
       or (formulas.counts_jerk(job) and curve.factors.jerk != @factors.jerk)
     :unchecked => curve.status is not :checked
-    :beaten => any other in catalog { comparison.sets_aside(other, curve.factors, formulas.counts_jerk(job)) }
+    :beaten => any other in catalog {
+      comparison.sets_aside(other, curve.factors, formulas.counts_jerk(job))
+    }
   }
 }

@@ -84,7 +84,9 @@ pub spec fn suits(job: Job, factors: Factors) -> Bool {
 
 // Whether both curves have an exact peak jerk, and ours is no higher.
 pub spec fn is_as_smooth(job: Job, ours: Jerk, theirs: Jerk) -> Bool {
-  ours is :factor(low) and theirs is :factor(high) and peak_jerk(job, low).is_at_most(peak_jerk(job, high))
+  ours is :factor(low)
+    and theirs is :factor(high)
+    and peak_jerk(job, low).is_at_most(peak_jerk(job, high))
 }
 
 // Whether our exact peaks are no worse than theirs on both counts, and better on one.
@@ -120,7 +122,12 @@ pub proof fn rounded_peaks_follow_factors(job: Job, ours: Factors, theirs: Facto
   claim job.peaks(ours).acceleration <= job.peaks(theirs).acceleration
 
   (low, high) = (job.peaks(ours), job.peaks(theirs))
-  rounding_keeps_order(low.speed.units, peak_speed(job, ours), high.speed.units, peak_speed(job, theirs))
+  rounding_keeps_order(
+    low.speed.units,
+    peak_speed(job, ours),
+    high.speed.units,
+    peak_speed(job, theirs),
+  )
   rounding_keeps_order(
     low.acceleration.units,
     peak_acceleration(job, ours),

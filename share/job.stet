@@ -130,14 +130,16 @@ pub type Roughness = infinite | not_stated | over_limit
 pub fn Job.roughness(self, jerk: Jerk) -> Roughness? {
   claim (result is none) == formulas.is_smooth_enough(self, jerk)
   claim if result is some(reason) {
-    (reason is :infinite) == (jerk is :infinite) and (reason is :not_stated) == (jerk is :not_stated)
+    (reason is :infinite) == (jerk is :infinite)
+      and (reason is :not_stated) == (jerk is :not_stated)
   }
 
   if not @counts_jerk() { return none }
   match jerk {
     :infinite => :infinite
     :not_stated => :not_stated
-    :factor(factor) if @jerk is :limit(limit) and @peak_jerk(factor).units > limit.units => :over_limit
+    :factor(factor) if @jerk is :limit(limit) and @peak_jerk(factor).units > limit.units =>
+      :over_limit
     :factor(_) => none
   }
 }

@@ -74,7 +74,9 @@ type Part = author | corrector | reader
 
 fn part_played(user: User, saved: Curve) -> Part {
   if user.id == saved.author_id { return :author }
-  has_set_factor = user.id == saved.speed_setter_id or user.id == saved.acceleration_setter_id or saved.jerk_setter_id == user.id
+  has_set_factor = user.id == saved.speed_setter_id
+    or user.id == saved.acceleration_setter_id
+    or saved.jerk_setter_id == user.id
   if has_set_factor { :corrector } else { :reader }
 }
 

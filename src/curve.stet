@@ -26,7 +26,13 @@ pub data Curve {
 }
 
 pub fn Curve.new(details: Details, author_id: Str) -> Curve {
-  Curve { details, author_id, speed_setter_id: author_id, acceleration_setter_id: author_id, jerk_setter_id: author_id }
+  Curve {
+    details,
+    author_id,
+    speed_setter_id: author_id,
+    acceleration_setter_id: author_id,
+    jerk_setter_id: author_id,
+  }
 }
 
 pub fn Curve.status(self) -> Status {

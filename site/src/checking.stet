@@ -35,7 +35,9 @@ pub view CheckPanel(page: CurvePage) {
       <Icon name={icons.hourglass}/>
       <p>
         <strong>"Awaiting check"</strong>
-        <small>{page.check_refusal else "Check both factors and the jerk against their source."}</small>
+        <small>
+          {page.check_refusal else "Check both factors and the jerk against their source."}
+        </small>
       </p>
     }
     if page.allowed.has(:check) { <CheckButton entry={page.entry} class="primary"/> }

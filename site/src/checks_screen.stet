@@ -15,7 +15,9 @@ view ChecksScreen() at "/checks" in Shell {
   <header>
     <hgroup>
       <h1>"Curves to check"</h1>
-      <p>"Your check says that both factors and the jerk are right, and lets the curve set others aside."</p>
+      <p>
+        "Your check says that both factors and the jerk are right, and lets the curve set others aside."
+      </p>
     </hgroup>
   </header>
   if @waiting.is_empty() {

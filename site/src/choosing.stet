@@ -13,9 +13,12 @@ pub view ChooseButton(saved: MyJob, shown_job: Job, curve: Listing) {
   live choice = Choice { curve_id: curve.id, factors: curve.factors }
   live decision = calls.deciding_on(Offer { job: saved.details.job, choice: @choice })
   live is_unsaved = shown_job != saved.details.job
-  live suits = shown_job.excess(curve.factors) is none and shown_job.roughness(curve.factors.jerk) is none
+  live suits =
+    shown_job.excess(curve.factors) is none and shown_job.roughness(curve.factors.jerk) is none
 
-  if saved.choice is some(made) and made.curve_id == curve.id and made.is_current(curve.factors, saved.details.job) {
+  if saved.choice is some(made)
+      and made.curve_id == curve.id
+      and made.is_current(curve.factors, saved.details.job) {
     <span class="badge success">"Chosen"</span>
   } else if curve.status is :checked and @suits {
     <button
@@ -68,7 +71,8 @@ fn advice(concern: Concern?, choice: Choice, job: Job, verdict: comparison.Verdi
   jerk = if job.counts_jerk() { " (jerk: {choice.factors.jerk.label()})" } else { "" }
   match reason {
     :retired => "It has since been retired."
-    :changed => "Its factors have changed. They were {speed} and {acceleration}{jerk} when you chose it."
+    :changed =>
+      "Its factors have changed. They were {speed} and {acceleration}{jerk} when you chose it."
     :unchecked => "It has since lost its check."
     :not_smooth => "{reason.label}. {verdicts.explain(verdict)}."
     :over_limit | :beaten => "{verdicts.explain(verdict)}."

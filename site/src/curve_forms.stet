@@ -150,7 +150,9 @@ fn texts_of(details: Draft<Details>) -> List<Text> {
 }
 
 // A curve's fields in one spelling, however they were typed.
-fn record_of(details: Details) -> List<Text> { texts_of(Draft.of(details)) + [details.factors.jerk.label()] }
+fn record_of(details: Details) -> List<Text> {
+  texts_of(Draft.of(details)) + [details.factors.jerk.label()]
+}
 
 pub view StandardCurvesButton(...button) {
   <button

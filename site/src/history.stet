@@ -45,7 +45,10 @@ fn describe(happening: Happening) -> Text {
 fn describe_edit(before: Details, after: Details) -> Text {
   var changes = List<Text>()
   (was, now) = (before.factors, after.factors)
-  if both(now) != both(was) { changes.push("changed the factors from {both(was)} to {both(now)}") }
+  if both(now) != both(was) {
+    changes.push("changed the factors from {both(was)} to {both(now)}")
+  }
+
   if now.jerk != was.jerk {
     changes.push("changed the jerk from {was.jerk.label()} to {now.jerk.label()}")
   }

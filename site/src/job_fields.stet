@@ -101,7 +101,9 @@ pub fn hide_padding(edit draft: Draft<Job>) {
     enter(edit draft.acceleration_limit, "{limit}", shown: unpadded(limit))
   }
 
-  if job.jerk is :limit(limit) { enter(edit draft.jerk.limit, "{limit}", shown: unpadded(limit)) }
+  if job.jerk is :limit(limit) {
+    enter(edit draft.jerk.limit, "{limit}", shown: unpadded(limit))
+  }
 }
 
 pub fn describe_move(job: Job) -> Text {

@@ -13,13 +13,27 @@ import ./sheet
 import ./verdicts { Kind, VerdictBadge }
 
 // A peak jerk can be too large for a table to sort by, and its factor gives the same order.
-data Row { curve: Listing, peaks: Peaks, jerk_factor: JerkFactor?, peak_jerk: Text, kind: Kind, reason: Text }
+data Row {
+  curve: Listing,
+  peaks: Peaks,
+  jerk_factor: JerkFactor?,
+  peak_jerk: Text,
+  kind: Kind,
+  reason: Text,
+}
 
 Row is fields.Fields
 
 fn Row.new(outcome: Outcome, job: Job) -> Row {
   Outcome { curve, peaks, verdict } = outcome
-  Row { curve, peaks, jerk_factor: curve.factors.jerk.as_factor(), peak_jerk: job.jerk_text(curve.factors.jerk), kind: verdicts.kind_of(verdict), reason: verdicts.explain(verdict) }
+  Row {
+    curve,
+    peaks,
+    jerk_factor: curve.factors.jerk.as_factor(),
+    peak_jerk: job.jerk_text(curve.factors.jerk),
+    kind: verdicts.kind_of(verdict),
+    reason: verdicts.explain(verdict),
+  }
 }
 
 fn columns_for(can_choose: Bool) -> List<Column> {

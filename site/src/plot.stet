@@ -61,7 +61,11 @@ pub view Plot(heading: Str, outcomes: [Outcome], job: Job, ringed: Text?) {
         </span>
       }
       <span class="end">
-        if job.counts_jerk() { "Lower left is better, but jerk counts too." } else { "Lower left is better." }
+        if job.counts_jerk() {
+          "Lower left is better, but jerk counts too."
+        } else {
+          "Lower left is better."
+        }
         if @has_shade { " The blue shade is beaten." }
       </span>
     </figcaption>
@@ -123,14 +127,19 @@ view Limits(job: Job, scales: Scales) {
   }
 }
 
-view Cross(x: F64, y: F64) { <path class="cross" d="M {x - 4.0} {y - 4.0} l 8 8 m 0 -8 l -8 8"/> }
+view Cross(x: F64, y: F64) {
+  <path class="cross" d="M {x - 4.0} {y - 4.0} l 8 8 m 0 -8 l -8 8"/>
+}
 
 view CurveMark(mark: Mark, job: Job) {
   Outcome { curve, peaks, verdict } = mark.outcome
   figures = "{figure(peaks.speed)} m/s and {figure(peaks.acceleration)} m/s²"
   jerk = if job.counts_jerk() and curve.factors.jerk is :factor(factor) {
     ", with a jerk of {job.peak_jerk(factor).text().with_commas()} m/s³"
-  } else { "" }
+  } else {
+    ""
+  }
+
   summary = "{curve.name}: {figures}{jerk}. {verdicts.explain(verdict)}."
 
   <g class="mark {kind_of(verdict).name}">

@@ -67,7 +67,8 @@ pub fn marks(outcomes: [Outcome], job: Job, scales: Scales) -> List<Mark> {
       x: scales.x(speed),
       y: scales.y(acceleration),
       name: it.curve.name,
-      // Where jerk counts, a dot's place doesn't decide whether it's beaten, so there's no staircase.
+      // Where jerk counts, a dot's place doesn't decide whether it's beaten, so there's no
+      // staircase.
       is_on_staircase: it.verdict is :worth_considering and not job.counts_jerk(),
     }
   })
@@ -81,9 +82,7 @@ pub fn marks(outcomes: [Outcome], job: Job, scales: Scales) -> List<Mark> {
 // The corners of the staircase that runs through the highlighted curves, from the top of the frame
 // to its right. Whatever is above it and to its right is beaten.
 pub fn staircase(drawn: [Mark], frame: Area) -> List<(F64, F64)> {
-  best = drawn
-    .filter(it => it.dot.is_on_staircase)
-    .sorted_by(it => it.outcome.curve.factors.speed)
+  best = drawn.filter(it => it.dot.is_on_staircase).sorted_by(it => it.outcome.curve.factors.speed)
   var corners = List<(F64, F64)>(), level = frame.top
   for mark in best {
     corners.extend([(mark.dot.x, level), (mark.dot.x, mark.dot.y)])

@@ -20,16 +20,30 @@ pub view Shortlist(outcomes: [Outcome], job: Job, saved: MyJob?) {
           <div class="title">
             <div>
               <a class="quiet" href="/curves/{outcome.curve.id}">{outcome.curve.name}</a>
-              <small class="merit">if job.counts_jerk() { "{merit_with_jerk(outcome, @ranges)}" } else { "{merit(outcome, @best)}" }</small>
+              <small class="merit">
+                if job.counts_jerk() {
+                  "{merit_with_jerk(outcome, @ranges)}"
+                } else {
+                  "{merit(outcome, @best)}"
+                }
+              </small>
             </div>
             if saved is some(mine) {
               <ChooseButton saved={mine} shown_job={job} curve={outcome.curve}/>
             }
           </div>
           <Gauge peak={widened(outcome.peaks.speed)} unit="m/s" limit={job.speed_limit}/>
-          <Gauge peak={widened(outcome.peaks.acceleration)} unit="m/s²" limit={job.acceleration_limit}/>
+          <Gauge
+            peak={widened(outcome.peaks.acceleration)}
+            unit="m/s²"
+            limit={job.acceleration_limit}
+          />
           if job.counts_jerk() and outcome.curve.factors.jerk is :factor(factor) {
-            <Gauge peak={job.peak_jerk(factor)} unit="m/s³" limit={if job.jerk is :limit(most) { most } else { none }}/>
+            <Gauge
+              peak={job.peak_jerk(factor)}
+              unit="m/s³"
+              limit={if job.jerk is :limit(most) { most } else { none }}
+            />
           }
         </li>
       }
@@ -75,10 +89,10 @@ fn merit(outcome: Outcome, best: [Outcome]) -> Literal {
   }
 }
 
-table Count | title: Str {
-  speed | "Lowest speed"
+table Count    | title: Str {
+  speed        | "Lowest speed"
   acceleration | "Lowest acceleration"
-  jerk | "Lowest jerk"
+  jerk         | "Lowest jerk"
 }
 
 fn Count.factor_in(self, outcome: Outcome) -> Factor? {

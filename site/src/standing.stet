@@ -14,10 +14,13 @@ pub view Standing(factors: Factors, status: Status, curves: [Listing]) {
 
 view Rivals(factors: Factors, status: Status, curves: [Listing], counts_jerk: Bool) {
   live losers = if status is :checked {
-    curves.filter(it => it.status is not :retired and comparison.beats(factors, it.factors, counts_jerk))
+    curves.filter(
+      it => it.status is not :retired and comparison.beats(factors, it.factors, counts_jerk)
+    )
   } else {
     comparison.newly_beaten(factors, curves, counts_jerk)
   }
+
   live scope = if counts_jerk { "Where jerk counts" } else { "Where jerk doesn't count" }
 
   if comparison.beaten_by(factors, curves, counts_jerk) is some(rival) {
@@ -31,7 +34,11 @@ view Rivals(factors: Factors, status: Status, curves: [Listing], counts_jerk: Bo
   }
   if not @losers.is_empty() {
     <p>
-      if status is :checked { "{@scope}, it beats " } else { "{@scope}, once checked, it will set aside " }
+      if status is :checked {
+        "{@scope}, it beats "
+      } else {
+        "{@scope}, once checked, it will set aside "
+      }
       <CurveLinks curves={@losers}/>
       "."
     </p>
