@@ -141,3 +141,34 @@ proof fn rounding_keeps_order(low: Int, exact_low: Ratio, high: Int, exact_high:
   require exact_low.bottom == exact_high.bottom and exact_low.top <= exact_high.top
   claim low <= high
 }
+
+// A quotient that's rounded up is the right figure for any fraction that equals it.
+pub proof fn quotient_is_rounded_up(units: Int, dividend: Int, divisor: Int, exact: Ratio) {
+  require divisor > 0 and (units - 1) * divisor < dividend <= units * divisor
+  require exact.bottom > 0 and exact.top * Peak(1).units * divisor == dividend * exact.bottom
+  claim is_rounded_up(units, exact)
+}
+
+// Peak jerk comes to the same, whichever fraction the time is written as.
+pub proof fn jerk_by_any_fraction(job: Job, factor: Factor, top: Int, bottom: Int) {
+  require top * seconds(job.timing).bottom == seconds(job.timing).top * bottom
+
+  spec exact = peak_jerk(job, factor)
+  claim exact.bottom > 0
+  claim exact.top * Peak(1).units * (1_000_000 * top * top * top)
+    == factor.units * job.distance.units * bottom * bottom * bottom * exact.bottom
+
+  // Each side is the same multiple of a cube, and the two cubes are of one number.
+  time = seconds(job.timing)
+  (one, other) = (top * time.bottom, time.top * bottom)
+  scale = 10_000_000_000 * factor.units * job.distance.units
+  prove exact.top * Peak(1).units * (1_000_000 * top * top * top) == scale * one * one * one
+  prove factor.units * job.distance.units * bottom * bottom * bottom * exact.bottom
+    == scale * other * other * other
+  cubes_agree(scale, one, other)
+}
+
+proof fn cubes_agree(scale: Int, one: Int, other: Int) {
+  require one == other
+  claim scale * one * one * one == scale * other * other * other
+}

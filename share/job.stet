@@ -93,12 +93,13 @@ pub fn Job.peak_jerk(self, factor: JerkFactor) -> WidePeak {
 
   time = @timing.seconds()
   (microns, top, bottom) = (i128(@distance.units), i128(time.top), i128(time.bottom))
-  WidePeak {
-    units: divide_up(
-      factor.units * microns * bottom * bottom * bottom,
-      microns_in_meter * top * top * top,
-    ),
-  }
+  dividend = factor.units * microns * bottom * bottom * bottom
+  divisor = microns_in_meter * top * top * top
+  units = divide_up(dividend, divisor)
+  spec exact = formulas.peak_jerk(self, factor)
+  proof formulas.jerk_by_any_fraction(self, factor, top, bottom)
+  proof formulas.quotient_is_rounded_up(units, dividend, divisor, exact)
+  WidePeak { units }
 }
 
 // A curve's peak jerk, or the words for a jerk that has no factor.
