@@ -16,6 +16,11 @@
 @media (width < 70rem) { .account-name { display: none } }
 @media (40rem < width < 60rem) { .brand-name { display: none } }
 
+/* So do the tables, which would push a verdict or a status out of sight. */
+@media (40rem < width < 70rem) {
+  table thead :is(th, th button, th span) { height: auto; padding-block: 0.125rem; white-space: normal; text-align: inherit }
+}
+
 .sign-in { width: 100%; max-width: 24rem; margin-inline: auto }
 .signed-out { visibility: hidden }
 .sign-in-again { width: 26rem; border: 0; background: none; box-shadow: none }
