@@ -49,8 +49,8 @@ The shortlist highlights unchecked curves
 
 The shortlist says that no curve fits when an unchecked one does
   in site/src/shortlist.stet
-  - "No checked curve is within these limits."
-  + "No curve is within these limits."
+  - "No checked curve is within these limits{smooth}."
+  + "No curve is within these limits{smooth}."
   by test src/compare.tests
 
 The table's badge highlights unchecked curves
@@ -79,8 +79,8 @@ The plot takes a cam's time for whole ten-thousandths
 
 The plot's staircase runs through unchecked curves
   in site/src/plot_layout.stet
-  - it.outcome.verdict is :worth_considering
-  + it.outcome.verdict is :worth_considering | :awaiting_check
+  - it.verdict is :worth_considering and
+  + it.verdict is :worth_considering | :awaiting_check and
   by test src/plot.tests
 
 The download swaps the headings of the two factors
@@ -127,14 +127,14 @@ Choose is offered for an unchecked curve
 
 Choose is offered for a curve over a limit
   in site/src/choosing.stet
-  -  and shown_job.excess(curve.factors) is none
+  - shown_job.excess(curve.factors) is none and 
   +
   by test src/choosing.tests
 
 A curve with new factors can't be chosen again
   in site/src/choosing.stet
-  - saved.choice == @choice
-  + saved.choice?.curve_id == curve.id
+  - made.is_current(curve.factors,
+  + made.is_current(made.factors,
   by test src/choosing.tests
 
 A doubtful choice is shown in green
@@ -291,8 +291,8 @@ An edit overwrites a colleague's
 
 A factor may be over 1,000
   in share/factors.stet
-  - 0 <= it <= 1_000,
-  + 0 <= it <= 1_001,
+  - 1_000, "Enter an acceleration
+  + 1_001, "Enter an acceleration
   by test src/curves.tests
 
 A check that wins a race makes the edit do nothing
@@ -306,6 +306,62 @@ A curve that has often been changed can't be checked
   - if has_set_factor { :corrector }
   + if has_set_factor or saved.revision > 2 { :corrector }
   by test src/model.tests --thorough
+
+# Jerk, where only tests look.
+
+Choose is offered for a curve that isn't smooth enough
+  in site/src/choosing.stet
+  -  and shown_job.roughness(curve.factors.jerk) is none
+  +
+  by test src/smoothness.tests
+
+A peak jerk loses the zeros after its point
+  in share/job.stet
+  - .zero_pad(4)
+  + .zero_pad(1)
+  by test share/job.tests
+
+A jerk factor of 32 gets a warning
+  in share/factors.stet
+  - factor < 32
+  + factor <= 32
+  by test src/curves.tests --only below
+
+A twin with a higher jerk is called in between
+  in site/src/shortlist.stet
+  - { "" } else { "In between" }
+  + { "In between" } else { "In between" }
+  by test src/smoothness.tests
+
+The shortlist suggests a new jerk limit for an infinite jerk
+  in site/src/shortlist.stet
+  - :not_smooth(:over_limit)
+  + :not_smooth(_)
+  by test src/smoothness.tests
+
+The plot has a shade where jerk counts
+  in site/src/plot_layout.stet
+  -  and not job.counts_jerk()
+  +
+  by test src/plot.tests
+
+A check is said to set aside a smoother curve where jerk counts
+  in site/src/standing.stet
+  - newly_beaten(factors, curves, counts_jerk)
+  + newly_beaten(factors, curves, false)
+  by test src/smoothness.tests
+
+A reload makes a hidden jerk limit blank
+  in site/src/kept_job.stet
+  - kept.jerk_limit = earlier.jerk_limit
+  + kept.jerk_limit = kept.cam_speed
+  by test src/keeping.tests --only hidden --thorough
+
+A lost jerk is taken to have been saved
+  in site/src/curve_forms.stet
+  -  + [details.factors.jerk.label()]
+  +
+  by test src/saving.tests --only differs
 
 # In the proved code, to show that the claims aren't empty.
 
@@ -341,7 +397,7 @@ Proved: the wrong concern is raised
 
 Proved: a check would set aside what's already beaten
   in share/comparison.stet
-  - and beaten_by(it.factors, catalog) is none
+  - and beaten_by(it.factors, catalog, counts_jerk) is none
   +
   by prove share/comparison.stet
 
@@ -391,4 +447,28 @@ Proved: deleting a job deletes nothing
   in src/jobs.stet
   - db.jobs.remove((user.id, id))
   + db.jobs.remove((id, user.id))
+  by prove
+
+Proved: a peak jerk that's at its limit is over it
+  in share/job.stet
+  - .units > limit.units
+  + .units >= limit.units
+  by prove share/job.stet
+
+Proved: a curve with a higher jerk beats a smoother one
+  in share/comparison.stet
+  - low <= high
+  + low >= high
+  by prove share/comparison.stet
+
+Proved: a new jerk is a new factor under Any
+  in share/choice.stet
+  - or not job.counts_jerk()
+  + or job.counts_jerk()
+  by prove share/choice.stet
+
+Proved: whoever last changed a jerk may check it
+  in src/curve.stet
+  - curve.jerk_setter_id = editor_id
+  + curve.jerk_setter_id = @author_id
   by prove
