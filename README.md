@@ -1,6 +1,6 @@
 # The Motion Curve Handbook
 
-A cam designers' shared catalog of motion curves. Designers record each curve's two factors, and a senior colleague checks them. Describe a move, by its time or by a cam's angle and speed, and the app scales every curve to it, plots those within your limits, and highlights the ones that no checked curve beats. You can save a job privately and choose a curve for it, and it will warn you if that curve later changes.
+A cam designers' shared catalog of motion curves. Designers record each curve's two factors and its jerk, and a senior colleague checks them. Describe a move, by its time or by a cam's angle and speed, and the app scales every curve to it, plots those within your limits, and highlights the ones that no checked curve beats. A job can also ask for finite jerk, or limit it. You can save a job privately and choose a curve for it, and it will warn you if that curve later changes.
 
     ADMIN_EMAIL=you@example.com ADMIN_PASSWORD=a-long-password stet run --watch
 
@@ -12,25 +12,26 @@ To try it, create a second account and press **Add the standard curves**. Then s
 
 ## What's proved
 `stet prove` shows these for every mutation, including any that's added later, and the server also tests them at each save (src/state.stet).
-- Nobody checks an entry that she recorded, or in which she was the last to change either factor. Only a senior or an admin gives a check, and only in her own name. This goes by accounts, so any senior who joins or invites herself at a second address can get round it.
-- Changing either factor removes the check. Otherwise a check ends only when the curve is retired or a senior withdraws it, so a new name or new notes keep it.
+- Nobody checks an entry that she recorded, or in which she was the last to change either factor or the jerk. Only a senior or an admin gives a check, and only in her own name. This goes by accounts, so any senior who joins or invites herself at a second address can get round it.
+- Changing either factor or the jerk removes the check. Otherwise a check ends only when the curve is retired or a senior withdraws it, so a new name or new notes keep it.
 - A retired curve has no check, and has none when it's restored. A new release also tests the saved curves for the first of those, and won't start if one fails.
 - Only its author or a senior changes a curve, and its author stays the same. No curve is deleted, each change adds a line to its history, and no line is rewritten. The line says truly who did what, and when. That it quotes a remark or a reason as it was typed is only tested.
-- Only its owner changes a saved job. At the moment that a curve is chosen, it's checked and within the job's limits.
+- Only its owner changes a saved job. At the moment that a curve is chosen, it's checked, within the job's limits and smooth enough for it.
 
 It shows these of today's queries and mutations (src/):
 - Checking, withdrawing a check, retiring and restoring each work exactly when NOTES.md allows that person to, and the curve hasn't been saved since the entry that she sent. Each then gives that curve its new status, and changes no other. Any later mutation that gives a check through `State.save_curve` has to compare the entry first too.
 - Exactly a curve's author and the seniors are allowed to edit it, unless it's retired. That an allowed edit or a new curve is then accepted, and that an edit saves what was typed, are only tested.
-- The catalog passes on every curve once, with its saved name, factors and status. So does a curve's page, with just the actions that the reader may take. The queue has just the curves that await a check.
-- A checked curve within a job's limits can be chosen, beaten or not, if the job and the factors are as she saw them. Editing a job keeps its choice. Saving, editing or deleting a job, or changing its choice, touches no other job.
+- The catalog passes on every curve once, with its saved name, factors, jerk and status. So does a curve's page, with just the actions that the reader may take. The queue has just the curves that await a check.
+- A curve can be chosen exactly when it's checked, within the job's limits and smooth enough, and the job, the factors and the jerk are as she saw them. It may be beaten. Editing a job keeps its choice. Saving, editing or deleting a job, or changing its choice, touches no other job.
 - Saving, changing or deleting a job makes no difference to what anyone else gets from a query of the catalog or of jobs, or from trying to change, delete or choose for a job. That includes refusals (src/privacy.stet). It doesn't cover the other exports, or timing.
 
 It shows these for every catalog and every job (share/):
 - Each peak is the brief's formula, rounded up in its fourth decimal. A curve is over a limit exactly when its unrounded peak is, and the right limit is named. That covers the units and a cam's time, which share/formulas.stet works out for itself. Comparing never overflows or panics.
-- A curve within the limits is beaten exactly when a checked curve is no worse on both exact peaks and better on one. It's worth considering exactly when it's checked, within the limits and unbeaten. Every curve that isn't retired gets a verdict.
-- The curve that's named as beating another is itself worth considering, and neither of its peaks is higher. If any checked curve is within the limits, some curve is worth considering.
-- The curves that a check is said to set aside are just those that aren't retired, are unbeaten now, and would be beaten by it.
-- A chosen curve raises no concern exactly when its factors are unchanged and it's worth considering. Otherwise it raises the first that's true of: retired, over a limit, new factors, unchecked and beaten.
+- Peak jerk is the jerk factor times distance over time cubed, rounded up in the same way, and it never overflows. Writing it out in digits is only tested. Under "Finite" or a limit, a curve within the other limits is "Not smooth enough" exactly when it has no jerk factor or its unrounded peak is over the jerk limit, and the right reason is given. Such a curve is never highlighted, and sets aside no curve that suits the job.
+- A curve that's within the limits and smooth enough is beaten exactly when a checked curve is no worse on both exact peaks, is better on one and, where jerk counts, has a peak jerk that's no higher. It's worth considering exactly when it's checked and unbeaten too. Under "Any", jerk affects no verdict. Every curve that isn't retired gets a verdict.
+- The curve that's named as beating another is itself worth considering, and neither of its peaks is higher. Where jerk counts, nor is its peak jerk. If any checked curve is within the limits and smooth enough, some curve is worth considering.
+- The curves that a check is said to set aside are just those that aren't retired, are unbeaten now, and would be beaten by it. That holds both where jerk counts and where it doesn't.
+- A chosen curve raises no concern exactly when its factors are unchanged and it's worth considering. Otherwise it raises the first that's true of: retired, over a limit, not smooth enough, new factors, unchecked and beaten. A new jerk is a new factor only where jerk counts.
 
 The proofs take on trust Stet's store, and its word for who is calling and in what role. They stop at what a function returns, and say nothing of how that's sent or drawn.
 
@@ -44,7 +45,8 @@ The proofs take on trust Stet's store, and its word for who is calling and in wh
 - That a save which works leaves no warning, and that one which fails says so and keeps what was typed. src/saving.tests tries that for jobs, curves and remarks.
 - That Compare keeps each field through links, Back and reloads (src/keeping.tests), and that a name's spaces are tidied before it's compared with the others.
 - The running server, against a plain model of a curve (src/model.tests). That has out-of-date pages, changes of role, restarts and three people acting at once. Each race runs about 200 times. Other tests lose replies and crash the server.
-- The standard curves' factors, by integrating each curve's acceleration, and the warning about impossible factors, against moves that are worked out a step at a time.
+- The standard curves' factors and jerks, from each curve's acceleration, and the warning about impossible factors, against moves that are worked out a step at a time. The warning about a jerk factor below 32 is tested at that edge.
+- That data from before there were jerks opens with its checks, history and choices. src/upgrade.tests starts on a store that that release wrote, which is in test/before_jerks/.
 - Accounts, invitations and roles.
 
 `stet test` runs the tests, and those that draw the plot need Chromium. `--scripts` also starts the built server. slow/plant.py checks the checks: it plants each mistake in slow/mistakes.txt in a copy of the project, and fails if one gets through.
@@ -64,6 +66,6 @@ Stet's pages are experimental, and `stet doc KNOWN.pages` lists their known bugs
 For a hosting service, run `stet release --verify --target x86_64-linux-gnu` and then `stet deploy docker`, which adds a Dockerfile and out/backup. Ship everything in out/, and give it these settings. `stet doc DEPLOY BACKUPS` has the rest.
 - HOST=0.0.0.0 serves other machines, and PORT is 8080 by default. HOSTS lists the names that people call it by, separated by commas, such as notes.example.com or a router's nas.lan or nas.fritz.box. The server refuses any other, apart from an address or a local name such as localhost.
 - STET_BEHIND_PROXY=https says that a proxy in front of it handles TLS. With no proxy, as on a local network, set it to `none`. Passwords and cookies then travel unencrypted.
-- DATA is the folder that it saves in, which has to be on a disk that lasts. After the first start, set DATA_THERE=1, so that it won't start empty if that disk is missing. Back it up with `out/backup --from FOLDER --to NEW_FOLDER`, and never with cp.
+- DATA is the folder that it saves in, which has to be on a disk that lasts. After the first start, set DATA_THERE=1, so that it won't start empty if that disk is missing. Back it up with `out/backup --from FOLDER --to NEW_FOLDER`, and never with cp. Back up before a release that adds to what's saved, as the one with jerks did, since the older one won't start once a row uses that.
 - ADMIN_EMAIL and ADMIN_PASSWORD add an admin. Use an address that's yours, since its mail can reset the password. If no admin can sign in, a new address adds another.
 - SMTP is the mail relay's HOST:PORT, and SMTP_LOGIN is user:password@HOST if it needs a login. MAIL_FROM is the sender's address, and SITE_URL is where a mail's links lead.
