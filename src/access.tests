@@ -4,7 +4,7 @@ import server/two_worlds
 import ./account { joined, signed_in }
 import ./checks { as_seen, check_curve }
 import ./choosing { offer_of }
-import ./curves { add_curve, details_of, rewrite }
+import ./curves { add_curve, details_of, rewrite, set_jerk }
 import ./jobs { pusher }
 import ./main { play }
 import ./people { invited }
@@ -85,6 +85,8 @@ fn set_up_users(name: Str) -> Customer {
 fn use_catalog(name: Str, designer: TestClient, senior: TestClient) {
   id = add_curve(designer, "Curve of {name}", 1.5, 6)
   rewrite(designer, id, details_of("Curve of {name}", 2, 4))
+  set_jerk(designer, id, :infinite)
+  set_jerk(designer, id, :factor(60))
   check_curve(senior, id)
   job = designer.send(Server.jobs.add(pusher, "Job of {name}"))
   designer.send(Server.jobs.choose(job, offer_of(designer, "Curve of {name}")))
