@@ -63,8 +63,8 @@ Saving:
   with their jerks, but a curve that's already there is left as it is.
 - A curve that was saved before there were jerks is "Not stated", as is each line of its history
   from then. A job that was saved or kept then is "Any".
-- No two curves share a name, whatever its capitals, even if one is retired. A name is saved with one
-  space between its words.
+- No two curves share a name, whatever its capitals, even if one is retired. A name is saved with
+  one space between its words.
 - A job moves up to 10,000 mm. Its time is up to an hour, or else that of a cam turning through 1°
   to 360° at up to 20,000 rpm.
 - A peak that's exactly at a limit is within it. The speed and acceleration limits may be left
