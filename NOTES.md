@@ -1,9 +1,12 @@
 # Notes
 
 ## Open questions
-1. **Does anyone need a jerk limit above 922 trillion m/s³?** Its field takes just the numbers that
-   the other limits' fields do, and those end there. No speed or acceleration gets so high, but a
-   peak jerk can, as with 10 m in 1° at 20,000 rpm. It's then shown exactly, and is over any limit.
+1. **Is it right that a duplicate can lose its curve?** The ticket gives it "the same curve chosen".
+   But a job keeps a curve that has since been retired, lost its check, gone over a limit or
+   stopped being smooth enough, and the rules below say that no such curve is ever chosen. They
+   win, so that job's duplicate is undecided, and the dialog says so first.
+2. **Should a duplicate repeat a "Factors changed" warning?** It doesn't, since a curve is only ever
+   chosen with the factors that it has at the time. The dialog says that they've changed.
 
 ## Rules that must always hold
 Who may see and do what:
@@ -13,6 +16,7 @@ Who may see and do what:
   disables designers.
 - An admin is a senior who also gives out roles.
 - A saved job is seen and changed only by its owner. Not even an admin sees it.
+- Only a job's owner can duplicate it, and trying tells nobody else whether it exists.
 
 Checks:
 - Nobody checks her own entry, or one in which she was the last to change either factor or the
@@ -45,6 +49,7 @@ Comparing:
 Saving:
 - A designer is never told that her work may be unsaved once the page knows that it was saved.
 - A save that fails says so, and loses nothing that she typed.
+- Duplicating changes no job that's already saved, and afterwards neither job affects the other.
 
 ## Other rules
 - Anyone who can reach the server and receive mail may join, as a designer and under any name,
@@ -69,6 +74,8 @@ Saving:
   to 360° at up to 20,000 rpm.
 - A peak that's exactly at a limit is within it. The speed and acceleration limits may be left
   blank. A job's jerk is "Any" at first, "Finite", or a limit above 0 with up to four decimals.
+- No limit is above about 922 trillion, since nobody needs one. A peak jerk can be higher, as with
+  10 m in 1° at 20,000 rpm. It's then shown exactly, and is over any limit.
 - A curve that's over the speed or acceleration limit is "Over a limit", even if it isn't smooth
   enough either. One that's over just the jerk limit is "Not smooth enough".
 - Peaks are shown rounded up to four decimals, so none looks gentler than it is. Which curve beats
@@ -94,3 +101,11 @@ Saving:
 - A job keeps its chosen curve whatever happens later, and warns if that curve is retired, goes over
   a limit, isn't smooth enough, has new factors, loses its check or is beaten. Only the first of
   those is given. A new jerk is a new factor only where jerk counts.
+- A duplicate has its job's distance, timing, limits and jerk, opens at once and is first in My
+  jobs. It's offered the job's name with " (copy)", or without if that's over 80 characters. Two
+  jobs may share a name.
+- A duplicate has the same curve chosen, with today's factors, if that could be chosen today, even
+  if it's beaten. Otherwise it's undecided.
+- Duplicate is disabled while the page has unsaved changes, even just to the name. It adds nothing,
+  and says why, if the job has been deleted, or if its numbers or the curve that the duplicate would
+  get have changed since the dialog opened. After such a change she can press Save again.
