@@ -3,7 +3,7 @@ import ./comparison
 import ./factors { Factors }
 import ./formulas
 import ./job { Job }
-import ./listing { Listing }
+import ./listing { Listing, Status }
 
 // It keeps the factors that she relied on, so that she can be told if they change.
 pub data Choice { curve_id: Text, factors: Factors }
@@ -22,6 +22,13 @@ pub table Concern | label: Str {
 pub fn Choice.is_current(self, factors: Factors, job: Job) -> Bool {
   (factors.speed, factors.acceleration) == (@factors.speed, @factors.acceleration)
     and (factors.jerk == @factors.jerk or not job.counts_jerk())
+}
+
+// The choice that a duplicate of `job` gets, given the curve's status and factors today. A job keeps
+// a curve that could no longer be chosen, but a new job can't be given one.
+pub fn Choice.renewed(self, status: Status, factors: Factors, job: Job) -> Choice? {
+  suits = job.excess(factors) is none and job.roughness(factors.jerk) is none
+  if status is :checked and suits { Choice { curve_id: @curve_id, factors } } else { none }
 }
 
 // Returns the gravest reason to think again, if there's any. `curve` is the chosen one as it is

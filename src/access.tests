@@ -5,6 +5,7 @@ import ./account { joined, signed_in }
 import ./checks { as_seen, check_curve }
 import ./choosing { offer_of }
 import ./curves { add_curve, details_of, rewrite, set_jerk }
+import ./duplicating { duplicate }
 import ./jobs { pusher }
 import ./main { play }
 import ./people { invited }
@@ -89,7 +90,9 @@ fn use_catalog(name: Str, designer: TestClient, senior: TestClient) {
   set_jerk(designer, id, :factor(60))
   check_curve(senior, id)
   job = designer.send(Server.jobs.add(pusher, "Job of {name}"))
+  _ = duplicate(designer, job, "Undecided job of {name}")
   designer.send(Server.jobs.choose(job, offer_of(designer, "Curve of {name}")))
+  _ = duplicate(designer, job, "Decided job of {name}")
   senior.send(Server.checks.withdraw(as_seen(senior, id), "It needs another look."))
   designer.send(Server.curves.retire(as_seen(designer, id)))
   designer.send(Server.curves.restore(as_seen(designer, id)))

@@ -44,6 +44,32 @@ export mutation add(user: User, edit db: State, edit tx: Tx, job: Job, name: Job
   id
 }
 
+// All that a duplicate will have, apart from its name.
+pub data Duplicate { job: Job, choice: Choice? }
+
+// Returns the new job's id.
+export mutation duplicate(
+  user: User,
+  edit db: State,
+  edit tx: Tx,
+  id: Text,
+  seen: Seen<Duplicate>,
+  name: JobName,
+) -> Text {
+  original = access.job(db, user, id)
+  job = original.details.job
+  var choice: Choice? = none
+  if original.choice is some(made) {
+    curve = access.curve(db, user, made.curve_id)
+    choice = made.renewed(curve.status(), curve.details.factors, job)
+  }
+
+  seen.check_unchanged(Duplicate { job, choice })
+  (new_id, details) = (tx.new_id(), NamedJob { name, job })
+  db.jobs.insert((user.id, new_id), Private(user.id, SavedJob { details, choice }))
+  new_id
+}
+
 export mutation update(user: User, edit db: State, id: Text, change: Edit<NamedJob>) -> NamedJob {
   // The job keeps its chosen curve, even if that's over the new limits.
   claim if succeeds {
