@@ -1,18 +1,19 @@
 // Duplicating a saved job.
 import calls { Edit, Seen }
 import tasks
+import test_tabs { BrowserTab, css }
 import server/scenarios { TestClient, kill, start, wait }
-import ../share/choice { Choice }
 import ../share/job { Job }
-import ./account { signed_in }
+import ./account { joined, signed_in }
 import ./checks { Lag, as_seen, check_curve }
-import ./choosing { offer_of }
-import ./compare { id_of }
+import ./choosing { comes_to_say, offer_of }
+import ./compare { column, id_of }
 import ./curves { details_of, rewrite, set_jerk }
 import ./jobs { Duplicate, MyJob }
 import ./main { play }
 import ./saved_job { NamedJob }
-import ./smoothness { cam_pusher, standard_catalog }
+import ./saving { warnings }
+import ./smoothness { cam_pusher, open_job, standard_catalog }
 
 with scenarios
 
@@ -134,5 +135,169 @@ test "duplicates that race with an edit or a delete each have the job as it was,
     var expected = new_ids.sorted().reversed().map(it => MyJob { ..original, id: it, details })
     if not is_deleting { expected.push(MyJob { ..original, details: shorter }) }
     expect jobs_of(ann) == expected
+  })
+}
+
+// ## On the page
+
+fn duplicate_as(tab: BrowserTab, name: Str) {
+  tab.click("Duplicate")
+  tab.type("Name", name)
+  tab.click("Save")
+}
+
+fn values(tab: BrowserTab, labels: [Str]) -> List<Text> { labels.map(it => tab.value(it)) }
+
+const limit_labels: [Str] = ["Speed limit m/s", "Acceleration limit m/s²", "Jerk"]
+
+test "a duplicate opens ready to go on with, and then neither job affects the other"
+    with test_tabs {
+  play(() => {
+    (ann, _, id) = with_pusher()
+    tab = ann.open_tab("/jobs/{id}")
+    tab.click("Duplicate")
+    expect tab.value("Name") == "Pusher (copy)"
+    tab.type("Name", "Fast pusher")
+    tab.click("Save")
+    for is_reloaded in [false, true] {
+      if is_reloaded { tab.reload() }
+      expect tab.title() == "Fast pusher" and not tab.is_visible("Duplicate this job")
+      expect values(tab, ["Distance mm", "Timing", "Cam angle °", "Cam speed rpm"])
+        == ["40", "cam", "120", "300"]
+      expect values(tab, limit_labels) == ["1.25", "60", "finite"]
+      expect comes_to_say(
+        tab,
+        "You chose Modified sine, which peaks at 1.0558 m/s and 49.7520 m/s²",
+      )
+      expect comes_to_say(tab, "Peak jerk: 9,377.9640 m/s³.")
+      expect warnings(tab) == [] and not tab.is_visible("Save changes")
+    }
+
+    tab.click("My jobs")
+    expect column(tab, 1) == ["Fast pusher", "Pusher"]
+    expect column(tab, 5) == ["Still sound", "Still sound"] and warnings(tab) == []
+
+    tab.click("Fast pusher")
+    tab.type("Cam speed rpm", "320")
+    tab.click("Save changes")
+    expect comes_to_say(tab, "1.1262 m/s and 56.6068 m/s². Peak jerk: 11,381.3750 m/s³.")
+    tab.click("My jobs")
+    expect column(tab, 2) == ["40 mm in 120° at 320 rpm", "40 mm in 120° at 300 rpm"]
+    tab.click("Pusher")
+    expect warnings(tab) == []
+    tab.click("Clear choice")
+    tab.click("Delete")
+    tab.click("Delete it")
+    expect [1, 4, 5].flat_map(it => column(tab, it))
+      == ["Fast pusher", "Modified sine", "Still sound"]
+  })
+}
+
+test "an undecided job's duplicate is undecided, and has the same blank limits" with test_tabs {
+  play(() => {
+    (ann, feeder) =
+      (standard_catalog().0, Job { distance: 25, timing: :time(0.2), jerk: :limit(250) })
+    tab = ann.open_tab("/jobs/{ann.send(Server.jobs.add(feeder, "Feeder"))}")
+    tab.click("Duplicate")
+    tab.click("Save")
+    expect tab.title() == "Feeder (copy)"
+    expect values(tab, ["Distance mm", "Timing", "Time s"]) == ["25", "time", "0.2"]
+    expect values(tab, limit_labels) == ["", "", "limit"] and tab.value("Jerk limit m/s³") == "250"
+    tab.click("My jobs")
+    expect column(tab, 5) == ["Undecided", "Undecided"]
+  })
+}
+
+test "a duplicate keeps a curve that's beaten, and says so too" with test_tabs {
+  play(() => {
+    (ann, _, id) = with_pusher()
+    tab = ann.open_tab("/jobs/{id}")
+    tab.type("Jerk", "Any")
+    tab.click("Save changes")
+    duplicate_as(tab, "Copy")
+    expect tab.title() == "Copy" and comes_to_say(tab, "Beaten by Simple harmonic.")
+    tab.click("My jobs")
+    expect column(tab, 4) == ["Modified sine", "Modified sine"]
+    expect column(tab, 5) == ["Beaten", "Beaten"]
+  })
+}
+
+test "the name that's offered ends in (copy) if that fits in 80 characters" with test_tabs {
+  (letter, (length, ending)) = (each("a", "é"), each((73, " (copy)"), (74, ""), (80, "")))
+  play(() => {
+    (ann, name) = (joined("ann"), letter.repeat(length))
+    id = ann.send(Server.jobs.add(pusher, name))
+    tab = ann.open_tab("/jobs/{id}")
+    tab.click("Duplicate")
+    expect tab.value("Name") == name + ending
+    tab.click("Save")
+    expect jobs_of(ann).map(it => Text(it.details.name)) == [name + ending, name]
+    expect tab.address() == "/jobs/{jobs_of(ann)[0].id}" and warnings(tab) == []
+  })
+}
+
+test "a name that's blank or too long is refused and kept, and Cancel adds nothing" with test_tabs {
+  play(() => {
+    ann = joined("ann")
+    tab = open_job(ann, pusher)
+    before = jobs_of(ann)
+    tab.click("Duplicate")
+    for name in [Text(""), "  ", "a".repeat(81)] {
+      tab.type("Name", name)
+      tab.click("Save")
+      expect tab.count(css("dialog .field-error")) == 1 and tab.value("Name") == name
+    }
+
+    expect warnings(tab) == ["Enter a name of up to 80 characters."]
+    tab.click("Cancel")
+    tab.click("Duplicate")
+    expect tab.value("Name") == "Pusher (copy)" and warnings(tab) == []
+    tab.click("Cancel")
+    tab.click("My jobs")
+    expect jobs_of(ann) == before and warnings(tab) == []
+  })
+}
+
+test "Duplicate waits for unsaved changes, and then makes one job though its reply is lost"
+    with test_tabs {
+  (label, text) = each(("Cam speed rpm", "320"), ("Cam speed rpm", "fast"), ("Name", "Lifter"))
+  play(() => {
+    (ann, _, id) = with_pusher()
+    tab = ann.open_tab("/jobs/{id}")
+    if label == "Name" { tab.click("Rename") }
+    tab.type(label, text)
+    expect tab.is_disabled("Duplicate")
+    expect tab.attribute("Duplicate", "title") == "Save your changes first."
+    tab.click("Discard")
+    expect tab.attribute("Duplicate", "title") is none
+
+    tab.click("Duplicate")
+    tab.set_network(:lost_reply(1))
+    tab.click("Save")
+    wait(10s)
+    expect jobs_of(ann).map(it => Text(it.details.name)) == ["Pusher (copy)", "Pusher"]
+    expect tab.title() == "Pusher (copy)" and warnings(tab) == []
+  })
+}
+
+test "if the job is deleted while she names its duplicate, she's told, and nothing is added"
+    with test_tabs {
+  is_on_its_way = each(true, false)
+  play(() => {
+    (ann, _, id) = with_pusher()
+    (tab, other_tab) = (ann.open_tab("/jobs/{id}"), ann.open_tab("/jobs/{id}"))
+    tab.click("Duplicate")
+    tab.type("Name", "Fast pusher")
+    if is_on_its_way {
+      tab.set_network(:late_request(5s))
+      tab.click("Save")
+    }
+
+    other_tab.click("Delete")
+    other_tab.click("Delete it")
+    wait(30s)
+    expect tab.is_visible("You have no such job. It may have been deleted.")
+    expect tab.screen().contains("You had typed: “Fast pusher”")
+    expect jobs_of(ann) == []
   })
 }

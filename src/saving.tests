@@ -23,7 +23,7 @@ fn designer() -> TestClient {
 }
 
 // Every error and notice that's showing, whatever it says.
-fn warnings(tab: BrowserTab) -> List<Text> {
+pub fn warnings(tab: BrowserTab) -> List<Text> {
   tab.texts(css("#notices, .form-error, .field-error")).filter(it => not it.is_blank())
 }
 

@@ -7,6 +7,7 @@ import widgets/dialog
 import ../../src/catalog
 import ../../src/jobs { MyJob }
 import ./choosing { ChoicePanel }
+import ./duplicating { DuplicateButton }
 import ./job_fields { JobFields, describe_move, hide_padding, record_of, texts_of }
 import ./layout { Field, Shell }
 import ./lost_typing
@@ -29,6 +30,7 @@ view JobScreen(id: Text) at "/jobs/{id}" in Shell {
     <button class="ghost" on.click={@is_renaming = true}>
       <Icon name={icons.pencil}/>"Rename"
     </button>
+    <DuplicateButton saved={@saved} curves={@curves} is_unsaved={@is_changed}/>
     <DeleteButton job={@saved}/>
   </header>
   <ChoicePanel saved={@saved} curves={@curves}/>
