@@ -148,6 +148,8 @@ fn duplicate_as(tab: BrowserTab, name: Str) {
 
 fn values(tab: BrowserTab, labels: [Str]) -> List<Text> { labels.map(it => tab.value(it)) }
 
+fn cautions(tab: BrowserTab) -> List<Text> { tab.texts(css("dialog .alert")) }
+
 const limit_labels: [Str] = ["Speed limit m/s", "Acceleration limit m/s²", "Jerk"]
 
 test "a duplicate opens ready to go on with, and then neither job affects the other"
@@ -156,7 +158,7 @@ test "a duplicate opens ready to go on with, and then neither job affects the ot
     (ann, _, id) = with_pusher()
     tab = ann.open_tab("/jobs/{id}")
     tab.click("Duplicate")
-    expect tab.value("Name") == "Pusher (copy)"
+    expect tab.value("Name") == "Pusher (copy)" and cautions(tab) == []
     tab.type("Name", "Fast pusher")
     tab.click("Save")
     for is_reloaded in [false, true] {
@@ -299,5 +301,77 @@ test "if the job is deleted while she names its duplicate, she's told, and nothi
     expect tab.is_visible("You have no such job. It may have been deleted.")
     expect tab.screen().contains("You had typed: “Fast pusher”")
     expect jobs_of(ann) == []
+  })
+}
+
+// ## When the chosen curve has changed
+
+const will_be_undecided =
+  "Modified sine can't be chosen as things stand, so the new job will be undecided."
+
+test "she's told first if the duplicate can't have her curve" with test_tabs {
+  set_time_limit(2m)
+  setback = each(Setback.all)
+  play(() => {
+    (ann, sue, id) = with_pusher()
+    suffer(setback, ann, sue)
+    tab = ann.open_tab("/jobs/{id}")
+    tab.click("Duplicate")
+    expect cautions(tab) == [will_be_undecided]
+    tab.click("Save")
+    tab.click("My jobs")
+    expect column(tab, 5)[0] == "Undecided" and column(tab, 4)[1] == "Modified sine"
+  })
+}
+
+test "a duplicate made after her own edit put the curve over a limit is undecided" with test_tabs {
+  play(() => {
+    (ann, _, id) = with_pusher()
+    tab = ann.open_tab("/jobs/{id}")
+    tab.type("Cam speed rpm", "400")
+    tab.click("Save changes")
+    tab.click("Duplicate")
+    expect cautions(tab) == [will_be_undecided]
+    tab.click("Save")
+    tab.click("My jobs")
+    expect column(tab, 5) == ["Undecided", "Over a limit"]
+  })
+}
+
+test "a duplicate has today's factors, and she's told first if its job warns of them"
+    with test_tabs {
+  counts_jerk = each(true, false)
+  play(() => {
+    ((ann, sue), job) = (standard_catalog(), cam_pusher(if counts_jerk { :finite } else { :any }))
+    (id, mcv) = (ann.send(Server.jobs.add(job, "Pusher")), id_of(ann, "MCV 25"))
+    ann.send(Server.jobs.choose(id, offer_of(ann, "MCV 25", job)))
+    set_jerk(ann, mcv, :factor(100))
+    check_curve(sue, mcv)
+    tab = ann.open_tab("/jobs/{id}")
+    tab.click("Duplicate")
+    caution =
+      "MCV 25's factors have changed since you chose it. The new job will have it as it is today."
+    expect cautions(tab).join("") == if counts_jerk { caution } else { "" }
+    tab.click("Save")
+    expect jobs_of(ann)[0].choice == offer_of(ann, "MCV 25").value.choice
+    tab.click("My jobs")
+    expect column(tab, 5)
+      == ["Still sound", if counts_jerk { "Factors changed" } else { "Still sound" }]
+  })
+}
+
+test "if her curve loses its check while the dialog is open, Save is stopped once" with test_tabs {
+  play(() => {
+    (ann, sue, id) = with_pusher()
+    tab = ann.open_tab("/jobs/{id}")
+    tab.click("Duplicate")
+    tab.type("Name", "Fast pusher")
+    suffer(:check_withdrawn, ann, sue)
+    wait(2s)
+    tab.click("Save")
+    expect jobs_of(ann).size == 1 and tab.count(css("dialog .form-error")) == 1
+    expect cautions(tab) == [will_be_undecided] and tab.value("Name") == "Fast pusher"
+    tab.click("Save")
+    expect tab.title() == "Fast pusher" and jobs_of(ann)[0].choice is none and warnings(tab) == []
   })
 }

@@ -48,6 +48,18 @@ view DuplicateDialog(saved: MyJob, curves: [Listing], on.close) {
     // allow(unchecked-edit): The name is only a suggestion for a new job, and replaces nothing.
     <form on.submit={await save(form)}>
       <h2>"Duplicate this job"</h2>
+      if @curve is some(curve) and saved.choice is some(made) {
+        if @choice is none {
+          <p class="alert warning">
+            "{curve.name} can't be chosen as things stand, so the new job will be undecided."
+          </p>
+        } else if not made.is_current(curve.factors, @job) {
+          <p class="alert warning">
+            "{curve.name}'s factors have changed since you chose it. "
+            "The new job will have it as it is today."
+          </p>
+        }
+      }
       <Field
         label="Name"
         hint="Only you will see it."
