@@ -210,6 +210,7 @@ type Mishap =
 table Work      | button: Str {
   new_job       | "Save"
   changed_job   | "Save changes"
+  duplicate     | "Save"
   new_curve     | "Record"
   changed_curve | "Save"
   remark        | "Post"
@@ -218,6 +219,7 @@ table Work      | button: Str {
 table links_to(work: Work) -> List<Text> {
   :new_job       => ["Compare"]
   :changed_job   => ["My jobs", "Lifter"]
+  :duplicate     => ["My jobs", "Lifter"]
   :new_curve     => ["Catalog", "Record a curve"]
   :changed_curve => ["Catalog", "Harmonic", "Edit"]
   :remark        => ["Catalog", "Harmonic"]
@@ -230,6 +232,7 @@ fn go_to(tab: BrowserTab, work: Work) {
 table entries(work: Work) -> List<(Text, Text)> {
   :new_job       => [("Distance mm", "40"), ("Time s", "0.1"), ("Name", "Pusher")]
   :changed_job   => [("Distance mm", "40"), ("Time s", "0.10")]
+  :duplicate     => [("Name", "Pusher")]
   :new_curve     => [("Name", "Thirds"), ("Speed factor", "1.5"), ("Acceleration factor", "4.5")]
   :changed_curve => [("Speed factor", "1.5"), ("Notes", "From the 1956 tables.\nCheck it!")]
   :remark        => [("Remark", "Is this right?")]
@@ -238,6 +241,7 @@ table entries(work: Work) -> List<(Text, Text)> {
 fn times_saved(work: Work, ann: TestClient) -> Int {
   match work {
     :new_job | :changed_job => saved_jobs(ann).count(it => it.job == pusher.job)
+    :duplicate => saved_jobs(ann).count(it => it.name == "Pusher")
     :new_curve | :changed_curve =>
       ann.send(Server.catalog.list()).count(it => it.factors.speed == 1.5)
     :remark => page_of(ann, id_of(ann, "Harmonic")).history.size - 1
@@ -247,7 +251,10 @@ fn times_saved(work: Work, ann: TestClient) -> Int {
 // Types whatever the form doesn't have already.
 fn fill_in(tab: BrowserTab, work: Work) {
   for (label, text) in entries(work) {
-    if not tab.is_visible(label) { tab.click("Save as a job") }
+    if not tab.is_visible(label) {
+      tab.click(if work is :duplicate { "Duplicate" } else { "Save as a job" })
+    }
+
     if tab.value(label) != text { tab.type(label, text) }
   }
 }
@@ -257,6 +264,7 @@ fn save_decoy(ann: TestClient, work: Work) {
   (id, words) = (id_of(ann, "Harmonic"), entries(work).reversed().map(it => it.1).join(" "))
   match work {
     :new_job => _ = ann.send(Server.jobs.add(Job { distance: 0.1, timing: :time(40) }, "Pusher"))
+    :duplicate => _ = ann.send(Server.jobs.add(pusher.job, "Pusher"))
     :changed_job => {}  // Lifter has the same two numbers, the other way round.
     :new_curve | :changed_curve =>
       rewrite(ann, id, Details { ..details_of("Harmonic", 2, 5), notes: words })
@@ -291,7 +299,7 @@ test "in every form, a failed save says so and loses nothing, and a good one lea
     match mishap {
       :nothing => {}
       :away_by_link | :away_and_back => {
-        if work is :new_job { tab.click("Cancel") }  // Its dialog is in the way of the links.
+        if work is :new_job | :duplicate { tab.click("Cancel") }  // A dialog covers the links.
         tab.click("Your account")
         _ = add_curve(ann, "Parabolic", 2, 4)  // The screen may have changed when she returns.
         if mishap is :away_by_link { go_to(tab, work) } else { tab.back() }
@@ -366,6 +374,19 @@ test "a lost save stays quoted even if its number is in another of the job's fie
     tab.reload()
     wait(30s)
     expect tab.screen().contains("wasn't saved") and tab.screen().contains("You had typed: “40”")
+  })
+}
+
+test "a lost duplicate stays quoted even if it was to have its job's own name" with test_tabs {
+  play(() => {
+    (_, tab) = begin(:duplicate)
+    tab.type("Name", "Lifter")
+    tab.set_network(:lost_request(1))
+    tab.click("Save")
+    tab.reload()
+    wait(30s)
+    dismiss(tab, "Your last change")
+    expect tab.screen().contains("You had typed: “Lifter”")
   })
 }
 

@@ -24,6 +24,23 @@ pub view DuplicateButton(saved: MyJob, curves: [Listing], is_unsaved: Bool) {
   if @is_naming {
     <DuplicateDialog saved={saved} curves={curves} on.close={@is_naming = false}/>
   }
+  if lost_typing.is_in_doubt { <DuplicateOnServer original_id={saved.id}/> }
+}
+
+// The original doesn't count, though a duplicate that keeps its name reads just the same.
+view DuplicateOnServer(original_id: Text) {
+  live my_jobs = Server.jobs.list()
+
+  newest = @my_jobs?.first() else return
+
+  if newest.id == original_id { return }
+
+  <lost_typing.OnServer records={[record_from(original_id, newest.details)]}/>
+}
+
+// The id tells this from a save of the job's own form, which is on the same screen.
+fn record_from(original_id: Text, details: NamedJob) -> List<Text> {
+  record_of(details) + [original_id]
 }
 
 view DuplicateDialog(saved: MyJob, curves: [Listing], on.close) {
@@ -39,6 +56,7 @@ view DuplicateDialog(saved: MyJob, curves: [Listing], on.close) {
   live decision = calls.deciding_on(Duplicate { job: @job, choice: @choice })
 
   fn save(name: JobName) {
+    lost_typing.mark_sent(record_from(saved.id, NamedJob { name, job: @job }), [name])
     id = await Server.jobs.duplicate(saved.id, @decision.seen, name)
     lost_typing.mark_saved([name])
     router.push("/jobs/{id}")
