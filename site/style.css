@@ -51,6 +51,11 @@ h1 { overflow-wrap: anywhere }
 .banner.doubtful { background: var(--warning-soft); --tone: var(--warning) }
 
 /* A job and its results */
+@media (width < 40rem) {
+  .job-actions { width: 100%; --gap: 0.25rem }
+  .job-actions > button { flex: 1 1 auto; padding-inline: 0.25rem }
+}
+.job-actions .alert { overflow-wrap: anywhere }
 .job-form { max-width: none }
 .job-fields { display: grid; grid-template-columns: repeat(auto-fit, minmax(8.5rem, 1fr)); gap: 1rem; align-items: start }
 .job-fields .timing:not([hidden]) { display: contents }

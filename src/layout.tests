@@ -1,6 +1,8 @@
 import test_tabs { css }
 import server/scenarios
 import ../share/job { Job }
+import ./checks { as_seen, check_curve }
+import ./choosing { offer_of }
 import ./compare { stock_catalog }
 import ./curves { add_curve }
 import ./jobs { pusher }
@@ -30,6 +32,27 @@ test "every screen fits a phone and a tablet, even with the longest names"
       expect not tab.overflows_horizontally(css("html"))
       expect not tab.bounding_box("People").overlaps(tab.bounding_box("Your account"))
     }
+  })
+}
+
+test "a job's three buttons share a row on a phone, and Duplicate's dialog fits too"
+    with scenarios, test_tabs {
+  width = each(320, 360, 500)
+  play(() => {
+    ((ann, sue), curve_name) = (stock_catalog(), "W".repeat(60))
+    curve = add_curve(ann, curve_name, 1.2, 4)
+    check_curve(sue, curve)
+    job = ann.send(Server.jobs.add(pusher, "W".repeat(80)))
+    ann.send(Server.jobs.choose(job, offer_of(ann, curve_name)))
+    ann.send(Server.curves.retire(as_seen(ann, curve)))
+    tab = ann.open_tab("/jobs/{job}")
+    tab.resize(width, 800)
+    boxes = ["Rename", "Duplicate", "Delete"].map(it => tab.bounding_box(it))
+    expect boxes.all(it => it.y == boxes[0].y and it.x >= 0.0 and it.x + it.width <= F64(width))
+    expect not boxes[0].overlaps(boxes[1]) and not boxes[1].overlaps(boxes[2])
+
+    tab.click("Duplicate")
+    for part in ["dialog", "dialog .alert"] { expect not tab.overflows_horizontally(css(part)) }
   })
 }
 

@@ -27,11 +27,13 @@ view JobScreen(id: Text) at "/jobs/{id}" in Shell {
       <h1>{@saved.details.name}</h1>
       <p>"{describe_move(@saved.details.job)}. Only you can see this job."</p>
     </hgroup>
-    <button class="ghost" on.click={@is_renaming = true}>
-      <Icon name={icons.pencil}/>"Rename"
-    </button>
-    <DuplicateButton saved={@saved} curves={@curves} is_unsaved={@is_changed}/>
-    <DeleteButton job={@saved}/>
+    <div class="row job-actions">
+      <button class="ghost" on.click={@is_renaming = true}>
+        <Icon name={icons.pencil}/>"Rename"
+      </button>
+      <DuplicateButton saved={@saved} curves={@curves} is_unsaved={@is_changed}/>
+      <DeleteButton job={@saved}/>
+    </div>
   </header>
   <ChoicePanel saved={@saved} curves={@curves}/>
   <form
