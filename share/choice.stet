@@ -31,6 +31,21 @@ pub fn Choice.renewed(self, status: Status, factors: Factors, job: Job) -> Choic
   if status is :checked and suits { Choice { curve_id: @curve_id, factors } } else { none }
 }
 
+pub proof fn duplicating_does_no_harm(made: Choice, curve: Listing, catalog: [Listing], job: Job) {
+  spec renewed = made.renewed(curve.status, curve.factors, job)
+  spec concern = made.concern(curve, catalog, job)
+
+  // She never loses a curve that's sound or just beaten, and is told the same about it.
+  claim if concern is none | some(:beaten) {
+    renewed is some(kept)
+      and kept.curve_id == made.curve_id
+      and kept.concern(curve, catalog, job) == concern
+  }
+
+  // A new job never begins with a graver warning than that.
+  claim if renewed is some(kept) { kept.concern(curve, catalog, job) is none | some(:beaten) }
+}
+
 // Returns the gravest reason to think again, if there's any. `curve` is the chosen one as it is
 // now.
 pub fn Choice.concern(self, curve: Listing, catalog: [Listing], job: Job) -> Concern? {

@@ -56,6 +56,22 @@ export mutation duplicate(
   seen: Seen<Duplicate>,
   name: JobName,
 ) -> Text {
+  spec shown = seen.value
+  claim succeeds
+    == (access.own_job(old db, user, id) is some(was) and duplicate_of(was, old db) == shown)
+  claim if succeeds {
+    access.own_job(db, user, result)
+      == SavedJob { details: NamedJob { name, job: shown.job }, choice: shown.choice }
+  }
+
+  // No job that's already saved is touched, whoever's it is.
+  claim if succeeds {
+    not (old db.jobs).has((user.id, result))
+      and db.jobs.differs_only_at(old db.jobs, (user.id, result))
+  } else {
+    identical(db.jobs, old db.jobs)
+  }
+
   original = access.job(db, user, id)
   job = original.details.job
   var choice: Choice? = none
@@ -68,6 +84,17 @@ export mutation duplicate(
   (new_id, details) = (tx.new_id(), NamedJob { name, job })
   db.jobs.insert((user.id, new_id), Private(user.id, SavedJob { details, choice }))
   new_id
+}
+
+// The rule in NOTES.md. This is none if the chosen curve is missing, though none is ever deleted.
+spec fn duplicate_of(original: SavedJob, db: State) -> Duplicate? {
+  job = original.details.job
+  made = original.choice else return Duplicate { job, choice: none }
+  curve = try db.curves.row(made.curve_id)
+  factors = curve.details.factors
+  can_be_chosen = curve.status() is :checked and formulas.suits(job, factors)
+  if not can_be_chosen { return Duplicate { job, choice: none } }
+  Duplicate { job, choice: Choice { curve_id: made.curve_id, factors } }
 }
 
 export mutation update(user: User, edit db: State, id: Text, change: Edit<NamedJob>) -> NamedJob {

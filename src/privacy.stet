@@ -1,12 +1,12 @@
 // Proves that nobody learns anything of a colleague's saved jobs. Each function makes a call before
 // and after such a job changes, and finds no difference, even in a refusal. They never run.
 import calls { Edit, Seen }
-import server/backend { User }
+import server/backend { Tx, User }
 import server/private_rows { Private }
 import ./account
 import ./catalog
-import ./jobs { MyJob, Offer }
-import ./saved_job { NamedJob, SavedJob }
+import ./jobs { Duplicate, MyJob, Offer }
+import ./saved_job { JobName, NamedJob, SavedJob }
 import ./standard_curves
 import ./state { State }
 
@@ -53,7 +53,7 @@ pub fn listing_tells_nothing(db: State, user: User, hidden: JobChange) -> ProofO
   agree(db, hidden, it => jobs.list(user, it))
 }
 
-// Each mutation that names a saved job.
+// Each mutation that changes a saved job.
 pub type Write =
   | update(id: Text, change: Edit<NamedJob>)
   | delete(Seen<MyJob>)
@@ -88,6 +88,26 @@ pub fn writing_tells_nothing(
   // allow(lost-edit): Only the reply matters.
   after = outcome(() => reply_to(edit changed, user, write))
   proof_only(identical(before, after))
+}
+
+pub fn duplicating_tells_nothing(
+  db: State,
+  user: User,
+  tx: Tx,
+  id: Text,
+  seen: Seen<Duplicate>,
+  name: JobName,
+  hidden: JobChange,
+) -> ProofOnly<Bool> fails nothing {
+  claim result
+
+  if hidden.owner_id == user.id { return proof_only(true) }
+  agree(db, hidden, it => {
+    var tried_db = copy it, tried_tx = copy tx
+
+    // allow(lost-edit): Only the reply matters.
+    jobs.duplicate(user, edit tried_db, edit tried_tx, id, seen, name)
+  })
 }
 
 // Add each new query that reads the store to these.
