@@ -218,6 +218,7 @@ test "a duplicate keeps a curve that's beaten, and says so too" with test_tabs {
     tab.click("Save changes")
     duplicate_as(tab, "Copy")
     expect tab.title() == "Copy" and comes_to_say(tab, "Beaten by Simple harmonic.")
+    expect warnings(tab) == []
     tab.click("My jobs")
     expect column(tab, 4) == ["Modified sine", "Modified sine"]
     expect column(tab, 5) == ["Beaten", "Beaten"]
@@ -279,6 +280,27 @@ test "Duplicate waits for unsaved changes, and then makes one job though its rep
     wait(10s)
     expect jobs_of(ann).map(it => Text(it.details.name)) == ["Pusher (copy)", "Pusher"]
     expect tab.title() == "Pusher (copy)" and warnings(tab) == []
+  })
+}
+
+test "typing that left the job as it's saved raises no warning on its duplicate" with test_tabs {
+  is_hidden = each(true, false)
+  play(() => {
+    tab = open_job(joined("ann"), pusher)
+    if is_hidden {
+      tab.type("Timing", "By time")
+      tab.type("Time s", "3")
+      tab.type("Timing", "By cam angle")
+    } else {
+      for speed in ["320", "300"] { tab.type("Cam speed rpm", speed) }
+    }
+
+    tab.click("Duplicate")
+    expect values(tab, ["Distance mm", "Timing", "Cam speed rpm"]) == ["40", "cam", "300"]
+    tab.click("Save")
+    expect tab.title() == "Pusher (copy)" and warnings(tab) == []
+    tab.back()
+    expect tab.title() == "Pusher" and warnings(tab) == [] and not tab.is_visible("Save changes")
   })
 }
 

@@ -10,14 +10,17 @@ import ./job_fields { record_of }
 import ./layout { Field }
 import ./lost_typing
 
-pub view DuplicateButton(saved: MyJob, curves: [Listing], is_unsaved: Bool) {
+pub view DuplicateButton(saved: MyJob, curves: [Listing], is_unsaved: Bool, on.open) {
   var is_naming = false
 
   <button
     class="ghost"
     disabled={is_unsaved}
     title={if is_unsaved { "Save your changes first." }}
-    on.click={@is_naming = true}
+    on.click={
+      on.open()
+      @is_naming = true
+    }
   >
     <Icon name={icons.copy_plus}/>"Duplicate"
   </button>

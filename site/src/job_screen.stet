@@ -18,6 +18,10 @@ view JobScreen(id: Text) at "/jobs/{id}" in Shell {
   live curves = await Server.catalog.list()
   var draft = Draft.of(@saved.details).preset((edit details) => hide_padding(edit details.job))
   var is_renaming = false
+
+  // Duplicate starts the form afresh, when it has no changes to lose. Otherwise a number that was
+  // changed and changed back would be quoted as unsaved as the new job opens.
+  var fresh_starts = 0
   live typed_job = @draft.job.value()
   live is_changed = @draft.value() != @saved.details
 
@@ -31,7 +35,12 @@ view JobScreen(id: Text) at "/jobs/{id}" in Shell {
       <button class="ghost" on.click={@is_renaming = true}>
         <Icon name={icons.pencil}/>"Rename"
       </button>
-      <DuplicateButton saved={@saved} curves={@curves} is_unsaved={@is_changed}/>
+      <DuplicateButton
+        saved={@saved}
+        curves={@curves}
+        is_unsaved={@is_changed}
+        on.open={@fresh_starts += 1}
+      />
       <DeleteButton job={@saved}/>
     </div>
   </header>
@@ -39,7 +48,7 @@ view JobScreen(id: Text) at "/jobs/{id}" in Shell {
   <form
     class="card job-form"
     edits={edit @draft}
-    key={id}
+    key={(id, @fresh_starts)}
     data-validate-on-blur=""
     on.submit={
       typed = texts_of(@draft.job) + [Text(@draft.name.text())]
