@@ -363,6 +363,32 @@ A lost jerk is taken to have been saved
   +
   by test src/saving.tests --only differs
 
+# Duplicating, where only tests look.
+
+Duplicate works while just the name is unsaved
+  in site/src/job_screen.stet
+  - is_unsaved={@is_changed}
+  + is_unsaved={@typed_job != @saved.details.job}
+  by test src/duplicating.tests
+
+Duplicate leaves typing that was changed back to be quoted
+  in site/src/job_screen.stet
+  - @fresh_starts += 1
+  + @fresh_starts += 0
+  by test src/duplicating.tests
+
+A duplicate's dialog warns of a jerk that doesn't count
+  in site/src/duplicating.stet
+  - not made.is_current(curve.factors, @job)
+  + made.factors != curve.factors
+  by test src/duplicating.tests
+
+A lost duplicate is taken for saved if it keeps its job's name
+  in site/src/duplicating.stet
+  - newest.id == original_id
+  + newest.id == ""
+  by test src/saving.tests --only duplicate
+
 # In the proved code, to show that the claims aren't empty.
 
 Proved: a meter has too few microns
@@ -471,4 +497,22 @@ Proved: whoever last changed a jerk may check it
   in src/curve.stet
   - curve.jerk_setter_id = editor_id
   + curve.jerk_setter_id = @author_id
+  by prove
+
+Proved: a duplicate loses a curve that's sound
+  in share/choice.stet
+  - status is :checked and suits
+  + status is :checked and suits and job.counts_jerk()
+  by prove share/choice.stet
+
+Proved: a duplicate replaces its job
+  in src/jobs.stet
+  - db.jobs.insert((user.id, new_id),
+  + db.jobs.remove((user.id, id)); db.jobs.insert((user.id, new_id),
+  by prove
+
+Proved: trying to duplicate gives away a colleague's job
+  in src/jobs.stet
+  - original = access.job(db, user, id)
+  + original = access.job(db, user, id) catch e { if db.jobs.has(("ann", id)) { fail calls.forbidden("No.") }; fail e }
   by prove
