@@ -1,6 +1,6 @@
 # The Motion Curve Handbook
 
-A cam designers' shared catalog of motion curves. Designers record each curve's two factors and its jerk, and a senior colleague checks them. Describe a move, by its time or by a cam's angle and speed, and the app scales every curve to it, plots those within your limits, and highlights the ones that no checked curve beats. A job can also ask for finite jerk, or limit it. You can save a job privately and choose a curve for it, and it will warn you if that curve later changes.
+A cam designers' shared catalog of motion curves. Designers record each curve's two factors and its jerk, and a senior colleague checks them. Describe a move, by its time or by a cam's angle and speed, and the app scales every curve to it, plots those within your limits, and highlights the ones that no checked curve beats. A job can also ask for finite jerk, or limit it. You can save a job privately and choose a curve for it, and it will warn you if that curve later changes. To try a variant of a saved job, duplicate it.
 
     ADMIN_EMAIL=you@example.com ADMIN_PASSWORD=a-long-password stet run --watch
 
@@ -23,7 +23,8 @@ It shows these of today's queries and mutations (src/):
 - Exactly a curve's author and the seniors are allowed to edit it, unless it's retired. That an allowed edit or a new curve is then accepted, and that an edit saves what was typed, are only tested.
 - The catalog passes on every curve once, with its saved name, factors, jerk and status. So does a curve's page, with just the actions that the reader may take. The queue has just the curves that await a check.
 - A curve can be chosen exactly when it's checked, within the job's limits and smooth enough, and the job, the factors and the jerk are as she saw them. It may be beaten. Editing a job keeps its choice. Saving, editing or deleting a job, or changing its choice, touches no other job.
-- Saving, changing or deleting a job makes no difference to what anyone else gets from a query of the catalog or of jobs, or from trying to change, delete or choose for a job. That includes refusals (src/privacy.stet). It doesn't cover the other exports, or timing.
+- Exactly its owner can duplicate a job, if its numbers and the choice that the duplicate would get are as she saw them. The duplicate has the name that she sent and the job's distance, timing, limits and jerk. It has the job's curve, with today's factors, exactly when that could be chosen today, and is otherwise undecided. Duplicating changes no saved job, and a refusal adds none. That the duplicate is listed first is only tested.
+- Saving, changing or deleting a job makes no difference to what anyone else gets from a query of the catalog or of jobs, or from trying to change, duplicate, delete or choose for a job. That includes refusals (src/privacy.stet). It doesn't cover the other exports, or timing.
 
 It shows these for every catalog and every job (share/):
 - Each peak is the brief's formula, rounded up in its fourth decimal. A curve is over a limit exactly when its unrounded peak is, and the right limit is named. That covers the units and a cam's time, which share/formulas.stet works out for itself. Comparing never overflows or panics.
@@ -32,6 +33,7 @@ It shows these for every catalog and every job (share/):
 - The curve that's named as beating another is itself worth considering, and neither of its peaks is higher. Where jerk counts, nor is its peak jerk. If any checked curve is within the limits and smooth enough, some curve is worth considering.
 - The curves that a check is said to set aside are just those that aren't retired, are unbeaten now, and would be beaten by it. That holds both where jerk counts and where it doesn't.
 - A chosen curve raises no concern exactly when its factors are unchanged and it's worth considering. Otherwise it raises the first that's true of: retired, over a limit, not smooth enough, new factors, unchecked and beaten. A new jerk is a new factor only where jerk counts.
+- A duplicate keeps a curve that raises no concern or is just beaten, and says the same of it. It never begins with any other concern.
 
 The proofs take on trust Stet's store, and its word for who is calling and in what role. They stop at what a function returns, and say nothing of how that's sent or drawn.
 
@@ -42,9 +44,9 @@ The proofs take on trust Stet's store, and its word for who is calling and in wh
 ## What's only tested
 - All that the page shows, including the names of people and the order of lists. Tests read back the tables, the shortlist and the download, and hold the plot's dots against its axes.
 - That a visitor gets nothing but the calls for signing in, and that no export at all gives away a saved job. src/access.tests finds each export by itself.
-- That a save which works leaves no warning, and that one which fails says so and keeps what was typed. src/saving.tests tries that for jobs, curves and remarks.
+- That a save which works leaves no warning, and that one which fails says so and keeps what was typed. src/saving.tests tries that for jobs, duplicates, curves and remarks.
 - That Compare keeps each field through links, Back and reloads (src/keeping.tests), and that a name's spaces are tidied before it's compared with the others.
-- The running server, against a plain model of a curve (src/model.tests). That has out-of-date pages, changes of role, restarts and three people acting at once. Each race runs about 200 times. Other tests lose replies and crash the server.
+- The running server, against a plain model of a curve (src/model.tests). That has out-of-date pages, changes of role, restarts and three people acting at once. Each race runs about 200 times. Other tests lose replies, crash the server, and duplicate a job while it's being edited or deleted.
 - The standard curves' factors and jerks, from each curve's acceleration, and the warning about impossible factors, against moves that are worked out a step at a time. The warning about a jerk factor below 32 is tested at that edge.
 - That data from before there were jerks opens with its checks, history and choices. src/upgrade.tests starts on a store that that release wrote, which is in test/before_jerks/.
 - Accounts, invitations and roles.
