@@ -11,38 +11,49 @@ To try it, create a second account and press **Add the standard curves**. Then s
 [NOTES.md](NOTES.md) has the rules.
 
 ## What's proved
-`stet prove` shows these for every mutation, including any that's added later, and the server also tests them at each save (src/state.stet).
-- Nobody checks an entry that she recorded, or in which she was the last to change either factor or the jerk. Only a senior or an admin gives a check, and only in her own name. This goes by accounts, so any senior who joins or invites herself at a second address can get round it.
+`stet prove` shows the rules below. They're about the server and the arithmetic of a comparison. The proofs don't cover the page, so how it reads what you type and shows the answers is only tested. They also trust Stet's store, and its word for who is calling and in what role.
+
+**Every save keeps these rules,** even one from a feature that's added later. The server also tests them as it saves (src/state.stet).
+- Nobody checks a curve that she recorded, or in which she was the last to change either factor or the jerk. This goes by accounts, so a senior who joins or invites herself at a second address can get round it.
+- Only a senior or an admin gives a check, and only in her own name.
 - Changing either factor or the jerk removes the check. Otherwise a check ends only when the curve is retired or a senior withdraws it, so a new name or new notes keep it.
-- A retired curve has no check, and has none when it's restored. A new release also tests the saved curves for the first of those, and won't start if one fails.
-- Only its author or a senior changes a curve, and its author stays the same. No curve is deleted, each change adds a line to its history, and no line is rewritten. The line says truly who did what, and when. That it quotes a remark or a reason as it was typed is only tested.
-- Only its owner changes a saved job. At the moment that a curve is chosen, it's checked, within the job's limits and smooth enough for it.
+- A retired curve has no check, and has none when it's restored. A new release won't start if a saved curve is both retired and checked.
+- Only its author or a senior changes a curve, and its author stays the same. No curve is deleted.
+- Each change to a curve adds a line to its saved history, which says truly who did what, and when. No line is rewritten.
+- Only its owner changes a saved job.
+- At the moment that a curve is chosen, it's checked, within the job's limits and smooth enough for it.
 
-It shows these of today's queries and mutations (src/):
-- Checking, withdrawing a check, retiring and restoring each work exactly when NOTES.md allows that person to, and the curve hasn't been saved since the entry that she sent. Each then gives that curve its new status, and changes no other. Any later mutation that gives a check through `State.save_curve` has to compare the entry first too.
-- Exactly a curve's author and the seniors are allowed to edit it, unless it's retired. That an allowed edit or a new curve is then accepted, and that an edit saves what was typed, are only tested.
-- The catalog passes on every curve once, with its saved name, factors, jerk and status. So does a curve's page, with just the actions that the reader may take. The queue has just the curves that await a check.
-- A curve can be chosen exactly when it's checked, within the job's limits and smooth enough, and the job, the factors and the jerk are as she saw them. It may be beaten. Editing a job keeps its choice. Saving, editing or deleting a job, or changing its choice, touches no other job.
-- Exactly its owner can duplicate a job, if its numbers and the choice that the duplicate would get are as she saw them. The duplicate has the name that she sent and the job's distance, timing, limits and jerk. It has the job's curve, with today's factors, exactly when that could be chosen today, and is otherwise undecided. Duplicating changes no saved job, and a refusal adds none. That the duplicate is listed first is only tested.
-- Saving, changing or deleting a job makes no difference to what anyone else gets from a query of the catalog or of jobs, or from trying to change, duplicate, delete or choose for a job. That includes refusals (src/privacy.stet). It doesn't cover the other exports, or timing.
+**The server does these things** (src/).
+- It checks a curve, withdraws a check, retires or restores exactly when NOTES.md allows that person to, and the curve hasn't changed since she saw it. That curve gets its new status, and no other curve changes. A later feature that gives a check through `State.save_curve` has to compare the curve with what the senior saw, too.
+- A curve's author and the seniors may edit it, unless it's retired. Nobody else may.
+- The catalog lists every curve once, with its saved name, factors, jerk and status. A curve's page has the same, and offers just the actions that its reader may take. The queue has just the curves that await a check.
+- A curve can be chosen exactly when it's checked, within the job's limits and smooth enough, and the job, the factors and the jerk are as the designer saw them. It may be beaten.
+- Editing a job keeps its choice. Saving, editing, duplicating or deleting a job, or changing its choice, changes no other job.
+- A job's owner can duplicate it, unless its numbers or the curve that the duplicate would get have changed since she saw them. Nobody else can, and a refusal adds no job.
+- A duplicate has the name that she gave it, and the job's distance, timing, limits and jerk. It has the job's curve, with today's factors, if that could be chosen today. Otherwise it's undecided.
+- Nobody learns anything of a colleague's jobs by reading the catalog or her own jobs, or by trying to open, change, duplicate, delete or choose for a job, even from a refusal (src/privacy.stet). This doesn't cover other requests, or how long a reply takes.
 
-It shows these for every catalog and every job (share/):
-- Each peak is the brief's formula, rounded up in its fourth decimal. A curve is over a limit exactly when its unrounded peak is, and the right limit is named. That covers the units and a cam's time, which share/formulas.stet works out for itself. Comparing never overflows or panics.
-- Peak jerk is the jerk factor times distance over time cubed, rounded up in the same way, and it never overflows. Writing it out in digits is only tested. Under "Finite" or a limit, a curve within the other limits is "Not smooth enough" exactly when it has no jerk factor or its unrounded peak is over the jerk limit, and the right reason is given. Such a curve is never highlighted, and sets aside no curve that suits the job.
-- A curve that's within the limits and smooth enough is beaten exactly when a checked curve is no worse on both exact peaks, is better on one and, where jerk counts, has a peak jerk that's no higher. It's worth considering exactly when it's checked and unbeaten too. Under "Any", jerk affects no verdict. Every curve that isn't retired gets a verdict.
-- The curve that's named as beating another is itself worth considering, and neither of its peaks is higher. Where jerk counts, nor is its peak jerk. If any checked curve is within the limits and smooth enough, some curve is worth considering.
-- The curves that a check is said to set aside are just those that aren't retired, are unbeaten now, and would be beaten by it. That holds both where jerk counts and where it doesn't.
-- A chosen curve raises no concern exactly when its factors are unchanged and it's worth considering. Otherwise it raises the first that's true of: retired, over a limit, not smooth enough, new factors, unchecked and beaten. A new jerk is a new factor only where jerk counts.
-- A duplicate keeps a curve that raises no concern or is just beaten, and says the same of it. It never begins with any other concern.
+Some of the server's work around those rules is only tested:
+- That a new curve, or an allowed edit of a curve or a job, is accepted, and that an edit, a remark or a reason is saved as it was typed.
+- That a curve's page is sent its true history, and the name of the senior who checked it.
 
-The proofs take on trust Stet's store, and its word for who is calling and in what role. They stop at what a function returns, and say nothing of how that's sent or drawn.
+**For every catalog and every job,** the comparison keeps these rules (share/).
+- Peak speed, acceleration and jerk each follow their formula in NOTES.md, with the right units and cam time, and are rounded up in the fourth decimal. The arithmetic never overflows or crashes.
+- Every curve that isn't retired gets a verdict.
+- A curve is "Over a limit" exactly when its unrounded speed or acceleration is, and the right limit is named.
+- Jerk counts if the job's jerk is "Finite" or a limit. A curve within the other limits is then "Not smooth enough" exactly when it has no jerk factor or its unrounded peak is over the jerk limit, and the right reason is given. It's never highlighted, and sets aside no curve that suits the job. Under "Any", jerk affects no verdict.
+- A curve that's within the limits and smooth enough is beaten exactly when a checked curve is no worse on both unrounded peaks, is better on one and, where jerk counts, has no higher a peak jerk. It's worth considering exactly when it's checked and unbeaten.
+- The curve that's named as beating another is itself worth considering, and is no higher on any peak that counts. If any checked curve is within the limits and smooth enough, some curve is worth considering.
+- When a curve "will set aside" others once it's checked, those are just the ones that it would beat, of those that are unbeaten now and aren't retired. That holds whether or not jerk counts.
+- A chosen curve has no warning exactly when its factors are unchanged and it's worth considering. Otherwise it has the first of these that's true: retired, over a limit, not smooth enough, new factors, unchecked, beaten. A new jerk is a new factor only where jerk counts.
+- If a job's curve has no warning, or is just beaten, its duplicate keeps the curve and says the same. A duplicate never begins with any other warning, so it doesn't repeat "Factors changed".
 
 ## What's checked at run time
-- Only a senior sets someone else's name, and no two curves share a name. A save that broke either would be refused.
+- Only a senior sets someone else's name, and no two curves share a name. A save that broke either would be refused. Two names can still look the same, if they differ by an invisible character or a look-alike letter ([REVIEWS.md](REVIEWS.md)).
 - Each number and text is tested against its range as it arrives.
 
 ## What's only tested
-- All that the page shows, including the names of people and the order of lists. Tests read back the tables, the shortlist and the download, and hold the plot's dots against its axes.
+- All that the page shows, including the names of people, the order of lists, and the shortlist's labels and percentages. Tests read back the tables, the shortlist and the download, and hold the plot's dots against its axes.
 - That a visitor gets nothing but the calls for signing in, and that no export at all gives away a saved job. src/access.tests finds each export by itself.
 - That a save which works leaves no warning, and that one which fails says so and keeps what was typed. src/saving.tests tries that for jobs, duplicates, curves and remarks.
 - That Compare keeps each field through links, Back and reloads (src/keeping.tests), and that a name's spaces are tidied before it's compared with the others.
