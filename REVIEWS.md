@@ -49,3 +49,57 @@ These keep to NOTES.md, but could hurt a user. I saw each one.
   that was cut short, on which it refused to start.
 - About 2,300 curves, 800 jobs and 100 edits of full-length notes. Apart from To check, each screen
   that I timed opened in 2 s or less.
+
+## 2027-01-08, at 90eb431
+This looked where the review above didn't. The code is the same, so its bug and its points stand.
+
+### Bugs
+1. **With two tabs open, Compare refuses a good number that it kept.**
+   - Input: on Compare, with its time of 0.2 s, Ann picks "By cam angle" and types 120 and 300. She
+     opens the Catalog in a second tab. In the first, she picks "By time" and types 0.7. In the
+     second, she goes to Compare, reloads, and picks "By time".
+   - Right answer: the comparison for 50 mm in 0.2 s, as she gets if she leaves the first tab alone.
+     NOTES.md says that Compare keeps even a hidden field through a reload, and that each tab has
+     its own job.
+   - What it did: Time showed 0.2, but the results were faded under "Finish describing the job to
+     compare curves." Save as a job said of that 0.2, "Enter a plain number such as 1.5000, with at
+     most 4 decimal places." Another reload and a new tab were faded too, until she retyped 0.2.
+     A hidden jerk limit of 500 went the same way, once the first tab had changed its own to 700.
+2. **Searching a table for a warning that it shows finds nothing.**
+   - Input: Ann's My jobs has rows that say "Factors changed", "No longer checked", "Still sound"
+     and "Undecided". She searches it for each of those. Then, on Pusher (40 mm in 120° at 300 rpm,
+     1.25 m/s, 60 m/s², "Finite"), she searches "Every curve in this job" for "Not smooth enough".
+   - Right answer: the rows that show those words. The searches go by those columns, since "Over a
+     limit" and "Worth considering" find their curves, and "changed" finds its job.
+   - What it did: all five found nothing, so she could conclude that no job has lost its check.
+     "unchecked", which My jobs never shows, found that job. "Not smooth" found the three curves.
+
+### For the owner to decide
+I saw each of these. None breaks NOTES.md.
+- **A disabled admin can get back in through an invitation that she sent earlier.** Cy invited her
+  second address as an admin, and was then disabled. The link still worked, and made her an admin
+  again. It lasts a week, and People lists the invitation but not who sent it.
+- **To check moves under the pointer when another senior checks a curve.** The next curve's button
+  takes the place of the one that Sue was about to press. A press within 0.6 s was stopped in six
+  tries out of seven, but one after 0.8 s or 1 s checked that next curve. A toast names it.
+- **Sorting My jobs by Today mixes "Undecided" with "Still sound".**
+- **Over plain HTTP on a local network, six windows in view at once hold up a save.** It took 13 s
+  with six, and under 1 s with five. Ten tabs in one window were fine.
+
+### What I tried, and found right
+All of it was on the built server, with the page in Chromium.
+- A shared computer: signing out with four tabs open, Back afterwards, and a colleague signing in
+  once a session had ended or its cookie had gone. Nobody saw another's job.
+- A session that ends while a job is being named, a 70 s outage with a job open, typing during a
+  slow save, and a double click or a second Enter on Mark as checked.
+- Coming back to a half-edited curve that a colleague has since changed, clashing edits of a jerk,
+  a check that goes while its withdrawal is being typed, and the history's view of changed notes.
+- Accounts: a senior who reinvites or deletes an invited admin, a link used twice, a reset for a
+  disabled member, a new password's effect on other sessions, two admins demoting each other at
+  once, and an ADMIN_EMAIL that a designer already has.
+- Names that are only Unicode spaces, names in other scripts, nonsense in the catalog's address,
+  plots with most or all curves over a limit, and a shortlist of 401 curves.
+- A release with `anyone_may_join` set to `false`, on data from an open one, from an invitation
+  through to signing in. Also DATA_THERE with no store, and a second server on the same folder.
+
+I couldn't try `stet deploy docker` or out/backup, since this copy of Stet lacks its extra tools.
