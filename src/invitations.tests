@@ -1,5 +1,6 @@
 // What becomes of an invitation when its sender loses her rights.
-import server/scenarios { TestClient, anonymous, checkpoint, kill, start }
+import test_tabs { css }
+import server/scenarios { becomes_true, TestClient, anonymous, checkpoint, kill, start }
 import ./account { mailed_code, signed_in }
 import ./main { play }
 import ./people { id_of, invited }
@@ -27,6 +28,25 @@ pub fn accept(code: Str) -> Bool {
 
 fn everyone(staff: TestClient) -> List<Text> {
   staff.send(Server.people.list()).map(it => copy it.name).sorted()
+}
+
+test "People says who each invitation is from, until it's accepted" with test_tabs {
+  play(() => {
+    (admin, cy, sue) = (signed_in("admin"), invited("cy", :admin).0, invited("sue", :senior).0)
+    _ = (invite(cy, "di", :admin), invite(sue, "flo"))
+    expect accept(invite(cy, "ed"))
+    tab = admin.open_tab("/people")
+    expect tab.texts(css(".list small")) == [
+      "admin",
+      "admin",
+      "senior",
+      "admin, invited by cy",
+      "designer, invited by sue",
+      "designer",
+    ]
+    tab.click("Make flo@example.com senior")
+    expect tab.is_visible("senior, invited by Admin")
+  })
 }
 
 test "disabling an admin ends her unused invitations for good, and no others" {

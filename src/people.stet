@@ -32,6 +32,7 @@ pub data Person {
   email: Text,
   role: Role,
   is_invited: Bool,
+  inviter: Text?,
   is_disabled: Bool,
   may_change: Bool,
 }
@@ -43,6 +44,9 @@ export query list(staff: Staff) -> List<Person> {
     email: member.name,
     role: roles.with_rank(member.role),
     is_invited: member.invited,
+    inviter: database.state().inviters
+      .get(member.id)
+      .map(id => account.name_of(database.state(), id)),
     is_disabled: member.disabled,
     may_change: member.role < staff.role
       or (member.role == staff.role and staff.role >= Role.admin.rank() and member.id != staff.id),
@@ -65,6 +69,7 @@ Invitation is backend.Change {
     member = password_reset.invite(edit tx, @email, members.as_staff(staff), database)
     members.set_role(edit tx, member.id, @role.rank(), members.as_staff(staff), database)
     db.names.put(member.id, @name)
+    db.inviters.put(member.id, tx.user_id)
   }
 }
 
@@ -72,11 +77,16 @@ Invitation is backend.Change {
 export mutation withdraw(staff: Staff, edit db: State, edit tx: Tx, id: Text) {
   members.withdraw_invitation(edit tx, id, members.as_staff(staff), database)
   db.names.remove(id)
+  db.inviters.remove(id)
 }
 
-export mutation set_role(staff: Staff, edit _db: State, edit tx: Tx, id: Text, role: Role) {
+// Whoever changes an invitation's role takes it over.
+export mutation set_role(staff: Staff, edit db: State, edit tx: Tx, id: Text, role: Role) {
   roles.check_at_least(staff.role, :admin)
+  before = tx.members.get(id)
   members.set_role(edit tx, id, role.rank(), members.as_staff(staff), database)
+  was = before else panic("set_role refuses an unknown id")
+  if was.invited and role.rank() != was.role { db.inviters.put(id, tx.user_id) }
 }
 
 // For someone who has left. They're signed out and can't sign in, and their rows stay.

@@ -24,6 +24,10 @@ pub type State {
 
   // By the owner's id, and then by the job's.
   pub jobs: store.Table<(Text, Text), Private<SavedJob>> = store.Table(),
+
+  // The id of whoever each unused invitation is from, by the invitee's id. One from before this was
+  // saved has no row.
+  pub inviters: store.Table<Text, Text> = store.Table(),
 }
 
 pub State is store.Tables
@@ -79,11 +83,14 @@ pub State is saved_state.Stored {
   // This runs after every change, and if a rule is broken, nothing is saved. Each `proved require`
   // also has `stet prove` show that no mutation can break that rule.
   fn rules(before: State, after: State, edit tx: saved_state.Tx) {
-    State { names, curves, history, jobs } = after
+    State { names, curves, history, jobs, inviters } = after
     is_senior = tx.role >= Role.senior.rank()
 
     only_own_name = names.all_changes(before.names, (member_id, _, _) => member_id == tx.user_id)
     tx.guard_rule("only a senior can set someone else's name", only_own_name or is_senior)
+
+    is_own_invitation = inviters.all_new_values(before.inviters, id => id, id => id == tx.user_id)
+    tx.guard_rule("nobody sends an invitation in another's name", is_own_invitation)
 
     is_credited = curves.all_changes(before.curves, (_, was, now) => {
       curve_rules.credits_truly(was, now, tx.user_id)

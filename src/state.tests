@@ -100,6 +100,11 @@ test "only a senior can set someone else's name" {
   expect broken_rule("sue", :senior, db => db.names.put("ann", "Ann")) == ""
 }
 
+test "nobody sends an invitation in another's name" {
+  expect broken_rule("sam", :admin, db => db.inviters.put("flo", "sue"))
+    == "nobody sends an invitation in another's name"
+}
+
 test "an entry and its factors bear their makers' names" {
   rule = "an entry and its factors bear their makers' names"
   expect broken_by_adding("bo", curve_by("bo")) == ""

@@ -56,6 +56,7 @@ view PersonRow(person: Person, is_admin: Bool) {
       <small>
         {person.role.name}
         if person.is_invited { ", invited" }
+        if person.inviter is some(inviter) { " by {inviter}" }
       </small>
     </div>
     if person.may_change {
