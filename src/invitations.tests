@@ -1,7 +1,9 @@
 // What becomes of an invitation when its sender loses her rights.
+import tasks
 import test_tabs { css }
-import server/scenarios { becomes_true, TestClient, anonymous, checkpoint, kill, start }
+import server/scenarios { becomes_true, TestClient, anonymous, checkpoint, kill, start, wait }
 import ./account { mailed_code, signed_in }
+import ./checks { Lag }
 import ./main { play }
 import ./people { id_of, invited }
 import ./reset
@@ -92,5 +94,110 @@ test "an invitation is from whoever last sent it or changed its role" {
     to_gus = invite(tom, "gus")
     admin.send(Server.people.set_disabled(sue_id, true))
     expect accept(to_gus)
+  })
+}
+
+// ## Any order of events
+
+type Colleague = cy | sue
+type Guest = di | ed
+
+// The first admin does whatever is done to a colleague.
+type Step =
+  | invite(by: Colleague, guest: Guest, role: Role)
+  | change_role(by: Colleague, guest: Guest, role: Role)
+  | accept(Guest)
+  | give_role(Colleague, Role)
+  | suspend(Colleague)
+  | restart
+
+type Steps = List<Step> where it.size <= 8
+
+data Link { code: Text, from: Colleague, role: Role }
+
+test "whatever happens, a link works just if its sender has lost no rights since" (steps: Steps) {
+  set_time_limit(2m)
+  play(() => {
+    admin = signed_in("admin")
+    var ranks = Map<Colleague, Role>(), clients = Map<Colleague, TestClient>()
+    var open = Map<Guest, Link>(), codes = List<Text>(), members = List<Text>()
+    for (who, role) in [(Colleague.cy, Role.admin), (:sue, :senior)] {
+      (ranks[who], clients[who]) = (role, invited(who.name, role).0)
+    }
+
+    for step in [Step.invite(:cy, :di, :admin), :invite(:sue, :ed, :designer)] + steps {
+      match step {
+        :invite(by, guest, role) => {
+          code = invite(clients[by], guest.name, role) catch _ { continue }
+          codes.push(code)
+          open[guest] = Link { code, from: by, role }
+        }
+        :change_role(by, guest, role) => {
+          link = copy (open.get(guest) else continue)
+          clients[by].send(Server.people.set_role(id_of(admin, guest.name), role)) catch _ {
+            continue
+          }
+
+          if role != link.role { open[guest] = Link { ..link, from: by, role } }
+        }
+        :accept(guest) => {
+          expect accept((open.swap_remove(guest) else continue).code)
+          members.push(guest.name)
+        }
+        :give_role(who, role) => {
+          admin.send(Server.people.set_role(id_of(admin, who.name), role))
+          if Int(role) < Int(ranks[who]) { open.retain((_, link) => link.from != who) }
+          ranks[who] = role
+        }
+        :suspend(who) => {
+          for is_disabled in [true, false] {
+            admin.send(Server.people.set_disabled(id_of(admin, who.name), is_disabled))
+          }
+
+          clients[who] = signed_in(who.name)
+          open.retain((_, link) => link.from != who)
+        }
+        :restart => {
+          kill()
+          start([])
+        }
+      }
+
+      listed = admin.send(Server.people.list()).filter(it => it.is_invited)
+      expect listed.map(it => "{it.name} from {it.inviter else "nobody"}").sorted()
+        == open.map((guest, link) => "{guest.name} from {link.from.name}").sorted()
+    }
+
+    for code in codes {
+      expect accept(code) == open.any((_, link) => link.code == code)
+    }
+
+    for name in members {
+      expect signed_in(name).send(Server.account.my_name()) == name
+    }
+  })
+}
+
+test "as an admin loses her rights, a link is used in time or never, and she sends no other" (
+  lags: [Lag; 3],
+  is_demoted: Bool,
+) {
+  set_time_limit(2m)
+  play(() => {
+    (admin, (cy, cy_id)) = (signed_in("admin"), invited("cy", :admin))
+    to_di = invite(cy, "di", :admin)
+    replies = simulate(only: [], () => tasks.map_index(3, i => {
+      wait(1ms * lags[i])
+      match i {
+        0 if is_demoted => admin.post_call(Server.people.set_role(cy_id, :senior))
+        0 => admin.post_call(Server.people.set_disabled(cy_id, true))
+        1 => anonymous().post_call(Server.reset.set_password(to_di, "a-password"))
+        else => cy.post_call(Server.people.invite("ed", "ed@example.com", :admin))
+      }
+    }))
+
+    expect replies[0].status() == 200 and replies.all(it => it.status() < 500)
+    expect admin.send(Server.people.list()).all(it => not it.is_invited)
+    expect everyone(admin).has("di") == (replies[1].status() == 200)
   })
 }

@@ -92,6 +92,13 @@ pub State is saved_state.Stored {
     is_own_invitation = inviters.all_new_values(before.inviters, id => id, id => id == tx.user_id)
     tx.guard_rule("nobody sends an invitation in another's name", is_own_invitation)
 
+    // This reads every invitation, since a change doesn't say whose account it has disabled.
+    is_backed = inviters.all()
+      .to_list()
+      .all(((id, inviter_id)) => { could_invite(tx.members.get(inviter_id), tx.members.get(id)) })
+
+    tx.guard_rule("an unused invitation is from someone who could still send it", is_backed)
+
     is_credited = curves.all_changes(before.curves, (_, was, now) => {
       curve_rules.credits_truly(was, now, tx.user_id)
     })
@@ -198,6 +205,11 @@ pub State is saved_state.Stored {
     kept_retiring = checks.keeps_rule("a retired curve has no check", is_cleared)
     proved require kept_retiring
   }
+}
+
+fn could_invite(inviter: members.Member?, invitee: members.Member?) -> Bool {
+  least = if invitee?.role == Role.designer.rank() { Role.senior } else { Role.admin }
+  inviter is some(it) and not it.disabled and it.role >= least.rank()
 }
 
 fn State.has_sound_choice(self, saved: SavedJob) -> Bool {

@@ -105,6 +105,26 @@ test "nobody sends an invitation in another's name" {
     == "nobody sends an invitation in another's name"
 }
 
+test "an unused invitation is from someone who could still send it" {
+  (role, is_disabled, offered) = (each(Role.all), each(false, true), each(Role.all))
+  var tx = saved_state.fake_tx("admin", Moment.epoch(), Role.admin.rank()), db = State {}
+  (inviter, invitee) = (add_member(edit tx, "cy", role), add_member(edit tx, "di", offered))
+  if is_disabled {
+    members.disable(edit tx, inviter, members.allowed_by_app(), database)
+  }
+
+  db.inviters.put(invitee, inviter)
+  saved_state.run_rules(db, db, edit tx)
+  may_send = role is :admin or (role is :senior and offered is :designer)
+  expect (tx.broken_rule is none) == (may_send and not is_disabled)
+}
+
+fn add_member(edit tx: saved_state.Tx, name: Str, role: Role) -> Text {
+  added = members.add_account(edit tx, "{name}@example.com", members.no_password(), database)
+  members.set_role(edit tx, added.id, role.rank(), members.allowed_by_app(), database)
+  added.id
+}
+
 test "an entry and its factors bear their makers' names" {
   rule = "an entry and its factors bear their makers' names"
   expect broken_by_adding("bo", curve_by("bo")) == ""
