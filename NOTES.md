@@ -15,6 +15,9 @@ Who may see and do what:
 - A senior also checks curves, withdraws checks, corrects or retires anyone's curve, and invites or
   disables designers.
 - An admin is a senior who also gives out roles.
+- No invitation can be accepted once its sender has been disabled or demoted. Her unused ones end
+  then, as if deleted, and enabling or promoting her doesn't bring them back. Whoever has already
+  accepted is untouched.
 - A saved job is seen and changed only by its owner. Not even an admin sees it.
 - Only a job's owner can duplicate it, and trying tells nobody else whether it exists.
 
@@ -54,6 +57,8 @@ Saving:
 ## Other rules
 - Anyone who can reach the server and receive mail may join, as a designer and under any name,
   unless invitations are required.
+- An invitation is from whoever last sent it or changed its role, and People says who that is. One
+  from before senders were saved is from nobody, until it's sent again or its role is changed.
 - "Her own entry" goes by accounts, so a senior can check what she recorded from a second one.
 - A checked curve keeps its check under any new name, and a job that chose it gives no warning.
 - A factor has up to four decimals and is at most 1,000. A speed factor is at least 1, since no

@@ -6,7 +6,7 @@ A cam designers' shared catalog of motion curves. Designers record each curve's 
 
 Open the address that it prints. It needs Node 22.15 or later, and prints any mail in place of sending it. It starts without those two settings too, but then nobody can appoint a senior.
 
-To try it, create a second account and press **Add the standard curves**. Then sign in as the admin, and check them under **To check**. Under **People**, admins give out roles, and can demote or disable each other. Seniors can invite and disable designers.
+To try it, create a second account and press **Add the standard curves**. Then sign in as the admin, and check them under **To check**. Under **People**, admins give out roles, and can demote or disable each other. Seniors can invite and disable designers. Disabling or demoting someone ends her unused invitations. Those that were sent before People began to say who each is from are left to expire, which takes a week, so delete any that you don't trust.
 
 [NOTES.md](NOTES.md) has the rules.
 
@@ -50,6 +50,7 @@ Some of the server's work around those rules is only tested:
 
 ## What's checked at run time
 - Only a senior sets someone else's name, and no two curves share a name. A save that broke either would be refused. Two names can still look the same, if they differ by an invisible character or a look-alike letter ([REVIEWS.md](REVIEWS.md)).
+- Nobody sends an invitation in another's name, and no save leaves an unused one from someone who is disabled, or whose role couldn't send it. That every demotion ends her invitations is only tested.
 - Each number and text is tested against its range as it arrives.
 
 ## What's only tested
@@ -60,7 +61,7 @@ Some of the server's work around those rules is only tested:
 - The running server, against a plain model of a curve (src/model.tests). That has out-of-date pages, changes of role, restarts and three people acting at once. Each race runs about 200 times. Other tests lose replies, crash the server, and duplicate a job while it's being edited or deleted.
 - The standard curves' factors and jerks, from each curve's acceleration, and the warning about impossible factors, against moves that are worked out a step at a time. The warning about a jerk factor below 32 is tested at that edge.
 - That data from before there were jerks opens with its checks, history and choices. src/upgrade.tests starts on a store that that release wrote, which is in test/before_jerks/.
-- Accounts, invitations and roles.
+- Accounts, invitations and roles. src/invitations.tests follows links through drawn orders of sending, role changes, disabling and restarts, and races one with its sender's removal.
 
 `stet test` runs the tests, and those that draw the plot need Chromium. `--scripts` also starts the built server. slow/plant.py checks the checks: it plants each mistake in slow/mistakes.txt in a copy of the project, and fails if one gets through.
 
@@ -79,6 +80,6 @@ Stet's pages are experimental, and `stet doc KNOWN.pages` lists their known bugs
 For a hosting service, run `stet release --verify --target x86_64-linux-gnu` and then `stet deploy docker`, which adds a Dockerfile and out/backup. Ship everything in out/, and give it these settings. `stet doc DEPLOY BACKUPS` has the rest.
 - HOST=0.0.0.0 serves other machines, and PORT is 8080 by default. HOSTS lists the names that people call it by, separated by commas, such as notes.example.com or a router's nas.lan or nas.fritz.box. The server refuses any other, apart from an address or a local name such as localhost.
 - STET_BEHIND_PROXY=https says that a proxy in front of it handles TLS. With no proxy, as on a local network, set it to `none`. Passwords and cookies then travel unencrypted.
-- DATA is the folder that it saves in, which has to be on a disk that lasts. After the first start, set DATA_THERE=1, so that it won't start empty if that disk is missing. Back it up with `out/backup --from FOLDER --to NEW_FOLDER`, and never with cp. Back up before a release that adds to what's saved, as the one with jerks did, since the older one won't start once a row uses that.
+- DATA is the folder that it saves in, which has to be on a disk that lasts. After the first start, set DATA_THERE=1, so that it won't start empty if that disk is missing. Back it up with `out/backup --from FOLDER --to NEW_FOLDER`, and never with cp. Back up before a release that adds to what's saved, as those with jerks and with invitations' senders did, since the older one won't start once a row uses that.
 - ADMIN_EMAIL and ADMIN_PASSWORD add an admin. Use an address that's yours, since its mail can reset the password. If no admin can sign in, a new address adds another.
 - SMTP is the mail relay's HOST:PORT, and SMTP_LOGIN is user:password@HOST if it needs a login. MAIL_FROM is the sender's address, and SITE_URL is where a mail's links lead.

@@ -97,6 +97,18 @@ test "an invitation is from whoever last sent it or changed its role" {
   })
 }
 
+test "an invitation that's disabled or has expired ends with the rest" {
+  play(() => {
+    cy_id = invited("cy", :admin).1
+    _ = invite(signed_in("cy"), "di", :admin)
+    wait(200h)
+    (admin, _) = (signed_in("admin"), invite(signed_in("cy"), "ed", :admin))
+    admin.send(Server.people.set_disabled(id_of(admin, "ed"), true))
+    admin.send(Server.people.set_disabled(cy_id, true))
+    expect everyone(admin) == ["Admin", "cy"]
+  })
+}
+
 // ## Any order of events
 
 type Colleague = cy | sue

@@ -75,9 +75,20 @@ Invitation is backend.Change {
 
 // Removes someone who hasn't accepted, which ends their link and frees their address.
 export mutation withdraw(staff: Staff, edit db: State, edit tx: Tx, id: Text) {
+  end_invitation(staff, edit db, edit tx, id)
+}
+
+fn end_invitation(staff: Staff, edit db: State, edit tx: Tx, id: Str) {
   members.withdraw_invitation(edit tx, id, members.as_staff(staff), database)
   db.names.remove(id)
   db.inviters.remove(id)
+}
+
+// Otherwise someone who is disabled or demoted could come back by a link that she had sent herself.
+fn end_invitations_from(staff: Staff, edit db: State, edit tx: Tx, inviter_id: Str) {
+  for (id, from) in db.inviters.all().to_list() {
+    if from == inviter_id { end_invitation(staff, edit db, edit tx, id) }
+  }
 }
 
 // Whoever changes an invitation's role takes it over.
@@ -87,18 +98,20 @@ export mutation set_role(staff: Staff, edit db: State, edit tx: Tx, id: Text, ro
   members.set_role(edit tx, id, role.rank(), members.as_staff(staff), database)
   was = before else panic("set_role refuses an unknown id")
   if was.invited and role.rank() != was.role { db.inviters.put(id, tx.user_id) }
+  if role.rank() < was.role { end_invitations_from(staff, edit db, edit tx, id) }
 }
 
 // For someone who has left. They're signed out and can't sign in, and their rows stay.
 export mutation set_disabled(
   staff: Staff,
-  edit _db: State,
+  edit db: State,
   edit tx: Tx,
   id: Text,
   is_disabled: Bool,
 ) {
   if is_disabled {
     members.disable(edit tx, id, members.as_staff(staff), database)
+    end_invitations_from(staff, edit db, edit tx, id)
   } else {
     members.enable(edit tx, id, members.as_staff(staff), database)
   }

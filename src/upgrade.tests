@@ -1,4 +1,4 @@
-// Opens a store that was written by the last release without jerks, which is commit d9a3ee4.
+// Opens stores that earlier releases wrote.
 import test_tabs { BrowserTab, css }
 import server/scenarios { becomes_true, wait }
 import ./account { signed_in }
@@ -6,36 +6,32 @@ import ./checks { check_curve }
 import ./choosing { comes_to_say }
 import ./compare { column, id_of }
 import ./curves { page_of, set_jerk }
+import ./invitations { accept }
 import ./main { play_on }
+import ./people
 import ./standard_curves
 
 with scenarios
 
-// In a scene, Ann recorded Harmonic, Sue checked it, and Ann chose it for Pusher.
-const header: [u8] = embed "../test/before_jerks/state.0"
-const journal: [u8] = embed "../test/before_jerks/state.1"
-const journal_end: [u8] = embed "../test/before_jerks/state.end"
-const repeats: [u8] = embed "../test/before_jerks/state.repeats"
-
-fn play_upgraded(scene: fn()) {
-  play_on(
-    [
-      ("data/state.0", header),
-      ("data/state.1", journal),
-      ("data/state.end", journal_end),
-      ("data/state.repeats", repeats),
-    ],
-    () => {
-      // Every scene numbers its calls alike, and the store remembers that one's for a day.
-      wait(48h)
-      scene()
-    },
-  )
+fn play_upgraded(store: [(Str, [u8])], scene: fn()) {
+  paths = store.map(((name, _)) => "data/{name}")
+  var files = List<(Str, [u8])>()
+  for i, (_, bytes) in store { files.push((paths[i], bytes)) }
+  play_on(files, () => {
+    // Every scene numbers its calls alike, and the store remembers that one's for a day.
+    wait(48h)
+    scene()
+  })
 }
+
+// ## The last release without jerks, which is commit d9a3ee4
+
+// In a scene, Ann recorded Harmonic, Sue checked it, and Ann chose it for Pusher.
+const before_jerks = embed "../test/before_jerks/"
 
 test "an old curve keeps its check and its history, even once the standard curves are added"
     with test_tabs {
-  play_upgraded(() => {
+  play_upgraded(before_jerks, () => {
     ann = signed_in("ann")
     harmonic = id_of(ann, "Harmonic")
     before = page_of(ann, harmonic)
@@ -52,7 +48,7 @@ test "an old curve keeps its check and its history, even once the standard curve
 }
 
 test "an old job takes any jerk, and keeps its choice whatever it's then asked for" with test_tabs {
-  play_upgraded(() => {
+  play_upgraded(before_jerks, () => {
     (ann, sue) = (signed_in("ann"), signed_in("sue"))
     (list, tab) = (ann.open_tab("/jobs"), ann.open_tab("/jobs"))
     tab.click("Pusher")
@@ -73,4 +69,27 @@ test "an old job takes any jerk, and keeps its choice whatever it's then asked f
 
 fn list_says(list: BrowserTab, words: Str) -> Bool {
   becomes_true(2s, () => column(list, 4) == ["Harmonic"] and column(list, 5) == [words])
+}
+
+// ## The last release that didn't save who an invitation is from, which is commit a58b4c4
+
+// In a scene, Cy, an admin, invited Di as a senior. Ann recorded Cycloidal, and a second curve of
+// that name with a soft hyphen in it. Sue checked both.
+const before_inviters = embed "../test/before_inviters/"
+
+const code_for_di = "252d6b79f176d28f196324ba3b0f47cn"
+
+test "an old invitation is from nobody, and is left to expire unless its role is changed"
+    with test_tabs {
+  is_changed = each(false, true)
+  play_upgraded(before_inviters, () => {
+    admin = signed_in("admin")
+    expect admin.open_tab("/people").is_visible("senior, invited")
+    if is_changed {
+      signed_in("cy").send(Server.people.set_role(people.id_of(admin, "di"), :admin))
+    }
+
+    admin.send(Server.people.set_disabled(people.id_of(admin, "cy"), true))
+    expect accept(code_for_di) == not is_changed
+  })
 }
