@@ -1,11 +1,12 @@
 // What a senior's open list of curves to check does as her colleagues work.
-import test_tabs { BrowserTab, css }
+import test_tabs { BoundingBox, BrowserTab, css }
 import server/scenarios { TestClient, wait }
 import ./account { joined }
 import ./checks { as_seen, check_curve, senior }
 import ./compare { id_of }
-import ./curves { add_curve, page_of }
+import ./curves { add_curve, page_of, rewrite }
 import ./main { play }
+import ./catalog
 
 with scenarios
 
@@ -55,4 +56,93 @@ test "a retired curve keeps its place, a new one goes last, and her own check re
     tab.click("Mark Third as checked")
     expect cards(tab) == ["First", "Second", "Fourth"] and tab.is_visible("To check (2)")
   })
+}
+
+// ## Anything that a colleague can do
+
+type Deed = check | withdraw | retire | restore | rename | change_notes | change_factors | record
+
+// Each edit goes back and forth between a card that's short and one that's tall. A deed that the
+// curve's status doesn't allow is left out.
+fn do_deed(deed: Deed, id: Str, ann: TestClient, tom: TestClient) {
+  (page, seen) = (page_of(tom, id), as_seen(tom, id))
+  var details = copy page.entry.details
+  match deed {
+    :check => if page.allowed.has(:check) { check_curve(tom, id) }
+    :withdraw => if page.status is :checked { tom.send(Server.checks.withdraw(seen, "No.")) }
+    :retire => if page.status is not :retired { ann.send(Server.curves.retire(seen)) }
+    :restore => if page.status is :retired { ann.send(Server.curves.restore(seen)) }
+    :rename => details.name = if details.name.size < 50 { "{id} {"W".repeat(20)}" } else { id }
+    :change_notes => details.notes = if details.notes == "" { "A line.\n".repeat(12) } else { "" }
+    :change_factors => details.factors.acceleration = if details.factors.acceleration == 0 {
+      9
+    } else {
+      0
+    }
+    :record => _ = add_curve(ann, "New {ann.send(Server.catalog.list()).size}", 2, 9)
+  }
+
+  if page.status is not :retired and details != page.entry.details { rewrite(ann, id, details) }
+}
+
+fn button_of(tab: BrowserTab, id: Str) -> BoundingBox? {
+  button = css(".queue li:has(h2 a[href='/curves/{id}']) button")
+  if tab.count(button) == 0 { none } else { tab.bounding_box(button) }
+}
+
+// Sue has the list open as each deed is done to the curve with that number, oldest first.
+fn watch(steps: [(Deed, Size)], width: Int) {
+  play(() => {
+    (ann, sue, tom) = three_waiting()
+
+    // Sue can't check First until Ann changes this factor. Third isn't in the list at first.
+    var corrected = copy page_of(sue, id_of(sue, "First")).entry.details
+    corrected.factors.acceleration = 8
+    rewrite(sue, id_of(sue, "First"), corrected)
+    check_curve(tom, id_of(tom, "Third"))
+    _ = add_curve(ann, "Fourth", 1.8, 5)
+
+    tab = sue.open_tab("/checks")
+    tab.resize(width, 800)
+    var order: List<Text> = ["Second", "Fourth", "First"].map(it => id_of(sue, it))
+    var places = Map<Text, BoundingBox>()
+    for id in order {
+      if button_of(tab, id) is some(box) { places[id] = box }
+    }
+
+    for (deed, number) in steps {
+      do_deed(deed, ann.send(Server.catalog.list())[number].id, ann, tom)
+      wait(2s)
+      waiting = sue.send(Server.catalog.waiting())
+      order.append(waiting.map(it => copy it.entry.id).filter(id => not order.has(id)))
+      expect cards(tab) == order.map(id => Text(page_of(sue, id).entry.details.name))
+      for id in order {
+        button = button_of(tab, id)
+        expect (button is not none) == page_of(sue, id).allowed.has(:check)
+        box = button else continue
+        expect places.all((other, place) => other == id or not place.overlaps(box))
+        expect places.get_or_insert(id, box).y == box.y
+      }
+    }
+  })
+}
+
+type CurveNumber = Size where it < 4
+type Steps = List<(Deed, CurveNumber)> where it.size <= 6
+
+test "whatever her colleagues do, the list keeps its order and no button moves" (
+  steps: Steps,
+  is_phone: Bool,
+) with test_tabs {
+  set_time_limit(2m)
+  watch(steps.map(((deed, number)) => (deed, Size(number))), if is_phone { 360 } else { 1280 })
+}
+
+test "no button moves as each thing is done to the first card, and to a curve that arrives"
+    with test_tabs {
+  set_time_limit(2m)
+  edits: List<Deed> = [:change_notes, :rename, :change_factors, :record]
+  deeds = edits + [Deed.check, :withdraw, :retire, :restore] + edits
+  steps = deeds.map(it => (it, Size(1))) + deeds.map(it => (it, Size(2)))
+  watch(steps + [(Deed.change_factors, Size(0))], each(360, 780, 1280))
 }
