@@ -15,6 +15,8 @@ pub data Listing {
   status: Status,
   author: Text = "",
   notes: Text = "",
+  checker: Text? = none,
+  is_own_check: Bool = false,  // Whether the reader is that checker.
 }
 
 pub Listing is fields.Fields

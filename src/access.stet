@@ -23,6 +23,8 @@ pub fn history(db: State, _user: User, curve_id: Str) -> List<HistoryEntry> {
   db.history.all().under(curve_id).reversed().values()
 }
 
+pub fn is_checker(user: User, saved: Curve) -> Bool { saved.check?.checker_id == user.id }
+
 pub type CurveAction = check | withdraw_check | update | retire | restore
 
 // The rules in NOTES.md. `State.rules` would hold if everything were refused, so this says exactly

@@ -21,6 +21,8 @@ export query list(user: User, db: State) -> List<Listing> {
     status: curve.status(),
     author: account.name_of(db, curve.author_id),
     notes: curve.details.notes,
+    checker: curve.check.map(it => account.name_of(db, it.checker_id)),
+    is_own_check: access.is_checker(user, curve),
   })
 }
 

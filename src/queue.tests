@@ -58,6 +58,33 @@ test "a retired curve keeps its place, a new one goes last, and her own check re
   })
 }
 
+test "opening the list again shows just what awaits a check" with test_tabs {
+  way = each("by the menu", "from another screen", "by Back")
+  play(() => {
+    (_, sue, tom) = three_waiting()
+    tab = sue.open_tab("/checks")
+    check_curve(tom, id_of(tom, "First"))
+    wait(2s)
+    if way != "by the menu" { tab.click("Catalog") }
+    check_curve(tom, id_of(tom, "Second"))
+    wait(2s)
+    if way == "by Back" { tab.back() } else { tab.click("To check (1)") }
+    wait(2s)
+    expect cards(tab) == ["Third"]
+  })
+}
+
+test "a curve that she checked goes last if it comes back" with test_tabs {
+  play(() => {
+    (_, sue, tom) = three_waiting()
+    tab = sue.open_tab("/checks")
+    tab.click("Mark First as checked")
+    tom.send(Server.checks.withdraw(as_seen(tom, id_of(tom, "First")), "It's the wrong row."))
+    wait(2s)
+    expect cards(tab) == ["Second", "Third", "First"] and pressable(tab) == cards(tab)
+  })
+}
+
 // ## Anything that a colleague can do
 
 type Deed = check | withdraw | retire | restore | rename | change_notes | change_factors | record

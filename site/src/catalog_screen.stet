@@ -25,7 +25,7 @@ data Row {
 Row is fields.Fields
 
 fn Row.new(curve: Listing) -> Row {
-  Listing { id, name, factors, status, author, notes } = curve
+  Listing { id, name, factors, status, author, notes, .. } = curve
   (jerk_factor, jerk) = (factors.jerk.as_factor(), factors.jerk.label())
   Row { id, name, factors, jerk_factor, jerk, status, author, notes }
 }

@@ -1,4 +1,6 @@
-// A senior's queue of curves to check.
+// A senior's queue of curves to check. While it's open, nothing that a colleague does may move a
+// card, or a press that she meant for one curve could check another.
+import browser
 import icons { Icon }
 import ../../share/listing { Listing }
 import ../../src/catalog { Waiting }
@@ -9,7 +11,18 @@ import ./standing { JerkWarning, PlausibilityWarning, Standing }
 view ChecksScreen() at "/checks" in Shell {
   live waiting = await Server.catalog.waiting()
   live curves = await Server.catalog.list()
-  live hers_first = @waiting.sorted_by(it => it.refusal is not none)
+
+  // A link to the screen that's showing wouldn't start it over.
+  var reopenings = 0
+
+  task watch_menu {
+    document.on_click(event => {
+      link = event.target?.as<Element>()?.closest("a[href='/checks']")
+      if link is not none { @reopenings += 1 }
+    })
+
+    await sleep(forever)
+  }
 
   <title>"Curves to check"</title>
   <header>
@@ -20,38 +33,80 @@ view ChecksScreen() at "/checks" in Shell {
       </p>
     </hgroup>
   </header>
-  if @waiting.is_empty() {
+  <Queue key={@reopenings} waiting={@waiting} curves={@curves}/>
+}
+
+view Queue(waiting: [Waiting], curves: [Listing]) {
+  live items = Map.of(waiting, it => (copy it.entry.id, copy it))
+  live listings = Map.of(curves, it => (copy it.id, copy it))
+  var shown_ids = List<Text>()
+  live ids = next_order(@shown_ids, @items, @listings)
+
+  task remember {
+    restart on @ids
+
+    @shown_ids = @ids
+  }
+
+  if @ids.is_empty() {
     <div class="empty"><Icon name={icons.badge_check}/><h2>"No curve is awaiting a check"</h2></div>
   }
   <ul class="queue">
-    for item in @hers_first key item.entry.id { <WaitingCurve item={item} curves={@curves}/> }
+    for id in @ids key id {
+      curve = @listings.get(id) else continue
+      <Card curve={curve} item={@items.get(id)} curves={curves}/>
+    }
   </ul>
 }
 
-view WaitingCurve(item: Waiting, curves: [Listing]) {
-  live details = item.entry.details
+// Only her own check takes a curve out. New ones go at the end, and those that she may check first.
+fn next_order(
+  shown_ids: [Text],
+  items: Map<Text, Waiting>,
+  listings: Map<Text, Listing>,
+) -> List<Text> {
+  kept = shown_ids.filter(id => items.has(id) or listings.get(id)?.is_own_check != true)
+  shown = Set.of(shown_ids)
+  arrivals = items.values().filter(it => not shown.has(it.entry.id))
+  kept + arrivals.sorted_by(it => it.refusal is not none).map(it => copy it.entry.id)
+}
+
+// `item` is none if the curve no longer awaits a check. While it does, she's shown just the entry
+// that her press would check.
+view Card(curve: Listing, item: Waiting?, curves: [Listing]) {
+  live name = item?.entry.details.name else curve.name
+  live notes = item?.entry.details.notes else curve.notes
+  live factors = item?.entry.details.factors else curve.factors
 
   <li class="card" tabindex="-1">
     <div class="about">
       <hgroup>
-        <h2><a class="quiet" href="/curves/{item.entry.id}">{@details.name}</a></h2>
-        <p>"Recorded by {item.author}"</p>
+        <h2><a class="quiet" href="/curves/{curve.id}">{@name}</a></h2>
+        <p>"Recorded by {curve.author}"</p>
       </hgroup>
-      if not @details.notes.is_blank() { <p class="written">{@details.notes}</p> }
-      <Standing factors={@details.factors} status={:unchecked} curves={curves}/>
-      <PlausibilityWarning factors={@details.factors}/>
-      <JerkWarning jerk={@details.factors.jerk}/>
+      if not @notes.is_blank() { <p class="written">{@notes}</p> }
+      if item is not none {
+        <Standing factors={@factors} status={:unchecked} curves={curves}/>
+      }
+      <PlausibilityWarning factors={@factors}/>
+      <JerkWarning jerk={@factors.jerk}/>
     </div>
     <div class="decision">
       <dl>
-        <div><dt>"Speed factor"</dt><dd>"{@details.factors.speed}"</dd></div>
-        <div><dt>"Acceleration factor"</dt><dd>"{@details.factors.acceleration}"</dd></div>
-        <div><dt>"Jerk factor"</dt><dd>{@details.factors.jerk.label()}</dd></div>
+        <div><dt>"Speed factor"</dt><dd>"{@factors.speed}"</dd></div>
+        <div><dt>"Acceleration factor"</dt><dd>"{@factors.acceleration}"</dd></div>
+        <div><dt>"Jerk factor"</dt><dd>{@factors.jerk.label()}</dd></div>
       </dl>
-      if item.refusal is some(reason) {
-        <p class="muted">{reason}</p>
-      } else {
-        <CheckButton entry={item.entry}/>
+      if item is some(due) {
+        if due.refusal is some(reason) {
+          <p class="muted">{reason}</p>
+        } else {
+          <CheckButton entry={due.entry}/>
+        }
+      } else if curve.checker is some(checker) {
+        <p class="status success">"Checked by {checker}"</p>
+      } else if curve.status is :retired {
+        <p class="status">"Retired"</p>
       }
     </div>
   </li>
