@@ -29,6 +29,7 @@ Checks:
   notes keep it.
 - No curve counts as checked with a jerk that its senior didn't see, or was the last to change.
 - Nobody records a curve in another's name, and a curve's author never changes.
+- Nothing that a colleague does puts another curve's check button where a senior was about to press.
 - No curve is ever deleted. Each change to one goes in its history, which is never rewritten.
 
 Comparing:
@@ -94,6 +95,11 @@ Saving:
   "In between" only if it's neither the lowest nor the highest on any, so some have no label.
 - A curve's page and the queue say how it stands where jerk doesn't count, and if it has a jerk
   factor, where jerk counts.
+- To check opens with just what awaits a check, and with those that she may check first. While it's
+  open, a curve that a colleague checks or retires keeps its place, says so and has no button, and
+  one that arrives goes last. Her own check removes its card. The count in the menu stays current.
+- A card in To check keeps its height until the list is opened again or the window's width changes.
+  If its text grows meanwhile, that scrolls. Its warnings are above its notes.
 - Compare keeps what's typed, even in a hidden field, through a look at another screen, a save or a
   reload. Each tab has its own job, and a new tab begins with the latest. Signing out erases them.
 - Typing that can't be put back in its form is quoted in a notice. That stays until it's dismissed,

@@ -85,6 +85,29 @@ test "a curve that she checked goes last if it comes back" with test_tabs {
   })
 }
 
+test "a card scrolls to new notes that don't fit, and takes its full height in a new width"
+    with test_tabs {
+  play(() => {
+    (ann, sue, _) = three_waiting()
+    tab = sue.open_tab("/checks")
+    do_deed(:change_notes, id_of(ann, "First"), ann, sue)
+    wait(2s)
+    about = css(".queue li:first-child .about")
+    expect not shows_end_of_first_card(tab)
+    tab.scroll_by(about, 0.0, 1000.0)
+    expect shows_end_of_first_card(tab)
+    tab.resize(360, 800)
+    expect shows_end_of_first_card(tab)
+      and tab.bounding_box(css(".queue li:first-child h2")).y >= tab.bounding_box(about).y
+  })
+}
+
+fn shows_end_of_first_card(tab: BrowserTab) -> Bool {
+  about = tab.bounding_box(css(".queue li:first-child .about"))
+  last = tab.bounding_box(css(".queue li:first-child .about > :last-child"))
+  last.y + last.height <= about.y + about.height
+}
+
 // ## Anything that a colleague can do
 
 type Deed = check | withdraw | retire | restore | rename | change_notes | change_factors | record

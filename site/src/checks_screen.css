@@ -7,3 +7,13 @@ dt { color: var(--muted-foreground) }
 dd { margin: 0; font-size: 1.375rem; font-weight: 600; font-variant-numeric: tabular-nums }
 h2 a.quiet { font-weight: inherit }
 p, dl { margin: 0 }
+
+/* The padding leaves room for a focus ring. The shade at the foot shows only while there's more. */
+.steady { overflow-y: auto; margin: -0.25rem; padding: 0.25rem }
+.about {
+  background:
+    linear-gradient(var(--card), var(--card)) bottom / 100% 1rem no-repeat local,
+    linear-gradient(transparent, var(--border)) bottom / 100% 0.75rem no-repeat;
+}
+.status { min-width: 0; min-height: 2rem; white-space: normal; overflow-wrap: anywhere }
+@media print { .steady { height: auto !important } }

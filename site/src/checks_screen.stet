@@ -2,6 +2,7 @@
 // card, or a press that she meant for one curve could check another.
 import browser
 import icons { Icon }
+import page
 import ../../share/listing { Listing }
 import ../../src/catalog { Waiting }
 import ./checking { CheckButton }
@@ -41,11 +42,19 @@ view Queue(waiting: [Waiting], curves: [Listing]) {
   live listings = Map.of(curves, it => (copy it.id, copy it))
   var shown_ids = List<Text>()
   live ids = next_order(@shown_ids, @items, @listings)
+  var window_width = Window.size().0
 
   task remember {
     restart on @ids
 
     @shown_ids = @ids
+  }
+
+  task follow_window {
+    loop {
+      await Window.wait_for(["resize"])
+      @window_width = Window.size().0
+    }
   }
 
   if @ids.is_empty() {
@@ -54,7 +63,7 @@ view Queue(waiting: [Waiting], curves: [Listing]) {
   <ul class="queue">
     for id in @ids key id {
       curve = @listings.get(id) else continue
-      <Card curve={curve} item={@items.get(id)} curves={curves}/>
+      <Card curve={curve} item={@items.get(id)} curves={curves} window_width={@window_width}/>
     }
   </ul>
 }
@@ -73,25 +82,27 @@ fn next_order(
 
 // `item` is none if the curve no longer awaits a check. While it does, she's shown just the entry
 // that her press would check.
-view Card(curve: Listing, item: Waiting?, curves: [Listing]) {
+view Card(curve: Listing, item: Waiting?, curves: [Listing], window_width: Int) {
   live name = item?.entry.details.name else curve.name
   live notes = item?.entry.details.notes else curve.notes
   live factors = item?.entry.details.factors else curve.factors
 
   <li class="card" tabindex="-1">
-    <div class="about">
+    <Steady class="about" window_width={window_width}>
       <hgroup>
         <h2><a class="quiet" href="/curves/{curve.id}">{@name}</a></h2>
         <p>"Recorded by {curve.author}"</p>
       </hgroup>
+
+      // The warnings come first, so that a new one isn't scrolled out of sight.
+      <PlausibilityWarning factors={@factors}/>
+      <JerkWarning jerk={@factors.jerk}/>
       if not @notes.is_blank() { <p class="written">{@notes}</p> }
       if item is not none {
         <Standing factors={@factors} status={:unchecked} curves={curves}/>
       }
-      <PlausibilityWarning factors={@factors}/>
-      <JerkWarning jerk={@factors.jerk}/>
-    </div>
-    <div class="decision">
+    </Steady>
+    <Steady class="decision" window_width={window_width}>
       <dl>
         <div><dt>"Speed factor"</dt><dd>"{@factors.speed}"</dd></div>
         <div><dt>"Acceleration factor"</dt><dd>"{@factors.acceleration}"</dd></div>
@@ -108,6 +119,30 @@ view Card(curve: Listing, item: Waiting?, curves: [Listing]) {
       } else if curve.status is :retired {
         <p class="status">"Retired"</p>
       }
-    </div>
+    </Steady>
   </li>
+}
+
+// This stays as tall as what it first held, until the window's width changes. If longer notes or a
+// new rival no longer fit, it scrolls.
+view Steady(window_width: Int, children: view(), ...div) {
+  var id = page.uuid()
+  var height: F64? = none
+
+  task measure {
+    restart on window_width
+
+    @height = none
+    await next_draw()
+    @height = document.get_element_by_id("part-{@id}")?.get_bounding_client_rect().height
+  }
+
+  <div
+    id="part-{@id}"
+    class="steady"
+    style.height={if @height is some(pixels) { "{pixels}px" }}
+    ...
+  >
+    children()
+  </div>
 }
