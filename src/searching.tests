@@ -1,0 +1,64 @@
+// Searching each table for the words that its rows show.
+import test_tabs { BrowserTab, css }
+import server/scenarios { TestClient, wait }
+import ./checks { as_seen, check_curve }
+import ./choosing { offer_of }
+import ./compare { column, id_of }
+import ./curves { add_curve, details_of, rewrite }
+import ./jobs
+import ./main { play }
+import ./smoothness { cam_pusher, open_job, standard_catalog }
+
+with scenarios
+
+const pusher = cam_pusher(:finite)
+
+// Returns the first cell of each row that's found.
+fn search(tab: BrowserTab, words: Str) -> List<Text> {
+  tab.type("Search", words)
+  wait(1s)
+  tab.texts(css("tbody td:first-child a")).sorted()
+}
+
+fn add_job(owner: TestClient, name: Str, curve: Str) -> Text {
+  id = owner.send(Server.jobs.add(pusher, name))
+  owner.send(Server.jobs.choose(id, offer_of(owner, curve, pusher)))
+  id
+}
+
+// Returns Ann, who has the jobs A to D, and Sue.
+fn with_four_jobs() -> (TestClient, TestClient) {
+  (ann, sue) = standard_catalog()
+  for (name, curve) in [("A", "Modified sine"), ("B", "MCV 25"), ("C", "Cycloidal")] {
+    _ = add_job(ann, name, curve)
+  }
+
+  _ = ann.send(Server.jobs.add(pusher, "D"))
+  sine = id_of(ann, "Modified sine")
+  rewrite(ann, sine, details_of("Modified sine", 1.7596, 6.5, :factor(69.4664)))
+  check_curve(sue, sine)
+  sue.send(Server.checks.withdraw(as_seen(sue, id_of(sue, "MCV 25")), "I'm not sure of it."))
+  (ann, sue)
+}
+
+test "My jobs is searched by how each job stands today" with test_tabs {
+  play(() => {
+    tab = with_four_jobs().0.open_tab("/jobs")
+    expect search(tab, "Factors changed") == ["A"]
+    expect search(tab, "No longer checked") == ["B"]
+    expect search(tab, "Still sound") == ["C"]
+    expect search(tab, "Undecided") == ["D"]
+  })
+}
+
+test "a job's curves are searched by their verdicts, and for those that are unchecked"
+    with test_tabs {
+  play(() => {
+    ann = standard_catalog().0
+    tab = open_job(ann, pusher)
+    expect search(tab, "Not smooth enough") == ["2-3 polynomial", "Parabolic", "Simple harmonic"]
+    expect search(tab, "Over a limit") == ["4-5-6-7 polynomial", "Double harmonic", "MCV 50"]
+    _ = add_curve(ann, "New", 1.5, 7)
+    expect search(tab, "unchecked") == ["New"]
+  })
+}
