@@ -1,10 +1,12 @@
 // Searching each table for the words that its rows show.
 import test_tabs { BrowserTab, css }
 import server/scenarios { TestClient, wait }
+import ../share/choice { Concern }
+import ../share/listing { Status }
 import ./checks { as_seen, check_curve }
 import ./choosing { offer_of }
 import ./compare { column, id_of }
-import ./curves { add_curve, details_of, rewrite }
+import ./curves { add_curve, details_of, rewrite, set_jerk }
 import ./jobs
 import ./main { play }
 import ./smoothness { cam_pusher, open_job, standard_catalog }
@@ -60,5 +62,62 @@ test "a job's curves are searched by their verdicts, and for those that are unch
     expect search(tab, "Over a limit") == ["4-5-6-7 polynomial", "Double harmonic", "MCV 50"]
     _ = add_curve(ann, "New", 1.5, 7)
     expect search(tab, "unchecked") == ["New"]
+  })
+}
+
+// ## Whatever a row shows
+
+// Searches for each status, verdict and warning on the screen, whatever it says, and expects every
+// row that shows it. Returns their words.
+fn search_for_each_mark(tab: BrowserTab) -> Set<Text> {
+  var rows_with = Map<Text, List<Text>>()
+  for i, name in tab.texts(css("tbody td:first-child a")) {
+    marks = css("tbody tr:nth-child({i + 1}) :is(.status, .badge, .warning, .danger, .muted)")
+    for words in tab.texts(marks) { rows_with.get_or_insert(words, []).push(name) }
+  }
+
+  var missed = List<Text>()
+  for words, names in rows_with {
+    found = search(tab, words)
+    if not names.all(name => found.has(name)) { missed.push(words) }
+  }
+
+  expect missed == []
+  Set.of(rows_with.keys())
+}
+
+type Table = my_jobs | catalog | saved_job | compare
+
+test "every table finds a row by each status, verdict and warning that it shows" with test_tabs {
+  set_time_limit(2m)
+  table = each(Table.all)
+  play(() => {
+    (ann, sue) = with_four_jobs()
+    for name in ["Retiree", "Racer", "Rattler", "Laggard"] {
+      check_curve(sue, add_curve(ann, name, 2.05, 6.6, :factor(300)))
+      _ = add_job(ann, "For {name}", name)
+    }
+
+    ann.send(Server.curves.retire(as_seen(ann, id_of(ann, "Retiree"))))
+    rewrite(ann, id_of(ann, "Racer"), details_of("Racer", 3, 6.6, :factor(300)))
+    set_jerk(ann, id_of(ann, "Rattler"), :infinite)
+    job = add_job(ann, "E", "Cycloidal")
+    marks = search_for_each_mark(ann.open_tab(match table {
+      :my_jobs => "/jobs"
+      :catalog => "/curves"
+      :saved_job => "/jobs/{job}"
+      :compare => "/"
+    }))
+
+    // A new warning or status fails here, until a row above has it.
+    verdicts: List<Str> = ["Worth considering", "Awaiting check", "Beaten", "(unchecked)"]
+    expected: List<Str> = match table {
+      :my_jobs => Concern.all.map(it => it.label) + ["Still sound", "Undecided"]
+      :catalog => Status.all.map(it => it.label)
+      :saved_job => verdicts + ["Not smooth enough", "Over a limit", "Chosen"]
+      :compare => verdicts
+    }
+
+    expect expected.filter(it => not marks.has(it)) == []
   })
 }
