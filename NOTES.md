@@ -100,6 +100,7 @@ Saving:
   one that arrives goes last. Her own check removes its card. The count in the menu stays current.
 - A card in To check keeps its height until the list is opened again or the window's width changes.
   If its text grows meanwhile, that scrolls. Its warnings are above its notes.
+- Every table's search finds a row by any status, verdict or warning that it shows, and by "Chosen".
 - Compare keeps what's typed, even in a hidden field, through a look at another screen, a save or a
   reload. Each tab has its own job, and a new tab begins with the latest. Signing out erases them.
 - Typing that can't be put back in its form is quoted in a notice. That stays until it's dismissed,

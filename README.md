@@ -59,6 +59,7 @@ Some of the server's work around those rules is only tested:
 - That a save which works leaves no warning, and that one which fails says so and keeps what was typed. src/saving.tests tries that for jobs, duplicates, curves and remarks.
 - That Compare keeps each field through links, Back and reloads (src/keeping.tests), and that a name's spaces are tidied before it's compared with the others.
 - That nothing a colleague does moves a button in To check. src/queue.tests measures them all after each change, on a phone and on wider screens.
+- That each table's search finds a row by every status, verdict and warning that it shows (src/searching.tests).
 - The running server, against a plain model of a curve (src/model.tests). That has out-of-date pages, changes of role, restarts and three people acting at once. Each race runs about 200 times. Other tests lose replies, crash the server, and duplicate a job while it's being edited or deleted.
 - The standard curves' factors and jerks, from each curve's acceleration, and the warning about impossible factors, against moves that are worked out a step at a time. The warning about a jerk factor below 32 is tested at that edge.
 - That data from before there were jerks opens with its checks, history and choices. src/upgrade.tests starts on a store that that release wrote, which is in test/before_jerks/.

@@ -5,7 +5,7 @@ import ../share/choice { Concern }
 import ../share/listing { Status }
 import ./checks { as_seen, check_curve }
 import ./choosing { offer_of }
-import ./compare { column, id_of }
+import ./compare { id_of }
 import ./curves { add_curve, details_of, rewrite, set_jerk }
 import ./jobs
 import ./main { play }
@@ -62,6 +62,9 @@ test "a job's curves are searched by their verdicts, and for those that are unch
     expect search(tab, "Over a limit") == ["4-5-6-7 polynomial", "Double harmonic", "MCV 50"]
     _ = add_curve(ann, "New", 1.5, 7)
     expect search(tab, "unchecked") == ["New"]
+    tab.type("Search", "")
+    tab.click(css(".shortlist [aria-label='Choose MCV 25']"))
+    expect search(tab, "Chosen") == ["MCV 25"]
   })
 }
 

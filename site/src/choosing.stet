@@ -8,6 +8,15 @@ import ../../share/listing { Listing }
 import ../../src/jobs { MyJob, Offer }
 import ./verdicts
 
+pub const chosen_label = "Chosen"
+
+// A curve whose factors have changed since can be chosen again.
+pub fn is_chosen(saved: MyJob, curve: Listing) -> Bool {
+  saved.choice is some(made)
+    and made.curve_id == curve.id
+    and made.is_current(curve.factors, saved.details.job)
+}
+
 // `shown_job` is the one whose peaks are on the screen, which may have changes that aren't saved.
 pub view ChooseButton(saved: MyJob, shown_job: Job, curve: Listing) {
   live choice = Choice { curve_id: curve.id, factors: curve.factors }
@@ -16,10 +25,8 @@ pub view ChooseButton(saved: MyJob, shown_job: Job, curve: Listing) {
   live suits =
     shown_job.excess(curve.factors) is none and shown_job.roughness(curve.factors.jerk) is none
 
-  if saved.choice is some(made)
-      and made.curve_id == curve.id
-      and made.is_current(curve.factors, saved.details.job) {
-    <span class="badge success">"Chosen"</span>
+  if is_chosen(saved, curve) {
+    <span class="badge success">{chosen_label}</span>
   } else if curve.status is :checked and @suits {
     <button
       class="small"

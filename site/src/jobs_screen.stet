@@ -9,6 +9,7 @@ import ../../src/jobs { MyJob }
 import ./job_fields { describe_limits, describe_move }
 import ./layout { Shell }
 
+// The search reads only these fields, so `today` has the words that its cell shows.
 data Row {
   id: Text,
   name: Text,
@@ -16,6 +17,7 @@ data Row {
   limits: Text,
   chosen: Text? = none,
   concern: Concern? = none,
+  today: Text = "Undecided",
 }
 
 Row is fields.Fields
@@ -27,6 +29,7 @@ fn Row.new(saved: MyJob, curves: [Listing]) -> Row {
       and curves.first_where(it => it.id == choice.curve_id) is some(curve) {
     row.chosen = curve.name
     row.concern = choice.concern(curve, curves, job)
+    row.today = row.concern?.label else "Still sound"
   }
 
   row
@@ -41,7 +44,7 @@ view JobsScreen() at "/jobs" in Shell {
     column("move", "Move", sortable: false),
     column("limits", "Limits", sortable: false),
     column("chosen", "Chosen curve", cell_class: "wrap"),
-    column("concern", "Today"),
+    column("concern", "Today", also_shows: ["today"]),
   ]
   live table = data_table.table(@rows, row => row.id, @columns)
 
@@ -73,11 +76,9 @@ view JobsScreen() at "/jobs" in Shell {
 }
 
 view ChoiceStatus(row: Row) {
-  if row.concern is some(concern) {
-    <span class="status warning">{concern.label}</span>
-  } else if row.chosen is none {
-    <span class="status">"Undecided"</span>
-  } else {
-    <span class="status success">"Still sound"</span>
-  }
+  live is_sound = row.chosen is not none and row.concern is none
+
+  <span class="status" class.success={@is_sound} class.warning={row.concern is not none}>
+    {row.today}
+  </span>
 }

@@ -8,50 +8,64 @@ import ../../share/factors { JerkFactor }
 import ../../share/job { Job, Peaks, figure }
 import ../../share/listing { Listing }
 import ../../src/jobs { MyJob }
-import ./choosing { ChooseButton }
+import ./choosing { ChooseButton, chosen_label, is_chosen }
 import ./sheet
 import ./verdicts { Kind, VerdictBadge }
 
-// A peak jerk can be too large for a table to sort by, and its factor gives the same order.
+// A peak jerk can be too large for a table to sort by, and its factor gives the same order. The
+// search reads only these fields, so they have each word that a cell shows.
 data Row {
   curve: Listing,
+  caution: Text?,
   peaks: Peaks,
   jerk_factor: JerkFactor?,
   peak_jerk: Text,
   kind: Kind,
+  verdict: Text,
   reason: Text,
+  choice: Text?,
 }
 
 Row is fields.Fields
 
-fn Row.new(outcome: Outcome, job: Job) -> Row {
+fn Row.new(outcome: Outcome, job: Job, saved: MyJob?) -> Row {
   Outcome { curve, peaks, verdict } = outcome
+  kind = verdicts.kind_of(verdict)
   Row {
     curve,
+    caution: if curve.status is :unchecked { "(unchecked)" } else { none },
     peaks,
     jerk_factor: curve.factors.jerk.as_factor(),
     peak_jerk: job.jerk_text(curve.factors.jerk),
-    kind: verdicts.kind_of(verdict),
+    kind,
+    verdict: kind.label,
     reason: verdicts.explain(verdict),
+    choice: if saved is some(mine) and is_chosen(mine, curve) { chosen_label } else { none },
   }
 }
 
 fn columns_for(can_choose: Bool) -> List<Column> {
   var columns: List<Column> = [
-    column("curve.name", "Curve", cell_class: "wrap"),
+    column("curve.name", "Curve", cell_class: "wrap", also_shows: ["caution"]),
     column("peaks.speed", "Peak speed, m/s"),
     column("peaks.acceleration", "Peak acceleration, m/s²"),
     column("jerk_factor", "Peak jerk, m/s³", searchable: false, also_shows: ["peak_jerk"]),
-    column("kind", "Verdict"),
+    column("kind", "Verdict", also_shows: ["verdict"]),
     column("reason", "Why", sortable: false, cell_class: "wrap"),
   ]
 
-  if can_choose { columns.push(data_table.actions_column("Choice", width: 96)) }
+  if can_choose {
+    columns.push(Column {
+      ..data_table.actions_column("Choice", width: 96),
+      also_shows: ["choice"],
+    })
+  }
+
   columns
 }
 
 pub view OutcomeTable(outcomes: [Outcome], job: Job, saved: MyJob?) {
-  live rows = outcomes.map(it => Row(it, job))
+  live rows = outcomes.map(it => Row(it, job, saved))
   live columns = columns_for(can_choose: saved is not none)
   live table = data_table.table(@rows, row => row.curve.id, @columns, default_sort: "kind")
 
@@ -68,7 +82,7 @@ pub view OutcomeTable(outcomes: [Outcome], job: Job, saved: MyJob?) {
     <data_table.Table table={@table} label="Every curve in this job">
       view cell(row, field) {
         match field {
-          "curve.name" => <CurveLink curve={row.curve}/>
+          "curve.name" => <CurveLink row={row}/>
           "peaks.speed" => "{figure(row.peaks.speed)}"
           "peaks.acceleration" => "{figure(row.peaks.acceleration)}"
           "jerk_factor" => "{row.peak_jerk.with_commas()}"
@@ -84,7 +98,7 @@ pub view OutcomeTable(outcomes: [Outcome], job: Job, saved: MyJob?) {
   </div>
 }
 
-view CurveLink(curve: Listing) {
-  <a class="quiet" href="/curves/{curve.id}">{curve.name}</a>
-  if curve.status is :unchecked { <span class="warning">" (unchecked)"</span> }
+view CurveLink(row: Row) {
+  <a class="quiet" href="/curves/{row.curve.id}">{row.curve.name}</a>
+  if row.caution is some(caution) { <span class="warning">" {caution}"</span> }
 }
