@@ -4,6 +4,7 @@ import ../share/factors { AccelerationFactor, Factors, Jerk, SpeedFactor }
 import ./account { joined }
 import ./catalog { CurvePage }
 import ./checks { as_seen, check_curve, senior }
+import ./compare { id_of }
 import ./main { play }
 import ./standard_curves
 
@@ -98,6 +99,30 @@ test "a second space doesn't make a taken name a new one" with test_tabs {
     fill_in(tab, "Modified  sine", "1.5", "6")
     tab.click("Record")
     expect tab.is_visible("The catalog already has a curve with that name.")
+  })
+}
+
+pub const name_is_taken = "The catalog already has a curve with that name."
+
+test "a character that draws nothing doesn't make a taken name a new one" with test_tabs {
+  play(() => {
+    ann = joined("ann")
+    ann.send(Server.standard_curves.record())
+    mcv = id_of(ann, "MCV 25")
+    check_curve(senior("sue"), mcv)
+    tab = ann.open_tab("/curves/{mcv}/edit")
+    tab.type("Name", "Modified sine\u{200b}")
+    tab.click("Save")
+    expect tab.is_visible(name_is_taken)
+    expect page_of(ann, mcv).entry.details.name == "MCV 25" and page_of(ann, mcv).status is :checked
+
+    for name in ["Cyc\u{ad}loidal", "Cycloidal\u{200d}", "Cycloidal\u{2060}", "Cycloidal\u{fe0f}"] {
+      expect add_curve(ann, name, 1.5, 6) fails e and e.message == name_is_taken
+    }
+
+    polydyne = add_curve(ann, "Poly\u{ad}dyne", 1.5, 6)
+    expect page_of(ann, polydyne).entry.details.name == "Poly\u{ad}dyne"
+    expect add_curve(ann, "polydyne", 1.5, 6) fails e and e.message == name_is_taken
   })
 }
 
