@@ -161,6 +161,66 @@ test "however a name is spaced, no way of adding or renaming gives two curves th
   })
 }
 
+// One of each kind of character that leaves no ink.
+const blanks: List<Char> = [
+  ' ', '\u{1}', '\u{7f}', '\u{ad}', '\u{34f}', '\u{180e}', '\u{200a}', '\u{200b}', '\u{200e}',
+  '\u{2060}', '\u{2800}', '\u{3164}', '\u{fe0f}', '\u{feff}', '\u{fff9}', '\u{fffc}', '\u{1d159}',
+  '\u{e0041}', '\u{e0100}',
+]
+
+// Each pair picks a place in a name, and a blank to put there.
+type Disguise = List<(u8, u8)> where it.size <= 3
+
+fn disguised(name: Str, disguise: Disguise) -> Text {
+  var parts = List<Text>()
+  for letter in name.chars { parts.push("{letter}") }
+  for (place, blank) in disguise {
+    parts.insert(Int(place) % (parts.size + 1), "{blanks[Int(blank) % blanks.size]}")
+  }
+
+  parts.join("")
+}
+
+test "whatever blanks are put in a name, it's free until it's used, and then it's taken" (
+  first: Disguise,
+  second: Disguise,
+) {
+  play(() => {
+    ann = joined("ann")
+
+    // An accent that a blank has parted from its letter is still drawn on it.
+    _ = add_curve(ann, disguised("Came\u{301}e 2", first), 1.5, 6)
+    twin = details_of(disguised("CAM\u{c9}E 2", second), 1.5, 6)
+    expect ann.send(Server.curves.record(twin)) fails e and e.message == name_is_taken
+    other = add_curve(ann, disguised("Camee 2", second), 1.5, 6)
+    expect rewrite(ann, other, twin) fails e and e.message == name_is_taken
+
+    _ = add_curve(ann, disguised("Cycloidal", first), 2, 6.2832)
+    ann.send(Server.standard_curves.record())
+    expect ann.send(Server.catalog.list()).count(it => it.factors.acceleration == 6.2832) == 1
+  })
+}
+
+test "no character that Unicode calls invisible makes a new name, and each letter or digit does" {
+  var db = State {}
+  db.curves.insert("1", Curve(details_of("Cycloidal", 2, 6.2832), "ann"))
+  for code in 0..0xe1000 {
+    mark = Char.of(code) else continue
+    is_invisible = unicode.is_default_ignorable(mark) or blanks.has(mark)
+    if is_invisible or (code < 0x3000 and (unicode.is_letter(mark) or unicode.is_digit(mark))) {
+      expect (db.curve_named("Cyc{mark}loidal") is not none) == is_invisible
+    }
+  }
+}
+
+test "a look-alike letter from another alphabet makes a new name" {
+  play(() => {
+    ann = joined("ann")
+    for name in ["Cycloidal", "\u{421}ycloidal"] { _ = add_curve(ann, name, 2, 6.2832) }
+    expect ann.send(Server.catalog.list()).size == 2
+  })
+}
+
 test "factors that no move could have get a warning, but are accepted" with test_tabs {
   play(() => {
     tab = joined("ann").open_tab("/curves/new")
