@@ -7,6 +7,8 @@
    win, so that job's duplicate is undecided, and the dialog says so first.
 2. **Should a duplicate repeat a "Factors changed" warning?** It doesn't, since a curve is only ever
    chosen with the factors that it has at the time. The dialog says that they've changed.
+3. **Are "MCV25" and "MCV 25" the same name?** They now are, since they differ only in spacing. If
+   they weren't, a zero-width or a hair space in place of a space would make a new name.
 
 ## Rules that must always hold
 Who may see and do what:
@@ -30,6 +32,8 @@ Checks:
 - No curve counts as checked with a jerk that its senior didn't see, or was the last to change.
 - Nobody records a curve in another's name, and a curve's author never changes.
 - Nothing that a colleague does puts another curve's check button where a senior was about to press.
+- No two curves are given names that differ only in capitals, spacing or invisible characters, even
+  if one is retired.
 - No curve is ever deleted. Each change to one goes in its history, which is never rewritten.
 
 Comparing:
@@ -74,8 +78,9 @@ Saving:
   with their jerks, but a curve that's already there is left as it is.
 - A curve that was saved before there were jerks is "Not stated", as is each line of its history
   from then. A job that was saved or kept then is "Any".
-- No two curves share a name, whatever its capitals, even if one is retired. A name is saved with
-  one space between its words.
+- A name is saved with one space between its words, and may have invisible characters. Two old
+  curves whose names now count as the same both stay, with their checks. Either can be edited under
+  the name that it has, or be given one that's free.
 - A job moves up to 10,000 mm. Its time is up to an hour, or else that of a cam turning through 1°
   to 360° at up to 20,000 rpm.
 - A peak that's exactly at a limit is within it. The speed and acceleration limits may be left

@@ -49,7 +49,7 @@ Some of the server's work around those rules is only tested:
 - If a job's curve has no warning, or is just beaten, its duplicate keeps the curve and says the same. A duplicate never begins with any other warning, so it doesn't repeat "Factors changed".
 
 ## What's checked at run time
-- Only a senior sets someone else's name, and no two curves share a name. A save that broke either would be refused. Two names can still look the same, if they differ by an invisible character or a look-alike letter ([REVIEWS.md](REVIEWS.md)).
+- Only a senior sets someone else's name, and no curve is given a name that differs from another's only in capitals, spacing or invisible characters. A save that broke either would be refused. Which characters are invisible is only tested. Look-alike letters from other alphabets are allowed, so "Cycloidal" with a Cyrillic first letter can stand beside the real one.
 - Nobody sends an invitation in another's name, and no save leaves an unused one from someone who is disabled, or whose role couldn't send it. That every demotion ends her invitations is only tested.
 - Each number and text is tested against its range as it arrives.
 
@@ -62,7 +62,7 @@ Some of the server's work around those rules is only tested:
 - That each table's search finds a row by every status, verdict and warning that it shows (src/searching.tests).
 - The running server, against a plain model of a curve (src/model.tests). That has out-of-date pages, changes of role, restarts and three people acting at once. Each race runs about 200 times. Other tests lose replies, crash the server, and duplicate a job while it's being edited or deleted.
 - The standard curves' factors and jerks, from each curve's acceleration, and the warning about impossible factors, against moves that are worked out a step at a time. The warning about a jerk factor below 32 is tested at that edge.
-- That data from before there were jerks opens with its checks, history and choices. src/upgrade.tests starts on a store that that release wrote, which is in test/before_jerks/.
+- That data from before there were jerks opens with its checks, history and choices. src/upgrade.tests starts on a store that that release wrote, which is in test/before_jerks/. It does the same with test/before_inviters/, which has an invitation with no sender, and two curves whose names differ by a soft hyphen.
 - Accounts, invitations and roles. src/invitations.tests follows links through drawn orders of sending, role changes, disabling and restarts, and races one with its sender's removal.
 
 `stet test` runs the tests, and those that draw the plot need Chromium. `--scripts` also starts the built server. slow/plant.py checks the checks: it plants each mistake in slow/mistakes.txt in a copy of the project, and fails if one gets through.

@@ -1,10 +1,30 @@
 // A curve as it's saved.
+import unicode
 import ../share/factors { Factors }
 import ../share/listing { Status }
 
 // A form shows the message that follows each `where`.
 pub type CurveName = Text
   where not it.is_blank() and it.char_count() <= 60, "Enter a name of up to 60 characters."
+
+// Two names are the same if they differ only in capitals, spacing or invisible characters. Those go
+// first, since one may stand between a letter and its accent.
+pub fn name_key(name: Str) -> Text {
+  var drawn = ""
+  for character in name.chars {
+    if not draws_nothing(character) { drawn.push_char(character) }
+  }
+
+  unicode.name_key(drawn)
+}
+
+// Unicode counts the last three as symbols: empty braille, a missing object and a null notehead.
+fn draws_nothing(character: Char) -> Bool {
+  character.is_space()
+    or unicode.is_default_ignorable(character)
+    or unicode.category(character) is :control | :format
+    or character is '\u{2800}' | '\u{fffc}' | '\u{1d159}'
+}
 
 pub type Notes = Text where it.char_count() <= 4_000, "Keep the notes to 4,000 characters."
 

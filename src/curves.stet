@@ -35,7 +35,7 @@ export mutation update(
 
   saved = access.curve_to(db, user, id, :update)
   details = tidied(change.over(saved.details))
-  check_name_is_free(db, details.name, own_id: id)
+  if details.name != saved.details.name { check_name_is_free(db, details.name, own_id: id) }
 
   // Saving the form as it was mustn't make a revision, which would stop a check that's under way.
   if details != saved.details {
@@ -74,14 +74,13 @@ export mutation remark(user: User, edit db: State, edit tx: Tx, id: Text, words:
 }
 
 fn check_name_is_free(db: State, name: Str, own_id: Str = "") {
-  (id, other) = db.curve_named(name) else return
-  if id != own_id {
+  if db.curves_named(name).first_where(((id, _)) => id != own_id) is some((_, other)) {
     kind = if other.is_retired { "a retired curve" } else { "a curve" }
     fail calls.invalid("The catalog already has {kind} with that name.", field: "name")
   }
 }
 
-// A page draws any run of spaces as one, so names that differed only in those would look the same.
+// A page draws any run of spaces as one, so that's how a name is saved.
 fn tidied(details: Details) -> Details {
   name = CurveName.of(unicode.words(details.name).join(" "))
     else fail calls.invalid("Enter a name.", field: "name")

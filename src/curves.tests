@@ -1,9 +1,10 @@
+import tasks
 import test_tabs { BrowserTab, css }
 import server/scenarios { TestClient, becomes_true, kill, start, wait }
 import ../share/factors { AccelerationFactor, Factors, Jerk, SpeedFactor }
 import ./account { joined }
 import ./catalog { CurvePage }
-import ./checks { as_seen, check_curve, senior }
+import ./checks { Lag, as_seen, check_curve, senior }
 import ./compare { id_of }
 import ./main { play }
 import ./standard_curves
@@ -208,9 +209,25 @@ test "no character that Unicode calls invisible makes a new name, and each lette
     mark = Char.of(code) else continue
     is_invisible = unicode.is_default_ignorable(mark) or blanks.has(mark)
     if is_invisible or (code < 0x3000 and (unicode.is_letter(mark) or unicode.is_digit(mark))) {
-      expect (db.curve_named("Cyc{mark}loidal") is not none) == is_invisible
+      expect db.curves_named("Cyc{mark}loidal").is_empty() == not is_invisible
     }
   }
+}
+
+test "of three who give a curve the same name at once, in different spellings, one does" (
+  lags: [Lag; 3],
+) {
+  set_time_limit(2m)
+  play(() => {
+    (ann, names) = (joined("ann"), ["MCV 25", "MCV25", "mcv 25\u{200b}"])
+    replies = simulate(only: [], () => tasks.map_index(3, i => {
+      wait(1ms * lags[i])
+      ann.post_call(Server.curves.record(details_of(names[i], 1.5, 6)))
+    }))
+
+    expect replies.count(it => it.status() == 200) == 1
+    expect replies.count(it => it.contains(name_is_taken)) == 2
+  })
 }
 
 test "a look-alike letter from another alphabet makes a new name" {

@@ -87,7 +87,7 @@ fn Standard.details(self) -> Details {
 }
 
 export query is_any_missing(_user: User, db: State) -> Bool {
-  Standard.all.any(standard => db.curve_named(standard.title) is none)
+  Standard.all.any(standard => db.curves_named(standard.title).is_empty())
 }
 
 // Records those that the catalog doesn't have, going by their names. They're the user's own
@@ -101,7 +101,7 @@ export mutation record(user: User, edit db: State, edit tx: Tx) {
           and identical(db.curves.row(id), (old db.curves).row(id)))
     }
 
-    if db.curve_named(standard.title) is none {
+    if db.curves_named(standard.title).is_empty() {
       _ = db.add_curve(edit tx, Curve(standard.details(), user.id))
     }
   }

@@ -1,11 +1,10 @@
 // What the server saves, and the rules that it follows. Rows are held in memory, and each change is
 // synced to a log on disk before the reply is sent.
-import unicode
 import server/members
 import server/private_rows { Private }
 import server/saved_state
 import server/store
-import ./curve { Curve, Happening, HistoryEntry }
+import ./curve { Curve, Happening, HistoryEntry, name_key }
 import ./curve_rules
 import ./roles { Role }
 import ./saved_job { SavedJob }
@@ -36,12 +35,13 @@ pub data CurveIndexes { name: store.Index<Text> }
 
 pub CurveIndexes is store.Indexes<Text, Curve> {
   fn add_keys(edit self, _id: Text, curve: Curve) {
-    @name.add_unique(unicode.name_key(curve.details.name))
+    // This isn't unique, since earlier releases let in names that now count as the same.
+    @name.add(name_key(curve.details.name))
   }
 }
 
-pub fn State.curve_named(self, name: Str) -> (Text, Curve)? {
-  @curves.find(it => it.name, unicode.name_key(name))
+pub fn State.curves_named(self, name: Str) -> List<(Text, Curve)> {
+  @curves.all_with_key(it => it.name, name_key(name)).to_list()
 }
 
 // Returns the new curve's id.
@@ -98,6 +98,13 @@ pub State is saved_state.Stored {
       .all(((id, inviter_id)) => { could_invite(tx.members.get(inviter_id), tx.members.get(id)) })
 
     tx.guard_rule("an unused invitation is from someone who could still send it", is_backed)
+
+    is_named_freely = curves.all_new_values(
+      before.curves,
+      it => it.details.name,
+      name => curves.count_by(it => it.name, name_key(name)) == 1,
+    )
+    tx.guard_rule("no curve is given another's name", is_named_freely)
 
     is_credited = curves.all_changes(before.curves, (_, was, now) => {
       curve_rules.credits_truly(was, now, tx.user_id)

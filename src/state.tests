@@ -3,7 +3,7 @@
 import ../share/choice { Choice }
 import ../share/job { Job }
 import ../share/factors { Factors }
-import ./curve { Check, Details }
+import ./curve { Check, CurveName, Details }
 import ./jobs { pusher }
 import ./saved_job { NamedJob }
 
@@ -87,9 +87,9 @@ fn sample_with(make_edit: fn(edit Curve)) -> State {
   sample
 }
 
-fn broken_by_adding(user_id: Str, added: Curve) -> Text {
+fn broken_by_adding(user_id: Str, added: Curve, name: CurveName = "Another") -> Text {
   broken_rule(user_id, :designer, db => {
-    db.curves.insert("2", added)
+    db.curves.insert("2", Curve { ..added, details: Details { ..added.details, name } })
     db.history.insert(("2", "first"), line_by(user_id, :recorded(cubic.factors)))
   })
 }
@@ -123,6 +123,19 @@ fn add_member(edit tx: saved_state.Tx, name: Str, role: Role) -> Text {
   added = members.add_account(edit tx, "{name}@example.com", members.no_password(), database)
   members.set_role(edit tx, added.id, role.rank(), members.allowed_by_app(), database)
   added.id
+}
+
+test "no curve is given another's name, though one that has it may keep it" {
+  rule = "no curve is given another's name"
+  expect broken_by_adding("bo", curve_by("bo"), name: each("Cubic", "CU BIC\u{200b}")) == rule
+
+  var twins = sample_state()
+  twins.curves.insert("2", curve_by("bo"))
+  for (name, broken) in [("Cubic", ""), ("Cubic B", ""), ("Cu\u{ad}bic", rule)] {
+    expect broken_from(twins, "ann", :designer, db => revise(edit db, "ann", it => {
+      (it.details.name, it.details.notes) = (name, "Smooth")
+    })) == broken
+  }
 }
 
 test "an entry and its factors bear their makers' names" {

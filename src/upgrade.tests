@@ -5,11 +5,13 @@ import ./account { signed_in }
 import ./checks { check_curve }
 import ./choosing { comes_to_say }
 import ./compare { column, id_of }
-import ./curves { page_of, set_jerk }
+import ./curve { Details }
+import ./curves { add_curve, name_is_taken, page_of, rewrite, set_jerk }
 import ./invitations { accept }
 import ./main { play_on }
 import ./people
 import ./standard_curves
+import ./catalog
 
 with scenarios
 
@@ -91,5 +93,22 @@ test "an old invitation is from nobody, and is left to expire unless its role is
 
     admin.send(Server.people.set_disabled(people.id_of(admin, "cy"), true))
     expect accept(code_for_di) == not is_changed
+  })
+}
+
+test "two old curves with one name keep their checks, and either can be edited or renamed" {
+  name = each("Cycloidal", "Cyc\u{ad}loidal")
+  play_upgraded(before_inviters, () => {
+    ann = signed_in("ann")
+    id = id_of(ann, name)
+    noted = Details { ..page_of(ann, id).entry.details, notes: "One of two." }
+    rewrite(ann, id, noted)
+    expect rewrite(ann, id, Details { ..noted, name: "CYCLOIDAL" }) fails e
+      and e.message == name_is_taken
+    expect add_curve(ann, "Cycloidal\u{200b}", 2, 7) fails e and e.message == name_is_taken
+
+    rewrite(ann, id, Details { ..noted, name: "Cycloidal B" })
+    expect id_of(ann, "Cycloidal B") == id
+    expect ann.send(Server.catalog.list()).map(it => it.status) == [:checked, :checked]
   })
 }
