@@ -304,6 +304,29 @@ test "typing that left the job as it's saved raises no warning on its duplicate"
   })
 }
 
+test "after Duplicate is canceled, what she types outlasts a reload or a look away" with test_tabs {
+  is_reloaded = each(true, false)
+  play(() => {
+    (ann, _, id) = with_pusher()
+    tab = ann.open_tab("/jobs/{id}")
+    tab.click("Duplicate")
+    tab.click("Cancel")
+    tab.type("Cam speed rpm", "320")
+    if is_reloaded {
+      tab.reload()
+    } else {
+      tab.click("My jobs")
+      tab.back()
+    }
+
+    expect tab.value("Cam speed rpm") == "320" and warnings(tab) == []
+    expect jobs_of(ann).map(it => it.details.job) == [pusher]
+    tab.click("Save changes")
+    expect comes_to_say(tab, "Modified sine, which peaks at 1.1262 m/s and 56.6068 m/s²")
+    expect jobs_of(ann).size == 1 and warnings(tab) == []
+  })
+}
+
 test "if the job is deleted while she names its duplicate, she's told, and nothing is added"
     with test_tabs {
   is_on_its_way = each(true, false)
