@@ -1,4 +1,5 @@
 // One saved job, compared with the catalog as that is today.
+import browser
 import calls
 import editing { Draft }
 import icons { Icon }
@@ -18,10 +19,6 @@ view JobScreen(id: Text) at "/jobs/{id}" in Shell {
   live curves = await Server.catalog.list()
   var draft = Draft.of(@saved.details).preset((edit details) => hide_padding(edit details.job))
   var is_renaming = false
-
-  // Duplicate starts the form afresh, when it has no changes to lose. Otherwise a number that was
-  // changed and changed back would be quoted as unsaved as the new job opens.
-  var fresh_starts = 0
   live typed_job = @draft.job.value()
   live is_changed = @draft.value() != @saved.details
 
@@ -39,16 +36,17 @@ view JobScreen(id: Text) at "/jobs/{id}" in Shell {
         saved={@saved}
         curves={@curves}
         is_unsaved={@is_changed}
-        on.open={@fresh_starts += 1}
+        on.open={reset_form()}
       />
       <DeleteButton job={@saved}/>
     </div>
   </header>
   <ChoicePanel saved={@saved} curves={@curves}/>
   <form
+    id="saved-job"
     class="card job-form"
     edits={edit @draft}
-    key={(id, @fresh_starts)}
+    key={id}
     data-validate-on-blur=""
     on.submit={
       typed = texts_of(@draft.job) + [Text(@draft.name.text())]
@@ -84,6 +82,15 @@ view JobScreen(id: Text) at "/jobs/{id}" in Shell {
     is_stale={@typed_job is none}
     saved={@saved}
   />
+}
+
+// Duplicate does this when the form has no changes to lose. Otherwise a number that was changed and
+// changed back would be quoted as unsaved as the new job opens. A new `key` won't do, since the
+// page puts no typing back in a form once a press has changed a var round it.
+action reset_form() {
+  skip if running
+
+  await document.element("form#saved-job").reset()
 }
 
 view DeleteButton(job: MyJob) {
