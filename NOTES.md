@@ -108,6 +108,8 @@ Saving:
 - Every table's search finds a row by any status, verdict or warning that it shows, and by "Chosen".
 - Compare keeps what's typed, even in a hidden field, through a look at another screen, a save or a
   reload. Each tab has its own job, and a new tab begins with the latest. Signing out erases them.
+- What's typed in a saved job or a remark outlasts a reload or Back, unsaved and with no notice,
+  even after a dialog has been opened and canceled.
 - Typing that can't be put back in its form is quoted in a notice. That stays until it's dismissed,
   or until she saves a form that has all of those words. If a reload interrupted its save, it goes
   once the server is seen to have just what she sent. The page can't learn that of an invitation,

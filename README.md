@@ -57,6 +57,7 @@ Some of the server's work around those rules is only tested:
 - All that the page shows, including the names of people, the order of lists, and the shortlist's labels and percentages. Tests read back the tables, the shortlist and the download, and hold the plot's dots against its axes.
 - That a visitor gets nothing but the calls for signing in, and that no export at all gives away a saved job. src/access.tests finds each export by itself.
 - That a save which works leaves no warning, and that one which fails says so and keeps what was typed. src/saving.tests tries that for jobs, duplicates, curves and remarks.
+- That canceling a dialog doesn't cost her what she types next (src/canceling.tests).
 - That Compare keeps each field through links, Back and reloads (src/keeping.tests), and that a name's spaces are tidied before it's compared with the others.
 - That nothing a colleague does moves a button in To check. src/queue.tests measures them all after each change, on a phone and on wider screens.
 - That each table's search finds a row by every status, verdict and warning that it shows (src/searching.tests).
@@ -72,7 +73,7 @@ Some of the server's work around those rules is only tested:
 - src/ is the server. state.stet has what's saved and its rules, and access.stet says who may do what. Run `stet accept` after changing a saved type.
 - site/ is the page, which starts in site/src/app.stet.
 
-The page uses Stet's look, data_table, diff_view, dialog, toasts, tooltips and icons. Stet has no part for charts, so the plot is drawn by hand. It leaves out zoomable, which would magnify the axes out of sight, where tightening a limit rescales them. It has no panes or tabs, since the plot and its lists are read together, and no menus, combobox or shortcuts, since each screen has only a few buttons and each table has a search.
+The page uses Stet's look, data_table, diff_view, dialog, toasts, tooltips and icons. Stet has no part for charts, so the plot is drawn by hand. It asks its questions with an AlertDialog, since after `dialog.confirm` a reload puts no typing back. It leaves out zoomable, which would magnify the axes out of sight, where tightening a limit rescales them. It has no panes or tabs, since the plot and its lists are read together, and no menus, combobox or shortcuts, since each screen has only a few buttons and each table has a search.
 
 ## Putting it online
 Stet's pages are experimental, and `stet doc KNOWN.pages` lists their known bugs.

@@ -40,6 +40,7 @@ p.alert { max-width: none; margin: 0 }
 .standing p { max-width: none; margin: 0 0 0.25rem }
 .card .stats > div { border: 0; padding-top: 0 }
 .empty > .row { margin-top: 0.75rem; justify-content: center }
+.empty dialog { text-align: start }
 h1 { overflow-wrap: anywhere }
 
 /* How a check or a choice stands */

@@ -1,5 +1,5 @@
 // A dialog that's canceled has to leave the page as if it had never been opened.
-import test_tabs { css }
+import test_tabs { css, role }
 import server/scenarios
 import ./account { joined }
 import ./checks { check_curve, senior }
@@ -42,6 +42,10 @@ test "whichever dialog is canceled, typing then outlasts a reload or a look away
     for is_escaped in [true, false] {
       tab.click(opener.label)
       expect tab.count(css("dialog[open]")) == 1
+      for name in ["Name", "Reason"].filter(it => tab.count(role(:field, it)) == 1) {
+        tab.type(name, "No")
+      }
+
       if is_escaped { tab.press("escape") } else { tab.click("Cancel") }
     }
 
@@ -55,5 +59,37 @@ test "whichever dialog is canceled, typing then outlasts a reload or a look away
     }
 
     expect tab.value(field) == "32" and warnings(tab) == []
+  })
+}
+
+test "Delete and Retire do nothing if they're canceled, and Cancel has the focus" with test_tabs {
+  play(() => {
+    ann = joined("ann")
+    curve = ann.open_tab("/curves/{add_curve(ann, "Cubic", 1.5, 6)}")
+    for (tab, label) in [(open_job(ann, pusher), "Delete"), (curve, "Retire")] {
+      tab.click(label)
+      expect tab.is_focused("Cancel")
+      tab.press("enter")
+      expect tab.is_focused(label)
+      tab.reload()
+      expect tab.is_visible(label)
+    }
+  })
+}
+
+test "Delete is stopped once if the job changes while she's being asked" with test_tabs {
+  play(() => {
+    ann = joined("ann")
+    tab = open_job(ann, pusher)
+    tab.click("Delete")
+    other_tab = ann.open_tab(tab.address())
+    other_tab.type("Distance mm", "32")
+    other_tab.click("Save changes")
+    scenarios.wait(2s)
+    tab.click("Delete it")
+    expect tab.screen().contains("has changed since") and ann.send(Server.jobs.list()).size == 1
+    tab.click("Delete")
+    tab.click("Delete it")
+    expect tab.is_visible("You haven't saved a job yet") and warnings(tab) == []
   })
 }

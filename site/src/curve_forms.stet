@@ -1,12 +1,12 @@
 // The ways to put a curve in the catalog, and the screen that edits one.
 import editing { Draft }
 import router
-import widgets/dialog
 import widgets/toasts
 import ../../src/catalog
 import ../../src/curve { Details }
 import ../../src/curves
 import ../../src/standard_curves
+import ./asking { AskingButton }
 import ./layout { Field, Shell, clear_errors }
 import ./lost_typing
 import ./standing { JerkWarning, PlausibilityWarning }
@@ -154,19 +154,20 @@ fn record_of(details: Details) -> List<Text> {
   texts_of(Draft.of(details)) + [details.factors.jerk.label()]
 }
 
+const standard_curves_detail = "Cycloidal, modified sine and the other textbook curves that the "
+  + "catalog lacks will be recorded in your name. A senior other than you then has to check them."
+
 pub view StandardCurvesButton(...button) {
-  <button
-    on.click={
-      question = "Add the standard curves?"
-      detail = "Cycloidal, modified sine and the other textbook curves that the catalog lacks will "
-        + "be recorded in your name. A senior other than you then has to check them."
-      if await dialog.confirm(question, detail, accept: "Add them") {
-        await Server.standard_curves.record()
-        toasts.show("The catalog now has all the standard curves.", kind: :success)
-      }
+  <AskingButton
+    question="Add the standard curves?"
+    detail={standard_curves_detail}
+    accept="Add them"
+    on.accept={
+      await Server.standard_curves.record()
+      toasts.show("The catalog now has all the standard curves.", kind: :success)
     }
     ...
   >
     "Add the standard curves"
-  </button>
+  </AskingButton>
 }

@@ -1,12 +1,12 @@
 // One curve's page in the handbook.
 import calls
 import icons { Icon }
-import widgets/dialog
 import ../../share/comparison
 import ../../share/job { unit_job }
 import ../../src/catalog { CurvePage }
 import ../../src/curve { Details, Remark }
 import ../../src/curves
+import ./asking { AskingButton }
 import ./checking { CheckPanel }
 import ./history { History }
 import ./layout { Shell }
@@ -76,18 +76,16 @@ view Actions(page: CurvePage) {
 
   <div class="row">
     if page.allowed.has(:retire) {
-      <button
+      <AskingButton
         class="ghost"
-        on.click={
-          question = "Retire {page.entry.details.name}?"
-          detail = "It leaves every comparison and loses any check. It can be restored later."
-          if await dialog.confirm(question, detail, accept: "Retire it", is_destructive: true) {
-            await Server.curves.retire(@decision.seen)
-          }
-        }
+        question="Retire {page.entry.details.name}?"
+        detail="It leaves every comparison and loses any check. It can be restored later."
+        accept="Retire it"
+        is_destructive
+        on.accept={await Server.curves.retire(@decision.seen)}
       >
         <Icon name={icons.archive}/>"Retire"
-      </button>
+      </AskingButton>
     }
     if page.allowed.has(:restore) {
       <button on.click={await Server.curves.restore(@decision.seen)}>"Restore"</button>

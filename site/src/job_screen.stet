@@ -4,9 +4,9 @@ import calls
 import editing { Draft }
 import icons { Icon }
 import router
-import widgets/dialog
 import ../../src/catalog
 import ../../src/jobs { MyJob }
+import ./asking { AskingButton }
 import ./choosing { ChoicePanel }
 import ./duplicating { DuplicateButton }
 import ./job_fields { JobFields, describe_move, hide_padding, record_of, texts_of }
@@ -96,16 +96,16 @@ action reset_form() {
 view DeleteButton(job: MyJob) {
   live decision = calls.deciding_on(job)
 
-  <button
+  <AskingButton
     class="ghost"
-    on.click={
-      question = "Delete {job.details.name}?"
-      if await dialog.confirm(question, accept: "Delete it", is_destructive: true) {
-        await Server.jobs.delete(@decision.seen)
-        router.replace("/jobs")
-      }
+    question="Delete {job.details.name}?"
+    accept="Delete it"
+    is_destructive
+    on.accept={
+      await Server.jobs.delete(@decision.seen)
+      router.replace("/jobs")
     }
   >
     <Icon name={icons.trash}/>"Delete"
-  </button>
+  </AskingButton>
 }

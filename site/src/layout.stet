@@ -3,7 +3,6 @@ import avatar { Avatar }
 import icons { Icon }
 import notices
 import router
-import widgets/dialog
 import widgets/toasts
 import widgets/tooltips
 import ../../src/account
@@ -67,7 +66,6 @@ pub view Shell(children: view()) in Layout {
     </header>
     <main class="flow">children()</main>
   </div>
-  <dialog.ConfirmDialog/>
   <toasts.ToastList/>
   <tooltips.Tooltips/>
 }
