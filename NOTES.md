@@ -1,13 +1,7 @@
 # Notes
 
 ## Open questions
-1. **Is it right that a duplicate can lose its curve?** The ticket gives it "the same curve chosen".
-   But a job keeps a curve that has since been retired, lost its check, gone over a limit or
-   stopped being smooth enough, and the rules below say that no such curve is ever chosen. They
-   win, so that job's duplicate is undecided, and the dialog says so first.
-2. **Should a duplicate repeat a "Factors changed" warning?** It doesn't, since a curve is only ever
-   chosen with the factors that it has at the time. The dialog says that they've changed.
-3. **Are "MCV25" and "MCV 25" the same name?** They now are, since they differ only in spacing. If
+1. **Are "MCV25" and "MCV 25" the same name?** They now are, since they differ only in spacing. If
    they weren't, a zero-width or a hair space in place of a space would make a new name.
 
 ## Rules that must always hold
@@ -124,7 +118,8 @@ Saving:
   jobs. It's offered the job's name with " (copy)", or without if that's over 80 characters. Two
   jobs may share a name.
 - A duplicate has the same curve chosen, with today's factors, if that could be chosen today, even
-  if it's beaten. Otherwise it's undecided.
+  if it's beaten. Otherwise it's undecided. The dialog says first if it will be undecided, or if
+  the factors have changed, and the duplicate doesn't repeat "Factors changed".
 - Duplicate is disabled while the page has unsaved changes, even just to the name. It adds nothing,
   and says why, if the job has been deleted, or if its numbers or the curve that the duplicate would
   get have changed since the dialog opened. After such a change she can press Save again.
