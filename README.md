@@ -21,6 +21,7 @@ To try it, create a second account and press **Add the standard curves**. Then s
 - Only its author or a senior changes a curve, and its author stays the same. No curve is deleted.
 - Each change to a curve adds a line to its saved history, which says truly who did what, and when. No line is rewritten.
 - Only its owner changes a saved job.
+- An invitation is never put down to anyone but the person who is saving it. That each one is given its sender is only tested.
 - At the moment that a curve is chosen, it's checked, within the job's limits and smooth enough for it.
 
 **The server does these things** (src/).
@@ -50,7 +51,7 @@ Some of the server's work around those rules is only tested:
 
 ## What's checked at run time
 - Only a senior sets someone else's name, and no curve is given a name that differs from another's only in capitals, spacing or invisible characters. A save that broke either would be refused. Which characters are invisible is only tested. Look-alike letters from other alphabets are allowed, so "Cycloidal" with a Cyrillic first letter can stand beside the real one.
-- Nobody sends an invitation in another's name, and no save leaves an unused one from someone who is disabled, or whose role couldn't send it. That every demotion ends her invitations is only tested.
+- No save leaves an unused invitation from someone who is disabled, or whose role couldn't send it. That every demotion ends her invitations is only tested.
 - Each number and text is tested against its range as it arrives.
 
 ## What's only tested

@@ -73,8 +73,8 @@ export mutation remark(user: User, edit db: State, edit tx: Tx, id: Text, words:
   db.add_to_history(edit tx, id, :remarked(words))
 }
 
-fn check_name_is_free(db: State, name: Str, own_id: Str = "") {
-  if db.curves_named(name).first_where(((id, _)) => id != own_id) is some((_, other)) {
+fn check_name_is_free(db: State, name: Str, own_id: Str? = none) {
+  if db.curves_named(name).first_where(((id, _)) => own_id != id) is some((_, other)) {
     kind = if other.is_retired { "a retired curve" } else { "a curve" }
     fail calls.invalid("The catalog already has {kind} with that name.", field: "name")
   }

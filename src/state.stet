@@ -90,7 +90,8 @@ pub State is saved_state.Stored {
     tx.guard_rule("only a senior can set someone else's name", only_own_name or is_senior)
 
     is_own_invitation = inviters.all_new_values(before.inviters, id => id, id => id == tx.user_id)
-    tx.guard_rule("nobody sends an invitation in another's name", is_own_invitation)
+    kept_inviters = tx.keeps_rule("nobody sends an invitation in another's name", is_own_invitation)
+    proved require kept_inviters
 
     // This reads every invitation, since a change doesn't say whose account it has disabled.
     is_backed = inviters.all()
