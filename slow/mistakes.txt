@@ -11,8 +11,8 @@ Her oldest job is listed first
 
 Her list of jobs calls an undecided job sound
   in site/src/jobs_screen.stet
-  - row.chosen is none {
-  + row.chosen is not none {
+  - today: Text = "Undecided"
+  + today: Text = "Still sound"
   by test src/choosing.tests
 
 A gauge's bar shows what's left of the limit
@@ -157,8 +157,8 @@ Her list of jobs mislabels new factors
 
 The queue's button is offered to a curve's corrector
   in site/src/checks_screen.stet
-  - item.refusal is some(reason) {
-  + item.refusal is some(reason) and reason.contains("own entry") {
+  - due.refusal is some(reason) {
+  + due.refusal is some(reason) and reason.contains("own entry") {
   by test src/curves.tests
 
 The queue puts hers to check last
@@ -373,8 +373,8 @@ Duplicate works while just the name is unsaved
 
 Duplicate leaves typing that was changed back to be quoted
   in site/src/job_screen.stet
-  - @fresh_starts += 1
-  + @fresh_starts += 0
+  - on.open={reset_form()}
+  + on.open={if @is_changed { reset_form() }}
   by test src/duplicating.tests
 
 A duplicate's dialog warns of a jerk that doesn't count
@@ -388,6 +388,62 @@ A lost duplicate is taken for saved if it keeps its job's name
   - newest.id == original_id
   + newest.id == ""
   by test src/saving.tests --only duplicate
+
+# Invitations, the open queue, searches and names.
+
+Invitations: an admin's outlast her demotion to senior
+  in src/people.stet
+  - role.rank() < was.role
+  + role is :designer
+  by test src/invitations.tests
+
+Invitations: a promotion ends them
+  in src/people.stet
+  - role.rank() < was.role
+  + role.rank() != was.role
+  by test src/invitations.tests --only whatever --thorough
+
+Invitations: everyone's end with hers
+  in src/people.stet
+  - from == inviter_id
+  + from == inviter_id or from != id
+  by test src/invitations.tests
+
+Invitations: giving one the role that it has takes it over
+  in src/people.stet
+  - was.invited and role.rank() != was.role
+  + was.invited
+  by test src/invitations.tests --only whatever --thorough
+
+Queue: a colleague's check removes a card
+  in src/access.stet
+  - saved.check?.checker_id == user.id
+  + saved.check?.checker_id != none or user.id == ""
+  by test src/queue.tests --only late
+
+Queue: a card grows with its notes
+  in site/src/checks_screen.stet
+  - style.height=
+  + style.min-height=
+  by test src/queue.tests --only arrives
+
+Search: Chosen finds nothing
+  in site/src/outcome_table.stet
+  - also_shows: ["choice"]
+  + also_shows: []
+  by test src/searching.tests --only verdicts
+
+Names: a variation selector makes a new one
+  in src/curve.stet
+  - unicode.is_default_ignorable(character)
+  + character == '\u{34f}'
+  by test src/curves.tests --only Unicode
+
+Names: an old twin can't be edited
+  in src/curves.stet
+  - details.name != saved.details.name
+  + details != saved.details
+  by test src/upgrade.tests --only renamed
 
 # In the proved code, to show that the claims aren't empty.
 
