@@ -423,8 +423,8 @@ Queue: a colleague's check removes a card
 
 Queue: a card grows with its notes
   in site/src/checks_screen.stet
-  - style.height=
-  + style.min-height=
+  - ("height", "{heights[i]}px")
+  + ("min-height", "{heights[i]}px")
   by test src/queue.tests --only arrives
 
 Search: Chosen finds nothing

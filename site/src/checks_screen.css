@@ -9,11 +9,11 @@ h2 a.quiet { font-weight: inherit }
 p, dl { margin: 0 }
 
 /* The padding leaves room for a focus ring. The shade at the foot shows only while there's more. */
-.steady { overflow-y: auto; margin: -0.25rem; padding: 0.25rem }
+.about, .decision { overflow-y: auto; margin: -0.25rem; padding: 0.25rem }
 .about {
   background:
     linear-gradient(var(--card), var(--card)) bottom / 100% 1rem no-repeat local,
     linear-gradient(transparent, var(--border)) bottom / 100% 0.75rem no-repeat;
 }
 .status { min-width: 0; min-height: 2rem; white-space: normal; overflow-wrap: anywhere }
-@media print { .steady { height: auto !important } }
+@media print { .about, .decision { height: auto !important } }

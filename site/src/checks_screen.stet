@@ -2,7 +2,6 @@
 // card, or a press that she meant for one curve could check another.
 import browser
 import icons { Icon }
-import page
 import ../../share/listing { Listing }
 import ../../src/catalog { Waiting }
 import ./checking { CheckButton }
@@ -42,7 +41,6 @@ view Queue(waiting: [Waiting], curves: [Listing]) {
   live listings = Map.of(curves, it => (copy it.id, copy it))
   var shown_ids = List<Text>()
   live ids = next_order(@shown_ids, @items, @listings)
-  var window_width = Window.size().0
 
   task remember {
     restart on @ids
@@ -50,10 +48,21 @@ view Queue(waiting: [Waiting], curves: [Listing]) {
     @shown_ids = @ids
   }
 
-  task follow_window {
+  task hold_new_cards {
+    restart on @ids, @listings.size
+
+    await next_draw()
+    hold_heights()
+  }
+
+  task follow_width {
     loop {
+      width = Window.size().0
       await Window.wait_for(["resize"])
-      @window_width = Window.size().0
+      if Window.size().0 != width {
+        for part in card_parts() { part.style.set_property("height", "") }
+        hold_heights()
+      }
     }
   }
 
@@ -63,9 +72,21 @@ view Queue(waiting: [Waiting], curves: [Listing]) {
   <ul class="queue">
     for id in @ids key id {
       curve = @listings.get(id) else continue
-      <Card curve={curve} item={@items.get(id)} curves={curves} window_width={@window_width}/>
+      <Card curve={curve} item={@items.get(id)} curves={curves}/>
     }
   </ul>
+}
+
+// If longer notes or a new rival then don't fit, they scroll. This measures every part before it
+// sets any, or the browser would lay the list out again for each.
+fn hold_heights() {
+  parts = card_parts()
+  heights = parts.map(it => it.get_bounding_client_rect().height)
+  for i, part in parts { part.style.set_property("height", "{heights[i]}px") }
+}
+
+fn card_parts() -> List<HTMLElement> {
+  document.query_selector_all(".queue > li > div").list().filter_map(it => it.as<HTMLElement>())
 }
 
 // Only her own check takes a curve out. New ones go at the end, and those that she may check first.
@@ -82,13 +103,13 @@ fn next_order(
 
 // `item` is none if the curve no longer awaits a check. While it does, she's shown just the entry
 // that her press would check.
-view Card(curve: Listing, item: Waiting?, curves: [Listing], window_width: Int) {
+view Card(curve: Listing, item: Waiting?, curves: [Listing]) {
   live name = item?.entry.details.name else curve.name
   live notes = item?.entry.details.notes else curve.notes
   live factors = item?.entry.details.factors else curve.factors
 
   <li class="card" tabindex="-1">
-    <Steady class="about" window_width={window_width}>
+    <div class="about">
       <hgroup>
         <h2><a class="quiet" href="/curves/{curve.id}">{@name}</a></h2>
         <p>"Recorded by {curve.author}"</p>
@@ -101,8 +122,8 @@ view Card(curve: Listing, item: Waiting?, curves: [Listing], window_width: Int) 
       if item is not none {
         <Standing factors={@factors} status={:unchecked} curves={curves}/>
       }
-    </Steady>
-    <Steady class="decision" window_width={window_width}>
+    </div>
+    <div class="decision">
       <dl>
         <div><dt>"Speed factor"</dt><dd>"{@factors.speed}"</dd></div>
         <div><dt>"Acceleration factor"</dt><dd>"{@factors.acceleration}"</dd></div>
@@ -119,30 +140,6 @@ view Card(curve: Listing, item: Waiting?, curves: [Listing], window_width: Int) 
       } else if curve.status is :retired {
         <p class="status">"Retired"</p>
       }
-    </Steady>
+    </div>
   </li>
-}
-
-// This stays as tall as what it first held, until the window's width changes. If longer notes or a
-// new rival no longer fit, it scrolls.
-view Steady(window_width: Int, children: view(), ...div) {
-  var id = page.uuid()
-  var height: F64? = none
-
-  task measure {
-    restart on window_width
-
-    @height = none
-    await next_draw()
-    @height = document.get_element_by_id("part-{@id}")?.get_bounding_client_rect().height
-  }
-
-  <div
-    id="part-{@id}"
-    class="steady"
-    style.height={if @height is some(pixels) { "{pixels}px" }}
-    ...
-  >
-    children()
-  </div>
 }
