@@ -57,7 +57,8 @@ Saving:
 - Anyone who can reach the server and receive mail may join, as a designer and under any name,
   unless invitations are required.
 - An invitation is from whoever last sent it or changed its role, and People says who that is. One
-  from before senders were saved is from nobody, until it's sent again or its role is changed.
+  from before senders were saved is from nobody and is left to expire, unless it's sent again or its
+  role is changed.
 - "Her own entry" goes by accounts, so a senior can check what she recorded from a second one.
 - A checked curve keeps its check under any new name, and a job that chose it gives no warning.
 - A factor has up to four decimals and is at most 1,000. A speed factor is at least 1, since no
@@ -102,8 +103,8 @@ Saving:
 - Every table's search finds a row by any status, verdict or warning that it shows, and by "Chosen".
 - Compare keeps what's typed, even in a hidden field, through a look at another screen, a save or a
   reload. Each tab has its own job, and a new tab begins with the latest. Signing out erases them.
-- What's typed in a saved job or a remark outlasts a reload or Back, unsaved and with no notice,
-  even after a dialog has been opened and canceled.
+- After a dialog is canceled, what's typed in a saved job or a remark is put back by a reload or
+  Back, unsaved and with no notice, just as if the dialog had never been opened.
 - Typing that can't be put back in its form is quoted in a notice. That stays until it's dismissed,
   or until she saves a form that has all of those words. If a reload interrupted its save, it goes
   once the server is seen to have just what she sent. The page can't learn that of an invitation,
