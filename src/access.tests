@@ -1,14 +1,14 @@
 import server/access_test { Customer }
 import server/scenarios { TestClient, anonymous }
 import server/two_worlds
-import ./account { joined, signed_in }
 import ./checks { as_seen, check_curve }
 import ./choosing { offer_of }
 import ./curves { add_curve, details_of, rewrite, set_jerk }
 import ./duplicating { duplicate }
 import ./jobs { pusher }
 import ./main { play }
-import ./people { invited }
+import ./people
+import ./testing/accounts { invited, joined, signed_in }
 
 // This fails if a user can see or change what's another's, or use what's only for staff. It finds
 // each export by itself. What the app is meant to share is listed.

@@ -1,11 +1,11 @@
 import test_tabs { css, open_tab }
 import server/scenarios { anonymous, wait }
-import ./account { join_by_form, joined }
-import ./checks { as_seen, check_curve, senior }
+import ./checks { as_seen, check_curve }
 import ./compare { column, id_of, stock_catalog }
 import ./main { play }
 import ./standard_curves
 import ./curves { add_curve }
+import ./testing/accounts { join_by_form, joined, senior }
 
 test "a visitor has to join to see the catalog, which starts empty" with scenarios, test_tabs {
   play(() => {

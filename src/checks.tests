@@ -2,15 +2,14 @@ import calls { Edit }
 import tasks
 import test_tabs { css }
 import server/scenarios { TestClient, becomes_true, wait }
-import ./account { joined, signed_in }
 import ./compare { id_of, stock_catalog }
 import ./curves { add_curve, details_of, page_of }
 import ./main { play }
-import ./people { invited }
+import ./people
+import ./testing/accounts { invited, joined, senior, signed_in }
+import ./testing/races { Lag }
 
 with scenarios
-
-pub fn senior(name: Str) -> TestClient { invited(name, :senior).0 }
 
 pub fn as_seen(reader: TestClient, id: Str) -> Seen<Entry> { Seen.of(page_of(reader, id).entry) }
 
@@ -72,10 +71,6 @@ test "a check that arrives late doesn't undo a withdrawal" {
     expect sam.send(late) fails e and e.code == "changed_elsewhere"
   })
 }
-
-// How many milliseconds late a racer starts. Each drawn start also gets a new order of the server's
-// tasks, so a race that takes one runs in hundreds of orders, where it would run in about ten.
-pub type Lag = Int where 0 <= it <= 3
 
 test "of three seniors who check a curve at once, one does and the others are told" (
   lags: [Lag; 3],

@@ -4,13 +4,13 @@ import test_tabs { BrowserTab, css }
 import server/scenarios { TestClient, becomes_true, wait }
 import ../share/choice { Choice }
 import ../share/job { Job }
-import ./account { joined }
 import ./checks { as_seen, check_curve }
 import ./compare { column, id_of, stock_catalog }
 import ./curves { details_of, page_of, rewrite, set_jerk }
 import ./jobs { Offer, pusher }
 import ./main { play }
 import ./plot { read_ring }
+import ./testing/accounts { joined }
 
 with scenarios
 

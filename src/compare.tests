@@ -1,11 +1,11 @@
 // The screen that compares curves. Each figure here was worked out by hand.
 import test_tabs { BrowserTab, css }
 import server/scenarios { TestClient, becomes_true }
-import ./account { joined }
-import ./checks { as_seen, check_curve, senior }
+import ./checks { as_seen, check_curve }
 import ./curves { add_curve, details_of, rewrite }
 import ./main { play }
 import ./catalog
+import ./testing/accounts { joined, senior }
 
 with scenarios
 

@@ -2,12 +2,13 @@ import tasks
 import test_tabs { BrowserTab, css }
 import server/scenarios { TestClient, becomes_true, kill, start, wait }
 import ../share/factors { AccelerationFactor, Factors, Jerk, SpeedFactor }
-import ./account { joined }
 import ./catalog { CurvePage }
-import ./checks { Lag, as_seen, check_curve, senior }
+import ./checks { as_seen, check_curve }
 import ./compare { id_of }
 import ./main { play }
 import ./standard_curves
+import ./testing/accounts { joined, senior }
+import ./testing/races { Lag }
 
 with scenarios
 

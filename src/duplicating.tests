@@ -4,8 +4,7 @@ import tasks
 import test_tabs { BrowserTab, css }
 import server/scenarios { TestClient, kill, start, wait }
 import ../share/job { Job }
-import ./account { joined, signed_in }
-import ./checks { Lag, as_seen, check_curve }
+import ./checks { as_seen, check_curve }
 import ./choosing { comes_to_say, offer_of }
 import ./compare { column, id_of }
 import ./curves { details_of, rewrite, set_jerk }
@@ -14,6 +13,8 @@ import ./main { play }
 import ./saved_job { NamedJob }
 import ./saving { warnings }
 import ./smoothness { cam_pusher, open_job, standard_catalog }
+import ./testing/accounts { joined, signed_in }
+import ./testing/races { Lag }
 
 with scenarios
 

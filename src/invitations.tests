@@ -1,32 +1,16 @@
 // What becomes of an invitation when its sender loses her rights.
 import tasks
 import test_tabs { css }
-import server/scenarios { becomes_true, TestClient, anonymous, checkpoint, kill, start, wait }
-import ./account { mailed_code, signed_in }
-import ./checks { Lag }
+import server/scenarios { TestClient, anonymous, kill, start, wait }
+import ./account
 import ./main { play }
-import ./people { id_of, invited }
+import ./people
 import ./reset
 import ./roles { Role }
+import ./testing/accounts { accept, invite, invited, person_id, signed_in }
+import ./testing/races { Lag }
 
 with scenarios
-
-// Returns the code in the link that's mailed.
-fn invite(sender: TestClient, name: Str, role: Role = :designer) -> Text {
-  since = checkpoint()
-  sender.send(Server.people.invite(name, "{name}@example.com", role))
-  mailed_code(name, since)
-}
-
-// Returns false if the link is refused.
-pub fn accept(code: Str) -> Bool {
-  anonymous().send(Server.reset.set_password(code, "a-password")) catch e {
-    expect e.code == "bad-link"
-    return false
-  }
-
-  true
-}
 
 fn everyone(staff: TestClient) -> List<Text> {
   staff.send(Server.people.list()).map(it => copy it.name).sorted()
@@ -86,7 +70,7 @@ test "an invitation is from whoever last sent it or changed its role" {
     (admin, (hal, hal_id)) = (signed_in("admin"), invited("hal", :admin))
     ((sue, sue_id), (tom, _)) = (invited("sue", :senior), invited("tom", :senior))
     to_flo = invite(sue, "flo")
-    hal.send(Server.people.set_role(id_of(hal, "flo"), :senior))
+    hal.send(Server.people.set_role(person_id(hal, "flo"), :senior))
     admin.send(Server.people.set_disabled(hal_id, true))
     expect not accept(to_flo)
 
@@ -103,7 +87,7 @@ test "an invitation that's disabled or has expired ends with the rest" {
     _ = invite(signed_in("cy"), "di", :admin)
     wait(200h)
     (admin, _) = (signed_in("admin"), invite(signed_in("cy"), "ed", :admin))
-    admin.send(Server.people.set_disabled(id_of(admin, "ed"), true))
+    admin.send(Server.people.set_disabled(person_id(admin, "ed"), true))
     admin.send(Server.people.set_disabled(cy_id, true))
     expect everyone(admin) == ["Admin", "cy"]
   })
@@ -146,7 +130,7 @@ test "whatever happens, a link works just if its sender has lost no rights since
         }
         :change_role(by, guest, role) => {
           link = copy (open.get(guest) else continue)
-          clients[by].send(Server.people.set_role(id_of(admin, guest.name), role)) catch _ {
+          clients[by].send(Server.people.set_role(person_id(admin, guest.name), role)) catch _ {
             continue
           }
 
@@ -157,13 +141,13 @@ test "whatever happens, a link works just if its sender has lost no rights since
           members.push(guest.name)
         }
         :give_role(who, role) => {
-          admin.send(Server.people.set_role(id_of(admin, who.name), role))
+          admin.send(Server.people.set_role(person_id(admin, who.name), role))
           if Int(role) < Int(ranks[who]) { open.retain((_, link) => link.from != who) }
           ranks[who] = role
         }
         :suspend(who) => {
           for is_disabled in [true, false] {
-            admin.send(Server.people.set_disabled(id_of(admin, who.name), is_disabled))
+            admin.send(Server.people.set_disabled(person_id(admin, who.name), is_disabled))
           }
 
           clients[who] = signed_in(who.name)

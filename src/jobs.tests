@@ -1,8 +1,8 @@
 import test_tabs { css }
 import server/scenarios { kill, start }
-import ./account { joined, signed_in }
 import ./compare { column, stock_catalog }
 import ./main { play }
+import ./testing/accounts { joined, signed_in }
 
 with scenarios
 

@@ -2,9 +2,9 @@
 import test_tabs { BrowserTab, css, open_blank_tab, open_tab }
 import server/scenarios
 import ../share/job { Job }
-import ./account { joined, sign_in_by_form }
 import ./jobs
 import ./main { play }
+import ./testing/accounts { joined, sign_in_by_form }
 
 with scenarios
 

@@ -2,14 +2,15 @@
 // mutations' arguments, so this also covers who the server takes the caller to be, and restarts.
 import calls { Edit, Seen }
 import tasks
-import server/scenarios { Reply, TestClient, kill, start, wait }
-import ./account { joined, signed_in }
+import server/scenarios { TestClient, kill, start, wait }
 import ./catalog { Entry }
-import ./checks { Lag }
+import ./checks
 import ./curve { Details }
 import ./curves { add_curve, details_of, page_of }
 import ./main { play }
-import ./people { invited }
+import ./people
+import ./testing/accounts { invited, joined, signed_in }
+import ./testing/races { Lag }
 
 with scenarios
 

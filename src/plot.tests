@@ -2,12 +2,12 @@
 import test_tabs { BrowserTab, css }
 import server/scenarios { becomes_true }
 import ../share/job { Job }
-import ./account { joined }
-import ./checks { check_curve, senior }
+import ./checks { check_curve }
 import ./compare { id_of, stock_catalog }
 import ./curves { add_curve }
 import ./main { play }
 import ./smoothness { cam_pusher, open_job, standard_catalog }
+import ./testing/accounts { joined, senior }
 
 with scenarios
 

@@ -1,12 +1,12 @@
 // What a senior's open list of curves to check does as her colleagues work.
 import test_tabs { BoundingBox, BrowserTab, css }
 import server/scenarios { TestClient, wait }
-import ./account { joined }
-import ./checks { as_seen, check_curve, senior }
+import ./checks { as_seen, check_curve }
 import ./compare { id_of }
 import ./curves { add_curve, page_of, rewrite }
 import ./main { play }
 import ./catalog
+import ./testing/accounts { joined, senior }
 
 with scenarios
 

@@ -2,8 +2,7 @@
 import test_tabs { BrowserTab, css }
 import server/scenarios { TestClient, wait }
 import ../share/job { CamTurn, Degrees, Job, Millimeters, Peak, Rpm, Seconds }
-import ./account { joined }
-import ./checks { check_curve, senior }
+import ./checks { check_curve }
 import ./compare { id_of }
 import ./curve { Details }
 import ./curves { add_curve, details_of, page_of, rewrite }
@@ -12,6 +11,7 @@ import ./saved_job { NamedJob }
 import ./jobs
 import ./catalog
 import ./standard_curves
+import ./testing/accounts { joined, senior }
 
 with scenarios
 

@@ -3,8 +3,7 @@ import calls { Edit }
 import test_tabs { BrowserTab, css }
 import server/scenarios { TestClient, becomes_true }
 import ../share/job { AllowedJerk, CamTurn, Job, Limit }
-import ./account { joined }
-import ./checks { as_seen, check_curve, senior }
+import ./checks { as_seen, check_curve }
 import ./choosing { comes_to_say, offer_of }
 import ./compare { column, id_of }
 import ./curves { add_curve, set_jerk }
@@ -13,6 +12,7 @@ import ./saved_job { NamedJob }
 import ./catalog
 import ./jobs
 import ./standard_curves
+import ./testing/accounts { joined, senior }
 
 with scenarios
 

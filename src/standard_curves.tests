@@ -1,9 +1,9 @@
 import test_tabs { css }
 import server/scenarios
-import ./account { joined }
 import ./catalog
 import ./curves { add_curve, page_of }
 import ./main { play }
+import ./testing/accounts { joined }
 
 test "the standard curves fill an empty catalog, and all await a check" with scenarios, test_tabs {
   play(() => {

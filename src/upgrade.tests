@@ -1,17 +1,16 @@
 // Opens stores that earlier releases wrote.
 import test_tabs { BrowserTab, css }
 import server/scenarios { becomes_true, wait }
-import ./account { signed_in }
 import ./checks { check_curve }
 import ./choosing { comes_to_say }
 import ./compare { column, id_of }
 import ./curve { Details }
 import ./curves { add_curve, name_is_taken, page_of, rewrite, set_jerk }
-import ./invitations { accept }
 import ./main { play_on }
 import ./people
 import ./standard_curves
 import ./catalog
+import ./testing/accounts { accept, person_id, signed_in }
 
 with scenarios
 
@@ -88,10 +87,10 @@ test "an old invitation is from nobody, and is left to expire unless its role is
     admin = signed_in("admin")
     expect admin.open_tab("/people").is_visible("senior, invited")
     if is_changed {
-      signed_in("cy").send(Server.people.set_role(people.id_of(admin, "di"), :admin))
+      signed_in("cy").send(Server.people.set_role(person_id(admin, "di"), :admin))
     }
 
-    admin.send(Server.people.set_disabled(people.id_of(admin, "cy"), true))
+    admin.send(Server.people.set_disabled(person_id(admin, "cy"), true))
     expect accept(code_for_di) == not is_changed
   })
 }
