@@ -1,14 +1,15 @@
 import server/access_test { Customer }
 import server/scenarios { TestClient, anonymous }
 import server/two_worlds
-import ./checks { as_seen, check_curve }
+import ./checks
 import ./choosing { offer_of }
-import ./curves { add_curve, details_of, rewrite, set_jerk }
+import ./curves
 import ./duplicating { duplicate }
 import ./jobs { pusher }
 import ./main { play }
 import ./people
 import ./testing/accounts { invited, joined, signed_in }
+import ./testing/catalogs { add_curve, as_seen, check_curve, details_of, rewrite, set_jerk }
 
 // This fails if a user can see or change what's another's, or use what's only for staff. It finds
 // each export by itself. What the app is meant to share is listed.

@@ -1,13 +1,12 @@
 // A dialog that's canceled has to leave the page as if it had never been opened.
 import test_tabs { css, role }
 import server/scenarios
-import ./checks { check_curve }
-import ./curves { add_curve }
 import ./jobs { pusher }
 import ./main { play }
-import ./saving { warnings }
 import ./smoothness { open_job }
 import ./testing/accounts { joined, senior }
+import ./testing/catalogs { add_curve, check_curve }
+import ./testing/screens { warnings }
 
 with scenarios
 

@@ -1,11 +1,11 @@
 import test_tabs { css, open_tab }
 import server/scenarios { anonymous, wait }
-import ./checks { as_seen, check_curve }
-import ./compare { column, id_of, stock_catalog }
 import ./main { play }
 import ./standard_curves
-import ./curves { add_curve }
+import ./curves
 import ./testing/accounts { join_by_form, joined, senior }
+import ./testing/catalogs { add_curve, as_seen, check_curve, curve_id_of, stock_catalog }
+import ./testing/screens { column }
 
 test "a visitor has to join to see the catalog, which starts empty" with scenarios, test_tabs {
   play(() => {
@@ -20,7 +20,7 @@ test "the catalog is searched by its notes too, and filtered by status" with sce
   play(() => {
     ann = joined("ann")
     ann.send(Server.standard_curves.record())
-    check_curve(senior("sue"), id_of(ann, "Cycloidal"))
+    check_curve(senior("sue"), curve_id_of(ann, "Cycloidal"))
     tab = ann.open_tab("/curves")
     expect not tab.is_visible("Add the standard curves")
     tab.type("Search", "conveyor")
@@ -37,7 +37,7 @@ test "the catalog keeps a retired curve, and shows only a checked one in green"
     with scenarios, test_tabs {
   play(() => {
     ann = stock_catalog().0
-    ann.send(Server.curves.retire(as_seen(ann, id_of(ann, "Harmonic"))))
+    ann.send(Server.curves.retire(as_seen(ann, curve_id_of(ann, "Harmonic"))))
     tab = ann.open_tab("/curves")
     expect column(tab, 6) == ["Checked", "Retired", "Checked", "Checked", "Awaiting check"]
     expect tab.texts(css("tr:has(.success) a")) == ["Cycloidal", "Parabolic", "Steady"]

@@ -1,21 +1,17 @@
 import calls { Edit }
 import tasks
 import test_tabs { css }
-import server/scenarios { TestClient, becomes_true, wait }
-import ./compare { id_of, stock_catalog }
-import ./curves { add_curve, details_of, page_of }
+import server/scenarios { becomes_true, wait }
+import ./curves
 import ./main { play }
 import ./people
 import ./testing/accounts { invited, joined, senior, signed_in }
+import ./testing/catalogs {
+  add_curve, as_seen, check_curve, curve_id_of, details_of, page_of, stock_catalog,
+}
 import ./testing/races { Lag }
 
 with scenarios
-
-pub fn as_seen(reader: TestClient, id: Str) -> Seen<Entry> { Seen.of(page_of(reader, id).entry) }
-
-pub fn check_curve(checker: TestClient, id: Str) {
-  checker.send(Server.checks.give(as_seen(checker, id)))
-}
 
 test "a senior checks a curve and then withdraws that, as its author watches" with test_tabs {
   play(() => {
@@ -114,7 +110,7 @@ test "the queue says what each check would set aside, and which aren't hers to g
 
     tab.click("Mark Thirds as checked")
     expect tab.texts(css(".queue h2")) == ["Mistyped"] and not tab.is_visible("To check (1)")
-    tab.visit("/curves/{id_of(ann, "Thirds")}")
+    tab.visit("/curves/{curve_id_of(ann, "Thirds")}")
     expect tab.texts(css(".standing p")) == [
       "Where jerk doesn't count, no checked curve beats it.",
       "Where jerk doesn't count, it beats Cycloidal, Harmonic and Mistyped.",

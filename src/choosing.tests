@@ -1,32 +1,31 @@
 // Choosing a curve for a saved job.
 import calls { Seen }
-import test_tabs { BrowserTab, css }
-import server/scenarios { TestClient, becomes_true, wait }
+import test_tabs { css }
+import server/scenarios { TestClient, wait }
 import ../share/choice { Choice }
 import ../share/job { Job }
-import ./checks { as_seen, check_curve }
-import ./compare { column, id_of, stock_catalog }
-import ./curves { details_of, page_of, rewrite, set_jerk }
+import ./checks
+import ./curves
 import ./jobs { Offer, pusher }
 import ./main { play }
-import ./plot { read_ring }
 import ./testing/accounts { joined }
+import ./testing/catalogs {
+  as_seen, check_curve, curve_id_of, details_of, page_of, rewrite, set_jerk, stock_catalog,
+}
+import ./testing/plots { read_ring }
+import ./testing/screens { column, comes_to_say }
 
 with scenarios
 
 pub fn offer_of(reader: TestClient, name: Str, job: Job = pusher) -> Seen<Offer> {
-  entry = page_of(reader, id_of(reader, name)).entry
+  entry = page_of(reader, curve_id_of(reader, name)).entry
   Seen.of(Offer { job, choice: Choice { curve_id: entry.id, factors: entry.details.factors } })
-}
-
-pub fn comes_to_say(tab: BrowserTab, words: Str) -> Bool {
-  becomes_true(2s, () => tab.has_text(css(".banner"), words))
 }
 
 test "a designer is told of each thing that befalls the curve she chose" with test_tabs {
   play(() => {
     ((ann, sue), bo) = (stock_catalog(), joined("bo"))
-    (job, harmonic) = (bo.send(Server.jobs.add(pusher, "Pusher")), id_of(bo, "Harmonic"))
+    (job, harmonic) = (bo.send(Server.jobs.add(pusher, "Pusher")), curve_id_of(bo, "Harmonic"))
     tab = bo.open_tab("/jobs/{job}")
     tab.click(css(".shortlist [aria-label='Choose Harmonic']"))
     expect comes_to_say(tab, "You chose Harmonic, which peaks at 0.6284 m/s and 19.7392 m/s².")
@@ -34,7 +33,7 @@ test "a designer is told of each thing that befalls the curve she chose" with te
     expect comes_to_say(tab, "It's checked, within the limits and unbeaten.")
     expect read_ring(tab) == "0.628 19.739" and tab.count(css(".banner.good")) == 1
 
-    check_curve(sue, id_of(sue, "Thirds"))
+    check_curve(sue, curve_id_of(sue, "Thirds"))
     expect comes_to_say(tab, "Beaten by Thirds.")
     expect tab.count(css(".banner.good")) == 0 and tab.count(css(".banner.doubtful")) == 1
     sue.send(Server.checks.withdraw(as_seen(sue, harmonic), "I'm not sure of it."))
@@ -89,8 +88,8 @@ test "a curve isn't chosen on the strength of peaks that are out of date" {
   play(() => {
     (ann, sue) = stock_catalog()
     (job, stale) = (ann.send(Server.jobs.add(pusher, "Pusher")), offer_of(ann, "Harmonic"))
-    rewrite(ann, id_of(ann, "Harmonic"), details_of("Harmonic", 1.6, 5))
-    check_curve(sue, id_of(sue, "Harmonic"))
+    rewrite(ann, curve_id_of(ann, "Harmonic"), details_of("Harmonic", 1.6, 5))
+    check_curve(sue, curve_id_of(sue, "Harmonic"))
     for offer in [stale, offer_of(ann, "Harmonic", Job { ..pusher, distance: 20 })] {
       expect ann.send(Server.jobs.choose(job, offer)) fails e and e.code == "changed_elsewhere"
     }
@@ -121,10 +120,12 @@ test "her list warns of new factors, a lost check and a limit, until she chooses
       ann.send(Server.jobs.choose(job, offer_of(ann, name)))
     }
 
-    rewrite(ann, id_of(ann, "Cycloidal"), details_of("Cycloidal", 2, 7.5001))
-    sue.send(Server.checks.withdraw(as_seen(sue, id_of(sue, "Harmonic")), "I'm not sure of it."))
-    rewrite(ann, id_of(ann, "Parabolic"), details_of("Parabolic", 2, 4.1))
-    check_curve(sue, id_of(sue, "Parabolic"))
+    rewrite(ann, curve_id_of(ann, "Cycloidal"), details_of("Cycloidal", 2, 7.5001))
+    sue.send(
+      Server.checks.withdraw(as_seen(sue, curve_id_of(sue, "Harmonic")), "I'm not sure of it.")
+    )
+    rewrite(ann, curve_id_of(ann, "Parabolic"), details_of("Parabolic", 2, 4.1))
+    check_curve(sue, curve_id_of(sue, "Parabolic"))
     tab = ann.open_tab("/jobs")
     expect column(tab, 5) == ["Over a limit", "No longer checked", "Factors changed"]
 
@@ -137,7 +138,7 @@ test "her list warns of new factors, a lost check and a limit, until she chooses
 test "a new jerk costs a chosen curve only its check, if the job takes any jerk" with test_tabs {
   play(() => {
     (ann, sue) = stock_catalog()
-    (job, harmonic) = (ann.send(Server.jobs.add(pusher, "Pusher")), id_of(ann, "Harmonic"))
+    (job, harmonic) = (ann.send(Server.jobs.add(pusher, "Pusher")), curve_id_of(ann, "Harmonic"))
     ann.send(Server.jobs.choose(job, offer_of(ann, "Harmonic")))
     set_jerk(ann, harmonic, :infinite)
     tab = ann.open_tab("/jobs/{job}")
@@ -156,6 +157,6 @@ test "a page that's behind can't clear a newer choice" {
     stale = Seen.of(ann.send(Server.jobs.one(job)))
     ann.send(Server.jobs.choose(job, offer_of(ann, "Parabolic")))
     expect ann.send(Server.jobs.clear_choice(stale)) fails e and e.code == "changed_elsewhere"
-    expect ann.send(Server.jobs.one(job)).choice?.curve_id == id_of(ann, "Parabolic")
+    expect ann.send(Server.jobs.one(job)).choice?.curve_id == curve_id_of(ann, "Parabolic")
   })
 }

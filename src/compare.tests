@@ -1,35 +1,15 @@
 // The screen that compares curves. Each figure here was worked out by hand.
-import test_tabs { BrowserTab, css }
-import server/scenarios { TestClient, becomes_true }
-import ./checks { as_seen, check_curve }
-import ./curves { add_curve, details_of, rewrite }
+import test_tabs { css }
+import server/scenarios { becomes_true }
+import ./curves
 import ./main { play }
-import ./catalog
 import ./testing/accounts { joined, senior }
+import ./testing/catalogs {
+  add_curve, as_seen, check_curve, curve_id_of, details_of, rewrite, stock_catalog,
+}
+import ./testing/screens { column, shortlist }
 
 with scenarios
-
-// Ann records five curves, and Sue checks all but Thirds, which would beat Harmonic. Returns them.
-pub fn stock_catalog() -> (TestClient, TestClient) {
-  (ann, sue) = (joined("ann"), senior("sue"))
-  check_curve(sue, add_curve(ann, "Cycloidal", 2, 6.2832, :factor(39.4784)))
-  check_curve(sue, add_curve(ann, "Parabolic", 2, 4, :infinite))
-  check_curve(sue, add_curve(ann, "Harmonic", 1.5708, 4.9348))
-  check_curve(sue, add_curve(ann, "Steady", 1.2753, 8.0127, :factor(201.3807)))
-  _ = add_curve(ann, "Thirds", 1.5, 4.5)
-  (ann, sue)
-}
-
-pub fn id_of(reader: TestClient, name: Str) -> Text {
-  curves = reader.send(Server.catalog.list())
-  copy (curves.first_where(it => it.name == name) else panic("not listed")).id
-}
-
-pub fn column(tab: BrowserTab, number: Int) -> List<Text> {
-  tab.texts(css("tbody td:nth-child({number})"))
-}
-
-fn shortlist(tab: BrowserTab) -> List<Text> { tab.texts(css(".shortlist li a")) }
 
 test "each curve is scaled to the job, and given its verdict" with test_tabs {
   play(() => {
@@ -120,9 +100,9 @@ test "an open comparison follows checks as they're given and lost" with test_tab
     expect tab.is_visible("There are no curves to compare yet")
     (ann, sue) = stock_catalog()
     expect becomes_true(2s, () => shortlist(tab) == ["Steady", "Harmonic", "Parabolic"])
-    check_curve(sue, id_of(sue, "Thirds"))
+    check_curve(sue, curve_id_of(sue, "Thirds"))
     expect becomes_true(2s, () => shortlist(tab) == ["Steady", "Thirds", "Parabolic"])
-    rewrite(ann, id_of(ann, "Thirds"), details_of("Thirds", 1, 0))
+    rewrite(ann, curve_id_of(ann, "Thirds"), details_of("Thirds", 1, 0))
     expect becomes_true(2s, () => shortlist(tab) == ["Steady", "Harmonic", "Parabolic"])
   })
 }
@@ -186,7 +166,7 @@ test "a retired curve leaves the comparison, the queue and other curves' pages" 
   play(() => {
     (ann, sue) = stock_catalog()
     for name in ["Cycloidal", "Thirds"] {
-      ann.send(Server.curves.retire(as_seen(ann, id_of(ann, name))))
+      ann.send(Server.curves.retire(as_seen(ann, curve_id_of(ann, name))))
     }
 
     tab = sue.open_tab("/")

@@ -1,50 +1,21 @@
 import tasks
 import test_tabs { BrowserTab, css }
-import server/scenarios { TestClient, becomes_true, kill, start, wait }
-import ../share/factors { AccelerationFactor, Factors, Jerk, SpeedFactor }
-import ./catalog { CurvePage }
-import ./checks { as_seen, check_curve }
-import ./compare { id_of }
+import server/scenarios { becomes_true, kill, start, wait }
+import ../share/factors { Jerk }
+import ./catalog
+import ./checks
 import ./main { play }
 import ./standard_curves
 import ./testing/accounts { joined, senior }
+import ./testing/catalogs {
+  add_curve, as_seen, check_curve, curve_id_of, details_of, name_is_taken, page_of, rewrite,
+  set_jerk,
+}
 import ./testing/races { Lag }
 
 with scenarios
 
-pub fn details_of(
-  name: Str,
-  speed: SpeedFactor,
-  acceleration: AccelerationFactor,
-  jerk: Jerk = :not_stated,
-) -> Details {
-  Details { name, factors: Factors { speed, acceleration, jerk } }
-}
-
-// Returns the new curve's id.
-pub fn add_curve(
-  author: TestClient,
-  name: Str,
-  speed: SpeedFactor,
-  acceleration: AccelerationFactor,
-  jerk: Jerk = :not_stated,
-) -> Text {
-  author.send(Server.curves.record(details_of(name, speed, acceleration, jerk)))
-}
-
-pub fn page_of(reader: TestClient, id: Str) -> CurvePage { reader.send(Server.catalog.page(id)) }
-
-pub fn rewrite(editor: TestClient, id: Str, details: Details) {
-  _ = editor.send(Server.curves.update(id, Edit.of(page_of(editor, id).entry.details, details)))
-}
-
-pub fn set_jerk(editor: TestClient, id: Str, jerk: Jerk) {
-  var details = copy page_of(editor, id).entry.details
-  details.factors.jerk = jerk
-  rewrite(editor, id, details)
-}
-
-fn fill_in(tab: BrowserTab, name: Str, speed: Str, acceleration: Str) {
+fn type_curve(tab: BrowserTab, name: Str, speed: Str, acceleration: Str) {
   tab.type("Name", name)
   tab.type("Speed factor", speed)
   tab.type("Acceleration factor", acceleration)
@@ -54,7 +25,7 @@ test "a designer records a curve, and a colleague reads it" with test_tabs {
   play(() => {
     tab = joined("ann").open_tab("/curves")
     tab.click("Record a curve")
-    fill_in(tab, " Modified sine ", "1.7596", "5.528")
+    type_curve(tab, " Modified sine ", "1.7596", "5.528")
     tab.type("Notes", "Suits indexing drives.")
     tab.click("Record")
     expect tab.title() == "Modified sine"
@@ -84,7 +55,7 @@ test "a mistake in a new curve is explained, and nothing is saved" with test_tab
       (" ", "2", "4", "Enter a name of up to 60 characters."),
       ("CUBIC ", "2", "4", "The catalog already has a curve with that name."),
     ] {
-      fill_in(tab, name, speed, acceleration)
+      type_curve(tab, name, speed, acceleration)
       tab.click("Record")
       expect tab.is_visible(message) and tab.value("Speed factor") == speed
     }
@@ -98,19 +69,17 @@ test "a second space doesn't make a taken name a new one" with test_tabs {
     ann = joined("ann")
     _ = add_curve(ann, "Modified sine", 1.7596, 5.528)
     tab = ann.open_tab("/curves/new")
-    fill_in(tab, "Modified  sine", "1.5", "6")
+    type_curve(tab, "Modified  sine", "1.5", "6")
     tab.click("Record")
     expect tab.is_visible("The catalog already has a curve with that name.")
   })
 }
 
-pub const name_is_taken = "The catalog already has a curve with that name."
-
 test "a character that draws nothing doesn't make a taken name a new one" with test_tabs {
   play(() => {
     ann = joined("ann")
     ann.send(Server.standard_curves.record())
-    mcv = id_of(ann, "MCV 25")
+    mcv = curve_id_of(ann, "MCV 25")
     check_curve(senior("sue"), mcv)
     tab = ann.open_tab("/curves/{mcv}/edit")
     tab.type("Name", "Modified sine\u{200b}")
@@ -242,7 +211,7 @@ test "a look-alike letter from another alphabet makes a new name" {
 test "factors that no move could have get a warning, but are accepted" with test_tabs {
   play(() => {
     tab = joined("ann").open_tab("/curves/new")
-    fill_in(tab, "Cubic", "1.5", "6")
+    type_curve(tab, "Cubic", "1.5", "6")
     expect not tab.screen().contains("Is a factor mistyped?")
     tab.type("Acceleration factor", "0")
     expect tab.screen().contains("Is a factor mistyped?")
@@ -255,7 +224,7 @@ test "a speed factor that's mistyped as too high gets the warning too" with test
   play(() => {
     // The cycloid's is 2. Reaching 3 and braking again at 6.2832 would overshoot the move.
     tab = joined("ann").open_tab("/curves/new")
-    fill_in(tab, "Cycloidal", "3", "6.2832")
+    type_curve(tab, "Cycloidal", "3", "6.2832")
     expect tab.screen().contains("Is a factor mistyped?")
   })
 }
@@ -264,7 +233,7 @@ test "a curve is recorded once whatever the network does, and outlasts a restart
   play(() => {
     ann = joined("ann")
     tab = ann.open_tab("/curves/new")
-    fill_in(tab, "Cubic", "1.5", "6")
+    type_curve(tab, "Cubic", "1.5", "6")
     tab.set_network(each(:lost_request(1), :lost_reply(1), :repeat(5s)))
     tab.click("Record")
     wait(45s)
@@ -280,7 +249,7 @@ test "a curve's jerk is shown with its factors, wherever they are" with test_tab
   play(() => {
     tab = senior("sue").open_tab("/curves/new")
     expect not tab.is_visible("Jerk factor")
-    fill_in(tab, "Quintic", "1.875", "5.7735")
+    type_curve(tab, "Quintic", "1.875", "5.7735")
     tab.type("Jerk", "A jerk factor")
     tab.type("Jerk factor", "60")
     tab.type("Jerk", option)
@@ -298,7 +267,7 @@ test "a jerk factor that's out of range is refused, until another jerk is picked
   play(() => {
     ann = joined("ann")
     tab = ann.open_tab("/curves/new")
-    fill_in(tab, "Cycloidal", "2", "6.2832")
+    type_curve(tab, "Cycloidal", "2", "6.2832")
     tab.type("Jerk", "A jerk factor")
     for (typed, message) in [
       ("1000.0001", "Enter a jerk factor from 0 to 1,000."),
@@ -326,7 +295,7 @@ test "a jerk factor below 32 gets a warning, but is accepted" with test_tabs {
     tab.type("Jerk", "A jerk factor")
     tab.type("Jerk factor", typed)
     expect tab.screen().contains("below 32") == is_warned
-    fill_in(tab, "Gentle", "2", "8")
+    type_curve(tab, "Gentle", "2", "8")
     tab.click("Record")
     expect tab.title() == "Gentle" and tab.screen().contains("below 32") == is_warned
     tab.click("To check")

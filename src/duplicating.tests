@@ -4,17 +4,19 @@ import tasks
 import test_tabs { BrowserTab, css }
 import server/scenarios { TestClient, kill, start, wait }
 import ../share/job { Job }
-import ./checks { as_seen, check_curve }
-import ./choosing { comes_to_say, offer_of }
-import ./compare { column, id_of }
-import ./curves { details_of, rewrite, set_jerk }
+import ./checks
+import ./choosing { offer_of }
+import ./curves
 import ./jobs { Duplicate, MyJob }
 import ./main { play }
 import ./saved_job { NamedJob }
-import ./saving { warnings }
-import ./smoothness { cam_pusher, open_job, standard_catalog }
+import ./smoothness { cam_pusher, open_job }
 import ./testing/accounts { joined, signed_in }
+import ./testing/catalogs {
+  as_seen, check_curve, curve_id_of, details_of, rewrite, set_jerk, standard_catalog,
+}
 import ./testing/races { Lag }
+import ./testing/screens { column, comes_to_say, warnings }
 
 with scenarios
 
@@ -73,7 +75,7 @@ test "anyone else who tries to duplicate a job is refused as if it had never exi
 type Setback = retired | check_withdrawn | factors_unchecked | over_limit | not_smooth
 
 fn suffer(setback: Setback, ann: TestClient, sue: TestClient) {
-  sine = id_of(ann, "Modified sine")
+  sine = curve_id_of(ann, "Modified sine")
   match setback {
     :retired => ann.send(Server.curves.retire(as_seen(ann, sine)))
     :check_withdrawn => sue.send(Server.checks.withdraw(as_seen(sue, sine), "I'm not sure of it."))
@@ -389,7 +391,7 @@ test "a duplicate has today's factors, and she's told first if its job warns of 
   counts_jerk = each(true, false)
   play(() => {
     ((ann, sue), job) = (standard_catalog(), cam_pusher(if counts_jerk { :finite } else { :any }))
-    (id, mcv) = (ann.send(Server.jobs.add(job, "Pusher")), id_of(ann, "MCV 25"))
+    (id, mcv) = (ann.send(Server.jobs.add(job, "Pusher")), curve_id_of(ann, "MCV 25"))
     ann.send(Server.jobs.choose(id, offer_of(ann, "MCV 25", job)))
     set_jerk(ann, mcv, :factor(100))
     check_curve(sue, mcv)

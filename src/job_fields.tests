@@ -3,11 +3,11 @@ import calls { Edit }
 import test_tabs { BrowserTab }
 import server/scenarios { wait }
 import ../share/job { Degrees, Job, Millimeters, Peak, Rpm, Seconds }
-import ./compare { stock_catalog }
 import ./jobs { pusher }
 import ./main { play }
 import ./saved_job { NamedJob }
 import ./testing/accounts { joined }
+import ./testing/catalogs { stock_catalog }
 
 with scenarios
 

@@ -1,8 +1,9 @@
 import test_tabs { css }
 import server/scenarios { kill, start }
-import ./compare { column, stock_catalog }
 import ./main { play }
 import ./testing/accounts { joined, signed_in }
+import ./testing/catalogs { stock_catalog }
+import ./testing/screens { column }
 
 with scenarios
 

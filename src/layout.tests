@@ -1,12 +1,11 @@
 import test_tabs { css }
 import server/scenarios
 import ../share/job { Job }
-import ./checks { as_seen, check_curve }
 import ./choosing { offer_of }
-import ./compare { stock_catalog }
-import ./curves { add_curve }
+import ./curves
 import ./jobs { pusher }
 import ./main { play }
+import ./testing/catalogs { add_curve, as_seen, check_curve, stock_catalog }
 
 test "every screen fits a phone and a tablet, even with the longest names"
     with scenarios, test_tabs {

@@ -6,10 +6,11 @@ import server/scenarios { TestClient, kill, start, wait }
 import ./catalog { Entry }
 import ./checks
 import ./curve { Details }
-import ./curves { add_curve, details_of, page_of }
+import ./curves
 import ./main { play }
 import ./people
 import ./testing/accounts { invited, joined, signed_in }
+import ./testing/catalogs { add_curve, details_of, page_of }
 import ./testing/races { Lag }
 
 with scenarios

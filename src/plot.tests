@@ -2,39 +2,13 @@
 import test_tabs { BrowserTab, css }
 import server/scenarios { becomes_true }
 import ../share/job { Job }
-import ./checks { check_curve }
-import ./compare { id_of, stock_catalog }
-import ./curves { add_curve }
 import ./main { play }
-import ./smoothness { cam_pusher, open_job, standard_catalog }
+import ./smoothness { cam_pusher, open_job }
 import ./testing/accounts { joined, senior }
+import ./testing/catalogs { add_curve, check_curve, curve_id_of, standard_catalog, stock_catalog }
+import ./testing/plots { coordinate, read_dot, read_ring, read_spot }
 
 with scenarios
-
-fn coordinate(tab: BrowserTab, target: Str, name: Str) -> F64 {
-  tab.attribute(target, name)?.to_float() else panic("it has no such coordinate")
-}
-
-// Returns the value that an axis gives to a pixel, going by its first two ticks.
-fn read_axis(tab: BrowserTab, ticks: Str, direction: Str, pixel: F64) -> Text {
-  labels = tab.texts(css(ticks))
-  pixels = labels.map(label => coordinate(tab, css(ticks, text: label), direction))
-  values = labels.map(label => label.to_float() else panic("a tick is a number"))
-  (values[0] + (pixel - pixels[0]) / (pixels[1] - pixels[0]) * (values[1] - values[0])).to_fixed(3)
-}
-
-fn read_spot(tab: BrowserTab, x: F64, y: F64) -> Text {
-  "{read_axis(tab, ".speed-tick", "x", x)} {read_axis(tab, ".acceleration-tick", "y", y)}"
-}
-
-fn read_dot(tab: BrowserTab, name: Str) -> Text {
-  dot = css(".mark [aria-label^={name}] circle")
-  read_spot(tab, coordinate(tab, dot, "cx"), coordinate(tab, dot, "cy"))
-}
-
-pub fn read_ring(tab: BrowserTab) -> Text {
-  read_spot(tab, coordinate(tab, css(".ring"), "cx"), coordinate(tab, css(".ring"), "cy"))
-}
 
 fn read_points(tab: BrowserTab, shape: Str) -> List<(F64, F64)> {
   points = tab.attribute(css(shape), "points") else panic("there's no such shape")
@@ -106,7 +80,7 @@ test "the plot is drawn for the most extreme jobs" with test_tabs {
 test "a curve's page rings it, at its two factors" with test_tabs {
   play(() => {
     ann = stock_catalog().0
-    tab = ann.open_tab("/curves/{id_of(ann, "Thirds")}")
+    tab = ann.open_tab("/curves/{curve_id_of(ann, "Thirds")}")
     expect read_ring(tab) == "1.500 4.500"
   })
 }

@@ -1,12 +1,12 @@
 // What a senior's open list of curves to check does as her colleagues work.
 import test_tabs { BoundingBox, BrowserTab, css }
 import server/scenarios { TestClient, wait }
-import ./checks { as_seen, check_curve }
-import ./compare { id_of }
-import ./curves { add_curve, page_of, rewrite }
+import ./checks
+import ./curves
 import ./main { play }
 import ./catalog
 import ./testing/accounts { joined, senior }
+import ./testing/catalogs { add_curve, as_seen, check_curve, curve_id_of, page_of, rewrite }
 
 with scenarios
 
@@ -29,11 +29,11 @@ test "a curve that a colleague checks keeps its place, so a late press checks no
     (ann, sue, tom) = three_waiting()
     tab = sue.open_tab("/checks")
     tab.hover("Mark First as checked")
-    check_curve(tom, id_of(tom, "First"))
+    check_curve(tom, curve_id_of(tom, "First"))
     wait(2s)
     tab.pointer_down()
     tab.pointer_up()
-    expect ["Second", "Third"].all(it => page_of(ann, id_of(ann, it)).status is :unchecked)
+    expect ["Second", "Third"].all(it => page_of(ann, curve_id_of(ann, it)).status is :unchecked)
     expect cards(tab) == ["First", "Second", "Third"] and pressable(tab) == ["Second", "Third"]
     expect tab.has_text(css(".queue li:first-child"), "Checked by tom")
     expect tab.is_visible("To check (2)")
@@ -47,7 +47,7 @@ test "a retired curve keeps its place, a new one goes last, and her own check re
   play(() => {
     (ann, sue, _) = three_waiting()
     tab = sue.open_tab("/checks")
-    ann.send(Server.curves.retire(as_seen(ann, id_of(ann, "First"))))
+    ann.send(Server.curves.retire(as_seen(ann, curve_id_of(ann, "First"))))
     _ = add_curve(ann, "Fourth", 1.8, 5)
     wait(2s)
     expect cards(tab) == ["First", "Second", "Third", "Fourth"]
@@ -63,10 +63,10 @@ test "opening the list again shows just what awaits a check" with test_tabs {
   play(() => {
     (_, sue, tom) = three_waiting()
     tab = sue.open_tab("/checks")
-    check_curve(tom, id_of(tom, "First"))
+    check_curve(tom, curve_id_of(tom, "First"))
     wait(2s)
     if way != "by the menu" { tab.click("Catalog") }
-    check_curve(tom, id_of(tom, "Second"))
+    check_curve(tom, curve_id_of(tom, "Second"))
     wait(2s)
     if way == "by Back" { tab.back() } else { tab.click("To check (1)") }
     wait(2s)
@@ -79,7 +79,7 @@ test "a curve that she checked goes last if it comes back" with test_tabs {
     (_, sue, tom) = three_waiting()
     tab = sue.open_tab("/checks")
     tab.click("Mark First as checked")
-    tom.send(Server.checks.withdraw(as_seen(tom, id_of(tom, "First")), "It's the wrong row."))
+    tom.send(Server.checks.withdraw(as_seen(tom, curve_id_of(tom, "First")), "It's the wrong row."))
     wait(2s)
     expect cards(tab) == ["Second", "Third", "First"] and pressable(tab) == cards(tab)
   })
@@ -90,7 +90,7 @@ test "a card scrolls to new notes that don't fit, and takes its full height in a
   play(() => {
     (ann, sue, _) = three_waiting()
     tab = sue.open_tab("/checks")
-    do_deed(:change_notes, id_of(ann, "First"), ann, sue)
+    do_deed(:change_notes, curve_id_of(ann, "First"), ann, sue)
     wait(2s)
     about = css(".queue li:first-child .about")
     expect not shows_end_of_first_card(tab)
@@ -146,15 +146,15 @@ fn watch(steps: [(Deed, Size)], width: Int) {
     (ann, sue, tom) = three_waiting()
 
     // Sue can't check First until Ann changes this factor. Third isn't in the list at first.
-    var corrected = copy page_of(sue, id_of(sue, "First")).entry.details
+    var corrected = copy page_of(sue, curve_id_of(sue, "First")).entry.details
     corrected.factors.acceleration = 8
-    rewrite(sue, id_of(sue, "First"), corrected)
-    check_curve(tom, id_of(tom, "Third"))
+    rewrite(sue, curve_id_of(sue, "First"), corrected)
+    check_curve(tom, curve_id_of(tom, "Third"))
     _ = add_curve(ann, "Fourth", 1.8, 5)
 
     tab = sue.open_tab("/checks")
     tab.resize(width, 800)
-    var order: List<Text> = ["Second", "Fourth", "First"].map(it => id_of(sue, it))
+    var order: List<Text> = ["Second", "Fourth", "First"].map(it => curve_id_of(sue, it))
     var places = Map<Text, BoundingBox>()
     for id in order {
       if button_of(tab, id) is some(box) { places[id] = box }

@@ -2,16 +2,16 @@
 import test_tabs { BrowserTab, css }
 import server/scenarios { TestClient, wait }
 import ../share/job { CamTurn, Degrees, Job, Millimeters, Peak, Rpm, Seconds }
-import ./checks { check_curve }
-import ./compare { id_of }
 import ./curve { Details }
-import ./curves { add_curve, details_of, page_of, rewrite }
+import ./curves
 import ./main { play }
 import ./saved_job { NamedJob }
 import ./jobs
 import ./catalog
 import ./standard_curves
 import ./testing/accounts { joined, senior }
+import ./testing/catalogs { add_curve, check_curve, curve_id_of, details_of, page_of, rewrite }
+import ./testing/screens { warnings }
 
 with scenarios
 
@@ -20,11 +20,6 @@ fn designer() -> TestClient {
   ann = joined("ann")
   check_curve(senior("sue"), add_curve(ann, "Harmonic", 1.5708, 4.9348))
   ann
-}
-
-// Every error and notice that's showing, whatever it says.
-pub fn warnings(tab: BrowserTab) -> List<Text> {
-  tab.texts(css("#notices, .form-error, .field-error")).filter(it => not it.is_blank())
 }
 
 fn dismiss(tab: BrowserTab, beginning: Str) {
@@ -244,7 +239,7 @@ fn times_saved(work: Work, ann: TestClient) -> Int {
     :duplicate => saved_jobs(ann).count(it => it.name == "Pusher")
     :new_curve | :changed_curve =>
       ann.send(Server.catalog.list()).count(it => it.factors.speed == 1.5)
-    :remark => page_of(ann, id_of(ann, "Harmonic")).history.size - 1
+    :remark => page_of(ann, curve_id_of(ann, "Harmonic")).history.size - 1
   }
 }
 
@@ -261,7 +256,7 @@ fn fill_in(tab: BrowserTab, work: Work) {
 
 // Saves something else that has every word of this work, where its screen can see that.
 fn save_decoy(ann: TestClient, work: Work) {
-  (id, words) = (id_of(ann, "Harmonic"), entries(work).reversed().map(it => it.1).join(" "))
+  (id, words) = (curve_id_of(ann, "Harmonic"), entries(work).reversed().map(it => it.1).join(" "))
   match work {
     :new_job => _ = ann.send(Server.jobs.add(Job { distance: 0.1, timing: :time(40) }, "Pusher"))
     :duplicate => _ = ann.send(Server.jobs.add(pusher.job, "Pusher"))
@@ -484,7 +479,7 @@ test "a lost remark that's then posted is no longer said to be unsaved" with tes
 test "a senior's reason or invitation is no longer quoted once it's saved" with test_tabs {
   (is_invitation, is_cut_off) = each((true, false), (false, false), (false, true))
   play(() => {
-    (id, sam) = (id_of(designer(), "Harmonic"), senior("sam"))
+    (id, sam) = (curve_id_of(designer(), "Harmonic"), senior("sam"))
     tab = sam.open_tab(if is_invitation { "/people" } else { "/curves/{id}" })
     button = if is_invitation { "Invite" } else { "Withdraw" }
     fill_in_as_senior(tab, is_invitation)

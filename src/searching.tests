@@ -3,13 +3,15 @@ import test_tabs { BrowserTab, css }
 import server/scenarios { TestClient, wait }
 import ../share/choice { Concern }
 import ../share/listing { Status }
-import ./checks { as_seen, check_curve }
+import ./checks
 import ./choosing { offer_of }
-import ./compare { id_of }
-import ./curves { add_curve, details_of, rewrite, set_jerk }
+import ./curves
 import ./jobs
 import ./main { play }
-import ./smoothness { cam_pusher, open_job, standard_catalog }
+import ./smoothness { cam_pusher, open_job }
+import ./testing/catalogs {
+  add_curve, as_seen, check_curve, curve_id_of, details_of, rewrite, set_jerk, standard_catalog,
+}
 
 with scenarios
 
@@ -36,10 +38,10 @@ fn with_four_jobs() -> (TestClient, TestClient) {
   }
 
   _ = ann.send(Server.jobs.add(pusher, "D"))
-  sine = id_of(ann, "Modified sine")
+  sine = curve_id_of(ann, "Modified sine")
   rewrite(ann, sine, details_of("Modified sine", 1.7596, 6.5, :factor(69.4664)))
   check_curve(sue, sine)
-  sue.send(Server.checks.withdraw(as_seen(sue, id_of(sue, "MCV 25")), "I'm not sure of it."))
+  sue.send(Server.checks.withdraw(as_seen(sue, curve_id_of(sue, "MCV 25")), "I'm not sure of it."))
   (ann, sue)
 }
 
@@ -101,9 +103,9 @@ test "every table finds a row by each status, verdict and warning that it shows"
       _ = add_job(ann, "For {name}", name)
     }
 
-    ann.send(Server.curves.retire(as_seen(ann, id_of(ann, "Retiree"))))
-    rewrite(ann, id_of(ann, "Racer"), details_of("Racer", 3, 6.6, :factor(300)))
-    set_jerk(ann, id_of(ann, "Rattler"), :infinite)
+    ann.send(Server.curves.retire(as_seen(ann, curve_id_of(ann, "Retiree"))))
+    rewrite(ann, curve_id_of(ann, "Racer"), details_of("Racer", 3, 6.6, :factor(300)))
+    set_jerk(ann, curve_id_of(ann, "Rattler"), :infinite)
     job = add_job(ann, "E", "Cycloidal")
     marks = search_for_each_mark(ann.open_tab(match table {
       :my_jobs => "/jobs"

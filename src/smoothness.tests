@@ -3,26 +3,18 @@ import calls { Edit }
 import test_tabs { BrowserTab, css }
 import server/scenarios { TestClient, becomes_true }
 import ../share/job { AllowedJerk, CamTurn, Job, Limit }
-import ./checks { as_seen, check_curve }
-import ./choosing { comes_to_say, offer_of }
-import ./compare { column, id_of }
-import ./curves { add_curve, set_jerk }
+import ./checks
+import ./choosing { offer_of }
 import ./main { play }
 import ./saved_job { NamedJob }
-import ./catalog
 import ./jobs
-import ./standard_curves
 import ./testing/accounts { joined, senior }
+import ./testing/catalogs {
+  add_curve, as_seen, check_curve, curve_id_of, set_jerk, standard_catalog,
+}
+import ./testing/screens { column, comes_to_say, merits, standing }
 
 with scenarios
-
-// Ann adds the standard curves, and Sue checks them. Returns those two.
-pub fn standard_catalog() -> (TestClient, TestClient) {
-  (ann, sue) = (joined("ann"), senior("sue"))
-  ann.send(Server.standard_curves.record())
-  for curve in ann.send(Server.catalog.list()) { check_curve(sue, curve.id) }
-  (ann, sue)
-}
 
 // This multiplies the speed factors by 0.6, the acceleration factors by 9 and the jerks by 135.
 pub fn cam_pusher(jerk: AllowedJerk) -> Job {
@@ -140,7 +132,7 @@ test "a peak jerk that's at its limit is within it, and one that's a hair over i
 test "a chosen curve's new jerk is a new factor, until it isn't smooth enough" with test_tabs {
   play(() => {
     ((ann, sue), tia) = (standard_catalog(), senior("tia"))
-    (tab, sine) = (open_job(ann, cam_pusher(:finite)), id_of(ann, "Modified sine"))
+    (tab, sine) = (open_job(ann, cam_pusher(:finite)), curve_id_of(ann, "Modified sine"))
     tab.click(css(".shortlist [aria-label='Choose Modified sine']"))
     list = ann.open_tab("/jobs")
     expect column(list, 5) == ["Still sound"]
@@ -184,8 +176,6 @@ test "a chosen curve that's over a limit is said to be, even if it isn't smooth 
 }
 
 // ## The shortlist
-
-fn merits(tab: BrowserTab) -> List<Text> { tab.texts(css(".merit")) }
 
 test "the shortlist has each peak jerk and its share of any limit, and names the lowest"
     with test_tabs {
@@ -256,13 +246,11 @@ test "an empty shortlist's advice is something that would help" with test_tabs {
 
 // ## A curve's page and the queue
 
-fn standing(tab: BrowserTab) -> List<Text> { tab.texts(css(".standing p")) }
-
 test "a curve with a jerk factor is told how it stands in both kinds of job" with test_tabs {
   play(() => {
     (ann, sue) = standard_catalog()
     check_curve(sue, add_curve(ann, "Twin", 2, 6.2832, :factor(45)))
-    tab = sue.open_tab("/curves/{id_of(ann, "Cycloidal")}")
+    tab = sue.open_tab("/curves/{curve_id_of(ann, "Cycloidal")}")
     expect standing(tab) == [
       "Where jerk doesn't count, it's beaten by Parabolic, at 2.0000 and 4.0000.",
       "Where jerk doesn't count, it beats Double harmonic and 4-5-6-7 polynomial.",
@@ -270,7 +258,7 @@ test "a curve with a jerk factor is told how it stands in both kinds of job" wit
       "Where jerk counts, it beats 4-5-6-7 polynomial.",
     ]
 
-    tab.visit("/curves/{id_of(ann, "4-5-6-7 polynomial")}")
+    tab.visit("/curves/{curve_id_of(ann, "4-5-6-7 polynomial")}")
     expect standing(tab)[1..]
       == ["Where jerk counts, it's beaten by Cycloidal, at 2.0000 and 6.2832 (jerk: 39.4784)."]
 

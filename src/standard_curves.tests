@@ -1,9 +1,9 @@
 import test_tabs { css }
 import server/scenarios
 import ./catalog
-import ./curves { add_curve, page_of }
 import ./main { play }
 import ./testing/accounts { joined }
+import ./testing/catalogs { add_curve, page_of }
 
 test "the standard curves fill an empty catalog, and all await a check" with scenarios, test_tabs {
   play(() => {

@@ -1,16 +1,16 @@
 // Opens stores that earlier releases wrote.
 import test_tabs { BrowserTab, css }
 import server/scenarios { becomes_true, wait }
-import ./checks { check_curve }
-import ./choosing { comes_to_say }
-import ./compare { column, id_of }
 import ./curve { Details }
-import ./curves { add_curve, name_is_taken, page_of, rewrite, set_jerk }
 import ./main { play_on }
 import ./people
 import ./standard_curves
 import ./catalog
 import ./testing/accounts { accept, person_id, signed_in }
+import ./testing/catalogs {
+  add_curve, check_curve, curve_id_of, name_is_taken, page_of, rewrite, set_jerk,
+}
+import ./testing/screens { column, comes_to_say }
 
 with scenarios
 
@@ -34,7 +34,7 @@ test "an old curve keeps its check and its history, even once the standard curve
     with test_tabs {
   play_upgraded(before_jerks, () => {
     ann = signed_in("ann")
-    harmonic = id_of(ann, "Harmonic")
+    harmonic = curve_id_of(ann, "Harmonic")
     before = page_of(ann, harmonic)
     ann.send(Server.standard_curves.record())
     expect page_of(ann, harmonic) == before
@@ -61,9 +61,9 @@ test "an old job takes any jerk, and keeps its choice whatever it's then asked f
 
     tab.type("Jerk", "Any")
     tab.click("Save changes")
-    set_jerk(ann, id_of(ann, "Harmonic"), :infinite)
+    set_jerk(ann, curve_id_of(ann, "Harmonic"), :infinite)
     expect list_says(list, "No longer checked")
-    check_curve(sue, id_of(ann, "Harmonic"))
+    check_curve(sue, curve_id_of(ann, "Harmonic"))
     expect list_says(list, "Still sound")
   })
 }
@@ -99,7 +99,7 @@ test "two old curves with one name keep their checks, and either can be edited o
   name = each("Cycloidal", "Cyc\u{ad}loidal")
   play_upgraded(before_inviters, () => {
     ann = signed_in("ann")
-    id = id_of(ann, name)
+    id = curve_id_of(ann, name)
     noted = Details { ..page_of(ann, id).entry.details, notes: "One of two." }
     rewrite(ann, id, noted)
     expect rewrite(ann, id, Details { ..noted, name: "CYCLOIDAL" }) fails e
@@ -107,7 +107,7 @@ test "two old curves with one name keep their checks, and either can be edited o
     expect add_curve(ann, "Cycloidal\u{200b}", 2, 7) fails e and e.message == name_is_taken
 
     rewrite(ann, id, Details { ..noted, name: "Cycloidal B" })
-    expect id_of(ann, "Cycloidal B") == id
+    expect curve_id_of(ann, "Cycloidal B") == id
     expect ann.send(Server.catalog.list()).map(it => it.status) == [:checked, :checked]
   })
 }
