@@ -2,14 +2,13 @@ import server/access_test { Customer }
 import server/scenarios { TestClient, anonymous }
 import server/two_worlds
 import ./checks
-import ./choosing { offer_of }
 import ./curves
-import ./duplicating { duplicate }
-import ./jobs { pusher }
+import ./jobs
 import ./main { play }
 import ./people
 import ./testing/accounts { invited, joined, signed_in }
 import ./testing/catalogs { add_curve, as_seen, check_curve, details_of, rewrite, set_jerk }
+import ./testing/saved_jobs { duplicate, offer_of, timed_pusher }
 
 // This fails if a user can see or change what's another's, or use what's only for staff. It finds
 // each export by itself. What the app is meant to share is listed.
@@ -47,7 +46,7 @@ test "nobody else can tell that a designer has saved a job" with scenarios {
     _ = worlds.secretly(
       owner: ann,
       outsiders: [invited("bo").0, signed_in("admin"), anonymous()],
-      () => ann.post_call(Server.jobs.add(pusher, "Pusher")),
+      () => ann.post_call(Server.jobs.add(timed_pusher, "Pusher")),
     )
   })
 }
@@ -90,7 +89,7 @@ fn use_catalog(name: Str, designer: TestClient, senior: TestClient) {
   set_jerk(designer, id, :infinite)
   set_jerk(designer, id, :factor(60))
   check_curve(senior, id)
-  job = designer.send(Server.jobs.add(pusher, "Job of {name}"))
+  job = designer.send(Server.jobs.add(timed_pusher, "Job of {name}"))
   _ = duplicate(designer, job, "Undecided job of {name}")
   designer.send(Server.jobs.choose(job, offer_of(designer, "Curve of {name}")))
   _ = duplicate(designer, job, "Decided job of {name}")

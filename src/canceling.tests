@@ -1,11 +1,11 @@
 // A dialog that's canceled has to leave the page as if it had never been opened.
 import test_tabs { css, role }
 import server/scenarios
-import ./jobs { pusher }
+import ./jobs
 import ./main { play }
-import ./smoothness { open_job }
 import ./testing/accounts { joined, senior }
 import ./testing/catalogs { add_curve, check_curve }
+import ./testing/saved_jobs { open_job, timed_pusher }
 import ./testing/screens { warnings }
 
 with scenarios
@@ -30,7 +30,7 @@ test "whichever dialog is canceled, typing then outlasts a reload or a look away
     sue = senior("sue")
     tab = match opener.screen {
       :compare => sue.open_tab("/")
-      :job => open_job(sue, pusher)
+      :job => open_job(sue, timed_pusher)
       :curve => {
         id = add_curve(joined("ann"), "Cubic", 1.5, 6)
         check_curve(sue, id)
@@ -65,7 +65,7 @@ test "Delete and Retire do nothing if they're canceled, and Cancel has the focus
   play(() => {
     ann = joined("ann")
     curve = ann.open_tab("/curves/{add_curve(ann, "Cubic", 1.5, 6)}")
-    for (tab, label) in [(open_job(ann, pusher), "Delete"), (curve, "Retire")] {
+    for (tab, label) in [(open_job(ann, timed_pusher), "Delete"), (curve, "Retire")] {
       tab.click(label)
       expect tab.is_focused("Cancel")
       tab.press("enter")
@@ -79,7 +79,7 @@ test "Delete and Retire do nothing if they're canceled, and Cancel has the focus
 test "Delete is stopped once if the job changes while she's being asked" with test_tabs {
   play(() => {
     ann = joined("ann")
-    tab = open_job(ann, pusher)
+    tab = open_job(ann, timed_pusher)
     tab.click("Delete")
     other_tab = ann.open_tab(tab.address())
     other_tab.type("Distance mm", "32")

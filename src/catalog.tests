@@ -1,8 +1,8 @@
 import test_tabs { css, open_tab }
 import server/scenarios { anonymous, wait }
+import ./curves
 import ./main { play }
 import ./standard_curves
-import ./curves
 import ./testing/accounts { join_by_form, joined, senior }
 import ./testing/catalogs { add_curve, as_seen, check_curve, curve_id_of, stock_catalog }
 import ./testing/screens { column }

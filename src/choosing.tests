@@ -1,31 +1,26 @@
 // Choosing a curve for a saved job.
 import calls { Seen }
 import test_tabs { css }
-import server/scenarios { TestClient, wait }
-import ../share/choice { Choice }
+import server/scenarios { wait }
 import ../share/job { Job }
 import ./checks
 import ./curves
-import ./jobs { Offer, pusher }
+import ./jobs
 import ./main { play }
 import ./testing/accounts { joined }
 import ./testing/catalogs {
-  as_seen, check_curve, curve_id_of, details_of, page_of, rewrite, set_jerk, stock_catalog,
+  as_seen, check_curve, curve_id_of, details_of, rewrite, set_jerk, stock_catalog,
 }
 import ./testing/plots { read_ring }
+import ./testing/saved_jobs { add_job, offer_of, timed_pusher }
 import ./testing/screens { column, comes_to_say }
 
 with scenarios
 
-pub fn offer_of(reader: TestClient, name: Str, job: Job = pusher) -> Seen<Offer> {
-  entry = page_of(reader, curve_id_of(reader, name)).entry
-  Seen.of(Offer { job, choice: Choice { curve_id: entry.id, factors: entry.details.factors } })
-}
-
 test "a designer is told of each thing that befalls the curve she chose" with test_tabs {
   play(() => {
     ((ann, sue), bo) = (stock_catalog(), joined("bo"))
-    (job, harmonic) = (bo.send(Server.jobs.add(pusher, "Pusher")), curve_id_of(bo, "Harmonic"))
+    (job, harmonic) = (add_job(bo, timed_pusher), curve_id_of(bo, "Harmonic"))
     tab = bo.open_tab("/jobs/{job}")
     tab.click(css(".shortlist [aria-label='Choose Harmonic']"))
     expect comes_to_say(tab, "You chose Harmonic, which peaks at 0.6284 m/s and 19.7392 m/s².")
@@ -59,7 +54,7 @@ test "only a checked curve within the limits can be chosen, though it may be bea
     with test_tabs {
   play(() => {
     (ann, sue) = stock_catalog()
-    job = ann.send(Server.jobs.add(pusher, "Pusher"))
+    job = add_job(ann, timed_pusher)
     tab = ann.open_tab("/jobs/{job}")
     offered = css("tr:has([aria-label^=Choose]:enabled) a")
     expect tab.texts(offered) == ["Harmonic", "Parabolic", "Cycloidal"]
@@ -87,10 +82,10 @@ test "only a checked curve within the limits can be chosen, though it may be bea
 test "a curve isn't chosen on the strength of peaks that are out of date" {
   play(() => {
     (ann, sue) = stock_catalog()
-    (job, stale) = (ann.send(Server.jobs.add(pusher, "Pusher")), offer_of(ann, "Harmonic"))
+    (job, stale) = (add_job(ann, timed_pusher), offer_of(ann, "Harmonic"))
     rewrite(ann, curve_id_of(ann, "Harmonic"), details_of("Harmonic", 1.6, 5))
     check_curve(sue, curve_id_of(sue, "Harmonic"))
-    for offer in [stale, offer_of(ann, "Harmonic", Job { ..pusher, distance: 20 })] {
+    for offer in [stale, offer_of(ann, "Harmonic", Job { ..timed_pusher, distance: 20 })] {
       expect ann.send(Server.jobs.choose(job, offer)) fails e and e.code == "changed_elsewhere"
     }
   })
@@ -100,11 +95,10 @@ test "her list of jobs has the newest first, and says how each choice stands" wi
   play(() => {
     ann = stock_catalog().0
     for name in ["Parabolic", "Cycloidal"] {
-      job = ann.send(Server.jobs.add(pusher, "With {name}"))
-      ann.send(Server.jobs.choose(job, offer_of(ann, name)))
+      _ = add_job(ann, timed_pusher, "With {name}", choosing: name)
     }
 
-    _ = ann.send(Server.jobs.add(pusher, "New"))
+    _ = add_job(ann, timed_pusher, "New")
     tab = ann.open_tab("/jobs")
     expect column(tab, 1) == ["New", "With Cycloidal", "With Parabolic"]
     expect column(tab, 5) == ["Undecided", "Beaten", "Still sound"]
@@ -116,8 +110,7 @@ test "her list warns of new factors, a lost check and a limit, until she chooses
   play(() => {
     (ann, sue) = stock_catalog()
     for name in ["Parabolic", "Harmonic", "Cycloidal"] {
-      job = ann.send(Server.jobs.add(pusher, "With {name}"))
-      ann.send(Server.jobs.choose(job, offer_of(ann, name)))
+      _ = add_job(ann, timed_pusher, "With {name}", choosing: name)
     }
 
     rewrite(ann, curve_id_of(ann, "Cycloidal"), details_of("Cycloidal", 2, 7.5001))
@@ -138,8 +131,8 @@ test "her list warns of new factors, a lost check and a limit, until she chooses
 test "a new jerk costs a chosen curve only its check, if the job takes any jerk" with test_tabs {
   play(() => {
     (ann, sue) = stock_catalog()
-    (job, harmonic) = (ann.send(Server.jobs.add(pusher, "Pusher")), curve_id_of(ann, "Harmonic"))
-    ann.send(Server.jobs.choose(job, offer_of(ann, "Harmonic")))
+    (job, harmonic) =
+      (add_job(ann, timed_pusher, choosing: "Harmonic"), curve_id_of(ann, "Harmonic"))
     set_jerk(ann, harmonic, :infinite)
     tab = ann.open_tab("/jobs/{job}")
     expect comes_to_say(tab, "It has since lost its check.")
@@ -152,8 +145,7 @@ test "a new jerk costs a chosen curve only its check, if the job takes any jerk"
 test "a page that's behind can't clear a newer choice" {
   play(() => {
     ann = stock_catalog().0
-    job = ann.send(Server.jobs.add(pusher, "Pusher"))
-    ann.send(Server.jobs.choose(job, offer_of(ann, "Harmonic")))
+    job = add_job(ann, timed_pusher, choosing: "Harmonic")
     stale = Seen.of(ann.send(Server.jobs.one(job)))
     ann.send(Server.jobs.choose(job, offer_of(ann, "Parabolic")))
     expect ann.send(Server.jobs.clear_choice(stale)) fails e and e.code == "changed_elsewhere"

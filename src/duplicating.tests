@@ -5,57 +5,43 @@ import test_tabs { BrowserTab, css }
 import server/scenarios { TestClient, kill, start, wait }
 import ../share/job { Job }
 import ./checks
-import ./choosing { offer_of }
 import ./curves
 import ./jobs { Duplicate, MyJob }
 import ./main { play }
 import ./saved_job { NamedJob }
-import ./smoothness { cam_pusher, open_job }
 import ./testing/accounts { joined, signed_in }
 import ./testing/catalogs {
   as_seen, check_curve, curve_id_of, details_of, rewrite, set_jerk, standard_catalog,
 }
 import ./testing/races { Lag }
+import ./testing/saved_jobs {
+  add_job, cam_pusher, duplicate, finite_pusher, jobs_of, just_like, offer_of, open_job,
+}
 import ./testing/screens { column, comes_to_say, warnings }
 
 with scenarios
 
-const pusher = cam_pusher(:finite)
-
-// Returns Ann, Sue and the id of Ann's Pusher, for which she has chosen Modified sine.
-fn with_pusher() -> (TestClient, TestClient, Text) {
+// Returns Ann, Sue and the id of Ann's Pusher.
+fn with_sine_chosen() -> (TestClient, TestClient, Text) {
   (ann, sue) = standard_catalog()
-  id = ann.send(Server.jobs.add(pusher, "Pusher"))
-  ann.send(Server.jobs.choose(id, offer_of(ann, "Modified sine", pusher)))
-  (ann, sue, id)
+  (ann, sue, add_job(ann, finite_pusher, choosing: "Modified sine"))
 }
-
-fn just_like(saved: MyJob) -> Seen<Duplicate> {
-  Seen.of(Duplicate { job: saved.details.job, choice: saved.choice })
-}
-
-// This is for a job whose choice raises no concern.
-pub fn duplicate(owner: TestClient, id: Str, name: Str) -> Text {
-  owner.send(Server.jobs.duplicate(id, just_like(owner.send(Server.jobs.one(id))), name))
-}
-
-fn jobs_of(owner: TestClient) -> List<MyJob> { owner.send(Server.jobs.list()) }
 
 test "a duplicate has its job's numbers and choice, comes first, and outlasts a restart" {
   play(() => {
-    (ann, _, id) = with_pusher()
+    (ann, _, id) = with_sine_chosen()
     original = ann.send(Server.jobs.one(id))
     new_id = duplicate(ann, id, "Fast pusher")
     kill()
     start([])
-    details = NamedJob { name: "Fast pusher", job: pusher }
+    details = NamedJob { name: "Fast pusher", job: finite_pusher }
     expect jobs_of(ann) == [MyJob { id: new_id, details, choice: original.choice }, original]
   })
 }
 
 test "anyone else who tries to duplicate a job is refused as if it had never existed" {
   play(() => {
-    (ann, sue, id) = with_pusher()
+    (ann, sue, id) = with_sine_chosen()
     original = ann.send(Server.jobs.one(id))
     for other in [sue, signed_in("admin")] {
       for tried in [copy id, "never-existed"] {
@@ -92,17 +78,17 @@ fn suffer(setback: Setback, ann: TestClient, sue: TestClient) {
 test "a duplicate can't be given a curve that couldn't be chosen, though its job keeps that" {
   setback = each(Setback.all)
   play(() => {
-    (ann, sue, id) = with_pusher()
+    (ann, sue, id) = with_sine_chosen()
     original = ann.send(Server.jobs.one(id))
     suffer(setback, ann, sue)
     for choice in [original.choice, some(offer_of(ann, "Modified sine").value.choice)] {
-      forced = Server.jobs.duplicate(id, Seen.of(Duplicate { job: pusher, choice }), "Copy")
+      forced = Server.jobs.duplicate(id, Seen.of(Duplicate { job: finite_pusher, choice }), "Copy")
       expect ann.send(forced) fails e and e.code == "changed_elsewhere"
     }
 
-    undecided = Seen.of(Duplicate { job: pusher, choice: none })
+    undecided = Seen.of(Duplicate { job: finite_pusher, choice: none })
     new_id = ann.send(Server.jobs.duplicate(id, undecided, "Copy"))
-    details = NamedJob { name: "Copy", job: pusher }
+    details = NamedJob { name: "Copy", job: finite_pusher }
     expect jobs_of(ann) == [MyJob { id: new_id, details, choice: none }, original]
   })
 }
@@ -113,9 +99,9 @@ test "duplicates that race with an edit or a delete each have the job as it was,
 ) {
   set_time_limit(2m)
   play(() => {
-    (ann, _, id) = with_pusher()
+    (ann, _, id) = with_sine_chosen()
     original = ann.send(Server.jobs.one(id))
-    shorter = NamedJob { name: "Pusher", job: Job { ..pusher, distance: 20 } }
+    shorter = NamedJob { name: "Pusher", job: Job { ..finite_pusher, distance: 20 } }
     new_ids = simulate(only: [], () => tasks.map_index(3, i => {
       wait(1ms * lags[i])
       if i > 0 {
@@ -134,7 +120,7 @@ test "duplicates that race with an edit or a delete each have the job as it was,
       none
     })).filter_map(it => it)
 
-    details = NamedJob { name: "Copy", job: pusher }
+    details = NamedJob { name: "Copy", job: finite_pusher }
     var expected = new_ids.sorted().reversed().map(it => MyJob { ..original, id: it, details })
     if not is_deleting { expected.push(MyJob { ..original, details: shorter }) }
     expect jobs_of(ann) == expected
@@ -158,7 +144,7 @@ const limit_labels: [Str] = ["Speed limit m/s", "Acceleration limit m/s²", "Jer
 test "a duplicate opens ready to go on with, and then neither job affects the other"
     with test_tabs {
   play(() => {
-    (ann, _, id) = with_pusher()
+    (ann, _, id) = with_sine_chosen()
     tab = ann.open_tab("/jobs/{id}")
     tab.click("Duplicate")
     expect tab.value("Name") == "Pusher (copy)" and cautions(tab) == []
@@ -202,7 +188,7 @@ test "an undecided job's duplicate is undecided, and has the same blank limits" 
   play(() => {
     (ann, feeder) =
       (standard_catalog().0, Job { distance: 25, timing: :time(0.2), jerk: :limit(250) })
-    tab = ann.open_tab("/jobs/{ann.send(Server.jobs.add(feeder, "Feeder"))}")
+    tab = open_job(ann, feeder, "Feeder")
     tab.click("Duplicate")
     tab.click("Save")
     expect tab.title() == "Feeder (copy)"
@@ -215,7 +201,7 @@ test "an undecided job's duplicate is undecided, and has the same blank limits" 
 
 test "a duplicate keeps a curve that's beaten, and says so too" with test_tabs {
   play(() => {
-    (ann, _, id) = with_pusher()
+    (ann, _, id) = with_sine_chosen()
     tab = ann.open_tab("/jobs/{id}")
     tab.type("Jerk", "Any")
     tab.click("Save changes")
@@ -232,7 +218,7 @@ test "the name that's offered ends in (copy) if that fits in 80 characters" with
   (letter, (length, ending)) = (each("a", "é"), each((73, " (copy)"), (74, ""), (80, "")))
   play(() => {
     (ann, name) = (joined("ann"), letter.repeat(length))
-    id = ann.send(Server.jobs.add(pusher, name))
+    id = add_job(ann, finite_pusher, name)
     tab = ann.open_tab("/jobs/{id}")
     tab.click("Duplicate")
     expect tab.value("Name") == name + ending
@@ -245,7 +231,7 @@ test "the name that's offered ends in (copy) if that fits in 80 characters" with
 test "a name that's blank or too long is refused and kept, and Cancel adds nothing" with test_tabs {
   play(() => {
     ann = joined("ann")
-    tab = open_job(ann, pusher)
+    tab = open_job(ann, finite_pusher)
     before = jobs_of(ann)
     tab.click("Duplicate")
     for name in [Text(""), "  ", "a".repeat(81)] {
@@ -268,7 +254,7 @@ test "Duplicate waits for unsaved changes, and then makes one job though its rep
     with test_tabs {
   (label, text) = each(("Cam speed rpm", "320"), ("Cam speed rpm", "fast"), ("Name", "Lifter"))
   play(() => {
-    (ann, _, id) = with_pusher()
+    (ann, _, id) = with_sine_chosen()
     tab = ann.open_tab("/jobs/{id}")
     if label == "Name" { tab.click("Rename") }
     tab.type(label, text)
@@ -289,7 +275,7 @@ test "Duplicate waits for unsaved changes, and then makes one job though its rep
 test "typing that left the job as it's saved raises no warning on its duplicate" with test_tabs {
   is_hidden = each(true, false)
   play(() => {
-    tab = open_job(joined("ann"), pusher)
+    tab = open_job(joined("ann"), finite_pusher)
     if is_hidden {
       tab.type("Timing", "By time")
       tab.type("Time s", "3")
@@ -310,7 +296,7 @@ test "typing that left the job as it's saved raises no warning on its duplicate"
 test "after Duplicate is canceled, what she types outlasts a reload or a look away" with test_tabs {
   is_reloaded = each(true, false)
   play(() => {
-    (ann, _, id) = with_pusher()
+    (ann, _, id) = with_sine_chosen()
     tab = ann.open_tab("/jobs/{id}")
     tab.click("Duplicate")
     tab.click("Cancel")
@@ -323,7 +309,7 @@ test "after Duplicate is canceled, what she types outlasts a reload or a look aw
     }
 
     expect tab.value("Cam speed rpm") == "320" and warnings(tab) == []
-    expect jobs_of(ann).map(it => it.details.job) == [pusher]
+    expect jobs_of(ann).map(it => it.details.job) == [finite_pusher]
     tab.click("Save changes")
     expect comes_to_say(tab, "Modified sine, which peaks at 1.1262 m/s and 56.6068 m/s²")
     expect jobs_of(ann).size == 1 and warnings(tab) == []
@@ -334,7 +320,7 @@ test "if the job is deleted while she names its duplicate, she's told, and nothi
     with test_tabs {
   is_on_its_way = each(true, false)
   play(() => {
-    (ann, _, id) = with_pusher()
+    (ann, _, id) = with_sine_chosen()
     (tab, other_tab) = (ann.open_tab("/jobs/{id}"), ann.open_tab("/jobs/{id}"))
     tab.click("Duplicate")
     tab.type("Name", "Fast pusher")
@@ -361,7 +347,7 @@ test "she's told first if the duplicate can't have her curve" with test_tabs {
   set_time_limit(2m)
   setback = each(Setback.all)
   play(() => {
-    (ann, sue, id) = with_pusher()
+    (ann, sue, id) = with_sine_chosen()
     suffer(setback, ann, sue)
     tab = ann.open_tab("/jobs/{id}")
     tab.click("Duplicate")
@@ -374,7 +360,7 @@ test "she's told first if the duplicate can't have her curve" with test_tabs {
 
 test "a duplicate made after her own edit put the curve over a limit is undecided" with test_tabs {
   play(() => {
-    (ann, _, id) = with_pusher()
+    (ann, _, id) = with_sine_chosen()
     tab = ann.open_tab("/jobs/{id}")
     tab.type("Cam speed rpm", "400")
     tab.click("Save changes")
@@ -391,8 +377,7 @@ test "a duplicate has today's factors, and she's told first if its job warns of 
   counts_jerk = each(true, false)
   play(() => {
     ((ann, sue), job) = (standard_catalog(), cam_pusher(if counts_jerk { :finite } else { :any }))
-    (id, mcv) = (ann.send(Server.jobs.add(job, "Pusher")), curve_id_of(ann, "MCV 25"))
-    ann.send(Server.jobs.choose(id, offer_of(ann, "MCV 25", job)))
+    (id, mcv) = (add_job(ann, job, choosing: "MCV 25"), curve_id_of(ann, "MCV 25"))
     set_jerk(ann, mcv, :factor(100))
     check_curve(sue, mcv)
     tab = ann.open_tab("/jobs/{id}")
@@ -410,7 +395,7 @@ test "a duplicate has today's factors, and she's told first if its job warns of 
 
 test "if her curve loses its check while the dialog is open, Save is stopped once" with test_tabs {
   play(() => {
-    (ann, sue, id) = with_pusher()
+    (ann, sue, id) = with_sine_chosen()
     tab = ann.open_tab("/jobs/{id}")
     tab.click("Duplicate")
     tab.type("Name", "Fast pusher")

@@ -3,11 +3,12 @@ import calls { Edit }
 import test_tabs { BrowserTab }
 import server/scenarios { wait }
 import ../share/job { Degrees, Job, Millimeters, Peak, Rpm, Seconds }
-import ./jobs { pusher }
+import ./jobs
 import ./main { play }
 import ./saved_job { NamedJob }
 import ./testing/accounts { joined }
 import ./testing/catalogs { stock_catalog }
+import ./testing/saved_jobs { add_job, timed_pusher }
 
 with scenarios
 
@@ -46,7 +47,7 @@ test "however a job gets into its fields, its numbers are exact and have no padd
 ) with test_tabs {
   play(() => {
     ann = joined("ann")
-    id = ann.send(Server.jobs.add(first, "Pusher"))
+    id = add_job(ann, first)
     tab = ann.open_tab("/jobs/{id}")
     expect_fields(tab, first)
 
@@ -86,7 +87,7 @@ test "two tabs' changes are merged with no padding, and only a real clash is ask
     with test_tabs {
   play(() => {
     ann = joined("ann")
-    address = "/jobs/{ann.send(Server.jobs.add(pusher, "Pusher"))}"
+    address = "/jobs/{add_job(ann, timed_pusher)}"
     (mine, other) = (ann.open_tab(address), ann.open_tab(address))
     mine.type("Distance mm", "45")
     other.type("Distance mm", "46")
@@ -96,6 +97,6 @@ test "two tabs' changes are merged with no padding, and only a real clash is ask
     mine.click("Save changes")
     expect mine.count("Use theirs") == 1
     mine.click("Use theirs")
-    expect_fields(mine, Job { ..pusher, distance: 46, timing: :time(2) })
+    expect_fields(mine, Job { ..timed_pusher, distance: 46, timing: :time(2) })
   })
 }

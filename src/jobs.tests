@@ -3,12 +3,10 @@ import server/scenarios { kill, start }
 import ./main { play }
 import ./testing/accounts { joined, signed_in }
 import ./testing/catalogs { stock_catalog }
+import ./testing/saved_jobs { add_job, timed_pusher }
 import ./testing/screens { column }
 
 with scenarios
-
-// Distance over time is 0.4 m/s, and over time squared it's 4 m/s².
-pub const pusher = Job { distance: 40, timing: :time(0.1), acceleration_limit: 30 }
 
 test "a designer saves a job, changes it after a restart, and deletes it" with test_tabs {
   play(() => {
@@ -53,7 +51,7 @@ test "a designer saves a job, changes it after a restart, and deletes it" with t
 test "nobody else can read, change or delete a job, not even an admin" {
   play(() => {
     ann = joined("ann")
-    id = ann.send(Server.jobs.add(pusher, "Pusher"))
+    id = add_job(ann, timed_pusher)
     job = ann.send(Server.jobs.one(id))
     renaming = Edit.of(job.details, NamedJob { ..job.details, name: "Mine" })
     for other in [joined("bo"), signed_in("admin")] {
@@ -68,11 +66,11 @@ test "nobody else can read, change or delete a job, not even an admin" {
 test "a page that's behind can't overwrite or delete a job" {
   play(() => {
     ann = joined("ann")
-    id = ann.send(Server.jobs.add(pusher, "Pusher"))
+    id = add_job(ann, timed_pusher)
     stale = ann.send(Server.jobs.one(id))
     [first, second] = ["Lifter", "Folder"].map(name => Edit.of(stale.details, NamedJob {
       name,
-      job: pusher,
+      job: timed_pusher,
     })) else never
 
     _ = ann.send(Server.jobs.update(id, first))

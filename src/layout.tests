@@ -1,11 +1,11 @@
 import test_tabs { css }
 import server/scenarios
 import ../share/job { Job }
-import ./choosing { offer_of }
 import ./curves
-import ./jobs { pusher }
+import ./jobs
 import ./main { play }
 import ./testing/catalogs { add_curve, as_seen, check_curve, stock_catalog }
+import ./testing/saved_jobs { add_job, timed_pusher }
 
 test "every screen fits a phone and a tablet, even with the longest names"
     with scenarios, test_tabs {
@@ -14,7 +14,7 @@ test "every screen fits a phone and a tablet, even with the longest names"
     sue = stock_catalog().1
     curve = add_curve(sue, "W".repeat(60), 1.2, 4, :factor(1_000))
     job = sue.send(
-      Server.jobs.add(Job { ..pusher, jerk: :limit(900_000_000_000_000) }, "W".repeat(80))
+      Server.jobs.add(Job { ..timed_pusher, jerk: :limit(900_000_000_000_000) }, "W".repeat(80))
     )
     tab = sue.open_tab("/")
     tab.resize(each(360, 780), 800)
@@ -41,8 +41,7 @@ test "a job's three buttons share a row on a phone, and Duplicate's dialog fits 
     ((ann, sue), curve_name) = (stock_catalog(), "W".repeat(60))
     curve = add_curve(ann, curve_name, 1.2, 4)
     check_curve(sue, curve)
-    job = ann.send(Server.jobs.add(pusher, "W".repeat(80)))
-    ann.send(Server.jobs.choose(job, offer_of(ann, curve_name)))
+    job = add_job(ann, timed_pusher, "W".repeat(80), choosing: curve_name)
     ann.send(Server.curves.retire(as_seen(ann, curve)))
     tab = ann.open_tab("/jobs/{job}")
     tab.resize(width, 800)

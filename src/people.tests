@@ -1,10 +1,9 @@
 import test_tabs { css }
 import server/scenarios { anonymous, checkpoint }
 import ./account
-import ./main { play }
-import ./people
-import ./reset
 import ./catalog
+import ./main { play }
+import ./reset
 import ./testing/accounts { invited, mailed_code, person_id, signed_in }
 
 test "an admin invites someone as a senior, demotes them, and disables them"

@@ -3,10 +3,10 @@ import test_tabs { BrowserTab, css }
 import server/scenarios { becomes_true }
 import ../share/job { Job }
 import ./main { play }
-import ./smoothness { cam_pusher, open_job }
 import ./testing/accounts { joined, senior }
 import ./testing/catalogs { add_curve, check_curve, curve_id_of, standard_catalog, stock_catalog }
 import ./testing/plots { coordinate, read_dot, read_ring, read_spot }
+import ./testing/saved_jobs { cam_pusher, open_job }
 
 with scenarios
 

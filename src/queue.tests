@@ -1,10 +1,10 @@
 // What a senior's open list of curves to check does as her colleagues work.
 import test_tabs { BoundingBox, BrowserTab, css }
 import server/scenarios { TestClient, wait }
+import ./catalog
 import ./checks
 import ./curves
 import ./main { play }
-import ./catalog
 import ./testing/accounts { joined, senior }
 import ./testing/catalogs { add_curve, as_seen, check_curve, curve_id_of, page_of, rewrite }
 

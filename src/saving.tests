@@ -2,15 +2,16 @@
 import test_tabs { BrowserTab, css }
 import server/scenarios { TestClient, wait }
 import ../share/job { CamTurn, Degrees, Job, Millimeters, Peak, Rpm, Seconds }
+import ./catalog
 import ./curve { Details }
 import ./curves
+import ./jobs
 import ./main { play }
 import ./saved_job { NamedJob }
-import ./jobs
-import ./catalog
 import ./standard_curves
 import ./testing/accounts { joined, senior }
 import ./testing/catalogs { add_curve, check_curve, curve_id_of, details_of, page_of, rewrite }
+import ./testing/saved_jobs { add_job, jobs_of, open_job, timed_pusher }
 import ./testing/screens { warnings }
 
 with scenarios
@@ -29,16 +30,16 @@ fn dismiss(tab: BrowserTab, beginning: Str) {
   wait(1s)
 }
 
-fn saved_jobs(owner: TestClient) -> List<NamedJob> {
-  owner.send(Server.jobs.list()).map(it => copy it.details)
-}
-
 fn peaks(tab: BrowserTab) -> List<Text> { tab.texts(css(".gauge .number")) }
 
-const pusher = NamedJob { name: "Pusher", job: Job { distance: 40, timing: :time(0.1) } }
+const unlimited_pusher = Job { ..timed_pusher, acceleration_limit: none }
+
+fn has_just_pusher(owner: TestClient) -> Bool {
+  jobs_of(owner).map(it => it.details) == [NamedJob { name: "Pusher", job: unlimited_pusher }]
+}
 
 // Leaves the dialog open, with only Save left to press.
-fn describe_pusher(tab: BrowserTab) {
+fn begin_saving_pusher(tab: BrowserTab) {
   tab.type("Distance mm", "40")
   tab.type("Time s", "0.1")
   tab.click("Save as a job")
@@ -48,7 +49,7 @@ fn describe_pusher(tab: BrowserTab) {
 test "a saved job opens with no warning, and none turns up on other screens" with test_tabs {
   play(() => {
     tab = designer().open_tab("/")
-    describe_pusher(tab)
+    begin_saving_pusher(tab)
     tab.click("Save")
     expect tab.title() == "Pusher" and peaks(tab) == ["0.6284 m/s", "19.7392 m/s²"]
     expect ["Distance mm", "Time s"].map(it => tab.value(it)) == ["40", "0.1"]
@@ -95,7 +96,7 @@ test "a save with the network down says so, loses nothing, and works later" with
   play(() => {
     ann = designer()
     tab = ann.open_tab("/")
-    describe_pusher(tab)
+    begin_saving_pusher(tab)
     tab.set_network(:offline)
     tab.click("Save")
     wait(40s)
@@ -104,11 +105,11 @@ test "a save with the network down says so, loses nothing, and works later" with
     expect tab.texts(css("dialog .form-error"))
       == ["The server can't be reached. Please try again."]
     expect ["Name", "Distance mm", "Time s"].map(it => tab.value(it)) == ["Pusher", "40", "0.1"]
-    expect saved_jobs(ann) == []
+    expect jobs_of(ann) == []
 
     tab.set_network(:ok)
     tab.click("Save")
-    expect tab.title() == "Pusher" and saved_jobs(ann) == [pusher]
+    expect tab.title() == "Pusher" and has_just_pusher(ann)
     expect warnings(tab) == []
   })
 }
@@ -117,11 +118,11 @@ test "a save whose first reply is lost makes one job, with no warning" with test
   play(() => {
     ann = designer()
     tab = ann.open_tab("/")
-    describe_pusher(tab)
+    begin_saving_pusher(tab)
     tab.set_network(:lost_reply(1))
     tab.click("Save")
     wait(10s)
-    expect tab.title() == "Pusher" and saved_jobs(ann) == [pusher]
+    expect tab.title() == "Pusher" and has_just_pusher(ann)
     expect warnings(tab) == []
   })
 }
@@ -130,10 +131,10 @@ test "canceling a save keeps the numbers and the comparison, with no warning" wi
   play(() => {
     ann = designer()
     tab = ann.open_tab("/")
-    describe_pusher(tab)
+    begin_saving_pusher(tab)
     tab.click("Cancel")
     expect ["Distance mm", "Time s"].map(it => tab.value(it)) == ["40", "0.1"]
-    expect peaks(tab) == ["0.6284 m/s", "19.7392 m/s²"] and saved_jobs(ann) == []
+    expect peaks(tab) == ["0.6284 m/s", "19.7392 m/s²"] and jobs_of(ann) == []
     expect warnings(tab) == []
   })
 }
@@ -174,7 +175,7 @@ test "a reload after a look at another screen keeps the job's limits" with test_
 test "typing that was really lost stays quoted until all of it has been saved" with test_tabs {
   play(() => {
     ann = joined("ann")
-    tab = ann.open_tab("/jobs/{ann.send(Server.jobs.add(pusher.job, "Pusher"))}")
+    tab = open_job(ann, unlimited_pusher)
     tab.type("Distance mm", "45")
     tab.type("Time s", "3")
     tab.click("My jobs")
@@ -235,8 +236,8 @@ table entries(work: Work) -> List<(Text, Text)> {
 
 fn times_saved(work: Work, ann: TestClient) -> Int {
   match work {
-    :new_job | :changed_job => saved_jobs(ann).count(it => it.job == pusher.job)
-    :duplicate => saved_jobs(ann).count(it => it.name == "Pusher")
+    :new_job | :changed_job => jobs_of(ann).count(it => it.details.job == unlimited_pusher)
+    :duplicate => jobs_of(ann).count(it => it.details.name == "Pusher")
     :new_curve | :changed_curve =>
       ann.send(Server.catalog.list()).count(it => it.factors.speed == 1.5)
     :remark => page_of(ann, curve_id_of(ann, "Harmonic")).history.size - 1
@@ -259,7 +260,7 @@ fn save_decoy(ann: TestClient, work: Work) {
   (id, words) = (curve_id_of(ann, "Harmonic"), entries(work).reversed().map(it => it.1).join(" "))
   match work {
     :new_job => _ = ann.send(Server.jobs.add(Job { distance: 0.1, timing: :time(40) }, "Pusher"))
-    :duplicate => _ = ann.send(Server.jobs.add(pusher.job, "Pusher"))
+    :duplicate => _ = add_job(ann, unlimited_pusher)
     :changed_job => {}  // Lifter has the same two numbers, the other way round.
     :new_curve | :changed_curve =>
       rewrite(ann, id, Details { ..details_of("Harmonic", 2, 5), notes: words })
@@ -277,7 +278,7 @@ fn begin(work: Work, has_decoy: Bool = false) -> (TestClient, BrowserTab) {
     Job { distance: 7, timing: :time(2) }
   }
 
-  _ = ann.send(Server.jobs.add(lifter, "Lifter"))
+  _ = add_job(ann, lifter, "Lifter")
   if has_decoy { save_decoy(ann, work) }
   tab = ann.open_tab("/account")
   go_to(tab, work)
@@ -362,7 +363,7 @@ test "a lost save stays quoted even if its number is in another of the job's fie
     with test_tabs {
   play(() => {
     ann = joined("ann")
-    tab = ann.open_tab("/jobs/{ann.send(Server.jobs.add(pusher.job, "Pusher"))}")
+    tab = open_job(ann, unlimited_pusher)
     tab.type("Time s", "40")
     tab.set_network(:lost_request(1))
     tab.click("Save changes")
@@ -593,6 +594,6 @@ test "whatever a designer does on Compare, just what she saves is saved, and she
       expect warnings(tab) == []
     }
 
-    expect saved_jobs(ann) == saved.reversed()
+    expect jobs_of(ann).map(it => it.details) == saved.reversed()
   })
 }

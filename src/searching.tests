@@ -4,18 +4,14 @@ import server/scenarios { TestClient, wait }
 import ../share/choice { Concern }
 import ../share/listing { Status }
 import ./checks
-import ./choosing { offer_of }
 import ./curves
-import ./jobs
 import ./main { play }
-import ./smoothness { cam_pusher, open_job }
 import ./testing/catalogs {
   add_curve, as_seen, check_curve, curve_id_of, details_of, rewrite, set_jerk, standard_catalog,
 }
+import ./testing/saved_jobs { add_job, finite_pusher, open_job }
 
 with scenarios
-
-const pusher = cam_pusher(:finite)
 
 // Returns the first cell of each row that's found.
 fn search(tab: BrowserTab, words: Str) -> List<Text> {
@@ -24,20 +20,14 @@ fn search(tab: BrowserTab, words: Str) -> List<Text> {
   tab.texts(css("tbody td:first-child a")).sorted()
 }
 
-fn add_job(owner: TestClient, name: Str, curve: Str) -> Text {
-  id = owner.send(Server.jobs.add(pusher, name))
-  owner.send(Server.jobs.choose(id, offer_of(owner, curve, pusher)))
-  id
-}
-
 // Returns Ann, who has the jobs A to D, and Sue.
 fn with_four_jobs() -> (TestClient, TestClient) {
   (ann, sue) = standard_catalog()
   for (name, curve) in [("A", "Modified sine"), ("B", "MCV 25"), ("C", "Cycloidal")] {
-    _ = add_job(ann, name, curve)
+    _ = add_job(ann, finite_pusher, name, choosing: curve)
   }
 
-  _ = ann.send(Server.jobs.add(pusher, "D"))
+  _ = add_job(ann, finite_pusher, "D")
   sine = curve_id_of(ann, "Modified sine")
   rewrite(ann, sine, details_of("Modified sine", 1.7596, 6.5, :factor(69.4664)))
   check_curve(sue, sine)
@@ -59,7 +49,7 @@ test "a job's curves are searched by their verdicts, and for those that are unch
     with test_tabs {
   play(() => {
     ann = standard_catalog().0
-    tab = open_job(ann, pusher)
+    tab = open_job(ann, finite_pusher)
     expect search(tab, "Not smooth enough") == ["2-3 polynomial", "Parabolic", "Simple harmonic"]
     expect search(tab, "Over a limit") == ["4-5-6-7 polynomial", "Double harmonic", "MCV 50"]
     _ = add_curve(ann, "New", 1.5, 7)
@@ -100,13 +90,13 @@ test "every table finds a row by each status, verdict and warning that it shows"
     (ann, sue) = with_four_jobs()
     for name in ["Retiree", "Racer", "Rattler", "Laggard"] {
       check_curve(sue, add_curve(ann, name, 2.05, 6.6, :factor(300)))
-      _ = add_job(ann, "For {name}", name)
+      _ = add_job(ann, finite_pusher, "For {name}", choosing: name)
     }
 
     ann.send(Server.curves.retire(as_seen(ann, curve_id_of(ann, "Retiree"))))
     rewrite(ann, curve_id_of(ann, "Racer"), details_of("Racer", 3, 6.6, :factor(300)))
     set_jerk(ann, curve_id_of(ann, "Rattler"), :infinite)
-    job = add_job(ann, "E", "Cycloidal")
+    job = add_job(ann, finite_pusher, "E", choosing: "Cycloidal")
     marks = search_for_each_mark(ann.open_tab(match table {
       :my_jobs => "/jobs"
       :catalog => "/curves"

@@ -1,30 +1,20 @@
 // Jobs that ask for a smooth curve, against the standard curves.
 import calls { Edit }
 import test_tabs { BrowserTab, css }
-import server/scenarios { TestClient, becomes_true }
-import ../share/job { AllowedJerk, CamTurn, Job, Limit }
+import server/scenarios { becomes_true }
+import ../share/job { Job, Limit }
 import ./checks
-import ./choosing { offer_of }
+import ./jobs
 import ./main { play }
 import ./saved_job { NamedJob }
-import ./jobs
 import ./testing/accounts { joined, senior }
 import ./testing/catalogs {
   add_curve, as_seen, check_curve, curve_id_of, set_jerk, standard_catalog,
 }
+import ./testing/saved_jobs { add_job, cam_pusher, finite_pusher, offer_of, open_job }
 import ./testing/screens { column, comes_to_say, merits, standing }
 
 with scenarios
-
-// This multiplies the speed factors by 0.6, the acceleration factors by 9 and the jerks by 135.
-pub fn cam_pusher(jerk: AllowedJerk) -> Job {
-  timing = CamTurn { angle: 120, speed: 300 }
-  Job { distance: 40, timing: :cam(timing), speed_limit: 1.25, acceleration_limit: 60, jerk }
-}
-
-pub fn open_job(owner: TestClient, job: Job) -> BrowserTab {
-  owner.open_tab("/jobs/{owner.send(Server.jobs.add(job, "Pusher"))}")
-}
 
 fn highlighted(tab: BrowserTab) -> List<Text> { tab.texts(css("tr:has(.badge.primary) a")) }
 
@@ -44,8 +34,8 @@ test "under Any, jerk is shown but affects no verdict" with test_tabs {
 
 test "under Finite, the curves that jump are neither highlighted nor chosen" with test_tabs {
   play(() => {
-    (ann, pusher) = (standard_catalog().0, cam_pusher(:finite))
-    tab = open_job(ann, pusher)
+    ann = standard_catalog().0
+    tab = open_job(ann, finite_pusher)
     smooth: List<Text> = [
       "MCV 25", "Modified sine", "3-4-5 polynomial", "Modified trapezoid", "Cycloidal",
     ]
@@ -57,13 +47,13 @@ test "under Finite, the curves that jump are neither highlighted nor chosen" wit
     id = copy ann.send(Server.jobs.list())[0].id
     for name in ["Parabolic", "Simple harmonic", "2-3 polynomial"] {
       expect row_of(tab, name) == ["Infinite", "Not smooth enough", "Its jerk is infinite"]
-      expect ann.send(Server.jobs.choose(id, offer_of(ann, name, pusher))) fails e
+      expect ann.send(Server.jobs.choose(id, offer_of(ann, name, finite_pusher))) fails e
         and e.message == "That curve isn't smooth enough for this job."
     }
   })
 }
 
-fn describe_pusher(tab: BrowserTab) {
+fn type_cam_pusher(tab: BrowserTab) {
   for (label, text) in [
     ("Distance mm", "40"),
     ("Timing", "By cam angle"),
@@ -79,7 +69,7 @@ fn describe_pusher(tab: BrowserTab) {
 test "Finite outlasts a reload, and is in the download and the saved job" with test_tabs {
   play(() => {
     tab = standard_catalog().0.open_tab("/")
-    describe_pusher(tab)
+    type_cam_pusher(tab)
     tab.type("Jerk", "Finite")
     tab.reload()
     expect tab.value("Jerk") == "finite" and highlighted(tab).size == 5
@@ -132,7 +122,7 @@ test "a peak jerk that's at its limit is within it, and one that's a hair over i
 test "a chosen curve's new jerk is a new factor, until it isn't smooth enough" with test_tabs {
   play(() => {
     ((ann, sue), tia) = (standard_catalog(), senior("tia"))
-    (tab, sine) = (open_job(ann, cam_pusher(:finite)), curve_id_of(ann, "Modified sine"))
+    (tab, sine) = (open_job(ann, finite_pusher), curve_id_of(ann, "Modified sine"))
     tab.click(css(".shortlist [aria-label='Choose Modified sine']"))
     list = ann.open_tab("/jobs")
     expect column(list, 5) == ["Still sound"]
@@ -165,9 +155,8 @@ test "a chosen curve that's over a limit is said to be, even if it isn't smooth 
     limits: List<Limit> = [1.25, 1]
     for speed_limit in limits {
       pusher = NamedJob { name: "Pusher", job: cam_pusher(:any) }
-      id = ann.send(Server.jobs.add(pusher.job, pusher.name))
-      ann.send(Server.jobs.choose(id, offer_of(ann, "Parabolic", pusher.job)))
-      stricter = NamedJob { ..pusher, job: Job { ..cam_pusher(:finite), speed_limit } }
+      id = add_job(ann, pusher.job, pusher.name, choosing: "Parabolic")
+      stricter = NamedJob { ..pusher, job: Job { ..finite_pusher, speed_limit } }
       _ = ann.send(Server.jobs.update(id, Edit.of(pusher, stricter)))
     }
 
@@ -180,7 +169,7 @@ test "a chosen curve that's over a limit is said to be, even if it isn't smooth 
 test "the shortlist has each peak jerk and its share of any limit, and names the lowest"
     with test_tabs {
   play(() => {
-    tab = open_job(standard_catalog().0, cam_pusher(:finite))
+    tab = open_job(standard_catalog().0, finite_pusher)
     expect tab.texts(css(".shortlist li a")) == highlighted(tab)
     expect merits(tab)
       == ["Lowest speed", "In between", "In between", "Lowest acceleration", "Lowest jerk"]
@@ -203,7 +192,7 @@ test "the shortlist has each peak jerk and its share of any limit, and names the
 test "a twin with a higher jerk stays highlighted, and isn't said to be in between" with test_tabs {
   play(() => {
     (ann, sue) = standard_catalog()
-    tab = open_job(ann, Job { ..cam_pusher(:finite), speed_limit: none, acceleration_limit: none })
+    tab = open_job(ann, Job { ..finite_pusher, speed_limit: none, acceleration_limit: none })
     expect row_of(tab, "4-5-6-7 polynomial")[2] == "Beaten by Cycloidal"
     six: List<Text> = [
       "MCV 50", "MCV 25", "Modified sine", "3-4-5 polynomial", "Modified trapezoid", "Cycloidal",
@@ -222,7 +211,7 @@ test "an empty shortlist's advice is something that would help" with test_tabs {
   play(() => {
     (ann, sue) = (joined("ann"), senior("sue"))
     check_curve(sue, add_curve(ann, "Parabolic", 2, 4, :infinite))
-    tab = open_job(ann, cam_pusher(:finite))
+    tab = open_job(ann, finite_pusher)
     for speed_limit in ["0.1", "1.25"] {
       tab.type("Speed limit m/s", speed_limit)
       expect advice(tab).starts_with("No curve has a jerk factor. Give one to a curve")

@@ -4,8 +4,8 @@ import ../share/choice { Choice }
 import ../share/job { Job }
 import ../share/factors { Factors }
 import ./curve { Check, CurveName, Details }
-import ./jobs { pusher }
 import ./saved_job { NamedJob }
+import ./testing/saved_jobs { timed_pusher }
 
 // Ann and Bo are designers. Ann recorded curve "1", Sam corrected its speed factor, Sid its
 // acceleration factor and Tia its jerk, and Sue checked it. Ann has a saved job.
@@ -37,7 +37,7 @@ fn curve_by(id: Str) -> Curve {
 }
 
 fn job_of(owner: Str) -> Private<SavedJob> {
-  Private(owner, SavedJob { details: NamedJob { name: "Pusher", job: pusher } })
+  Private(owner, SavedJob { details: NamedJob { name: "Pusher", job: timed_pusher } })
 }
 
 fn check_by(checker_id: Str) -> Check { Check { checker_id, at: Moment.epoch() } }
@@ -306,7 +306,7 @@ test "only a checked curve that suits the job is chosen" {
   (is_checked, fits, is_current) = (each(true, false), each(true, false), each(true, false))
   is_smooth = each(true, false)
   job = Job {
-    ..pusher,
+    ..timed_pusher,
     acceleration_limit: if fits { 24 } else { 23.9999 },
     jerk: if is_smooth { :any } else { :finite },
   }

@@ -1,11 +1,11 @@
 // Opens stores that earlier releases wrote.
 import test_tabs { BrowserTab, css }
 import server/scenarios { becomes_true, wait }
+import ./catalog
 import ./curve { Details }
 import ./main { play_on }
 import ./people
 import ./standard_curves
-import ./catalog
 import ./testing/accounts { accept, person_id, signed_in }
 import ./testing/catalogs {
   add_curve, check_curve, curve_id_of, name_is_taken, page_of, rewrite, set_jerk,
