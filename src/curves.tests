@@ -9,7 +9,7 @@ import ./standard_curves
 import ./testing/accounts { joined, senior }
 import ./testing/catalogs {
   add_curve, as_seen, check_curve, curve_id_of, details_of, name_is_taken, page_of, rewrite,
-  set_jerk,
+  set_jerk, standard_catalog,
 }
 import ./testing/races { Lag }
 
@@ -94,6 +94,23 @@ test "a character that draws nothing doesn't make a taken name a new one" with t
     polydyne = add_curve(ann, "Poly\u{ad}dyne", 1.5, 6)
     expect page_of(ann, polydyne).entry.details.name == "Poly\u{ad}dyne"
     expect add_curve(ann, "polydyne", 1.5, 6) fails e and e.message == name_is_taken
+  })
+}
+
+test "a name without its space is the same name, which only its own curve may take" {
+  play(() => {
+    ann = standard_catalog().0
+    expect add_curve(ann, "MCV25", 1.5, 6) fails e and e.message == name_is_taken
+    _ = add_curve(ann, "MCV 2.5", 1.5, 6)
+
+    id = curve_id_of(ann, "MCV 25")
+    rewrite(ann, id, Details { ..page_of(ann, id).entry.details, name: "MCV25" })
+    expect curve_id_of(ann, "MCV25") == id and page_of(ann, id).status is :checked
+    expect not ann.send(Server.standard_curves.is_any_missing())
+
+    ann.send(Server.curves.retire(as_seen(ann, id)))
+    expect add_curve(ann, "mcv 25", 1.5, 6) fails e
+      and e.message == "The catalog already has a retired curve with that name."
   })
 }
 

@@ -1,13 +1,13 @@
 // What becomes of an invitation when its sender loses her rights.
 import tasks
 import test_tabs { css }
-import server/scenarios { TestClient, anonymous, kill, start, wait }
+import server/scenarios { TestClient, anonymous, checkpoint, kill, start, wait }
 import ./account
 import ./main { play }
 import ./people
 import ./reset
 import ./roles { Role }
-import ./testing/accounts { accept, invite, invited, person_id, signed_in }
+import ./testing/accounts { accept, invite, invited, mailed_code, person_id, signed_in }
 import ./testing/races { Lag }
 
 with scenarios
@@ -53,6 +53,28 @@ test "disabling an admin ends her unused invitations for good, and no others" {
     expect accept(invite(admin, "di"))
     expect not signed_in("di").send(Server.account.is_senior())
   })
+}
+
+test "a link from Forgot your password ends with its invitation, unless it has been used" {
+  play(() => {
+    (cy, cy_id) = invited("cy", :admin)
+    (to_di, _) = (invite(cy, "di", :admin), invite(cy, "ed", :senior))
+    wait(1h)
+    (again_to_di, again_to_ed) = (ask_for_link("di"), ask_for_link("ed"))
+    expect accept(again_to_ed)
+
+    admin = signed_in("admin")
+    admin.send(Server.people.set_disabled(cy_id, true))
+    expect not accept(to_di) and not accept(again_to_di)
+    expect everyone(admin) == ["Admin", "cy", "ed"]
+    expect signed_in("ed").send(Server.account.is_senior())
+  })
+}
+
+fn ask_for_link(name: Str) -> Text {
+  since = checkpoint()
+  anonymous().send(Server.reset.send_link("{name}@example.com"))
+  mailed_code(name, since)
 }
 
 test "demoting an admin ends her invitations, even one that she could still send" {

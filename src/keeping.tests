@@ -5,6 +5,8 @@ import ../share/job { Job }
 import ./jobs
 import ./main { play }
 import ./testing/accounts { joined, sign_in_by_form }
+import ./testing/catalogs { standard_catalog }
+import ./testing/screens { shortlist }
 
 with scenarios
 
@@ -98,6 +100,31 @@ test "wherever a designer goes, Compare keeps her jerk, and a limit that's hidde
     expect tab.value("Jerk limit m/s³") == entry.typed
     tab.click("Save as a job")
     expect tab.is_visible("Save this job") == (entry is :whole | :padded)
+  })
+}
+
+test "a mistyped distance and a hidden jerk limit outlast a reload, and then give a shortlist"
+    with test_tabs {
+  play(() => {
+    tab = standard_catalog().0.open_tab("/")
+    tab.type("Jerk", "A limit")
+    tab.type("Jerk limit m/s³", "500.0")
+    tab.type("Jerk", "Finite")
+    tab.type("Speed limit m/s", "2.50")
+    tab.type("Distance mm", "4o")
+    tab.reload()
+    expect ["Distance mm", "Speed limit m/s", "Jerk"].map(it => tab.value(it))
+      == ["4o", "2.50", "finite"]
+    expect tab.count(css("[inert] .shortlist")) == 1
+    expect tab.texts(css("#notices")).all(it => it.is_blank())
+
+    tab.type("Distance mm", "40")
+    tab.type("Jerk", "A limit")
+    expect tab.value("Jerk limit m/s³") == "500.0" and tab.value("Time s") == "0.2"
+    expect shortlist(tab)
+      == ["Modified sine", "3-4-5 polynomial", "Modified trapezoid", "Cycloidal"]
+    expect tab.texts(css(".gauge:last-child small"))
+      == [69, 60, 61, 39].map(it => "{it}% of the limit")
   })
 }
 

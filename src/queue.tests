@@ -7,6 +7,8 @@ import ./curves
 import ./main { play }
 import ./testing/accounts { joined, senior }
 import ./testing/catalogs { add_curve, as_seen, check_curve, curve_id_of, page_of, rewrite }
+import ./testing/saved_jobs { open_job, timed_pusher }
+import ./testing/screens { warnings }
 
 with scenarios
 
@@ -82,6 +84,40 @@ test "a curve that she checked goes last if it comes back" with test_tabs {
     tom.send(Server.checks.withdraw(as_seen(tom, curve_id_of(tom, "First")), "It's the wrong row."))
     wait(2s)
     expect cards(tab) == ["Second", "Third", "First"] and pressable(tab) == cards(tab)
+  })
+}
+
+test "curves that come back keep their places, and her check in another tab removes a card"
+    with test_tabs {
+  play(() => {
+    (ann, sue, tom) = three_waiting()
+    (first, second) = (curve_id_of(ann, "First"), curve_id_of(ann, "Second"))
+    tab = sue.open_tab("/checks")
+    check_curve(tom, first)
+    ann.send(Server.curves.retire(as_seen(ann, second)))
+    wait(2s)
+    expect tab.is_visible("To check (1)")
+
+    tom.send(Server.checks.withdraw(as_seen(tom, first), "It's the wrong row."))
+    ann.send(Server.curves.restore(as_seen(ann, second)))
+    wait(2s)
+    expect pressable(tab) == ["First", "Second", "Third"] and tab.is_visible("To check (3)")
+
+    sue.open_tab("/curves/{second}").click("Mark Second as checked")
+    wait(2s)
+    expect cards(tab) == ["First", "Third"]
+  })
+}
+
+test "a look at To check costs her nothing that she has typed in a job" with test_tabs {
+  play(() => {
+    tab = open_job(senior("sue"), timed_pusher)
+    tab.type("Distance mm", "32")
+    for _ in 0..2 { tab.click("To check") }
+    tab.back()
+    expect tab.value("Distance mm") == "32" and warnings(tab) == []
+    tab.reload()
+    expect tab.value("Distance mm") == "32" and warnings(tab) == []
   })
 }
 

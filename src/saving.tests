@@ -10,7 +10,9 @@ import ./main { play }
 import ./saved_job { NamedJob }
 import ./standard_curves
 import ./testing/accounts { joined, senior }
-import ./testing/catalogs { add_curve, check_curve, curve_id_of, details_of, page_of, rewrite }
+import ./testing/catalogs {
+  add_curve, check_curve, curve_id_of, details_of, page_of, rewrite, standard_catalog,
+}
 import ./testing/saved_jobs { add_job, jobs_of, open_job, timed_pusher }
 import ./testing/screens { warnings }
 
@@ -498,6 +500,29 @@ test "a senior's reason or invitation is no longer quoted once it's saved" with 
 
     wait(30s)
     expect warnings(tab) == []
+  })
+}
+
+test "a lost withdrawal leaves the check, and is quoted until she withdraws it again"
+    with test_tabs {
+  play(() => {
+    sue = standard_catalog().1
+    id = curve_id_of(sue, "Cycloidal")
+    tab = sue.open_tab("/curves/{id}")
+    tab.click("Withdraw check")
+    tab.type("Reason", "Wrong row.")
+    tab.set_network(:lost_request(1))
+    tab.click("Withdraw")
+    tab.reload()
+    wait(30s)
+    expect page_of(sue, id).status is :checked
+    expect warnings(tab).join(" ").contains("You had typed: “Wrong row.”")
+
+    tab.click("Withdraw check")
+    tab.type("Reason", "Wrong row.")
+    tab.click("Withdraw")
+    expect tab.is_visible("Awaiting check") and not has_quote(tab)
+    expect tab.texts(css(".history p")).count(it => it == "sue withdrew the check") == 1
   })
 }
 

@@ -2,17 +2,17 @@
 import calls { Edit }
 import test_tabs { BrowserTab, css }
 import server/scenarios { becomes_true }
-import ../share/job { Job, Limit }
+import ../share/job { CamTurn, Job, Limit }
 import ./checks
 import ./jobs
 import ./main { play }
 import ./saved_job { NamedJob }
 import ./testing/accounts { joined, senior }
 import ./testing/catalogs {
-  add_curve, as_seen, check_curve, curve_id_of, set_jerk, standard_catalog,
+  add_curve, as_seen, check_curve, curve_id_of, details_of, rewrite, set_jerk, standard_catalog,
 }
 import ./testing/saved_jobs { add_job, cam_pusher, finite_pusher, offer_of, open_job }
-import ./testing/screens { column, comes_to_say, merits, standing }
+import ./testing/screens { column, comes_to_say, merits, shortlist, standing }
 
 with scenarios
 
@@ -164,6 +164,27 @@ test "a chosen curve that's over a limit is said to be, even if it isn't smooth 
   })
 }
 
+test "the harshest job's peaks are printed alike wherever they're shown" with test_tabs {
+  play(() => {
+    job = Job { distance: 10_000, timing: :cam(CamTurn { angle: 1, speed: 20_000 }), jerk: :finite }
+    tab = open_job(standard_catalog().0, job)
+    tab.click(css(".shortlist [aria-label='Choose Cycloidal']"))
+    (speed, acceleration) = ("2,400,000.0000", "904,780,800,000.0000")
+    jerk = "682,186,752,000,000,000.0000"
+    expect comes_to_say(
+      tab,
+      "peaks at {speed} m/s and {acceleration} m/s². Peak jerk: {jerk} m/s³.",
+    )
+    expect tab.texts(css(".shortlist li:has(.badge) .number"))
+      == ["{speed} m/s", "{acceleration} m/s²", "{jerk} m/s³"]
+    expect tab.texts(css("tr:has(.badge.success) td"))[..4]
+      == ["Cycloidal", speed, acceleration, jerk]
+    expect tab.attribute(css(".mark [aria-label^=Cycloidal]"), "aria-label")
+      == "Cycloidal: {speed} m/s and {acceleration} m/s², with a jerk of {jerk} m/s³. "
+        + "No checked curve beats it."
+  })
+}
+
 // ## The shortlist
 
 test "the shortlist has each peak jerk and its share of any limit, and names the lowest"
@@ -186,6 +207,18 @@ test "the shortlist has each peak jerk and its share of any limit, and names the
     expect merits(tab) == ["Lowest speed · Lowest acceleration · Lowest jerk"]
     tab.type("Jerk", "Any")
     expect not tab.has_text(css(".shortlist"), "m/s³")
+  })
+}
+
+test "a curve that's left alone is the lowest on both counts, or on all three" with test_tabs {
+  play(() => {
+    tab = open_job(standard_catalog().0, cam_pusher(:any))
+    expect shortlist(tab) == ["MCV 25", "2-3 polynomial", "Simple harmonic", "Parabolic"]
+    expect merits(tab) == ["Lowest speed", "In between", "In between", "Lowest acceleration"]
+    tab.type("Speed limit m/s", "0.89")
+    expect shortlist(tab) == ["MCV 25"] and merits(tab) == ["Lowest on both"]
+    tab.type("Jerk", "Finite")
+    expect merits(tab) == ["Lowest speed · Lowest acceleration · Lowest jerk"]
   })
 }
 
@@ -259,5 +292,20 @@ test "a curve with a jerk factor is told how it stands in both kinds of job" wit
       "Where jerk counts, no checked curve beats it.",
       "Where jerk counts, once checked, it will set aside 3-4-5 polynomial and Twin.",
     ]
+  })
+}
+
+test "a rival's jerk is given only where it counts, and the history always gives one"
+    with test_tabs {
+  play(() => {
+    ann = standard_catalog().0
+    sine = curve_id_of(ann, "Modified sine")
+    rewrite(ann, sine, details_of("Modified sine", 1.7596, 6.5, :factor(110)))
+    tab = ann.open_tab("/curves/{sine}")
+    expect standing(tab) == [
+      "Where jerk doesn't count, it's beaten by Simple harmonic, at 1.5708 and 4.9348.",
+      "Where jerk counts, it's beaten by MCV 25, at 1.4788 and 6.1943 (jerk: 103.7866).",
+    ]
+    expect tab.is_visible("sue checked it as 1.7596 and 5.5280 (jerk: 69.4664)")
   })
 }
