@@ -253,8 +253,8 @@ Compare's job is left on the device for the next person
 
 A quote goes if the server has any record at all
   in site/src/lost_typing.stet
-  - reads_alike(it, sent.record))
-  + reads_alike(it, it))
+  - reads_alike(it.texts(), sent.record))
+  + reads_alike(it.texts(), it.texts()))
   by test src/saving.tests --only dismiss
 
 A move that would overshoot gets no warning
@@ -358,7 +358,7 @@ A reload makes a hidden jerk limit blank
   by test src/keeping.tests --only hidden --thorough
 
 A lost jerk is taken to have been saved
-  in site/src/curve_forms.stet
+  in site/src/work.stet
   -  + [details.factors.jerk.label()]
   +
   by test src/saving.tests --only differs
@@ -384,9 +384,9 @@ A duplicate's dialog warns of a jerk that doesn't count
   by test src/duplicating.tests
 
 A lost duplicate is taken for saved if it keeps its job's name
-  in site/src/duplicating.stet
-  - newest.id == original_id
-  + newest.id == ""
+  in site/src/work.stet
+  - newest.id != job_id
+  + newest.id != ""
   by test src/saving.tests --only duplicate
 
 # Invitations, the open queue, searches and names.

@@ -42,6 +42,9 @@ pub view CheckPanel(page: CurvePage) {
     }
     if page.allowed.has(:check) { <CheckButton entry={page.entry} class="primary"/> }
     if page.allowed.has(:withdraw_check) { <WithdrawButton entry={page.entry}/> }
+
+    // This is for WithdrawButton, which isn't drawn once its withdrawal has worked.
+    <lost_typing.Lookout place={:history(page)}/>
   </div>
 }
 
@@ -66,9 +69,9 @@ view WithdrawButton(entry: Entry) {
   var is_asking = false
 
   fn withdraw(reason: Remark) {
-    lost_typing.mark_sent([entry.id, reason], [reason])
+    saving = lost_typing.begin(:remark(entry.id, reason), [reason])
     await Server.checks.withdraw(@decision.seen, reason)
-    lost_typing.mark_saved([reason])
+    saving.finish()
   }
 
   <button on.click={@is_asking = true}>"Withdraw check"</button>

@@ -7,7 +7,7 @@ import ../../share/job { Job }
 import ../../src/catalog
 import ../../src/jobs
 import ../../src/saved_job { JobName, NamedJob }
-import ./job_fields { JobFields, hide_padding, record_of, texts_of }
+import ./job_fields { JobFields, hide_padding, job_texts }
 import ./kept_job
 import ./layout { Field, Shell }
 import ./lost_typing
@@ -38,10 +38,9 @@ view CompareScreen() at "/" in Shell {
   fn ask_for_name(_job: Job) { @is_naming = true }
 
   fn save(job: Job, name: JobName) {
-    typed = texts_of(@draft) + [Text(name)]
-    lost_typing.mark_sent(record_of(NamedJob { name, job }), typed)
+    saving = lost_typing.begin(:job(NamedJob { name, job }), job_texts(@draft) + [Text(name)])
     id = await Server.jobs.add(job, name)
-    lost_typing.mark_saved(typed)
+    saving.finish()
     router.push("/jobs/{id}")
   }
 
@@ -70,15 +69,7 @@ view CompareScreen() at "/" in Shell {
     if @is_naming { <NameDialog on.close={@is_naming = false}/> }
   </form>
   <Results curves={@curves} job={@typed_job else @last_job} is_stale={@typed_job is none}/>
-  if lost_typing.is_in_doubt { <NewestJobOnServer/> }
-}
-
-view NewestJobOnServer() {
-  live my_jobs = Server.jobs.list()
-
-  newest = @my_jobs?.first()?.details else return
-
-  <lost_typing.OnServer records={[record_of(newest)]}/>
+  <lost_typing.Lookout place={:newest_job}/>
 }
 
 view NameDialog(on.close) {

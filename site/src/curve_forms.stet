@@ -10,6 +10,7 @@ import ./asking { AskingButton }
 import ./layout { Field, Shell, clear_errors }
 import ./lost_typing
 import ./standing { JerkWarning, PlausibilityWarning }
+import ./work { Work, curve_texts }
 
 view NewCurveScreen() at "/curves/new" in Shell {
   var draft = Draft<Details>.blank()
@@ -26,10 +27,9 @@ view NewCurveScreen() at "/curves/new" in Shell {
     edits={edit @draft}
     key={1}
     on.submit={
-      typed = texts_of(@draft)
-      if @draft.value() is some(details) { lost_typing.mark_sent(record_of(details), typed) }
+      saving = begin_saving(@draft)
       id = await Server.curves.record(form)
-      lost_typing.mark_saved(typed)
+      saving.finish()
       form.reset()
       router.push("/curves/{id}")
     }
@@ -40,21 +40,7 @@ view NewCurveScreen() at "/curves/new" in Shell {
       <button class="primary">"Record"</button>
     </footer>
   </form>
-  if lost_typing.is_in_doubt { <CatalogOnServer/> }
-}
-
-view CatalogOnServer() {
-  live listings = Server.catalog.list()
-
-  all = @listings else return
-
-  <lost_typing.OnServer
-    records={all.map(it => record_of(Details {
-      name: it.name,
-      factors: it.factors,
-      notes: it.notes,
-    }))}
-  />
+  <lost_typing.Lookout place={:catalog}/>
 }
 
 view EditCurveScreen(id: Text) at "/curves/{id}/edit" in Shell {
@@ -70,10 +56,9 @@ view EditCurveScreen(id: Text) at "/curves/{id}/edit" in Shell {
     edits={edit @draft}
     key={id}
     on.submit={
-      typed = texts_of(@draft)
-      if @draft.value() is some(details) { lost_typing.mark_sent(record_of(details), typed) }
+      saving = begin_saving(@draft)
       await Server.curves.update(id, form)
-      lost_typing.mark_saved(typed)
+      saving.finish()
       router.push("/curves/{id}")
     }
   >
@@ -88,7 +73,11 @@ view EditCurveScreen(id: Text) at "/curves/{id}/edit" in Shell {
       <button class="primary">"Save"</button>
     </footer>
   </form>
-  <lost_typing.OnServer records={[record_of(@saved)]}/>
+  <lost_typing.Lookout place={:saved(:curve(@saved))}/>
+}
+
+fn begin_saving(draft: Draft<Details>) -> lost_typing.Saving {
+  lost_typing.begin(draft.value().map(it => Work.curve(it)), curve_texts(draft))
 }
 
 view CurveFields(edit details: Draft<Details>) {
@@ -140,18 +129,6 @@ view CurveFields(edit details: Draft<Details>) {
     <label>"Notes" <textarea value={edit @details.notes}></textarea></label>
     <small class="muted">"Say where the factors come from, and what the curve suits."</small>
   </div>
-}
-
-fn texts_of(details: Draft<Details>) -> List<Text> {
-  [
-    details.name.text(), details.factors.speed.text(), details.factors.acceleration.text(),
-    details.factors.jerk.factor.text(), details.notes.text(),
-  ]
-}
-
-// A curve's fields in one spelling, however they were typed.
-fn record_of(details: Details) -> List<Text> {
-  texts_of(Draft.of(details)) + [details.factors.jerk.label()]
 }
 
 const standard_curves_detail = "Cycloidal, modified sine and the other textbook curves that the "

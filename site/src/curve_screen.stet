@@ -18,10 +18,6 @@ view CurveScreen(id: Text) at "/curves/{id}" in Shell {
   live page = await Server.catalog.page(id)
   live listings = await Server.catalog.list()
   live details = @page.entry.details
-  live remarks = @page.history.filter_map(it => match it.happening {
-    :remarked(words) | :withdrew_check(words) => some(Text(words))
-    else => none
-  })
 
   <title>{@details.name}</title>
   <header>
@@ -47,8 +43,7 @@ view CurveScreen(id: Text) at "/curves/{id}" in Shell {
     </div>
     <aside class="stack">
       <h2>"History"</h2>
-      <RemarkForm curve_id={id}/>
-      <lost_typing.OnServer records={@remarks.map(words => [id, words])}/>
+      <RemarkForm page={@page}/>
       <History lines={@page.history}/>
     </aside>
   </div>
@@ -96,16 +91,16 @@ view Actions(page: CurvePage) {
   </div>
 }
 
-view RemarkForm(curve_id: Text) {
+view RemarkForm(page: CurvePage) {
   fn post(words: Remark) {
-    lost_typing.mark_sent([curve_id, words], [words])
-    await Server.curves.remark(curve_id, words)
-    lost_typing.mark_saved([words])
+    saving = lost_typing.begin(:remark(page.entry.id, words), [words])
+    await Server.curves.remark(page.entry.id, words)
+    saving.finish()
   }
 
   <form
     class="row"
-    key={curve_id}
+    key={page.entry.id}
     on.submit={
       await post(form)
       form.reset()
@@ -122,4 +117,5 @@ view RemarkForm(curve_id: Text) {
     </div>
     <button>"Post"</button>
   </form>
+  <lost_typing.Lookout place={:history(page)}/>
 }

@@ -6,7 +6,6 @@ import widgets/dialog
 import ../../share/listing { Listing }
 import ../../src/jobs { Duplicate, MyJob }
 import ../../src/saved_job { JobName, NamedJob }
-import ./job_fields { record_of }
 import ./layout { Field }
 import ./lost_typing
 
@@ -27,23 +26,7 @@ pub view DuplicateButton(saved: MyJob, curves: [Listing], is_unsaved: Bool, on.o
   if @is_naming {
     <DuplicateDialog saved={saved} curves={curves} on.close={@is_naming = false}/>
   }
-  if lost_typing.is_in_doubt { <DuplicateOnServer original_id={saved.id}/> }
-}
-
-// The original doesn't count, though a duplicate that keeps its name reads just the same.
-view DuplicateOnServer(original_id: Text) {
-  live my_jobs = Server.jobs.list()
-
-  newest = @my_jobs?.first() else return
-
-  if newest.id == original_id { return }
-
-  <lost_typing.OnServer records={[record_from(original_id, newest.details)]}/>
-}
-
-// The id tells this from a save of the job's own form, which is on the same screen.
-fn record_from(original_id: Text, details: NamedJob) -> List<Text> {
-  record_of(details) + [original_id]
+  <lost_typing.Lookout place={:duplicate_of(saved.id)}/>
 }
 
 view DuplicateDialog(saved: MyJob, curves: [Listing], on.close) {
@@ -59,9 +42,9 @@ view DuplicateDialog(saved: MyJob, curves: [Listing], on.close) {
   live decision = calls.deciding_on(Duplicate { job: @job, choice: @choice })
 
   fn save(name: JobName) {
-    lost_typing.mark_sent(record_from(saved.id, NamedJob { name, job: @job }), [name])
+    saving = lost_typing.begin(:duplicate(saved.id, NamedJob { name, job: @job }), [name])
     id = await Server.jobs.duplicate(saved.id, @decision.seen, name)
-    lost_typing.mark_saved([name])
+    saving.finish()
     router.push("/jobs/{id}")
   }
 

@@ -1,21 +1,20 @@
 // The fields that describe a job, and the words that sum one up.
 import editing { Draft, enter }
 import ../../share/job { Job }
-import ../../src/saved_job { NamedJob }
 import ./layout { clear_errors }
 
 pub view JobFields(edit job: Draft<Job>) {
   // This is one text, since the page won't put back typing whose handler has changed a list.
-  var as_typed = texts_of(@job).join("|")
+  var as_typed = job_texts(@job).join("|")
 
   // The form also fills the fields itself, as after a save. What she types is left as it is.
   task tidy {
     restart on @job
 
-    if texts_of(@job).join("|") != @as_typed { hide_padding(edit @job) }
+    if job_texts(@job).join("|") != @as_typed { hide_padding(edit @job) }
   }
 
-  <div class="job-fields" on.input={@as_typed = texts_of(@job).join("|")}>
+  <div class="job-fields" on.input={@as_typed = job_texts(@job).join("|")}>
     <Measure label="Distance" unit="mm" value={edit @job.distance}/>
     <label>
       "Timing"
@@ -66,18 +65,12 @@ view Measure(label: Str, unit: Str, ...input) {
 }
 
 // What's in each of a job's fields, as it was typed.
-pub fn texts_of(job: Draft<Job>) -> List<Text> {
+pub fn job_texts(job: Draft<Job>) -> List<Text> {
   [
     job.distance.text(), job.timing.time.text(), job.timing.cam.angle.text(),
     job.timing.cam.speed.text(), job.speed_limit.text(), job.acceleration_limit.text(),
     job.jerk.limit.text(),
   ]
-}
-
-// A job's fields in one spelling, however they were typed.
-pub fn record_of(details: NamedJob) -> List<Text> {
-  job = Draft.of(details.job)
-  texts_of(job) + [Text(job.jerk.text()), details.name]
 }
 
 // A draft shows every decimal place. This changes only what it shows, since the form would take

@@ -9,10 +9,11 @@ import ../../src/jobs { MyJob }
 import ./asking { AskingButton }
 import ./choosing { ChoicePanel }
 import ./duplicating { DuplicateButton }
-import ./job_fields { JobFields, describe_move, hide_padding, record_of, texts_of }
+import ./job_fields { JobFields, describe_move, hide_padding, job_texts }
 import ./layout { Field, Shell }
 import ./lost_typing
 import ./results { Results }
+import ./work { Work }
 
 view JobScreen(id: Text) at "/jobs/{id}" in Shell {
   live saved = await Server.jobs.one(id)
@@ -49,10 +50,10 @@ view JobScreen(id: Text) at "/jobs/{id}" in Shell {
     key={id}
     data-validate-on-blur=""
     on.submit={
-      typed = texts_of(@draft.job) + [Text(@draft.name.text())]
-      if @draft.value() is some(details) { lost_typing.mark_sent(record_of(details), typed) }
+      typed = job_texts(@draft.job) + [Text(@draft.name.text())]
+      saving = lost_typing.begin(@draft.value().map(it => Work.job(it)), typed)
       await Server.jobs.update(id, form)
-      lost_typing.mark_saved(typed)
+      saving.finish()
       @is_renaming = false
     }
   >
@@ -75,7 +76,7 @@ view JobScreen(id: Text) at "/jobs/{id}" in Shell {
       </footer>
     }
   </form>
-  <lost_typing.OnServer records={[record_of(@saved.details)]}/>
+  <lost_typing.Lookout place={:saved(:job(@saved.details))}/>
   <Results
     curves={@curves}
     job={@typed_job else @saved.details.job}

@@ -9,9 +9,11 @@ view PeopleScreen() at "/people" in Shell {
   live everyone = await Server.people.list()
   live is_admin = await Server.account.is_admin()
 
+  // The page can't tell whether an interrupted invitation was sent, so this has no Lookout.
   fn invite(name: account.UserName, email: Text, role: Role) {
+    saving = lost_typing.begin(work: none, typed: [name, email, role.name])
     await Server.people.invite(name, email, role)
-    lost_typing.mark_saved([name, email, role.name])
+    saving.finish()
   }
 
   <title>"People"</title>
