@@ -39,8 +39,6 @@ pub const unit_job = Job { distance: 1_000, timing: :time(1) }
 
 pub data Peaks { speed: Peak, acceleration: Peak }
 
-pub fn figure(peak: Peak) -> Text { peak.text().with_commas() }
-
 // A cam's time is seldom a whole decimal, so a time is kept as a fraction.
 pub data Fraction { top: Int, bottom: Int }
   where 1 <= top <= 36_000_000 and 1 <= bottom <= 12_000_000
@@ -100,11 +98,6 @@ pub fn Job.peak_jerk(self, factor: JerkFactor) -> WidePeak {
   proof formulas.jerk_by_any_fraction(self, factor, top, bottom)
   proof formulas.quotient_is_rounded_up(units, dividend, divisor, exact)
   WidePeak { units }
-}
-
-// A curve's peak jerk, or the words for a jerk that has no factor.
-pub fn Job.jerk_text(self, jerk: Jerk) -> Text {
-  if jerk is :factor(factor) { @peak_jerk(factor).text() } else { jerk.label() }
 }
 
 // Which of a job's limits on speed and acceleration a curve is over.

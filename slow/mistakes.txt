@@ -23,8 +23,8 @@ A gauge's bar shows what's left of the limit
 
 A curve in between is called lowest on both
   in site/src/shortlist.stet
-  - (false, false) => "In between"
-  + (false, false) => "Lowest on both"
+  - won.size == 2
+  + won.size != 1
   by test src/compare.tests
 
 A curve is said to beat a retired one
@@ -34,9 +34,9 @@ A curve is said to beat a retired one
   by test src/compare.tests
 
 A dot's tip has the speed twice
-  in site/src/plot.stet
-  - {figure(peaks.acceleration)}
-  + {figure(peaks.speed)}
+  in site/src/counts.stet
+  - [Count.speed, :acceleration]
+  + [Count.speed, :speed]
   by test src/plot.tests
 
 # More in the page, and in the queries' unproved fields.
@@ -97,8 +97,8 @@ The download calls every curve checked
 
 The download leaves out the job's limits
   in site/src/sheet.stet
-  - describe_limits(job),
-  + describe_limits(Job { ..job, speed_limit: none }),
+  - describe_limits(job)
+  + describe_limits(Job { ..job, speed_limit: none })
   by test src/compare.tests
 
 The table's heading has the wrong unit
@@ -145,8 +145,8 @@ A doubtful choice is shown in green
 
 A chosen curve's peaks come from its old factors
   in site/src/choosing.stet
-  - job.peaks(curve.factors)
-  + job.peaks(choice.factors)
+  - describe_two_peaks(curve.factors,
+  + describe_two_peaks(choice.factors,
   by test src/choosing.tests
 
 Her list of jobs mislabels new factors

@@ -3,9 +3,10 @@ import calls
 import icons { Icon }
 import ../../share/choice { Choice, Concern }
 import ../../share/comparison
-import ../../share/job { Job, figure }
+import ../../share/job { Job }
 import ../../share/listing { Listing }
 import ../../src/jobs { MyJob, Offer }
+import ./counts { Count, describe_two_peaks }
 import ./verdicts
 
 pub const chosen_label = "Chosen"
@@ -45,8 +46,8 @@ pub view ChoicePanel(saved: MyJob, curves: [Listing]) {
 
   choice = saved.choice else return
   curve = curves.first_where(it => it.id == choice.curve_id) else return
-  (job, jerk) = (saved.details.job, curve.factors.jerk)
-  (concern, peaks) = (choice.concern(curve, curves, job), job.peaks(curve.factors))
+  job = saved.details.job
+  concern = choice.concern(curve, curves, job)
 
   <div
     class="banner"
@@ -62,9 +63,8 @@ pub view ChoicePanel(saved: MyJob, curves: [Listing]) {
     <p>
       <strong>
         "You chose " <a href="/curves/{curve.id}">{curve.name}</a>
-        ", which peaks at {figure(peaks.speed)} m/s and {figure(peaks.acceleration)} m/s². "
-        "Peak jerk: {job.jerk_text(jerk).with_commas()}"
-        if jerk is :factor(_) { " m/s³." } else { "." }
+        ", which peaks at {describe_two_peaks(curve.factors, job)}. "
+        "Peak jerk: {Count.jerk.figure_with_unit(curve.factors, job)}."
       </strong>
       <small>{advice(concern, choice, job, comparison.verdict(curve, curves, job))}</small>
     </p>

@@ -5,10 +5,11 @@ import icons { Icon }
 import extra/data_table { Column, column }
 import ../../share/comparison { Outcome }
 import ../../share/factors { JerkFactor }
-import ../../share/job { Job, Peaks, figure }
+import ../../share/job { Job, Peaks }
 import ../../share/listing { Listing }
 import ../../src/jobs { MyJob }
 import ./choosing { ChooseButton, chosen_label, is_chosen }
+import ./counts { Count }
 import ./sheet
 import ./verdicts { Kind, VerdictBadge }
 
@@ -36,7 +37,7 @@ fn Row.new(outcome: Outcome, job: Job, saved: MyJob?) -> Row {
     caution: if curve.status is :unchecked { "(unchecked)" } else { none },
     peaks,
     jerk_factor: curve.factors.jerk.as_factor(),
-    peak_jerk: job.jerk_text(curve.factors.jerk),
+    peak_jerk: Count.jerk.peak_text(curve.factors, job),
     kind,
     verdict: kind.label,
     reason: verdicts.explain(verdict),
@@ -83,9 +84,9 @@ pub view OutcomeTable(outcomes: [Outcome], job: Job, saved: MyJob?) {
       view cell(row, field) {
         match field {
           "curve.name" => <CurveLink row={row}/>
-          "peaks.speed" => "{figure(row.peaks.speed)}"
-          "peaks.acceleration" => "{figure(row.peaks.acceleration)}"
-          "jerk_factor" => "{row.peak_jerk.with_commas()}"
+          "peaks.speed" => "{Count.speed.figure(row.curve.factors, job)}"
+          "peaks.acceleration" => "{Count.acceleration.figure(row.curve.factors, job)}"
+          "jerk_factor" => "{Count.jerk.figure(row.curve.factors, job)}"
           "kind" => <VerdictBadge kind={row.kind}/>
           "actions" => if saved is some(mine) {
             <ChooseButton saved={mine} shown_job={job} curve={row.curve}/>

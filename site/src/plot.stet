@@ -1,7 +1,9 @@
 // The curves that are within a job's limits, plotted by their two peaks.
 import page
 import ../../share/comparison { Outcome }
-import ../../share/job { Job, figure }
+import ../../share/factors { Factors }
+import ../../share/job { Job }
+import ./counts { Count, describe_two_peaks }
 import ./labels { Area }
 import ./plot_layout { Mark, Scales }
 import ./verdicts { Kind, kind_of }
@@ -132,15 +134,8 @@ view Cross(x: F64, y: F64) {
 }
 
 view CurveMark(mark: Mark, job: Job) {
-  Outcome { curve, peaks, verdict } = mark.outcome
-  figures = "{figure(peaks.speed)} m/s and {figure(peaks.acceleration)} m/s²"
-  jerk = if job.counts_jerk() and curve.factors.jerk is :factor(factor) {
-    ", with a jerk of {job.peak_jerk(factor).text().with_commas()} m/s³"
-  } else {
-    ""
-  }
-
-  summary = "{curve.name}: {figures}{jerk}. {verdicts.explain(verdict)}."
+  Outcome { curve, verdict, .. } = mark.outcome
+  summary = "{curve.name}: {describe_peaks(curve.factors, job)}. {verdicts.explain(verdict)}."
 
   <g class="mark {kind_of(verdict).name}">
     <a href="/curves/{curve.id}" aria-label={summary} data-tip={summary}>
@@ -164,4 +159,10 @@ view CurveMark(mark: Mark, job: Job) {
       }
     </a>
   </g>
+}
+
+fn describe_peaks(factors: Factors, job: Job) -> Text {
+  both = describe_two_peaks(factors, job)
+  if not job.counts_jerk() or factors.jerk is not :factor(_) { return both }
+  "{both}, with a jerk of {Count.jerk.figure_with_unit(factors, job)}"
 }

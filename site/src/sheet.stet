@@ -2,6 +2,7 @@
 import csv
 import ../../share/comparison { Outcome }
 import ../../share/job { Job }
+import ./counts { Count }
 import ./job_fields { describe_limits, describe_move }
 import ./verdicts { explain, kind_of }
 
@@ -16,22 +17,13 @@ const byte_order_mark = "\u{feff}"
 pub fn text_of(outcomes: [Outcome], job: Job) -> Text {
   var sheet = csv.Writer.for_people(',', [:words])
   sheet.write_row(headings)
+  move_and_limits: List<Text> = [describe_move(job), describe_limits(job)]
   for outcome in outcomes.sorted_by(it => Int(kind_of(it.verdict))) {
-    Outcome { curve, peaks, verdict } = outcome
-    sheet.write_row([
-      curve.name,
-      "{curve.factors.speed}",
-      "{curve.factors.acceleration}",
-      curve.factors.jerk.label(),
-      "{peaks.speed}",
-      "{peaks.acceleration}",
-      job.jerk_text(curve.factors.jerk),
-      curve.status.label,
-      "{kind_of(verdict).label}",
-      explain(verdict),
-      describe_move(job),
-      describe_limits(job),
-    ])
+    Outcome { curve, verdict, .. } = outcome
+    factors = Count.all.map(it => it.factor_text(curve.factors))
+    peaks = Count.all.map(it => it.peak_text(curve.factors, job))
+    judgment: List<Text> = [curve.status.label, kind_of(verdict).label, explain(verdict)]
+    sheet.write_row([curve.name] + factors + peaks + judgment + move_and_limits)
   }
 
   "{byte_order_mark}{sheet.take_text()}"

@@ -1,14 +1,16 @@
 // The curves that are worth considering, and how much of each limit they use.
 import ../../share/comparison { Outcome }
-import ../../share/factors { Factor }
-import ../../share/job { Job, Limit, Peak, WidePeak }
+import ../../share/factors { Factor, Factors }
+import ../../share/job { Job }
 import ../../src/jobs { MyJob }
 import ./choosing { ChooseButton }
+import ./counts { Count, counts_in }
 
 // `outcomes` is in order of speed.
 pub view Shortlist(outcomes: [Outcome], job: Job, saved: MyJob?) {
   live best = outcomes.filter(it => it.verdict is :worth_considering)
-  live ranges = ranges_of(@best)
+  live counts = counts_in(job)
+  live ranges = @counts.map(count => Range(count, @best))
   live awaiting = outcomes.count(it => it.verdict is :awaiting_check)
 
   <div class="shortlist">
@@ -20,30 +22,14 @@ pub view Shortlist(outcomes: [Outcome], job: Job, saved: MyJob?) {
           <div class="title">
             <div>
               <a class="quiet" href="/curves/{outcome.curve.id}">{outcome.curve.name}</a>
-              <small class="merit">
-                if job.counts_jerk() {
-                  "{merit_with_jerk(outcome, @ranges)}"
-                } else {
-                  "{merit(outcome, @best)}"
-                }
-              </small>
+              <small class="merit">{merit(outcome.curve.factors, @ranges)}</small>
             </div>
             if saved is some(mine) {
               <ChooseButton saved={mine} shown_job={job} curve={outcome.curve}/>
             }
           </div>
-          <Gauge peak={widened(outcome.peaks.speed)} unit="m/s" limit={job.speed_limit}/>
-          <Gauge
-            peak={widened(outcome.peaks.acceleration)}
-            unit="m/s²"
-            limit={job.acceleration_limit}
-          />
-          if job.counts_jerk() and outcome.curve.factors.jerk is :factor(factor) {
-            <Gauge
-              peak={job.peak_jerk(factor)}
-              unit="m/s³"
-              limit={if job.jerk is :limit(most) { most } else { none }}
-            />
+          for count in @counts key count {
+            <Gauge count={count} factors={outcome.curve.factors} job={job}/>
           }
         </li>
       }
@@ -77,58 +63,29 @@ fn why_empty(outcomes: [Outcome], job: Job) -> Text {
   "No {which} is within these limits. Allow more time, shorten the move or raise a limit."
 }
 
-fn merit(outcome: Outcome, best: [Outcome]) -> Literal {
-  ours = outcome.curve.factors
-  is_slowest = best.all(it => ours.speed <= it.curve.factors.speed)
-  is_gentlest = best.all(it => ours.acceleration <= it.curve.factors.acceleration)
-  match (is_slowest, is_gentlest) {
-    (true, true) => "Lowest on both"
-    (true, false) => "Lowest speed"
-    (false, true) => "Lowest acceleration"
-    (false, false) => "In between"
-  }
-}
-
-table Count    | title: Str {
-  speed        | "Lowest speed"
-  acceleration | "Lowest acceleration"
-  jerk         | "Lowest jerk"
-}
-
-fn Count.factor_in(self, outcome: Outcome) -> Factor? {
-  factors = outcome.curve.factors
-  match self {
-    :speed => factors.speed
-    :acceleration => factors.acceleration
-    :jerk => factors.jerk.as_factor()
-  }
-}
-
 // The lowest and highest factors that the shortlist has on one count.
 data Range { count: Count, lowest: Factor?, highest: Factor? }
 
-fn ranges_of(best: [Outcome]) -> List<Range> {
-  Count.all.map(count => {
-    factors = best.filter_map(it => count.factor_in(it))
-    Range { count, lowest: factors.min(), highest: factors.max() }
-  })
+fn Range.new(count: Count, best: [Outcome]) -> Range {
+  factors = best.filter_map(it => count.factor(it.curve.factors))
+  Range { count, lowest: factors.min(), highest: factors.max() }
 }
 
-// With three counts, a curve that's lowest on none may be highest on one, and so not in between.
-fn merit_with_jerk(outcome: Outcome, ranges: [Range]) -> Text {
-  won = ranges.filter(it => it.count.factor_in(outcome) == it.lowest)
-  if not won.is_empty() { return won.map(it => it.count.title).join(" · ") }
-  if ranges.any(it => it.count.factor_in(outcome) == it.highest) { "" } else { "In between" }
+fn merit(factors: Factors, ranges: [Range]) -> Text {
+  won = ranges.filter(it => it.count.factor(factors) == it.lowest)
+  if ranges.size == 2 and won.size == 2 { return "Lowest on both" }
+  if not won.is_empty() { return won.map(it => "Lowest {it.count.name}").join(" · ") }
+
+  // With three counts, a curve that's lowest on none may be highest on one.
+  if ranges.any(it => it.count.factor(factors) == it.highest) { "" } else { "In between" }
 }
 
-fn widened(peak: Peak) -> WidePeak { WidePeak { units: peak.units } }
-
-view Gauge(peak: WidePeak, unit: Str, limit: Limit?) {
+view Gauge(count: Count, factors: Factors, job: Job) {
   <div class="gauge">
-    <span class="number">"{peak.text().with_commas()} {unit}"</span>
-    if limit is some(most) {
+    <span class="number">{count.figure_with_unit(factors, job)}</span>
+    if count.limit(job) is some(limit) and count.peak(factors, job) is some(peak) {
       // This is rounded down, so that only a peak that's right at its limit shows as 100%.
-      percent = Int(peak.units * 100 / most.units)
+      percent = Int(peak.units * 100 / limit.units)
       <div class="bar"><div style.width="{percent}%"></div></div>
       <small class="muted">"{percent}% of the limit"</small>
     }

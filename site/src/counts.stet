@@ -1,0 +1,65 @@
+// The three counts on which curves are compared, and how the page prints each one's numbers.
+import ../../share/factors { Factor, Factors }
+import ../../share/job { Job, Limit, WidePeak }
+
+pub table Count | factor_title: Str     | unit: Str {
+  speed         | "Speed factor"        | "m/s"
+  acceleration  | "Acceleration factor" | "m/s²"
+  jerk          | "Jerk factor"         | "m/s³"
+}
+
+// Those that a job asks about.
+pub fn counts_in(job: Job) -> List<Count> {
+  Count.all.filter(it => it is not :jerk or job.counts_jerk())
+}
+
+// Only a jerk can have no factor, and so no peak.
+pub fn Count.factor(self, factors: Factors) -> Factor? {
+  match self {
+    :speed => factors.speed
+    :acceleration => factors.acceleration
+    :jerk => factors.jerk.as_factor()
+  }
+}
+
+pub fn Count.peak(self, factors: Factors, job: Job) -> WidePeak? {
+  match self {
+    :speed => WidePeak { units: job.peaks(factors).speed.units }
+    :acceleration => WidePeak { units: job.peaks(factors).acceleration.units }
+    :jerk => job.peak_jerk(try factors.jerk.as_factor())
+  }
+}
+
+pub fn Count.limit(self, job: Job) -> Limit? {
+  match self {
+    :speed => job.speed_limit
+    :acceleration => job.acceleration_limit
+    :jerk => if job.jerk is :limit(limit) { limit } else { none }
+  }
+}
+
+// ## Printing
+
+// Each of these gives "Infinite" or "Not stated" for a jerk that has no factor.
+
+pub fn Count.factor_text(self, factors: Factors) -> Text {
+  @factor(factors)?.text() else factors.jerk.label()
+}
+
+// This is for a spreadsheet or a search, so it has no commas.
+pub fn Count.peak_text(self, factors: Factors, job: Job) -> Text {
+  @peak(factors, job)?.text() else factors.jerk.label()
+}
+
+pub fn Count.figure(self, factors: Factors, job: Job) -> Text {
+  @peak_text(factors, job).with_commas()
+}
+
+pub fn Count.figure_with_unit(self, factors: Factors, job: Job) -> Text {
+  figure = @figure(factors, job)
+  if @factor(factors) is none { figure } else { "{figure} {@unit}" }
+}
+
+pub fn describe_two_peaks(factors: Factors, job: Job) -> Text {
+  [Count.speed, :acceleration].map(it => it.figure_with_unit(factors, job)).join(" and ")
+}
