@@ -24,11 +24,15 @@ pub fn Choice.is_current(self, factors: Factors, job: Job) -> Bool {
     and (factors.jerk == @factors.jerk or not job.counts_jerk())
 }
 
+// Being beaten doesn't stop a curve from being chosen.
+pub fn can_be_chosen(status: Status, factors: Factors, job: Job) -> Bool {
+  status is :checked and job.excess(factors) is none and job.roughness(factors.jerk) is none
+}
+
 // The choice that a duplicate of `job` gets, given the curve's status and factors today. A job
 // keeps a curve that could no longer be chosen, but a new job can't be given one.
 pub fn Choice.renewed(self, status: Status, factors: Factors, job: Job) -> Choice? {
-  suits = job.excess(factors) is none and job.roughness(factors.jerk) is none
-  if status is :checked and suits { Choice { curve_id: @curve_id, factors } } else { none }
+  if can_be_chosen(status, factors, job) { Choice { curve_id: @curve_id, factors } } else { none }
 }
 
 pub proof fn duplicating_does_no_harm(made: Choice, curve: Listing, catalog: [Listing], job: Job) {

@@ -121,13 +121,13 @@ A saved job's results ignore what's typed
 
 Choose is offered for an unchecked curve
   in site/src/choosing.stet
-  - curve.status is :checked and 
-  +
+  - can_be_chosen(curve.status,
+  + can_be_chosen(:checked,
   by test src/choosing.tests
 
 Choose is offered for a curve over a limit
-  in site/src/choosing.stet
-  - shown_job.excess(curve.factors) is none and 
+  in share/choice.stet
+  - job.excess(factors) is none and 
   +
   by test src/choosing.tests
 
@@ -310,8 +310,8 @@ A curve that has often been changed can't be checked
 # Jerk, where only tests look.
 
 Choose is offered for a curve that isn't smooth enough
-  in site/src/choosing.stet
-  -  and shown_job.roughness(curve.factors.jerk) is none
+  in share/choice.stet
+  -  and job.roughness(factors.jerk) is none
   +
   by test src/smoothness.tests
 
@@ -557,8 +557,8 @@ Proved: whoever last changed a jerk may check it
 
 Proved: a duplicate loses a curve that's sound
   in share/choice.stet
-  - status is :checked and suits
-  + status is :checked and suits and job.counts_jerk()
+  - if can_be_chosen(status, factors, job)
+  + if can_be_chosen(status, factors, job) and job.counts_jerk()
   by prove share/choice.stet
 
 Proved: a duplicate replaces its job

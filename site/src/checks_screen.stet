@@ -5,8 +5,9 @@ import icons { Icon }
 import ../../share/listing { Listing }
 import ../../src/catalog { Waiting }
 import ./checking { CheckButton }
+import ./factor_views { FactorList, FactorWarnings }
 import ./layout { Shell }
-import ./standing { JerkWarning, PlausibilityWarning, Standing }
+import ./standing { Standing }
 
 view ChecksScreen() at "/checks" in Shell {
   live waiting = await Server.catalog.waiting()
@@ -116,19 +117,14 @@ view Card(curve: Listing, item: Waiting?, curves: [Listing]) {
       </hgroup>
 
       // The warnings come first, so that a new one isn't scrolled out of sight.
-      <PlausibilityWarning factors={@factors}/>
-      <JerkWarning jerk={@factors.jerk}/>
+      <FactorWarnings factors={@factors}/>
       if not @notes.is_blank() { <p class="written">{@notes}</p> }
       if item is not none {
         <Standing factors={@factors} status={:unchecked} curves={curves}/>
       }
     </div>
     <div class="decision">
-      <dl>
-        <div><dt>"Speed factor"</dt><dd>"{@factors.speed}"</dd></div>
-        <div><dt>"Acceleration factor"</dt><dd>"{@factors.acceleration}"</dd></div>
-        <div><dt>"Jerk factor"</dt><dd>{@factors.jerk.label()}</dd></div>
-      </dl>
+      <FactorList class="factors" factors={@factors}/>
       if item is some(due) {
         if due.refusal is some(reason) {
           <p class="muted">{reason}</p>

@@ -1,12 +1,12 @@
 // Choosing a curve for a saved job, and being told when that choice needs another look.
 import calls
 import icons { Icon }
-import ../../share/choice { Choice, Concern }
+import ../../share/choice { Choice, Concern, can_be_chosen }
 import ../../share/comparison
 import ../../share/job { Job }
 import ../../share/listing { Listing }
 import ../../src/jobs { MyJob, Offer }
-import ./counts { Count, describe_two_peaks }
+import ./counts { Count, describe_factors, describe_two_peaks }
 import ./verdicts
 
 pub const chosen_label = "Chosen"
@@ -23,12 +23,11 @@ pub view ChooseButton(saved: MyJob, shown_job: Job, curve: Listing) {
   live choice = Choice { curve_id: curve.id, factors: curve.factors }
   live decision = calls.deciding_on(Offer { job: saved.details.job, choice: @choice })
   live is_unsaved = shown_job != saved.details.job
-  live suits =
-    shown_job.excess(curve.factors) is none and shown_job.roughness(curve.factors.jerk) is none
+  live is_offered = can_be_chosen(curve.status, curve.factors, shown_job)
 
   if is_chosen(saved, curve) {
     <span class="badge success">{chosen_label}</span>
-  } else if curve.status is :checked and @suits {
+  } else if @is_offered {
     <button
       class="small"
       aria-label="Choose {curve.name}"
@@ -74,12 +73,10 @@ pub view ChoicePanel(saved: MyJob, curves: [Listing]) {
 
 fn advice(concern: Concern?, choice: Choice, job: Job, verdict: comparison.Verdict) -> Text {
   reason = concern else return "It's checked, within the limits and unbeaten."
-  (speed, acceleration) = (choice.factors.speed, choice.factors.acceleration)
-  jerk = if job.counts_jerk() { " (jerk: {choice.factors.jerk.label()})" } else { "" }
+  relied_on = describe_factors(choice.factors, with_jerk: job.counts_jerk())
   match reason {
     :retired => "It has since been retired."
-    :changed =>
-      "Its factors have changed. They were {speed} and {acceleration}{jerk} when you chose it."
+    :changed => "Its factors have changed. They were {relied_on} when you chose it."
     :unchecked => "It has since lost its check."
     :not_smooth => "{reason.label}. {verdicts.explain(verdict)}."
     :over_limit | :beaten => "{verdicts.explain(verdict)}."

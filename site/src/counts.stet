@@ -60,6 +60,11 @@ pub fn Count.figure_with_unit(self, factors: Factors, job: Job) -> Text {
   if @factor(factors) is none { figure } else { "{figure} {@unit}" }
 }
 
+pub fn describe_factors(factors: Factors, with_jerk: Bool) -> Text {
+  both = "{factors.speed} and {factors.acceleration}"
+  if with_jerk { "{both} (jerk: {factors.jerk.label()})" } else { both }
+}
+
 pub fn describe_two_peaks(factors: Factors, job: Job) -> Text {
   [Count.speed, :acceleration].map(it => it.figure_with_unit(factors, job)).join(" and ")
 }

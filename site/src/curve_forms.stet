@@ -7,9 +7,9 @@ import ../../src/curve { Details }
 import ../../src/curves
 import ../../src/standard_curves
 import ./asking { AskingButton }
+import ./factor_views { JerkWarning, PlausibilityWarning }
 import ./layout { Field, Shell, clear_errors }
 import ./lost_typing
-import ./standing { JerkWarning, PlausibilityWarning }
 import ./work { Work, curve_texts }
 
 view NewCurveScreen() at "/curves/new" in Shell {

@@ -8,11 +8,12 @@ import ../../src/curve { Details, Remark }
 import ../../src/curves
 import ./asking { AskingButton }
 import ./checking { CheckPanel }
+import ./factor_views { FactorList, FactorWarnings }
 import ./history { History }
 import ./layout { Shell }
 import ./lost_typing
 import ./plot { Plot }
-import ./standing { JerkWarning, PlausibilityWarning, Standing }
+import ./standing { Standing }
 
 view CurveScreen(id: Text) at "/curves/{id}" in Shell {
   live page = await Server.catalog.page(id)
@@ -51,13 +52,8 @@ view CurveScreen(id: Text) at "/curves/{id}" in Shell {
 
 view Facts(details: Details) {
   <div class="card stack">
-    <dl class="stats">
-      <div><dt>"Speed factor"</dt><dd>"{details.factors.speed}"</dd></div>
-      <div><dt>"Acceleration factor"</dt><dd>"{details.factors.acceleration}"</dd></div>
-      <div><dt>"Jerk factor"</dt><dd>{details.factors.jerk.label()}</dd></div>
-    </dl>
-    <PlausibilityWarning factors={details.factors}/>
-    <JerkWarning jerk={details.factors.jerk}/>
+    <FactorList class="stats" factors={details.factors}/>
+    <FactorWarnings factors={details.factors}/>
     if details.notes.is_blank() {
       <p class="muted">"There are no notes on this curve."</p>
     } else {

@@ -2,9 +2,9 @@
 import extra/diff_view
 import extra/prose_diff
 import widgets/relative_time { RelativeTime }
-import ../../share/factors { Factors }
 import ../../src/catalog { HistoryLine }
 import ../../src/curve { Details, Happening }
+import ./counts { describe_factors }
 
 pub view History(lines: [HistoryLine]) {
   <ol class="history">
@@ -32,9 +32,9 @@ view NotesChange(before: Str, after: Str) {
 
 fn describe(happening: Happening) -> Text {
   match happening {
-    :recorded(factors) => "recorded it as {with_jerk(factors)}"
+    :recorded(factors) => "recorded it as {describe_factors(factors, with_jerk: true)}"
     :edited(before, after) => describe_edit(before, after)
-    :checked(factors) => "checked it as {with_jerk(factors)}"
+    :checked(factors) => "checked it as {describe_factors(factors, with_jerk: true)}"
     :withdrew_check(_) => "withdrew the check"
     :remarked(_) => "remarked"
     :retired => "retired it"
@@ -45,9 +45,8 @@ fn describe(happening: Happening) -> Text {
 fn describe_edit(before: Details, after: Details) -> Text {
   var changes = List<Text>()
   (was, now) = (before.factors, after.factors)
-  if both(now) != both(was) {
-    changes.push("changed the factors from {both(was)} to {both(now)}")
-  }
+  (from, to) = (describe_factors(was, with_jerk: false), describe_factors(now, with_jerk: false))
+  if to != from { changes.push("changed the factors from {from} to {to}") }
 
   if now.jerk != was.jerk {
     changes.push("changed the jerk from {was.jerk.label()} to {now.jerk.label()}")
@@ -60,7 +59,3 @@ fn describe_edit(before: Details, after: Details) -> Text {
   if after.notes != before.notes { changes.push("changed the notes") }
   changes.join(", and ")
 }
-
-fn both(factors: Factors) -> Text { "{factors.speed} and {factors.acceleration}" }
-
-fn with_jerk(factors: Factors) -> Text { "{both(factors)} (jerk: {factors.jerk.label()})" }

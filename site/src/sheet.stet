@@ -23,7 +23,7 @@ pub fn text_of(outcomes: [Outcome], job: Job) -> Text {
     factors = Count.all.map(it => it.factor_text(curve.factors))
     peaks = Count.all.map(it => it.peak_text(curve.factors, job))
     judgment: List<Text> = [curve.status.label, kind_of(verdict).label, explain(verdict)]
-    sheet.write_row([curve.name] + factors + peaks + judgment + move_and_limits)
+    sheet.write_row([curve.name] + factors + peaks + judgment + copy move_and_limits)
   }
 
   "{byte_order_mark}{sheet.take_text()}"

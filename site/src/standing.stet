@@ -1,7 +1,8 @@
 // How one curve stands against the rest of the catalog, which depends only on whether jerk counts.
 import ../../share/comparison
-import ../../share/factors { Factors, Jerk }
+import ../../share/factors { Factors }
 import ../../share/listing { Listing, Status }
+import ./counts { describe_factors }
 
 pub view Standing(factors: Factors, status: Status, curves: [Listing]) {
   <div class="standing">
@@ -26,8 +27,7 @@ view Rivals(factors: Factors, status: Status, curves: [Listing], counts_jerk: Bo
   if comparison.beaten_by(factors, curves, counts_jerk) is some(rival) {
     <p>
       "{@scope}, it's beaten by " <a href="/curves/{rival.id}">{rival.name}</a>
-      ", at {rival.factors.speed} and {rival.factors.acceleration}"
-      if counts_jerk { " (jerk: {rival.factors.jerk.label()})." } else { "." }
+      ", at {describe_factors(rival.factors, with_jerk: counts_jerk)}."
     </p>
   } else {
     <p>"{@scope}, no checked curve beats it."</p>
@@ -51,21 +51,5 @@ view CurveLinks(curves: [Listing]) {
       if i == curves.size - 1 { " and " } else { ", " }
     }
     <a href="/curves/{curve.id}">{curve.name}</a>
-  }
-}
-
-pub view PlausibilityWarning(factors: Factors) {
-  if not factors.is_plausible() {
-    <p class="alert warning">
-      "No move from rest to rest has so low an acceleration at this speed. Is a factor mistyped?"
-    </p>
-  }
-}
-
-pub view JerkWarning(jerk: Jerk) {
-  if not jerk.is_plausible() {
-    <p class="alert warning">
-      "No move between dwells has a jerk factor below 32. Is it mistyped?"
-    </p>
   }
 }
