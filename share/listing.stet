@@ -15,8 +15,12 @@ pub data Listing {
   status: Status,
   author: Text = "",
   notes: Text = "",
+
+  // These two are for To check. When a curve there is checked, its card stays and names the
+  // checker, unless that's the reader. Only the server can tell, since she may have used another
+  // tab, and two people may share a name.
   checker: Text? = none,
-  is_own_check: Bool = false,  // Whether the reader is that checker.
+  is_own_check: Bool = false,
 }
 
 pub Listing is fields.Fields

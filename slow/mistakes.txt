@@ -156,13 +156,13 @@ Her list of jobs mislabels new factors
   by test src/choosing.tests
 
 The queue's button is offered to a curve's corrector
-  in site/src/checks_screen.stet
-  - due.refusal is some(reason) {
-  + due.refusal is some(reason) and reason.contains("own entry") {
+  in site/src/open_queue.stet
+  - refusal is some(reason) {
+  + refusal is some(reason) and reason.contains("own entry") {
   by test src/curves.tests
 
 The queue puts hers to check last
-  in site/src/checks_screen.stet
+  in site/src/open_queue.stet
   - it.refusal is not none
   + it.refusal is none
   by test src/checks.tests
@@ -422,7 +422,7 @@ Queue: a colleague's check removes a card
   by test src/queue.tests --only late
 
 Queue: a card grows with its notes
-  in site/src/checks_screen.stet
+  in site/src/held_heights.stet
   - ("height", "{heights[i]}px")
   + ("min-height", "{heights[i]}px")
   by test src/queue.tests --only arrives

@@ -24,6 +24,9 @@ pub view Layout(children: view()) {
 // Goes around the screens that a visitor may open.
 pub view Narrow(children: view()) in Layout { <main class="flow narrow">children()</main> }
 
+// A link to the screen that's showing doesn't start it over, so To check keys its list by this.
+pub var queue_reopenings = 0
+
 // Goes around the screens that need an account.
 pub view Shell(children: view()) in Layout {
   live name = await Server.account.my_name()
@@ -42,7 +45,7 @@ pub view Shell(children: view()) in Layout {
         <NavLink href="/jobs"><Icon name={icons.folder}/>"My jobs"</NavLink>
         <NavLink href="/curves"><Icon name={icons.book_open}/>"Catalog"</NavLink>
         if @is_senior {
-          <NavLink href="/checks">
+          <NavLink href="/checks" on.click={if is_showing("/checks") { @queue_reopenings += 1 }}>
             <Icon name={icons.badge_check}/>
             if @to_check > 0 { "To check ({@to_check})" } else { "To check" }
           </NavLink>
@@ -70,13 +73,13 @@ pub view Shell(children: view()) in Layout {
   <tooltips.Tooltips/>
 }
 
-view NavLink(href: Href, children: view()) {
-  live is_current = "/{router.segments().first() else ""}" == "{href}"
-
-  <a href={href} aria-current={if @is_current { "page" }}>
+view NavLink(href: Href, children: view(), ...a) {
+  <a href={href} aria-current={if is_showing(href) { "page" }} ...>
     children()
   </a>
 }
+
+fn is_showing(section: Href) -> Bool { "/{router.segments().first() else ""}" == "{section}" }
 
 // An input and its label. If what's typed is refused, Stet puts the reason after the label, inside
 // the div.
