@@ -240,9 +240,9 @@ A notice of lost typing goes once any of its words is saved
   by test src/saving.tests --only quoted
 
 A reload drops Compare's acceleration limit
-  in site/src/kept_job.stet
-  - field_of(job.acceleration_limit.text(), job.acceleration_limit.value())
-  + field_of("", job.acceleration_limit.value())
+  in site/src/job_numbers.stet
+  - Spelling(job.acceleration_limit.text(), job.acceleration_limit.value())
+  + Spelling("", job.acceleration_limit.value())
   by test src/keeping.tests --thorough
 
 Compare's job is left on the device for the next person
@@ -351,10 +351,10 @@ A check is said to set aside a smoother curve where jerk counts
   + newly_beaten(factors, curves, false)
   by test src/smoothness.tests
 
-A reload makes a hidden jerk limit blank
-  in site/src/kept_job.stet
-  - kept.jerk_limit = earlier.jerk_limit
-  + kept.jerk_limit = kept.cam_speed
+A reload spoils a hidden jerk limit
+  in site/src/job_numbers.stet
+  - not job.jerk.limit.is_on()
+  + job.jerk.limit.is_on()
   by test src/keeping.tests --only hidden --thorough
 
 A lost jerk is taken to have been saved

@@ -150,6 +150,33 @@ test "a job that was kept before there were jerks comes back, and takes any" wit
   })
 }
 
+// This is as it was kept while a jerk that has a limit was stored as an object.
+const kept_with_limit = `{"distance":{"shown":"50","plain":"50.000"},"is_by_cam":true,`
+  + `"time":{"shown":"0.2","plain":"0.2000"},"cam_angle":{"shown":"060","plain":"60.00"},`
+  + `"cam_speed":{"shown":"300","plain":"300.00"},"speed_limit":{"shown":"4o","plain":"invalid"},`
+  + `"acceleration_limit":{"shown":"","plain":""},"jerk":{"limit":500.0000},`
+  + `"jerk_limit":{"shown":"500.0","plain":"500.0000"}}`
+
+test "a job that an earlier release kept with a jerk limit comes back, with its hidden time"
+    with test_tabs {
+  play(() => {
+    ann = joined("ann")
+    tab = ann.open_tab("/jobs")
+    tab.store(:local, "compare", kept_with_limit)
+    tab.visit("/")
+    expect ["Cam angle °", "Speed limit m/s", "Jerk", "Jerk limit m/s³"].map(it => tab.value(it))
+      == ["060", "4o", "limit", "500.0"]
+
+    tab.type("Speed limit m/s", "")
+    tab.type("Timing", "By time")
+    tab.click("Save as a job")
+    tab.type("Name", "Pusher")
+    tab.click("Save")
+    expect ann.send(Server.jobs.list())[0].details.job
+      == Job { distance: 50, timing: :time(0.2), jerk: :limit(500) }
+  })
+}
+
 test "a timing that she has gone back to is still chosen after a reload" with test_tabs {
   play(() => {
     tab = joined("ann").open_tab("/")

@@ -7,7 +7,8 @@ import ../../share/job { Job }
 import ../../src/catalog
 import ../../src/jobs
 import ../../src/saved_job { JobName, NamedJob }
-import ./job_fields { JobFields, hide_padding, job_texts }
+import ./job_fields { JobFields }
+import ./job_numbers { hide_padding, job_texts }
 import ./kept_job
 import ./layout { Field, Shell }
 import ./lost_typing

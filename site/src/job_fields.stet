@@ -1,6 +1,7 @@
-// The fields that describe a job, and the words that sum one up.
-import editing { Draft, enter }
+// The fields that describe a job.
+import editing { Draft }
 import ../../share/job { Job }
+import ./job_numbers { hide_padding, job_texts }
 import ./layout { clear_errors }
 
 pub view JobFields(edit job: Draft<Job>) {
@@ -63,62 +64,3 @@ view Measure(label: Str, unit: Str, ...input) {
     </label>
   </div>
 }
-
-// What's in each of a job's fields, as it was typed.
-pub fn job_texts(job: Draft<Job>) -> List<Text> {
-  [
-    job.distance.text(), job.timing.time.text(), job.timing.cam.angle.text(),
-    job.timing.cam.speed.text(), job.speed_limit.text(), job.acceleration_limit.text(),
-    job.jerk.limit.text(),
-  ]
-}
-
-// A draft shows every decimal place. This changes only what it shows, since the form would take
-// any other change for an edit.
-pub fn hide_padding(edit draft: Draft<Job>) {
-  job = draft.value() else return
-  enter(edit draft.distance, "{job.distance}", shown: unpadded(job.distance))
-  match job.timing {
-    :time(time) => enter(edit draft.timing.time, "{time}", shown: unpadded(time))
-    :cam(turn) => {
-      enter(edit draft.timing.cam.angle, "{turn.angle}", shown: unpadded(turn.angle))
-      enter(edit draft.timing.cam.speed, "{turn.speed}", shown: unpadded(turn.speed))
-    }
-  }
-
-  if job.speed_limit is some(limit) {
-    enter(edit draft.speed_limit, "{limit}", shown: unpadded(limit))
-  }
-
-  if job.acceleration_limit is some(limit) {
-    enter(edit draft.acceleration_limit, "{limit}", shown: unpadded(limit))
-  }
-
-  if job.jerk is :limit(limit) {
-    enter(edit draft.jerk.limit, "{limit}", shown: unpadded(limit))
-  }
-}
-
-pub fn describe_move(job: Job) -> Text {
-  match job.timing {
-    :time(time) => "{plain(job.distance)} mm in {plain(time)} s"
-    :cam(turn) => "{plain(job.distance)} mm in {plain(turn.angle)}° at {plain(turn.speed)} rpm"
-  }
-}
-
-pub fn describe_limits(job: Job) -> Text {
-  var limits = List<Text>()
-  if job.speed_limit is some(limit) { limits.push("{plain(limit)} m/s") }
-  if job.acceleration_limit is some(limit) { limits.push("{plain(limit)} m/s²") }
-  match job.jerk {
-    :any => {}
-    :finite => limits.push("Finite jerk")
-    :limit(limit) => limits.push("{plain(limit)} m/s³")
-  }
-
-  if limits.is_empty() { "None" } else { limits.join(", ") }
-}
-
-fn plain<D: Decimal>(number: D) -> Text { unpadded(number).with_commas() }
-
-fn unpadded<D: Decimal>(number: D) -> Text { number.text().without_trailing_zeros() }

@@ -9,7 +9,9 @@ import ../../src/jobs { MyJob }
 import ./asking { AskingButton }
 import ./choosing { ChoicePanel }
 import ./duplicating { DuplicateButton }
-import ./job_fields { JobFields, describe_move, hide_padding, job_texts }
+import ./job_fields { JobFields }
+import ./job_numbers { hide_padding, job_texts }
+import ./job_words { describe_move }
 import ./layout { Field, Shell }
 import ./lost_typing
 import ./results { Results }

@@ -6,7 +6,7 @@ import ../../share/choice { Concern }
 import ../../share/listing { Listing }
 import ../../src/catalog
 import ../../src/jobs { MyJob }
-import ./job_fields { describe_limits, describe_move }
+import ./job_words { describe_limits, describe_move }
 import ./layout { Shell }
 
 // The search reads only these fields, so `today` has the words that its cell shows.

@@ -3,7 +3,7 @@ import csv
 import ../../share/comparison { Outcome }
 import ../../share/job { Job }
 import ./counts { Count }
-import ./job_fields { describe_limits, describe_move }
+import ./job_words { describe_limits, describe_move }
 import ./verdicts { explain, kind_of }
 
 const headings: List<Text> = [

@@ -6,7 +6,7 @@ import ../../src/catalog { CurvePage }
 import ../../src/curve { Details }
 import ../../src/jobs { MyJob }
 import ../../src/saved_job { NamedJob }
-import ./job_fields { job_texts }
+import ./job_numbers { job_texts }
 
 pub type Work =
   | curve(Details)
