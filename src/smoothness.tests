@@ -11,7 +11,9 @@ import ./testing/accounts { joined, senior }
 import ./testing/catalogs {
   add_curve, as_seen, check_curve, curve_id_of, details_of, rewrite, set_jerk, standard_catalog,
 }
-import ./testing/saved_jobs { add_job, cam_pusher, finite_pusher, offer_of, open_job }
+import ./testing/saved_jobs {
+  add_job, cam_pusher, finite_pusher, offer_of, open_job, type_cam_pusher,
+}
 import ./testing/screens { column, comes_to_say, merits, shortlist, standing }
 
 with scenarios
@@ -51,19 +53,6 @@ test "under Finite, the curves that jump are neither highlighted nor chosen" wit
         and e.message == "That curve isn't smooth enough for this job."
     }
   })
-}
-
-fn type_cam_pusher(tab: BrowserTab) {
-  for (label, text) in [
-    ("Distance mm", "40"),
-    ("Timing", "By cam angle"),
-    ("Cam angle °", "120"),
-    ("Cam speed rpm", "300"),
-    ("Speed limit m/s", "1.25"),
-    ("Acceleration limit m/s²", "60"),
-  ] {
-    tab.type(label, text)
-  }
 }
 
 test "Finite outlasts a reload, and is in the download and the saved job" with test_tabs {

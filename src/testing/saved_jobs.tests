@@ -20,6 +20,20 @@ pub fn cam_pusher(jerk: AllowedJerk) -> Job {
 
 pub const finite_pusher = cam_pusher(:finite)
 
+// This leaves Jerk as it is.
+pub fn type_cam_pusher(tab: BrowserTab) {
+  for (label, text) in [
+    ("Distance mm", "40"),
+    ("Timing", "By cam angle"),
+    ("Cam angle °", "120"),
+    ("Cam speed rpm", "300"),
+    ("Speed limit m/s", "1.25"),
+    ("Acceleration limit m/s²", "60"),
+  ] {
+    tab.type(label, text)
+  }
+}
+
 // Returns the new job's id. `choosing` is the name of a curve to choose for it.
 pub fn add_job(owner: TestClient, job: Job, name: Str = "Pusher", choosing: Str? = none) -> Text {
   id = owner.send(Server.jobs.add(job, name))
