@@ -174,6 +174,10 @@ pub proof fn something_is_highlighted(curve: Listing, catalog: [Listing], job: J
 // How one curve does in a job.
 pub data Outcome { curve: Listing, peaks: Peaks, verdict: Verdict }
 
+pub fn outcome_of(curve: Listing, catalog: [Listing], job: Job) -> Outcome {
+  Outcome { curve, peaks: job.peaks(curve.factors), verdict: verdict(curve, catalog, job) }
+}
+
 // Returns an outcome for each curve that isn't retired, in the catalog's order.
 pub fn compare(catalog: [Listing], job: Job) -> List<Outcome> {
   claim result.map(it => it.curve) == catalog.filter(it => it.status is not :retired)
@@ -184,9 +188,5 @@ pub fn compare(catalog: [Listing], job: Job) -> List<Outcome> {
 
   claim never panics
 
-  catalog.filter(it => it.status is not :retired).map(curve => Outcome {
-    curve,
-    peaks: job.peaks(curve.factors),
-    verdict: verdict(curve, catalog, job),
-  })
+  catalog.filter(it => it.status is not :retired).map(curve => outcome_of(curve, catalog, job))
 }

@@ -35,8 +35,8 @@ A curve is said to beat a retired one
 
 A dot's tip has the speed twice
   in site/src/counts.stet
-  - [Count.speed, :acceleration]
-  + [Count.speed, :speed]
+  - {Count.acceleration.figure_with_unit(
+  + {Count.speed.figure_with_unit(
   by test src/plot.tests
 
 # More in the page, and in the queries' unproved fields.
@@ -145,8 +145,8 @@ A doubtful choice is shown in green
 
 A chosen curve's peaks come from its old factors
   in site/src/choosing.stet
-  - describe_two_peaks(curve.factors,
-  + describe_two_peaks(choice.factors,
+  - outcome_of(curve,
+  + outcome_of(Listing { ..curve, factors: choice.factors },
   by test src/choosing.tests
 
 Her list of jobs mislabels new factors

@@ -47,6 +47,7 @@ pub view ChoicePanel(saved: MyJob, curves: [Listing]) {
   curve = curves.first_where(it => it.id == choice.curve_id) else return
   job = saved.details.job
   concern = choice.concern(curve, curves, job)
+  outcome = comparison.outcome_of(curve, curves, job)
 
   <div
     class="banner"
@@ -62,10 +63,10 @@ pub view ChoicePanel(saved: MyJob, curves: [Listing]) {
     <p>
       <strong>
         "You chose " <a href="/curves/{curve.id}">{curve.name}</a>
-        ", which peaks at {describe_two_peaks(curve.factors, job)}. "
-        "Peak jerk: {Count.jerk.figure_with_unit(curve.factors, job)}."
+        ", which peaks at {describe_two_peaks(outcome, job)}. "
+        "Peak jerk: {Count.jerk.figure_with_unit(outcome, job)}."
       </strong>
-      <small>{advice(concern, choice, job, comparison.verdict(curve, curves, job))}</small>
+      <small>{advice(concern, choice, job, outcome.verdict)}</small>
     </p>
     <button on.click={await Server.jobs.clear_choice(@decision.seen)}>"Clear choice"</button>
   </div>

@@ -1,4 +1,5 @@
 // The three counts on which curves are compared, and how the page prints each one's numbers.
+import ../../share/comparison { Outcome }
 import ../../share/factors { Factor, Factors }
 import ../../share/job { Job, Limit, WidePeak }
 
@@ -22,11 +23,11 @@ pub fn Count.factor(self, factors: Factors) -> Factor? {
   }
 }
 
-pub fn Count.peak(self, factors: Factors, job: Job) -> WidePeak? {
+pub fn Count.peak(self, outcome: Outcome, job: Job) -> WidePeak? {
   match self {
-    :speed => WidePeak { units: job.peaks(factors).speed.units }
-    :acceleration => WidePeak { units: job.peaks(factors).acceleration.units }
-    :jerk => job.peak_jerk(try factors.jerk.as_factor())
+    :speed => WidePeak { units: outcome.peaks.speed.units }
+    :acceleration => WidePeak { units: outcome.peaks.acceleration.units }
+    :jerk => job.peak_jerk(try outcome.curve.factors.jerk.as_factor())
   }
 }
 
@@ -47,17 +48,22 @@ pub fn Count.factor_text(self, factors: Factors) -> Text {
 }
 
 // This is for a spreadsheet or a search, so it has no commas.
-pub fn Count.peak_text(self, factors: Factors, job: Job) -> Text {
-  @peak(factors, job)?.text() else factors.jerk.label()
+pub fn Count.peak_text(self, outcome: Outcome, job: Job) -> Text {
+  // Only a jerk needs the wide number, which is slower to print.
+  match self {
+    :speed => outcome.peaks.speed.text()
+    :acceleration => outcome.peaks.acceleration.text()
+    :jerk => @peak(outcome, job)?.text() else outcome.curve.factors.jerk.label()
+  }
 }
 
-pub fn Count.figure(self, factors: Factors, job: Job) -> Text {
-  @peak_text(factors, job).with_commas()
+pub fn Count.figure(self, outcome: Outcome, job: Job) -> Text {
+  @peak_text(outcome, job).with_commas()
 }
 
-pub fn Count.figure_with_unit(self, factors: Factors, job: Job) -> Text {
-  figure = @figure(factors, job)
-  if @factor(factors) is none { figure } else { "{figure} {@unit}" }
+pub fn Count.figure_with_unit(self, outcome: Outcome, job: Job) -> Text {
+  figure = @figure(outcome, job)
+  if @factor(outcome.curve.factors) is none { figure } else { "{figure} {@unit}" }
 }
 
 pub fn describe_factors(factors: Factors, with_jerk: Bool) -> Text {
@@ -65,6 +71,7 @@ pub fn describe_factors(factors: Factors, with_jerk: Bool) -> Text {
   if with_jerk { "{both} (jerk: {factors.jerk.label()})" } else { both }
 }
 
-pub fn describe_two_peaks(factors: Factors, job: Job) -> Text {
-  [Count.speed, :acceleration].map(it => it.figure_with_unit(factors, job)).join(" and ")
+pub fn describe_two_peaks(outcome: Outcome, job: Job) -> Text {
+  speed = Count.speed.figure_with_unit(outcome, job)
+  "{speed} and {Count.acceleration.figure_with_unit(outcome, job)}"
 }

@@ -1,6 +1,5 @@
 // A job's seven numbers as a form holds them, for code that does the same to each.
 import editing { Draft, enter }
-import json { Json }
 import ../../share/job { Job }
 
 // kept_job.stet stores each under its name here.
@@ -15,8 +14,6 @@ pub type JobNumber =
 
 // `shown` is as she spelled it, and `plain` is as a program would.
 pub data Spelling { shown: Text = "", plain: Text = "" }
-
-pub Spelling is Json
 
 fn Spelling.new<D: Decimal>(shown: Str, value: D?) -> Spelling {
   // Text that was refused stays so, even if a program could read it, as with "1.500" in Germany.

@@ -1,21 +1,23 @@
 // Keeps Compare's form on the device as it was typed, until she signs out. Each tab has its own
 // job, and a new tab begins with the latest, so closing one loses nothing.
 import editing { Draft }
-import json
+import json { Json }
 import page { StorageArea }
-import ../../share/job { CamTurn, Job }
+import ../../share/job { AllowedJerk, CamTurn, Job }
 import ./job_numbers { JobNumber, Spelling }
 
 type JerkChoice = any | finite | limit
 
 data KeptJob { is_by_cam: Bool, jerk: JerkChoice, numbers: Map<JobNumber, Spelling> }
 
+KeptJob is Json
+
 const storage_key = "compare"
 const areas: [StorageArea] = [:session, :local]
 
 pub fn keep(job: Draft<Job>) {
   earlier = stored()
-  text = encode(KeptJob {
+  text = json.encode(KeptJob {
     is_by_cam: job.timing.cam.is_on(),
     jerk: JerkChoice.from_name(job.jerk.text()) else panic("AllowedJerk has the same cases"),
     numbers: Map.of(JobNumber.all, it => (it, spelling_to_keep(it, job, earlier))),
@@ -55,36 +57,47 @@ fn draft_with_cases(is_by_cam: Bool, jerk: JerkChoice) -> Draft<Job> {
   job
 }
 
-// ## As it's stored
-
-fn encode(kept: KeptJob) -> Text {
-  var object = json.object().bool("is_by_cam", kept.is_by_cam).text("jerk", kept.jerk.name)
-  for number, spelling in kept.numbers { object = object.put(number.name, spelling) }
-  object.finish()
-}
-
 fn stored() -> KeptJob? {
   texts = areas.filter_map(area => Storage.get(area, storage_key))
-  decode(try texts.first()) catch _ { none }
+  text = try texts.first()
+  json.try_decode<KeptJob>(text) else (try json.try_decode<FlatJob>(text)).upgraded()
 }
 
-fn decode(text: Str) -> KeptJob {
-  doc = json.parse(text)
-  KeptJob {
-    is_by_cam: doc.at("is_by_cam").bool(),
-    jerk: decode_jerk(doc.at("jerk")),
-    numbers: Map.of(JobNumber.all, it => (it, decode_number(doc.at(it.name)))),
+// ## As earlier releases kept it
+
+// This is only read. Reading both layouts with `json.parse` would add 24 KB to the first download.
+data FlatJob {
+  distance: Spelling,
+  is_by_cam: Bool,
+  time: Spelling,
+  cam_angle: Spelling,
+  cam_speed: Spelling,
+  speed_limit: Spelling,
+  acceleration_limit: Spelling,
+
+  // A job that was kept before there were jerks has neither of these.
+  jerk: AllowedJerk = :any,
+  jerk_limit: Spelling = Spelling {},
+}
+
+FlatJob is Json
+
+fn FlatJob.upgraded(self) -> KeptJob {
+  numbers: List<(JobNumber, Spelling)> = [
+    (:distance, @distance),
+    (:time, @time),
+    (:cam_angle, @cam_angle),
+    (:cam_speed, @cam_speed),
+    (:speed_limit, @speed_limit),
+    (:acceleration_limit, @acceleration_limit),
+    (:jerk_limit, @jerk_limit),
+  ]
+
+  jerk: JerkChoice = match @jerk {
+    :any => :any
+    :finite => :finite
+    :limit(_) => :limit
   }
-}
 
-// A job from before there were jerks has none, and one from just after has its limit in an object.
-fn decode_jerk(node: json.Node) -> JerkChoice {
-  if not node.has_value() { return :any }
-  if node.at("limit").has_value() { return :limit }
-  node.parse_text(name => JerkChoice.from_name(name))
-}
-
-// Those first jobs have no jerk limit either.
-fn decode_number(node: json.Node) -> Spelling {
-  if node.has_value() { node.decode<Spelling>() } else { Spelling {} }
+  KeptJob { is_by_cam: @is_by_cam, jerk, numbers: Map.of(numbers, it => it) }
 }

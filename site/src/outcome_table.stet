@@ -5,8 +5,7 @@ import icons { Icon }
 import extra/data_table { Column, column }
 import ../../share/comparison { Outcome }
 import ../../share/factors { JerkFactor }
-import ../../share/job { Job, Peaks }
-import ../../share/listing { Listing }
+import ../../share/job { Job }
 import ../../src/jobs { MyJob }
 import ./choosing { ChooseButton, chosen_label, is_chosen }
 import ./counts { Count }
@@ -16,9 +15,8 @@ import ./verdicts { Kind, VerdictBadge }
 // A peak jerk can be too large for a table to sort by, and its factor gives the same order. The
 // search reads only these fields, so they have each word that a cell shows.
 data Row {
-  curve: Listing,
+  outcome: Outcome,
   caution: Text?,
-  peaks: Peaks,
   jerk_factor: JerkFactor?,
   peak_jerk: Text,
   kind: Kind,
@@ -30,14 +28,13 @@ data Row {
 Row is fields.Fields
 
 fn Row.new(outcome: Outcome, job: Job, saved: MyJob?) -> Row {
-  Outcome { curve, peaks, verdict } = outcome
+  Outcome { curve, verdict, .. } = outcome
   kind = verdicts.kind_of(verdict)
   Row {
-    curve,
+    outcome,
     caution: if curve.status is :unchecked { "(unchecked)" } else { none },
-    peaks,
     jerk_factor: curve.factors.jerk.as_factor(),
-    peak_jerk: Count.jerk.peak_text(curve.factors, job),
+    peak_jerk: Count.jerk.peak_text(outcome, job),
     kind,
     verdict: kind.label,
     reason: verdicts.explain(verdict),
@@ -47,9 +44,9 @@ fn Row.new(outcome: Outcome, job: Job, saved: MyJob?) -> Row {
 
 fn columns_for(can_choose: Bool) -> List<Column> {
   var columns: List<Column> = [
-    column("curve.name", "Curve", cell_class: "wrap", also_shows: ["caution"]),
-    column("peaks.speed", "Peak speed, m/s"),
-    column("peaks.acceleration", "Peak acceleration, m/s²"),
+    column("outcome.curve.name", "Curve", cell_class: "wrap", also_shows: ["caution"]),
+    column("outcome.peaks.speed", "Peak speed, m/s"),
+    column("outcome.peaks.acceleration", "Peak acceleration, m/s²"),
     column("jerk_factor", "Peak jerk, m/s³", searchable: false, also_shows: ["peak_jerk"]),
     column("kind", "Verdict", also_shows: ["verdict"]),
     column("reason", "Why", sortable: false, cell_class: "wrap"),
@@ -68,7 +65,7 @@ fn columns_for(can_choose: Bool) -> List<Column> {
 pub view OutcomeTable(outcomes: [Outcome], job: Job, saved: MyJob?) {
   live rows = outcomes.map(it => Row(it, job, saved))
   live columns = columns_for(can_choose: saved is not none)
-  live table = data_table.table(@rows, row => row.curve.id, @columns, default_sort: "kind")
+  live table = data_table.table(@rows, row => row.outcome.curve.id, @columns, default_sort: "kind")
 
   <div class="stack">
     <div class="row">
@@ -83,13 +80,13 @@ pub view OutcomeTable(outcomes: [Outcome], job: Job, saved: MyJob?) {
     <data_table.Table table={@table} label="Every curve in this job">
       view cell(row, field) {
         match field {
-          "curve.name" => <CurveLink row={row}/>
-          "peaks.speed" => "{Count.speed.figure(row.curve.factors, job)}"
-          "peaks.acceleration" => "{Count.acceleration.figure(row.curve.factors, job)}"
-          "jerk_factor" => "{Count.jerk.figure(row.curve.factors, job)}"
+          "outcome.curve.name" => <CurveLink row={row}/>
+          "outcome.peaks.speed" => "{Count.speed.figure(row.outcome, job)}"
+          "outcome.peaks.acceleration" => "{Count.acceleration.figure(row.outcome, job)}"
+          "jerk_factor" => "{Count.jerk.figure(row.outcome, job)}"
           "kind" => <VerdictBadge kind={row.kind}/>
           "actions" => if saved is some(mine) {
-            <ChooseButton saved={mine} shown_job={job} curve={row.curve}/>
+            <ChooseButton saved={mine} shown_job={job} curve={row.outcome.curve}/>
           }
           else => <span class="muted">{row.reason}</span>
         }
@@ -100,6 +97,6 @@ pub view OutcomeTable(outcomes: [Outcome], job: Job, saved: MyJob?) {
 }
 
 view CurveLink(row: Row) {
-  <a class="quiet" href="/curves/{row.curve.id}">{row.curve.name}</a>
+  <a class="quiet" href="/curves/{row.outcome.curve.id}">{row.outcome.curve.name}</a>
   if row.caution is some(caution) { <span class="warning">" {caution}"</span> }
 }

@@ -1,7 +1,6 @@
 // The curves that are within a job's limits, plotted by their two peaks.
 import page
 import ../../share/comparison { Outcome }
-import ../../share/factors { Factors }
 import ../../share/job { Job }
 import ./counts { Count, describe_two_peaks }
 import ./labels { Area }
@@ -135,7 +134,7 @@ view Cross(x: F64, y: F64) {
 
 view CurveMark(mark: Mark, job: Job) {
   Outcome { curve, verdict, .. } = mark.outcome
-  summary = "{curve.name}: {describe_peaks(curve.factors, job)}. {verdicts.explain(verdict)}."
+  summary = "{curve.name}: {describe_peaks(mark.outcome, job)}. {verdicts.explain(verdict)}."
 
   <g class="mark {kind_of(verdict).name}">
     <a href="/curves/{curve.id}" aria-label={summary} data-tip={summary}>
@@ -161,8 +160,8 @@ view CurveMark(mark: Mark, job: Job) {
   </g>
 }
 
-fn describe_peaks(factors: Factors, job: Job) -> Text {
-  both = describe_two_peaks(factors, job)
-  if not job.counts_jerk() or factors.jerk is not :factor(_) { return both }
-  "{both}, with a jerk of {Count.jerk.figure_with_unit(factors, job)}"
+fn describe_peaks(outcome: Outcome, job: Job) -> Text {
+  both = describe_two_peaks(outcome, job)
+  if not job.counts_jerk() or outcome.curve.factors.jerk is not :factor(_) { return both }
+  "{both}, with a jerk of {Count.jerk.figure_with_unit(outcome, job)}"
 }

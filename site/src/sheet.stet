@@ -21,7 +21,7 @@ pub fn text_of(outcomes: [Outcome], job: Job) -> Text {
   for outcome in outcomes.sorted_by(it => Int(kind_of(it.verdict))) {
     Outcome { curve, verdict, .. } = outcome
     factors = Count.all.map(it => it.factor_text(curve.factors))
-    peaks = Count.all.map(it => it.peak_text(curve.factors, job))
+    peaks = Count.all.map(it => it.peak_text(outcome, job))
     judgment: List<Text> = [curve.status.label, kind_of(verdict).label, explain(verdict)]
     sheet.write_row([curve.name] + factors + peaks + judgment + copy move_and_limits)
   }

@@ -29,7 +29,7 @@ pub view Shortlist(outcomes: [Outcome], job: Job, saved: MyJob?) {
             }
           </div>
           for count in @counts key count {
-            <Gauge count={count} factors={outcome.curve.factors} job={job}/>
+            <Gauge count={count} outcome={outcome} job={job}/>
           }
         </li>
       }
@@ -80,10 +80,10 @@ fn merit(factors: Factors, ranges: [Range]) -> Text {
   if ranges.any(it => it.count.factor(factors) == it.highest) { "" } else { "In between" }
 }
 
-view Gauge(count: Count, factors: Factors, job: Job) {
+view Gauge(count: Count, outcome: Outcome, job: Job) {
   <div class="gauge">
-    <span class="number">{count.figure_with_unit(factors, job)}</span>
-    if count.limit(job) is some(limit) and count.peak(factors, job) is some(peak) {
+    <span class="number">{count.figure_with_unit(outcome, job)}</span>
+    if count.limit(job) is some(limit) and count.peak(outcome, job) is some(peak) {
       // This is rounded down, so that only a peak that's right at its limit shows as 100%.
       percent = Int(peak.units * 100 / limit.units)
       <div class="bar"><div style.width="{percent}%"></div></div>
