@@ -34,7 +34,8 @@ Comparing:
 - Jerk counts in a job whose jerk is "Finite" or a limit. Under "Any" it affects no verdict.
 - A curve is set aside as beaten only if another checked curve is no worse on both peaks, is better
   on one and, where jerk counts, has a jerk factor that's no higher. So two curves with the same
-  factors both stay, and lower jerk alone beats nothing.
+  factors both stay, and lower jerk alone beats nothing. This goes by the exact values, and not by
+  the rounded ones that are shown.
 - Where jerk counts, a curve isn't smooth enough if it has no jerk factor or is over the jerk limit.
   It then sets no other aside in that job.
 - No curve is highlighted or can be chosen if it's unchecked, isn't smooth enough, or is over a

@@ -29,7 +29,7 @@ The table below the plot says why each of the other six is set aside. To keep th
 ## What's proved
 `stet prove` shows that these hold for every input. The proofs cover the server and the arithmetic, but not the page. They trust Stet's store, and its word for who is calling and in what role.
 
-- **Peaks** follow their formulas, are rounded up in the fourth decimal, and never overflow. A curve is over a limit, or isn't smooth enough, exactly when its unrounded peaks or its lack of a jerk factor make it so.
+- **Peaks** follow their formulas, are rounded up in the fourth decimal, and never overflow. A curve suits a job exactly when its unrounded peaks are within the limits and, if the job asks about jerk, it has a jerk factor.
 - **A curve is worth considering** exactly when it's checked, suits the job and is beaten by no checked curve. The curve that's named as beating another is itself worth considering, and is no higher on any peak that counts.
 - **Only a senior or an admin checks a curve,** in her own name and as she saw it. She can't if she recorded it, or was the last to change either factor or the jerk. That goes by accounts, so someone with a second account can get round it. Changing a factor or the jerk removes the check, and so does retiring the curve.
 - **Only its author or a senior changes a curve.** No curve is deleted, and each change adds a true line to its saved history, which is never rewritten. The server lists each curve once, with its saved factors and status.
